@@ -1,0 +1,25 @@
+# Notes
+
+## Open questions about the spec
+- **Does a scan that's set aside release the scans that name it?** Here it doesn't, since it was
+  never delivered. They wait until someone withdraws it and sends a correction under the same id.
+- **What if two scans name the same previous event for one item?** Both are delivered, since the
+  spec sets aside only a container that would be inside itself.
+- **What if a scan disagrees with what's known to be inside what?** The scan is believed, since a
+  parcel that was handled without a scan shouldn't hold back a whole bag.
+- **What is "at that point" for a movement?** Its place in the feed. A truck's movement and a scan
+  of a bag inside that truck have no item in common, so if neither follows from the other, they're
+  delivered in the order that they become ready. A depot can fix the order by naming the truck too.
+- **Which parcels does a missing scan hold back?** Those that the scans waiting for it name,
+  directly or through other held scans, and those that are now inside a container that they name.
+  The missing scan's own contents are unknown, so a parcel that only it names isn't counted.
+- **Who may connect?** The spec has no sign-in, so anyone who can reach the port may do anything.
+
+## Rules that must always hold
+1. No event is delivered before its named predecessors.
+2. A container's movement produces exactly one event for each parcel inside it at that point,
+   however deeply it's nested, and none for any other parcel.
+3. No container is ever inside itself. A scan that would put it there is set aside with a reason.
+4. A confirmed scan is never lost or delivered twice, and it's delivered once its predecessors are.
+5. The feed never changes, and a consumer is offered every event until it acknowledges it.
+6. Everything that holds back a scan can be found, with what holds back the most parcels first.
