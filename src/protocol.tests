@@ -1,0 +1,34 @@
+test "a scan has an id, its links and a note" {
+  links = [Link { item: "c:bag", previous: "s1" }, Link { item: "c:van", previous: none }]
+  expect parse("MOVE s2 c:bag@s1 c:van@- -- left Köln -- late")
+    == :upload(Upload { id: "s2", scan: Scan { links, note: "left Köln -- late" } })
+}
+
+test "a malformed scan is rejected" {
+  arguments = each("", "s1", "s1 p:1", "s1 p:1@", "s1 p:@-", "s1 x:1@-", "- p:1@-", "s1 p:1@a@b")
+  expect parse("MOVE {arguments}") fails :bad
+}
+
+test "a note can't pass for another line of the feed" {
+  expect parse("MOVE s1 p:1@- -- a{each("\r", "\n", "\u{1b}")}b") fails :bad
+}
+
+test "a scan may reach each limit, but not pass it" {
+  for (extra, is_allowed) in [(0, true), (1, false)] {
+    for arguments in [
+      "{"s".repeat(64 + extra)} p:1@-",
+      "s1 p:{"1".repeat(64 + extra)}@-",
+      "s1{" c:bag@-".repeat(16 + extra)}",
+      "s1 p:1@- -- {"n".repeat(256 + extra)}",
+    ] {
+      if is_allowed {
+        expect parse("MOVE {arguments}") succeeds
+      } else {
+        expect parse("MOVE {arguments}") fails :bad
+      }
+    }
+  }
+}
+
+expect parse("") fails :unknown
+expect parse("move s1 p:1@-") fails :unknown

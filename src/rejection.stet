@@ -1,0 +1,5 @@
+// Why a request was rejected. The client gets "ERR" and the case's name, and nothing has changed.
+pub type Rejection =
+  | unknown   // There's no such command.
+  | bad       // An argument is missing, malformed or out of range.
+  | conflict  // A different scan already has this id.

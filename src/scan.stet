@@ -1,0 +1,30 @@
+// What a depot uploads. Each limit is part of a type, so it's checked once, where a scan is read.
+
+pub const max_links = 16
+
+// A depot chooses each scan's id, so that it can name a scan that the server hasn't seen yet.
+pub type ScanId = Text where is_name(it)
+
+// A parcel is "p:" and a name, and a container is "c:" and a name. Since the kind is part of the
+// label, two scans can't disagree about it.
+pub type Item = Text where (is_parcel(it) or is_container(it)) and is_name(it[2..])
+
+// Whatever the depot has to tell consumers, such as the place and the time. It may be empty.
+pub type Note = Text where it.size <= 256 and not it.chars.any(c => c.is_unsafe_to_print())
+
+// An item that a scan touches, and the scan behind its previous event, unless this is its first.
+pub data Link { item: Item, previous: ScanId? }
+
+pub data Scan { links: List<Link>, note: Note } where 1 <= links.size <= max_links
+
+pub data Upload { id: ScanId, scan: Scan }
+
+pub fn is_parcel(label: Str) -> Bool { label.starts_with("p:") }
+
+pub fn is_container(label: Str) -> Bool { label.starts_with("c:") }
+
+pub fn is_name(text: Str) -> Bool {
+  1 <= text.size <= 64
+    and text[0] != '-'
+    and text.bytes.all(c => c is 'a'..='z' | 'A'..='Z' | '0'..='9' | '-' | '_' | '.')
+}
