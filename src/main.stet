@@ -8,6 +8,8 @@ import system
 import tasks
 import server/listener
 import server/saved_state
+import server/saved_state_disk
+import ./delivery
 import ./state { database }
 import ./talk
 
@@ -24,6 +26,7 @@ fn serve(address: net.Address) {
     port => Console.line("listening on {address.line_with_port(port)}"),
     connection => talk.handle_connection(edit connection),
     talk.send_goodbye,
+    background: delivery.finish_leftovers,
   )
   if not has_listened { tasks.quit(1) }
 }
@@ -34,7 +37,7 @@ fn main() {
   system.private_file_modes()  // so that this machine's other users can't read what it saves
   options = cli.read<Options>("parcel-queue")
   data: Path = options.data?.path() else "data"
-  with saved_state.Store = database.open_in(data) {
+  with saved_state.Store = saved_state_disk.open_in(database, data) {
     database.upkeep().run(() => serve(options.listen))
   }
 }

@@ -31,3 +31,11 @@ test "a line that isn't a command closes the connection, and a bad argument does
     expect send("depot", "MOVE {"s".repeat(5_000)}") == "ERR long"
   })
 }
+
+test "a late scan releases the scans that waited for it" {
+  with_server(() => {
+    expect send("york", "MOVE s3 p:1@s2\nMOVE s2 p:1@s1") == "OK held\nOK held"
+    expect send("leeds", "MOVE s1 p:1@-") == "OK delivered"
+    expect send("york", "MOVE s3 p:1@s2") == "OK delivered"
+  })
+}

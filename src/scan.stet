@@ -19,6 +19,8 @@ pub data Scan { links: List<Link>, note: Note } where 1 <= links.size <= max_lin
 
 pub data Upload { id: ScanId, scan: Scan }
 
+pub fn Scan.predecessors(self) -> List<ScanId> { @links.filter_map(link => link.previous) }
+
 pub fn is_parcel(label: Str) -> Bool { label.starts_with("p:") }
 
 pub fn is_container(label: Str) -> Bool { label.starts_with("c:") }

@@ -1,10 +1,20 @@
-// The stored data, and the rules that every change to it has to follow.
+// The stored data, and the order in which scans pass from the backlog to the feed.
+//
+// One scan can release any number of others. So that work is done in small steps, which may span
+// several changes and a restart, and no new scan is accepted until it's finished.
 import server/saved_state
 import server/store
+import ./backlog { Backlog }
+import ./feed { Feed }
 import ./rejection { Rejection }
-import ./scan { Scan, ScanId, Upload }
+import ./scan { Upload }
 
-pub type State { held: store.Table<ScanId, Scan> = store.Table() }
+pub type Status = delivered | held
+
+// The answer to an upload. A rejection is a value, since it mustn't undo the rest of its batch.
+pub type Receipt = accepted(Status) | rejected(Rejection)
+
+pub type State { pub readonly feed: Feed = Feed(), pub readonly backlog: Backlog = Backlog() }
 
 pub State is store.Tables
 
@@ -14,12 +24,46 @@ pub State is saved_state.Stored {
   fn rules(_before: State, _after: State, edit _tx: saved_state.Tx) {}
 }
 
-// Sending the same scan again changes nothing, so a depot can always retry.
-pub fn State.accept(edit self, upload: Upload) {
-  if @held.get(upload.id) is some(known) {
-    if known != upload.scan { fail Rejection.conflict }
-    return
+// Whether the last scan that was accepted still has consequences to work through.
+pub fn State.is_busy(self) -> Bool { @backlog.has_releases() }
+
+// Works through unfinished consequences and then the uploads, in order, for at most `max_steps`.
+// Returns a receipt for each upload that it reached.
+pub fn State.advance(edit self, uploads: [Upload], max_steps: Size) -> List<Receipt> {
+  var receipts = List<Receipt>()
+  for _ in 0..max_steps {
+    if @is_busy() {
+      if @backlog.next_released() is some(upload) { _ = @place(upload) }
+    } else {
+      receipts.push(@accept(uploads.get(receipts.size) else break))
+    }
   }
 
-  @held.insert(upload.id, upload.scan)
+  receipts
+}
+
+// Sending the same scan again changes nothing, so a depot can always retry.
+fn State.accept(edit self, upload: Upload) -> Receipt {
+  if @feed.delivered_scan(upload.id) is some(known) {
+    return if known == upload.scan { :accepted(:delivered) } else { :rejected(:conflict) }
+  }
+
+  if @backlog.held.get(upload.id) is some(known) {
+    return if known.scan == upload.scan { :accepted(:held) } else { :rejected(:conflict) }
+  }
+
+  :accepted(@place(upload))
+}
+
+// Delivers a scan that's new or held, or else records why it can't be delivered yet.
+fn State.place(edit self, upload: Upload) -> Status {
+  awaited = @feed.undelivered_predecessors(upload.scan)
+  if not awaited.is_empty() {
+    @backlog.hold(upload, awaited)
+    return :held
+  }
+
+  @feed.deliver(upload)
+  @backlog.release(upload.id, @feed.size)
+  :delivered
 }

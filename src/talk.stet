@@ -3,10 +3,10 @@
 import error
 import net
 import server/listener
-import server/rules
+import ./delivery
 import ./protocol
 import ./rejection { Rejection }
-import ./state { database }
+import ./replies
 
 const max_line_size = 4_096
 
@@ -25,7 +25,7 @@ pub fn handle_connection(edit connection: listener.Connection) {
       match e {
         // The client may be speaking another protocol, so its later lines mustn't run as commands.
         Rejection(:unknown) => return connection.send("ERR unknown\n")
-        Rejection(reason) => "ERR {reason.name}\n"
+        Rejection(reason) => replies.rejection(reason)
         error.Error(failure) => {
           Log.line("the store failed: {failure}")
           return connection.send("ERR down\n")
@@ -39,10 +39,7 @@ pub fn handle_connection(edit connection: listener.Connection) {
 
 fn respond(line: [u8]) -> Text {
   match protocol.parse(line) {
-    :upload(upload) => {
-      database.change(rules.no_caller(), (state, _) => state.accept(upload))
-      "OK held\n"
-    }
+    :upload(upload) => replies.receipt(delivery.submit([upload])[0])
   }
 }
 

@@ -1,0 +1,49 @@
+// The scans that have been accepted but not delivered.
+import server/store
+import ./scan { Scan, ScanId, Upload }
+
+// `awaited` is the predecessors that were undelivered when the scan was last looked at.
+pub data Held { scan: Scan, awaited: List<ScanId> }
+
+pub data HeldIndexes { awaited: store.Index<ScanId> }
+
+pub HeldIndexes is store.Indexes<ScanId, Held> {
+  fn add_keys(edit self, _id: ScanId, held: Held) {
+    for id in held.awaited { @awaited.add(id) }
+  }
+}
+
+pub type Backlog {
+  pub readonly held: store.Table<ScanId, Held, store.InMemory, HeldIndexes> = store.Table(),
+
+  // Delivered scans that may still be awaited, by their position in the feed.
+  pub readonly releases: store.Table<Int, ScanId> = store.Table(),
+}
+
+pub Backlog is store.Tables
+
+pub fn Backlog.new() -> Backlog { Backlog {} }
+
+pub fn Backlog.hold(edit self, upload: Upload, take awaited: List<ScanId>) {
+  @held.put(upload.id, Held { scan: upload.scan, awaited })
+}
+
+// Records that a scan has been delivered at this position.
+pub fn Backlog.release(edit self, id: ScanId, position: Size) {
+  if @held.has(id) { @held.remove(id) }
+  if @held.count_by(it => it.awaited, id) > 0 { @releases.insert(position, id) }
+}
+
+pub fn Backlog.has_releases(self) -> Bool { @releases.size() > 0 }
+
+// Returns a scan that awaits the oldest release, for the caller to deliver or to hold again. If
+// there's none left, it forgets that release.
+pub fn Backlog.next_released(edit self) -> Upload? {
+  [(position, released)] = @releases.all().limit(1).to_list() else return none
+  [(id, held)] = @held.all_with_key(it => it.awaited, released).limit(1).to_list() else {
+    @releases.remove(position)
+    return none
+  }
+
+  Upload { id, scan: held.scan }
+}

@@ -1,0 +1,41 @@
+// Makes the changes to the store that move scans along.
+import tasks
+import server/rules
+import ./scan { Upload }
+import ./state { Receipt, database }
+
+// A step writes a few rows, and other writers wait for the whole change.
+const steps_per_change = 2_000
+
+// Returns a receipt for each upload, once it's on disk. An upload that finds the queue busy helps
+// to finish that work first, so depots can't get ahead of the feed.
+pub fn submit(uploads: [Upload]) -> List<Receipt> {
+  var receipts = List<Receipt>()
+  while receipts.size < uploads.size { receipts += advance(uploads[receipts.size..]) }
+
+  receipts
+}
+
+// Finishes whatever an upload's change left undone, even before a restart. It runs until canceled.
+pub fn finish_leftovers() {
+  while not tasks.is_canceled() {
+    advance_when_busy() catch e {
+      if tasks.is_canceled() { return }
+      Log.line("can't deliver for now: {e}")
+      _ = tasks.sleep(1s)
+    }
+  }
+}
+
+fn advance_when_busy() {
+  if database.state().is_busy() {
+    _ = advance([])
+  } else {
+    news = database.watch(state => state.is_busy())
+    _ = news.key.wait_until(() => news.is_due())
+  }
+}
+
+fn advance(uploads: [Upload]) -> List<Receipt> {
+  database.change(rules.no_caller(), (state, _) => state.advance(uploads, steps_per_change))
+}
