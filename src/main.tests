@@ -1,5 +1,6 @@
 // These tests run the real main on a simulated network, disk and clock.
-import server/scenarios { power_loss, start, write_bytes }
+import tasks
+import server/scenarios { checkpoint, power_loss, send_sigterm, start, wait, write_bytes }
 
 with scenarios
 
@@ -37,5 +38,62 @@ test "a late scan releases the scans that waited for it" {
     expect send("york", "MOVE s3 p:1@s2\nMOVE s2 p:1@s1") == "OK held\nOK held"
     expect send("leeds", "MOVE s1 p:1@-") == "OK delivered"
     expect send("york", "MOVE s3 p:1@s2") == "OK delivered"
+    expect send("web", "READ web 9") == "OK 3\n1 s1 MOVE p:1\n2 s2 MOVE p:1\n3 s3 MOVE p:1"
+  })
+}
+
+test "each consumer is offered an event until it acknowledges it" {
+  with_server(() => {
+    _ = send("depot", "MOVE s1 p:1@- -- Leeds\nMOVE s2 p:2@-")
+    for _ in 0..2 {
+      expect send("web", "READ web 1") == "OK 1\n1 s1 MOVE p:1 -- Leeds"
+    }
+
+    expect send("web", "ACK web 1\nACK web 0\nACK web 3") == "OK 1\nOK 1\nERR ahead"
+
+    power_loss()
+    start([])
+    expect send("web again", "READ web 9") == "OK 1\n2 s2 MOVE p:2"
+    expect send("mail", "READ mail 1") == "OK 1\n1 s1 MOVE p:1 -- Leeds"
+  })
+}
+
+test "a read waits for the next event, but no longer than it asked to" {
+  with_server(() => {
+    since = checkpoint()
+    expect send("web", "READ web 9 3") == "OK 0"
+    expect 3_000 <= checkpoint().at - since.at < 3_500
+
+    (reply, _) = tasks.all(
+      () => send("web", "READ web 9 60"),
+      () => {
+        wait(2.5s)
+        send("depot", "MOVE s1 p:1@-")
+      },
+    )
+    expect reply == "OK 1\n1 s1 MOVE p:1"
+  })
+}
+
+test "a shutdown answers a read that's waiting" {
+  with_server(() => {
+    since = checkpoint()
+    (reply, _) = tasks.all(
+      () => send("web", "READ web 9 60"),
+      () => {
+        wait(500ms)
+        send_sigterm()
+      },
+    )
+    expect reply == "OK 0"
+    expect since.exit_codes() == [0]
+  })
+}
+
+test "acknowledgments that race leave the consumer at the furthest" {
+  with_server(() => {
+    _ = send("depot", "MOVE s1 p:1@-\nMOVE s2 p:2@-\nMOVE s3 p:3@-")
+    _ = simulate(only: [], () => tasks.map([2, 1], at => send("web-{at}", "ACK web {at}")))
+    expect send("web", "READ web 9") == "OK 1\n3 s3 MOVE p:3"
   })
 }

@@ -1,15 +1,29 @@
 // Parses a line into a request. README.md lists the commands.
+import ./consumers { Consumer }
 import ./rejection { Rejection }
 import ./scan { Item, Link, Note, Scan, ScanId, Upload, max_links }
 
-pub type Request = upload(Upload)
+const max_lines_per_reply = 1_000
+const max_wait_seconds = 60
+
+pub type Request =
+  | upload(Upload)
+  | read_feed(consumer: Consumer, limit: Size, wait: Duration)
+  | acknowledge(consumer: Consumer, position: Size)
 
 pub fn parse(line: [u8]) -> Request {
-  (command, rest) = line.cut(' ')
-  arguments = (rest else []).utf8()
-  match command.utf8() else "" {
-    "MOVE" => :upload(parse_upload(arguments else fail Rejection.bad))
-    else => fail Rejection.unknown
+  (first, rest) = line.cut(' ')
+  command = first.utf8() else fail Rejection.unknown
+  if command is not "MOVE" | "READ" | "ACK" { fail Rejection.unknown }
+
+  arguments = (rest else []).utf8() else fail Rejection.bad
+  match (command, arguments.words().list()[..]) {
+    ("MOVE", _) => :upload(parse_upload(arguments))
+    ("READ", [name, limit]) => :read_feed(parse_consumer(name), parse_limit(limit), 0s)
+    ("READ", [name, limit, seconds]) =>
+      :read_feed(parse_consumer(name), parse_limit(limit), parse_wait(seconds))
+    ("ACK", [name, position]) => :acknowledge(parse_consumer(name), parse_number(position))
+    else => fail Rejection.bad
   }
 }
 
@@ -35,3 +49,22 @@ fn parse_link(word: Str) -> Link {
 }
 
 fn parse_id(word: Str) -> ScanId { ScanId.of(word) else fail Rejection.bad }
+
+fn parse_consumer(word: Str) -> Consumer { Consumer.of(word) else fail Rejection.bad }
+
+fn parse_limit(word: Str) -> Size {
+  limit = parse_number(word)
+  if not 1 <= limit <= max_lines_per_reply { fail Rejection.bad }
+  limit
+}
+
+fn parse_wait(word: Str) -> Duration {
+  seconds = parse_number(word)
+  if seconds > max_wait_seconds { fail Rejection.bad }
+  Duration.from_seconds(seconds)
+}
+
+fn parse_number(word: Str) -> Size {
+  number = word.parse_digits(10) else fail Rejection.bad
+  Size.of(number) else fail Rejection.bad
+}

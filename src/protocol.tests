@@ -32,3 +32,11 @@ test "a scan may reach each limit, but not pass it" {
 
 expect parse("") fails :unknown
 expect parse("move s1 p:1@-") fails :unknown
+
+expect parse("READ web 1000 60") == :read_feed("web", 1_000, 60s)
+
+test "a number that's out of range is rejected" {
+  line =
+    each("READ web 0", "READ web 1001", "READ web 1 61", "ACK web -1", "ACK w {"9".repeat(30)}")
+  expect parse(line) fails :bad
+}

@@ -3,3 +3,5 @@ pub type Rejection =
   | unknown   // There's no such command.
   | bad       // An argument is missing, malformed or out of range.
   | conflict  // A different scan already has this id.
+  | ahead     // The acknowledged position is past the end of the feed.
+  | full      // A quota has been reached.

@@ -5,7 +5,8 @@
 import server/saved_state
 import server/store
 import ./backlog { Backlog }
-import ./feed { Feed }
+import ./consumers { Consumer, Consumers }
+import ./feed { Entry, Feed }
 import ./rejection { Rejection }
 import ./scan { Upload }
 
@@ -14,7 +15,11 @@ pub type Status = delivered | held
 // The answer to an upload. A rejection is a value, since it mustn't undo the rest of its batch.
 pub type Receipt = accepted(Status) | rejected(Rejection)
 
-pub type State { pub readonly feed: Feed = Feed(), pub readonly backlog: Backlog = Backlog() }
+pub type State {
+  pub readonly feed: Feed = Feed(),
+  pub readonly backlog: Backlog = Backlog(),
+  consumers: Consumers = Consumers(),
+}
 
 pub State is store.Tables
 
@@ -23,6 +28,23 @@ pub const database = saved_state.Database<State>.new()
 pub State is saved_state.Stored {
   fn rules(_before: State, _after: State, edit _tx: saved_state.Tx) {}
 }
+
+// ## Consumers
+
+pub fn State.has_unread(self, consumer: Consumer) -> Bool {
+  @consumers.position(consumer) < @feed.size
+}
+
+// The first events that the consumer hasn't acknowledged.
+pub fn State.unread(self, consumer: Consumer, limit: Size) -> List<Entry> {
+  @feed.entries_after(@consumers.position(consumer), limit)
+}
+
+pub fn State.acknowledge(edit self, consumer: Consumer, position: Size) -> Size fails Rejection {
+  @consumers.acknowledge(consumer, position, @feed.size)
+}
+
+// ## Delivery
 
 // Whether the last scan that was accepted still has consequences to work through.
 pub fn State.is_busy(self) -> Bool { @backlog.has_releases() }

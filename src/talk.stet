@@ -3,10 +3,14 @@
 import error
 import net
 import server/listener
+import server/rules
+import server/store
+import ./consumers { Consumer }
 import ./delivery
 import ./protocol
 import ./rejection { Rejection }
 import ./replies
+import ./state { database }
 
 const max_line_size = 4_096
 
@@ -21,8 +25,10 @@ pub fn handle_connection(edit connection: listener.Connection) {
   loop {
     connection.mark_idle()  // A shutdown doesn't wait for a connection that is between requests.
     line = connection.read_line(max_line_size)
-    reply = respond(line) catch e {
+    reply = respond(edit connection, line) catch e {
       match e {
+        listener.EndReason(reason) => fail reason
+
         // The client may be speaking another protocol, so its later lines mustn't run as commands.
         Rejection(:unknown) => return connection.send("ERR unknown\n")
         Rejection(reason) => replies.rejection(reason)
@@ -37,9 +43,32 @@ pub fn handle_connection(edit connection: listener.Connection) {
   }
 }
 
-fn respond(line: [u8]) -> Text {
+fn respond(edit connection: listener.Connection, line: [u8]) -> Text {
   match protocol.parse(line) {
     :upload(upload) => replies.receipt(delivery.submit([upload])[0])
+    :read_feed(consumer, limit, wait) => {
+      wait_for_unread(edit connection, consumer, wait)
+      replies.entries(store.read_state(database.state(), state => state.unread(consumer, limit)))
+    }
+    :acknowledge(consumer, position) => {
+      reached =
+        database.change(rules.no_caller(), (state, _) => state.acknowledge(consumer, position))
+      "OK {reached}\n"
+    }
+  }
+}
+
+// Returns once the consumer has something to read, its time is up or the server is stopping.
+fn wait_for_unread(edit connection: listener.Connection, consumer: Consumer, wait: Duration) {
+  deadline = Clock.monotonic() + wait
+  while not database.state().has_unread(consumer) and not listener.is_draining() {
+    time_left = deadline - Clock.monotonic()
+    if time_left <= 0s { return }
+    connection.flush()
+    news = database.watch(state => state.has_unread(consumer))
+
+    // A shutdown doesn't end this wait, so each one is short.
+    _ = connection.wait_for(news.key, min(time_left, 1s), () => news.is_due())
   }
 }
 

@@ -1,0 +1,28 @@
+// How far each consumer has acknowledged the feed.
+import server/store
+import ./rejection { Rejection }
+import ./scan { is_name }
+
+const max_consumers = 10_000
+
+pub type Consumer = Text where is_name(it)
+
+pub type Consumers { positions: store.Table<Consumer, Size> = store.Table() }
+
+pub Consumers is store.Tables
+
+pub fn Consumers.new() -> Consumers { Consumers {} }
+
+// The last position that the consumer has acknowledged. A new one starts before the first event.
+pub fn Consumers.position(self, consumer: Consumer) -> Size { @positions.get(consumer) else 0 }
+
+// Acknowledges every event up to `position`, and returns where the consumer now is. A late or
+// repeated acknowledgment changes nothing.
+pub fn Consumers.acknowledge(edit self, consumer: Consumer, position: Size, feed_size: Size) -> Size
+    fails Rejection {
+  if position > feed_size { fail Rejection.ahead }
+  if position <= @position(consumer) { return @position(consumer) }
+  if @positions.size() >= max_consumers and not @positions.has(consumer) { fail Rejection.full }
+  @positions.put(consumer, position)
+  position
+}
