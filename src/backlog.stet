@@ -1,15 +1,21 @@
 // The scans that have been accepted but not delivered.
 import server/store
+import ./nesting { Refusal }
 import ./scan { Scan, ScanId, Upload }
 
-// `awaited` is the predecessors that were undelivered when the scan was last looked at.
-pub data Held { scan: Scan, awaited: List<ScanId> }
+pub type Obstacle =
+  | awaits(List<ScanId>)  // The predecessors that were undelivered when it was last looked at.
+  | refused(Refusal)      // It has been set aside.
+
+pub data Held { scan: Scan, obstacle: Obstacle }
 
 pub data HeldIndexes { awaited: store.Index<ScanId> }
 
 pub HeldIndexes is store.Indexes<ScanId, Held> {
   fn add_keys(edit self, _id: ScanId, held: Held) {
-    for id in held.awaited { @awaited.add(id) }
+    if held.obstacle is :awaits(ids) {
+      for id in ids { @awaited.add(id) }
+    }
   }
 }
 
@@ -24,8 +30,8 @@ pub Backlog is store.Tables
 
 pub fn Backlog.new() -> Backlog { Backlog {} }
 
-pub fn Backlog.hold(edit self, upload: Upload, take awaited: List<ScanId>) {
-  @held.put(upload.id, Held { scan: upload.scan, awaited })
+pub fn Backlog.hold(edit self, upload: Upload, take obstacle: Obstacle) {
+  @held.put(upload.id, Held { scan: upload.scan, obstacle })
 }
 
 // Records that a scan has been delivered at this position.

@@ -97,3 +97,19 @@ test "acknowledgments that race leave the consumer at the furthest" {
     expect send("web", "READ web 9") == "OK 1\n3 s3 MOVE p:3"
   })
 }
+
+test "of two depots that pack containers into each other at once, one is set aside" {
+  with_server(() => {
+    scans = ["PACK a c:red@- c:blue@-", "PACK b c:blue@- c:red@-"]
+    replies = simulate(only: [], () => tasks.map_index(2, i => send("depot-{i}", scans[i])))
+    expect replies.sorted() == ["OK aside into_own_contents", "OK delivered"]
+
+    winner = if replies[0] == "OK delivered" {
+      "a PACK c:red c:blue"
+    } else {
+      "b PACK c:blue c:red"
+    }
+
+    expect send("web", "READ web 9") == "OK 1\n1 {winner}"
+  })
+}

@@ -1,7 +1,7 @@
 // Parses a line into a request. README.md lists the commands.
 import ./consumers { Consumer }
 import ./rejection { Rejection }
-import ./scan { Item, Link, Note, Scan, ScanId, Upload, max_links }
+import ./scan { Action, Item, Link, Note, Scan, ScanId, Upload, suits }
 
 const max_lines_per_reply = 1_000
 const max_wait_seconds = 60
@@ -14,11 +14,13 @@ pub type Request =
 pub fn parse(line: [u8]) -> Request {
   (first, rest) = line.cut(' ')
   command = first.utf8() else fail Rejection.unknown
-  if command is not "MOVE" | "READ" | "ACK" { fail Rejection.unknown }
+  if command is not "MOVE" | "PACK" | "UNPACK" | "READ" | "ACK" { fail Rejection.unknown }
 
   arguments = (rest else []).utf8() else fail Rejection.bad
   match (command, arguments.words().list()[..]) {
-    ("MOVE", _) => :upload(parse_upload(arguments))
+    ("MOVE", _) => :upload(parse_upload(:move, arguments))
+    ("PACK", _) => :upload(parse_upload(:pack, arguments))
+    ("UNPACK", _) => :upload(parse_upload(:unpack, arguments))
     ("READ", [name, limit]) => :read_feed(parse_consumer(name), parse_limit(limit), 0s)
     ("READ", [name, limit, seconds]) =>
       :read_feed(parse_consumer(name), parse_limit(limit), parse_wait(seconds))
@@ -27,16 +29,13 @@ pub fn parse(line: [u8]) -> Request {
   }
 }
 
-fn parse_upload(arguments: Str) -> Upload {
+fn parse_upload(action: Action, arguments: Str) -> Upload {
   (head, note) = arguments.cut_text(" -- ")
   words = head.words().list()
-  if not 1 <= words.size - 1 <= max_links { fail Rejection.bad }
-  scan = Scan {
-    links: words[1..].map(word => parse_link(word)),
-    note: Note.of(note else "") else fail Rejection.bad,
-  }
-
-  Upload { id: parse_id(words[0]), scan }
+  id = parse_id(words.first() else fail Rejection.bad)
+  links = words[1..].map(word => parse_link(word))
+  if not suits(action, links) { fail Rejection.bad }
+  Upload { id, scan: Scan { action, links, note: Note.of(note else "") else fail Rejection.bad } }
 }
 
 // A link is ITEM@PREVIOUS, or ITEM@- for an item's first event.

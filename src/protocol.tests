@@ -1,12 +1,19 @@
 test "a scan has an id, its links and a note" {
   links = [Link { item: "c:bag", previous: "s1" }, Link { item: "c:van", previous: none }]
   expect parse("MOVE s2 c:bag@s1 c:van@- -- left Köln -- late")
-    == :upload(Upload { id: "s2", scan: Scan { links, note: "left Köln -- late" } })
+    == :upload(Upload { id: "s2", scan: Scan { action: :move, links, note: "left Köln -- late" } })
 }
 
 test "a malformed scan is rejected" {
   arguments = each("", "s1", "s1 p:1", "s1 p:1@", "s1 p:@-", "s1 x:1@-", "- p:1@-", "s1 p:1@a@b")
   expect parse("MOVE {arguments}") fails :bad
+}
+
+test "packing and unpacking name a container" {
+  command = each("PACK", "UNPACK")
+  expect parse("{command} s1 p:1@- c:bag@-") succeeds
+  expect parse("{command} s1 p:1@-") fails :bad
+  expect parse("{command} s1 c:bag@- p:1@-") fails :bad
 }
 
 test "a note can't pass for another line of the feed" {

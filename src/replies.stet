@@ -1,13 +1,16 @@
 // The text of each reply, with its line endings.
 import ./feed { Entry }
 import ./rejection { Rejection }
+import ./scan { Scan }
 import ./state { Receipt }
 
 pub fn rejection(reason: Rejection) -> Text { "ERR {reason.name}\n" }
 
 pub fn receipt(answer: Receipt) -> Text {
   match answer {
-    :accepted(status) => "OK {status.name}\n"
+    :accepted(:delivered) => "OK delivered\n"
+    :accepted(:held) => "OK held\n"
+    :accepted(:aside(refusal)) => "OK aside {refusal.name}\n"
     :rejected(reason) => rejection(reason)
   }
 }
@@ -16,8 +19,16 @@ pub fn entries(found: [Entry]) -> Text { listing(found.map(entry => entry_line(e
 
 fn entry_line(entry: Entry) -> Text {
   Entry { position, id, scan } = entry
-  event = "{position} {id} MOVE {scan.links[0].item}"
+  event = "{position} {id} {describe(scan)}"
   if scan.note.is_empty() { event } else { "{event} -- {scan.note}" }
+}
+
+fn describe(scan: Scan) -> Text {
+  match scan.action {
+    :move => "MOVE {scan.item()}"
+    :pack => "PACK {scan.item()} {scan.container()}"
+    :unpack => "UNPACK {scan.item()} {scan.container()}"
+  }
 }
 
 fn listing(lines: [Text]) -> Text {

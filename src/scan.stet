@@ -1,6 +1,6 @@
 // What a depot uploads. Each limit is part of a type, so it's checked once, where a scan is read.
 
-pub const max_links = 16
+const max_links = 16
 
 // A depot chooses each scan's id, so that it can name a scan that the server hasn't seen yet.
 pub type ScanId = Text where is_name(it)
@@ -15,9 +15,28 @@ pub type Note = Text where it.size <= 256 and not it.chars.any(c => c.is_unsafe_
 // An item that a scan touches, and the scan behind its previous event, unless this is its first.
 pub data Link { item: Item, previous: ScanId? }
 
-pub data Scan { links: List<Link>, note: Note } where 1 <= links.size <= max_links
+pub type Action = move | pack | unpack
+
+// The first link is the item that's moved, packed or unpacked. Unless it's moved, the second is the
+// container that it enters or leaves. Any others only add predecessors.
+pub data Scan { action: Action, links: List<Link>, note: Note } where suits(action, links)
 
 pub data Upload { id: ScanId, scan: Scan }
+
+pub fn suits(action: Action, links: [Link]) -> Bool {
+  match action {
+    :move => 1 <= links.size <= max_links
+    :pack | :unpack => 2 <= links.size <= max_links and is_container(links[1].item)
+  }
+}
+
+pub fn Scan.item(self) -> Item { @links[0].item }
+
+pub fn Scan.container(self) -> Item {
+  require @action is not :move
+
+  @links[1].item
+}
 
 pub fn Scan.predecessors(self) -> List<ScanId> { @links.filter_map(link => link.previous) }
 

@@ -4,13 +4,14 @@
 // several changes and a restart, and no new scan is accepted until it's finished.
 import server/saved_state
 import server/store
-import ./backlog { Backlog }
+import ./backlog { Backlog, Obstacle }
 import ./consumers { Consumer, Consumers }
 import ./feed { Entry, Feed }
+import ./nesting { Nesting, Refusal }
 import ./rejection { Rejection }
-import ./scan { Upload }
+import ./scan { Scan, Upload }
 
-pub type Status = delivered | held
+pub type Status = delivered | held | aside(Refusal)
 
 // The answer to an upload. A rejection is a value, since it mustn't undo the rest of its batch.
 pub type Receipt = accepted(Status) | rejected(Rejection)
@@ -18,6 +19,7 @@ pub type Receipt = accepted(Status) | rejected(Rejection)
 pub type State {
   pub readonly feed: Feed = Feed(),
   pub readonly backlog: Backlog = Backlog(),
+  pub readonly nesting: Nesting = Nesting(),
   consumers: Consumers = Consumers(),
 }
 
@@ -71,7 +73,8 @@ fn State.accept(edit self, upload: Upload) -> Receipt {
   }
 
   if @backlog.held.get(upload.id) is some(known) {
-    return if known.scan == upload.scan { :accepted(:held) } else { :rejected(:conflict) }
+    if known.scan != upload.scan { return :rejected(:conflict) }
+    return :accepted(status_behind(known.obstacle))
   }
 
   :accepted(@place(upload))
@@ -80,12 +83,32 @@ fn State.accept(edit self, upload: Upload) -> Receipt {
 // Delivers a scan that's new or held, or else records why it can't be delivered yet.
 fn State.place(edit self, upload: Upload) -> Status {
   awaited = @feed.undelivered_predecessors(upload.scan)
-  if not awaited.is_empty() {
-    @backlog.hold(upload, awaited)
-    return :held
-  }
+  if not awaited.is_empty() { return @hold(upload, :awaits(awaited)) }
+  if @apply(upload.scan) is some(refusal) { return @hold(upload, :refused(refusal)) }
 
   @feed.deliver(upload)
   @backlog.release(upload.id, @feed.size)
   :delivered
+}
+
+fn State.apply(edit self, scan: Scan) -> Refusal? {
+  match scan.action {
+    :pack => return @nesting.pack(scan.item(), scan.container())
+    :unpack => @nesting.unpack(scan.item())
+    :move => {}
+  }
+
+  none
+}
+
+fn State.hold(edit self, upload: Upload, obstacle: Obstacle) -> Status {
+  @backlog.hold(upload, obstacle)
+  status_behind(obstacle)
+}
+
+fn status_behind(obstacle: Obstacle) -> Status {
+  match obstacle {
+    :awaits(_) => :held
+    :refused(refusal) => :aside(refusal)
+  }
 }

@@ -42,3 +42,38 @@ test "a repeat gets the scan's status, and another scan can't take its id" {
     == [:accepted(:delivered), :accepted(:delivered), :rejected(:conflict)]
   expect state.order() == "a b"
 }
+
+test "a container can't go into itself or into anything that it holds" {
+  var state = State {}
+  _ = state.upload(["PACK a c:bag@- c:cage@-", "PACK b c:cage@a c:van@-"])
+  expect state.upload(["PACK x c:van@b c:van@b"]) == [:accepted(:aside(:into_itself))]
+  for _ in 0..2 {
+    expect state.upload(["PACK y c:van@b c:bag@a"]) == [:accepted(:aside(:into_own_contents))]
+  }
+
+  expect state.order() == "a b"
+  expect not state.nesting.is_inside("c:van", "c:bag")
+}
+
+test "a scan is judged when its turn comes, and not when it arrives" {
+  var state = State {}
+  _ = state.upload(["PACK a c:1@- c:2@-", "PACK c c:2@b c:1@b", "PACK d c:1@c c:2@c"])
+  _ = state.upload(["UNPACK b c:1@a c:2@a"])
+  expect state.order() == "a b c"
+  expect state.upload(["PACK d c:1@c c:2@c"]) == [:accepted(:aside(:into_own_contents))]
+}
+
+test "a scan that's set aside doesn't release those that name it" {
+  var state = State {}
+  _ = state.upload(["MOVE b c:bag@a", "PACK a c:bag@- c:bag@-", "MOVE c c:bag@a"])
+  expect state.order() == ""
+}
+
+test "the latest scan is believed, even if one was skipped" {
+  var state = State {}
+  _ = state.upload(["PACK a p:1@- c:red@-", "PACK b p:1@a c:blue@-"])
+  expect state.nesting.is_inside("p:1", "c:blue") and not state.nesting.is_inside("p:1", "c:red")
+  _ = state.upload(["UNPACK c p:1@b c:green@-", "UNPACK d p:2@- c:green@c"])
+  expect state.order() == "a b c d"
+  expect not state.nesting.is_inside("p:1", "c:blue")
+}
