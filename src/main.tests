@@ -113,3 +113,19 @@ test "of two depots that pack containers into each other at once, one is set asi
     expect send("web", "READ web 9") == "OK 1\n1 {winner}"
   })
 }
+
+test "a bag that seems to arrive before it's packed arrives with its parcels" {
+  with_server(() => {
+    expect send("york", "MOVE y1 c:bag@l2 -- arrived in York") == "OK held"
+    expect send("web", "READ web 9") == "OK 0"
+    _ = send("leeds", "PACK l1 p:1@- c:bag@-\nPACK l2 p:2@- c:bag@l1")
+    expect send("web", "READ web 9").lines() == [
+      "OK 5",
+      "1 l1 PACK p:1 c:bag",
+      "2 l2 PACK p:2 c:bag",
+      "3 y1 MOVE c:bag -- arrived in York",
+      "4 y1 CARRY p:1 c:bag -- arrived in York",
+      "5 y1 CARRY p:2 c:bag -- arrived in York",
+    ]
+  })
+}

@@ -5,9 +5,15 @@ import ./scan { Item }
 // How a scan would put a container inside itself.
 pub type Refusal = into_itself | into_own_contents
 
+data NestingIndexes { container: store.Index<Item> }
+
+NestingIndexes is store.Indexes<Item, Item> {
+  fn add_keys(edit self, _item: Item, container: Item) { @container.add(container) }
+}
+
 pub type Nesting {
   // The container that each item is directly inside. An item that's in none has no row.
-  containers: store.Table<Item, Item> = store.Table(),
+  containers: store.Table<Item, Item, store.InMemory, NestingIndexes> = store.Table(),
 }
 
 pub Nesting is store.Tables
@@ -35,3 +41,23 @@ pub fn Nesting.pack(edit self, item: Item, container: Item) -> Refusal? {
 
 // Leaves `item` in no container. It keeps its own contents.
 pub fn Nesting.unpack(edit self, item: Item) { @containers.remove(item) }
+
+// Takes one step of a depth-first walk through all that's inside `root`, which begins with
+// `reached` at the root. A walk's whole state is one item, so it's cheap to save and to resume.
+pub fn Nesting.next_inside(self, root: Item, reached: Item) -> Item? {
+  if @next_child(reached, none) is some(child) { return child }
+
+  var finished = reached
+  while finished != root {
+    container = @containers.get(finished) else panic("a walk stays inside its root")
+    if @next_child(container, finished) is some(sibling) { return sibling }
+    finished = container
+  }
+
+  none
+}
+
+// The first item that's directly inside `container` and sorts after `previous`.
+fn Nesting.next_child(self, container: Item, previous: Item?) -> Item? {
+  @containers.all_with_key(it => it.container, container).after(previous).limit(1).keys().first()
+}

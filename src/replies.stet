@@ -1,7 +1,7 @@
 // The text of each reply, with its line endings.
 import ./feed { Entry }
 import ./rejection { Rejection }
-import ./scan { Scan }
+import ./scan { Item, Scan }
 import ./state { Receipt }
 
 pub fn rejection(reason: Rejection) -> Text { "ERR {reason.name}\n" }
@@ -18,12 +18,13 @@ pub fn receipt(answer: Receipt) -> Text {
 pub fn entries(found: [Entry]) -> Text { listing(found.map(entry => entry_line(entry))) }
 
 fn entry_line(entry: Entry) -> Text {
-  Entry { position, id, scan } = entry
-  event = "{position} {id} {describe(scan)}"
+  Entry { position, id, scan, carried } = entry
+  event = "{position} {id} {describe(scan, carried)}"
   if scan.note.is_empty() { event } else { "{event} -- {scan.note}" }
 }
 
-fn describe(scan: Scan) -> Text {
+fn describe(scan: Scan, carried: Item?) -> Text {
+  if carried is some(parcel) { return "CARRY {parcel} {scan.item()}" }
   match scan.action {
     :move => "MOVE {scan.item()}"
     :pack => "PACK {scan.item()} {scan.container()}"

@@ -1,7 +1,8 @@
 // The stored data, and the order in which scans pass from the backlog to the feed.
 //
-// One scan can release any number of others. So that work is done in small steps, which may span
-// several changes and a restart, and no new scan is accepted until it's finished.
+// One scan can carry any number of parcels and release any number of other scans. So that work is
+// done in small steps, which may span several changes and a restart, and no new scan is accepted
+// until it's finished.
 import server/saved_state
 import server/store
 import ./backlog { Backlog, Obstacle }
@@ -9,17 +10,21 @@ import ./consumers { Consumer, Consumers }
 import ./feed { Entry, Feed }
 import ./nesting { Nesting, Refusal }
 import ./rejection { Rejection }
-import ./scan { Scan, Upload }
+import ./scan { Item, Scan, Upload, is_container, is_parcel }
 
 pub type Status = delivered | held | aside(Refusal)
 
 // The answer to an upload. A rejection is a value, since it mustn't undo the rest of its batch.
 pub type Receipt = accepted(Status) | rejected(Rejection)
 
+// A container's movement whose parcels don't all have their events yet.
+data Movement { container: Item, reached: Item }
+
 pub type State {
   pub readonly feed: Feed = Feed(),
   pub readonly backlog: Backlog = Backlog(),
   pub readonly nesting: Nesting = Nesting(),
+  movement: Movement? = none,
   consumers: Consumers = Consumers(),
 }
 
@@ -49,14 +54,16 @@ pub fn State.acknowledge(edit self, consumer: Consumer, position: Size) -> Size 
 // ## Delivery
 
 // Whether the last scan that was accepted still has consequences to work through.
-pub fn State.is_busy(self) -> Bool { @backlog.has_releases() }
+pub fn State.is_busy(self) -> Bool { @movement is not none or @backlog.has_releases() }
 
 // Works through unfinished consequences and then the uploads, in order, for at most `max_steps`.
 // Returns a receipt for each upload that it reached.
 pub fn State.advance(edit self, uploads: [Upload], max_steps: Size) -> List<Receipt> {
   var receipts = List<Receipt>()
   for _ in 0..max_steps {
-    if @is_busy() {
+    if @movement is some(movement) {
+      @continue_movement(movement)
+    } else if @backlog.has_releases() {
       if @backlog.next_released() is some(upload) { _ = @place(upload) }
     } else {
       receipts.push(@accept(uploads.get(receipts.size) else break))
@@ -64,6 +71,12 @@ pub fn State.advance(edit self, uploads: [Upload], max_steps: Size) -> List<Rece
   }
 
   receipts
+}
+
+fn State.continue_movement(edit self, movement: Movement) {
+  next = @nesting.next_inside(movement.container, movement.reached)
+  if next is some(item) and is_parcel(item) { @feed.carry(item) }
+  @movement = next.map(reached => Movement { container: movement.container, reached })
 }
 
 // Sending the same scan again changes nothing, so a depot can always retry.
@@ -95,7 +108,9 @@ fn State.apply(edit self, scan: Scan) -> Refusal? {
   match scan.action {
     :pack => return @nesting.pack(scan.item(), scan.container())
     :unpack => @nesting.unpack(scan.item())
-    :move => {}
+    :move => if is_container(scan.item()) {
+      @movement = Movement { container: scan.item(), reached: scan.item() }
+    }
   }
 
   none

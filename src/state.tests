@@ -11,7 +11,20 @@ fn State.upload(edit self, lines: [Str]) -> List<Receipt> {
   @advance(uploads, 1_000_000)
 }
 
-fn State.order(self) -> Text { @feed.entries_after(0, 100).map(entry => entry.id).join(" ") }
+// The delivered scans, in order.
+fn State.order(self) -> Text {
+  @feed.entries_after(0, 100)
+    .filter(entry => entry.carried is none)
+    .map(entry => entry.id)
+    .join(" ")
+}
+
+fn State.carried_by(self, id: Str) -> Text {
+  @feed.entries_after(0, 100)
+    .filter(entry => entry.id == id)
+    .filter_map(entry => entry.carried)
+    .join(" ")
+}
 
 test "a scan waits for every one of its predecessors" {
   var state = State {}
@@ -76,4 +89,35 @@ test "the latest scan is believed, even if one was skipped" {
   _ = state.upload(["UNPACK c p:1@b c:green@-", "UNPACK d p:2@- c:green@c"])
   expect state.order() == "a b c d"
   expect not state.nesting.is_inside("p:1", "c:blue")
+}
+
+test "a movement carries the parcels at every depth, and no others" {
+  var state = State {}
+  _ = state.upload([
+    "PACK a p:1@- c:bag@-",
+    "PACK b p:2@- c:bag@a",
+    "PACK c c:bag@b c:cage@-",
+    "PACK d c:empty@- c:cage@c",
+    "PACK e p:3@- c:cage@d",
+    "PACK f c:cage@e c:van@-",
+    "PACK g p:4@- c:van@f",
+    "PACK h p:5@- c:other@-",
+    "MOVE van c:van@g",
+    "MOVE bag c:bag@van",
+    "MOVE empty c:empty@van",
+    "UNPACK i c:bag@bag c:cage@van",
+    "MOVE again c:van@van c:cage@i",
+  ])
+  expect state.carried_by("van") == "p:1 p:2 p:3 p:4"
+  expect state.carried_by("bag") == "p:1 p:2"
+  expect state.carried_by("empty") == ""
+  expect state.carried_by("again") == "p:3 p:4"
+}
+
+test "a late movement carries what was inside then, and not what's inside now" {
+  var state = State {}
+  _ = state.upload(["PACK a p:1@- c:bag@-", "UNPACK c p:1@a c:bag@b", "PACK d p:2@- c:bag@c"])
+  _ = state.upload(["MOVE b c:bag@a"])
+  expect state.order() == "a b c d"
+  expect state.carried_by("b") == "p:1"
 }
