@@ -9,12 +9,13 @@ pub type Obstacle =
 
 pub data Held { scan: Scan, obstacle: Obstacle }
 
-pub data HeldIndexes { awaited: store.Index<ScanId> }
+pub data HeldIndexes { awaited: store.Index<ScanId>, aside: store.Index<ScanId> }
 
 pub HeldIndexes is store.Indexes<ScanId, Held> {
-  fn add_keys(edit self, _id: ScanId, held: Held) {
-    if held.obstacle is :awaits(ids) {
-      for id in ids { @awaited.add(id) }
+  fn add_keys(edit self, id: ScanId, held: Held) {
+    match held.obstacle {
+      :awaits(predecessors) => for predecessor in predecessors { @awaited.add(predecessor) }
+      :refused(_) => @aside.add(id)
     }
   }
 }
@@ -32,6 +33,14 @@ pub fn Backlog.new() -> Backlog { Backlog {} }
 
 pub fn Backlog.hold(edit self, upload: Upload, take obstacle: Obstacle) {
   @held.put(upload.id, Held { scan: upload.scan, obstacle })
+}
+
+// The scans that await this one go on waiting.
+pub fn Backlog.remove(edit self, id: ScanId) { @held.remove(id) }
+
+// The scans that have been set aside, in the order of their ids.
+pub fn Backlog.set_aside(self, after: ScanId?, limit: Size) -> List<(ScanId, Held)> {
+  @held.all_by(it => it.aside).after(after).limit(limit).to_list()
 }
 
 // Records that a scan has been delivered at this position.

@@ -15,11 +15,11 @@ fn send(connection: Str, requests: Str) -> Text {
 
 test "a confirmed scan survives a power failure, and keeps its id" {
   with_server(() => {
-    expect send("before", "MOVE s2 p:1@s1") == "OK held"
+    expect send("before", "MOVE s2 p:1@s1") == "OK held s1"
     power_loss()
     start([])
     expect send("after", "MOVE s2 p:2@s1") == "ERR conflict"
-    expect send("after", "MOVE s2 p:1@s1") == "OK held"
+    expect send("after", "MOVE s2 p:1@s1") == "OK held s1"
   })
 }
 
@@ -28,14 +28,14 @@ test "a line that isn't a command closes the connection, and a bad argument does
     reply = write_bytes("stranger", "MOVE s2\nHELLO\nMOVE s2 p:1@s1\n", 1s)
     expect reply.bytes() == "ERR bad\nERR unknown\n"
     expect reply.is_closed()
-    expect send("depot", "MOVE s2 p:2@s1") == "OK held"
+    expect send("depot", "MOVE s2 p:2@s1") == "OK held s1"
     expect send("depot", "MOVE {"s".repeat(5_000)}") == "ERR long"
   })
 }
 
 test "a late scan releases the scans that waited for it" {
   with_server(() => {
-    expect send("york", "MOVE s3 p:1@s2\nMOVE s2 p:1@s1") == "OK held\nOK held"
+    expect send("york", "MOVE s3 p:1@s2\nMOVE s2 p:1@s1") == "OK held s2\nOK held s1"
     expect send("leeds", "MOVE s1 p:1@-") == "OK delivered"
     expect send("york", "MOVE s3 p:1@s2") == "OK delivered"
     expect send("web", "READ web 9") == "OK 3\n1 s1 MOVE p:1\n2 s2 MOVE p:1\n3 s3 MOVE p:1"
@@ -116,7 +116,7 @@ test "of two depots that pack containers into each other at once, one is set asi
 
 test "a bag that seems to arrive before it's packed arrives with its parcels" {
   with_server(() => {
-    expect send("york", "MOVE y1 c:bag@l2 -- arrived in York") == "OK held"
+    expect send("york", "MOVE y1 c:bag@l2 -- arrived in York") == "OK held l2"
     expect send("web", "READ web 9") == "OK 0"
     _ = send("leeds", "PACK l1 p:1@- c:bag@-\nPACK l2 p:2@- c:bag@l1")
     expect send("web", "READ web 9").lines() == [
@@ -127,5 +127,31 @@ test "a bag that seems to arrive before it's packed arrives with its parcels" {
       "4 y1 CARRY p:1 c:bag -- arrived in York",
       "5 y1 CARRY p:2 c:bag -- arrived in York",
     ]
+  })
+}
+
+test "a correction takes the place of a scan that was set aside" {
+  with_server(() => {
+    _ = send("york", "MOVE y1 c:cage@l2\nPACK l2 c:cage@l1 c:bag@l1 -- dock 4")
+    _ = send("leeds", "PACK l1 c:bag@- c:cage@-\nPACK l3 c:van@- c:van@-")
+    expect send("desk", "STATUS l1\nSTATUS l2\nSTATUS y1\nSTATUS y2").lines()
+      == ["OK delivered", "OK aside into_own_contents", "OK held l2", "ERR absent"]
+    expect send("desk", "ASIDE 1") == "OK 1\nl2 into_own_contents PACK c:cage c:bag -- dock 4"
+    expect send("desk", "ASIDE 9 l2") == "OK 1\nl3 into_itself PACK c:van c:van"
+
+    correction = "PACK l2 c:cage@l1 c:van@-"
+    expect send("desk", "{correction}\nWITHDRAW l2\n{correction}\nSTATUS y1").lines()
+      == ["ERR conflict", "OK", "OK delivered", "OK delivered"]
+    expect send("desk", "WITHDRAW l2\nWITHDRAW y2") == "ERR delivered\nERR absent"
+  })
+}
+
+test "a withdrawal that races with the scan's release either wins or is rejected" {
+  with_server(() => {
+    expect send("york", "MOVE s2 p:1@s1") == "OK held s1"
+    requests = ["WITHDRAW s2", "MOVE s1 p:1@-"]
+    replies = simulate(only: [], () => tasks.map_index(2, i => send("client-{i}", requests[i])))
+    expect (replies[0], send("desk", "STATUS s2")) is ("OK", "ERR absent")
+      | ("ERR delivered", "OK delivered")
   })
 }

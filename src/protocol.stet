@@ -10,11 +10,14 @@ pub type Request =
   | upload(Upload)
   | read_feed(consumer: Consumer, limit: Size, wait: Duration)
   | acknowledge(consumer: Consumer, position: Size)
+  | status(ScanId)
+  | list_aside(limit: Size, after: ScanId?)
+  | withdraw(ScanId)
 
 pub fn parse(line: [u8]) -> Request {
   (first, rest) = line.cut(' ')
   command = first.utf8() else fail Rejection.unknown
-  if command is not "MOVE" | "PACK" | "UNPACK" | "READ" | "ACK" { fail Rejection.unknown }
+  if not is_command(command) { fail Rejection.unknown }
 
   arguments = (rest else []).utf8() else fail Rejection.bad
   match (command, arguments.words().list()[..]) {
@@ -25,8 +28,16 @@ pub fn parse(line: [u8]) -> Request {
     ("READ", [name, limit, seconds]) =>
       :read_feed(parse_consumer(name), parse_limit(limit), parse_wait(seconds))
     ("ACK", [name, position]) => :acknowledge(parse_consumer(name), parse_number(position))
+    ("STATUS", [id]) => :status(parse_id(id))
+    ("ASIDE", [limit]) => :list_aside(parse_limit(limit), none)
+    ("ASIDE", [limit, after]) => :list_aside(parse_limit(limit), parse_id(after))
+    ("WITHDRAW", [id]) => :withdraw(parse_id(id))
     else => fail Rejection.bad
   }
+}
+
+fn is_command(word: Str) -> Bool {
+  word is "MOVE" | "PACK" | "UNPACK" | "READ" | "ACK" | "STATUS" | "ASIDE" | "WITHDRAW"
 }
 
 fn parse_upload(action: Action, arguments: Str) -> Upload {

@@ -1,7 +1,9 @@
 // Why a request was rejected. The client gets "ERR" and the case's name, and nothing has changed.
 pub type Rejection =
-  | unknown   // There's no such command.
-  | bad       // An argument is missing, malformed or out of range.
-  | conflict  // A different scan already has this id.
-  | ahead     // The acknowledged position is past the end of the feed.
-  | full      // A quota has been reached.
+  | unknown    // There's no such command.
+  | bad        // An argument is missing, malformed or out of range.
+  | conflict   // A different scan already has this id.
+  | ahead      // The acknowledged position is past the end of the feed.
+  | full       // A quota has been reached.
+  | absent     // There's no such scan.
+  | delivered  // The scan can't be withdrawn, because it has been delivered.

@@ -1,30 +1,47 @@
 // The text of each reply, with its line endings.
+import ./backlog { Held }
 import ./feed { Entry }
 import ./rejection { Rejection }
-import ./scan { Item, Scan }
-import ./state { Receipt }
+import ./scan { Item, Scan, ScanId }
+import ./state { Receipt, Status }
 
 pub fn rejection(reason: Rejection) -> Text { "ERR {reason.name}\n" }
 
 pub fn receipt(answer: Receipt) -> Text {
   match answer {
-    :accepted(:delivered) => "OK delivered\n"
-    :accepted(:held) => "OK held\n"
-    :accepted(:aside(refusal)) => "OK aside {refusal.name}\n"
+    :accepted(found) => status(found)
     :rejected(reason) => rejection(reason)
   }
+}
+
+pub fn status(found: Status) -> Text {
+  match found {
+    :delivered => "OK delivered\n"
+    :held(:awaits(predecessors)) => "OK held {predecessors.join(" ")}\n"
+    :held(:refused(refusal)) => "OK aside {refusal.name}\n"
+  }
+}
+
+pub fn set_aside(found: [(ScanId, Held)]) -> Text {
+  listing(found.map(((id, held)) => {
+    :refused(refusal) = held.obstacle else panic("the scan was set aside")
+    with_note("{id} {refusal.name} {describe(held.scan)}", held.scan)
+  }))
 }
 
 pub fn entries(found: [Entry]) -> Text { listing(found.map(entry => entry_line(entry))) }
 
 fn entry_line(entry: Entry) -> Text {
   Entry { position, id, scan, carried } = entry
-  event = "{position} {id} {describe(scan, carried)}"
-  if scan.note.is_empty() { event } else { "{event} -- {scan.note}" }
+  event = if carried is some(parcel) { "CARRY {parcel} {scan.item()}" } else { describe(scan) }
+  with_note("{position} {id} {event}", scan)
 }
 
-fn describe(scan: Scan, carried: Item?) -> Text {
-  if carried is some(parcel) { return "CARRY {parcel} {scan.item()}" }
+fn with_note(line: Str, scan: Scan) -> Text {
+  if scan.note.is_empty() { line } else { "{line} -- {scan.note}" }
+}
+
+fn describe(scan: Scan) -> Text {
   match scan.action {
     :move => "MOVE {scan.item()}"
     :pack => "PACK {scan.item()} {scan.container()}"

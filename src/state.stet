@@ -10,9 +10,9 @@ import ./consumers { Consumer, Consumers }
 import ./feed { Entry, Feed }
 import ./nesting { Nesting, Refusal }
 import ./rejection { Rejection }
-import ./scan { Item, Scan, Upload, is_container, is_parcel }
+import ./scan { Item, Scan, ScanId, Upload, is_container, is_parcel }
 
-pub type Status = delivered | held | aside(Refusal)
+pub type Status = delivered | held(Obstacle)
 
 // The answer to an upload. A rejection is a value, since it mustn't undo the rest of its batch.
 pub type Receipt = accepted(Status) | rejected(Rejection)
@@ -51,6 +51,20 @@ pub fn State.acknowledge(edit self, consumer: Consumer, position: Size) -> Size 
   @consumers.acknowledge(consumer, position, @feed.size)
 }
 
+// ## Corrections
+
+pub fn State.status(self, id: ScanId) -> Status fails Rejection {
+  if @backlog.held.get(id) is some(held) { return :held(held.obstacle) }
+  if @feed.delivered_scan(id) is none { fail Rejection.absent }
+  :delivered
+}
+
+// Drops a scan that hasn't been delivered, so that a correction can take its id.
+pub fn State.withdraw(edit self, id: ScanId) fails Rejection {
+  if @status(id) is :delivered { fail Rejection.delivered }
+  @backlog.remove(id)
+}
+
 // ## Delivery
 
 // Whether the last scan that was accepted still has consequences to work through.
@@ -87,7 +101,7 @@ fn State.accept(edit self, upload: Upload) -> Receipt {
 
   if @backlog.held.get(upload.id) is some(known) {
     if known.scan != upload.scan { return :rejected(:conflict) }
-    return :accepted(status_behind(known.obstacle))
+    return :accepted(:held(known.obstacle))
   }
 
   :accepted(@place(upload))
@@ -118,12 +132,5 @@ fn State.apply(edit self, scan: Scan) -> Refusal? {
 
 fn State.hold(edit self, upload: Upload, obstacle: Obstacle) -> Status {
   @backlog.hold(upload, obstacle)
-  status_behind(obstacle)
-}
-
-fn status_behind(obstacle: Obstacle) -> Status {
-  match obstacle {
-    :awaits(_) => :held
-    :refused(refusal) => :aside(refusal)
-  }
+  :held(obstacle)
 }

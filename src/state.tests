@@ -50,7 +50,7 @@ test "scans that name the same predecessor are all delivered" {
 test "a repeat gets the scan's status, and another scan can't take its id" {
   var state = State {}
   expect state.upload(["MOVE b p:1@a", "MOVE b p:1@a", "MOVE b p:1@-"])
-    == [:accepted(:held), :accepted(:held), :rejected(:conflict)]
+    == [:accepted(:held(:awaits(["a"]))), :accepted(:held(:awaits(["a"]))), :rejected(:conflict)]
   expect state.upload(["MOVE a p:1@-", "MOVE b p:1@a", "MOVE b p:1@a -- again"])
     == [:accepted(:delivered), :accepted(:delivered), :rejected(:conflict)]
   expect state.order() == "a b"
@@ -59,9 +59,10 @@ test "a repeat gets the scan's status, and another scan can't take its id" {
 test "a container can't go into itself or into anything that it holds" {
   var state = State {}
   _ = state.upload(["PACK a c:bag@- c:cage@-", "PACK b c:cage@a c:van@-"])
-  expect state.upload(["PACK x c:van@b c:van@b"]) == [:accepted(:aside(:into_itself))]
+  expect state.upload(["PACK x c:van@b c:van@b"]) == [:accepted(:held(:refused(:into_itself)))]
   for _ in 0..2 {
-    expect state.upload(["PACK y c:van@b c:bag@a"]) == [:accepted(:aside(:into_own_contents))]
+    expect state.upload(["PACK y c:van@b c:bag@a"])
+      == [:accepted(:held(:refused(:into_own_contents)))]
   }
 
   expect state.order() == "a b"
@@ -73,7 +74,7 @@ test "a scan is judged when its turn comes, and not when it arrives" {
   _ = state.upload(["PACK a c:1@- c:2@-", "PACK c c:2@b c:1@b", "PACK d c:1@c c:2@c"])
   _ = state.upload(["UNPACK b c:1@a c:2@a"])
   expect state.order() == "a b c"
-  expect state.upload(["PACK d c:1@c c:2@c"]) == [:accepted(:aside(:into_own_contents))]
+  expect state.upload(["PACK d c:1@c c:2@c"]) == [:accepted(:held(:refused(:into_own_contents)))]
 }
 
 test "a scan that's set aside doesn't release those that name it" {

@@ -55,6 +55,12 @@ fn respond(edit connection: listener.Connection, line: [u8]) -> Text {
         database.change(rules.no_caller(), (state, _) => state.acknowledge(consumer, position))
       "OK {reached}\n"
     }
+    :status(id) => replies.status(store.read_state(database.state(), state => state.status(id)))
+    :list_aside(limit, after) => replies.set_aside(database.state().backlog.set_aside(after, limit))
+    :withdraw(id) => {
+      database.change(rules.no_caller(), (state, _) => state.withdraw(id))
+      "OK\n"
+    }
   }
 }
 
