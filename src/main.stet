@@ -4,6 +4,7 @@
 // events for tracking consumers. README.md lists the commands.
 import cli
 import net
+import semaphore { Semaphore }
 import system
 import tasks
 import server/listener
@@ -37,7 +38,7 @@ fn main() {
   system.private_file_modes()  // so that this machine's other users can't read what it saves
   options = cli.read<Options>("parcel-queue")
   data: Path = options.data?.path() else "data"
-  with saved_state.Store = saved_state_disk.open_in(database, data) {
+  with saved_state.Store = saved_state_disk.open_in(database, data), talk.Reports = Semaphore(1) {
     database.upkeep().run(() => serve(options.listen))
   }
 }

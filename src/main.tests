@@ -118,6 +118,7 @@ test "a bag that seems to arrive before it's packed arrives with its parcels" {
   with_server(() => {
     expect send("york", "MOVE y1 c:bag@l2 -- arrived in York") == "OK held l2"
     expect send("web", "READ web 9") == "OK 0"
+    expect send("desk", "MISSING 9") == "OK 1\nl2 0 missing"
     _ = send("leeds", "PACK l1 p:1@- c:bag@-\nPACK l2 p:2@- c:bag@l1")
     expect send("web", "READ web 9").lines() == [
       "OK 5",
@@ -153,5 +154,13 @@ test "a withdrawal that races with the scan's release either wins or is rejected
     replies = simulate(only: [], () => tasks.map_index(2, i => send("client-{i}", requests[i])))
     expect (replies[0], send("desk", "STATUS s2")) is ("OK", "ERR absent")
       | ("ERR delivered", "OK delivered")
+  })
+}
+
+test "clients that ask what's missing at once each get the list" {
+  with_server(() => {
+    _ = send("york", "PACK y1 p:1@l1 c:bag@-\nPACK y2 p:2@h1 c:bag@y1")
+    replies = simulate(only: [], () => tasks.map_index(3, i => send("desk-{i}", "MISSING 9")))
+    for reply in replies { expect reply == "OK 2\nl1 2 missing\nh1 1 missing" }
   })
 }

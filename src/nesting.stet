@@ -42,6 +42,10 @@ pub fn Nesting.pack(edit self, item: Item, container: Item) -> Refusal? {
 // Leaves `item` in no container. It keeps its own contents.
 pub fn Nesting.unpack(edit self, item: Item) { @containers.remove(item) }
 
+pub fn Nesting.directly_inside(self, container: Item) -> List<Item> {
+  @containers.all_with_key(it => it.container, container).keys()
+}
+
 // Takes one step of a depth-first walk through all that's inside `root`, which begins with
 // `reached` at the root. A walk's whole state is one item, so it's cheap to save and to resume.
 pub fn Nesting.next_inside(self, root: Item, reached: Item) -> Item? {

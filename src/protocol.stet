@@ -12,6 +12,7 @@ pub type Request =
   | acknowledge(consumer: Consumer, position: Size)
   | status(ScanId)
   | list_aside(limit: Size, after: ScanId?)
+  | list_missing(limit: Size)
   | withdraw(ScanId)
 
 pub fn parse(line: [u8]) -> Request {
@@ -31,13 +32,14 @@ pub fn parse(line: [u8]) -> Request {
     ("STATUS", [id]) => :status(parse_id(id))
     ("ASIDE", [limit]) => :list_aside(parse_limit(limit), none)
     ("ASIDE", [limit, after]) => :list_aside(parse_limit(limit), parse_id(after))
+    ("MISSING", [limit]) => :list_missing(parse_limit(limit))
     ("WITHDRAW", [id]) => :withdraw(parse_id(id))
     else => fail Rejection.bad
   }
 }
 
 fn is_command(word: Str) -> Bool {
-  word is "MOVE" | "PACK" | "UNPACK" | "READ" | "ACK" | "STATUS" | "ASIDE" | "WITHDRAW"
+  word is "MOVE" | "PACK" | "UNPACK" | "READ" | "ACK" | "STATUS" | "ASIDE" | "MISSING" | "WITHDRAW"
 }
 
 fn parse_upload(action: Action, arguments: Str) -> Upload {

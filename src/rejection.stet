@@ -7,3 +7,4 @@ pub type Rejection =
   | full       // A quota has been reached.
   | absent     // There's no such scan.
   | delivered  // The scan can't be withdrawn, because it has been delivered.
+  | busy       // The server has too much else to do for now.

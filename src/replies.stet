@@ -1,5 +1,6 @@
 // The text of each reply, with its line endings.
 import ./backlog { Held }
+import ./blockers { Blocker }
 import ./feed { Entry }
 import ./rejection { Rejection }
 import ./scan { Item, Scan, ScanId }
@@ -27,6 +28,10 @@ pub fn set_aside(found: [(ScanId, Held)]) -> Text {
     :refused(refusal) = held.obstacle else panic("the scan was set aside")
     with_note("{id} {refusal.name} {describe(held.scan)}", held.scan)
   }))
+}
+
+pub fn blockers(found: [Blocker]) -> Text {
+  listing(found.map(blocker => "{blocker.id} {blocker.parcels} {blocker.cause.name}"))
 }
 
 pub fn entries(found: [Entry]) -> Text { listing(found.map(entry => entry_line(entry))) }

@@ -1,15 +1,4 @@
-import ./protocol
-
-// Uploads each line in turn, and finishes all of the work that follows.
-fn State.upload(edit self, lines: [Str]) -> List<Receipt> {
-  var uploads = List<Upload>()
-  for line in lines {
-    :upload(upload) = protocol.parse(line) else panic("the line isn't a scan")
-    uploads.push(upload)
-  }
-
-  @advance(uploads, 1_000_000)
-}
+import ./helpers { upload }
 
 // The delivered scans, in order.
 fn State.order(self) -> Text {
@@ -28,40 +17,41 @@ fn State.carried_by(self, id: Str) -> Text {
 
 test "a scan waits for every one of its predecessors" {
   var state = State {}
-  _ = state.upload(["MOVE last p:1@b p:2@c", "MOVE b p:1@a", "MOVE a p:1@-"])
+  _ = upload(edit state, ["MOVE last p:1@b p:2@c", "MOVE b p:1@a", "MOVE a p:1@-"])
   expect state.order() == "a b"
-  _ = state.upload(["MOVE c p:2@-"])
+  _ = upload(edit state, ["MOVE c p:2@-"])
   expect state.order() == "a b c last"
   expect state.backlog.held.size() == 0
 }
 
 test "a scan that names one predecessor twice is delivered once" {
   var state = State {}
-  _ = state.upload(["MOVE b p:1@a p:2@a", "MOVE a p:1@- p:2@-"])
+  _ = upload(edit state, ["MOVE b p:1@a p:2@a", "MOVE a p:1@- p:2@-"])
   expect state.order() == "a b"
 }
 
 test "scans that name the same predecessor are all delivered" {
   var state = State {}
-  _ = state.upload(["MOVE c p:1@a", "MOVE b p:1@a", "MOVE a p:1@-", "MOVE d p:1@a"])
+  _ = upload(edit state, ["MOVE c p:1@a", "MOVE b p:1@a", "MOVE a p:1@-", "MOVE d p:1@a"])
   expect state.order() == "a b c d"
 }
 
 test "a repeat gets the scan's status, and another scan can't take its id" {
   var state = State {}
-  expect state.upload(["MOVE b p:1@a", "MOVE b p:1@a", "MOVE b p:1@-"])
+  expect upload(edit state, ["MOVE b p:1@a", "MOVE b p:1@a", "MOVE b p:1@-"])
     == [:accepted(:held(:awaits(["a"]))), :accepted(:held(:awaits(["a"]))), :rejected(:conflict)]
-  expect state.upload(["MOVE a p:1@-", "MOVE b p:1@a", "MOVE b p:1@a -- again"])
+  expect upload(edit state, ["MOVE a p:1@-", "MOVE b p:1@a", "MOVE b p:1@a -- again"])
     == [:accepted(:delivered), :accepted(:delivered), :rejected(:conflict)]
   expect state.order() == "a b"
 }
 
 test "a container can't go into itself or into anything that it holds" {
   var state = State {}
-  _ = state.upload(["PACK a c:bag@- c:cage@-", "PACK b c:cage@a c:van@-"])
-  expect state.upload(["PACK x c:van@b c:van@b"]) == [:accepted(:held(:refused(:into_itself)))]
+  _ = upload(edit state, ["PACK a c:bag@- c:cage@-", "PACK b c:cage@a c:van@-"])
+  expect upload(edit state, ["PACK x c:van@b c:van@b"])
+    == [:accepted(:held(:refused(:into_itself)))]
   for _ in 0..2 {
-    expect state.upload(["PACK y c:van@b c:bag@a"])
+    expect upload(edit state, ["PACK y c:van@b c:bag@a"])
       == [:accepted(:held(:refused(:into_own_contents)))]
   }
 
@@ -71,30 +61,31 @@ test "a container can't go into itself or into anything that it holds" {
 
 test "a scan is judged when its turn comes, and not when it arrives" {
   var state = State {}
-  _ = state.upload(["PACK a c:1@- c:2@-", "PACK c c:2@b c:1@b", "PACK d c:1@c c:2@c"])
-  _ = state.upload(["UNPACK b c:1@a c:2@a"])
+  _ = upload(edit state, ["PACK a c:1@- c:2@-", "PACK c c:2@b c:1@b", "PACK d c:1@c c:2@c"])
+  _ = upload(edit state, ["UNPACK b c:1@a c:2@a"])
   expect state.order() == "a b c"
-  expect state.upload(["PACK d c:1@c c:2@c"]) == [:accepted(:held(:refused(:into_own_contents)))]
+  expect upload(edit state, ["PACK d c:1@c c:2@c"])
+    == [:accepted(:held(:refused(:into_own_contents)))]
 }
 
 test "a scan that's set aside doesn't release those that name it" {
   var state = State {}
-  _ = state.upload(["MOVE b c:bag@a", "PACK a c:bag@- c:bag@-", "MOVE c c:bag@a"])
+  _ = upload(edit state, ["MOVE b c:bag@a", "PACK a c:bag@- c:bag@-", "MOVE c c:bag@a"])
   expect state.order() == ""
 }
 
 test "the latest scan is believed, even if one was skipped" {
   var state = State {}
-  _ = state.upload(["PACK a p:1@- c:red@-", "PACK b p:1@a c:blue@-"])
+  _ = upload(edit state, ["PACK a p:1@- c:red@-", "PACK b p:1@a c:blue@-"])
   expect state.nesting.is_inside("p:1", "c:blue") and not state.nesting.is_inside("p:1", "c:red")
-  _ = state.upload(["UNPACK c p:1@b c:green@-", "UNPACK d p:2@- c:green@c"])
+  _ = upload(edit state, ["UNPACK c p:1@b c:green@-", "UNPACK d p:2@- c:green@c"])
   expect state.order() == "a b c d"
   expect not state.nesting.is_inside("p:1", "c:blue")
 }
 
 test "a movement carries the parcels at every depth, and no others" {
   var state = State {}
-  _ = state.upload([
+  _ = upload(edit state, [
     "PACK a p:1@- c:bag@-",
     "PACK b p:2@- c:bag@a",
     "PACK c c:bag@b c:cage@-",
@@ -117,8 +108,8 @@ test "a movement carries the parcels at every depth, and no others" {
 
 test "a late movement carries what was inside then, and not what's inside now" {
   var state = State {}
-  _ = state.upload(["PACK a p:1@- c:bag@-", "UNPACK c p:1@a c:bag@b", "PACK d p:2@- c:bag@c"])
-  _ = state.upload(["MOVE b c:bag@a"])
+  _ = upload(edit state, ["PACK a p:1@- c:bag@-", "UNPACK c p:1@a c:bag@b", "PACK d p:2@- c:bag@c"])
+  _ = upload(edit state, ["MOVE b c:bag@a"])
   expect state.order() == "a b c d"
   expect state.carried_by("b") == "p:1"
 }

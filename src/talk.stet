@@ -1,10 +1,14 @@
 // Handles one connection. A write gets its reply only once it's on disk, and a read sees only
 // what's on disk.
+import cores
 import error
 import net
+import semaphore { Semaphore }
+import tasks
 import server/listener
 import server/rules
 import server/store
+import ./blockers { Blocker }
 import ./consumers { Consumer }
 import ./delivery
 import ./protocol
@@ -13,6 +17,10 @@ import ./replies
 import ./state { database }
 
 const max_line_size = 4_096
+const report_time_limit = 60s
+
+// A report on missing scans takes memory in proportion to the backlog, so they take turns.
+pub shared port Reports = Semaphore
 
 pub const options: listener.Options = listener.Options {
   idle_timeout: 5m,
@@ -57,6 +65,7 @@ fn respond(edit connection: listener.Connection, line: [u8]) -> Text {
     }
     :status(id) => replies.status(store.read_state(database.state(), state => state.status(id)))
     :list_aside(limit, after) => replies.set_aside(database.state().backlog.set_aside(after, limit))
+    :list_missing(limit) => replies.blockers(worst_blockers(limit))
     :withdraw(id) => {
       database.change(rules.no_caller(), (state, _) => state.withdraw(id))
       "OK\n"
@@ -76,6 +85,18 @@ fn wait_for_unread(edit connection: listener.Connection, consumer: Consumer, wai
     // A shutdown doesn't end this wait, so each one is short.
     _ = connection.wait_for(news.key, min(time_left, 1s), () => news.is_due())
   }
+}
+
+// Other clients are served while this runs.
+fn worst_blockers(limit: Size) -> List<Blocker> {
+  found = tasks.limit_waits(report_time_limit, () => semaphore.with_permit(Reports, () => {
+    state = database.state()
+    cores.compute(() => blockers.worst(state.backlog, state.nesting, limit))
+  })) catch _ {
+    none
+  }
+
+  found else fail Rejection.busy
 }
 
 // The listener calls this whenever a connection ends, unless handle_connection returned normally.

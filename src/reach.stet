@@ -1,0 +1,73 @@
+// Finds which nodes of a graph lead to the most targets. A target counts once for a node, however
+// many paths lead to it, so the counts can't just be added up along the edges.
+import graph { Components, Graph }
+
+const sources_per_pass = 64  // Each has one bit of a u64.
+
+pub data Score { source: Size, targets: Size }
+
+// Returns the `limit` sources that reach the most targets, with the highest score first.
+// `components` has to be the graph's strongly connected components.
+pub fn top_sources(
+  edges: Graph,
+  components: Components,
+  sources: [Size],
+  is_target: [Bool],
+  limit: Size,
+) -> List<Score> {
+  var best = List<Score>(), masks = List.filled(components.count, u64(0))
+  for batch in sources.chunks(sources_per_pass) {
+    best += score_batch(edges, components, batch, is_target, edit masks)
+    best.sort_by(score => -score.targets)
+    best.truncate(limit)
+  }
+
+  best
+}
+
+// Scores a batch in one pass over what it reaches. Each component's mask has a bit for each source
+// that leads to it. The masks are all zero before and after the call.
+fn score_batch(
+  edges: Graph,
+  components: Components,
+  batch: [Size],
+  is_target: [Bool],
+  edit masks: [u64],
+) -> List<Score> {
+  labels = components.labels
+  for bit, source in batch { masks[labels[source]] |= u64(1) << bit }
+
+  // In this order, a node comes after every other component that leads to it.
+  reached = edges.postorder(batch.map(source => Int(source)))
+  var tally = Tally {}
+  for node in reverse reached {
+    mask = masks[labels[node]]
+    for next in edges.successors(node) { masks[labels[next]] |= mask }
+    if is_target[node] { tally.add(mask) }
+  }
+
+  for node in reached { masks[labels[node]] = 0 }
+
+  List.filled_by(batch.size, bit => Score { source: batch[bit], targets: tally.count(bit) })
+}
+
+// 64 binary counters side by side. `digits[d]` holds digit d of each of them.
+type Tally { digits: [u64; 32] = [0; 32] }
+
+// Adds 1 to each counter whose bit is set.
+fn Tally.add(edit self, mask: u64) {
+  var carry = mask, place = 0
+  while carry != 0 {
+    digit = @digits[place]
+    @digits[place] = digit ^ carry
+    carry &= digit
+    place += 1
+  }
+}
+
+fn Tally.count(self, bit: Size) -> Size {
+  var total: Size = 0
+  for digit in reverse @digits { total = 2 * total + Size((digit >> bit) & 1) }
+
+  total
+}

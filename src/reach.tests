@@ -1,0 +1,36 @@
+import random
+
+fn count_by_search(successors: [List<Int>], is_target: [Bool], source: Int) -> Int {
+  var found: List<Int> = [source], done = 0
+  while done < found.size {
+    for next in successors[found[done]] { found.push_unique(next) }
+    done += 1
+  }
+
+  found.count(node => is_target[node])
+}
+
+test "the top sources are those that a search from each one finds" (seed: u64, size: u8) {
+  var rng = random.new(seed)
+  nodes = Int(size) + 1
+
+  // Most edges lead a little way forward, which makes long paths, and a few make cycles.
+  successors = List.filled_by(nodes, node => List.filled_by(rng.below(3), _ => {
+    if rng.below(20) == 0 { rng.below(nodes) } else { min(node + 1 + rng.below(9), nodes - 1) }
+  }))
+
+  is_target = List.filled_by(nodes, _ => rng.below(2) == 0)
+  sources = List.filled_by(nodes, node => Size(node)).filter(_ => rng.below(5) > 0)
+  limit = 1 + rng.below([3, nodes][rng.below(2)])
+
+  edges = Graph.of_lists(successors)
+  found = top_sources(edges, edges.strongly_connected_components(), sources, is_target, limit)
+
+  counts = sources.map(source => count_by_search(successors, is_target, source))
+  expect found.map(score => Int(score.targets)) == counts.sorted().reversed().first_items(limit)
+  expect Set.of(found.map(score => score.source)).size == found.size
+  for score in found {
+    expect sources.has(score.source)
+    expect score.targets == count_by_search(successors, is_target, score.source)
+  }
+}
