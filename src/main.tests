@@ -164,3 +164,36 @@ test "clients that ask what's missing at once each get the list" {
     for reply in replies { expect reply == "OK 2\nl1 2 missing\nh1 1 missing" }
   })
 }
+
+test "requests that are sent together are answered in order, whatever is among them" {
+  with_server(() => {
+    requests = [
+      "MOVE a p:1@-",
+      "MOVE c p:1@b -- Hull",
+      "MOVE a p:2@-",
+      "MOVE",
+      "STATUS c",
+      "MOVE b p:1@a",
+      "READ web 9",
+    ]
+    expect send("depot", requests.join("\r\n")).lines() == [
+      "OK delivered",
+      "OK held b",
+      "ERR conflict",
+      "ERR bad",
+      "OK held b",
+      "OK delivered",
+      "OK 3",
+      "1 a MOVE p:1",
+      "2 b MOVE p:1",
+      "3 c MOVE p:1 -- Hull",
+    ]
+  })
+}
+
+test "a scan isn't taken until its whole line has arrived" {
+  with_server(() => {
+    expect write_bytes("depot", "MOVE a p:1@-\nMOVE c p:1@a", 1s).bytes() == "OK delivered\n"
+    expect send("depot", "b") == "OK held ab"
+  })
+}

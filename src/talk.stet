@@ -14,9 +14,11 @@ import ./delivery
 import ./protocol
 import ./rejection { Rejection }
 import ./replies
+import ./scan { Upload }
 import ./state { database }
 
 const max_line_size = 4_096
+const max_batch_size = 1_000
 const report_time_limit = 60s
 
 // A report on missing scans takes memory in proportion to the backlog, so they take turns.
@@ -53,7 +55,12 @@ pub fn handle_connection(edit connection: listener.Connection) {
 
 fn respond(edit connection: listener.Connection, line: [u8]) -> Text {
   match protocol.parse(line) {
-    :upload(upload) => replies.receipt(delivery.submit([upload])[0])
+    :upload(first) => {
+      var batch: List<Upload> = [first]
+      while batch.size < max_batch_size { batch.push(take_upload(edit connection) else break) }
+
+      delivery.submit(batch).map(receipt => replies.receipt(receipt)).join("")
+    }
     :read_feed(consumer, limit, wait) => {
       wait_for_unread(edit connection, consumer, wait)
       replies.entries(store.read_state(database.state(), state => state.unread(consumer, limit)))
@@ -71,6 +78,18 @@ fn respond(edit connection: listener.Connection, line: [u8]) -> Text {
       "OK\n"
     }
   }
+}
+
+// Takes the next line if it has already arrived and is a valid scan, so that a depot's scans can
+// share a write to the disk. Any other line is left to be read as usual.
+fn take_upload(edit connection: listener.Connection) -> Upload? {
+  end = try connection.buffered().find('\n')
+  if end > max_line_size { return none }
+  line = connection.buffered()[..end]
+  request = protocol.parse(line.strip_suffix("\r") else line) catch _ { return none }
+  :upload(upload) = request else return none
+  connection.skip(end + 1)
+  upload
 }
 
 // Returns once the consumer has something to read, its time is up or the server is stopping.
