@@ -7,6 +7,9 @@ import ./state { Receipt, database }
 // A step writes a few rows, and other writers wait for the whole change.
 const steps_per_change = 2_000
 
+// The backlog is kept in memory.
+const max_held = 1_000_000
+
 // Returns a receipt for each upload, once it's on disk. An upload that finds the queue busy helps
 // to finish that work first, so depots can't get ahead of the feed.
 pub fn submit(uploads: [Upload]) -> List<Receipt> {
@@ -37,5 +40,8 @@ fn advance_when_busy() {
 }
 
 fn advance(uploads: [Upload]) -> List<Receipt> {
-  database.change(rules.no_caller(), (state, _) => state.advance(uploads, steps_per_change))
+  database.change(
+    rules.no_caller(),
+    (state, _) => state.advance(uploads, steps_per_change, max_held),
+  )
 }

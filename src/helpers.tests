@@ -10,6 +10,6 @@ pub fn parse_uploads(lines: [Str]) -> List<Upload> {
 }
 
 // Uploads each line in turn, and finishes all of the work that follows.
-pub fn upload(edit state: State, lines: [Str]) -> List<Receipt> {
-  state.advance(parse_uploads(lines), 1_000_000)
+pub fn upload(edit state: State, lines: [Str], max_held: Size = 1_000) -> List<Receipt> {
+  state.advance(parse_uploads(lines), 1_000_000, max_held)
 }

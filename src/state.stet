@@ -74,7 +74,12 @@ pub fn State.is_busy(self) -> Bool { @movement is not none or @backlog.has_relea
 
 // Works through unfinished consequences and then the uploads, in order, for at most `max_steps`.
 // Returns a receipt for each upload that it reached.
-pub fn State.advance(edit self, uploads: [Upload], max_steps: Size) -> List<Receipt> {
+pub fn State.advance(
+  edit self,
+  uploads: [Upload],
+  max_steps: Size,
+  max_held: Size,
+) -> List<Receipt> {
   var receipts = List<Receipt>()
   for _ in 0..max_steps {
     if @movement is some(movement) {
@@ -82,7 +87,7 @@ pub fn State.advance(edit self, uploads: [Upload], max_steps: Size) -> List<Rece
     } else if @backlog.has_releases() {
       if @backlog.next_released() is some(upload) { _ = @place(upload) }
     } else {
-      receipts.push(@accept(uploads.get(receipts.size) else break))
+      receipts.push(@accept(uploads.get(receipts.size) else break, max_held))
     }
   }
 
@@ -96,7 +101,7 @@ fn State.continue_movement(edit self, movement: Movement) {
 }
 
 // Sending the same scan again changes nothing, so a depot can always retry.
-fn State.accept(edit self, upload: Upload) -> Receipt {
+fn State.accept(edit self, upload: Upload, max_held: Size) -> Receipt {
   if @feed.delivered_scan(upload.id) is some(known) {
     return if known == upload.scan { :accepted(:delivered) } else { :rejected(:conflict) }
   }
@@ -106,7 +111,14 @@ fn State.accept(edit self, upload: Upload) -> Receipt {
     return :accepted(:held(known.obstacle))
   }
 
-  :accepted(@place(upload))
+  // A full backlog never keeps out a scan that can be delivered, since only those can empty it.
+  status = @place(upload)
+  if status is :held(_) and @backlog.held.size() > max_held {
+    @backlog.remove(upload.id)
+    return :rejected(:full)
+  }
+
+  :accepted(status)
 }
 
 // Delivers a scan that's new or held, or else records why it can't be delivered yet.

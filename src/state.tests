@@ -113,3 +113,13 @@ test "a late movement carries what was inside then, and not what's inside now" {
   expect state.order() == "a b c d"
   expect state.carried_by("b") == "p:1"
 }
+
+test "a full backlog still takes repeats, and the scans that can empty it" {
+  var state = State {}
+  lines = ["MOVE b p:1@a", "MOVE c p:1@b", "PACK x c:1@- c:1@-", "MOVE b p:1@a", "MOVE a p:1@-"]
+  held = Receipt.accepted(:held(:awaits(["a"])))
+  expect upload(edit state, lines, max_held: 1)
+    == [held, :rejected(:full), :rejected(:full), held, :accepted(:delivered)]
+  expect state.order() == "a b"
+  expect state.backlog.held.size() == 0
+}
