@@ -1,0 +1,204 @@
+// Checks the queue against plain lists and maps, which share none of its code.
+import random { Rng }
+import ./blockers
+import ./feed { Entry }
+import ./scan { Action, Item, Link, Scan, ScanId, Upload }
+import ./state { State }
+
+const containers: List<Item> = ["c:1", "c:2", "c:3", "c:4"]
+const parcels: List<Item> = ["p:1", "p:2", "p:3", "p:4"]
+
+fn pick(edit rng: Rng, items: [Item]) -> Item { items[rng.below(items.size)] }
+
+// An action, and the one or two items that it's about.
+fn random_action(edit rng: Rng) -> (Action, List<Item>) {
+  item = pick(edit rng, containers + parcels)
+  match rng.below(6) {
+    0 | 1 => (:move, [item])
+    2 => (:unpack, [item, pick(edit rng, containers)])
+    else => (:pack, [item, pick(edit rng, containers)])
+  }
+}
+
+// What's directly inside what.
+type World { places: Map<Item, Item> = Map() }
+
+fn World.around(self, item: Item) -> List<Item> {
+  container = @places.get(item) else return []
+  [container] + @around(container)
+}
+
+fn World.parcels_in(self, container: Item) -> List<Item> {
+  parcels.filter(parcel => @around(parcel).has(container))
+}
+
+fn World.is_impossible(self, scan: Scan) -> Bool {
+  items = scan.links.map(link => link.item)
+  scan.action is :pack and (items[0] == items[1] or @around(items[1]).has(items[0]))
+}
+
+// Returns the parcels that the scan carries.
+fn World.apply(edit self, scan: Scan) -> List<Item> {
+  item = scan.links[0].item
+  match scan.action {
+    :move => return @parcels_in(item)
+    :pack => @places[item] = scan.links[1].item
+    :unpack => _ = @places.swap_remove(item)
+  }
+
+  []
+}
+
+// Follows the queue a step at a time, and fails the test at the first step that breaks a rule.
+type Auditor {
+  world: World = World {},
+  waiting: Map<ScanId, Scan> = Map(),
+  aside: Map<ScanId, Scan> = Map(),
+  delivered: List<ScanId> = [],
+  owed: List<Item> = [],  // the parcels that still need an event for the latest movement
+  position: Size = 0,
+}
+
+fn Auditor.is_ready(self, scan: Scan) -> Bool {
+  scan.links.all(link => link.previous.map(id => @delivered.has(id)) else true)
+}
+
+fn Auditor.check_event(edit self, entry: Entry) {
+  @position += 1
+  expect entry.position == @position
+  if entry.carried is some(parcel) {
+    expect @delivered.last() == entry.id and @owed.has(parcel)
+    @owed.retain(other => other != parcel)
+  } else {
+    expect @owed == []
+    expect @waiting.swap_remove(entry.id) == entry.scan
+    expect @is_ready(entry.scan) and not @world.is_impossible(entry.scan)
+    @owed = @world.apply(entry.scan)
+    @delivered.push(entry.id)
+  }
+}
+
+fn Auditor.check_step(edit self, state: State) {
+  for entry in state.feed.entries_after(@position, 100) { @check_event(entry) }
+  for (id, _) in state.backlog.set_aside(none, 100) {
+    if @aside.has(id) { continue }
+    scan = @waiting.swap_remove(id) else panic("it set aside a scan that wasn't waiting")
+    expect @is_ready(scan) and @world.is_impossible(scan)
+    @aside[id] = scan
+  }
+}
+
+fn Auditor.check_at_rest(self, state: State) {
+  expect @owed == []
+  expect not @waiting.any((_, scan) => @is_ready(scan))
+  expect state.backlog.held.size() == @waiting.size + @aside.size
+}
+
+// The scans that wait for this one, directly or not.
+fn Auditor.behind(self, id: ScanId) -> Set<ScanId> {
+  var found = Set<ScanId>()
+  loop {
+    count = found.size
+    for other, scan in @waiting {
+      if scan.links.any(
+        link => link.previous is some(named) and (named == id or found.has(named))
+      ) {
+        found.add(other)
+      }
+    }
+
+    if found.size == count { return found }
+  }
+}
+
+fn Auditor.blocker_line(self, id: ScanId) -> Text? {
+  if @delivered.has(id) { return none }
+  behind = @behind(id)
+  cause = if @aside.has(id) {
+    "aside"
+  } else if not @waiting.has(id) and not behind.is_empty() {
+    "missing"
+  } else if behind.filter(other => @behind(other).has(id)).keys().min() == id {
+    "circular"
+  } else {
+    return none
+  }
+
+  stuck = (behind.keys() + [id]).filter_map(other => @waiting.get(other) else @aside.get(other))
+  items = stuck.flat_map(scan => scan.links.map(link => link.item))
+  count = parcels.count(it => items.has(it) or @world.around(it).any(outer => items.has(outer)))
+  "{id} {count} {cause}"
+}
+
+test "any scans, in any order and with withdrawals, are handled by the rules" (seed: u64) {
+  var rng = random.new(seed), state = State(), auditor = Auditor {}
+  var numbers = List.filled_by(30, n => n)
+  ids = numbers.map(n => ScanId("s{n}"))
+  rng.shuffle(edit numbers)
+
+  // The second round corrects some of the scans that are stuck.
+  for n in numbers + numbers {
+    id = ids[n]
+    if auditor.delivered.has(id) { continue }
+    if auditor.waiting.has(id) or auditor.aside.has(id) {
+      if rng.below(2) == 0 { continue }
+      state.withdraw(id)
+      _ = auditor.waiting.swap_remove(id) else auditor.aside.swap_remove(id)
+    }
+
+    // Most predecessors have a lower number, so only a few are in loops.
+    (action, items) = random_action(edit rng)
+    links = items.map(item => Link {
+      item,
+      previous: if rng.below(2) == 0 { none } else { ids[rng.below(min(n + 2, ids.size))] },
+    })
+
+    scan = Scan { action, links, note: "" }
+
+    expect state.advance([Upload { id, scan }], max_steps: 1, max_held: 99) is [:accepted(_)]
+    auditor.waiting[id] = scan
+    auditor.check_step(state)
+    while state.is_busy() {
+      _ = state.advance([], max_steps: 1, max_held: 99)
+      auditor.check_step(state)
+    }
+
+    auditor.check_at_rest(state)
+    listed = blockers.worst(state.backlog, state.nesting, 99)
+    expect listed.map(it => "{it.id} {it.parcels} {it.cause.name}").sorted()
+      == ids.filter_map(other => auditor.blocker_line(other)).sorted()
+    expect listed.map(it => -it.parcels).is_sorted()
+  }
+}
+
+test "each parcel gets its true history, however late the scans arrive" (seed: u64, pace: u8) {
+  var rng = random.new(seed), world = World {}, latest = Map<Item, ScanId>()
+  var uploads = List<Upload>(), history = List<(Item, ScanId)>()
+  for n in 0..60 {
+    id = ScanId("s{n}")
+    (action, items) = random_action(edit rng)
+
+    // Each scan also names the containers around its items, which leaves no order open.
+    touched = items + items.flat_map(item => world.around(item))
+    links = touched.map(item => Link { item, previous: latest.get(item) })
+    scan = Scan { action, links, note: "" }
+    if world.is_impossible(scan) { continue }
+
+    for item in touched { latest[item] = id }
+    for item in [items[0]] + world.apply(scan) { history.push((item, id)) }
+    uploads.push(Upload { id, scan })
+    if rng.below(5) == 0 { uploads.push(Upload { id, scan }) }
+  }
+
+  rng.shuffle(edit uploads)
+  var state = State(), done = 0
+  while done < uploads.size or state.is_busy() {
+    done += state.advance(uploads[done..], max_steps: Size(pace) + 1, max_held: 99).size
+  }
+
+  events =
+    state.feed.entries_after(0, 999).map(it => (it.carried else it.scan.links[0].item, it.id))
+  for parcel in parcels {
+    expect events.filter(event => event.0 == parcel) == history.filter(event => event.0 == parcel)
+  }
+}
