@@ -1,6 +1,8 @@
 // These tests run the real main on a simulated network, disk and clock.
 import tasks
-import server/scenarios { checkpoint, power_loss, send_sigterm, start, wait, write_bytes }
+import server/scenarios {
+  checkpoint, power_loss, send_sigterm, set_disk_fault, start, wait, write_bytes,
+}
 
 with scenarios
 
@@ -128,6 +130,9 @@ test "a bag that seems to arrive before it's packed arrives with its parcels" {
       "4 y1 CARRY p:1 c:bag -- arrived in York",
       "5 y1 CARRY p:2 c:bag -- arrived in York",
     ]
+
+    expect send("york", "UNPACK y2 p:1@y1 c:bag@y1") == "OK delivered"
+    expect send("web", "ACK web 5\nREAD web 9") == "OK 5\nOK 1\n6 y2 UNPACK p:1 c:bag"
   })
 }
 
@@ -195,5 +200,91 @@ test "a scan isn't taken until its whole line has arrived" {
   with_server(() => {
     expect write_bytes("depot", "MOVE a p:1@-\nMOVE c p:1@a", 1s).bytes() == "OK delivered\n"
     expect send("depot", "b") == "OK held ab"
+  })
+}
+
+// ## Failures
+
+// This runs many times, each with a different fault inside `simulate`: a crash, a power loss, a
+// full disk or a failed sync, at each write and sync in turn.
+test "whatever fails, a confirmed scan is kept, and a retry doesn't repeat its events" {
+  with_server(() => {
+    expect send("york", "MOVE y1 c:bag@l1") == "OK held l1"
+    reply = simulate(() => send("leeds", "PACK l1 p:1@- c:bag@-"))
+
+    whole = "OK 3\n1 l1 PACK p:1 c:bag\n2 y1 MOVE c:bag\n3 y1 CARRY p:1 c:bag"
+    feed = send("web", "READ web 9")
+    expect feed == whole or (feed == "OK 0" and reply != "OK delivered")
+
+    expect send("leeds again", "PACK l1 p:1@- c:bag@-") == "OK delivered"
+    expect send("web", "READ web 9") == whole
+  })
+}
+
+test "a scan that can't be saved isn't confirmed or delivered" {
+  with_server(() => {
+    expect send("depot", "MOVE s1 p:1@-") == "OK delivered"
+    set_disk_fault(:full)
+    expect send("depot", "MOVE s2 p:1@s1") == "ERR down"
+    expect send("web", "READ web 9") == "OK 1\n1 s1 MOVE p:1"
+
+    set_disk_fault(:ok)
+    expect send("depot again", "MOVE s2 p:1@s1") == "OK delivered"
+  })
+}
+
+// Like `send`, but it reads on through pauses until it has this many lines.
+fn send_for_lines(connection: Str, requests: Str, count: Int) -> List<Text> {
+  reply = scenarios.write_bytes_until(connection, "{requests}\n", 30s, so_far => {
+    so_far.bytes().count(byte => byte == '\n') >= count
+  })
+
+  reply.bytes().utf8_lossy().lines().map(line => Text(line))
+}
+
+type Interruption = power_fails | disk_fills | parcel_is_unpacked
+
+test "a movement that takes three writes is finished, whatever interrupts it" {
+  set_time_limit(120s)
+  with_server(() => {
+    count = 4_100
+    parcels = List.filled_by(count, n => "p:{n.zero_pad(4)}")
+    for batch in parcels.chunks(1_000) {
+      packs = batch.map(parcel => "PACK in-{parcel[2..]} {parcel}@- c:van@-").join("\n")
+      expect send_for_lines("depot", packs, batch.size) == List.filled(batch.size, "OK delivered")
+    }
+
+    expect send("depot", "ACK web {count}\nMOVE next p:0000@go") == "OK {count}\nOK held go"
+
+    // The reply comes after the first write, while the second is still on its way.
+    set_disk_fault(:slow(1s))
+    expect send("depot", "MOVE go c:van@in-4099") == "OK delivered"
+    expect send("depot", "STATUS next") == "OK held go"
+    match each(Interruption.all) {
+      :power_fails => {
+        power_loss()
+        set_disk_fault(:ok)
+        start([])
+      }
+      :disk_fills => {
+        set_disk_fault(:full)
+        wait(5s)
+        expect send("depot", "STATUS next") == "OK held go"
+      }
+      :parcel_is_unpacked => expect send("depot", "UNPACK out p:4099@go c:van@go") == "OK delivered"
+    }
+
+    set_disk_fault(:ok)
+    wait(10s)
+    expect send("web", "ACK web {count + 1}") == "OK {count + 1}"
+    var position = count + 1
+    for batch in parcels.chunks(1_000) {
+      expected = List.filled_by(batch.size, i => "{position + 1 + i} go CARRY {batch[i]} c:van")
+      expect send_for_lines("web", "READ web {batch.size}", batch.size + 1)[1..] == expected
+      position += batch.size
+      expect send("web", "ACK web {position}") == "OK {position}"
+    }
+
+    expect send("web", "READ web 1") == "OK 1\n{position + 1} next MOVE p:0000"
   })
 }

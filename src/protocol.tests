@@ -47,3 +47,11 @@ test "a number that's out of range is rejected" {
     each("READ web 0", "READ web 1001", "READ web 1 61", "ACK web -1", "ACK w {"9".repeat(30)}")
   expect parse(line) fails :bad
 }
+
+test "a request with the wrong arguments is rejected" {
+  line = each("READ web", "READ w@b 1", "ACK web {1 << 60}", "STATUS", "ASIDE", "MISSING 1 2")
+  expect parse(line) fails :bad
+}
+
+expect parse([0xff]) fails :unknown
+expect parse(concat(["MOVE s1 p:1@- -- ", [0xff]])) fails :bad
