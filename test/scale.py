@@ -1,0 +1,174 @@
+#!/usr/bin/env python3
+"""Runs the built server at size, on real sockets and a real disk.
+
+PROGRAM and PORT say what to run, in the current folder. SCANS is the size of each backlog.
+"""
+import os
+import socket
+import subprocess
+import time
+from concurrent.futures import ThreadPoolExecutor
+from contextlib import contextmanager
+
+PORT = int(os.environ["PORT"])
+SCANS = int(os.environ.get("SCANS", 40_000))
+MAX_HELD = 1_000_000
+PAGE = 1_000
+
+
+class Server:
+    def start(self):
+        command = [os.environ["PROGRAM"], "--listen", f"127.0.0.1:{PORT}", "--data", "data"]
+        self.process = subprocess.Popen(command, stdout=subprocess.PIPE, text=True)
+        assert self.process.stdout.readline().startswith("listening")
+
+    def kill(self):
+        self.process.kill()
+        self.process.wait()
+
+
+class Client:
+    def __init__(self):
+        self.socket = socket.create_connection(("127.0.0.1", PORT), timeout=180)
+        self.replies = self.socket.makefile(encoding="utf-8")
+
+    def line(self):
+        return self.replies.readline().rstrip("\n")
+
+    def ask_all(self, requests):
+        replies = []
+        for start in range(0, len(requests), PAGE):
+            batch = requests[start:start + PAGE]
+            self.socket.sendall("".join(request + "\n" for request in batch).encode())
+            replies += [self.line() for _ in batch]
+        return replies
+
+    def ask(self, request):
+        return self.ask_all([request])[0]
+
+    def listing(self, request):
+        head = self.ask(request)
+        assert head.startswith("OK "), head
+        return [self.line() for _ in range(int(head[3:]))]
+
+    def consume(self, count):
+        """Reads and acknowledges exactly `count` events, and returns them without positions."""
+        events = []
+        while len(events) < count:
+            page = self.listing(f"READ web {PAGE} 60")
+            position = page[-1].split()[0]
+            assert self.ask(f"ACK web {position}") == f"OK {position}"
+            events += [line.split(" ", 1)[1] for line in page]
+        assert len(events) == count and self.listing("READ web 1") == []
+        return events
+
+
+@contextmanager
+def timed(what):
+    began = time.monotonic()
+    yield
+    print(f"{time.monotonic() - began:6.1f} s  {what}", flush=True)
+
+
+def upload_from_depots(scans, depots):
+    with ThreadPoolExecutor(depots) as pool:
+        parts = pool.map(lambda n: Client().ask_all(scans[n::depots]), range(depots))
+        return [reply for part in parts for reply in part]
+
+
+def late_depot(server):
+    """Every parcel's first scan is missing, and its bag is on one ship."""
+    bags = SCANS // 50
+    parcels = range(bags * 49)
+    scans = [
+        f"PACK in{n} p:{n}@first{n} c:{n // 49}@{f'in{n - 1}' if n % 49 else '-'}" for n in parcels
+    ] + [
+        f"PACK load{n} c:{n}@in{n * 49 + 48} c:ship@{f'load{n - 1}' if n else '-'}"
+        for n in range(bags)
+    ]
+    with timed(f"hold {len(scans):,} scans from 50 depots"):
+        assert all(reply.startswith("OK held") for reply in upload_from_depots(scans, 50))
+    if len(scans) == MAX_HELD:
+        assert Client().ask("MOVE extra p:extra@unknown") == "ERR full"
+
+    with timed("restart after a kill"):
+        server.kill()
+        server.start()
+
+    # A bag's first parcel holds back its 49, and each of the others holds back fewer.
+    with timed(f"rank {len(parcels):,} missing scans"):
+        counts = [int(line.split()[1]) for line in Client().listing(f"MISSING {PAGE}")]
+        assert counts == sorted((49 - n % 49 for n in parcels), reverse=True)[:PAGE]
+
+    with timed("upload the missing scans"):
+        firsts = [f"MOVE first{n} p:{n}@-" for n in reversed(parcels)]
+        assert set(upload_from_depots(firsts, 4)) == {"OK delivered"}
+    with timed("consume them"):
+        events = Client().consume(len(firsts) + len(scans))
+    order = {event.split()[0]: position for position, event in enumerate(events)}
+    for scan in scans:
+        _, name, *links = scan.split()
+        assert all(order[link.split("@")[1]] < order[name] for link in links if link[-1] != "-")
+
+    with timed(f"move the ship, be killed, and consume its {len(parcels):,} parcels' events"):
+        assert Client().ask(f"MOVE sail c:ship@load{bags - 1}") == "OK delivered"
+        server.kill()
+        server.start()
+        events = Client().consume(1 + len(parcels))
+    assert sorted(events[1:]) == sorted(f"sail CARRY p:{n} c:ship" for n in parcels)
+
+
+def long_chain(_server):
+    """Each scan waits for the one before, and for a missing scan of its own."""
+    numbers = range(SCANS)
+    scans = [f"MOVE k{n} p:k{n}@gap{n} c:k@{f'k{n - 1}' if n else '-'}" for n in numbers]
+    client = Client()
+    assert all(reply.startswith("OK held") for reply in client.ask_all(scans))
+    with timed(f"rank {SCANS:,} missing scans along one chain"):
+        expected = [f"gap{n} {SCANS - n} missing" for n in range(PAGE)]
+        assert client.listing(f"MISSING {PAGE}") == expected
+    with timed("release the chain"):
+        client.ask_all([f"MOVE gap{n} p:k{n}@-" for n in reversed(numbers)])
+        events = client.consume(2 * SCANS)
+    assert events[SCANS:] == [f"k{n} MOVE p:k{n}" for n in numbers]
+
+
+def deep_nesting(_server):
+    """One parcel is inside as many containers as there are scans."""
+    client = Client()
+    scans = ["PACK d0 p:deep@- c:d0@-"]
+    scans += [f"PACK d{n} c:d{n - 1}@d{n - 1} c:d{n}@-" for n in range(1, SCANS)]
+    top = f"c:d{SCANS - 1}@d{SCANS - 1}"
+    with timed(f"nest {SCANS:,} containers, and move them"):
+        assert set(client.ask_all(scans)) == {"OK delivered"}
+        assert client.ask(f"PACK loop {top} c:d0@d1") == "OK aside into_own_contents"
+        assert client.ask(f"MOVE lift {top}") == "OK delivered"
+        assert client.consume(SCANS + 2)[-1] == f"lift CARRY p:deep c:d{SCANS - 1}"
+
+
+def longest_lines(_server):
+    """A page of scans that reach every limit."""
+    def name(prefix, n):
+        return f"{prefix}{n}".ljust(64, "x")
+
+    links = " ".join(f"c:{name('box', n)}@{name('root', 0)}" for n in range(16))
+    scans = [f"MOVE {name('wide', n)} {links} -- {'é' * 128}" for n in range(PAGE)]
+    client = Client()
+    assert set(client.ask_all(scans)) == {f"OK held {name('root', 0)}"}
+    assert client.ask(f"MOVE {name('root', 0)} p:root@-") == "OK delivered"
+    assert all(event.endswith("é" * 128) for event in client.consume(PAGE + 1)[1:])
+
+
+def main():
+    server = Server()
+    try:
+        server.start()
+        for check in [late_depot, long_chain, longest_lines, deep_nesting]:
+            check(server)
+        server.process.terminate()
+        assert server.process.wait(10) == 0
+    finally:
+        server.kill()
+
+
+main()
