@@ -6,8 +6,9 @@ const sources_per_pass = 64  // Each has one bit of a u64.
 
 pub data Score { source: Size, targets: Size }
 
-// Returns the `limit` sources that reach the most targets, with the highest score first.
-// `components` has to be the graph's strongly connected components.
+// Returns the `limit` sources that reach the most targets, with the highest score first. A tie for
+// the last place may go either way. `components` has to be the graph's strongly connected
+// components.
 pub fn top_sources(
   edges: Graph,
   components: Components,
@@ -16,13 +17,57 @@ pub fn top_sources(
   limit: Size,
 ) -> List<Score> {
   var best = List<Score>(), masks = List.filled(components.count, u64(0))
-  for batch in sources.chunks(sources_per_pass) {
+  var losers = Losers(edges.node_count)
+  for group in upstream_first(edges, components, sources).chunks(sources_per_pass) {
+    batch = group.filter(source => is_target[source] or not losers.rule_out(edges, source))
+    if batch.is_empty() { continue }
+
     best += score_batch(edges, components, batch, is_target, edit masks)
     best.sort_by(score => -score.targets)
-    best.truncate(limit)
+    if best.size > limit {
+      for score in best.split_off(limit) { losers.add(edges, score.source) }
+    }
   }
 
   best
+}
+
+// What's reached by the sources that didn't make the top. Without this, a long chain with a source
+// at every link would take time in proportion to the square of its length.
+type Losers { is_reached: List<Bool>, reached_by: List<Size?> }
+
+fn Losers.new(node_count: Size) -> Losers {
+  Losers { is_reached: List.filled(node_count, false), reached_by: List.filled(node_count, none) }
+}
+
+fn Losers.add(edit self, edges: Graph, source: Size) {
+  for node in edges.mark_reached(edit @is_reached, [source], (_, _) => true) {
+    @reached_by[node] = source
+  }
+}
+
+// Whether one loser reaches all that this source leads to, so that it can't do any better.
+fn Losers.rule_out(self, edges: Graph, source: Size) -> Bool {
+  successors = edges.successors(source)
+  loser = @reached_by[successors.first() else return false]
+  loser is not none and successors.all(node => @reached_by[node] == loser)
+}
+
+// Orders the sources by how far down the graph they join it, so that early losers rule out many.
+fn upstream_first(edges: Graph, components: Components, sources: [Size]) -> List<Size> {
+  labels = components.labels
+  var depths = List.filled(components.count, 0)
+  for node in reverse components.order {
+    for next in edges.successors(node) {
+      depths[labels[next]] = max(depths[labels[next]], depths[labels[node]] + 1)
+    }
+  }
+
+  var ordered = copy sources
+  ordered.sort_by_int(
+    source => edges.successors(source).map(next => depths[labels[next]]).min() else 0
+  )
+  ordered
 }
 
 // Scores a batch in one pass over what it reaches. Each component's mask has a bit for each source
