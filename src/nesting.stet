@@ -1,5 +1,5 @@
 // What is inside what, as of the end of the feed.
-part proofs/nesting
+part proofs/nesting, proofs/walk
 
 import server/store
 import ./scan { Item }
@@ -9,13 +9,14 @@ pub type Refusal = into_itself | into_own_contents
 
 data NestingIndexes { container: store.Index<Item> }
 
-NestingIndexes is store.Indexes<Item, Item> {
-  fn add_keys(edit self, _item: Item, container: Item) { @container.add(container) }
+NestingIndexes is store.Indexes<Text, Item> {
+  fn add_keys(edit self, _item: Text, container: Item) { @container.add(container) }
 }
 
 pub type Nesting {
-  // The container that each item is directly inside. An item that's in none has no row.
-  containers: store.Table<Item, Item, store.InMemory, NestingIndexes> = store.Table(),
+  // The container that each item is directly inside. An item that's in none has no row. The keys
+  // are Items, but the prover only knows the order of a range if their type is a plain Text.
+  containers: store.Table<Text, Item, store.InMemory, NestingIndexes> = store.Table(),
 }
 
 pub Nesting is store.Tables
@@ -52,6 +53,12 @@ pub spec fn Nesting.differs_only_at(self, before: Nesting, item: Item) -> Bool {
   every other: Item {
     other == item or @container_of(other) == before.container_of(other)
   }
+}
+
+// Whether a walk from `root` that has got to `reached` has come to `item`.
+pub spec fn Nesting.has_visited(self, root: Item, reached: Item, item: Item) -> Bool {
+  opaque
+  @encloses(root, item) and not @is_ahead(reached, item)
 }
 
 // ## Packing
@@ -99,26 +106,78 @@ pub fn Nesting.unpack(edit self, item: Item) {
   proof makes_no_loop(old self, self, item)
 }
 
+// ## Contents
+
 pub fn Nesting.directly_inside(self, container: Item) -> List<Item> {
-  @containers.all_with_key(it => it.container, container).keys()
+  @containers.all_with_key(it => it.container, container).keys().map(label => Item(label))
 }
 
 // Takes one step of a depth-first walk through all that's inside `root`, which begins with
 // `reached` at the root. A walk's whole state is one item, so it's cheap to save and to resume.
 pub fn Nesting.next_inside(self, root: Item, reached: Item) -> Item? {
-  if @next_child(reached, none) is some(child) { return child }
+  proved require @has_no_loops(), @is_within(reached, root)
 
+  // It visits just one more item, and ends only when it has visited them all.
+  claim if result is some(next) {
+    @is_within(next, root) and not @has_visited(root, reached, next) and every item: Item {
+      @has_visited(root, next, item) == (item == next or @has_visited(root, reached, item))
+    }
+  }
+
+  claim if result is none {
+    every item: Item { @has_visited(root, reached, item) == @encloses(root, item) }
+  }
+
+  if @first_child(reached) is some(child) {
+    proof step_down(self, reached, child)
+    proof visits_one_more(self, root, reached, child)
+    return child
+  }
+
+  proof nothing_below(self, reached)
   var finished = reached
   while finished != root {
+    invariant @is_within(finished, root)
+    invariant every item: Item {
+      @is_ahead(reached, item) == @is_in_later_branch(finished, item)
+    }
+
+    proof one_level(self, finished, root)
+    spec last = finished
+
     container = @containers.get(finished) else panic("a walk stays inside its root")
-    if @next_child(container, finished) is some(sibling) { return sibling }
+    if @next_sibling(container, finished) is some(sibling) {
+      proof step_across(self, container, last, sibling)
+      proof visits_one_more(self, root, reached, sibling)
+      return sibling
+    }
+
+    proof step_up(self, container, last)
     finished = container
   }
 
+  proof nothing_later_within(self, root)
   none
 }
 
-// The first item that's directly inside `container` and sorts after `previous`.
-fn Nesting.next_child(self, container: Item, previous: Item?) -> Item? {
-  @containers.all_with_key(it => it.container, container).after(previous).limit(1).keys().first()
+fn Nesting.first_child(self, container: Item) -> Item? {
+  claim if result is some(first) { @container_of(first) == some(container) }
+  claim every item: Item {
+    if @container_of(item) == some(container) { result is some(first) and first <= item }
+  }
+
+  Item(try @containers.all_with_key(it => it.container, container).limit(1).keys().first())
+}
+
+fn Nesting.next_sibling(self, container: Item, last: Item) -> Item? {
+  claim if result is some(next) { @container_of(next) == some(container) and last < next }
+  claim every item: Item {
+    if @container_of(item) == some(container) and last < item {
+      result is some(next) and next <= item
+    }
+  }
+
+  Item(
+    try @containers.all_with_key(it => it.container, container).after(last).limit(1).keys().first()
+  )
 }
