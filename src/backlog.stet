@@ -31,6 +31,8 @@ pub Backlog is store.Tables
 
 pub fn Backlog.new() -> Backlog { Backlog {} }
 
+pub spec fn Backlog.scan(self, id: ScanId) -> Scan? { @held.row(id)?.scan }
+
 pub fn Backlog.hold(edit self, upload: Upload, take obstacle: Obstacle) {
   @held.put(upload.id, Held { scan: upload.scan, obstacle })
 }
@@ -54,6 +56,9 @@ pub fn Backlog.has_releases(self) -> Bool { @releases.size() > 0 }
 // Returns a scan that awaits the oldest release, for the caller to deliver or to hold again. If
 // there's none left, it forgets that release.
 pub fn Backlog.next_released(edit self) -> Upload? {
+  claim identical(@held, old @held)
+  claim if result is some(upload) { @scan(upload.id) == some(upload.scan) }
+
   [(position, released)] = @releases.all().limit(1).to_list() else return none
   [(id, held)] = @held.all_with_key(it => it.awaited, released).limit(1).to_list() else {
     @releases.remove(position)

@@ -7,7 +7,7 @@ data Event { scan: ScanId, carried: Item? }
 
 pub type Feed {
   pub readonly size: Size = 0,
-  latest: ScanId? = none,  // the scan that was delivered last
+  pub readonly latest: ScanId? = none,  // the scan that was delivered last
   events: store.Table<Int, Event, store.OnDisk> = store.Table(),  // by position, from 1
   delivered: store.Table<ScanId, Scan, store.OnDisk> = store.Table(),
 }
@@ -16,12 +16,82 @@ pub Feed is store.Tables
 
 pub fn Feed.new() -> Feed { Feed {} }
 
+// ## What the claims mean
+
+pub spec fn Feed.scan(self, id: ScanId) -> Scan? { @delivered.row(id) }
+
+pub spec fn Feed.has_event(self, id: ScanId, carried: Item?) -> Bool {
+  any position: Int { @events.row(position) == some(Event { scan: id, carried }) }
+}
+
+pub spec fn Feed.is_ready_for(self, scan: Scan) -> Bool {
+  every id: ScanId {
+    if scan.names(id) { @scan(id) is not none }
+  }
+}
+
+// Each event comes after every event of each scan that its own scan names, and each of those has
+// one.
+spec fn Feed.has_causes_first(self) -> Bool {
+  every position: Int {
+    every cause: ScanId {
+      if @events.row(position) is some(event)
+          and @scan(event.scan) is some(scan)
+          and scan.names(cause) {
+        @has_event(cause, none) and every other: Int {
+          if @events.row(other)?.scan == some(cause) { other < position }
+        }
+      }
+    }
+  }
+}
+
+spec fn Feed.has_no_repeats(self) -> Bool {
+  every one: Int {
+    every other: Int {
+      if @events.row(one) is not none and @events.row(one) == @events.row(other) { one == other }
+    }
+  }
+}
+
+// The two tables agree, and the latest scan is one that no other names.
+spec fn Feed.is_consistent(self) -> Bool {
+  (every position: Int {
+    (@events.row(position) is not none) == (1 <= position <= @size)
+  })
+    and (every position: Int {
+      if @events.row(position) is some(event) { @scan(event.scan) is not none }
+    })
+    and (every id: ScanId {
+      if @scan(id) is some(scan) { @has_event(id, none) and @is_ready_for(scan) }
+    })
+    and if @latest is some(latest) {
+      @scan(latest) is not none and every id: ScanId {
+        if @scan(id) is some(scan) { not scan.names(latest) }
+      }
+    }
+}
+
+pub spec fn Feed.is_valid(self) -> Bool {
+  opaque
+  @has_causes_first() and @has_no_repeats() and @is_consistent()
+}
+
+// ## Writing
+
 pub fn Feed.delivered_scan(self, id: ScanId) -> Scan? { @delivered.get(id) }
 
 pub fn Feed.undelivered_predecessors(self, scan: Scan) -> List<ScanId> {
+  claim every id: ScanId { result.has(id) == (scan.names(id) and @scan(id) is none) }
+
   var undelivered = List<ScanId>()
-  for id in scan.predecessors() {
-    if not @delivered.has(id) { undelivered.push_unique(id) }
+  for at, link in scan.links {
+    invariant every id: ScanId {
+      undelivered.has(id)
+        == (@scan(id) is none and any i in 0..at { scan.links[i].previous == some(id) })
+    }
+
+    if link.previous is some(id) and not @delivered.has(id) { undelivered.push_unique(id) }
   }
 
   undelivered
@@ -29,6 +99,16 @@ pub fn Feed.undelivered_predecessors(self, scan: Scan) -> List<ScanId> {
 
 // Adds a scan's own event.
 pub fn Feed.deliver(edit self, upload: Upload) {
+  proved require @is_ready_for(upload.scan)
+  claim @latest == some(upload.id)
+  claim every id: ScanId {
+    @scan(id) == if id == upload.id { some(upload.scan) } else { (old self).scan(id) }
+  }
+
+  claim if (old self).is_valid() {
+    @is_valid() and every parcel: Item { not @has_event(upload.id, parcel) }
+  }
+
   @delivered.insert(upload.id, upload.scan)
   @latest = upload.id
   @append(Event { scan: upload.id, carried: none })
@@ -36,6 +116,21 @@ pub fn Feed.deliver(edit self, upload: Upload) {
 
 // Adds an event for a parcel that the latest scan carried.
 pub fn Feed.carry(edit self, parcel: Item) {
+  claim if (old self).is_valid()
+      and @latest is some(latest)
+      and not (old self).has_event(latest, parcel) {
+    @is_valid()
+  }
+
+  claim @latest == old @latest
+  claim every id: ScanId { @scan(id) == (old self).scan(id) }
+  claim every id: ScanId {
+    every item: Item {
+      @has_event(id, item)
+        == ((old self).has_event(id, item) or (@latest == some(id) and item == parcel))
+    }
+  }
+
   @append(Event { scan: @latest else panic("a movement was delivered"), carried: parcel })
 }
 
@@ -43,6 +138,8 @@ fn Feed.append(edit self, take event: Event) {
   @size += 1
   @events.insert(@size, event)
 }
+
+// ## Reading
 
 // An event as a consumer sees it.
 pub data Entry { position: Int, id: ScanId, scan: Scan, carried: Item? }

@@ -115,29 +115,29 @@ pub fn Nesting.directly_inside(self, container: Item) -> List<Item> {
 // Takes one step of a depth-first walk through all that's inside `root`, which begins with
 // `reached` at the root. A walk's whole state is one item, so it's cheap to save and to resume.
 pub fn Nesting.next_inside(self, root: Item, reached: Item) -> Item? {
-  proved require @has_no_loops(), @is_within(reached, root)
+  spec is_on_course = @has_no_loops() and @is_within(reached, root)
 
   // It visits just one more item, and ends only when it has visited them all.
-  claim if result is some(next) {
+  claim if is_on_course and result is some(next) {
     @is_within(next, root) and not @has_visited(root, reached, next) and every item: Item {
       @has_visited(root, next, item) == (item == next or @has_visited(root, reached, item))
     }
   }
 
-  claim if result is none {
+  claim if is_on_course and result is none {
     every item: Item { @has_visited(root, reached, item) == @encloses(root, item) }
   }
 
   if @first_child(reached) is some(child) {
     proof step_down(self, reached, child)
-    proof visits_one_more(self, root, reached, child)
+    proof if is_on_course { visits_one_more(self, root, reached, child) }
     return child
   }
 
   proof nothing_below(self, reached)
   var finished = reached
   while finished != root {
-    invariant @is_within(finished, root)
+    invariant if is_on_course { @is_within(finished, root) }
     invariant every item: Item {
       @is_ahead(reached, item) == @is_in_later_branch(finished, item)
     }
@@ -148,7 +148,7 @@ pub fn Nesting.next_inside(self, root: Item, reached: Item) -> Item? {
     container = @containers.get(finished) else panic("a walk stays inside its root")
     if @next_sibling(container, finished) is some(sibling) {
       proof step_across(self, container, last, sibling)
-      proof visits_one_more(self, root, reached, sibling)
+      proof if is_on_course { visits_one_more(self, root, reached, sibling) }
       return sibling
     }
 
@@ -156,7 +156,7 @@ pub fn Nesting.next_inside(self, root: Item, reached: Item) -> Item? {
     finished = container
   }
 
-  proof nothing_later_within(self, root)
+  proof if is_on_course { nothing_later_within(self, root) }
   none
 }
 

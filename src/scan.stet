@@ -38,7 +38,10 @@ pub fn Scan.container(self) -> Item {
   @links[1].item
 }
 
-pub fn Scan.predecessors(self) -> List<ScanId> { @links.filter_map(link => link.previous) }
+// Whether `id` is one of the scan's predecessors.
+pub spec fn Scan.names(self, id: ScanId) -> Bool {
+  any link in @links { link.previous == some(id) }
+}
 
 pub fn is_parcel(label: Str) -> Bool { label.starts_with("p:") }
 

@@ -35,7 +35,60 @@ pub const database = saved_state.Database<State>.new()
 pub fn State.new() -> State { State {} }
 
 pub State is saved_state.Stored {
-  fn rules(_before: State, _after: State, edit _tx: saved_state.Tx) {}
+  fn rules(before: State, after: State, edit _tx: saved_state.Tx) {
+    proved require if before.is_valid() { after.is_valid() }
+  }
+}
+
+// ## What the claims mean
+
+pub spec fn State.is_valid(self) -> Bool {
+  @feed.is_valid()
+    and @nesting.has_no_loops()
+    and @carries_exactly()
+    and every id: ScanId { @backlog.scan(id) is none or @feed.scan(id) is none }
+}
+
+pub proof fn new_state_is_valid() { claim State.new().is_valid() }
+
+// The latest scan has an event for each parcel inside the container that it moves, if any, and for
+// nothing else. Until the movement is finished, it has those that the walk has come to.
+spec fn State.carries_exactly(self) -> Bool {
+  latest = @feed.latest else return @movement is none
+  scan = @feed.scan(latest) else return false
+  moves_container = scan.action is :move and is_container(scan.item())
+  if @movement is some(Movement { container, reached }) {
+    moves_container
+      and container == scan.item()
+      and @nesting.is_within(reached, container)
+      and every item: Item {
+        @feed.has_event(latest, item)
+          == (is_parcel(item) and @nesting.has_visited(container, reached, item))
+      }
+  } else {
+    every item: Item {
+      @feed.has_event(latest, item)
+        == (moves_container and is_parcel(item) and @nesting.encloses(scan.item(), item))
+    }
+  }
+}
+
+// The scan that has this id, whether it's delivered or held.
+spec fn State.scan(self, id: ScanId) -> Scan? { @feed.scan(id) else @backlog.scan(id) }
+
+spec fn State.keeps_scans_of(self, before: State) -> Bool {
+  every id: ScanId { before.scan(id) is none or @scan(id) == before.scan(id) }
+}
+
+spec fn State.honors(self, receipts: [Receipt], uploads: [Upload]) -> Bool {
+  receipts.size <= uploads.size and every i, receipt in receipts {
+    if receipt is :accepted(_) { @scan(uploads[i].id) == some(uploads[i].scan) }
+  }
+}
+
+spec fn State.would_loop(self, scan: Scan) -> Bool {
+  scan.action is :pack
+    and (scan.container() == scan.item() or @nesting.encloses(scan.item(), scan.container()))
 }
 
 // ## Consumers
@@ -63,6 +116,9 @@ pub fn State.status(self, id: ScanId) -> Status fails Rejection {
 
 // Drops a scan that hasn't been delivered, so that a correction can take its id.
 pub fn State.withdraw(edit self, id: ScanId) fails Rejection {
+  claim if (old self).is_valid() { @is_valid() }
+  claim every other: ScanId { other == id or @scan(other) == (old self).scan(other) }
+
   if @status(id) is :delivered { fail Rejection.delivered }
   @backlog.remove(id)
 }
@@ -80,8 +136,17 @@ pub fn State.advance(
   max_steps: Size,
   max_held: Size,
 ) -> List<Receipt> {
+  spec was_valid = (old self).is_valid()
+  claim if was_valid {
+    @is_valid() and @keeps_scans_of(old self) and @honors(result, uploads)
+  }
+
   var receipts = List<Receipt>()
   for _ in 0..max_steps {
+    invariant if was_valid {
+      @is_valid() and @keeps_scans_of(old self) and @honors(receipts, uploads)
+    }
+
     if @movement is some(movement) {
       @continue_movement(movement)
     } else if @backlog.has_releases() {
@@ -95,6 +160,9 @@ pub fn State.advance(
 }
 
 fn State.continue_movement(edit self, movement: Movement) {
+  proved require @movement == some(movement)
+  claim if (old self).is_valid() { @is_valid() and @keeps_scans_of(old self) }
+
   next = @nesting.next_inside(movement.container, movement.reached)
   if next is some(item) and is_parcel(item) { @feed.carry(item) }
   @movement = next.map(reached => Movement { container: movement.container, reached })
@@ -102,6 +170,10 @@ fn State.continue_movement(edit self, movement: Movement) {
 
 // Sending the same scan again changes nothing, so a depot can always retry.
 fn State.accept(edit self, upload: Upload, max_held: Size) -> Receipt {
+  proved require @movement is none
+  claim if (old self).is_valid() { @is_valid() and @keeps_scans_of(old self) }
+  claim if result is :accepted(_) { @scan(upload.id) == some(upload.scan) }
+
   if @feed.delivered_scan(upload.id) is some(known) {
     return if known == upload.scan { :accepted(:delivered) } else { :rejected(:conflict) }
   }
@@ -123,6 +195,34 @@ fn State.accept(edit self, upload: Upload, max_held: Size) -> Receipt {
 
 // Delivers a scan that's new or held, or else records why it can't be delivered yet.
 fn State.place(edit self, upload: Upload) -> Status {
+  proved require @movement is none
+  claim if (old self).is_valid() and (old @feed).scan(upload.id) is none {
+    @is_valid()
+      and (result is :delivered) == (@feed.scan(upload.id) is not none)
+      and every id: ScanId {
+        @scan(id) == if id == upload.id { some(upload.scan) } else { (old self).scan(id) }
+      }
+  }
+
+  // A scan that's ready is delivered, unless it would put a container inside itself.
+  spec is_ready = (old @feed).is_ready_for(upload.scan)
+  spec would_loop = (old self).would_loop(upload.scan)
+  claim match result {
+    :delivered => is_ready and not would_loop
+    :held(:refused(_)) => is_ready and would_loop
+    :held(:awaits(_)) => not is_ready
+  }
+
+  // Only a delivered scan changes what's inside what, and only for the item that it's about.
+  spec item = upload.scan.item()
+  claim @nesting.differs_only_at(old @nesting, item)
+  claim @nesting.container_of(item) == match (result, upload.scan.action) {
+    (:delivered, :pack) => some(upload.scan.container())
+    (:delivered, :unpack) => none
+    else => (old @nesting).container_of(item)
+  }
+
+  proof nesting.walk_begins(@nesting, item)
   awaited = @feed.undelivered_predecessors(upload.scan)
   if not awaited.is_empty() { return @hold(upload, :awaits(awaited)) }
   if @apply(upload.scan) is some(refusal) { return @hold(upload, :refused(refusal)) }
