@@ -20,6 +20,20 @@ pub fn Consumers.position(self, consumer: Consumer) -> Size { @positions.get(con
 // repeated acknowledgment changes nothing.
 pub fn Consumers.acknowledge(edit self, consumer: Consumer, position: Size, feed_size: Size) -> Size
     fails Rejection {
+  claim if succeeds {
+    result == max(position, (old self).position(consumer)) and @position(consumer) == result
+  }
+
+  claim if position > feed_size {
+    fails :ahead
+  } else if (old @positions).size() < max_consumers {
+    succeeds
+  }
+
+  claim every other: Consumer {
+    if fails or other != consumer { @position(other) == (old self).position(other) }
+  }
+
   if position > feed_size { fail Rejection.ahead }
   if position <= @position(consumer) { return @position(consumer) }
   if @positions.size() >= max_consumers and not @positions.has(consumer) { fail Rejection.full }

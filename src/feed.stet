@@ -139,6 +139,12 @@ fn Feed.append(edit self, take event: Event) {
   @events.insert(@size, event)
 }
 
+// Whether this change has left every earlier event and scan as it was.
+pub fn Feed.only_adds_to(self, before: Feed) -> Bool {
+  @events.all_old_rows(before.events, _ => false)
+    and @delivered.all_old_rows(before.delivered, _ => false)
+}
+
 // ## Reading
 
 // An event as a consumer sees it.

@@ -35,7 +35,9 @@ pub const database = saved_state.Database<State>.new()
 pub fn State.new() -> State { State {} }
 
 pub State is saved_state.Stored {
-  fn rules(before: State, after: State, edit _tx: saved_state.Tx) {
+  fn rules(before: State, after: State, edit tx: saved_state.Tx) {
+    feed_only_grew = tx.keeps_rule("the feed only grows", after.feed.only_adds_to(before.feed))
+    proved require feed_only_grew
     proved require if before.is_valid() { after.is_valid() }
   }
 }

@@ -123,3 +123,16 @@ test "a full backlog still takes repeats, and the scans that can empty it" {
   expect state.order() == "a b"
   expect state.backlog.held.size() == 0
 }
+
+test "the rules refuse a change that takes events out of the feed" {
+  var earlier = State {}
+  _ = upload(edit earlier, ["MOVE a p:1@-"])
+  var later = copy earlier
+  _ = upload(edit later, ["MOVE b p:1@a"])
+
+  var tx = saved_state.fake_tx("", Moment.epoch())
+  saved_state.run_rules(earlier, later, edit tx)
+  expect tx.broken_rule is none
+  saved_state.run_rules(later, earlier, edit tx)
+  expect tx.broken_rule is not none
+}
