@@ -9,12 +9,24 @@ pub type Obstacle =
 
 pub data Held { scan: Scan, obstacle: Obstacle }
 
+pub spec fn Held.awaits(self, id: ScanId) -> Bool { @obstacle is :awaits(ids) and ids.has(id) }
+
 pub data HeldIndexes { awaited: store.Index<ScanId>, aside: store.Index<ScanId> }
 
 pub HeldIndexes is store.Indexes<ScanId, Held> {
   fn add_keys(edit self, id: ScanId, held: Held) {
+    claim every key: ScanId {
+      @awaited.has(key) == ((old @awaited).has(key) or held.awaits(key))
+    }
+
     match held.obstacle {
-      :awaits(predecessors) => for predecessor in predecessors { @awaited.add(predecessor) }
+      :awaits(predecessors) => for at, predecessor in predecessors {
+        invariant every key: ScanId {
+          @awaited.has(key) == ((old @awaited).has(key) or predecessors[..at].has(key))
+        }
+
+        @awaited.add(predecessor)
+      }
       :refused(_) => @aside.add(id)
     }
   }
@@ -33,6 +45,21 @@ pub fn Backlog.new() -> Backlog { Backlog {} }
 
 pub spec fn Backlog.scan(self, id: ScanId) -> Scan? { @held.row(id)?.scan }
 
+pub spec fn Backlog.is_awaited(self, id: ScanId) -> Bool {
+  any waiter: ScanId { @held.row(waiter) is some(held) and held.awaits(id) }
+}
+
+pub spec fn Backlog.is_released(self, id: ScanId) -> Bool {
+  any position: Int { @releases.row(position) == some(id) }
+}
+
+// Whether each release that some scan awaits has been kept.
+pub spec fn Backlog.keeps_releases_of(self, before: Backlog) -> Bool {
+  every id: ScanId {
+    if before.is_released(id) and @is_awaited(id) { @is_released(id) }
+  }
+}
+
 pub fn Backlog.hold(edit self, upload: Upload, take obstacle: Obstacle) {
   @held.put(upload.id, Held { scan: upload.scan, obstacle })
 }
@@ -47,16 +74,24 @@ pub fn Backlog.set_aside(self, after: ScanId?, limit: Size) -> List<(ScanId, Hel
 
 // Records that a scan has been delivered at this position.
 pub fn Backlog.release(edit self, id: ScanId, position: Size) {
+  claim @held.row(id) is none
+    and every other: ScanId { other == id or @held.row(other) == (old @held).row(other) }
+  claim @keeps_releases_of(old self) and if @is_awaited(id) { @is_released(id) }
+
   if @held.has(id) { @held.remove(id) }
   if @held.count_by(it => it.awaited, id) > 0 { @releases.insert(position, id) }
 }
 
-pub fn Backlog.has_releases(self) -> Bool { @releases.size() > 0 }
+pub fn Backlog.has_releases(self) -> Bool {
+  claim result or every id: ScanId { not @is_released(id) }
+
+  @releases.size() > 0
+}
 
 // Returns a scan that awaits the oldest release, for the caller to deliver or to hold again. If
 // there's none left, it forgets that release.
 pub fn Backlog.next_released(edit self) -> Upload? {
-  claim identical(@held, old @held)
+  claim identical(@held, old @held) and @keeps_releases_of(old self)
   claim if result is some(upload) { @scan(upload.id) == some(upload.scan) }
 
   [(position, released)] = @releases.all().limit(1).to_list() else return none

@@ -5,7 +5,7 @@
 // until it's finished.
 import server/saved_state
 import server/store
-import ./backlog { Backlog, Obstacle }
+import ./backlog { Backlog, Held, Obstacle }
 import ./consumers { Consumer, Consumers }
 import ./feed { Entry, Feed }
 import ./nesting { Nesting, Refusal }
@@ -48,6 +48,7 @@ pub spec fn State.is_valid(self) -> Bool {
   @feed.is_valid()
     and @nesting.has_no_loops()
     and @carries_exactly()
+    and @forgets_no_scan()
     and every id: ScanId { @backlog.scan(id) is none or @feed.scan(id) is none }
 }
 
@@ -71,6 +72,18 @@ spec fn State.carries_exactly(self) -> Bool {
     every item: Item {
       @feed.has_event(latest, item)
         == (moves_container and is_parcel(item) and @nesting.encloses(scan.item(), item))
+    }
+  }
+}
+
+// A scan that's waiting awaits some of its own predecessors, and if one has been delivered, the
+// queue is going to look at the scan again.
+spec fn State.forgets_no_scan(self) -> Bool {
+  every waiter: ScanId {
+    if @backlog.held.row(waiter) is some(Held { scan, obstacle: :awaits(ids) }) {
+      ids.size > 0 and every id in ids {
+        scan.names(id) and (@feed.scan(id) is none or @backlog.is_released(id))
+      }
     }
   }
 }
@@ -128,7 +141,18 @@ pub fn State.withdraw(edit self, id: ScanId) fails Rejection {
 // ## Delivery
 
 // Whether the last scan that was accepted still has consequences to work through.
-pub fn State.is_busy(self) -> Bool { @movement is not none or @backlog.has_releases() }
+pub fn State.is_busy(self) -> Bool {
+  // Once it isn't, no scan whose predecessors have all been delivered is still waiting.
+  claim if @is_valid() and not result {
+    every id: ScanId {
+      if @backlog.held.row(id) is some(Held { scan, obstacle: :awaits(_) }) {
+        not @feed.is_ready_for(scan)
+      }
+    }
+  }
+
+  @movement is not none or @backlog.has_releases()
+}
 
 // Works through unfinished consequences and then the uploads, in order, for at most `max_steps`.
 // Returns a receipt for each upload that it reached.
@@ -174,7 +198,11 @@ fn State.continue_movement(edit self, movement: Movement) {
 fn State.accept(edit self, upload: Upload, max_held: Size) -> Receipt {
   proved require @movement is none
   claim if (old self).is_valid() { @is_valid() and @keeps_scans_of(old self) }
-  claim if result is :accepted(_) { @scan(upload.id) == some(upload.scan) }
+  claim match result {
+    :accepted(_) => @scan(upload.id) == some(upload.scan)
+    :rejected(:conflict) => (old self).scan(upload.id) is some(other) and other != upload.scan
+    :rejected(reason) => reason is :full and @backlog.held.size() >= max_held
+  }
 
   if @feed.delivered_scan(upload.id) is some(known) {
     return if known == upload.scan { :accepted(:delivered) } else { :rejected(:conflict) }
