@@ -85,12 +85,7 @@ pub fn Feed.undelivered_predecessors(self, scan: Scan) -> List<ScanId> {
   claim every id: ScanId { result.has(id) == (scan.names(id) and @scan(id) is none) }
 
   var undelivered = List<ScanId>()
-  for at, link in scan.links {
-    invariant every id: ScanId {
-      undelivered.has(id)
-        == (@scan(id) is none and any i in 0..at { scan.links[i].previous == some(id) })
-    }
-
+  for link in scan.links {
     if link.previous is some(id) and not @delivered.has(id) { undelivered.push_unique(id) }
   }
 

@@ -89,7 +89,6 @@ pub fn Nesting.pack(edit self, item: Item, container: Item) -> Refusal? {
 
   claim if (old self).has_no_loops() { @has_no_loops() }
 
-  proof one_level(self, container, item)
   if container == item { return :into_itself }
   if @is_inside(container, item) { return :into_own_contents }
   @containers.put(item, container)

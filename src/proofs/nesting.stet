@@ -4,17 +4,6 @@ part of nesting
 proof fn one_level(nesting: Nesting, item: Item, outer: Item) {
   claim nesting.is_within(item, outer) == (item == outer or nesting.encloses(outer, item))
 
-  if item == outer { within_after(nesting, item, outer, 0) }
-  prove every levels: Levels {
-    if nesting.leads_out(item, outer, levels.count) {
-      item == outer or nesting.encloses(outer, item)
-    }
-  } by {
-    if levels.count > 0 and nesting.container_of(item) is some(container) {
-      within_after(nesting, container, outer, levels.count - 1)
-    }
-  }
-
   if nesting.container_of(item) is some(container) {
     prove every levels: Levels {
       if nesting.leads_out(container, outer, levels.count) { nesting.is_within(item, outer) }
@@ -27,9 +16,6 @@ proof fn one_level(nesting: Nesting, item: Item, outer: Item) {
 proof fn within_after(nesting: Nesting, item: Item, outer: Item, count: Int) {
   require nesting.leads_out(item, outer, count)
   claim nesting.is_within(item, outer)
-
-  spec levels = Levels { count }
-  prove nesting.leads_out(item, outer, levels.count)
 }
 
 proof fn transitive(nesting: Nesting, item: Item, middle: Item, outer: Item) {
@@ -80,8 +66,6 @@ proof fn makes_no_loop(before: Nesting, after: Nesting, moved: Item) {
         was_within_by_levels(before, after, moved, container, item, levels.count)
       }
 
-      prove was_within(before, after, moved, container, item)
-
       if after.container_of(moved) is some(target) {
         one_level(before, item, moved)
         transitive(before, target, item, moved)
@@ -110,7 +94,6 @@ proof fn was_within_by_levels(
   claim was_within(before, after, moved, item, outer)
 
   one_level(before, item, outer)
-  one_level(before, item, moved)
   if levels > 0 and after.container_of(item) is some(container) {
     was_within_by_levels(before, after, moved, container, outer, levels - 1)
   }

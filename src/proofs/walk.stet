@@ -27,8 +27,6 @@ spec fn Nesting.are_siblings(self, one: Item, other: Item) -> Bool {
 pub proof fn walk_begins(nesting: Nesting, root: Item) {
   claim nesting.is_within(root, root)
   claim every item: Item { not nesting.has_visited(root, root, item) }
-
-  one_level(nesting, root, root)
 }
 
 // ## The steps of a walk
@@ -45,8 +43,6 @@ proof fn step_down(nesting: Nesting, container: Item, first: Item) {
     one_level(nesting, item, first)
     later_branch_one_level(nesting, first, item)
     through_a_child(nesting, item, container)
-    prove nesting.encloses(container, item)
-      == (nesting.is_within(item, first) or nesting.is_in_later_sibling(first, item))
   }
 }
 
@@ -71,8 +67,6 @@ proof fn step_across(nesting: Nesting, container: Item, last: Item, next: Item) 
     one_level(nesting, item, next)
     later_branch_one_level(nesting, last, item)
     later_branch_one_level(nesting, next, item)
-    prove nesting.is_in_later_sibling(last, item)
-      == (nesting.is_within(item, next) or nesting.is_in_later_sibling(next, item))
   }
 }
 
@@ -86,7 +80,6 @@ proof fn step_up(nesting: Nesting, container: Item, last: Item) {
     nesting.is_in_later_branch(last, item) == nesting.is_in_later_branch(container, item)
   } by {
     later_branch_one_level(nesting, last, item)
-    prove not nesting.is_in_later_sibling(last, item)
   }
 }
 
@@ -103,7 +96,6 @@ proof fn visits_one_more(nesting: Nesting, root: Item, reached: Item, next: Item
   }
 
   one_level(nesting, next, root)
-  one_level(nesting, next, next)
   not_later_if_within(nesting, next, next)
 }
 
@@ -144,9 +136,6 @@ proof fn not_later_if_within(nesting: Nesting, reached: Item, item: Item) {
       if nesting.are_siblings(branch, later) and nesting.is_within(item, later) { branch == later }
     } by {
       one_way_out(nesting, item, branch, later)
-      one_level(nesting, branch, later)
-      one_level(nesting, later, branch)
-      prove not nesting.encloses(branch, branch) and not nesting.encloses(later, later)
     }
   }
 }
@@ -169,8 +158,6 @@ proof fn one_way_out_by_levels(nesting: Nesting, item: Item, one: Item, other: I
   require nesting.leads_out(item, one, levels), nesting.is_within(item, other)
   claim nesting.is_within(one, other) or nesting.is_within(other, one)
 
-  within_after(nesting, item, one, levels)
-  one_level(nesting, item, other)
   if levels > 0 and item != other and nesting.container_of(item) is some(container) {
     one_way_out_by_levels(nesting, container, one, other, levels - 1)
   }
@@ -200,9 +187,7 @@ proof fn through_a_child(nesting: Nesting, item: Item, outer: Item) {
       nesting.encloses(outer, item)
     }
   } by {
-    one_level(nesting, outer, outer)
     one_level(nesting, child, outer)
-    one_level(nesting, item, child)
     if nesting.container_of(item) is some(container) {
       transitive(nesting, container, child, outer)
     }
@@ -222,10 +207,5 @@ proof fn through_a_child_by_levels(
   one_level(nesting, item, item)
   if levels > 0 and nesting.container_of(container) is some(next) {
     through_a_child_by_levels(nesting, container, next, outer, levels - 1)
-    prove every child: Item {
-      if nesting.is_within(container, child) { nesting.is_within(item, child) }
-    } by {
-      one_level(nesting, item, child)
-    }
   }
 }
