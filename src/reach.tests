@@ -34,3 +34,17 @@ test "the top sources are those that a search from each one finds" (seed: u64, s
     expect score.targets == count_by_search(successors, is_target, score.source)
   }
 }
+
+test "a source can win by reaching what two losers reach separately" {
+  // Each source of the first pass leads to a target of its own, by way of one other node.
+  successors = List.filled_by(3 * 64 + 1, node => {
+    if node < 128 { [node + 64] } else if node < 192 { List<Int>() } else { [140, 150] }
+  })
+
+  is_target = List.filled_by(successors.size, node => 128 <= node < 192)
+  sources = List.filled_by(64, node => Size(node)) + [192]
+
+  edges = Graph.of_lists(successors)
+  expect top_sources(edges, edges.strongly_connected_components(), sources, is_target, 1)
+    == [Score { source: 192, targets: 2 }]
+}
