@@ -71,6 +71,7 @@ fn Effects.add_contents(edit self, nesting: Nesting) {
   var node = 0
   while node < @names.size {
     if is_container(@names.key_at(node)) {
+      // allow(slow-guard): a label is short.
       container = Item(@names.key_at(node))
       for item in nesting.directly_inside(container) { @edges.push((node, @node(item))) }
     }

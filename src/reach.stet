@@ -41,6 +41,7 @@ fn Losers.new(node_count: Size) -> Losers {
 }
 
 fn Losers.add(edit self, edges: Graph, source: Size) {
+  // allow(slow-guard): there is only one start to check.
   for node in edges.mark_reached(edit @is_reached, [source], (_, _) => true) {
     @reached_by[node] = source
   }
@@ -83,6 +84,7 @@ fn score_batch(
   for bit, source in batch { masks[labels[source]] |= u64(1) << bit }
 
   // In this order, a node comes after every other component that leads to it.
+  // allow(slow-guard): there are at most 64 starts to check.
   reached = edges.postorder(batch.map(source => Int(source)))
   var tally = Tally {}
   for node in reverse reached {

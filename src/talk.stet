@@ -29,6 +29,7 @@ pub const options: listener.Options = listener.Options {
   request_read_timeout: 30s,
   shutdown_timeout: 4s,
   files_per_connection: 0,
+  memory_per_connection: 1 << 20,  // A page of the feed can take most of this.
 }
 
 pub fn handle_connection(edit connection: listener.Connection) {
@@ -72,7 +73,10 @@ fn respond(edit connection: listener.Connection, line: [u8]) -> Text {
     }
     :status(id) => replies.status(store.read_state(database.state(), state => state.status(id)))
     :list_aside(limit, after) => replies.set_aside(database.state().backlog.set_aside(after, limit))
-    :list_missing(limit) => replies.blockers(worst_blockers(limit))
+    :list_missing(limit) => {
+      connection.flush()  // Earlier replies shouldn't wait for this one.
+      replies.blockers(worst_blockers(limit))
+    }
     :withdraw(id) => {
       database.change(rules.no_caller(), (state, _) => state.withdraw(id))
       "OK\n"
