@@ -23,3 +23,18 @@
 4. A confirmed scan is never lost or delivered twice, and it's delivered once its predecessors are.
 5. The feed never changes, and a consumer is offered every event until it acknowledges it.
 6. Everything that holds back a scan can be found, with what holds back the most parcels first.
+
+## Other rules that a user would notice
+- Packing an item takes it out of any container that it was in. Unpacking leaves it in none, even
+  if its bag is inside a truck, or it was recorded in another bag.
+- A movement doesn't change what's inside what, so a bag that's scanned inside a truck stays there.
+- Only a movement gives events to a container's parcels. Nested containers don't get any.
+- A scan is judged when its predecessors have been delivered, so a held scan may be set aside later.
+- A predecessor is only waited for. Nothing checks that it was about the same item.
+- A repeat has to match in its action, its items and their order, its predecessors and its note.
+- A new consumer starts at the beginning of the feed. Connections that use one name share a position.
+- A loop of scans that wait for each other is listed once, under its first id. They stay held until
+  one is withdrawn and corrected.
+- `MISSING` lists equal counts in the order of their ids, but a tie for the last place may go either way.
+- Uploads wait while a large movement or release is being written. Reads don't.
+- A connection that's silent for five minutes is closed.
