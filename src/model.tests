@@ -1,6 +1,6 @@
 // Checks the queue against plain lists and maps, which share none of its code.
 import random { Rng }
-import ./blockers
+import ./blockers { Blocker }
 import ./feed { Entry }
 import ./scan { Action, Item, Link, Scan, ScanId, Upload }
 import ./state { State }
@@ -111,15 +111,15 @@ fn Auditor.behind(self, id: ScanId) -> Set<ScanId> {
   }
 }
 
-fn Auditor.blocker_line(self, id: ScanId) -> Text? {
+fn Auditor.blocker(self, id: ScanId) -> Blocker? {
   if @delivered.has(id) { return none }
   behind = @behind(id)
-  cause = if @aside.has(id) {
-    "aside"
+  cause: blockers.Cause = if @aside.has(id) {
+    :aside
   } else if not @waiting.has(id) and not behind.is_empty() {
-    "missing"
-  } else if behind.filter(other => @behind(other).has(id)).keys().min() == id {
-    "circular"
+    :missing
+  } else if behind.has(id) and behind.all(other => id <= other or not @behind(other).has(id)) {
+    :circular
   } else {
     return none
   }
@@ -127,7 +127,39 @@ fn Auditor.blocker_line(self, id: ScanId) -> Text? {
   stuck = (behind.keys() + [id]).filter_map(other => @waiting.get(other) else @aside.get(other))
   items = stuck.flat_map(scan => scan.links.map(link => link.item))
   count = parcels.count(it => items.has(it) or @world.around(it).any(outer => items.has(outer)))
-  "{id} {count} {cause}"
+  Blocker { id, cause, parcels: count }
+}
+
+// Checks the whole list, and one that's cut short, where a tie for the last place may go either
+// way.
+fn Auditor.check_blockers(self, state: State, ids: [ScanId], limit: Size) {
+  ranked = ids.filter_map(id => @blocker(id)).sorted_by(it => (-it.parcels, it.id[..]))
+  expect blockers.worst(state.backlog, state.nesting, ids.size) == ranked
+
+  listed = blockers.worst(state.backlog, state.nesting, limit)
+  expect listed.map(it => it.parcels) == ranked.first_items(limit).map(it => it.parcels)
+  expect listed == ranked.filter(it => listed.has(it))
+}
+
+fn Auditor.withdraw(edit self, edit state: State, id: ScanId) {
+  if @waiting.swap_remove(id) is not none or @aside.swap_remove(id) is not none {
+    expect state.withdraw(id) succeeds
+  } else if @delivered.has(id) {
+    expect state.withdraw(id) fails :delivered
+  } else {
+    expect state.withdraw(id) fails :absent
+  }
+}
+
+// Most predecessors have a lower number than the scan, so only a few are in loops.
+fn random_scan(edit rng: Rng, ids: [ScanId], number: Int) -> Scan {
+  (action, items) = random_action(edit rng)
+  links = items.map(item => Link {
+    item,
+    previous: if rng.below(2) == 0 { none } else { ids[rng.below(min(number + 2, ids.size))] },
+  })
+
+  Scan { action, links, note: "" }
 }
 
 test "any scans, in any order and with withdrawals, are handled by the rules" (seed: u64) {
@@ -142,33 +174,47 @@ test "any scans, in any order and with withdrawals, are handled by the rules" (s
     if auditor.delivered.has(id) { continue }
     if auditor.waiting.has(id) or auditor.aside.has(id) {
       if rng.below(2) == 0 { continue }
-      state.withdraw(id)
-      _ = auditor.waiting.swap_remove(id) else auditor.aside.swap_remove(id)
+      auditor.withdraw(edit state, id)
     }
 
-    // Most predecessors have a lower number, so only a few are in loops.
-    (action, items) = random_action(edit rng)
-    links = items.map(item => Link {
-      item,
-      previous: if rng.below(2) == 0 { none } else { ids[rng.below(min(n + 2, ids.size))] },
-    })
-
-    scan = Scan { action, links, note: "" }
-
+    scan = random_scan(edit rng, ids, n)
     expect state.advance([Upload { id, scan }], max_steps: 1, max_held: 99) is [:accepted(_)]
     auditor.waiting[id] = scan
-    auditor.check_step(state)
-    while state.is_busy() {
-      _ = state.advance([], max_steps: 1, max_held: 99)
+
+    // An operator may ask or withdraw between any two steps of a movement or a release.
+    loop {
       auditor.check_step(state)
+      auditor.check_blockers(state, ids, limit: 1 + rng.below(4))
+      if not state.is_busy() { break }
+      if rng.below(4) == 0 {
+        released = auditor.waiting.filter((_, held) => auditor.is_ready(held)).keys()
+        auditor.withdraw(edit state, rng.choice(released) else ids[rng.below(ids.size)])
+      } else {
+        _ = state.advance([], max_steps: 1, max_held: 99)
+      }
     }
 
     auditor.check_at_rest(state)
-    listed = blockers.worst(state.backlog, state.nesting, 99)
-    expect listed.map(it => "{it.id} {it.parcels} {it.cause.name}").sorted()
-      == ids.filter_map(other => auditor.blocker_line(other)).sorted()
-    expect listed.map(it => -it.parcels).is_sorted()
   }
+}
+
+// The ranking takes its shortcuts only once it has scored 64 blockers.
+test "the worst of many blockers are listed" (seed: u64) {
+  var rng = random.new(seed), state = State(), auditor = Auditor {}
+  ids = List.filled_by(500, n => ScanId("s{n}"))
+  for n, id in ids {
+    if rng.below(2) == 0 { continue }
+    scan = random_scan(edit rng, ids, n)
+    auditor.waiting[id] = scan
+    _ = state.advance([Upload { id, scan }], max_steps: 1, max_held: ids.size)
+    auditor.check_step(state)
+    while state.is_busy() {
+      _ = state.advance([], max_steps: 1, max_held: ids.size)
+      auditor.check_step(state)
+    }
+  }
+
+  auditor.check_blockers(state, ids, limit: 1 + rng.below(40))
 }
 
 test "each parcel gets its true history, however late the scans arrive" (seed: u64, pace: u8) {
