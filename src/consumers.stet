@@ -13,6 +13,10 @@ pub Consumers is store.Tables
 
 pub fn Consumers.new() -> Consumers { Consumers {} }
 
+pub spec fn Consumers.has_room_for(self, consumer: Consumer) -> Bool {
+  @positions.row(consumer) is not none or @positions.size() < max_consumers
+}
+
 // The last position that the consumer has acknowledged. A new one starts before the first event.
 pub fn Consumers.position(self, consumer: Consumer) -> Size { @positions.get(consumer) else 0 }
 
@@ -26,8 +30,10 @@ pub fn Consumers.acknowledge(edit self, consumer: Consumer, position: Size, feed
 
   claim if position > feed_size {
     fails :ahead
-  } else if (old @positions).size() < max_consumers {
+  } else if position == 0 or (old self).has_room_for(consumer) {
     succeeds
+  } else {
+    fails :full
   }
 
   claim every other: Consumer {
@@ -39,4 +45,11 @@ pub fn Consumers.acknowledge(edit self, consumer: Consumer, position: Size, feed
   if @positions.size() >= max_consumers and not @positions.has(consumer) { fail Rejection.full }
   @positions.put(consumer, position)
   position
+}
+
+// Whether this change has moved no consumer back, and none past the end of the feed.
+pub fn Consumers.only_move_on_from(self, before: Consumers, feed_size: Size) -> Bool {
+  @positions.all_changes(before.positions, (_, was, now) => {
+    now is some(position) and (was else 0) <= position <= feed_size
+  })
 }

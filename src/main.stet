@@ -10,9 +10,18 @@ import tasks
 import server/listener
 import server/saved_state
 import server/saved_state_disk
+import ./consumers
 import ./delivery
+import ./protocol
 import ./state { database }
 import ./talk
+
+// A consumer only moves when a client's line asks for that consumer and that position.
+claim before state.State.acknowledge(_, consumer, position) inside talk.respond {
+  protocol.parse returned :acknowledge(consumer, position)
+}
+
+claim never uses consumers.Consumers.acknowledge except [state.State.acknowledge]
 
 data Options is cli.Cli {
   listen: net.Address,  // where depots and consumers connect

@@ -38,6 +38,17 @@ pub State is saved_state.Stored {
   fn rules(before: State, after: State, edit tx: saved_state.Tx) {
     feed_only_grew = tx.keeps_rule("the feed only grows", after.feed.only_adds_to(before.feed))
     proved require feed_only_grew
+
+    consumers_moved_on = tx.keeps_rule(
+      "a consumer only moves on, and never past the end of the feed",
+      after.consumers.only_move_on_from(before.consumers, after.feed.size),
+    )
+    proved require consumers_moved_on
+
+    // A change that delivers or withdraws a scan leaves every consumer where it was.
+    proved require identical(after.consumers, before.consumers)
+      or identical(after, State { ..before, consumers: after.consumers })
+
     proved require if before.is_valid() { after.is_valid() }
   }
 }
@@ -118,6 +129,20 @@ pub fn State.unread(self, consumer: Consumer, limit: Size) -> List<Entry> {
 }
 
 pub fn State.acknowledge(edit self, consumer: Consumer, position: Size) -> Size fails Rejection {
+  claim if position > @feed.size {
+    fails :ahead
+  } else if position == 0 or (old @consumers).has_room_for(consumer) {
+    succeeds and result == max(position, (old @consumers).position(consumer))
+  } else {
+    fails :full
+  }
+
+  claim identical(self, State { ..old self, consumers: @consumers })
+  claim every other: Consumer {
+    @consumers.position(other)
+      == if succeeds and other == consumer { result } else { (old @consumers).position(other) }
+  }
+
   @consumers.acknowledge(consumer, position, @feed.size)
 }
 
@@ -133,6 +158,7 @@ pub fn State.status(self, id: ScanId) -> Status fails Rejection {
 pub fn State.withdraw(edit self, id: ScanId) fails Rejection {
   claim if (old self).is_valid() { @is_valid() }
   claim every other: ScanId { other == id or @scan(other) == (old self).scan(other) }
+  claim identical(self, State { ..old self, backlog: @backlog })
 
   if @status(id) is :delivered { fail Rejection.delivered }
   @backlog.remove(id)
@@ -166,6 +192,8 @@ pub fn State.advance(
   claim if was_valid {
     @is_valid() and @keeps_scans_of(old self) and @honors(result, uploads)
   }
+
+  claim identical(@consumers, old @consumers)
 
   var receipts = List<Receipt>()
   for _ in 0..max_steps {

@@ -124,15 +124,31 @@ test "a full backlog still takes repeats, and the scans that can empty it" {
   expect state.backlog.held.size() == 0
 }
 
+fn keeps_rules(before: State, after: State) -> Bool {
+  var tx = saved_state.fake_tx("", Moment.epoch())
+  saved_state.run_rules(before, after, edit tx)
+  tx.broken_rule is none
+}
+
 test "the rules refuse a change that takes events out of the feed" {
   var earlier = State {}
   _ = upload(edit earlier, ["MOVE a p:1@-"])
   var later = copy earlier
   _ = upload(edit later, ["MOVE b p:1@a"])
 
-  var tx = saved_state.fake_tx("", Moment.epoch())
-  saved_state.run_rules(earlier, later, edit tx)
-  expect tx.broken_rule is none
-  saved_state.run_rules(later, earlier, edit tx)
-  expect tx.broken_rule is not none
+  expect keeps_rules(earlier, later)
+  expect not keeps_rules(later, earlier)
+}
+
+test "the rules refuse a change that moves a consumer back, or past the end of the feed" {
+  var earlier = State {}
+  _ = upload(edit earlier, ["MOVE a p:1@-"])
+  var later = copy earlier
+  _ = later.acknowledge("web", 1)
+  var ahead = copy earlier
+  _ = ahead.consumers.acknowledge("web", 2, feed_size: 2)
+
+  expect keeps_rules(earlier, later)
+  expect not keeps_rules(later, earlier)
+  expect not keeps_rules(earlier, ahead)
 }
