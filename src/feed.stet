@@ -1,4 +1,6 @@
 // The ordered feed of events, which only ever grows. It's on disk, along with every delivered scan.
+part proofs/feed
+
 import server/store
 import ./scan { Item, Scan, ScanId, Upload }
 
@@ -145,11 +147,33 @@ pub fn Feed.only_adds_to(self, before: Feed) -> Bool {
 // An event as a consumer sees it.
 pub data Entry { position: Int, id: ScanId, scan: Scan, carried: Item? }
 
+spec fn Feed.holds(self, entry: Entry) -> Bool {
+  @events.row(entry.position) == some(Event { scan: entry.id, carried: entry.carried })
+    and @scan(entry.id) == some(entry.scan)
+}
+
+// Whether these are the events that follow `position`, in order, with none skipped, and stopping
+// only at the limit or at the end of the feed.
+pub spec fn Feed.is_page(self, entries: [Entry], position: Int, limit: Int) -> Bool {
+  entries.size == min(limit, max(@size - position, 0))
+    and every i, entry in entries { entry.position == position + 1 + i and @holds(entry) }
+}
+
 pub fn Feed.entries_after(self, position: Size, limit: Size) -> List<Entry> {
-  @events.all().after(position).limit(limit).to_list().map(((at, event)) => Entry {
-    position: at,
-    id: event.scan,
-    scan: @delivered.get(event.scan) else panic("an event's scan is kept"),
-    carried: event.carried,
-  })
+  claim if @is_valid() and limit < 1 << 32 { @is_page(result, position, limit) }
+
+  rows = @events.all().after(position).limit(limit).to_list()
+  spec keys = rows.map(row => row.0)
+  proof if @is_valid() and limit < 1 << 32 { has_no_gaps(keys, position, @size, limit) }
+
+  var entries = List<Entry>()
+  for done, (at, event) in rows {
+    invariant entries.size == done
+      and every i, entry in entries { entry.position == keys[i] and @holds(entry) }
+
+    scan = @delivered.get(event.scan) else panic("an event's scan is kept")
+    entries.push(Entry { position: at, id: event.scan, scan, carried: event.carried })
+  }
+
+  entries
 }

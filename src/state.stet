@@ -125,6 +125,13 @@ pub fn State.has_unread(self, consumer: Consumer) -> Bool {
 
 // The first events that the consumer hasn't acknowledged.
 pub fn State.unread(self, consumer: Consumer, limit: Size) -> List<Entry> {
+  claim if @is_valid() and limit < 1 << 32 {
+    @feed.is_page(result, @consumers.position(consumer), limit)
+  }
+
+  // A read never goes on waiting when there's an event for it, or stops waiting when there's none.
+  claim if @is_valid() and 0 < limit < 1 << 32 { @has_unread(consumer) == (result.size > 0) }
+
   @feed.entries_after(@consumers.position(consumer), limit)
 }
 

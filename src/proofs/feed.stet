@@ -1,0 +1,23 @@
+// Lemmas about the feed.
+part of feed
+
+// The first few numbers of a range, taken in order, are consecutive.
+proof fn has_no_gaps(keys: [Int], start: Int, end: Int, limit: Int) {
+  require keys.size <= limit, every key in keys { start < key <= end }
+  require every i in 1..keys.size { keys[i - 1] < keys[i] }
+  require every key in start + 1..=end {
+    keys.has(key) or (keys.size == limit and every given in keys { given < key })
+  }
+
+  claim keys.size == min(limit, max(end - start, 0))
+  claim every i, key in keys { key == start + 1 + i }
+
+  if keys.size > 0 {
+    prove every i in 1..keys.size { keys[0] < keys[i] }
+    prove keys.has(start + 1)
+    prove keys[0] == start + 1
+    has_no_gaps(keys[1..], start + 1, end, limit - 1)
+  } else {
+    prove start + 1 > end or limit == 0 or keys.has(start + 1)
+  }
+}
