@@ -37,4 +37,5 @@
   one is withdrawn and corrected.
 - `MISSING` lists equal counts in the order of their ids, but a tie for the last place may go either way.
 - Uploads wait while a large movement or release is being written. Reads don't.
+  Until it's finished, `STATUS` may say that a scan awaits one that has just been delivered.
 - A connection that's silent for five minutes is closed.

@@ -45,6 +45,10 @@ pub fn Backlog.new() -> Backlog { Backlog {} }
 
 pub spec fn Backlog.scan(self, id: ScanId) -> Scan? { @held.row(id)?.scan }
 
+pub spec fn Backlog.refusal(self, id: ScanId) -> Refusal? {
+  if @held.row(id) is some(Held { obstacle: :refused(refusal), .. }) { refusal } else { none }
+}
+
 pub spec fn Backlog.is_awaited(self, id: ScanId) -> Bool {
   any waiter: ScanId { @held.row(waiter) is some(held) and held.awaits(id) }
 }

@@ -32,6 +32,15 @@ pub spec fn Feed.is_ready_for(self, scan: Scan) -> Bool {
   }
 }
 
+// Whether `id` is one of the scan's predecessors, and is undelivered.
+pub spec fn Feed.lacks(self, scan: Scan, id: ScanId) -> Bool {
+  scan.names(id) and @scan(id) is none
+}
+
+pub spec fn Feed.lacks_exactly(self, scan: Scan, ids: [ScanId]) -> Bool {
+  every id: ScanId { ids.has(id) == @lacks(scan, id) }
+}
+
 // Each event comes after every event of each scan that its own scan names, and each of those has
 // one.
 spec fn Feed.has_causes_first(self) -> Bool {
@@ -84,7 +93,7 @@ pub spec fn Feed.is_valid(self) -> Bool {
 pub fn Feed.delivered_scan(self, id: ScanId) -> Scan? { @delivered.get(id) }
 
 pub fn Feed.undelivered_predecessors(self, scan: Scan) -> List<ScanId> {
-  claim every id: ScanId { result.has(id) == (scan.names(id) and @scan(id) is none) }
+  claim @lacks_exactly(scan, result)
 
   var undelivered = List<ScanId>()
   for link in scan.links {

@@ -2,8 +2,9 @@
 import random { Rng }
 import ./blockers { Blocker }
 import ./feed { Entry }
+import ./nesting { Refusal }
 import ./scan { Action, Item, Link, Scan, ScanId, Upload }
-import ./state { State }
+import ./state { State, Status }
 
 const containers: List<Item> = ["c:1", "c:2", "c:3", "c:4"]
 const parcels: List<Item> = ["p:1", "p:2", "p:3", "p:4"]
@@ -85,6 +86,54 @@ fn Auditor.check_step(edit self, state: State) {
     scan = @waiting.swap_remove(id) else panic("it set aside a scan that wasn't waiting")
     expect @is_ready(scan) and @world.is_impossible(scan)
     @aside[id] = scan
+  }
+}
+
+fn Auditor.refusal(self, id: ScanId) -> Refusal? {
+  scan = try @aside.get(id)
+  if scan.links[0].item == scan.links[1].item { :into_itself } else { :into_own_contents }
+}
+
+fn Auditor.status(self, id: ScanId) -> Status? {
+  if @delivered.has(id) { return :delivered }
+  if @refusal(id) is some(refusal) { return :held(:refused(refusal)) }
+
+  var awaited = List<ScanId>()
+  for link in (try @waiting.get(id)).links {
+    if link.previous is some(named) and not @delivered.has(named) { awaited.push_unique(named) }
+  }
+
+  :held(:awaits(awaited))
+}
+
+// Reads the scans that are set aside a page at a time.
+fn Auditor.check_aside(self, state: State, page_size: Size) {
+  var after: ScanId? = none
+  for ids in @aside.keys().sorted().chunks(page_size) {
+    expect state.backlog.set_aside(after, page_size).map(((id, held)) => (id, some(held.scan)))
+      == ids.map(id => (id, @aside.get(id)))
+    after = ids.last()
+  }
+
+  expect state.backlog.set_aside(after, page_size) == []
+}
+
+// Every scan has its true status, which is also the answer to a repeat of it.
+fn Auditor.check_statuses(self, edit state: State, ids: [ScanId]) {
+  for id in ids {
+    status = @status(id) else {
+      expect state.status(id) fails :absent
+      continue
+    }
+
+    scan = @waiting.get(id)
+      else @aside.get(id)
+      else state.feed.delivered_scan(id)
+      else panic("the scan is kept")
+    uploads = [Upload { id, scan }, Upload { id, scan: Scan { ..scan, note: "another" } }]
+    expect state.status(id) == status
+    expect state.advance(uploads, max_steps: 2, max_held: 0)
+      == [:accepted(status), :rejected(:conflict)]
   }
 }
 
@@ -178,12 +227,13 @@ test "any scans, in any order and with withdrawals, are handled by the rules" (s
     }
 
     scan = random_scan(edit rng, ids, n)
-    expect state.advance([Upload { id, scan }], max_steps: 1, max_held: 99) is [:accepted(_)]
+    receipts = state.advance([Upload { id, scan }], max_steps: 1, max_held: 99)
     auditor.waiting[id] = scan
+    auditor.check_step(state)
+    expect receipts is [:accepted(status)] and auditor.status(id) == status
 
     // An operator may ask or withdraw between any two steps of a movement or a release.
     loop {
-      auditor.check_step(state)
       auditor.check_blockers(state, ids, limit: 1 + rng.below(4))
       if not state.is_busy() { break }
       if rng.below(4) == 0 {
@@ -192,9 +242,13 @@ test "any scans, in any order and with withdrawals, are handled by the rules" (s
       } else {
         _ = state.advance([], max_steps: 1, max_held: 99)
       }
+
+      auditor.check_step(state)
     }
 
     auditor.check_at_rest(state)
+    auditor.check_statuses(edit state, ids)
+    auditor.check_aside(state, page_size: 1 + rng.below(3))
   }
 }
 

@@ -82,6 +82,7 @@ pub fn Nesting.is_inside(self, item: Item, container: Item) -> Bool {
 // Puts `item` into `container`, which takes it out of any other, or returns why it can't.
 pub fn Nesting.pack(edit self, item: Item, container: Item) -> Refusal? {
   claim (result is not none) == (container == item or (old self).encloses(item, container))
+  claim (result is some(:into_itself)) == (container == item)
   claim if result is not none { identical(self, old self) }
   claim if result is none {
     @container_of(item) == some(container) and @differs_only_at(old self, item)

@@ -60,6 +60,7 @@ pub spec fn State.is_valid(self) -> Bool {
     and @nesting.has_no_loops()
     and @carries_exactly()
     and @forgets_no_scan()
+    and @records_each_obstacle()
     and every id: ScanId { @backlog.scan(id) is none or @feed.scan(id) is none }
 }
 
@@ -99,6 +100,16 @@ spec fn State.forgets_no_scan(self) -> Bool {
   }
 }
 
+// A scan that's waiting awaits every predecessor that's undelivered, and one that's set aside has
+// none.
+spec fn State.records_each_obstacle(self) -> Bool {
+  every waiter: ScanId {
+    every id: ScanId {
+      if @backlog.held.row(waiter) is some(held) and @feed.lacks(held.scan, id) { held.awaits(id) }
+    }
+  }
+}
+
 // The scan that has this id, whether it's delivered or held.
 spec fn State.scan(self, id: ScanId) -> Scan? { @feed.scan(id) else @backlog.scan(id) }
 
@@ -112,9 +123,43 @@ spec fn State.honors(self, receipts: [Receipt], uploads: [Upload]) -> Bool {
   }
 }
 
-spec fn State.would_loop(self, scan: Scan) -> Bool {
-  scan.action is :pack
-    and (scan.container() == scan.item() or @nesting.encloses(scan.item(), scan.container()))
+// How the scan would put a container inside itself, if it were delivered now.
+spec fn State.refusal_of(self, scan: Scan) -> Refusal? {
+  if scan.action is not :pack { return none }
+  if scan.container() == scan.item() { return :into_itself }
+  if @nesting.encloses(scan.item(), scan.container()) { :into_own_contents } else { none }
+}
+
+// Whether this is what has to become of a scan that's looked at now.
+spec fn State.is_verdict_on(self, scan: Scan, status: Status) -> Bool {
+  match status {
+    :delivered => @feed.is_ready_for(scan) and @refusal_of(scan) is none
+    :held(:refused(refusal)) => @feed.is_ready_for(scan) and @refusal_of(scan) == some(refusal)
+    :held(:awaits(ids)) => ids.size > 0 and @feed.lacks_exactly(scan, ids)
+  }
+}
+
+spec fn State.has_status(self, id: ScanId, status: Status) -> Bool {
+  match status {
+    :delivered => @feed.scan(id) is not none
+    :held(:refused(refusal)) => @feed.scan(id) is none and @backlog.refusal(id) == some(refusal)
+    :held(:awaits(_)) =>
+      @feed.scan(id) is none and @backlog.scan(id) is some(scan) and @is_verdict_on(scan, status)
+  }
+}
+
+// Whether this is the right answer to an upload that's taken now.
+spec fn State.is_answer_to(self, upload: Upload, receipt: Receipt, max_held: Int) -> Bool {
+  if @scan(upload.id) is some(known) {
+    if known != upload.scan { return receipt == :rejected(:conflict) }
+    return receipt is :accepted(status) and @has_status(upload.id, status)
+  }
+
+  if @backlog.held.size() >= max_held and not @is_verdict_on(upload.scan, :delivered) {
+    return receipt == :rejected(:full)
+  }
+
+  receipt is :accepted(status) and @is_verdict_on(upload.scan, status)
 }
 
 // ## Consumers
@@ -156,6 +201,19 @@ pub fn State.acknowledge(edit self, consumer: Consumer, position: Size) -> Size 
 // ## Corrections
 
 pub fn State.status(self, id: ScanId) -> Status fails Rejection {
+  claim if @scan(id) is none { fails :absent } else { succeeds }
+
+  // While there's work left, a scan may still be said to await one that has just been delivered.
+  claim if @is_valid() and succeeds {
+    if @is_busy() and result is :held(:awaits(ids)) {
+      @backlog.refusal(id) is none and @backlog.scan(id) is some(scan) and every other: ScanId {
+        if ids.has(other) { scan.names(other) } else { not @feed.lacks(scan, other) }
+      }
+    } else {
+      @has_status(id, result)
+    }
+  }
+
   if @backlog.held.get(id) is some(held) { return :held(held.obstacle) }
   if @feed.delivered_scan(id) is none { fail Rejection.absent }
   :delivered
@@ -164,7 +222,20 @@ pub fn State.status(self, id: ScanId) -> Status fails Rejection {
 // Drops a scan that hasn't been delivered, so that a correction can take its id.
 pub fn State.withdraw(edit self, id: ScanId) fails Rejection {
   claim if (old self).is_valid() { @is_valid() }
-  claim every other: ScanId { other == id or @scan(other) == (old self).scan(other) }
+  claim if (old self).is_valid() {
+    if (old @feed).scan(id) is not none {
+      fails :delivered
+    } else if (old @backlog).scan(id) is none {
+      fails :absent
+    } else {
+      succeeds and @scan(id) is none
+    }
+  }
+
+  claim every other: ScanId {
+    other == id or @backlog.held.row(other) == (old @backlog).held.row(other)
+  }
+
   claim identical(self, State { ..old self, backlog: @backlog })
 
   if @status(id) is :delivered { fail Rejection.delivered }
@@ -231,12 +302,12 @@ fn State.continue_movement(edit self, movement: Movement) {
 
 // Sending the same scan again changes nothing, so a depot can always retry.
 fn State.accept(edit self, upload: Upload, max_held: Size) -> Receipt {
-  proved require @movement is none
-  claim if (old self).is_valid() { @is_valid() and @keeps_scans_of(old self) }
-  claim match result {
-    :accepted(_) => @scan(upload.id) == some(upload.scan)
-    :rejected(:conflict) => (old self).scan(upload.id) is some(other) and other != upload.scan
-    :rejected(reason) => reason is :full and @backlog.held.size() >= max_held
+  proved require not @is_busy()
+  spec was_valid = (old self).is_valid()
+  claim if was_valid { @is_valid() and @keeps_scans_of(old self) }
+  claim if was_valid { (old self).is_answer_to(upload, result, max_held) }
+  claim if was_valid and result is :accepted(status) {
+    @scan(upload.id) == some(upload.scan) and @has_status(upload.id, status)
   }
 
   if @feed.delivered_scan(upload.id) is some(known) {
@@ -262,20 +333,18 @@ fn State.accept(edit self, upload: Upload, max_held: Size) -> Receipt {
 fn State.place(edit self, upload: Upload) -> Status {
   proved require @movement is none
   claim if (old self).is_valid() and (old @feed).scan(upload.id) is none {
-    @is_valid()
-      and (result is :delivered) == (@feed.scan(upload.id) is not none)
-      and every id: ScanId {
-        @scan(id) == if id == upload.id { some(upload.scan) } else { (old self).scan(id) }
-      }
+    @is_valid() and @has_status(upload.id, result) and every id: ScanId {
+      @scan(id) == if id == upload.id { some(upload.scan) } else { (old self).scan(id) }
+    }
   }
 
   // A scan that's ready is delivered, unless it would put a container inside itself.
-  spec is_ready = (old @feed).is_ready_for(upload.scan)
-  spec would_loop = (old self).would_loop(upload.scan)
-  claim match result {
-    :delivered => is_ready and not would_loop
-    :held(:refused(_)) => is_ready and would_loop
-    :held(:awaits(_)) => not is_ready
+  claim (old self).is_verdict_on(upload.scan, result)
+  claim if result is :held(obstacle) {
+    identical(self, State { ..old self, backlog: @backlog })
+      and identical(@backlog.releases, (old @backlog).releases)
+      and @backlog.held.differs_only_at((old @backlog).held, upload.id)
+      and @backlog.held.row(upload.id) == some(Held { scan: upload.scan, obstacle })
   }
 
   // Only a delivered scan changes what's inside what, and only for the item that it's about.
