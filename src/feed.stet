@@ -41,6 +41,30 @@ pub spec fn Feed.lacks_exactly(self, scan: Scan, ids: [ScanId]) -> Bool {
   every id: ScanId { ids.has(id) == @lacks(scan, id) }
 }
 
+// The container that the first `count` events leave `item` directly inside.
+pub spec fn Feed.container_after(self, count: Int, item: Item) -> Item? {
+  if count <= 0 { return none }
+  if @events.row(count) is some(Event { scan: id, carried: none })
+      and @scan(id) is some(scan)
+      and scan.handles(item) {
+    scan.destination()
+  } else {
+    @container_after(count - 1, item)
+  }
+}
+
+pub spec fn Feed.container_of(self, item: Item) -> Item? {
+  opaque
+  @container_after(@size, item)
+}
+
+// Whether this feed is `before` with any number of events added.
+pub spec fn Feed.extends(self, before: Feed) -> Bool {
+  before.size <= @size
+    and (every position in 1..=before.size { @events.row(position) == before.events.row(position) })
+    and every id: ScanId { before.scan(id) is none or @scan(id) == before.scan(id) }
+}
+
 // Each event comes after every event of each scan that its own scan names, and each of those has
 // one.
 spec fn Feed.has_causes_first(self) -> Bool {
@@ -115,9 +139,22 @@ pub fn Feed.deliver(edit self, upload: Upload) {
     @is_valid() and every parcel: Item { not @has_event(upload.id, parcel) }
   }
 
+  claim @extends(old self)
+  claim if (old self).is_valid() {
+    every item: Item {
+      @container_of(item)
+        == if upload.scan.handles(item) {
+          upload.scan.destination()
+        } else {
+          (old self).container_of(item)
+        }
+    }
+  }
+
   @delivered.insert(upload.id, upload.scan)
   @latest = upload.id
   @append(Event { scan: upload.id, carried: none })
+  proof if (old self).is_valid() { keeps_history(old self, self, (old self).size) }
 }
 
 // Adds an event for a parcel that the latest scan carried.
@@ -137,7 +174,13 @@ pub fn Feed.carry(edit self, parcel: Item) {
     }
   }
 
+  claim @extends(old self)
+  claim if (old self).is_valid() {
+    every item: Item { @container_of(item) == (old self).container_of(item) }
+  }
+
   @append(Event { scan: @latest else panic("a movement was delivered"), carried: parcel })
+  proof if (old self).is_valid() { keeps_history(old self, self, (old self).size) }
 }
 
 fn Feed.append(edit self, take event: Event) {

@@ -43,6 +43,16 @@ pub spec fn Scan.names(self, id: ScanId) -> Bool {
   any link in @links { link.previous == some(id) }
 }
 
+// Whether the scan packs or unpacks `item`.
+pub spec fn Scan.handles(self, item: Item) -> Bool {
+  @action is not :move and @links[0].item == item
+}
+
+// The container that a scan leaves the item that it handles in.
+pub spec fn Scan.destination(self) -> Item? {
+  if @action is :pack { @links[1].item } else { none }
+}
+
 pub fn is_parcel(label: Str) -> Bool { label.starts_with("p:") }
 
 pub fn is_container(label: Str) -> Bool { label.starts_with("c:") }

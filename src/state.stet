@@ -58,6 +58,7 @@ pub State is saved_state.Stored {
 pub spec fn State.is_valid(self) -> Bool {
   @feed.is_valid()
     and @nesting.has_no_loops()
+    and (every item: Item { @nesting.container_of(item) == @feed.container_of(item) })
     and @carries_exactly()
     and @forgets_no_scan()
     and @records_each_obstacle()

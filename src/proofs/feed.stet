@@ -21,3 +21,13 @@ proof fn has_no_gaps(keys: [Int], start: Int, end: Int, limit: Int) {
     prove start + 1 > end or limit == 0 or keys.has(start + 1)
   }
 }
+
+// Adding events doesn't change where the earlier ones left an item.
+proof fn keeps_history(before: Feed, after: Feed, count: Int) {
+  require before.is_valid(), after.extends(before), count <= before.size
+  claim every item: Item {
+    after.container_after(count, item) == before.container_after(count, item)
+  }
+
+  if count > 0 { keeps_history(before, after, count - 1) }
+}
