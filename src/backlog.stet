@@ -96,7 +96,9 @@ pub fn Backlog.has_releases(self) -> Bool {
 // there's none left, it forgets that release.
 pub fn Backlog.next_released(edit self) -> Upload? {
   claim identical(@held, old @held) and @keeps_releases_of(old self)
-  claim if result is some(upload) { @scan(upload.id) == some(upload.scan) }
+  claim if result is some(upload) {
+    @scan(upload.id) == some(upload.scan) and @refusal(upload.id) is none
+  }
 
   [(position, released)] = @releases.all().limit(1).to_list() else return none
   [(id, held)] = @held.all_with_key(it => it.awaited, released).limit(1).to_list() else {

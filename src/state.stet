@@ -3,6 +3,8 @@
 // One scan can carry any number of parcels and release any number of other scans. So that work is
 // done in small steps, which may span several changes and a restart, and no new scan is accepted
 // until it's finished.
+part proofs/state
+
 import server/saved_state
 import server/store
 import ./backlog { Backlog, Held, Obstacle }
@@ -114,16 +116,6 @@ spec fn State.records_each_obstacle(self) -> Bool {
 // The scan that has this id, whether it's delivered or held.
 spec fn State.scan(self, id: ScanId) -> Scan? { @feed.scan(id) else @backlog.scan(id) }
 
-spec fn State.keeps_scans_of(self, before: State) -> Bool {
-  every id: ScanId { before.scan(id) is none or @scan(id) == before.scan(id) }
-}
-
-spec fn State.honors(self, receipts: [Receipt], uploads: [Upload]) -> Bool {
-  receipts.size <= uploads.size and every i, receipt in receipts {
-    if receipt is :accepted(_) { @scan(uploads[i].id) == some(uploads[i].scan) }
-  }
-}
-
 // How the scan would put a container inside itself, if it were delivered now.
 spec fn State.refusal_of(self, scan: Scan) -> Refusal? {
   if scan.action is not :pack { return none }
@@ -161,6 +153,88 @@ spec fn State.is_answer_to(self, upload: Upload, receipt: Receipt, max_held: Int
   }
 
   receipt is :accepted(status) and @is_verdict_on(upload.scan, status)
+}
+
+// Whether every event and scan of `before` has been kept, and what was set aside still is.
+spec fn State.follows(self, before: State) -> Bool {
+  @feed.extends(before.feed) and every id: ScanId {
+    (before.scan(id) is none or @scan(id) == before.scan(id))
+      and (before.backlog.refusal(id) is none or @backlog.refusal(id) == before.backlog.refusal(id))
+  }
+}
+
+// Whether each scan that was accepted is kept, and still has its status unless it was waiting.
+spec fn State.honors(self, receipts: [Receipt], uploads: [Upload]) -> Bool {
+  receipts.size <= uploads.size and every i, receipt in receipts {
+    if receipt is :accepted(status) {
+      @scan(uploads[i].id) == some(uploads[i].scan)
+        and (status is :held(:awaits(_)) or @has_status(uploads[i].id, status))
+    }
+  }
+}
+
+spec fn State.only_adds_accepted(
+  self,
+  before: State,
+  receipts: [Receipt],
+  uploads: [Upload],
+) -> Bool {
+  every id: ScanId {
+    if @scan(id) is not none and before.scan(id) is none {
+      any i in 0..min(receipts.size, uploads.size) {
+        uploads[i].id == id and receipts[i] is :accepted(_)
+      }
+    }
+  }
+}
+
+// A change takes many steps, so what it decides is judged by a moment between its start and its
+// end.
+spec fn State.lies_between(self, start: State, end: State) -> Bool {
+  opaque
+  @is_valid() and @follows(start) and end.follows(self)
+}
+
+// Each receipt was the right answer at a moment when the queue was at rest, and had taken the
+// uploads before it.
+spec fn State.answered_rightly(
+  self,
+  start: State,
+  receipts: [Receipt],
+  uploads: [Upload],
+  max_held: Int,
+) -> Bool {
+  receipts.size <= uploads.size and every i, receipt in receipts {
+    any moment: State {
+      moment.lies_between(start, self)
+        and not moment.is_busy()
+        and moment.honors(receipts[..i], uploads)
+        and moment.is_answer_to(uploads[i], receipt, max_held)
+    }
+  }
+}
+
+// Each scan that's newly set aside would have made a loop, in the way that its reason says, at a
+// moment when its predecessors had been delivered.
+spec fn State.refused_rightly(self, start: State) -> Bool {
+  every id: ScanId {
+    if @backlog.refusal(id) is some(refusal) and start.backlog.refusal(id) is none {
+      any moment: State {
+        moment.lies_between(start, self)
+          and @scan(id) is some(scan)
+          and moment.is_verdict_on(scan, :held(:refused(refusal)))
+      }
+    }
+  }
+}
+
+// What each step of `advance` keeps to.
+spec fn State.is_one_step_from(self, before: State) -> Bool {
+  @is_valid() and @follows(before) and every id: ScanId {
+    if @backlog.refusal(id) is some(refusal) and before.backlog.refusal(id) is none {
+      @scan(id) is some(scan) and before.is_verdict_on(scan, :held(:refused(refusal)))
+    }
+  }
 }
 
 // ## Consumers
@@ -269,32 +343,55 @@ pub fn State.advance(
 ) -> List<Receipt> {
   spec was_valid = (old self).is_valid()
   claim if was_valid {
-    @is_valid() and @keeps_scans_of(old self) and @honors(result, uploads)
+    @is_valid() and @follows(old self) and @honors(result, uploads)
   }
 
+  claim if was_valid { @only_adds_accepted(old self, result, uploads) }
+  claim if was_valid { @answered_rightly(old self, result, uploads, max_held) }
+  claim if was_valid { @refused_rightly(old self) }
   claim identical(@consumers, old @consumers)
 
   var receipts = List<Receipt>()
   for _ in 0..max_steps {
-    invariant if was_valid {
-      @is_valid() and @keeps_scans_of(old self) and @honors(receipts, uploads)
-    }
+    invariant if was_valid { @is_run_from(old self, receipts, uploads, max_held) }
 
-    if @movement is some(movement) {
-      @continue_movement(movement)
-    } else if @backlog.has_releases() {
-      if @backlog.next_released() is some(upload) { _ = @place(upload) }
+    spec before = self
+    if @is_busy() {
+      @work()
+      proof if was_valid {
+        run_works(old self, before, self, receipts, uploads, max_held)
+      }
     } else {
-      receipts.push(@accept(uploads.get(receipts.size) else break, max_held))
+      receipt = @accept(uploads.get(receipts.size) else break, max_held)
+      proof if was_valid {
+        run_accepts(old self, before, self, receipts, uploads, max_held, receipt)
+      }
+
+      receipts.push(receipt)
     }
   }
 
   receipts
 }
 
+// Takes one step of the unfinished movement, or else of the oldest release.
+fn State.work(edit self) {
+  claim if (old self).is_valid() {
+    @is_one_step_from(old self) and @only_adds_accepted(old self, [], [])
+  }
+
+  if @movement is some(movement) {
+    @continue_movement(movement)
+  } else if @backlog.next_released() is some(upload) {
+    _ = @place(upload)
+  }
+}
+
 fn State.continue_movement(edit self, movement: Movement) {
   proved require @movement == some(movement)
-  claim if (old self).is_valid() { @is_valid() and @keeps_scans_of(old self) }
+  claim if (old self).is_valid() {
+    @is_one_step_from(old self) and @only_adds_accepted(old self, [], [])
+  }
 
   next = @nesting.next_inside(movement.container, movement.reached)
   if next is some(item) and is_parcel(item) { @feed.carry(item) }
@@ -305,11 +402,12 @@ fn State.continue_movement(edit self, movement: Movement) {
 fn State.accept(edit self, upload: Upload, max_held: Size) -> Receipt {
   proved require not @is_busy()
   spec was_valid = (old self).is_valid()
-  claim if was_valid { @is_valid() and @keeps_scans_of(old self) }
-  claim if was_valid { (old self).is_answer_to(upload, result, max_held) }
-  claim if was_valid and result is :accepted(status) {
-    @scan(upload.id) == some(upload.scan) and @has_status(upload.id, status)
+  claim if was_valid { @is_one_step_from(old self) }
+  claim if was_valid {
+    @honors([result], [upload]) and @only_adds_accepted(old self, [result], [upload])
   }
+
+  claim if was_valid { (old self).is_answer_to(upload, result, max_held) }
 
   if @feed.delivered_scan(upload.id) is some(known) {
     return if known == upload.scan { :accepted(:delivered) } else { :rejected(:conflict) }
@@ -337,6 +435,11 @@ fn State.place(edit self, upload: Upload) -> Status {
     @is_valid() and @has_status(upload.id, result) and every id: ScanId {
       @scan(id) == if id == upload.id { some(upload.scan) } else { (old self).scan(id) }
     }
+  }
+
+  claim @feed.extends(old @feed)
+  claim every id: ScanId {
+    id == upload.id or @backlog.held.row(id) == (old @backlog).held.row(id)
   }
 
   // A scan that's ready is delivered, unless it would put a container inside itself.

@@ -1,0 +1,60 @@
+// Lemmas that carry the claims of `State.advance` from each step to the next.
+part of state
+
+spec fn State.is_run_from(
+  self,
+  start: State,
+  receipts: [Receipt],
+  uploads: [Upload],
+  max_held: Int,
+) -> Bool {
+  @is_valid()
+    and @follows(start)
+    and @honors(receipts, uploads)
+    and @only_adds_accepted(start, receipts, uploads)
+    and @answered_rightly(start, receipts, uploads, max_held)
+    and @refused_rightly(start)
+}
+
+// A step keeps the moments that the run had passed, and adds the one that it began at.
+proof fn keeps_moments(start: State, before: State, after: State) {
+  require before.is_valid(), before.follows(start), after.follows(before)
+  claim after.follows(start) and before.lies_between(start, after)
+  claim every moment: State {
+    if moment.lies_between(start, before) { moment.lies_between(start, after) }
+  }
+}
+
+proof fn run_works(
+  start: State,
+  before: State,
+  after: State,
+  receipts: [Receipt],
+  uploads: [Upload],
+  max_held: Int,
+) {
+  require before.is_run_from(start, receipts, uploads, max_held)
+  require after.is_one_step_from(before), after.only_adds_accepted(before, [], [])
+  claim after.is_run_from(start, receipts, uploads, max_held)
+
+  keeps_moments(start, before, after)
+}
+
+proof fn run_accepts(
+  start: State,
+  before: State,
+  after: State,
+  receipts: [Receipt],
+  uploads: [Upload],
+  max_held: Int,
+  receipt: Receipt,
+) {
+  require before.is_run_from(start, receipts, uploads, max_held), receipts.size < uploads.size
+  require not before.is_busy(), before.is_answer_to(uploads[receipts.size], receipt, max_held)
+  require after.is_one_step_from(before)
+  require after.honors([receipt], [uploads[receipts.size]])
+  require after.only_adds_accepted(before, [receipt], [uploads[receipts.size]])
+  claim after.is_run_from(start, receipts + [receipt], uploads, max_held)
+
+  keeps_moments(start, before, after)
+}
