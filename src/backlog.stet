@@ -57,6 +57,22 @@ pub spec fn Backlog.is_released(self, id: ScanId) -> Bool {
   any position: Int { @releases.row(position) == some(id) }
 }
 
+spec fn awaits_any(held: Held, releases: store.Table<Int, ScanId>) -> Bool {
+  any position: Int { releases.row(position) is some(id) and held.awaits(id) }
+}
+
+// Whether the scan awaits one that has been delivered, and so has to be looked at again.
+pub spec fn Backlog.is_due(self, id: ScanId) -> Bool {
+  @held.row(id) is some(held) and awaits_any(held, @releases)
+}
+
+pub spec fn Backlog.count_due(self) -> Int {
+  claim result >= 0
+
+  releases = @releases
+  @held.sum(held => Int(awaits_any(held, releases)))
+}
+
 // Whether each release that some scan awaits has been kept.
 pub spec fn Backlog.keeps_releases_of(self, before: Backlog) -> Bool {
   every id: ScanId {
@@ -65,6 +81,10 @@ pub spec fn Backlog.keeps_releases_of(self, before: Backlog) -> Bool {
 }
 
 pub fn Backlog.hold(edit self, upload: Upload, take obstacle: Obstacle) {
+  claim if (old self).is_due(upload.id) and not @is_due(upload.id) {
+    @count_due() < (old self).count_due()
+  }
+
   @held.put(upload.id, Held { scan: upload.scan, obstacle })
 }
 
@@ -81,6 +101,10 @@ pub fn Backlog.release(edit self, id: ScanId, position: Size) {
   claim @held.row(id) is none
     and every other: ScanId { other == id or @held.row(other) == (old @held).row(other) }
   claim @keeps_releases_of(old self) and if @is_awaited(id) { @is_released(id) }
+  claim if (old self).scan(id) is not none { @held.size() < (old @held).size() }
+  claim every other: ScanId {
+    if @is_released(other) { other == id or (old self).is_released(other) }
+  }
 
   if @held.has(id) { @held.remove(id) }
   if @held.count_by(it => it.awaited, id) > 0 { @releases.insert(position, id) }
@@ -98,6 +122,15 @@ pub fn Backlog.next_released(edit self) -> Upload? {
   claim identical(@held, old @held) and @keeps_releases_of(old self)
   claim if result is some(upload) {
     @scan(upload.id) == some(upload.scan) and @refusal(upload.id) is none
+  }
+
+  claim every id: ScanId {
+    if @is_released(id) { (old self).is_released(id) }
+  }
+
+  claim match result {
+    some(upload) => identical(self, old self) and @is_due(upload.id)
+    none => @releases.size() < (old @releases).size() or (old @releases).size() == 0
   }
 
   [(position, released)] = @releases.all().limit(1).to_list() else return none

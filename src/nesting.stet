@@ -61,6 +61,14 @@ pub spec fn Nesting.has_visited(self, root: Item, reached: Item, item: Item) -> 
   @encloses(root, item) and not @is_ahead(reached, item)
 }
 
+pub spec fn Nesting.count_unvisited(self, root: Item, reached: Item) -> Int {
+  @containers.entries().count(((label, _)) => @is_unvisited(root, reached, label))
+}
+
+spec fn Nesting.is_unvisited(self, root: Item, reached: Item, label: Text) -> Bool {
+  any item: Item { item == label and not @has_visited(root, reached, item) }
+}
+
 // ## Packing
 
 // Whether `item` is inside `container`, at any depth.

@@ -64,6 +64,7 @@ pub spec fn State.is_valid(self) -> Bool {
     and @carries_exactly()
     and @forgets_no_scan()
     and @records_each_obstacle()
+    and (every id: ScanId { not @backlog.is_released(id) or @feed.scan(id) is not none })
     and every id: ScanId { @backlog.scan(id) is none or @feed.scan(id) is none }
 }
 
@@ -237,6 +238,29 @@ spec fn State.is_one_step_from(self, before: State) -> Bool {
   }
 }
 
+// Four counts that are compared in order. None is negative, so this can't get smaller forever.
+spec fn State.work_left(self) -> (Int, Int, Int, Int) {
+  claim result.0 >= 0 and result.1 >= 0 and result.2 >= 0 and result.3 >= 0
+
+  walk = if @movement is some(Movement { container, reached }) {
+    1 + @nesting.count_unvisited(container, reached)
+  } else {
+    0
+  }
+
+  (@backlog.held.size(), @backlog.releases.size(), @backlog.count_due(), walk)
+}
+
+// Whether a change took an upload, or left less work than it found, or had nothing to do.
+spec fn State.made_progress(self, start: State, receipts: [Receipt], uploads: [Upload]) -> Bool {
+  receipts.size > 0
+    or if start.is_busy() {
+      @work_left() < start.work_left()
+    } else {
+      uploads.size == 0 and identical(self, start)
+    }
+}
+
 // ## Consumers
 
 pub fn State.has_unread(self, consumer: Consumer) -> Bool {
@@ -351,9 +375,13 @@ pub fn State.advance(
   claim if was_valid { @refused_rightly(old self) }
   claim identical(@consumers, old @consumers)
 
+  claim if was_valid and max_steps > 0 { @made_progress(old self, result, uploads) }
+
   var receipts = List<Receipt>()
-  for _ in 0..max_steps {
+  for steps in 0..max_steps {
     invariant if was_valid { @is_run_from(old self, receipts, uploads, max_held) }
+    invariant if steps == 0 { identical(self, old self) and receipts.is_empty() }
+    invariant if was_valid and steps > 0 { @made_progress(old self, receipts, uploads) }
 
     spec before = self
     if @is_busy() {
@@ -380,6 +408,8 @@ fn State.work(edit self) {
     @is_one_step_from(old self) and @only_adds_accepted(old self, [], [])
   }
 
+  claim if (old self).is_valid() and (old self).is_busy() { @work_left() < (old self).work_left() }
+
   if @movement is some(movement) {
     @continue_movement(movement)
   } else if @backlog.next_released() is some(upload) {
@@ -393,7 +423,13 @@ fn State.continue_movement(edit self, movement: Movement) {
     @is_one_step_from(old self) and @only_adds_accepted(old self, [], [])
   }
 
+  claim if (old self).is_valid() { @work_left() < (old self).work_left() }
+
   next = @nesting.next_inside(movement.container, movement.reached)
+  proof if next is some(item) {
+    nesting.leaves_fewer(@nesting, movement.container, movement.reached, item)
+  }
+
   if next is some(item) and is_parcel(item) { @feed.carry(item) }
   @movement = next.map(reached => Movement { container: movement.container, reached })
 }
@@ -438,6 +474,10 @@ fn State.place(edit self, upload: Upload) -> Status {
   }
 
   claim @feed.extends(old @feed)
+  claim if (old self).is_valid() and (old @backlog).is_due(upload.id) {
+    @work_left() < (old self).work_left()
+  }
+
   claim every id: ScanId {
     id == upload.id or @backlog.held.row(id) == (old @backlog).held.row(id)
   }

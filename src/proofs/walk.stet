@@ -99,6 +99,17 @@ proof fn visits_one_more(nesting: Nesting, root: Item, reached: Item, next: Item
   not_later_if_within(nesting, next, next)
 }
 
+// A step that visits one more item leaves fewer to visit.
+pub proof fn leaves_fewer(nesting: Nesting, root: Item, reached: Item, next: Item) {
+  claim if not nesting.has_visited(root, reached, next)
+      and (every item: Item {
+        nesting.has_visited(root, next, item)
+          == (item == next or nesting.has_visited(root, reached, item))
+      }) {
+    nesting.count_unvisited(root, next) < nesting.count_unvisited(root, reached)
+  }
+}
+
 proof fn nothing_later_within(nesting: Nesting, root: Item) {
   require nesting.has_no_loops()
   claim every item: Item {
