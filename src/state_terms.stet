@@ -1,0 +1,212 @@
+// What the claims in state.stet mean. None of this runs.
+part of state
+
+// ## Every saved state
+
+pub spec fn State.is_valid(self) -> Bool {
+  @feed.is_valid()
+    and @nesting.has_no_loops()
+    and (every item: Item { @nesting.container_of(item) == @feed.container_of(item) })
+    and @carries_exactly()
+    and @forgets_no_scan()
+    and @records_each_obstacle()
+    and (every id: ScanId { not @backlog.is_released(id) or @feed.scan(id) is not none })
+    and every id: ScanId { @backlog.scan(id) is none or @feed.scan(id) is none }
+}
+
+pub proof fn new_state_is_valid() { claim State.new().is_valid() }
+
+// The latest scan has an event for each parcel inside the container that it moves, if any, and for
+// nothing else. Until the movement is finished, it has those that the walk has come to.
+spec fn State.carries_exactly(self) -> Bool {
+  latest = @feed.latest else return @movement is none
+  scan = @feed.scan(latest) else return false
+  moves_container = scan.action is :move and is_container(scan.item())
+  if @movement is some(Movement { container, reached }) {
+    moves_container
+      and container == scan.item()
+      and @nesting.is_within(reached, container)
+      and every item: Item {
+        @feed.has_event(latest, item)
+          == (is_parcel(item) and @nesting.has_visited(container, reached, item))
+      }
+  } else {
+    every item: Item {
+      @feed.has_event(latest, item)
+        == (moves_container and is_parcel(item) and @nesting.encloses(scan.item(), item))
+    }
+  }
+}
+
+// A scan that's waiting awaits some of its own predecessors, and if one has been delivered, the
+// queue is going to look at the scan again.
+spec fn State.forgets_no_scan(self) -> Bool {
+  every waiter: ScanId {
+    if @backlog.held.row(waiter) is some(Held { scan, obstacle: :awaits(ids) }) {
+      ids.size > 0 and every id in ids {
+        scan.names(id) and (@feed.scan(id) is none or @backlog.is_released(id))
+      }
+    }
+  }
+}
+
+// A scan that's waiting awaits every predecessor that's undelivered, and one that's set aside has
+// none.
+spec fn State.records_each_obstacle(self) -> Bool {
+  every waiter: ScanId {
+    every id: ScanId {
+      if @backlog.held.row(waiter) is some(held) and @feed.lacks(held.scan, id) { held.awaits(id) }
+    }
+  }
+}
+
+// ## The right answer for one scan
+
+// The scan that has this id, whether it's delivered or held.
+spec fn State.scan(self, id: ScanId) -> Scan? { @feed.scan(id) else @backlog.scan(id) }
+
+// How the scan would put a container inside itself, if it were delivered now.
+spec fn State.refusal_of(self, scan: Scan) -> Refusal? {
+  if scan.action is not :pack { return none }
+  if scan.container() == scan.item() { return :into_itself }
+  if @nesting.encloses(scan.item(), scan.container()) { :into_own_contents } else { none }
+}
+
+// Whether this is what has to become of a scan that's looked at now.
+spec fn State.is_verdict_on(self, scan: Scan, status: Status) -> Bool {
+  match status {
+    :delivered => @feed.is_ready_for(scan) and @refusal_of(scan) is none
+    :held(:refused(refusal)) => @feed.is_ready_for(scan) and @refusal_of(scan) == some(refusal)
+    :held(:awaits(ids)) => ids.size > 0 and @feed.lacks_exactly(scan, ids)
+  }
+}
+
+spec fn State.has_status(self, id: ScanId, status: Status) -> Bool {
+  match status {
+    :delivered => @feed.scan(id) is not none
+    :held(:refused(refusal)) => @feed.scan(id) is none and @backlog.refusal(id) == some(refusal)
+    :held(:awaits(_)) =>
+      @feed.scan(id) is none and @backlog.scan(id) is some(scan) and @is_verdict_on(scan, status)
+  }
+}
+
+// Whether this is the right answer to an upload that's taken now.
+spec fn State.is_answer_to(self, upload: Upload, receipt: Receipt, max_held: Int) -> Bool {
+  if @scan(upload.id) is some(known) {
+    if known != upload.scan { return receipt == :rejected(:conflict) }
+    return receipt is :accepted(status) and @has_status(upload.id, status)
+  }
+
+  if @backlog.held.size() >= max_held and not @is_verdict_on(upload.scan, :delivered) {
+    return receipt == :rejected(:full)
+  }
+
+  receipt is :accepted(status) and @is_verdict_on(upload.scan, status)
+}
+
+// ## What a change may do
+
+// Whether every event and scan of `before` has been kept, and what was set aside still is.
+spec fn State.follows(self, before: State) -> Bool {
+  @feed.extends(before.feed) and every id: ScanId {
+    (before.scan(id) is none or @scan(id) == before.scan(id))
+      and (before.backlog.refusal(id) is none or @backlog.refusal(id) == before.backlog.refusal(id))
+  }
+}
+
+// Whether each scan that was accepted is kept, and still has its status unless it was waiting.
+spec fn State.honors(self, receipts: [Receipt], uploads: [Upload]) -> Bool {
+  receipts.size <= uploads.size and every i, receipt in receipts {
+    if receipt is :accepted(status) {
+      @scan(uploads[i].id) == some(uploads[i].scan)
+        and (status is :held(:awaits(_)) or @has_status(uploads[i].id, status))
+    }
+  }
+}
+
+spec fn State.only_adds_accepted(
+  self,
+  before: State,
+  receipts: [Receipt],
+  uploads: [Upload],
+) -> Bool {
+  every id: ScanId {
+    if @scan(id) is not none and before.scan(id) is none {
+      any i in 0..min(receipts.size, uploads.size) {
+        uploads[i].id == id and receipts[i] is :accepted(_)
+      }
+    }
+  }
+}
+
+// A change takes many steps, so what it decides is judged by a moment between its start and its
+// end.
+spec fn State.lies_between(self, start: State, end: State) -> Bool {
+  opaque
+  @is_valid() and @follows(start) and end.follows(self)
+}
+
+// Each receipt was the right answer at a moment when the queue was at rest, and had taken the
+// uploads before it.
+spec fn State.answered_rightly(
+  self,
+  start: State,
+  receipts: [Receipt],
+  uploads: [Upload],
+  max_held: Int,
+) -> Bool {
+  receipts.size <= uploads.size and every i, receipt in receipts {
+    any moment: State {
+      moment.lies_between(start, self)
+        and not moment.is_busy()
+        and moment.honors(receipts[..i], uploads)
+        and moment.is_answer_to(uploads[i], receipt, max_held)
+    }
+  }
+}
+
+// Each scan that's newly set aside would have made a loop, in the way that its reason says, at a
+// moment when its predecessors had been delivered.
+spec fn State.refused_rightly(self, start: State) -> Bool {
+  every id: ScanId {
+    if @backlog.refusal(id) is some(refusal) and start.backlog.refusal(id) is none {
+      any moment: State {
+        moment.lies_between(start, self)
+          and @scan(id) is some(scan)
+          and moment.is_verdict_on(scan, :held(:refused(refusal)))
+      }
+    }
+  }
+}
+
+// What each step of `advance` keeps to.
+spec fn State.is_one_step_from(self, before: State) -> Bool {
+  @is_valid() and @follows(before) and every id: ScanId {
+    if @backlog.refusal(id) is some(refusal) and before.backlog.refusal(id) is none {
+      @scan(id) is some(scan) and before.is_verdict_on(scan, :held(:refused(refusal)))
+    }
+  }
+}
+
+// Four counts that are compared in order. None is negative, so this can't get smaller forever.
+spec fn State.work_left(self) -> (Int, Int, Int, Int) {
+  claim result.0 >= 0 and result.1 >= 0 and result.2 >= 0 and result.3 >= 0
+
+  walk = if @movement is some(Movement { container, reached }) {
+    1 + @nesting.count_unvisited(container, reached)
+  } else {
+    0
+  }
+
+  (@backlog.held.size(), @backlog.releases.size(), @backlog.count_due(), walk)
+}
+
+// Whether a change took an upload, or left less work than it found, or had nothing to do.
+spec fn State.made_progress(self, start: State, receipts: [Receipt], uploads: [Upload]) -> Bool {
+  receipts.size > 0
+    or if start.is_busy() {
+      @work_left() < start.work_left()
+    } else {
+      uploads.size == 0 and identical(self, start)
+    }
+}
