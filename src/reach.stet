@@ -6,6 +6,10 @@ const sources_per_pass = 64  // Each has one bit of a u64.
 
 pub data Score { source: Size, targets: Size }
 
+pub spec fn count_for(scores: [Score], source: Size) -> Int {
+  scores.count(score => score.source == source)
+}
+
 // Returns the `limit` sources that reach the most targets, with the highest score first. A tie for
 // the last place may go either way. `components` has to be the graph's strongly connected
 // components.
@@ -16,16 +20,55 @@ pub fn top_sources(
   is_target: [Bool],
   limit: Size,
 ) -> List<Score> {
+  // Each source is given once at most, and one is left out only if the list is full.
+  claim result.size <= limit
+  claim every node: Size {
+    count_for(result, node) <= sources.count_of(node)
+      and (result.size == limit or count_for(result, node) == sources.count_of(node))
+  }
+
   var best = List<Score>(), masks = List.filled(components.count, u64(0))
-  var losers = Losers(edges.node_count)
-  for group in upstream_first(edges, components, sources).chunks(sources_per_pass) {
+  var losers = Losers(edges.node_count), done: Size = 0
+  ordered = upstream_first(edges, components, sources)
+  while done < ordered.size {
+    invariant done <= ordered.size
+      and best.size <= limit
+      and (best.size == limit or losers.is_empty())
+    invariant every node: Size {
+      count_for(best, node) <= ordered[..done].count_of(node)
+        and (best.size == limit or count_for(best, node) == ordered[..done].count_of(node))
+    }
+
+    group = ordered[done..].first_items(sources_per_pass)
+    prove ordered[..done + group.size] == ordered[..done] + group
+    prove every node: Size {
+      ordered[..done + group.size].count_of(node)
+        == ordered[..done].count_of(node) + group.count_of(node)
+    }
+
+    done += group.size
     batch = group.filter(source => is_target[source] or not losers.rule_out(edges, source))
+    prove every node: Size { batch.count_of(node) <= group.count_of(node) }
+    prove if best.size < limit { batch == group }
     if batch.is_empty() { continue }
 
+    spec kept = best
     best += score_batch(edges, components, batch, is_target, edit masks)
+    prove every node: Size {
+      count_for(best, node) == count_for(kept, node) + batch.count_of(node)
+    }
+
     best.sort_by(score => -score.targets)
+    prove every node: Size {
+      count_for(best, node) == count_for(kept, node) + batch.count_of(node)
+    }
+
+    prove best.size == kept.size + batch.size
+    spec all = best
     if best.size > limit {
       for score in best.split_off(limit) { losers.add(edges, score.source) }
+      prove all == best + all[limit..]
+      prove every node: Size { count_for(best, node) <= count_for(all, node) }
     }
   }
 
@@ -35,6 +78,10 @@ pub fn top_sources(
 // What's reached by the sources that didn't make the top. Without this, a long chain with a source
 // at every link would take time in proportion to the square of its length.
 type Losers { is_reached: List<Bool>, reached_by: List<Size?> }
+
+spec fn Losers.is_empty(self) -> Bool {
+  every loser in @reached_by { loser is none }
+}
 
 fn Losers.new(node_count: Size) -> Losers {
   Losers { is_reached: List.filled(node_count, false), reached_by: List.filled(node_count, none) }
@@ -49,6 +96,8 @@ fn Losers.add(edit self, edges: Graph, source: Size) {
 
 // Whether one loser reaches all that this source leads to, so that it can't do any better.
 fn Losers.rule_out(self, edges: Graph, source: Size) -> Bool {
+  claim if @is_empty() { not result }
+
   successors = edges.successors(source)
   loser = @reached_by[successors.first() else return false]
   loser is not none and successors.all(node => @reached_by[node] == loser)
@@ -56,6 +105,8 @@ fn Losers.rule_out(self, edges: Graph, source: Size) -> Bool {
 
 // Orders the sources by how far down the graph they join it, so that early losers rule out many.
 fn upstream_first(edges: Graph, components: Components, sources: [Size]) -> List<Size> {
+  claim is_permutation(result, sources)
+
   labels = components.labels
   var depths = List.filled(components.count, 0)
   for node in reverse components.order {
@@ -80,6 +131,9 @@ fn score_batch(
   is_target: [Bool],
   edit masks: [u64],
 ) -> List<Score> {
+  claim result.map(score => score.source) == batch
+  claim every node: Size { count_for(result, node) == batch.count_of(node) }
+
   labels = components.labels
   for bit, source in batch { masks[labels[source]] |= u64(1) << bit }
 
