@@ -1,6 +1,8 @@
 // Ranks the scans that hold back others by the number of parcels that are stuck behind each.
+part proofs/blockers
+
 import graph { Components, Graph }
-import ./backlog { Backlog }
+import ./backlog { Backlog, Held }
 import ./nesting { Nesting }
 import ./reach
 import ./scan { Item, ScanId, is_container, is_parcel }
@@ -10,23 +12,50 @@ pub type Cause =
   | aside     // It has been set aside.
   | circular  // It waits for itself, perhaps through other scans. One is listed for each such loop.
 
-pub data Blocker { id: Text, cause: Cause, parcels: Size }
+pub data Blocker { id: ScanId, cause: Cause, parcels: Size }
+
+// Why this id is a blocker, leaving aside loops of scans.
+pub spec fn cause_in(backlog: Backlog, id: ScanId) -> Cause? {
+  if backlog.refusal(id) is not none { return :aside }
+  if backlog.scan(id) is none and backlog.is_awaited(id) and not backlog.is_released(id) {
+    :missing
+  } else {
+    none
+  }
+}
+
+// Whether the counts go down, with equal ones in the order of their ids, and no id comes twice.
+pub spec fn is_ranked(found: [Blocker], limit: Int) -> Bool {
+  found.size <= limit and found.all_distinct(blocker => blocker.id) and every i in 1..found.size {
+    found[i - 1].parcels > found[i].parcels
+      or (found[i - 1].parcels == found[i].parcels and found[i - 1].id <= found[i].id)
+  }
+}
 
 // Returns the `limit` blockers that hold back the most parcels, starting with the worst.
 pub fn worst(backlog: Backlog, nesting: Nesting, limit: Size) -> List<Blocker> {
-  effects = Effects(backlog, nesting)
+  claim is_ranked(result, limit)
+  claim every blocker in result {
+    blocker.cause == (cause_in(backlog, blocker.id) else :circular)
+  }
+
+  claim result.size == limit or every id: ScanId {
+    cause_in(backlog, id) is none or any blocker in result { blocker.id == id }
+  }
+
+  var effects = Effects(backlog, nesting)
   edges = Graph.from_edges(effects.names.size, effects.edges) else panic("each node has a name")
   components = edges.strongly_connected_components()
-  causes = effects.causes + loops(effects.names, edges, components).map(node => (node, :circular))
-  cause_of = Map.of_pairs(causes)
+  effects.add_loops(edges, components)
   is_target = effects.names.map(name => is_parcel(name))
 
-  found = reach.top_sources(edges, components, cause_of.keys(), is_target, limit)
-    .map(score => Blocker {
-      id: effects.names.key_at(score.source),
-      cause: cause_of.get(score.source) else panic("each source has a cause"),
-      parcels: score.targets,
-    })
+  scores = reach.top_sources(edges, components, effects.causes.keys(), is_target, limit)
+  proof lists_sources(scores, effects.causes, limit)
+  found = scores.map(score => effects.blocker(score))
+  prove found.all_distinct(blocker => blocker.id)
+  prove found.size == limit or every id: ScanId {
+    effects.cause_of(id) is none or any blocker in found { blocker.id == id }
+  }
 
   found.sorted_by(blocker => (-blocker.parcels, blocker.id[..]))
 }
@@ -36,44 +65,79 @@ pub fn worst(backlog: Backlog, nesting: Nesting, limit: Size) -> List<Blocker> {
 type Effects {
   names: Set<Text> = Set(),  // A node's number is its position here.
   edges: List<(Int, Int)> = [],
-  causes: List<(Size, Cause)> = [],
+  causes: Map<Size, Cause> = Map(),
 }
+  claim every node, _ in @causes { node < @names.size }
 
 fn Effects.new(backlog: Backlog, nesting: Nesting) -> Effects {
+  claim every id: ScanId { result.cause_of(id) == cause_in(backlog, id) }
+
+  // These have been delivered, though the queue hasn't yet got to all of the scans that await them.
+  released = Set.of(backlog.releases.all().values())
+  prove every id: ScanId { released.has(id) == backlog.is_released(id) }
+
   var effects = Effects {}
-  effects.add_scans(backlog)
+  for row in backlog.held.all() {
+    invariant effects.is_true_of(backlog)
+    invariant every id: ScanId {
+      if backlog.held.row(id) is some(held) and _rest.rows_left().get(id) is none {
+        effects.covers(id, held, released)
+      }
+    }
+
+    effects.add_scan(row.key(), row.value(), backlog, released)
+  }
+
   effects.add_contents(nesting)
   effects
 }
 
-fn Effects.add_scans(edit self, backlog: Backlog) {
-  // These have been delivered, though the queue hasn't yet got to all of the scans that await them.
-  released = Set.of(backlog.releases.all().values())
+fn Effects.add_scan(edit self, id: ScanId, held: Held, backlog: Backlog, released: Set<ScanId>) {
+  proved require @is_true_of(backlog), backlog.held.row(id) == some(held)
+  proved require every other: ScanId { released.has(other) == backlog.is_released(other) }
+  claim @is_true_of(backlog) and @extends(old self) and @covers(id, held, released)
 
-  for row in backlog.held.all() {
-    held = row.value()
-    node = @node(row.key())
-    for link in held.scan.links { @edges.push((node, @node(link.item))) }
+  node = @node(id)
+  for link in held.scan.links {
+    invariant @is_true_of(backlog) and @extends(old self) and @names.position(id) == some(node)
 
-    match held.obstacle {
-      :refused(_) => @causes.push((node, :aside))
-      :awaits(predecessors) => for id in predecessors {
-        if released.has(id) { continue }
-        if not @names.has(id) and not backlog.held.has(id) { @causes.push((@node(id), :missing)) }
-        @edges.push((@node(id), node))
-      }
+    @add_edge_to(node, link.item)
+  }
+
+  match held.obstacle {
+    :refused(_) => @causes[node] = :aside
+    :awaits(predecessors) => for at, other in predecessors {
+      invariant @is_true_of(backlog) and @extends(old self)
+      invariant every seen in predecessors[..at] { released.has(seen) or @names.has(seen) }
+
+      if released.has(other) { continue }
+      is_missing = not @names.has(other) and not backlog.held.has(other)
+      source = @node(other)
+      if is_missing { @causes[source] = :missing }
+      @edges.push((source, node))
     }
   }
 }
 
+fn Effects.add_edge_to(edit self, from: Size, item: Item) {
+  claim every id: ScanId {
+    @names.position(id) == (old @names).position(id) and @cause_of(id) == (old self).cause_of(id)
+  }
+
+  prove every id: ScanId { id != item }
+  @edges.push((from, @node(item)))
+}
+
 // The contents get nodes at the end, so this loop comes to them too.
 fn Effects.add_contents(edit self, nesting: Nesting) {
+  claim every id: ScanId { @cause_of(id) == (old self).cause_of(id) }
+
   var node = 0
   while node < @names.size {
     if is_container(@names.key_at(node)) {
       // allow(slow-guard): a label is short.
       container = Item(@names.key_at(node))
-      for item in nesting.directly_inside(container) { @edges.push((node, @node(item))) }
+      for item in nesting.directly_inside(container) { @add_edge_to(node, item) }
     }
 
     node += 1
@@ -81,19 +145,40 @@ fn Effects.add_contents(edit self, nesting: Nesting) {
 }
 
 fn Effects.node(edit self, name: Str) -> Size {
+  claim @names.position(name) == some(result) and identical(@causes, old @causes)
+  claim every other: Text {
+    other == name or @names.position(other) == (old @names).position(other)
+  }
+
+  claim every id: ScanId { @cause_of(id) == (old self).cause_of(id) }
+
   if @names.position(name) is some(known) { return known }
   @names.add(name)
   @names.size - 1
 }
 
-// The scan with the first id in each loop. Containers are never in one.
-fn loops(names: Set<Text>, edges: Graph, components: Components) -> List<Size> {
-  var firsts = List<Size>()
-  for component in 0..components.count {
-    first = components.members(component).min_by(node => names.key_at(node)[..])
-      else panic("a component isn't empty")
-    if edges.is_on_cycle(components, first) { firsts.push(first) }
+// Gives a cause to the scan with the first id in each loop. Containers are never in one.
+fn Effects.add_loops(edit self, edges: Graph, components: Components) {
+  claim every id: ScanId {
+    (@cause_of(id) else :circular) == ((old self).cause_of(id) else :circular)
   }
 
-  firsts
+  claim @extends(old self)
+
+  for component in 0..components.count {
+    first = components.members(component).min_by(node => @names.key_at(node)[..])
+      else panic("a component isn't empty")
+    if edges.is_on_cycle(components, first) { _ = @causes.get_or_insert(first, :circular) }
+  }
+}
+
+fn Effects.blocker(self, score: reach.Score) -> Blocker {
+  claim @names.position(result.id) == some(score.source)
+    and @cause_of(result.id) == some(result.cause)
+
+  Blocker {
+    id: ScanId(@names.key_at(score.source)),
+    cause: @causes.get(score.source) else panic("each source has a cause"),
+    parcels: score.targets,
+  }
 }

@@ -183,9 +183,9 @@ fn Auditor.blocker(self, id: ScanId) -> Blocker? {
 // way.
 fn Auditor.check_blockers(self, state: State, ids: [ScanId], limit: Size) {
   ranked = ids.filter_map(id => @blocker(id)).sorted_by(it => (-it.parcels, it.id[..]))
-  expect blockers.worst(state.backlog, state.nesting, ids.size) == ranked
+  expect state.worst_blockers(ids.size) == ranked
 
-  listed = blockers.worst(state.backlog, state.nesting, limit)
+  listed = state.worst_blockers(limit)
   expect listed.map(it => it.parcels) == ranked.first_items(limit).map(it => it.parcels)
   expect listed == ranked.filter(it => listed.has(it))
 }

@@ -8,6 +8,7 @@ part state_terms, proofs/state
 import server/saved_state
 import server/store
 import ./backlog { Backlog, Held, Obstacle }
+import ./blockers { Blocker, Cause }
 import ./consumers { Consumer, Consumers }
 import ./feed { Entry, Feed }
 import ./nesting { Nesting, Refusal }
@@ -110,6 +111,23 @@ pub fn State.status(self, id: ScanId) -> Status fails Rejection {
   if @backlog.held.get(id) is some(held) { return :held(held.obstacle) }
   if @feed.delivered_scan(id) is none { fail Rejection.absent }
   :delivered
+}
+
+// The `limit` blockers that hold back the most parcels. Counting the parcels, choosing by those
+// counts and finding loops of scans are only tested.
+pub fn State.worst_blockers(self, limit: Size) -> List<Blocker> {
+  claim blockers.is_ranked(result, limit)
+  claim if @is_valid() {
+    every blocker in result { blocker.cause == (@cause_of(blocker.id) else :circular) }
+  }
+
+  claim if @is_valid() and result.size < limit {
+    every id: ScanId {
+      @cause_of(id) is none or any blocker in result { blocker.id == id }
+    }
+  }
+
+  blockers.worst(@backlog, @nesting, limit)
 }
 
 // Drops a scan that hasn't been delivered, so that a correction can take its id.

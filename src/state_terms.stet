@@ -104,6 +104,13 @@ spec fn State.is_answer_to(self, upload: Upload, receipt: Receipt, max_held: Int
   receipt is :accepted(status) and @is_verdict_on(upload.scan, status)
 }
 
+// Whether an operator has to deal with this id, leaving aside loops of scans.
+spec fn State.cause_of(self, id: ScanId) -> Cause? {
+  if @backlog.refusal(id) is not none { return :aside }
+  is_named = any waiter: ScanId { @backlog.scan(waiter) is some(scan) and scan.names(id) }
+  if is_named and @scan(id) is none { :missing } else { none }
+}
+
 // ## What a change may do
 
 // Whether every event and scan of `before` has been kept, and what was set aside still is.

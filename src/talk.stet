@@ -114,7 +114,7 @@ fn wait_for_unread(edit connection: listener.Connection, consumer: Consumer, wai
 fn worst_blockers(limit: Size) -> List<Blocker> {
   found = tasks.limit_waits(report_time_limit, () => semaphore.with_permit(Reports, () => {
     state = database.state()
-    cores.compute(() => blockers.worst(state.backlog, state.nesting, limit))
+    cores.compute(() => state.worst_blockers(limit))
   })) catch _ {
     none
   }
