@@ -10,6 +10,7 @@ import tasks
 import server/listener
 import server/saved_state
 import server/saved_state_disk
+import ./backlog
 import ./consumers
 import ./delivery
 import ./protocol
@@ -22,6 +23,13 @@ claim before state.State.acknowledge(_, consumer, position) inside talk.respond 
 }
 
 claim never uses consumers.Consumers.acknowledge except [state.State.acknowledge]
+
+// A held scan is only dropped when a client's line asks for that scan.
+claim before state.State.withdraw(_, id) inside talk.respond {
+  protocol.parse returned :withdraw(id)
+}
+
+claim never uses backlog.Backlog.remove except [state.State.withdraw, state.State.advance]
 
 data Options is cli.Cli {
   listen: net.Address,  // where depots and consumers connect

@@ -53,6 +53,11 @@ pub State is saved_state.Stored {
       or identical(after, State { ..before, consumers: after.consumers })
 
     proved require if before.is_valid() { after.is_valid() }
+
+    // Only a withdrawal loses a scan, and it does nothing else.
+    proved require if before.is_valid() {
+      after.follows(before) or any id: ScanId { after.is_without(before, id) }
+    }
   }
 }
 
@@ -139,14 +144,11 @@ pub fn State.withdraw(edit self, id: ScanId) fails Rejection {
     } else if (old @backlog).scan(id) is none {
       fails :absent
     } else {
-      succeeds and @scan(id) is none
+      succeeds and @is_without(old self, id)
     }
   }
 
-  claim every other: ScanId {
-    other == id or @backlog.held.row(other) == (old @backlog).held.row(other)
-  }
-
+  claim if fails { identical(self, old self) }
   claim identical(self, State { ..old self, backlog: @backlog })
 
   if @status(id) is :delivered { fail Rejection.delivered }

@@ -121,6 +121,15 @@ spec fn State.follows(self, before: State) -> Bool {
   }
 }
 
+// Whether nothing has changed since `before`, except that it no longer has this held scan.
+spec fn State.is_without(self, before: State, id: ScanId) -> Bool {
+  identical(self, State { ..before, backlog: @backlog })
+    and @scan(id) is none
+    and every other: ScanId {
+      other == id or @backlog.held.row(other) == before.backlog.held.row(other)
+    }
+}
+
 // Whether each scan that was accepted is kept, and still has its status unless it was waiting.
 spec fn State.honors(self, receipts: [Receipt], uploads: [Upload]) -> Bool {
   receipts.size <= uploads.size and every i, receipt in receipts {
