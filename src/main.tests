@@ -60,6 +60,77 @@ test "each consumer is offered an event until it acknowledges it" {
   })
 }
 
+type Reader = web | mail
+type Few = Int where 0 <= it <= 6
+type Step = upload | read_feed(Reader, Few) | acknowledge(Reader, Few) | lose_power
+type Steps = List<Step> where it.size <= 20
+
+test "consumers agree with a plain list of events, through power failures" (steps: Steps) {
+  with_server(() => {
+    var events = List<Text>(), positions = [0, 0]
+    for n, step in [Step.upload, :upload] + steps + [:read_feed(:web, 6), :read_feed(:mail, 6)] {
+      connection = "client-{n}"
+      match step {
+        :upload => {
+          expect send(connection, "MOVE s{n} p:{n}@-") == "OK delivered"
+          events.push("{events.size + 1} s{n} MOVE p:{n}")
+        }
+        :read_feed(reader, more) => {
+          page = events[positions[Int(reader)]..].first_items(1 + more)
+          expect send(connection, "READ {reader.name} {1 + more}")
+            == (["OK {page.size}"] + page).join("\n")
+        }
+        :acknowledge(reader, position) => {
+          reply = send(connection, "ACK {reader.name} {position}")
+          if position > events.size {
+            expect reply == "ERR ahead"
+          } else {
+            positions[Int(reader)] = max(positions[Int(reader)], position)
+            expect reply == "OK {positions[Int(reader)]}"
+          }
+        }
+        :lose_power => {
+          power_loss()
+          start([])
+        }
+      }
+    }
+  })
+}
+
+// Reads and acknowledges one event at a time.
+fn consume(consumer: Str, count: Int) -> List<Text> {
+  List.filled_by(count, done => {
+    ["OK 1", event] =
+      send(consumer, "READ {consumer} 1 5").lines()[..] else panic("an event is due")
+    expect send(consumer, "ACK {consumer} {done + 1}") == "OK {done + 1}"
+    Text(event)
+  })
+}
+
+test "consumers that read while depots upload each get every event once, in order" {
+  with_server(() => {
+    scans = ["MOVE c c:bag@b", "PACK b p:2@- c:bag@a", "PACK a p:1@- c:bag@-"]
+    (feeds, _) = simulate(
+      only: [],
+      () => tasks.all(
+        () => tasks.map(["web", "mail"], consumer => consume(consumer, 5)),
+        () => tasks.map_index(3, i => send("depot-{i}", scans[i])),
+      ),
+    )
+
+    for feed in feeds {
+      expect feed == [
+        "1 a PACK p:1 c:bag",
+        "2 b PACK p:2 c:bag",
+        "3 c MOVE c:bag",
+        "4 c CARRY p:1 c:bag",
+        "5 c CARRY p:2 c:bag",
+      ]
+    }
+  })
+}
+
 test "a read waits for the next event, but no longer than it asked to" {
   with_server(() => {
     since = checkpoint()
@@ -167,6 +238,7 @@ test "clients that ask what's missing at once each get the list" {
     _ = send("york", "PACK y1 p:1@l1 c:bag@-\nPACK y2 p:2@h1 c:bag@y1")
     replies = simulate(only: [], () => tasks.map_index(3, i => send("desk-{i}", "MISSING 9")))
     for reply in replies { expect reply == "OK 2\nl1 2 missing\nh1 1 missing" }
+    expect send("desk", "MISSING 1") == "OK 1\nl1 2 missing"
   })
 }
 
@@ -196,6 +268,13 @@ test "requests that are sent together are answered in order, whatever is among t
   })
 }
 
+test "a line that's too long isn't taken as part of a batch" {
+  with_server(() => {
+    expect send("depot", "MOVE a p:1@-\nMOVE b{" ".repeat(4_096)}p:2@-") == "OK delivered\nERR long"
+    expect send("desk", "STATUS b") == "ERR absent"
+  })
+}
+
 test "a scan isn't taken until its whole line has arrived" {
   with_server(() => {
     expect write_bytes("depot", "MOVE a p:1@-\nMOVE c p:1@a", 1s).bytes() == "OK delivered\n"
@@ -221,6 +300,18 @@ test "whatever fails, a confirmed scan is kept, and a retry doesn't repeat its e
   })
 }
 
+test "whatever fails, an acknowledgment is kept if it was confirmed, and skips no other event" {
+  with_server(() => {
+    _ = send("depot", "MOVE s1 p:1@-\nMOVE s2 p:2@-")
+    reply = simulate(() => send("web", "ACK web 1"))
+
+    whole = "OK 2\n1 s1 MOVE p:1\n2 s2 MOVE p:2"
+    unread = send("web again", "READ web 9")
+    expect unread == "OK 1\n2 s2 MOVE p:2" or (unread == whole and reply != "OK 1")
+    expect send("mail", "READ mail 9") == whole
+  })
+}
+
 test "a scan that can't be saved isn't confirmed or delivered" {
   with_server(() => {
     expect send("depot", "MOVE s1 p:1@-") == "OK delivered"
@@ -240,6 +331,22 @@ fn send_for_lines(connection: Str, requests: Str, count: Int) -> List<Text> {
   })
 
   reply.bytes().utf8_lossy().lines().map(line => Text(line))
+}
+
+test "a batch that takes several writes gets each scan's own reply" {
+  with_server(() => {
+    packs = List.filled_by(300, n => "PACK in-{n} p:{n}@- c:van@-")
+    _ = send_for_lines("depot", packs.join("\n"), packs.size)
+
+    // Each movement takes 300 steps, so only a few fit in one write.
+    rounds = List.filled_by(15, n => n)
+    requests = rounds.flat_map(n => ["MOVE go-{n} c:van@-", "MOVE late-{n} p:{n}@gap-{n}"])
+    expect send_for_lines("depot", requests.join("\n"), requests.size)
+      == rounds.flat_map(n => ["OK delivered", "OK held gap-{n}"])
+
+    end = 300 + 15 * 301
+    expect send("web", "ACK web {end + 1}\nACK web {end}") == "ERR ahead\nOK {end}"
+  })
 }
 
 type Interruption = power_fails | disk_fills | parcel_is_unpacked
