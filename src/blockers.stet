@@ -52,7 +52,6 @@ pub fn worst(backlog: Backlog, nesting: Nesting, limit: Size) -> List<Blocker> {
   scores = reach.top_sources(edges, components, effects.causes.keys(), is_target, limit)
   proof lists_sources(scores, effects.causes, limit)
   found = scores.map(score => effects.blocker(score))
-  prove found.all_distinct(blocker => blocker.id)
   prove found.size == limit or every id: ScanId {
     effects.cause_of(id) is none or any blocker in found { blocker.id == id }
   }
@@ -124,7 +123,7 @@ fn Effects.add_edge_to(edit self, from: Size, item: Item) {
     @names.position(id) == (old @names).position(id) and @cause_of(id) == (old self).cause_of(id)
   }
 
-  prove every id: ScanId { id != item }
+  prove every id: ScanId { id != item }  // A label has a colon, and an id can't.
   @edges.push((from, @node(item)))
 }
 

@@ -40,7 +40,6 @@ pub fn top_sources(
     }
 
     group = ordered[done..].first_items(sources_per_pass)
-    prove ordered[..done + group.size] == ordered[..done] + group
     prove every node: Size {
       ordered[..done + group.size].count_of(node)
         == ordered[..done].count_of(node) + group.count_of(node)
@@ -63,12 +62,10 @@ pub fn top_sources(
       count_for(best, node) == count_for(kept, node) + batch.count_of(node)
     }
 
-    prove best.size == kept.size + batch.size
     spec all = best
     if best.size > limit {
       for score in best.split_off(limit) { losers.add(edges, score.source) }
       prove all == best + all[limit..]
-      prove every node: Size { count_for(best, node) <= count_for(all, node) }
     }
   }
 

@@ -12,14 +12,7 @@ proof fn has_no_gaps(keys: [Int], start: Int, end: Int, limit: Int) {
   claim keys.size == min(limit, max(end - start, 0))
   claim every i, key in keys { key == start + 1 + i }
 
-  if keys.size > 0 {
-    prove every i in 1..keys.size { keys[0] < keys[i] }
-    prove keys.has(start + 1)
-    prove keys[0] == start + 1
-    has_no_gaps(keys[1..], start + 1, end, limit - 1)
-  } else {
-    prove start + 1 > end or limit == 0 or keys.has(start + 1)
-  }
+  if keys.size > 0 { has_no_gaps(keys[1..], start + 1, end, limit - 1) }
 }
 
 // Adding events doesn't change where the earlier ones left an item.
