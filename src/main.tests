@@ -268,9 +268,13 @@ test "requests that are sent together are answered in order, whatever is among t
   })
 }
 
-test "a line that's too long isn't taken as part of a batch" {
+// Spaces pad a valid scan to this many bytes.
+fn padded_scan(id: Str, size: Int) -> Text { "MOVE {id}".pad_end(size - 6) + " p:1@-" }
+
+test "a line may reach the limit, and one byte more isn't taken even as part of a batch" {
   with_server(() => {
-    expect send("depot", "MOVE a p:1@-\nMOVE b{" ".repeat(4_096)}p:2@-") == "OK delivered\nERR long"
+    lines = [padded_scan("a", 4_096), padded_scan("b", 4_097)]
+    expect send("depot", lines.join("\n")) == "OK delivered\nERR long"
     expect send("desk", "STATUS b") == "ERR absent"
   })
 }
