@@ -109,22 +109,53 @@ million of each. The feed and the delivered scans are on disk, and are never rem
 
 ## How sure is it?
 
-**Proved,** of the stored data after any sequence of requests, taking the store's word for how its
-tables work:
+**Proved,** of the stored data after any sequence of requests, starting from an empty queue:
 
 - An event comes after every event of each predecessor that its scan names, and no event is repeated.
 - By the time the next scan is delivered, a container's movement has exactly one event for each
-  parcel inside it, at any depth, and none for anything else.
-- No container is inside itself. A scan whose predecessors are delivered is set aside exactly when
-  it would cause that.
-- An accepted scan stays held or delivered unless it's withdrawn, and a valid one is rejected only
-  for a clash of ids or a full backlog.
-- Whenever the queue has no work left, no scan is waiting whose predecessors have all been delivered.
-- No event is changed or removed. This is also checked at every write.
-- An acknowledgment never moves a consumer back or past the end of the feed, and moves no other.
+  parcel inside it, at any depth, and none for anything else. What's inside what is always what the
+  feed's `PACK` and `UNPACK` events say.
+- No container is inside itself. A scan is set aside only if its predecessors have been delivered
+  and it would cause that, and it's given the right one of the two reasons.
+- A new scan is rejected exactly when another has its id, or the backlog is full and it can't be
+  delivered. An accepted one stays held or delivered until a `WITHDRAW` names it, which only works
+  on one that's undelivered.
+- Each upload's answer, even a repeat's, is true at a moment during the write that takes it. A later
+  scan in the same write may release one that was answered with `held`.
+- `STATUS` is true, and names every undelivered predecessor. While a large movement or release is
+  being written, it may also name one that has been delivered.
+- Each write for uploads or unfinished work takes an upload, or leaves less work than it found, or
+  has nothing to do. Once there's none left, no scan is waiting whose predecessors have all been
+  delivered.
+- No event is changed or removed.
+- `READ` gives the events that follow the consumer's position, in order and with none skipped, up
+  to its limit or the end of the feed.
+- Only an `ACK` that names a consumer moves it, and then to that position unless it's further on
+  already. It never moves back or past the end of the feed. An `ACK` is refused only for being
+  `ahead`, or when there's no room for another consumer.
+- `MISSING` lists no id twice, and puts the highest counts first. What it calls `missing` or `aside`
+  really is, and it leaves none of those out unless the list is at its limit.
 
-**Only tested:** parsing and the text of replies, that `READ` gives the right part of the feed, the
-`MISSING` and `ASIDE` lists, that unfinished work gets finished, and recovery from crashes, power
-failures and a full disk. The tests compare the queue with a plain model on random scans, and run
-the server with simulated faults and races. test/scale.py runs the built program with large
-backlogs, and slow/largest.sh does so at the limit of a million.
+The proofs take the store's word for how its tables work, and say nothing of a request that panics.
+They're about the functions in src/state.stet that make each change and work out each answer, in the
+terms that src/state_terms.stet defines. They take as given the few lines of src/scan.stet that say
+which link is a scan's item, and which labels are parcels.
+
+**Also checked at every write:** that no event is changed or removed, and that no consumer moves
+back or past the end of the feed.
+
+**Only tested:**
+
+- Parsing, passing each request to its function, the text and order of replies, and the sizes of
+  the limits.
+- The parcel counts in `MISSING`, which blockers make a list that's cut short, and which scans are
+  `circular`.
+- The `ASIDE` list.
+- That the server goes on writing until its work is finished, and wakes a `READ` that's waiting.
+- Recovery from crashes, power failures and a full disk.
+
+The tests compare the queue with a plain model on random scans, asking and withdrawing between any
+two steps of its work, and run the server with simulated faults and races. test/scale.py runs the
+built program with large backlogs, and slow/largest.sh does so at the limit of a million.
+
+**Not tested:** the two causes of `ERR busy`.
