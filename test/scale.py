@@ -14,6 +14,7 @@ PORT = int(os.environ["PORT"])
 SCANS = int(os.environ.get("SCANS", 40_000))
 MAX_HELD = 1_000_000
 PAGE = 1_000
+PROMPT = 5  # seconds, which leaves room for a slow machine
 
 
 class Server:
@@ -146,6 +147,18 @@ def deep_nesting(_server):
         assert client.consume(SCANS + 2)[-1] == f"lift CARRY p:deep c:d{SCANS - 1}"
 
 
+def parcels_into_deep_bag(_server):
+    """A late scan releases many parcels into the innermost of those containers."""
+    client = Client()
+    scans = [f"PACK fill{n} p:fill{n}@late c:d0@-" for n in range(2 * PAGE)]
+    assert set(client.ask_all(scans)) == {"OK held late"}
+    began = time.monotonic()
+    with timed(f"pack {len(scans):,} parcels at that depth"):
+        assert client.ask("MOVE late p:late@-") == "OK delivered"
+        client.consume(1 + len(scans))
+    assert time.monotonic() - began < PROMPT
+
+
 def longest_lines(_server):
     """A page of scans that reach every limit."""
     def name(prefix, n):
@@ -163,7 +176,7 @@ def main():
     server = Server()
     try:
         server.start()
-        for check in [late_depot, long_chain, longest_lines, deep_nesting]:
+        for check in [late_depot, long_chain, longest_lines, deep_nesting, parcels_into_deep_bag]:
             check(server)
         server.process.terminate()
         assert server.process.wait(10) == 0
