@@ -6,6 +6,7 @@ PROGRAM and PORT say what to run, in the current folder. SCANS is the size of ea
 import os
 import socket
 import subprocess
+import threading
 import time
 from concurrent.futures import ThreadPoolExecutor
 from contextlib import contextmanager
@@ -69,6 +70,28 @@ def timed(what):
     began = time.monotonic()
     yield
     print(f"{time.monotonic() - began:6.1f} s  {what}", flush=True)
+
+
+@contextmanager
+def consumer_is_served():
+    """Whatever the server is doing, a consumer's writes get their turn."""
+    done = threading.Event()
+
+    def acknowledge():
+        client = Client()
+        while not done.wait(0.1):
+            began = time.monotonic()
+            assert client.ask("ACK bystander 0") == "OK 0"
+            waited = time.monotonic() - began
+            assert waited < PROMPT, f"an ACK waited {waited:.0f} s"
+
+    with ThreadPoolExecutor(1) as pool:
+        bystander = pool.submit(acknowledge)
+        try:
+            yield
+        finally:
+            done.set()
+            bystander.result()
 
 
 def upload_from_depots(scans, depots):
@@ -159,6 +182,21 @@ def parcels_into_deep_bag(_server):
     assert time.monotonic() - began < PROMPT
 
 
+def slowest_steps(server):
+    """The server shuts down amid scans that each have to climb through all of those containers."""
+    client = Client()
+    bags = range(5 * PAGE)
+    fills = [f"PACK put{n} p:put{n}@- c:put{n}@-" for n in bags]
+    assert set(client.ask_all(fills)) == {"OK delivered"}
+    scans = [f"PACK sink{n} c:put{n}@later c:d0@-" for n in bags]
+    assert set(client.ask_all(scans)) == {"OK held later"}
+    with timed(f"begin to pack {len(scans):,} full bags at that depth"), consumer_is_served():
+        assert client.ask("MOVE later p:later@-") == "OK delivered"
+        time.sleep(1)
+    server.process.terminate()
+    assert server.process.wait(10) == 0
+
+
 def longest_lines(_server):
     """A page of scans that reach every limit."""
     def name(prefix, n):
@@ -176,10 +214,11 @@ def main():
     server = Server()
     try:
         server.start()
-        for check in [late_depot, long_chain, longest_lines, deep_nesting, parcels_into_deep_bag]:
-            check(server)
-        server.process.terminate()
-        assert server.process.wait(10) == 0
+        late_depot(server)
+        with consumer_is_served():
+            for check in [long_chain, longest_lines, deep_nesting, parcels_into_deep_bag]:
+                check(server)
+        slowest_steps(server)
     finally:
         server.kill()
 
