@@ -4,8 +4,10 @@ import server/rules
 import ./scan { Upload }
 import ./state { Receipt, database }
 
-// A step writes a few rows, and other writers wait for the whole change.
+// Other writers wait for the whole change. A step writes only a few rows, but it may read any
+// number, so a change is limited in time as well.
 const steps_per_change = 2_000
+const time_per_change = 50ms
 
 // The backlog is kept in memory.
 const max_held = 1_000_000
@@ -42,6 +44,6 @@ fn advance_when_busy() {
 fn advance(uploads: [Upload]) -> List<Receipt> {
   database.change(
     rules.no_caller(),
-    (state, _) => state.advance(uploads, steps_per_change, max_held),
+    (state, _) => state.advance(uploads, steps_per_change, max_held, time_per_change),
   )
 }

@@ -75,6 +75,12 @@ spec fn Nesting.is_unvisited(self, root: Item, reached: Item, label: Text) -> Bo
 pub fn Nesting.is_inside(self, item: Item, container: Item) -> Bool {
   claim result == @encloses(container, item)
 
+  // This spares a parcel or an empty bag the climb, however deep it's packed.
+  if @first_child(container) is none {
+    proof nothing_below(self, container)
+    return false
+  }
+
   var outer = @containers.get(item)
   while outer is some(found) {
     invariant @encloses(container, item) == (outer is some(next) and @is_within(next, container))

@@ -171,13 +171,14 @@ pub fn State.is_busy(self) -> Bool {
   @movement is not none or @backlog.has_releases()
 }
 
-// Works through unfinished consequences and then the uploads, in order, for at most `max_steps`.
-// Returns a receipt for each upload that it reached.
+// Works through unfinished consequences and then the uploads, in order. It stops after `max_steps`,
+// or after the step that uses up `max_time`. Returns a receipt for each upload that it reached.
 pub fn State.advance(
   edit self,
   uploads: [Upload],
   max_steps: Size,
   max_held: Size,
+  max_time: Duration = forever,
 ) -> List<Receipt> {
   spec was_valid = (old self).is_valid()
   claim if was_valid {
@@ -191,11 +192,14 @@ pub fn State.advance(
 
   claim if was_valid and max_steps > 0 { @made_progress(old self, result, uploads) }
 
+  began = Clock.monotonic()
   var receipts = List<Receipt>()
   for steps in 0..max_steps {
     invariant if was_valid { @is_run_from(old self, receipts, uploads, max_held) }
     invariant if steps == 0 { identical(self, old self) and receipts.is_empty() }
     invariant if was_valid and steps > 0 { @made_progress(old self, receipts, uploads) }
+
+    if steps > 0 and Clock.monotonic() - began >= max_time { break }
 
     spec before = self
     if @is_busy() {

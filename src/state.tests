@@ -1,4 +1,4 @@
-import ./helpers { upload }
+import ./helpers { parse_uploads, upload }
 
 // The delivered scans, in order.
 fn State.order(self) -> Text {
@@ -122,6 +122,17 @@ test "a full backlog still takes repeats, and the scans that can empty it" {
     == [held, :rejected(:full), :rejected(:full), held, :accepted(:delivered)]
   expect state.order() == "a b"
   expect state.backlog.held.size() == 0
+}
+
+test "a write that's out of time takes one step, and leaves the rest for the next" {
+  var state = State {}
+  _ = upload(edit state, ["MOVE b p:1@a", "MOVE c p:1@b"])
+  uploads = parse_uploads(["MOVE a p:1@-", "MOVE d p:2@-"])
+  expect state.advance(uploads, 99, max_held: 9, max_time: 0s) == [:accepted(:delivered)]
+  expect state.advance(uploads[1..], 99, max_held: 9, max_time: 0s) == []
+  expect state.order() == "a b"
+  expect state.advance(uploads[1..], 99, max_held: 9, max_time: 1s) == [:accepted(:delivered)]
+  expect state.order() == "a b c d"
 }
 
 fn keeps_rules(before: State, after: State) -> Bool {
