@@ -19,8 +19,18 @@ PROMPT = 5  # seconds, which leaves room for a slow machine
 
 
 class Server:
+    def __init__(self, data):
+        self.data = data
+
+    def __enter__(self):
+        self.start()
+        return self
+
+    def __exit__(self, *_):
+        self.kill()
+
     def start(self):
-        command = [os.environ["PROGRAM"], "--listen", f"127.0.0.1:{PORT}", "--data", "data"]
+        command = [os.environ["PROGRAM"], "--listen", f"127.0.0.1:{PORT}", "--data", self.data]
         self.process = subprocess.Popen(command, stdout=subprocess.PIPE, text=True)
         assert self.process.stdout.readline().startswith("listening")
 
@@ -210,17 +220,28 @@ def longest_lines(_server):
     assert all(event.endswith("é" * 128) for event in client.consume(PAGE + 1)[1:])
 
 
+def full_trailers():
+    """A hundred trailers are being unloaded, and each parcel waits for a scan of its own."""
+    client = Client()
+    numbers = range(SCANS // 2)
+    loads = [f"PACK in{n} p:{n}@- c:{n % 100}@-" for n in numbers]
+    assert set(client.ask_all(loads)) == {"OK delivered"}
+    scans = [f"UNPACK out{n} p:{n}@gap{n} c:{n % 100}@-" for n in numbers]
+    assert all(reply.startswith("OK held") for reply in client.ask_all(scans))
+    with timed(f"rank {len(scans):,} missing scans in full trailers"):
+        counts = [int(line.split()[1]) for line in client.listing(f"MISSING {PAGE}")]
+        assert counts == [len(numbers) // 100] * PAGE
+
+
 def main():
-    server = Server()
-    try:
-        server.start()
+    with Server("backlogs") as server:
         late_depot(server)
         with consumer_is_served():
             for check in [long_chain, longest_lines, deep_nesting, parcels_into_deep_bag]:
                 check(server)
         slowest_steps(server)
-    finally:
-        server.kill()
+    with Server("trailers"):
+        full_trailers()
 
 
 main()
