@@ -4,10 +4,12 @@
 PROGRAM and PORT say what to run, in the current folder. SCANS is the size of each backlog.
 """
 import os
+import random
 import socket
 import subprocess
 import threading
 import time
+from collections import Counter
 from concurrent.futures import ThreadPoolExecutor
 from contextlib import contextmanager
 
@@ -233,6 +235,43 @@ def full_trailers():
         assert counts == [len(numbers) // 100] * PAGE
 
 
+def drawn_contents():
+    """However the containers are filled and nested, it adds little to the time for a ranking."""
+    draw, client = random.Random(1), Client()
+    containers, numbers = 200, range(150_000)
+    named = [draw.randrange(containers) for _ in numbers]
+    scans = [
+        f"{draw.choice(['PACK', 'UNPACK', 'MOVE'])} s{n} p:{n}@gap{n} c:{named[n]}@-"
+        for n in numbers
+    ]
+    assert all(reply.startswith("OK held") for reply in client.ask_all(scans))
+
+    def rank():
+        began = time.monotonic()
+        lines = [line.split() for line in client.listing(f"MISSING {PAGE}")]
+        return time.monotonic() - began, [(int(gap[3:]), int(count)) for gap, count, _ in lines]
+
+    when_empty, _ = rank()
+
+    around = [{0}]  # each container, and those that it's inside
+    packs = []
+    for inner in range(1, containers):
+        outer = draw.randrange(max(inner - 20, 0), inner)
+        around.append(around[outer] | {inner})
+        packs.append(f"PACK nest{inner} c:{inner}@- c:{outer}@-")
+    places = [draw.randrange(containers) for _ in numbers]
+    packs += [f"PACK in{n} p:{n}@- c:{places[n]}@-" for n in numbers]
+    assert set(client.ask_all(packs)) == {"OK delivered"}
+    with timed(f"rank {len(scans):,} missing scans in drawn containers"):
+        when_full, listed = rank()
+    assert when_full < 4 * when_empty + 1, f"{when_full:.1f} s, and {when_empty:.1f} s when empty"
+
+    inside = Counter(outer for place in places for outer in around[place])
+    counts = [inside[named[n]] + (named[n] not in around[places[n]]) for n in numbers]
+    assert [count for _, count in listed] == sorted(counts, reverse=True)[:PAGE]
+    assert all(count == counts[n] for n, count in listed)
+
+
 def main():
     with Server("backlogs") as server:
         late_depot(server)
@@ -242,6 +281,8 @@ def main():
         slowest_steps(server)
     with Server("trailers"):
         full_trailers()
+    with Server("drawn"):
+        drawn_contents()
 
 
 main()
