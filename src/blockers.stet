@@ -4,7 +4,7 @@ part proofs/blockers
 import graph { Components, Graph }
 import ./backlog { Backlog, Held }
 import ./nesting { Nesting }
-import ./reach
+import ./reach { Span }
 import ./scan { Item, ScanId, is_container, is_parcel }
 
 pub type Cause =
@@ -47,9 +47,9 @@ pub fn worst(backlog: Backlog, nesting: Nesting, limit: Size) -> List<Blocker> {
   edges = Graph.from_edges(effects.names.size, effects.edges) else panic("each node has a name")
   components = edges.strongly_connected_components()
   effects.add_loops(edges, components)
-  is_target = effects.names.map(name => is_parcel(name))
+  spans = effects.parcel_spans()
 
-  scores = reach.top_sources(edges, components, effects.causes.keys(), is_target, limit)
+  scores = reach.top_sources(edges, components, effects.causes.keys(), spans, limit)
   proof lists_sources(scores, effects.causes, limit)
   found = scores.map(score => effects.blocker(score))
   prove found.size == limit or every id: ScanId {
@@ -60,10 +60,11 @@ pub fn worst(backlog: Backlog, nesting: Nesting, limit: Size) -> List<Blocker> {
 }
 
 // A graph of what holds back what. A scan leads to the scans that await it and to the items that it
-// names, and a container leads to its contents. An id can't be an item's label, as it has no colon.
+// names. An id can't be an item's label, as it has no colon.
 type Effects {
   names: Set<Text> = Set(),  // A node's number is its position here.
   edges: List<(Int, Int)> = [],
+  contents: List<(Int, Int)> = [],  // from each container to what's directly inside it
   causes: Map<Size, Cause> = Map(),
 }
   claim every node, _ in @causes { node < @names.size }
@@ -100,7 +101,7 @@ fn Effects.add_scan(edit self, id: ScanId, held: Held, backlog: Backlog, release
   for link in held.scan.links {
     invariant @is_true_of(backlog) and @extends(old self) and @names.position(id) == some(node)
 
-    @add_edge_to(node, link.item)
+    @edges.push((node, @item_node(link.item)))
   }
 
   match held.obstacle {
@@ -118,13 +119,13 @@ fn Effects.add_scan(edit self, id: ScanId, held: Held, backlog: Backlog, release
   }
 }
 
-fn Effects.add_edge_to(edit self, from: Size, item: Item) {
+fn Effects.item_node(edit self, item: Item) -> Size {
   claim every id: ScanId {
     @names.position(id) == (old @names).position(id) and @cause_of(id) == (old self).cause_of(id)
   }
 
   prove every id: ScanId { id != item }  // A label has a colon, and an id can't.
-  @edges.push((from, @node(item)))
+  @node(item)
 }
 
 // The contents get nodes at the end, so this loop comes to them too.
@@ -136,11 +137,28 @@ fn Effects.add_contents(edit self, nesting: Nesting) {
     if is_container(@names.key_at(node)) {
       // allow(slow-guard): a label is short.
       container = Item(@names.key_at(node))
-      for item in nesting.directly_inside(container) { @add_edge_to(node, item) }
+      for item in nesting.directly_inside(container) { @contents.push((node, @item_node(item))) }
     }
 
     node += 1
   }
+}
+
+// Numbers the parcels so that those in any container, at any depth, are consecutive. The ranking
+// can then count a container's parcels without visiting them.
+fn Effects.parcel_spans(self) -> List<Span> {
+  forest = Graph.from_edges(@names.size, @contents) else panic("each node has a name")
+  var is_root = List.filled(@names.size, true)
+  for (_, item) in @contents { is_root[item] = false }
+
+  var spans = List.filled(@names.size, Span {}), numbered: Size = 0
+  for node in forest.postorder(List.filled_by(@names.size, n => n).filter(n => is_root[n])) {
+    start = forest.successors(node).map(item => spans[item].start).min() else numbered
+    if is_parcel(@names.key_at(node)) { numbered += 1 }
+    spans[node] = Span { start, end: numbered }
+  }
+
+  spans
 }
 
 fn Effects.node(edit self, name: Str) -> Size {
@@ -156,7 +174,7 @@ fn Effects.node(edit self, name: Str) -> Size {
   @names.size - 1
 }
 
-// Gives a cause to the scan with the first id in each loop. Containers are never in one.
+// Gives a cause to the scan with the first id in each loop.
 fn Effects.add_loops(edit self, edges: Graph, components: Components) {
   claim every id: ScanId {
     (@cause_of(id) else :circular) == ((old self).cause_of(id) else :circular)

@@ -1,8 +1,14 @@
-// Finds which nodes of a graph lead to the most targets. A target counts once for a node, however
-// many paths lead to it, so the counts can't just be added up along the edges.
+// Finds which nodes of a graph lead to the most targets. Each node stands for a span of targets,
+// which may be empty. A target counts once for a node, however many paths lead to it, so the counts
+// can't just be added up along the edges.
 import graph { Components, Graph }
 
 const sources_per_pass = 64  // Each has one bit of a u64.
+
+// The targets that are numbered `start..end`.
+pub data Span { start: Size = 0, end: Size = 0 } where start <= end
+
+fn Span.size(self) -> Size { @end - @start }
 
 pub data Score { source: Size, targets: Size }
 
@@ -12,12 +18,12 @@ pub spec fn count_for(scores: [Score], source: Size) -> Int {
 
 // Returns the `limit` sources that reach the most targets, with the highest score first. A tie for
 // the last place may go either way. `components` has to be the graph's strongly connected
-// components.
+// components. If two nodes' spans overlap, one has to be within the other.
 pub fn top_sources(
   edges: Graph,
   components: Components,
   sources: [Size],
-  is_target: [Bool],
+  spans: [Span],
   limit: Size,
 ) -> List<Score> {
   // Each source is given once at most, and one is left out only if the list is full.
@@ -46,13 +52,13 @@ pub fn top_sources(
     }
 
     done += group.size
-    batch = group.filter(source => is_target[source] or not losers.rule_out(edges, source))
+    batch = group.filter(source => spans[source].size() > 0 or not losers.rule_out(edges, source))
     prove every node: Size { batch.count_of(node) <= group.count_of(node) }
     prove if best.size < limit { batch == group }
     if batch.is_empty() { continue }
 
     spec kept = best
-    best += score_batch(edges, components, batch, is_target, edit masks)
+    best += score_batch(edges, components, batch, spans, edit masks)
     prove every node: Size {
       count_for(best, node) == count_for(kept, node) + batch.count_of(node)
     }
@@ -125,7 +131,7 @@ fn score_batch(
   edges: Graph,
   components: Components,
   batch: [Size],
-  is_target: [Bool],
+  spans: [Span],
   edit masks: [u64],
 ) -> List<Score> {
   claim result.map(score => score.source) == batch
@@ -137,28 +143,48 @@ fn score_batch(
   // In this order, a node comes after every other component that leads to it.
   // allow(slow-guard): there are at most 64 starts to check.
   reached = edges.postorder(batch.map(source => Int(source)))
-  var tally = Tally {}
+  var marked = List<(Span, u64)>()
   for node in reverse reached {
     mask = masks[labels[node]]
     for next in edges.successors(node) { masks[labels[next]] |= mask }
-    if is_target[node] { tally.add(mask) }
+    if spans[node].size() > 0 { marked.push((spans[node], mask)) }
   }
 
   for node in reached { masks[labels[node]] = 0 }
 
+  tally = count_targets(marked)
   List.filled_by(batch.size, bit => Score { source: batch[bit], targets: tally.count(bit) })
+}
+
+// A span counts for each source in its mask, unless a span around it has counted for that source.
+fn count_targets(take marked: List<(Span, u64)>) -> Tally {
+  marked.sort_by(((span, _)) => (span.start, -span.end))
+
+  // The spans around the current one, from the outermost, with the sources that have each whole.
+  var around = List<(Span, u64)>(), tally = Tally {}
+  for (span, mask) in marked {
+    while around.last() is some((outer, _)) and outer.end <= span.start { _ = around.pop() }
+
+    counted = if around.last() is some((_, sources)) { sources } else { 0 }
+    tally.add(mask & ~counted, span.size())
+    around.push((span, mask | counted))
+  }
+
+  tally
 }
 
 // 64 binary counters side by side. `digits[d]` holds digit d of each of them.
 type Tally { digits: [u64; 32] = [0; 32] }
 
-// Adds 1 to each counter whose bit is set.
-fn Tally.add(edit self, mask: u64) {
-  var carry = mask, place = 0
-  while carry != 0 {
+// Adds `amount` to each counter whose bit is set.
+fn Tally.add(edit self, mask: u64, amount: Size) {
+  var carry: u64 = 0, rest = amount, place = 0
+  while carry != 0 or rest > 0 {
     digit = @digits[place]
-    @digits[place] = digit ^ carry
-    carry &= digit
+    added = if rest % 2 == 1 { mask } else { 0 }
+    @digits[place] = digit ^ added ^ carry
+    carry = (digit & added) | (carry & (digit ^ added))
+    rest /= 2
     place += 1
   }
 }

@@ -1,13 +1,27 @@
 import random
 
-fn count_by_search(successors: [List<Int>], is_target: [Bool], source: Int) -> Int {
+fn count_by_search(successors: [List<Int>], spans: [Span], source: Int) -> Int {
   var found: List<Int> = [source], done = 0
   while done < found.size {
     for next in successors[found[done]] { found.push_unique(next) }
     done += 1
   }
 
-  found.count(node => is_target[node])
+  var targets = Set<Int>()
+  for node in found {
+    for target in spans[node].start..spans[node].end { targets.add(target) }
+  }
+
+  targets.size
+}
+
+// Half are empty, and the rest are the parts that come from cutting all the targets in three, again
+// and again. So they may be equal, nested or apart.
+fn random_span(edit rng: random.Rng) -> Span {
+  if rng.below(2) == 0 { return Span {} }
+  size = [1, 1, 1, 1, 1, 3, 3, 9, 27][rng.below(9)]
+  start = rng.below(243 / size) * size
+  Span { start, end: start + size }
 }
 
 test "the top sources are those that a search from each one finds" (seed: u64, size: u8) {
@@ -19,19 +33,19 @@ test "the top sources are those that a search from each one finds" (seed: u64, s
     if rng.below(20) == 0 { rng.below(nodes) } else { min(node + 1 + rng.below(9), nodes - 1) }
   }))
 
-  is_target = List.filled_by(nodes, _ => rng.below(2) == 0)
+  spans = List.filled_by(nodes, _ => random_span(edit rng))
   sources = List.filled_by(nodes, node => Size(node)).filter(_ => rng.below(5) > 0)
   limit = 1 + rng.below([3, nodes][rng.below(2)])
 
   edges = Graph.of_lists(successors)
-  found = top_sources(edges, edges.strongly_connected_components(), sources, is_target, limit)
+  found = top_sources(edges, edges.strongly_connected_components(), sources, spans, limit)
 
-  counts = sources.map(source => count_by_search(successors, is_target, source))
+  counts = sources.map(source => count_by_search(successors, spans, source))
   expect found.map(score => Int(score.targets)) == counts.sorted().reversed().first_items(limit)
   expect Set.of(found.map(score => score.source)).size == found.size
   for score in found {
     expect sources.has(score.source)
-    expect score.targets == count_by_search(successors, is_target, score.source)
+    expect score.targets == count_by_search(successors, spans, score.source)
   }
 }
 
@@ -41,10 +55,14 @@ test "a source can win by reaching what two losers reach separately" {
     if node < 128 { [node + 64] } else if node < 192 { List<Int>() } else { [140, 150] }
   })
 
-  is_target = List.filled_by(successors.size, node => 128 <= node < 192)
+  spans = List.filled_by(successors.size, node => Span {
+    start: node,
+    end: node + Int(128 <= node < 192),
+  })
+
   sources = List.filled_by(64, node => Size(node)) + [192]
 
   edges = Graph.of_lists(successors)
-  expect top_sources(edges, edges.strongly_connected_components(), sources, is_target, 1)
+  expect top_sources(edges, edges.strongly_connected_components(), sources, spans, 1)
     == [Score { source: 192, targets: 2 }]
 }
