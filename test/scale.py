@@ -272,6 +272,18 @@ def drawn_contents():
     assert all(count == counts[n] for n, count in listed)
 
 
+def loading_one_ship():
+    """Each parcel's first scan is missing. It's scanned once more, and then put on the ship."""
+    client = Client()
+    numbers = range(SCANS // 2)
+    scans = [f"MOVE sort{n} p:{n}@gap{n}" for n in numbers]
+    scans += [f"PACK in{n} p:{n}@sort{n} c:ship@{f'in{n - 1}' if n else '-'}" for n in numbers]
+    assert all(reply.startswith("OK held") for reply in client.ask_all(scans))
+    with timed(f"rank {len(numbers):,} missing scans that each lead to one chain"):
+        expected = [f"gap{n} {len(numbers) - n} missing" for n in range(PAGE)]
+        assert client.listing(f"MISSING {PAGE}") == expected
+
+
 def main():
     with Server("backlogs") as server:
         late_depot(server)
@@ -283,6 +295,8 @@ def main():
         full_trailers()
     with Server("drawn"):
         drawn_contents()
+    with Server("loading"):
+        loading_one_ship()
 
 
 main()
