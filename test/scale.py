@@ -284,6 +284,32 @@ def loading_one_ship():
         assert client.listing(f"MISSING {PAGE}") == expected
 
 
+def drawn_histories(order):
+    """However the parcels' scans lead to the ship, ranking them is about as quick as uploading."""
+    draw, client = random.Random(2), Client()
+    count = 80_000
+    names = sorted((f"{n:06}" for n in range(count)), reverse=order == "backward")
+    if order == "shuffled":
+        draw.shuffle(names)
+    scans, loaded = [], "-"
+    for name in names:
+        previous = f"gap{name}"
+        for hop in range(draw.randint(0, 3)):
+            scans.append(f"MOVE s{name}.{hop} p:{name}@{previous}")
+            previous = f"s{name}.{hop}"
+        scans.append(f"PACK s{name} p:{name}@{previous} c:ship@{loaded}")
+        loaded = f"s{name}"
+
+    began = time.monotonic()
+    assert all(reply.startswith("OK held") for reply in client.ask_all(scans))
+    uploaded = time.monotonic()
+    with timed(f"rank {count:,} missing scans with drawn histories, and ids {order}"):
+        expected = [f"gap{names[n]} {count - n} missing" for n in range(PAGE)]
+        assert client.listing(f"MISSING {PAGE}") == expected
+    uploading, ranking = uploaded - began, time.monotonic() - uploaded
+    assert ranking < uploading + 1, f"{ranking:.1f} s, and {uploading:.1f} s to upload"
+
+
 def main():
     with Server("backlogs") as server:
         late_depot(server)
@@ -297,6 +323,9 @@ def main():
         drawn_contents()
     with Server("loading"):
         loading_one_ship()
+    for order in ["backward", "shuffled"]:
+        with Server(order):
+            drawn_histories(order)
 
 
 main()
