@@ -4,6 +4,7 @@
 import graph { Components, Graph }
 
 const sources_per_pass = 64  // Each has one bit of a u64.
+const max_look_ahead = 256   // A source that takes more edges than this to rule out is just scored.
 
 // The targets that are numbered `start..end`.
 pub data Span { start: Size = 0, end: Size = 0 } where start <= end
@@ -52,7 +53,7 @@ pub fn top_sources(
     }
 
     done += group.size
-    batch = group.filter(source => spans[source].size() > 0 or not losers.rule_out(edges, source))
+    batch = group.filter(source => not losers.rule_out(edges, spans, source))
     prove every node: Size { batch.count_of(node) <= group.count_of(node) }
     prove if best.size < limit { batch == group }
     if batch.is_empty() { continue }
@@ -97,16 +98,30 @@ fn Losers.add(edit self, edges: Graph, source: Size) {
   }
 }
 
-// Whether one loser reaches all that this source leads to, so that it can't do any better.
-fn Losers.rule_out(self, edges: Graph, source: Size) -> Bool {
+// Whether a short search shows that one loser reaches all of this source's targets, so that it
+// can't do any better.
+fn Losers.rule_out(self, edges: Graph, spans: [Span], source: Size) -> Bool {
   claim if @is_empty() { not result }
 
-  successors = edges.successors(source)
-  loser = @reached_by[successors.first() else return false]
-  loser is not none and successors.all(node => @reached_by[node] == loser)
+  var rival: Size? = none, pending: List<Size> = [source], seen = 0
+  while pending.pop() is some(node) {
+    invariant if @is_empty() { rival is none }
+
+    if @reached_by[node] is some(loser) {
+      if rival is some(other) and other != loser { return false }
+      rival = loser
+    } else {
+      seen += edges.successors(node).size
+      if spans[node].size() > 0 or seen > max_look_ahead { return false }
+      for next in edges.successors(node) { pending.push(next) }
+    }
+  }
+
+  rival is not none
 }
 
 // Orders the sources by how far down the graph they join it, so that early losers rule out many.
+// Of those at one depth, the one with the longest way ahead of it comes first.
 fn upstream_first(edges: Graph, components: Components, sources: [Size]) -> List<Size> {
   claim is_permutation(result, sources)
 
@@ -118,7 +133,15 @@ fn upstream_first(edges: Graph, components: Components, sources: [Size]) -> List
     }
   }
 
+  var heights = List.filled(components.count, 0)
+  for node in components.order {
+    for next in edges.successors(node) {
+      heights[labels[node]] = max(heights[labels[node]], heights[labels[next]] + 1)
+    }
+  }
+
   var ordered = copy sources
+  ordered.sort_by_int(source => -heights[labels[source]])
   ordered.sort_by_int(
     source => edges.successors(source).map(next => depths[labels[next]]).min() else 0
   )

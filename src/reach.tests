@@ -66,3 +66,19 @@ test "a source can win by reaching what two losers reach separately" {
   expect top_sources(edges, edges.strongly_connected_components(), sources, spans, 1)
     == [Score { source: 192, targets: 2 }]
 }
+
+test "a source isn't ruled out while it has a target of its own, however far away" {
+  // Nodes 1 to 3 lead to the target 0, and 3 also begins a path to the target `last`.
+  last = 3 + each(1, max_look_ahead - 1, max_look_ahead, 2 * max_look_ahead)
+  var successors = List.filled(last + 1, List<Int>())
+  for node in 1..=3 { successors[node].push(0) }
+  for node in 3..last { successors[node].push(node + 1) }
+
+  var spans = List.filled(last + 1, Span {}), losers = Losers(last + 1)
+  spans[0] = Span { start: 0, end: 1 }
+  spans[last] = Span { start: 1, end: 2 }
+  edges = Graph.of_lists(successors)
+  losers.add(edges, 1)
+  expect losers.rule_out(edges, spans, 2)
+  expect not losers.rule_out(edges, spans, 3)
+}
