@@ -21,8 +21,9 @@ PROMPT = 5  # seconds, which leaves room for a slow machine
 
 
 class Server:
-    def __init__(self, data):
+    def __init__(self, data, **settings):
         self.data = data
+        self.environment = os.environ | settings
 
     def __enter__(self):
         self.start()
@@ -33,7 +34,9 @@ class Server:
 
     def start(self):
         command = [os.environ["PROGRAM"], "--listen", f"127.0.0.1:{PORT}", "--data", self.data]
-        self.process = subprocess.Popen(command, stdout=subprocess.PIPE, text=True)
+        self.process = subprocess.Popen(
+            command, env=self.environment, stdout=subprocess.PIPE, text=True
+        )
         assert self.process.stdout.readline().startswith("listening")
 
     def kill(self):
@@ -310,6 +313,16 @@ def drawn_histories(order):
     assert ranking < uploading + 1, f"{ranking:.1f} s, and {uploading:.1f} s to upload"
 
 
+def memory_runs_out():
+    """The backlog grows until the server has no memory for more."""
+    depot, note = Client(), "n" * 200
+    for first in range(0, MAX_HELD, 50):
+        scans = [f"MOVE s{n} p:{n}@gap{n} -- {note}" for n in range(first, first + 50)]
+        if "ERR down" in depot.ask_all(scans):
+            break
+    assert Client().ask_all(["MISSING 1", "STATUS s0"]) == ["ERR busy", "OK held gap0"]
+
+
 def main():
     with Server("backlogs") as server:
         late_depot(server)
@@ -326,6 +339,8 @@ def main():
     for order in ["backward", "shuffled"]:
         with Server(order):
             drawn_histories(order)
+    with Server("small", STET_MEMORY="64M"):
+        memory_runs_out()
 
 
 main()
