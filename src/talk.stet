@@ -64,7 +64,11 @@ fn respond(edit connection: listener.Connection, line: [u8]) -> Text {
     }
     :read_feed(consumer, limit, wait) => {
       wait_for_unread(edit connection, consumer, wait)
-      replies.entries(store.read_state(database.state(), state => state.unread(consumer, limit)))
+      build_listing(
+        () => replies.entries(
+          store.read_state(database.state(), state => state.unread(consumer, limit))
+        )
+      )
     }
     :acknowledge(consumer, position) => {
       reached =
@@ -72,15 +76,24 @@ fn respond(edit connection: listener.Connection, line: [u8]) -> Text {
       "OK {reached}\n"
     }
     :status(id) => replies.status(store.read_state(database.state(), state => state.status(id)))
-    :list_aside(limit, after) => replies.set_aside(database.state().backlog.set_aside(after, limit))
+    :list_aside(limit, after) =>
+      build_listing(() => replies.set_aside(database.state().backlog.set_aside(after, limit)))
     :list_missing(limit) => {
       connection.flush()  // Earlier replies shouldn't wait for this one.
-      replies.blockers(worst_blockers(limit))
+      build_listing(() => replies.blockers(worst_blockers(limit)))
     }
     :withdraw(id) => {
       database.change(rules.no_caller(), (state, _) => state.withdraw(id))
       "OK\n"
     }
+  }
+}
+
+// A listing may need more memory than is left. That ends only the listing, and not its connection.
+fn build_listing<E: Copy>(build: concurrent fn() -> Text fails E) -> Text {
+  tasks.isolated(() => build()) catch tasks.StopReport(report) {
+    if report.reason is :panic { panic("a listing panicked") }
+    fail Rejection.busy
   }
 }
 

@@ -313,30 +313,40 @@ def drawn_histories(order):
     assert ranking < uploading + 1, f"{ranking:.1f} s, and {uploading:.1f} s to upload"
 
 
-def check_every_question(aside):
-    """Each is answered rightly on one connection, except that MISSING may be too much for now."""
-    client = Client()
-    head = client.ask("MISSING 1")
-    assert head == "ERR busy" or (head == "OK 1" and client.line().endswith(" 1 missing"))
-    assert client.ask("STATUS s0") == "OK held gap0"
-    assert [line.split()[0] for line in client.listing(f"ASIDE {PAGE}")] == aside
-    assert len(client.listing(f"READ web {PAGE}")) == PAGE
+def check_every_question():
+    """Each is answered on one connection. Returns the commands that there was no memory for."""
+    client, refused = Client(), []
+    for command, is_right in [
+        ("MISSING", lambda n, line: line.endswith(" 1 missing")),
+        ("ASIDE", lambda n, line: line.startswith(f"loop{n:03} into_itself ")),
+        ("READ web", lambda n, line: line.startswith(f"{n + 1} done{n} MOVE ")),
+    ]:
+        head = client.ask(f"{command} {PAGE}")
+        if head == "ERR busy":
+            refused.append(command)
+            lines = [] if command == "MISSING" else client.listing(f"{command} 10")
+        else:
+            assert head == f"OK {PAGE}", head
+            lines = [client.line() for _ in range(PAGE)]
+        assert all(is_right(n, line) for n, line in enumerate(lines))
+        assert client.ask("STATUS s0") == "OK held gap0"
+    return refused
 
 
 def memory_runs_out():
     """The backlog grows until the server has no memory for more."""
     depot, note = Client(), "n" * 200
-    aside = [f"loop{n:03}" for n in range(PAGE)]
-    depot.ask_all([f"PACK {name} c:1@- c:1@- -- {note}" for name in aside])
-    depot.ask_all([f"MOVE done{n} p:{n}@- -- {note}" for n in range(PAGE)])
+    links = " ".join(f"p:{n:064}@-" for n in range(16))
+    depot.ask_all([f"PACK loop{n:03} c:1@- c:1@- -- {note}" for n in range(PAGE)])
+    depot.ask_all([f"MOVE done{n} {links} -- {note}" for n in range(PAGE)])
+    refusals = []
     for first in range(0, MAX_HELD, 50):
         scans = [f"MOVE s{n} p:{n}@gap{n} -- {note}" for n in range(first, first + 50)]
         if "ERR down" in depot.ask_all(scans):
             break
-        if first % 10_000 == 0:
-            check_every_question(aside)
-    check_every_question(aside)
-    assert Client().ask_all(["MISSING 1", "STATUS s0"]) == ["ERR busy", "OK held gap0"]
+        if first % 10_000 == PAGE:
+            refusals.append(check_every_question())
+    assert refusals[0] == [] and "MISSING" in check_every_question()
 
 
 def main():
