@@ -349,6 +349,19 @@ def memory_runs_out():
     assert refusals[0] == [] and "MISSING" in check_every_question()
 
 
+def connections_run_out():
+    """A client that there's no room for is told so, and the others carry on."""
+    clients = []
+    for _ in range(64):
+        client = Client()
+        reply = client.ask("STATUS s0")
+        if reply != "ERR absent":
+            break
+        clients.append(client)
+    assert reply == "ERR busy" and len(clients) >= 16
+    assert all(client.ask("MOVE s0 p:0@-") == "OK delivered" for client in clients)
+
+
 def main():
     with Server("backlogs") as server:
         late_depot(server)
@@ -367,6 +380,8 @@ def main():
             drawn_histories(order)
     with Server("small", STET_MEMORY="64M"):
         memory_runs_out()
+    with Server("crowded", STET_MEMORY="64M"):
+        connections_run_out()
 
 
 main()

@@ -1,0 +1,14 @@
+import system { FakeDisk }
+import server/saved_state
+import server/saved_state_disk
+
+with Fs, Disk, FileInfo, FileControl = FakeDisk.new()
+
+test "a report that doesn't get its turn is refused after a minute" {
+  with saved_state.Store = saved_state_disk.open_in(database, "data"), Reports = Semaphore(1) {
+    began = Clock.monotonic()
+    semaphore.with_permit(Reports, () => { expect worst_blockers(1) fails :busy })
+    expect 60s <= Clock.monotonic() - began < 61s
+    expect worst_blockers(1) == []
+  }
+}
