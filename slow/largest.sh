@@ -1,8 +1,10 @@
 #!/bin/sh
-# Runs test/scale.py with the backlog at its limit, which takes a few minutes. Build first.
+# Runs the scripts with the backlog at its limit, which takes a few minutes. Build first.
 set -e
 project=$(cd "$(dirname "$0")/.." && pwd)
 folder=$(mktemp -d)
 trap 'rm -rf "$folder"' EXIT
 cd "$folder"
-PROGRAM=${PROGRAM:-$project/tmp/main} PORT=${PORT:-7311} SCANS=1000000 "$project/test/scale.py"
+export PROGRAM="${PROGRAM:-$project/tmp/main}" PORT="${PORT:-7311}" SCANS=1000000
+"$project/test/scale.py"
+"$project/test/ranking.py"

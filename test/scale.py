@@ -1,90 +1,14 @@
-#!/usr/bin/env python3
-"""Runs the built server at size, on real sockets and a real disk.
-
-PROGRAM and PORT say what to run, in the current folder. SCANS is the size of each backlog.
-"""
-import os
-import random
-import socket
-import subprocess
+#!/usr/bin/env -S python3 -B
+"""Runs the built server with large backlogs, many depots, kills and little memory."""
 import threading
 import time
-from collections import Counter
 from concurrent.futures import ThreadPoolExecutor
 from contextlib import contextmanager
 
-PORT = int(os.environ["PORT"])
-SCANS = int(os.environ.get("SCANS", 40_000))
+from harness import PAGE, SCANS, Client, Server, timed
+
 MAX_HELD = 1_000_000
-PAGE = 1_000
 PROMPT = 5  # seconds, which leaves room for a slow machine
-
-
-class Server:
-    def __init__(self, data, **settings):
-        self.data = data
-        self.environment = os.environ | settings
-
-    def __enter__(self):
-        self.start()
-        return self
-
-    def __exit__(self, *_):
-        self.kill()
-
-    def start(self):
-        command = [os.environ["PROGRAM"], "--listen", f"127.0.0.1:{PORT}", "--data", self.data]
-        self.process = subprocess.Popen(
-            command, env=self.environment, stdout=subprocess.PIPE, text=True
-        )
-        assert self.process.stdout.readline().startswith("listening")
-
-    def kill(self):
-        self.process.kill()
-        self.process.wait()
-
-
-class Client:
-    def __init__(self):
-        self.socket = socket.create_connection(("127.0.0.1", PORT), timeout=180)
-        self.replies = self.socket.makefile(encoding="utf-8")
-
-    def line(self):
-        return self.replies.readline().rstrip("\n")
-
-    def ask_all(self, requests):
-        replies = []
-        for start in range(0, len(requests), PAGE):
-            batch = requests[start:start + PAGE]
-            self.socket.sendall("".join(request + "\n" for request in batch).encode())
-            replies += [self.line() for _ in batch]
-        return replies
-
-    def ask(self, request):
-        return self.ask_all([request])[0]
-
-    def listing(self, request):
-        head = self.ask(request)
-        assert head.startswith("OK "), head
-        return [self.line() for _ in range(int(head[3:]))]
-
-    def consume(self, count):
-        """Reads and acknowledges exactly `count` events, and returns them without positions."""
-        events = []
-        while len(events) < count:
-            page = self.listing(f"READ web {PAGE} 60")
-            position = page[-1].split()[0]
-            assert self.ask(f"ACK web {position}") == f"OK {position}"
-            events += [line.split(" ", 1)[1] for line in page]
-        assert len(events) == count and self.listing("READ web 1") == []
-        return events
-
-
-@contextmanager
-def timed(what):
-    began = time.monotonic()
-    yield
-    print(f"{time.monotonic() - began:6.1f} s  {what}", flush=True)
 
 
 @contextmanager
@@ -172,6 +96,19 @@ def long_chain(_server):
     assert events[SCANS:] == [f"k{n} MOVE p:k{n}" for n in numbers]
 
 
+def longest_lines(_server):
+    """A page of scans that reach every limit."""
+    def name(prefix, n):
+        return f"{prefix}{n}".ljust(64, "x")
+
+    links = " ".join(f"c:{name('box', n)}@{name('root', 0)}" for n in range(16))
+    scans = [f"MOVE {name('wide', n)} {links} -- {'é' * 128}" for n in range(PAGE)]
+    client = Client()
+    assert set(client.ask_all(scans)) == {f"OK held {name('root', 0)}"}
+    assert client.ask(f"MOVE {name('root', 0)} p:root@-") == "OK delivered"
+    assert all(event.endswith("é" * 128) for event in client.consume(PAGE + 1)[1:])
+
+
 def deep_nesting(_server):
     """One parcel is inside as many containers as there are scans."""
     client = Client()
@@ -210,107 +147,6 @@ def slowest_steps(server):
         time.sleep(1)
     server.process.terminate()
     assert server.process.wait(10) == 0
-
-
-def longest_lines(_server):
-    """A page of scans that reach every limit."""
-    def name(prefix, n):
-        return f"{prefix}{n}".ljust(64, "x")
-
-    links = " ".join(f"c:{name('box', n)}@{name('root', 0)}" for n in range(16))
-    scans = [f"MOVE {name('wide', n)} {links} -- {'é' * 128}" for n in range(PAGE)]
-    client = Client()
-    assert set(client.ask_all(scans)) == {f"OK held {name('root', 0)}"}
-    assert client.ask(f"MOVE {name('root', 0)} p:root@-") == "OK delivered"
-    assert all(event.endswith("é" * 128) for event in client.consume(PAGE + 1)[1:])
-
-
-def full_trailers():
-    """A hundred trailers are being unloaded, and each parcel waits for a scan of its own."""
-    client = Client()
-    numbers = range(SCANS // 2)
-    loads = [f"PACK in{n} p:{n}@- c:{n % 100}@-" for n in numbers]
-    assert set(client.ask_all(loads)) == {"OK delivered"}
-    scans = [f"UNPACK out{n} p:{n}@gap{n} c:{n % 100}@-" for n in numbers]
-    assert all(reply.startswith("OK held") for reply in client.ask_all(scans))
-    with timed(f"rank {len(scans):,} missing scans in full trailers"):
-        counts = [int(line.split()[1]) for line in client.listing(f"MISSING {PAGE}")]
-        assert counts == [len(numbers) // 100] * PAGE
-
-
-def drawn_contents():
-    """However the containers are filled and nested, it adds little to the time for a ranking."""
-    draw, client = random.Random(1), Client()
-    containers, numbers = 200, range(150_000)
-    named = [draw.randrange(containers) for _ in numbers]
-    scans = [
-        f"{draw.choice(['PACK', 'UNPACK', 'MOVE'])} s{n} p:{n}@gap{n} c:{named[n]}@-"
-        for n in numbers
-    ]
-    assert all(reply.startswith("OK held") for reply in client.ask_all(scans))
-
-    def rank():
-        began = time.monotonic()
-        lines = [line.split() for line in client.listing(f"MISSING {PAGE}")]
-        return time.monotonic() - began, [(int(gap[3:]), int(count)) for gap, count, _ in lines]
-
-    when_empty, _ = rank()
-
-    around = [{0}]  # each container, and those that it's inside
-    packs = []
-    for inner in range(1, containers):
-        outer = draw.randrange(max(inner - 20, 0), inner)
-        around.append(around[outer] | {inner})
-        packs.append(f"PACK nest{inner} c:{inner}@- c:{outer}@-")
-    places = [draw.randrange(containers) for _ in numbers]
-    packs += [f"PACK in{n} p:{n}@- c:{places[n]}@-" for n in numbers]
-    assert set(client.ask_all(packs)) == {"OK delivered"}
-    with timed(f"rank {len(scans):,} missing scans in drawn containers"):
-        when_full, listed = rank()
-    assert when_full < 4 * when_empty + 1, f"{when_full:.1f} s, and {when_empty:.1f} s when empty"
-
-    inside = Counter(outer for place in places for outer in around[place])
-    counts = [inside[named[n]] + (named[n] not in around[places[n]]) for n in numbers]
-    assert [count for _, count in listed] == sorted(counts, reverse=True)[:PAGE]
-    assert all(count == counts[n] for n, count in listed)
-
-
-def loading_one_ship():
-    """Each parcel's first scan is missing. It's scanned once more, and then put on the ship."""
-    client = Client()
-    numbers = range(SCANS // 2)
-    scans = [f"MOVE sort{n} p:{n}@gap{n}" for n in numbers]
-    scans += [f"PACK in{n} p:{n}@sort{n} c:ship@{f'in{n - 1}' if n else '-'}" for n in numbers]
-    assert all(reply.startswith("OK held") for reply in client.ask_all(scans))
-    with timed(f"rank {len(numbers):,} missing scans that each lead to one chain"):
-        expected = [f"gap{n} {len(numbers) - n} missing" for n in range(PAGE)]
-        assert client.listing(f"MISSING {PAGE}") == expected
-
-
-def drawn_histories(order):
-    """However the parcels' scans lead to the ship, ranking them is about as quick as uploading."""
-    draw, client = random.Random(2), Client()
-    count = 80_000
-    names = sorted((f"{n:06}" for n in range(count)), reverse=order == "backward")
-    if order == "shuffled":
-        draw.shuffle(names)
-    scans, loaded = [], "-"
-    for name in names:
-        previous = f"gap{name}"
-        for hop in range(draw.randint(0, 3)):
-            scans.append(f"MOVE s{name}.{hop} p:{name}@{previous}")
-            previous = f"s{name}.{hop}"
-        scans.append(f"PACK s{name} p:{name}@{previous} c:ship@{loaded}")
-        loaded = f"s{name}"
-
-    began = time.monotonic()
-    assert all(reply.startswith("OK held") for reply in client.ask_all(scans))
-    uploaded = time.monotonic()
-    with timed(f"rank {count:,} missing scans with drawn histories, and ids {order}"):
-        expected = [f"gap{names[n]} {count - n} missing" for n in range(PAGE)]
-        assert client.listing(f"MISSING {PAGE}") == expected
-    uploading, ranking = uploaded - began, time.monotonic() - uploaded
-    assert ranking < uploading + 1, f"{ranking:.1f} s, and {uploading:.1f} s to upload"
 
 
 def check_every_question():
@@ -369,15 +205,6 @@ def main():
             for check in [long_chain, longest_lines, deep_nesting, parcels_into_deep_bag]:
                 check(server)
         slowest_steps(server)
-    with Server("trailers"):
-        full_trailers()
-    with Server("drawn"):
-        drawn_contents()
-    with Server("loading"):
-        loading_one_ship()
-    for order in ["backward", "shuffled"]:
-        with Server(order):
-            drawn_histories(order)
     with Server("small", STET_MEMORY="64M"):
         memory_runs_out()
     with Server("crowded", STET_MEMORY="64M"):
