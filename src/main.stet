@@ -17,6 +17,13 @@ import ./protocol
 import ./state { database }
 import ./talk
 
+// The store's rules let any write move a consumer on or drop a held scan, so there are no others.
+claim never uses saved_state.Database.change except [
+  delivery.advance,
+  talk.acknowledge,
+  talk.withdraw,
+]
+
 // A consumer only moves when a client's line asks for that consumer and that position.
 claim before state.State.acknowledge(_, consumer, position) inside talk.respond {
   protocol.parse returned :acknowledge(consumer, position)

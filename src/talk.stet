@@ -14,7 +14,7 @@ import ./delivery
 import ./protocol
 import ./rejection { Rejection }
 import ./replies
-import ./scan { Upload }
+import ./scan { ScanId, Upload }
 import ./state { database }
 
 const max_line_size = 4_096
@@ -70,11 +70,7 @@ fn respond(edit connection: listener.Connection, line: [u8]) -> Text {
         )
       )
     }
-    :acknowledge(consumer, position) => {
-      reached =
-        database.change(rules.no_caller(), (state, _) => state.acknowledge(consumer, position))
-      "OK {reached}\n"
-    }
+    :acknowledge(consumer, position) => "OK {acknowledge(consumer, position)}\n"
     :status(id) => replies.status(store.read_state(database.state(), state => state.status(id)))
     :list_aside(limit, after) =>
       build_listing(() => replies.set_aside(database.state().backlog.set_aside(after, limit)))
@@ -83,10 +79,18 @@ fn respond(edit connection: listener.Connection, line: [u8]) -> Text {
       build_listing(() => replies.blockers(worst_blockers(limit)))
     }
     :withdraw(id) => {
-      database.change(rules.no_caller(), (state, _) => state.withdraw(id))
+      withdraw(id)
       "OK\n"
     }
   }
+}
+
+fn acknowledge(consumer: Consumer, position: Size) -> Size {
+  database.change(rules.no_caller(), (state, _) => state.acknowledge(consumer, position))
+}
+
+fn withdraw(id: ScanId) {
+  database.change(rules.no_caller(), (state, _) => state.withdraw(id))
 }
 
 // A listing may need more memory than is left. That ends only the listing, and not its connection.
