@@ -2,7 +2,8 @@
 part proofs/feed
 
 import server/store
-import ./scan { Item, Scan, ScanId, Upload }
+import ./nesting { Nesting }
+import ./scan { Item, Scan, ScanId, Upload, is_parcel }
 
 // A scan's own event comes first. A movement's is followed by one for each parcel that it carried.
 data Event { scan: ScanId, carried: Item? }
@@ -56,6 +57,52 @@ pub spec fn Feed.container_after(self, count: Int, item: Item) -> Item? {
 pub spec fn Feed.container_of(self, item: Item) -> Item? {
   opaque
   @container_after(@size, item)
+}
+
+// Whether the event at this position is the scan's own.
+spec fn Feed.begins_at(self, position: Int, id: ScanId) -> Bool {
+  @events.row(position) == some(Event { scan: id, carried: none })
+}
+
+// Whether the latest scan left each item where it is now.
+pub spec fn Feed.is_as_latest_left_it(self) -> Bool {
+  opaque
+  every position: Int {
+    if @latest is some(latest) and @begins_at(position, latest) {
+      every item: Item { @container_after(position, item) == @container_of(item) }
+    }
+  }
+}
+
+// Whether `nesting` has each item where the first `count` events leave it.
+spec fn Feed.shows(self, count: Int, nesting: Nesting) -> Bool {
+  every item: Item { nesting.container_of(item) == @container_after(count, item) }
+}
+
+// Whether the scan has an event for each parcel inside the container that it moves, if any, and for
+// nothing else.
+pub spec fn Feed.carried_all(self, id: ScanId, nesting: Nesting) -> Bool {
+  @scan(id) is some(scan) and every item: Item {
+    @has_event(id, item)
+      == (scan.moves_container() and is_parcel(item) and nesting.encloses(scan.item(), item))
+  }
+}
+
+// Whether the scan carried just the parcels that were inside at this position.
+spec fn Feed.is_exact_at(self, position: Int, id: ScanId) -> Bool {
+  opaque
+  any nesting: Nesting { @shows(position, nesting) and @carried_all(id, nesting) }
+}
+
+// Whether every scan carried what was inside at its own place in the feed, apart from the one that
+// may be `unfinished`.
+pub spec fn Feed.has_exact_movements(self, unfinished: ScanId?) -> Bool {
+  opaque
+  every position: Int {
+    every id: ScanId {
+      if @begins_at(position, id) and unfinished != some(id) { @is_exact_at(position, id) }
+    }
+  }
 }
 
 // Whether this feed is `before` with any number of events added.
@@ -151,10 +198,18 @@ pub fn Feed.deliver(edit self, upload: Upload) {
     }
   }
 
+  claim if (old self).is_valid() { @is_as_latest_left_it() }
+  claim if (old self).is_valid() and (old self).has_exact_movements(none) {
+    @has_exact_movements(@latest)
+  }
+
   @delivered.insert(upload.id, upload.scan)
   @latest = upload.id
   @append(Event { scan: upload.id, carried: none })
-  proof if (old self).is_valid() { keeps_history(old self, self, (old self).size) }
+  proof if (old self).is_valid() {
+    keeps_history(old self, self, (old self).size)
+    keeps_movements(old self, self)
+  }
 }
 
 // Adds an event for a parcel that the latest scan carried.
@@ -179,8 +234,16 @@ pub fn Feed.carry(edit self, parcel: Item) {
     every item: Item { @container_of(item) == (old self).container_of(item) }
   }
 
+  claim if (old self).is_valid() and (old self).is_as_latest_left_it() { @is_as_latest_left_it() }
+  claim if (old self).is_valid() and (old self).has_exact_movements(@latest) {
+    @has_exact_movements(@latest)
+  }
+
   @append(Event { scan: @latest else panic("a movement was delivered"), carried: parcel })
-  proof if (old self).is_valid() { keeps_history(old self, self, (old self).size) }
+  proof if (old self).is_valid() {
+    keeps_history(old self, self, (old self).size)
+    keeps_movements(old self, self)
+  }
 }
 
 fn Feed.append(edit self, take event: Event) {

@@ -43,6 +43,8 @@ pub spec fn Scan.names(self, id: ScanId) -> Bool {
   any link in @links { link.previous == some(id) }
 }
 
+pub spec fn Scan.moves_container(self) -> Bool { @action is :move and is_container(@links[0].item) }
+
 // Whether the scan packs or unpacks `item`.
 pub spec fn Scan.handles(self, item: Item) -> Bool {
   @action is not :move and @links[0].item == item

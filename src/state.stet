@@ -159,7 +159,10 @@ pub fn State.withdraw(edit self, id: ScanId) fails Rejection {
 
 // Whether the last scan that was accepted still has consequences to work through.
 pub fn State.is_busy(self) -> Bool {
-  // Once it isn't, no scan whose predecessors have all been delivered is still waiting.
+  // Once it isn't, every movement in the feed has exactly its parcels' events.
+  claim if @is_valid() and not result { @feed.has_exact_movements(unfinished: none) }
+
+  // And no scan whose predecessors have all been delivered is still waiting.
   claim if @is_valid() and not result {
     every id: ScanId {
       if @backlog.held.row(id) is some(Held { scan, obstacle: :awaits(_) }) {
@@ -168,6 +171,7 @@ pub fn State.is_busy(self) -> Bool {
     }
   }
 
+  proof if @is_valid() and @movement is none { feed.finishes_latest(@feed, @nesting) }
   @movement is not none or @backlog.has_releases()
 }
 
@@ -319,6 +323,7 @@ fn State.place(edit self, upload: Upload) -> Status {
   }
 
   proof nesting.walk_begins(@nesting, item)
+  proof if @is_valid() { feed.finishes_latest(@feed, @nesting) }
   awaited = @feed.undelivered_predecessors(upload.scan)
   if not awaited.is_empty() { return @hold(upload, :awaits(awaited)) }
   if @apply(upload.scan) is some(refusal) { return @hold(upload, :refused(refusal)) }

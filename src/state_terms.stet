@@ -7,6 +7,8 @@ pub spec fn State.is_valid(self) -> Bool {
   @feed.is_valid()
     and @nesting.has_no_loops()
     and (every item: Item { @nesting.container_of(item) == @feed.container_of(item) })
+    and @feed.is_as_latest_left_it()
+    and @feed.has_exact_movements(unfinished: @feed.latest)
     and @carries_exactly()
     and @forgets_no_scan()
     and @records_each_obstacle()
@@ -21,9 +23,8 @@ pub proof fn new_state_is_valid() { claim State.new().is_valid() }
 spec fn State.carries_exactly(self) -> Bool {
   latest = @feed.latest else return @movement is none
   scan = @feed.scan(latest) else return false
-  moves_container = scan.action is :move and is_container(scan.item())
   if @movement is some(Movement { container, reached }) {
-    moves_container
+    scan.moves_container()
       and container == scan.item()
       and @nesting.is_within(reached, container)
       and every item: Item {
@@ -31,10 +32,7 @@ spec fn State.carries_exactly(self) -> Bool {
           == (is_parcel(item) and @nesting.has_visited(container, reached, item))
       }
   } else {
-    every item: Item {
-      @feed.has_event(latest, item)
-        == (moves_container and is_parcel(item) and @nesting.encloses(scan.item(), item))
-    }
+    @feed.carried_all(latest, @nesting)
   }
 }
 

@@ -18,9 +18,51 @@ proof fn has_no_gaps(keys: [Int], start: Int, end: Int, limit: Int) {
 // Adding events doesn't change where the earlier ones left an item.
 proof fn keeps_history(before: Feed, after: Feed, count: Int) {
   require before.is_valid(), after.extends(before), count <= before.size
-  claim every item: Item {
-    after.container_after(count, item) == before.container_after(count, item)
+  claim every earlier in 0..=count {
+    every item: Item {
+      after.container_after(earlier, item) == before.container_after(earlier, item)
+    }
   }
 
   if count > 0 { keeps_history(before, after, count - 1) }
+}
+
+// Adding events for the latest scan doesn't change what the others carried.
+proof fn keeps_movements(before: Feed, after: Feed) {
+  require before.is_valid(), after.extends(before)
+  require every position: Int {
+    after.events.row(position) == before.events.row(position)
+      or (position > before.size and after.events.row(position)?.scan == after.latest)
+  }
+
+  claim every position: Int {
+    every id: ScanId {
+      if before.begins_at(position, id)
+          and before.is_exact_at(position, id)
+          and after.latest != some(id) {
+        after.is_exact_at(position, id)
+      }
+    }
+  }
+
+  keeps_history(before, after, before.size)
+  prove every id: ScanId {
+    every item: Item {
+      after.latest == some(id) or after.has_event(id, item) == before.has_event(id, item)
+    }
+  }
+}
+
+// Once the latest scan has all of its events, no movement is left unfinished.
+pub proof fn finishes_latest(feed: Feed, nesting: Nesting) {
+  require feed.is_as_latest_left_it(), feed.has_exact_movements(feed.latest)
+  require every item: Item { nesting.container_of(item) == feed.container_of(item) }
+  require if feed.latest is some(latest) { feed.carried_all(latest, nesting) }
+  claim feed.has_exact_movements(none)
+
+  prove every position: Int {
+    if feed.latest is some(latest) and feed.begins_at(position, latest) {
+      feed.shows(position, nesting)
+    }
+  }
 }
