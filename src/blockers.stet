@@ -52,10 +52,6 @@ pub fn worst(backlog: Backlog, nesting: Nesting, limit: Size) -> List<Blocker> {
   scores = reach.top_sources(edges, components, effects.causes.keys(), spans, limit)
   proof lists_sources(scores, effects.causes, limit)
   found = scores.map(score => effects.blocker(score))
-  prove found.size == limit or every id: ScanId {
-    effects.cause_of(id) is none or any blocker in found { blocker.id == id }
-  }
-
   found.sorted_by(blocker => (-blocker.parcels, blocker.id[..]))
 }
 

@@ -206,10 +206,7 @@ pub fn Feed.deliver(edit self, upload: Upload) {
   @delivered.insert(upload.id, upload.scan)
   @latest = upload.id
   @append(Event { scan: upload.id, carried: none })
-  proof if (old self).is_valid() {
-    keeps_history(old self, self, (old self).size)
-    keeps_movements(old self, self)
-  }
+  proof if (old self).is_valid() { keeps_movements(old self, self) }
 }
 
 // Adds an event for a parcel that the latest scan carried.

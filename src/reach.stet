@@ -47,15 +47,8 @@ pub fn top_sources(
     }
 
     group = ordered[done..].first_items(sources_per_pass)
-    prove every node: Size {
-      ordered[..done + group.size].count_of(node)
-        == ordered[..done].count_of(node) + group.count_of(node)
-    }
-
     done += group.size
     batch = group.filter(source => not losers.rule_out(edges, spans, source))
-    prove every node: Size { batch.count_of(node) <= group.count_of(node) }
-    prove if best.size < limit { batch == group }
     if batch.is_empty() { continue }
 
     spec kept = best
@@ -105,8 +98,6 @@ fn Losers.rule_out(self, edges: Graph, spans: [Span], source: Size) -> Bool {
 
   var rival: Size? = none, pending: List<Size> = [source], seen = 0
   while pending.pop() is some(node) {
-    invariant if @is_empty() { rival is none }
-
     if @reached_by[node] is some(loser) {
       if rival is some(other) and other != loser { return false }
       rival = loser

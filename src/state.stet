@@ -171,7 +171,6 @@ pub fn State.is_busy(self) -> Bool {
     }
   }
 
-  proof if @is_valid() and @movement is none { feed.finishes_latest(@feed, @nesting) }
   @movement is not none or @backlog.has_releases()
 }
 

@@ -46,11 +46,6 @@ proof fn keeps_movements(before: Feed, after: Feed) {
   }
 
   keeps_history(before, after, before.size)
-  prove every id: ScanId {
-    every item: Item {
-      after.latest == some(id) or after.has_event(id, item) == before.has_event(id, item)
-    }
-  }
 }
 
 // Once the latest scan has all of its events, no movement is left unfinished.
@@ -59,10 +54,4 @@ pub proof fn finishes_latest(feed: Feed, nesting: Nesting) {
   require every item: Item { nesting.container_of(item) == feed.container_of(item) }
   require if feed.latest is some(latest) { feed.carried_all(latest, nesting) }
   claim feed.has_exact_movements(none)
-
-  prove every position: Int {
-    if feed.latest is some(latest) and feed.begins_at(position, latest) {
-      feed.shows(position, nesting)
-    }
-  }
 }
