@@ -13,6 +13,23 @@
 - **Which parcels does a missing scan hold back?** Those that the scans waiting for it name,
   directly or through other held scans, and those that are now inside a container that they name.
   The missing scan's own contents are unknown, so a parcel that only it names isn't counted.
+  Nor is one that another held scan has yet to pack into such a container.
+- **Should a scan that's set aside be judged again?** It isn't. With A in B in C in D, a scan that
+  packs D into A is set aside if it arrives before B is unpacked from C, and doesn't name that scan.
+  It stays there until someone withdraws it and sends it again. The alternative is to retry it after
+  each unpacking, which could deliver a mistaken scan much later.
+- **Should a withdrawal name the scan's contents?** It names only the id, and isn't remembered. So a
+  repeated `WITHDRAW` drops a correction that's held, and a depot's retry brings back a withdrawn scan.
+- **May `STATUS` lag?** Until a large movement or release is finished, it may say that a scan awaits
+  one that has just been delivered. The alternative is a new answer, for a scan that awaits nothing.
+- **Should memory be kept for the scans that empty the backlog?** None is. If memory fills before
+  the limit of a million does, `MISSING` gets `ERR busy` and a `PACK` gets `ERR down`, even one that
+  others await. `WITHDRAW` or a restart with more memory frees it. The alternative is a limit in bytes.
+- **Should `MISSING` estimate when exact counts take too long?** It gives `ERR busy` instead.
+  README.md says which backlogs are slow.
+- **Should nesting have a greatest depth?** It has none. Packing a container that isn't empty takes
+  time in proportion to the depth, about 0.2 s at a million, and uploads wait for it.
+- **Can a consumer be removed?** No, so once 10,000 names have been used, no new one can acknowledge.
 - **Who may connect?** The spec has no sign-in, so anyone who can reach the port may do anything.
 
 ## Rules that must always hold
@@ -36,6 +53,6 @@
 - A loop of scans that wait for each other is listed once, under its first id. They stay held until
   one is withdrawn and corrected.
 - `MISSING` lists equal counts in the order of their ids, but a tie for the last place may go either way.
-- Uploads wait while a large movement or release is being written. Reads don't.
-  Until it's finished, `STATUS` may say that a scan awaits one that has just been delivered.
+- Uploads wait while a large movement or release is being written. Reads don't, and `ACK` and
+  `WITHDRAW` take turns with it.
 - A connection that's silent for five minutes is closed.

@@ -49,7 +49,8 @@ Sending many scans without waiting is much faster, but keep reading the replies 
 
 - The depot chooses `id`. An item is a parcel, `p:NAME`, or a container, `c:NAME`.
 - `previous` is the id of the scan behind that item's previous event, or `-` if this is its first.
-  For a parcel in a bag, that can be its own last scan or the bag's last movement.
+  For a parcel in a bag, name the last movement that carried it. Its own last scan is accepted too,
+  but then the parcel may leave the bag before a late movement is delivered, and get no event for it.
 - Other items only add predecessors. Name the truck around a bag, say, to fix the scan's place
   among the truck's movements.
 - The note, such as a place and a time, is passed on with each of the scan's events.
@@ -93,7 +94,7 @@ If a scan is lost for good, upload a substitute under its id.
 | `absent`, `delivered` | There's no such scan, or it's too late to withdraw it. |
 | `ahead` | That position is past the end of the feed. |
 | `full` | There's no room for another held scan or consumer. A scan that can be delivered is still taken. |
-| `busy` | `MISSING` took over a minute, or there's no room for this connection. |
+| `busy` | `MISSING` took over a minute, there's too little memory for this listing, or there's no room for this connection. A shorter `READ` or `ASIDE` may work. |
 | `unknown`, `long` | The line isn't a command, or is over 4,096 bytes. The connection closes. |
 | `down` | The store failed, or the disk or memory is full. The connection closes. Send again whatever wasn't answered. |
 
@@ -104,17 +105,23 @@ with `-`. A scan names up to 16 items, and its note has up to 256 bytes of print
 listing has up to 1,000 lines, and a read waits up to 60 seconds. There's room for 10,000 consumers
 and a million undelivered scans.
 
-Undelivered scans and the contents of containers are kept in memory, which takes about 700 MB at a
-million of each. The feed and the delivered scans are on disk, and are never removed.
+Undelivered scans and the contents of containers are kept in memory. With short names and two items
+to a scan, a million of each take about 700 MB, but a scan that reaches every limit takes about 8 KB
+alone. `MISSING` can need twice as much again as the backlog. The feed and the delivered scans are on
+disk, and are never removed.
+
+`MISSING` takes a few seconds at a million scans, but much longer if many missing scans lead to one
+very long chain of held scans, and each also holds back a parcel that's outside it. With 300,000
+bags waiting to board one ship, each for a scan of its own, it takes most of its minute or more.
 
 ## How sure is it?
 
 **Proved,** of the stored data after any sequence of requests, starting from an empty queue:
 
 - An event comes after every event of each predecessor that its scan names, and no event is repeated.
-- By the time the next scan is delivered, a container's movement has exactly one event for each
-  parcel inside it, at any depth, and none for anything else. What's inside what is always what the
-  feed's `PACK` and `UNPACK` events say.
+- Every movement in the feed, apart from one that's still being written, has exactly one event for
+  each parcel that was inside its container, at any depth, and none for anything else. What was
+  inside is what the `PACK` and `UNPACK` events before it say.
 - No container is inside itself. A scan is set aside only if its predecessors have been delivered
   and it would cause that, and it's given the right one of the two reasons.
 - A new scan is rejected exactly when another has its id, or the backlog is full and it can't be
@@ -138,8 +145,9 @@ million of each. The feed and the delivered scans are on disk, and are never rem
 
 The proofs take the store's word for how its tables work, and say nothing of a request that panics.
 They're about the functions in src/state.stet that make each change and work out each answer, in the
-terms that src/state_terms.stet defines. They take as given the few lines of src/scan.stet that say
-which link is a scan's item, and which labels are parcels.
+terms that src/state_terms.stet defines. The compiler checks that the store is written in just three
+places: for uploads and unfinished work, for `ACK` and for `WITHDRAW`. The proofs take as given the
+few lines of src/scan.stet that say which link is a scan's item, and which labels are parcels.
 
 **Also checked at every write:** that no event is changed or removed, and that no consumer moves
 back or past the end of the feed.
@@ -153,9 +161,9 @@ back or past the end of the feed.
 - The `ASIDE` list.
 - That the server goes on writing until its work is finished, and wakes a `READ` that's waiting.
 - Recovery from crashes, power failures and a full disk.
+- That a long piece of work lets other writers and a shutdown have their turn, how long `MISSING`
+  takes, and the answers when memory or connections run out.
 
 The tests compare the queue with a plain model on random scans, asking and withdrawing between any
-two steps of its work, and run the server with simulated faults and races. test/scale.py runs the
-built program with large backlogs, and slow/largest.sh does so at the limit of a million.
-
-**Not tested:** the two causes of `ERR busy`.
+two steps of its work, and run the server with simulated faults and races. The scripts in test/ run
+the built program with large backlogs, and slow/largest.sh does so at the limit of a million.
