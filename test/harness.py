@@ -11,6 +11,7 @@ from contextlib import contextmanager
 PORT = int(os.environ["PORT"])
 SCANS = int(os.environ.get("SCANS", 40_000))
 PAGE = 1_000
+MAX_HELD = 1_000_000
 
 
 class Server:
