@@ -1,6 +1,66 @@
 #!/usr/bin/env -S python3 -B
 """Runs the built server with little memory."""
-from harness import MAX_HELD, PAGE, Client, Server
+from harness import MAX_HELD, PAGE, Client, Server, timed
+
+
+def name(prefix, n):
+    """A name that's as long as it may be."""
+    return f"{prefix}{n}".ljust(64, "x")
+
+
+def noted_scan(n):
+    return f"MOVE s{n} p:{n}@root -- {'n' * 200}"
+
+
+def widest_scan(n):
+    links = " ".join(f"p:{name(f'{link}.', n)}@{name('root', 0)}" for link in range(16))
+    return f"MOVE {name('s', n)} {links} -- {'n' * 256}"
+
+
+def fill_backlog(client, scan):
+    """Sends scan(0), scan(1) and so on until one is refused. Returns those that were held."""
+    held = []
+    while True:
+        scans = [scan(n) for n in range(len(held), len(held) + 100)]
+        replies = client.ask_all(scans)
+        taken = [line for line, reply in zip(scans, replies) if reply.startswith("OK held ")]
+        held += taken
+        if taken != scans:
+            refusals = {reply for reply in replies if not reply.startswith("OK held ")}
+            assert refusals == {"ERR full"}, f"{refusals} after {len(held):,} scans"
+            return held
+
+
+def ids(scans):
+    return sorted(scan.split()[1] for scan in scans)
+
+
+def event_ids(events):
+    return sorted(event.split()[0] for event in events)
+
+
+def one_late_depot(_server):
+    """A backlog that has no more room still takes the scan that it awaits."""
+    client = Client()
+    held = fill_backlog(client, noted_scan)
+    assert len(held) >= 10_000
+    assert client.ask(noted_scan(0)) == "OK held root"
+    assert client.listing("MISSING 1") == [f"root {len(held)} missing"]
+    assert client.ask("PACK root p:0@- c:b@-") == "OK delivered"
+    events = client.consume(len(held) + 1)
+    assert events[0] == "root PACK p:0 c:b" and event_ids(events[1:]) == ids(held)
+    assert client.ask("MOVE t p:t@other") == "OK held other"
+
+
+def widest_scans(server):
+    """So does one whose scans reach every limit, after a restart."""
+    held = fill_backlog(Client(), widest_scan)
+    server.kill()
+    server.start()
+    client = Client()
+    assert client.ask(widest_scan(len(held))) == "ERR full"
+    assert client.ask(f"PACK {name('root', 0)} p:0@- c:b@-") == "OK delivered"
+    assert event_ids(client.consume(len(held) + 1)[1:]) == ids(held)
 
 
 def check_every_question():
@@ -53,6 +113,9 @@ def connections_run_out():
 
 
 def main():
+    for check in [one_late_depot, widest_scans]:
+        with Server(check.__name__, STET_MEMORY="64M") as server, timed(check.__name__):
+            check(server)
     with Server("small", STET_MEMORY="64M"):
         memory_runs_out()
     with Server("crowded", STET_MEMORY="64M"):
