@@ -1,5 +1,8 @@
 #!/usr/bin/env -S python3 -B
 """Runs the built server with little memory."""
+import random
+from typing import NamedTuple
+
 from harness import MAX_HELD, PAGE, Client, Server, timed
 
 
@@ -63,6 +66,57 @@ def widest_scans(server):
     assert event_ids(client.consume(len(held) + 1)[1:]) == ids(held)
 
 
+class Shape(NamedTuple):
+    """The form of each scan in a backlog. A name is as short as it can be, or padded to a size."""
+    items: int = 1
+    id_size: int = 0
+    name_size: int = 0
+    note_size: int = 0
+    shares_predecessor: bool = False
+
+    def awaited(self, tag, n):
+        names = [f"{tag}_{n:x}.{link:x}" for link in range(self.items)]
+        if self.shares_predecessor:
+            names = [f"{tag}_"] * self.items
+        return [it.ljust(self.name_size, "x") for it in names]
+
+    def scan(self, tag, n):
+        links = [
+            f"p:{f'{n:x}.{link:x}'.ljust(self.name_size, 'x')}@{previous}"
+            for link, previous in enumerate(self.awaited(tag, n))
+        ]
+        note = f" -- {'n' * self.note_size}" if self.note_size else ""
+        return f"MOVE {f'{tag}{n:x}'.ljust(self.id_size, 'x')} {' '.join(links)}{note}"
+
+
+def drawn_backlogs(_server):
+    """Whatever its scans are like, a full backlog can be ranked, corrected and released."""
+    draw, client = random.Random(3), Client()
+    shapes = [Shape(), Shape(1, 64), Shape(16), Shape(16, 64), Shape(16, 64, 64, 256)]
+    shapes += [
+        Shape(*(draw.randint(1, most) for most in [16, 64, 64, 256]), draw.random() < 0.5)
+        for _ in range(6)
+    ]
+
+    # The shortest come again at the end, when the feed's caches have taken their share of memory.
+    for tag, shape in zip("ABCDEFGHIJKL", shapes + [Shape()], strict=True):
+        held = fill_backlog(client, lambda n: shape.scan(tag, n))
+        awaited = sorted({it for n in range(len(held)) for it in shape.awaited(tag, n)})
+        assert len(client.listing(f"MISSING {PAGE}")) == min(len(awaited), PAGE), shape
+
+        # This scan is no larger than the last one, so it fits in that one's room.
+        extra, last = shape.scan(tag.lower(), len(held) - 1), held.pop()
+        assert client.ask(extra) == "ERR full"
+        assert client.ask(f"WITHDRAW {last.split()[1]}") == "OK"
+        assert client.ask(extra).startswith("OK held ")
+
+        awaited += sorted(set(shape.awaited(tag.lower(), len(held))))
+        late = [f"MOVE {it} p:late@-" for it in awaited]
+        assert set(client.ask_all(late)) == {"OK delivered"}, shape
+        scans = late + held + [extra]
+        assert event_ids(client.consume(len(scans))) == ids(scans), shape
+
+
 def check_every_question():
     """Each is answered on one connection. Returns the commands that there was no memory for."""
     client, refused = Client(), []
@@ -116,6 +170,9 @@ def main():
     for check in [one_late_depot, widest_scans]:
         with Server(check.__name__, STET_MEMORY="64M") as server, timed(check.__name__):
             check(server)
+    for limit in ["32M", "64M"]:
+        with Server(limit, STET_MEMORY=limit) as server, timed(f"drawn_backlogs in {limit}"):
+            drawn_backlogs(server)
     with Server("small", STET_MEMORY="64M"):
         memory_runs_out()
     with Server("crowded", STET_MEMORY="64M"):
