@@ -22,9 +22,6 @@
   repeated `WITHDRAW` drops a correction that's held, and a depot's retry brings back a withdrawn scan.
 - **May `STATUS` lag?** Until a large movement or release is finished, it may say that a scan awaits
   one that has just been delivered. The alternative is a new answer, for a scan that awaits nothing.
-- **Should memory be kept for the scans that empty the backlog?** None is. If memory fills before
-  the limit of a million does, `MISSING` gets `ERR busy` and a `PACK` gets `ERR down`, even one that
-  others await. `WITHDRAW` or a restart with more memory frees it. The alternative is a limit in bytes.
 - **Should `MISSING` estimate when exact counts take too long?** It gives `ERR busy` instead.
   README.md says which backlogs are slow.
 - **Should nesting have a greatest depth?** It has none. Packing a container that isn't empty takes
@@ -40,6 +37,7 @@
 4. A confirmed scan is never lost or delivered twice, and it's delivered once its predecessors are.
 5. The feed never changes, and a consumer is offered every event until it acknowledges it.
 6. Everything that holds back a scan can be found, with what holds back the most parcels first.
+7. Undelivered scans alone never fill the server so far that it can't take the scans that they await.
 
 ## Other rules that a user would notice
 - Packing an item takes it out of any container that it was in. Unpacking leaves it in none, even

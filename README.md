@@ -102,13 +102,22 @@ If a scan is lost for good, upload a substitute under its id.
 
 Ids, item names and consumer names have 1 to 64 letters, digits, `.`, `_` or `-`, and don't begin
 with `-`. A scan names up to 16 items, and its note has up to 256 bytes of printable UTF-8. A
-listing has up to 1,000 lines, and a read waits up to 60 seconds. There's room for 10,000 consumers
-and a million undelivered scans.
+listing has up to 1,000 lines, and a read waits up to 60 seconds. There's room for 10,000 consumers.
 
-Undelivered scans and the contents of containers are kept in memory. With short names and two items
-to a scan, a million of each take about 700 MB, but a scan that reaches every limit takes about 8 KB
-alone. `MISSING` can need twice as much again as the backlog. The feed and the delivered scans are on
-disk, and are never removed.
+**There's room for a million undelivered scans, or for a quarter of the memory limit if they reach
+that first.** A scan counts as 768 bytes for each item, 8 for each letter of its items and
+predecessors, and 1 for each byte of its note, until it's delivered or withdrawn. That's meant to
+leave enough memory to rank the backlog and to release it. The limit is `STET_MEMORY`, as in
+`STET_MEMORY=4G`, or else the container's or the machine's memory.
+
+| Scan | Counts as | Fit in 64M | Fit in 4G |
+|-|-|-|-|
+| `MOVE s1000 p:1000@root`, with a 200-byte note | 1,048 | 16,008 | a million |
+| `PACK leeds-2 p:200@- c:bag@leeds-1` | 1,672 | 10,034 | 642,190 |
+| One that reaches every limit | 29,184 | 574 | 36,792 |
+
+The contents of containers are kept in memory too, and have no limit of their own. The feed and the
+delivered scans are on disk, and are never removed.
 
 `MISSING` takes a few seconds at a million scans, but much longer if many missing scans lead to one
 very long chain of held scans, and each also holds back a parcel that's outside it. With 300,000
@@ -127,6 +136,7 @@ bags waiting to board one ship, each for a scan of its own, it takes most of its
 - A new scan is rejected exactly when another has its id, or the backlog is full and it can't be
   delivered. An accepted one stays held or delivered until a `WITHDRAW` names it, which only works
   on one that's undelivered.
+- No upload or release takes the backlog past its limits, or further past them than it was.
 - Each upload's answer, even a repeat's, is true at a moment during the write that takes it. A later
   scan in the same write may release one that was answered with `held`.
 - `STATUS` is true, and names every undelivered predecessor. While a large movement or release is
@@ -160,6 +170,7 @@ back or past the end of the feed.
   `circular`.
 - The `ASIDE` list.
 - That the server goes on writing until its work is finished, and wakes a `READ` that's waiting.
+- That the backlog's limits leave enough memory to rank it and to release it.
 - Recovery from crashes, power failures and a full disk.
 - That a long piece of work lets other writers and a shutdown have their turn, how long `MISSING`
   takes, and the answers when memory or connections run out.

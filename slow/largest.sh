@@ -6,5 +6,7 @@ folder=$(mktemp -d)
 trap 'rm -rf "$folder"' EXIT
 cd "$folder"
 export PROGRAM="${PROGRAM:-$project/tmp/main}" PORT="${PORT:-7311}" SCANS=1000000
+export STET_MEMORY=8G  # A million scans with two items each need this much room.
 "$project/test/scale.py"
 "$project/test/ranking.py"
+"$project/test/memory.py"

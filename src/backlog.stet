@@ -11,6 +11,17 @@ pub data Held { scan: Scan, obstacle: Obstacle }
 
 pub spec fn Held.awaits(self, id: ScanId) -> Bool { @obstacle is :awaits(ids) and ids.has(id) }
 
+// The most that the backlog may hold, as a count and as a total of `bytes_for`.
+pub data Capacity { scans: Size, bytes: Size = Size.largest() }
+
+// Enough memory to hold a scan and to rank it, which both keep its names in several places. The
+// total is saved, so it has to be counted again if this rule changes.
+pub fn bytes_for(scan: Scan) -> Int {
+  claim result >= 0
+
+  scan.note.size + scan.links.sum(link => 768 + 8 * (link.item.size + (link.previous?.size else 0)))
+}
+
 pub data HeldIndexes { awaited: store.Index<ScanId>, aside: store.Index<ScanId> }
 
 pub HeldIndexes is store.Indexes<ScanId, Held> {
@@ -37,6 +48,9 @@ pub type Backlog {
 
   // Delivered scans that may still be awaited, by their position in the feed.
   pub readonly releases: store.Table<Int, ScanId> = store.Table(),
+
+  // The room that the held scans take. Data from an older release doesn't have it at first.
+  bytes: Int? = none,
 }
 
 pub Backlog is store.Tables
@@ -80,16 +94,63 @@ pub spec fn Backlog.keeps_releases_of(self, before: Backlog) -> Bool {
   }
 }
 
+pub spec fn Backlog.total_bytes(self) -> Int { @held.sum(held => bytes_for(held.scan)) }
+
+pub spec fn Backlog.bytes_of(self, id: ScanId) -> Int {
+  if @scan(id) is some(scan) { bytes_for(scan) } else { 0 }
+}
+
+pub spec fn Backlog.has_right_total(self) -> Bool { @bytes is none or @bytes == @total_bytes() }
+
+pub spec fn Backlog.has_room_for(self, scan: Scan, capacity: Capacity) -> Bool {
+  @held.size() < capacity.scans and @total_bytes() + bytes_for(scan) <= capacity.bytes
+}
+
+// Whether the backlog is within its capacity, or at least no further over it than `before`.
+pub spec fn Backlog.keeps_to(self, capacity: Capacity, before: Backlog) -> Bool {
+  @held.size() <= max(capacity.scans, before.held.size())
+    and @total_bytes() <= max(capacity.bytes, before.total_bytes())
+}
+
+pub fn Backlog.exceeds(self, capacity: Capacity) -> Bool {
+  @held.size() > capacity.scans or @used_bytes() > capacity.bytes
+}
+
+fn Backlog.used_bytes(self) -> Int {
+  claim if @has_right_total() { result == @total_bytes() }
+
+  if @bytes is some(known) { return known }
+  var total = 0
+  spec var left = @held.contents()
+  for row in @held.all() {
+    invariant every id: ScanId { identical(left.get(id), _rest.rows_left().get(id)) }
+    invariant total + left.entry_list().sum(entry => bytes_for(entry.value.scan)) == @total_bytes()
+
+    total += bytes_for(row.value().scan)
+    spec left = left.without(row.key())
+  }
+
+  total
+}
+
+fn Backlog.bytes_without(self, id: ScanId) -> Int {
+  @used_bytes() - (@held.get(id).map(held => bytes_for(held.scan)) else 0)
+}
+
 pub fn Backlog.hold(edit self, upload: Upload, take obstacle: Obstacle) {
   claim if (old self).is_due(upload.id) and not @is_due(upload.id) {
     @count_due() < (old self).count_due()
   }
 
+  @bytes = @bytes_without(upload.id) + bytes_for(upload.scan)
   @held.put(upload.id, Held { scan: upload.scan, obstacle })
 }
 
 // The scans that await this one go on waiting.
-pub fn Backlog.remove(edit self, id: ScanId) { @held.remove(id) }
+pub fn Backlog.remove(edit self, id: ScanId) {
+  @bytes = @bytes_without(id)
+  @held.remove(id)
+}
 
 // The scans that have been set aside, in the order of their ids.
 pub fn Backlog.set_aside(self, after: ScanId?, limit: Size) -> List<(ScanId, Held)> {
@@ -106,7 +167,7 @@ pub fn Backlog.release(edit self, id: ScanId, position: Size) {
     if @is_released(other) { other == id or (old self).is_released(other) }
   }
 
-  if @held.has(id) { @held.remove(id) }
+  if @held.has(id) { @remove(id) }
   if @held.count_by(it => it.awaited, id) > 0 { @releases.insert(position, id) }
 }
 

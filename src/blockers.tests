@@ -1,4 +1,4 @@
-import ./helpers { parse_uploads, upload }
+import ./helpers { parse_uploads, roomy, upload }
 import ./state { State }
 
 fn report(state: State, limit: Size = 10) -> List<Text> {
@@ -50,7 +50,7 @@ test "scans that are set aside or wait for each other are listed too" {
 
 test "a scan that has just been delivered isn't missing" {
   var state = State()
-  _ = state.advance(parse_uploads(["MOVE b p:1@a", "MOVE a p:1@-"]), max_steps: 2, max_held: 9)
+  _ = state.advance(parse_uploads(["MOVE b p:1@a", "MOVE a p:1@-"]), max_steps: 2, capacity: roomy)
   expect state.is_busy()
   expect report(state) == []
 }

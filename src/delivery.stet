@@ -1,6 +1,7 @@
 // Makes the changes to the store that move scans along.
 import tasks
 import server/rules
+import ./memory
 import ./scan { Upload }
 import ./state { Receipt, database }
 
@@ -8,9 +9,6 @@ import ./state { Receipt, database }
 // number, so a change is limited in time as well.
 const steps_per_change = 2_000
 const time_per_change = 50ms
-
-// The backlog is kept in memory.
-const max_held = 1_000_000
 
 // Returns a receipt for each upload, once it's on disk. An upload that finds the queue busy helps
 // to finish that work first, so depots can't get ahead of the feed.
@@ -42,8 +40,10 @@ fn advance_when_busy() {
 }
 
 fn advance(uploads: [Upload]) -> List<Receipt> {
+  steps = min(steps_per_change, memory.steps_that_fit())
+  capacity = memory.backlog_capacity()
   database.change(
     rules.no_caller(),
-    (state, _) => state.advance(uploads, steps_per_change, max_held, time_per_change),
+    (state, _) => state.advance(uploads, steps, capacity, time_per_change),
   )
 }

@@ -1,7 +1,9 @@
 // Checks the queue against plain lists and maps, which share none of its code.
 import random { Rng }
+import ./backlog { Capacity }
 import ./blockers { Blocker }
 import ./feed { Entry }
+import ./helpers { roomy }
 import ./nesting { Refusal }
 import ./scan { Action, Item, Link, Scan, ScanId, Upload }
 import ./state { State, Status }
@@ -132,7 +134,7 @@ fn Auditor.check_statuses(self, edit state: State, ids: [ScanId]) {
       else panic("the scan is kept")
     uploads = [Upload { id, scan }, Upload { id, scan: Scan { ..scan, note: "another" } }]
     expect state.status(id) == status
-    expect state.advance(uploads, max_steps: 2, max_held: 0)
+    expect state.advance(uploads, max_steps: 2, capacity: Capacity { scans: 0, bytes: 0 })
       == [:accepted(status), :rejected(:conflict)]
   }
 }
@@ -227,7 +229,7 @@ test "any scans, in any order and with withdrawals, are handled by the rules" (s
     }
 
     scan = random_scan(edit rng, ids, n)
-    receipts = state.advance([Upload { id, scan }], max_steps: 1, max_held: 99)
+    receipts = state.advance([Upload { id, scan }], max_steps: 1, capacity: roomy)
     auditor.waiting[id] = scan
     auditor.check_step(state)
     expect receipts is [:accepted(status)] and auditor.status(id) == status
@@ -240,7 +242,7 @@ test "any scans, in any order and with withdrawals, are handled by the rules" (s
         released = auditor.waiting.filter((_, held) => auditor.is_ready(held)).keys()
         auditor.withdraw(edit state, rng.choice(released) else ids[rng.below(ids.size)])
       } else {
-        _ = state.advance([], max_steps: 1, max_held: 99)
+        _ = state.advance([], max_steps: 1, capacity: roomy)
       }
 
       auditor.check_step(state)
@@ -260,10 +262,10 @@ test "the worst of many blockers are listed" (seed: u64) {
     if rng.below(2) == 0 { continue }
     scan = random_scan(edit rng, ids, n)
     auditor.waiting[id] = scan
-    _ = state.advance([Upload { id, scan }], max_steps: 1, max_held: ids.size)
+    _ = state.advance([Upload { id, scan }], max_steps: 1, capacity: roomy)
     auditor.check_step(state)
     while state.is_busy() {
-      _ = state.advance([], max_steps: 1, max_held: ids.size)
+      _ = state.advance([], max_steps: 1, capacity: roomy)
       auditor.check_step(state)
     }
   }
@@ -293,7 +295,7 @@ test "each parcel gets its true history, however late the scans arrive" (seed: u
   rng.shuffle(edit uploads)
   var state = State(), done = 0
   while done < uploads.size or state.is_busy() {
-    done += state.advance(uploads[done..], max_steps: Size(pace) + 1, max_held: 99).size
+    done += state.advance(uploads[done..], max_steps: Size(pace) + 1, capacity: roomy).size
   }
 
   events =

@@ -7,7 +7,7 @@ part state_terms, proofs/state
 
 import server/saved_state
 import server/store
-import ./backlog { Backlog, Held, Obstacle }
+import ./backlog { Backlog, Capacity, Held, Obstacle }
 import ./blockers { Blocker, Cause }
 import ./consumers { Consumer, Consumers }
 import ./feed { Entry, Feed }
@@ -180,7 +180,7 @@ pub fn State.advance(
   edit self,
   uploads: [Upload],
   max_steps: Size,
-  max_held: Size,
+  capacity: Capacity,
   max_time: Duration = forever,
 ) -> List<Receipt> {
   spec was_valid = (old self).is_valid()
@@ -189,8 +189,9 @@ pub fn State.advance(
   }
 
   claim if was_valid { @only_adds_accepted(old self, result, uploads) }
-  claim if was_valid { @answered_rightly(old self, result, uploads, max_held) }
+  claim if was_valid { @answered_rightly(old self, result, uploads, capacity) }
   claim if was_valid { @refused_rightly(old self) }
+  claim if was_valid { @backlog.keeps_to(capacity, old @backlog) }
   claim identical(@consumers, old @consumers)
 
   claim if was_valid and max_steps > 0 { @made_progress(old self, result, uploads) }
@@ -198,7 +199,8 @@ pub fn State.advance(
   began = Clock.monotonic()
   var receipts = List<Receipt>()
   for steps in 0..max_steps {
-    invariant if was_valid { @is_run_from(old self, receipts, uploads, max_held) }
+    invariant if was_valid { @is_run_from(old self, receipts, uploads, capacity) }
+    invariant if was_valid { @backlog.keeps_to(capacity, old @backlog) }
     invariant if steps == 0 { identical(self, old self) and receipts.is_empty() }
     invariant if was_valid and steps > 0 { @made_progress(old self, receipts, uploads) }
 
@@ -208,12 +210,12 @@ pub fn State.advance(
     if @is_busy() {
       @work()
       proof if was_valid {
-        run_works(old self, before, self, receipts, uploads, max_held)
+        run_works(old self, before, self, receipts, uploads, capacity)
       }
     } else {
-      receipt = @accept(uploads.get(receipts.size) else break, max_held)
+      receipt = @accept(uploads.get(receipts.size) else break, capacity)
       proof if was_valid {
-        run_accepts(old self, before, self, receipts, uploads, max_held, receipt)
+        run_accepts(old self, before, self, receipts, uploads, capacity, receipt)
       }
 
       receipts.push(receipt)
@@ -230,6 +232,10 @@ fn State.work(edit self) {
   }
 
   claim if (old self).is_valid() and (old self).is_busy() { @work_left() < (old self).work_left() }
+  claim if (old self).is_valid() {
+    @backlog.held.size() <= (old @backlog).held.size()
+      and @backlog.total_bytes() <= (old @backlog).total_bytes()
+  }
 
   if @movement is some(movement) {
     @continue_movement(movement)
@@ -256,7 +262,7 @@ fn State.continue_movement(edit self, movement: Movement) {
 }
 
 // Sending the same scan again changes nothing, so a depot can always retry.
-fn State.accept(edit self, upload: Upload, max_held: Size) -> Receipt {
+fn State.accept(edit self, upload: Upload, capacity: Capacity) -> Receipt {
   proved require not @is_busy()
   spec was_valid = (old self).is_valid()
   claim if was_valid { @is_one_step_from(old self) }
@@ -264,7 +270,8 @@ fn State.accept(edit self, upload: Upload, max_held: Size) -> Receipt {
     @honors([result], [upload]) and @only_adds_accepted(old self, [result], [upload])
   }
 
-  claim if was_valid { (old self).is_answer_to(upload, result, max_held) }
+  claim if was_valid { (old self).is_answer_to(upload, result, capacity) }
+  claim if was_valid { @backlog.keeps_to(capacity, old @backlog) }
 
   if @feed.delivered_scan(upload.id) is some(known) {
     return if known == upload.scan { :accepted(:delivered) } else { :rejected(:conflict) }
@@ -277,8 +284,9 @@ fn State.accept(edit self, upload: Upload, max_held: Size) -> Receipt {
 
   // A full backlog never keeps out a scan that can be delivered, since only those can empty it.
   status = @place(upload)
-  if status is :held(_) and @backlog.held.size() > max_held {
+  if status is :held(_) and @backlog.exceeds(capacity) {
     @backlog.remove(upload.id)
+    prove if was_valid { @backlog.total_bytes() == (old @backlog).total_bytes() }
     return :rejected(:full)
   }
 
@@ -302,6 +310,11 @@ fn State.place(edit self, upload: Upload) -> Status {
   claim every id: ScanId {
     id == upload.id or @backlog.held.row(id) == (old @backlog).held.row(id)
   }
+
+  claim @backlog.total_bytes()
+    == (old @backlog).total_bytes()
+      - (old @backlog).bytes_of(upload.id)
+      + @backlog.bytes_of(upload.id)
 
   // A scan that's ready is delivered, unless it would put a container inside itself.
   claim (old self).is_verdict_on(upload.scan, result)

@@ -1,4 +1,4 @@
-import ./helpers { parse_uploads, upload }
+import ./helpers { parse_uploads, roomy, upload }
 
 // The delivered scans, in order.
 fn State.order(self) -> Text {
@@ -118,20 +118,33 @@ test "a full backlog still takes repeats, and the scans that can empty it" {
   var state = State {}
   lines = ["MOVE b p:1@a", "MOVE c p:1@b", "PACK x c:1@- c:1@-", "MOVE b p:1@a", "MOVE a p:1@-"]
   held = Receipt.accepted(:held(:awaits(["a"])))
-  expect upload(edit state, lines, max_held: 1)
+  expect upload(edit state, lines, Capacity { scans: 1 })
     == [held, :rejected(:full), :rejected(:full), held, :accepted(:delivered)]
   expect state.order() == "a b"
   expect state.backlog.held.size() == 0
+}
+
+test "a scan takes room for its items, predecessors and note, until it's delivered or withdrawn" {
+  var state = State {}
+  capacity = Capacity { scans: 9, bytes: (768 + 8 * 4) + (2 * 768 + 8 * 7 + 3) }
+  held = Receipt.accepted(:held(:awaits(["a"])))
+  lines = ["MOVE b p:1@a", "MOVE c p:2@a c:3@- -- four", "MOVE c p:2@a c:3@- -- one"]
+  expect upload(edit state, lines, capacity) == [held, :rejected(:full), held]
+
+  state.withdraw("b")
+  expect upload(edit state, ["MOVE d p:44@a", "MOVE d p:4@a", "MOVE a p:1@-"], capacity)
+    == [:rejected(:full), held, :accepted(:delivered)]
+  expect not state.backlog.exceeds(Capacity { scans: 0, bytes: 0 })
 }
 
 test "a write that's out of time takes one step, and leaves the rest for the next" {
   var state = State {}
   _ = upload(edit state, ["MOVE b p:1@a", "MOVE c p:1@b"])
   uploads = parse_uploads(["MOVE a p:1@-", "MOVE d p:2@-"])
-  expect state.advance(uploads, 99, max_held: 9, max_time: 0s) == [:accepted(:delivered)]
-  expect state.advance(uploads[1..], 99, max_held: 9, max_time: 0s) == []
+  expect state.advance(uploads, 99, capacity: roomy, max_time: 0s) == [:accepted(:delivered)]
+  expect state.advance(uploads[1..], 99, capacity: roomy, max_time: 0s) == []
   expect state.order() == "a b"
-  expect state.advance(uploads[1..], 99, max_held: 9, max_time: 1s) == [:accepted(:delivered)]
+  expect state.advance(uploads[1..], 99, capacity: roomy, max_time: 1s) == [:accepted(:delivered)]
   expect state.order() == "a b c d"
 }
 

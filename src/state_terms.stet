@@ -12,6 +12,7 @@ pub spec fn State.is_valid(self) -> Bool {
     and @carries_exactly()
     and @forgets_no_scan()
     and @records_each_obstacle()
+    and @backlog.has_right_total()
     and (every id: ScanId { not @backlog.is_released(id) or @feed.scan(id) is not none })
     and every id: ScanId { @backlog.scan(id) is none or @feed.scan(id) is none }
 }
@@ -89,13 +90,14 @@ spec fn State.has_status(self, id: ScanId, status: Status) -> Bool {
 }
 
 // Whether this is the right answer to an upload that's taken now.
-spec fn State.is_answer_to(self, upload: Upload, receipt: Receipt, max_held: Int) -> Bool {
+spec fn State.is_answer_to(self, upload: Upload, receipt: Receipt, capacity: Capacity) -> Bool {
   if @scan(upload.id) is some(known) {
     if known != upload.scan { return receipt == :rejected(:conflict) }
     return receipt is :accepted(status) and @has_status(upload.id, status)
   }
 
-  if @backlog.held.size() >= max_held and not @is_verdict_on(upload.scan, :delivered) {
+  if not @backlog.has_room_for(upload.scan, capacity)
+      and not @is_verdict_on(upload.scan, :delivered) {
     return receipt == :rejected(:full)
   }
 
@@ -167,14 +169,14 @@ spec fn State.answered_rightly(
   start: State,
   receipts: [Receipt],
   uploads: [Upload],
-  max_held: Int,
+  capacity: Capacity,
 ) -> Bool {
   receipts.size <= uploads.size and every i, receipt in receipts {
     any moment: State {
       moment.lies_between(start, self)
         and not moment.is_busy()
         and moment.honors(receipts[..i], uploads)
-        and moment.is_answer_to(uploads[i], receipt, max_held)
+        and moment.is_answer_to(uploads[i], receipt, capacity)
     }
   }
 }

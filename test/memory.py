@@ -3,7 +3,7 @@
 import random
 from typing import NamedTuple
 
-from harness import MAX_HELD, PAGE, Client, Server, timed
+from harness import MAX_HELD, PAGE, SCANS, Client, Server, timed
 
 
 def name(prefix, n):
@@ -64,6 +64,12 @@ def widest_scans(server):
     assert client.ask(widest_scan(len(held))) == "ERR full"
     assert client.ask(f"PACK {name('root', 0)} p:0@- c:b@-") == "OK delivered"
     assert event_ids(client.consume(len(held) + 1)[1:]) == ids(held)
+
+
+def a_million_fit():
+    """With memory to spare, it's the count that limits the backlog."""
+    assert len(fill_backlog(Client(), noted_scan)) == MAX_HELD
+    assert Client().listing("MISSING 1") == [f"root {MAX_HELD} missing"]
 
 
 class Shape(NamedTuple):
@@ -138,14 +144,15 @@ def check_every_question():
 
 
 def memory_runs_out():
-    """The backlog grows until the server has no memory for more."""
+    """The containers fill up until the server has no memory for more."""
     depot, note = Client(), "n" * 200
     links = " ".join(f"p:{n:064}@-" for n in range(16))
     depot.ask_all([f"PACK loop{n:03} c:1@- c:1@- -- {note}" for n in range(PAGE)])
     depot.ask_all([f"MOVE done{n} {links} -- {note}" for n in range(PAGE)])
+    depot.ask_all([f"MOVE s{n} p:{n}@gap{n} -- {note}" for n in range(10 * PAGE)])
     refusals = []
     for first in range(0, MAX_HELD, 50):
-        scans = [f"MOVE s{n} p:{n}@gap{n} -- {note}" for n in range(first, first + 50)]
+        scans = [f"PACK in{n} p:{name('', n)}@- c:{name('', n)}@-" for n in range(first, first + 50)]
         if "ERR down" in depot.ask_all(scans):
             break
         if first % 10_000 == PAGE:
@@ -177,6 +184,9 @@ def main():
         memory_runs_out()
     with Server("crowded", STET_MEMORY="64M"):
         connections_run_out()
+    if SCANS == MAX_HELD:
+        with Server("million", STET_MEMORY="4G"), timed("a_million_fit"):
+            a_million_fit()
 
 
 main()

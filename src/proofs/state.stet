@@ -6,13 +6,13 @@ spec fn State.is_run_from(
   start: State,
   receipts: [Receipt],
   uploads: [Upload],
-  max_held: Int,
+  capacity: Capacity,
 ) -> Bool {
   @is_valid()
     and @follows(start)
     and @honors(receipts, uploads)
     and @only_adds_accepted(start, receipts, uploads)
-    and @answered_rightly(start, receipts, uploads, max_held)
+    and @answered_rightly(start, receipts, uploads, capacity)
     and @refused_rightly(start)
 }
 
@@ -31,11 +31,11 @@ proof fn run_works(
   after: State,
   receipts: [Receipt],
   uploads: [Upload],
-  max_held: Int,
+  capacity: Capacity,
 ) {
-  require before.is_run_from(start, receipts, uploads, max_held)
+  require before.is_run_from(start, receipts, uploads, capacity)
   require after.is_one_step_from(before), after.only_adds_accepted(before, [], [])
-  claim after.is_run_from(start, receipts, uploads, max_held)
+  claim after.is_run_from(start, receipts, uploads, capacity)
 
   keeps_moments(start, before, after)
 }
@@ -46,15 +46,15 @@ proof fn run_accepts(
   after: State,
   receipts: [Receipt],
   uploads: [Upload],
-  max_held: Int,
+  capacity: Capacity,
   receipt: Receipt,
 ) {
-  require before.is_run_from(start, receipts, uploads, max_held), receipts.size < uploads.size
-  require not before.is_busy(), before.is_answer_to(uploads[receipts.size], receipt, max_held)
+  require before.is_run_from(start, receipts, uploads, capacity), receipts.size < uploads.size
+  require not before.is_busy(), before.is_answer_to(uploads[receipts.size], receipt, capacity)
   require after.is_one_step_from(before)
   require after.honors([receipt], [uploads[receipts.size]])
   require after.only_adds_accepted(before, [receipt], [uploads[receipts.size]])
-  claim after.is_run_from(start, receipts + [receipt], uploads, max_held)
+  claim after.is_run_from(start, receipts + [receipt], uploads, capacity)
 
   keeps_moments(start, before, after)
 }
