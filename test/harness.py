@@ -37,6 +37,11 @@ class Server:
         self.process.kill()
         self.process.wait()
 
+    def restart(self, **settings):
+        self.kill()
+        self.environment |= settings
+        self.start()
+
 
 class Client:
     def __init__(self):

@@ -1,6 +1,7 @@
 #!/usr/bin/env -S python3 -B
 """Runs the built server with little memory."""
 import random
+from concurrent.futures import ThreadPoolExecutor
 from typing import NamedTuple
 
 from harness import MAX_HELD, PAGE, SCANS, Client, Server, timed
@@ -58,8 +59,7 @@ def one_late_depot(_server):
 def widest_scans(server):
     """So does one whose scans reach every limit, after a restart."""
     held = fill_backlog(Client(), widest_scan)
-    server.kill()
-    server.start()
+    server.restart()
     client = Client()
     assert client.ask(widest_scan(len(held))) == "ERR full"
     assert client.ask(f"PACK {name('root', 0)} p:0@- c:b@-") == "OK delivered"
@@ -160,6 +160,29 @@ def memory_runs_out():
     assert refusals[0] == [] and "MISSING" in check_every_question()
 
 
+def answers_or_down(requests):
+    """Each request gets a reply, until one gets ERR down. Returns whether one did."""
+    replies = Client().ask_all(requests)
+    answered = replies[:replies.index("ERR down")] if "ERR down" in replies else replies
+    assert all(reply.startswith(("OK", "ERR full")) for reply in answered), set(answered)
+    return answered != replies
+
+
+def pack_more(tag):
+    """Returns whether the server ran out of memory for these containers' contents."""
+    labels = [name(f"{tag}.", n) for n in range(PAGE)]
+    return answers_or_down([f"PACK {it} p:{it}@- c:{it}@-" for it in labels])
+
+
+def batch_without_memory(server):
+    """The containers have more than filled memory, and ten depots send scans with many items."""
+    assert any(pack_more(tag) for tag in range(PAGE))
+    server.restart(STET_MEMORY="52M")
+    batches = [[f"MOVE m{tag}.{n}{' p:1@-' * 16}" for n in range(PAGE)] for tag in range(100)]
+    with ThreadPoolExecutor(10) as pool:
+        list(pool.map(answers_or_down, batches))
+
+
 def connections_run_out():
     """A client that there's no room for is told so, and the others carry on."""
     clients = []
@@ -174,7 +197,7 @@ def connections_run_out():
 
 
 def main():
-    for check in [one_late_depot, widest_scans]:
+    for check in [one_late_depot, widest_scans, batch_without_memory]:
         with Server(check.__name__, STET_MEMORY="64M") as server, timed(check.__name__):
             check(server)
     for limit in ["32M", "64M"]:
