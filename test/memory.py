@@ -164,7 +164,7 @@ def answers_or_down(requests):
     """Each request gets a reply, until one gets ERR down. Returns whether one did."""
     replies = Client().ask_all(requests)
     answered = replies[:replies.index("ERR down")] if "ERR down" in replies else replies
-    assert all(reply.startswith(("OK", "ERR full")) for reply in answered), set(answered)
+    assert all(reply.startswith(("OK", "ERR full", "ERR absent")) for reply in answered), set(answered)
     return answered != replies
 
 
@@ -183,6 +183,33 @@ def batch_without_memory(server):
         list(pool.map(answers_or_down, batches))
 
 
+def drawn_writes(server):
+    """However little memory is left, each kind of write gets its reply or ERR down."""
+    draw = random.Random(4)
+    waiting = [Shape(16, 64, 64, 256, True).scan(f"W{n // 20}W", n) for n in range(400)]
+    assert not answers_or_down(waiting)
+    assert any(pack_more(tag) for tag in range(PAGE))
+
+    def drawn_batch(tag):
+        numbers = range(draw.choice([1, 30, 300]))
+        shape = Shape(*(draw.choice([1, most]) for most in [16, 64, 64, 256]))
+        links = f" p:{'1' * shape.name_size}@-" * shape.items
+        return draw.choice([
+            [shape.scan(tag, n) for n in numbers],
+            [f"MOVE {tag}{n}{links}" for n in numbers],
+            [f"PACK {tag}{n} p:{tag}{n}@- c:{tag}@-" for n in numbers],
+            [f"ACK {tag}{n} 1" for n in numbers[:30]],
+            [f"MOVE {tag} p:1@gap", f"WITHDRAW {tag}"],
+            [f"MOVE {f'W{draw.randrange(20)}W_'.ljust(64, 'x')} p:1@-"],
+        ])
+
+    for megabytes in [64, 56, 53, 52]:
+        server.restart(STET_MEMORY=f"{megabytes}M")
+        with ThreadPoolExecutor(10) as pool:
+            list(pool.map(answers_or_down, [drawn_batch(f"T{megabytes}.{n}T") for n in range(150)]))
+        assert Client().ask("STATUS nothing") == "ERR absent"
+
+
 def connections_run_out():
     """A client that there's no room for is told so, and the others carry on."""
     clients = []
@@ -197,7 +224,7 @@ def connections_run_out():
 
 
 def main():
-    for check in [one_late_depot, widest_scans, batch_without_memory]:
+    for check in [one_late_depot, widest_scans, batch_without_memory, drawn_writes]:
         with Server(check.__name__, STET_MEMORY="64M") as server, timed(check.__name__):
             check(server)
     for limit in ["32M", "64M"]:
