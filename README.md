@@ -172,6 +172,7 @@ back or past the end of the feed.
 - That the server goes on writing until its work is finished, and wakes a `READ` that's waiting.
 - That the backlog's limits leave enough memory to rank it and to release it.
 - Recovery from crashes, power failures and a full disk.
+- That a write which runs out of memory gets `ERR down`.
 - That a long piece of work lets other writers and a shutdown have their turn, how long `MISSING`
   takes, and the answers when memory or connections run out.
 

@@ -1,4 +1,5 @@
 // Makes the changes to the store that move scans along.
+import error
 import tasks
 import server/rules
 import ./memory
@@ -13,6 +14,7 @@ const time_per_change = 50ms
 // Returns a receipt for each upload, once it's on disk. An upload that finds the queue busy helps
 // to finish that work first, so depots can't get ahead of the feed.
 pub fn submit(uploads: [Upload]) -> List<Receipt> {
+  if memory.is_exhausted() { fail error.new(507, "memory is full") }
   var receipts = List<Receipt>()
   while receipts.size < uploads.size { receipts += advance(uploads[receipts.size..]) }
 
@@ -32,7 +34,7 @@ pub fn finish_leftovers() {
 
 fn advance_when_busy() {
   if database.state().is_busy() {
-    _ = advance([])
+    _ = tasks.isolated(() => advance([]))  // Running out of memory mustn't end the server.
   } else {
     news = database.watch(state => state.is_busy())
     _ = news.key.wait_until(() => news.is_due())

@@ -1,6 +1,7 @@
 // Shares out the process's memory limit. The store refuses to grow past three quarters of it, and
 // its own caches can take nearly half, which leaves a quarter for the backlog.
 import runtime
+import serving
 import ./backlog { Capacity }
 
 const max_held = 1_000_000
@@ -13,9 +14,13 @@ pub fn backlog_capacity() -> Capacity {
   Capacity { scans: max_held, bytes: limit / 4 }
 }
 
-// How many steps one write has memory for. There's always a little in reserve.
+// The store lets its caches grow even when memory is full, and at 94% of the limit the runtime ends
+// every connection. So uploads stop in time for a merge of its files to fit.
+pub fn is_exhausted() -> Bool { serving.lasts_past(87, 0) }
+
+// How many uploads or other steps one write has memory for. It always gets to try one.
 pub fn steps_that_fit() -> Size {
   limit = runtime.read(:memory_limit) else return Size.largest()
   used = runtime.read(:memory) else return Size.largest()
-  max(limit / 4 * 3 - used, limit / 128) / bytes_per_step
+  max(serving.may_hold(used, limit) / bytes_per_step, 1)
 }

@@ -11,6 +11,7 @@ import server/store
 import ./blockers { Blocker }
 import ./consumers { Consumer }
 import ./delivery
+import ./memory
 import ./protocol
 import ./rejection { Rejection }
 import ./replies
@@ -47,6 +48,7 @@ pub fn handle_connection(edit connection: listener.Connection) {
           Log.line("the store failed: {failure}")
           return connection.send("ERR down\n")
         }
+        tasks.StopReport(_) => return connection.send("ERR down\n")  // The runtime logs why.
       }
     }
 
@@ -54,13 +56,15 @@ pub fn handle_connection(edit connection: listener.Connection) {
   }
 }
 
+// Each write runs in a task of its own, so that running out of memory ends only that task.
 fn respond(edit connection: listener.Connection, line: [u8]) -> Text {
   match protocol.parse(line) {
     :upload(first) => {
       var batch: List<Upload> = [first]
-      while batch.size < max_batch_size { batch.push(take_upload(edit connection) else break) }
+      batch_size = min(max_batch_size, memory.steps_that_fit())
+      while batch.size < batch_size { batch.push(take_upload(edit connection) else break) }
 
-      delivery.submit(batch).map(receipt => replies.receipt(receipt)).join("")
+      tasks.isolated(() => delivery.submit(batch).map(it => replies.receipt(it)).join(""))
     }
     :read_feed(consumer, limit, wait) => {
       wait_for_unread(edit connection, consumer, wait)
@@ -70,7 +74,8 @@ fn respond(edit connection: listener.Connection, line: [u8]) -> Text {
         )
       )
     }
-    :acknowledge(consumer, position) => "OK {acknowledge(consumer, position)}\n"
+    :acknowledge(consumer, position) =>
+      tasks.isolated(() => "OK {acknowledge(consumer, position)}\n")
     :status(id) => replies.status(store.read_state(database.state(), state => state.status(id)))
     :list_aside(limit, after) =>
       build_listing(() => replies.set_aside(database.state().backlog.set_aside(after, limit)))
@@ -79,7 +84,7 @@ fn respond(edit connection: listener.Connection, line: [u8]) -> Text {
       build_listing(() => replies.blockers(worst_blockers(limit)))
     }
     :withdraw(id) => {
-      withdraw(id)
+      tasks.isolated(() => withdraw(id))
       "OK\n"
     }
   }

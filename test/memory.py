@@ -183,6 +183,16 @@ def batch_without_memory(server):
         list(pool.map(answers_or_down, batches))
 
 
+def uploads_never_stop():
+    """After the containers have filled memory, the feed's caches mustn't take the last of it."""
+    fill_backlog(Client(), noted_scan)
+    for tag in range(PAGE):
+        pack_more(tag)
+        answers_or_down([f"MOVE v{tag}.{n}{' p:1@-' * 16}" for n in range(PAGE)])
+        answers_or_down([f"MOVE w{tag}.{n} p:1@-" for n in range(PAGE)])
+        assert Client().ask("STATUS nothing") == "ERR absent"
+
+
 def drawn_writes(server):
     """However little memory is left, each kind of write gets its reply or ERR down."""
     draw = random.Random(4)
@@ -237,6 +247,8 @@ def main():
     if SCANS == MAX_HELD:
         with Server("million", STET_MEMORY="4G"), timed("a_million_fit"):
             a_million_fit()
+        with Server("exhausted", STET_MEMORY="64M"), timed("uploads_never_stop"):
+            uploads_never_stop()
 
 
 main()
