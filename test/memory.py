@@ -66,6 +66,25 @@ def widest_scans(server):
     assert event_ids(client.consume(len(held) + 1)[1:]) == ids(held)
 
 
+def saved_over_limit(server, scan, count):
+    """A backlog that was saved with more room opens, and is released without losing a scan."""
+    held = [scan(n) for n in range(count)]
+    assert all(reply.startswith("OK held ") for reply in Client().ask_all(held))
+    server.restart(STET_MEMORY="64M")
+    client = Client()
+    assert client.ask(scan(count)) == "ERR full"
+    assert client.ask(held[0]).startswith("OK held ")
+    assert client.ask(f"WITHDRAW {held.pop().split()[1]}") == "OK"
+
+    awaited = dict.fromkeys(word.split("@")[1] for it in held for word in it.split() if "@" in word)
+    late = [f"PACK {it} p:late@- c:late@-" for it in awaited]
+    assert client.ask(late[0]) == "OK delivered"
+    assert client.ask("ACK newcomer 1") == "OK 1"
+    assert set(client.ask_all(late)) == {"OK delivered"}
+    assert event_ids(client.consume(len(late + held))) == ids(late + held)
+    assert client.ask(scan(count)).startswith("OK ")
+
+
 def a_million_fit():
     """With memory to spare, it's the count that limits the backlog."""
     assert len(fill_backlog(Client(), noted_scan)) == MAX_HELD
@@ -240,6 +259,9 @@ def main():
     for limit in ["32M", "64M"]:
         with Server(limit, STET_MEMORY=limit) as server, timed(f"drawn_backlogs in {limit}"):
             drawn_backlogs(server)
+    for scan, count in [(noted_scan, 170_000), (lambda n: Shape(4, 64, 64).scan("A", n), 29_000)]:
+        with Server(f"over{count}", STET_MEMORY="1G") as server, timed("saved_over_limit"):
+            saved_over_limit(server, scan, count)
     with Server("small", STET_MEMORY="64M"):
         memory_runs_out()
     with Server("crowded", STET_MEMORY="64M"):
