@@ -116,8 +116,12 @@ leave enough memory to rank the backlog and to release it. The limit is `STET_ME
 | `PACK leeds-2 p:200@- c:bag@leeds-1` | 1,672 | 10,034 | 642,190 |
 | One that reaches every limit | 29,184 | 574 | 36,792 |
 
+Saved data that's over the limit still opens, but no new scan is held until it's back under. If it
+fills memory, releasing it may get `ERR down` partway, and then needs a restart or more memory.
+
 The contents of containers are kept in memory too, and have no limit of their own. The feed and the
-delivered scans are on disk, and are never removed.
+delivered scans are on disk, and are never removed. Their caches can take half of a small limit, so
+with 64M and a feed of over five million events, `MISSING` may be `busy` for a backlog that's full.
 
 `MISSING` takes a few seconds at a million scans, but much longer if many missing scans lead to one
 very long chain of held scans, and each also holds back a parcel that's outside it. With 300,000

@@ -91,7 +91,10 @@ fn respond(edit connection: listener.Connection, line: [u8]) -> Text {
 }
 
 fn acknowledge(consumer: Consumer, position: Size) -> Size {
-  database.change(rules.no_caller(), (state, _) => state.acknowledge(consumer, position))
+  database.change(rules.no_caller(), (state, tx) => {
+    tx.allow_when_full()  // There's a limit on the number of consumers.
+    state.acknowledge(consumer, position)
+  })
 }
 
 fn withdraw(id: ScanId) {
