@@ -223,6 +223,31 @@ test "a correction takes the place of a scan that was set aside" {
   })
 }
 
+test "a depot's retry doesn't bring back a withdrawn scan, even after a restart" {
+  with_server(() => {
+    wrong = "PACK a p:1@x c:wrong@-"
+    expect send("before", "{wrong}\nWITHDRAW a") == "OK held x\nOK"
+    power_loss()
+    start([])
+    expect send("after", "{wrong}\nSTATUS a\nWITHDRAW a\nMISSING 10").lines()
+      == ["ERR withdrawn", "ERR absent", "ERR absent", "OK 0"]
+    expect send("after", "PACK a p:1@x c:right@-\n{wrong}\nMOVE x p:1@-").lines()
+      == ["OK held x", "ERR withdrawn", "OK delivered"]
+    expect send("after", "{wrong}\nPACK a p:1@x c:third@-") == "ERR withdrawn\nERR conflict"
+    expect send("web", "READ web 9") == "OK 2\n1 x MOVE p:1\n2 a PACK p:1 c:right"
+  })
+}
+
+test "a scan that's set aside is judged again only if it's withdrawn and sent with another note" {
+  with_server(() => {
+    early = "PACK j c:B@- c:A@-"
+    expect send("depot", "PACK i c:A@- c:B@-\n{early}\nUNPACK k c:A@i c:B@i").lines()
+      == ["OK delivered", "OK aside into_own_contents", "OK delivered"]
+    expect send("desk", "STATUS j\nWITHDRAW j\n{early}\n{early} -- checked\nWITHDRAW j").lines()
+      == ["OK aside into_own_contents", "OK", "ERR withdrawn", "OK delivered", "ERR delivered"]
+  })
+}
+
 test "a withdrawal that races with the scan's release either wins or is rejected" {
   with_server(() => {
     expect send("york", "MOVE s2 p:1@s1") == "OK held s1"
