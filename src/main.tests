@@ -248,6 +248,66 @@ test "a scan that's set aside is judged again only if it's withdrawn and sent wi
   })
 }
 
+// Scans that compete for one id, with the reply to each while it's the only one that was sent.
+table Rival | line: Str                    | reply: Str {
+  plain     | "MOVE a p:1@x p:2@-"         | "OK held x"
+  noted     | "MOVE a p:1@x p:2@- -- late" | "OK held x"
+  swapped   | "MOVE a p:2@- p:1@x"         | "OK held x"
+  looped    | "PACK a c:1@- c:1@-"         | "OK aside into_itself"
+}
+
+type Correction = upload(Rival) | withdraw | release | lose_power
+type Corrections = List<Correction> where it.size <= 16
+
+// All that has happened under that id.
+type History { withdrawn: List<Rival> = [], present: Rival? = none, has_x: Bool = false }
+
+fn History.status(self) -> Text {
+  rival = @present else return "ERR absent"
+  if @has_x and rival is not :looped { "OK delivered" } else { rival.reply }
+}
+
+fn History.upload(edit self, rival: Rival) -> Text {
+  if @withdrawn.has(rival) { return "ERR withdrawn" }
+  if @present is some(other) and other != rival { return "ERR conflict" }
+  @present = rival
+  @status()
+}
+
+fn History.withdraw(edit self) -> Text {
+  rival = @present else return "ERR absent"
+  if @status() == "OK delivered" { return "ERR delivered" }
+  @withdrawn.push(rival)
+  @present = none
+  "OK"
+}
+
+test "uploads and withdrawals agree with a plain history, however they're repeated" (
+  steps: Corrections,
+) {
+  with_server(() => {
+    var history = History {}
+    start_with: List<Correction> = [:upload(:plain), :withdraw]
+    for n, step in start_with + steps + Rival.all.map(rival => Correction.upload(rival)) {
+      client = "client-{n}"
+      match step {
+        :upload(rival) => expect send(client, rival.line) == history.upload(rival)
+        :withdraw => expect send(client, "WITHDRAW a") == history.withdraw()
+        :release => {
+          expect send(client, "MOVE x p:1@-") == "OK delivered"
+          history.has_x = true
+        }
+        :lose_power => {
+          power_loss()
+          start([])
+        }
+      }
+
+      expect send(client, "STATUS a") == history.status()
+    }
+  })
+}
+
 test "a withdrawal that races with the scan's release either wins or is rejected" {
   with_server(() => {
     expect send("york", "MOVE s2 p:1@s1") == "OK held s1"
