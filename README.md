@@ -83,6 +83,9 @@ A container's `MOVE` is followed by a `CARRY parcel container` for each parcel i
 | `STATUS id` | One of the depots' replies above. |
 | `WITHDRAW id` | Drops an undelivered scan, so that a correction can take its id. |
 
+A withdrawn scan is refused for good, so a depot's retry can't bring it back. A scan that's set aside
+isn't judged again. To have it judged again, withdraw it and send it with a different note.
+
 If a scan is lost for good, upload a substitute under its id.
 
 ### Errors
@@ -90,6 +93,7 @@ If a scan is lost for good, upload a substitute under its id.
 | `ERR` | Meaning |
 |-|-|
 | `bad` | An argument is missing, malformed or out of range. |
+| `withdrawn` | That scan has been withdrawn, whatever has its id now. |
 | `conflict` | A different scan has that id. |
 | `absent`, `delivered` | There's no such scan, or it's too late to withdraw it. |
 | `ahead` | That position is past the end of the feed. |
@@ -120,8 +124,8 @@ Saved data that's over the limit still opens, but no new scan is held until it's
 fills memory, releasing it may get `ERR down` partway, and then needs a restart or more memory.
 
 The contents of containers are kept in memory too, and have no limit of their own. The feed and the
-delivered scans are on disk, and are never removed. Their caches can take half of a small limit, so
-with 64M and a feed of over five million events, `MISSING` may be `busy` for a backlog that's full.
+delivered and withdrawn scans are on disk, and are never removed. Their caches can take half of a
+small limit, so with 64M and over five million events, `MISSING` may be `busy` for a full backlog.
 
 `MISSING` takes a few seconds at a million scans, but much longer if many missing scans lead to one
 very long chain of held scans, and each also holds back a parcel that's outside it. With 300,000
@@ -137,9 +141,11 @@ bags waiting to board one ship, each for a scan of its own, it takes most of its
   inside is what the `PACK` and `UNPACK` events before it say.
 - No container is inside itself. A scan is set aside only if its predecessors have been delivered
   and it would cause that, and it's given the right one of the two reasons.
-- A new scan is rejected exactly when another has its id, or the backlog is full and it can't be
-  delivered. An accepted one stays held or delivered until a `WITHDRAW` names it, which only works
-  on one that's undelivered.
+- An upload is rejected exactly when it has been withdrawn, or another scan has its id, or it's new
+  and can't be delivered and the backlog has no room for it. An accepted one stays held or delivered
+  until a `WITHDRAW` names it, which only works on one that's undelivered.
+- A withdrawn scan is never held or delivered again, and taking an upload that was accepted before
+  changes nothing.
 - No upload or release takes the backlog past its limits, or further past them than it was.
 - Each upload's answer, even a repeat's, is true at a moment during the write that takes it. A later
   scan in the same write may release one that was answered with `held`.

@@ -113,6 +113,10 @@ pub spec fn Backlog.keeps_to(self, capacity: Capacity, before: Backlog) -> Bool 
 }
 
 pub fn Backlog.exceeds(self, capacity: Capacity) -> Bool {
+  claim if @has_right_total() {
+    result == (@held.size() > capacity.scans or @total_bytes() > capacity.bytes)
+  }
+
   @held.size() > capacity.scans or @used_bytes() > capacity.bytes
 }
 

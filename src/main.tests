@@ -401,6 +401,17 @@ test "whatever fails, an acknowledgment is kept if it was confirmed, and skips n
   })
 }
 
+test "whatever fails, a scan is either still held or withdrawn for good" {
+  with_server(() => {
+    expect send("york", "MOVE a p:1@x") == "OK held x"
+    reply = simulate(() => send("desk", "WITHDRAW a"))
+
+    after = send("york again", "STATUS a\nMOVE a p:1@x")
+    expect after == "ERR absent\nERR withdrawn"
+      or (after == "OK held x\nOK held x" and reply != "OK")
+  })
+}
+
 test "a scan that can't be saved isn't confirmed or delivered" {
   with_server(() => {
     expect send("depot", "MOVE s1 p:1@-") == "OK delivered"

@@ -6,7 +6,7 @@ import ./feed { Entry }
 import ./helpers { roomy }
 import ./nesting { Refusal }
 import ./scan { Action, Item, Link, Scan, ScanId, Upload }
-import ./state { State, Status }
+import ./state { Receipt, State, Status }
 
 const containers: List<Item> = ["c:1", "c:2", "c:3", "c:4"]
 const parcels: List<Item> = ["p:1", "p:2", "p:3", "p:4"]
@@ -58,6 +58,7 @@ type Auditor {
   waiting: Map<ScanId, Scan> = Map(),
   aside: Map<ScanId, Scan> = Map(),
   delivered: List<ScanId> = [],
+  withdrawn: List<Upload> = [],
   owed: List<Item> = [],  // the parcels that still need an event for the latest movement
   position: Size = 0,
 }
@@ -139,6 +140,12 @@ fn Auditor.check_statuses(self, edit state: State, ids: [ScanId]) {
   }
 }
 
+// A withdrawn scan is refused, whatever has its id now, and even if the backlog is full.
+fn Auditor.check_withdrawn(self, edit state: State) {
+  expect state.advance(@withdrawn, max_steps: 999, capacity: Capacity { scans: 0 })
+    == @withdrawn.map(_ => Receipt.rejected(:withdrawn))
+}
+
 fn Auditor.check_at_rest(self, state: State) {
   expect @owed == []
   expect not @waiting.any((_, scan) => @is_ready(scan))
@@ -193,8 +200,9 @@ fn Auditor.check_blockers(self, state: State, ids: [ScanId], limit: Size) {
 }
 
 fn Auditor.withdraw(edit self, edit state: State, id: ScanId) {
-  if @waiting.swap_remove(id) is not none or @aside.swap_remove(id) is not none {
+  if (@waiting.swap_remove(id) else @aside.swap_remove(id)) is some(scan) {
     expect state.withdraw(id) succeeds
+    @withdrawn.push(Upload { id, scan })
   } else if @delivered.has(id) {
     expect state.withdraw(id) fails :delivered
   } else {
@@ -230,6 +238,11 @@ test "any scans, in any order and with withdrawals, are handled by the rules" (s
 
     scan = random_scan(edit rng, ids, n)
     receipts = state.advance([Upload { id, scan }], max_steps: 1, capacity: roomy)
+    if auditor.withdrawn.has(Upload { id, scan }) {
+      expect receipts == [:rejected(:withdrawn)]
+      continue
+    }
+
     auditor.waiting[id] = scan
     auditor.check_step(state)
     expect receipts is [:accepted(status)] and auditor.status(id) == status
@@ -249,6 +262,7 @@ test "any scans, in any order and with withdrawals, are handled by the rules" (s
     }
 
     auditor.check_at_rest(state)
+    auditor.check_withdrawn(edit state)
     auditor.check_statuses(edit state, ids)
     auditor.check_aside(state, page_size: 1 + rng.below(3))
   }

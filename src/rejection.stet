@@ -3,6 +3,7 @@ pub type Rejection =
   | unknown    // There's no such command.
   | bad        // An argument is missing, malformed or out of range.
   | conflict   // A different scan already has this id.
+  | withdrawn  // This scan has been withdrawn, so it can't be taken again.
   | ahead      // The acknowledged position is past the end of the feed.
   | full       // A quota has been reached.
   | absent     // There's no such scan.

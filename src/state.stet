@@ -14,6 +14,7 @@ import ./feed { Entry, Feed }
 import ./nesting { Nesting, Refusal }
 import ./rejection { Rejection }
 import ./scan { Item, Scan, ScanId, Upload, is_container, is_parcel }
+import ./withdrawals { Withdrawals }
 
 pub type Status = delivered | held(Obstacle)
 
@@ -29,6 +30,7 @@ pub type State {
   pub readonly nesting: Nesting = Nesting(),
   movement: Movement? = none,
   consumers: Consumers = Consumers(),
+  withdrawals: Withdrawals = Withdrawals(),
 }
 
 pub State is store.Tables
@@ -57,6 +59,11 @@ pub State is saved_state.Stored {
     // Only a withdrawal loses a scan, and it does nothing else.
     proved require if before.is_valid() {
       after.follows(before) or any id: ScanId { after.is_without(before, id) }
+    }
+
+    // So a scan that has been taken is never new again, whatever happens before it's repeated.
+    proved require if before.is_valid() {
+      every upload: Upload { after.has_taken(upload) or not before.has_taken(upload) }
     }
   }
 }
@@ -135,7 +142,8 @@ pub fn State.worst_blockers(self, limit: Size) -> List<Blocker> {
   blockers.worst(@backlog, @nesting, limit)
 }
 
-// Drops a scan that hasn't been delivered, so that a correction can take its id.
+// Drops a scan that hasn't been delivered, so that a correction can take its id. The scan is
+// remembered, so that a depot's retry can't bring it back.
 pub fn State.withdraw(edit self, id: ScanId) fails Rejection {
   claim if (old self).is_valid() { @is_valid() }
   claim if (old self).is_valid() {
@@ -149,9 +157,11 @@ pub fn State.withdraw(edit self, id: ScanId) fails Rejection {
   }
 
   claim if fails { identical(self, old self) }
-  claim identical(self, State { ..old self, backlog: @backlog })
+  claim identical(self, State { ..old self, backlog: @backlog, withdrawals: @withdrawals })
 
-  if @status(id) is :delivered { fail Rejection.delivered }
+  if @feed.delivered_scan(id) is not none { fail Rejection.delivered }
+  held = @backlog.held.get(id) else fail Rejection.absent
+  @withdrawals.add(id, held.scan)
   @backlog.remove(id)
 }
 
@@ -272,7 +282,9 @@ fn State.accept(edit self, upload: Upload, capacity: Capacity) -> Receipt {
 
   claim if was_valid { (old self).is_answer_to(upload, result, capacity) }
   claim if was_valid { @backlog.keeps_to(capacity, old @backlog) }
+  claim if (old self).has_taken(upload) { identical(self, old self) }
 
+  if @withdrawals.has(upload) { return :rejected(:withdrawn) }
   if @feed.delivered_scan(upload.id) is some(known) {
     return if known == upload.scan { :accepted(:delivered) } else { :rejected(:conflict) }
   }
@@ -296,7 +308,9 @@ fn State.accept(edit self, upload: Upload, capacity: Capacity) -> Receipt {
 // Delivers a scan that's new or held, or else records why it can't be delivered yet.
 fn State.place(edit self, upload: Upload) -> Status {
   proved require @movement is none
-  claim if (old self).is_valid() and (old @feed).scan(upload.id) is none {
+  claim if (old self).is_valid()
+      and (old @feed).scan(upload.id) is none
+      and not @withdrawals.includes(upload.id, upload.scan) {
     @is_valid() and @has_status(upload.id, result) and every id: ScanId {
       @scan(id) == if id == upload.id { some(upload.scan) } else { (old self).scan(id) }
     }
@@ -311,6 +325,10 @@ fn State.place(edit self, upload: Upload) -> Status {
     id == upload.id or @backlog.held.row(id) == (old @backlog).held.row(id)
   }
 
+  claim @backlog.held.size()
+    == (old @backlog).held.size()
+      - Int((old @backlog).scan(upload.id) is not none)
+      + Int(result is :held(_))
   claim @backlog.total_bytes()
     == (old @backlog).total_bytes()
       - (old @backlog).bytes_of(upload.id)

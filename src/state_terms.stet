@@ -13,6 +13,7 @@ pub spec fn State.is_valid(self) -> Bool {
     and @forgets_no_scan()
     and @records_each_obstacle()
     and @backlog.has_right_total()
+    and @has_no_withdrawn_scan()
     and (every id: ScanId { not @backlog.is_released(id) or @feed.scan(id) is not none })
     and every id: ScanId { @backlog.scan(id) is none or @feed.scan(id) is none }
 }
@@ -59,10 +60,21 @@ spec fn State.records_each_obstacle(self) -> Bool {
   }
 }
 
+// A scan that has been withdrawn is neither held nor delivered.
+spec fn State.has_no_withdrawn_scan(self) -> Bool {
+  every id: ScanId {
+    if @scan(id) is some(scan) { not @withdrawals.includes(id, scan) }
+  }
+}
+
 // ## The right answer for one scan
 
 // The scan that has this id, whether it's delivered or held.
 spec fn State.scan(self, id: ScanId) -> Scan? { @feed.scan(id) else @backlog.scan(id) }
+
+spec fn State.has_taken(self, upload: Upload) -> Bool {
+  @scan(upload.id) == some(upload.scan) or @withdrawals.includes(upload.id, upload.scan)
+}
 
 // How the scan would put a container inside itself, if it were delivered now.
 spec fn State.refusal_of(self, scan: Scan) -> Refusal? {
@@ -91,6 +103,7 @@ spec fn State.has_status(self, id: ScanId, status: Status) -> Bool {
 
 // Whether this is the right answer to an upload that's taken now.
 spec fn State.is_answer_to(self, upload: Upload, receipt: Receipt, capacity: Capacity) -> Bool {
+  if @withdrawals.includes(upload.id, upload.scan) { return receipt == :rejected(:withdrawn) }
   if @scan(upload.id) is some(known) {
     if known != upload.scan { return receipt == :rejected(:conflict) }
     return receipt is :accepted(status) and @has_status(upload.id, status)
@@ -113,17 +126,20 @@ spec fn State.cause_of(self, id: ScanId) -> Cause? {
 
 // ## What a change may do
 
-// Whether every event and scan of `before` has been kept, and what was set aside still is.
+// Whether every event and scan of `before` has been kept, what was set aside still is, and
+// nothing has been withdrawn.
 spec fn State.follows(self, before: State) -> Bool {
-  @feed.extends(before.feed) and every id: ScanId {
+  @feed.extends(before.feed) and identical(@withdrawals, before.withdrawals) and every id: ScanId {
     (before.scan(id) is none or @scan(id) == before.scan(id))
       and (before.backlog.refusal(id) is none or @backlog.refusal(id) == before.backlog.refusal(id))
   }
 }
 
-// Whether nothing has changed since `before`, except that it no longer has this held scan.
+// Whether nothing has changed since `before`, except that this held scan has been withdrawn.
 spec fn State.is_without(self, before: State, id: ScanId) -> Bool {
-  identical(self, State { ..before, backlog: @backlog })
+  identical(self, State { ..before, backlog: @backlog, withdrawals: @withdrawals })
+    and before.backlog.scan(id) is some(scan)
+    and @withdrawals.adds(before.withdrawals, id, scan)
     and @scan(id) is none
     and every other: ScanId {
       other == id or @backlog.held.row(other) == before.backlog.held.row(other)

@@ -98,7 +98,10 @@ fn acknowledge(consumer: Consumer, position: Size) -> Size {
 }
 
 fn withdraw(id: ScanId) {
-  database.change(rules.no_caller(), (state, _) => state.withdraw(id))
+  database.change(rules.no_caller(), (state, tx) => {
+    tx.allow_when_full()  // It frees more memory than it takes.
+    state.withdraw(id)
+  })
 }
 
 // A listing may need more memory than is left. That ends only the listing, and not its connection.

@@ -1,6 +1,7 @@
 #!/usr/bin/env -S python3 -B
 """Runs the built server with little memory."""
 import random
+import time
 from concurrent.futures import ThreadPoolExecutor
 from typing import NamedTuple
 
@@ -64,6 +65,19 @@ def widest_scans(server):
     assert client.ask(widest_scan(len(held))) == "ERR full"
     assert client.ask(f"PACK {name('root', 0)} p:0@- c:b@-") == "OK delivered"
     assert event_ids(client.consume(len(held) + 1)[1:]) == ids(held)
+
+
+def endless_corrections(_server):
+    """Withdrawn scans take none of the backlog's room, and many under one id don't slow it down."""
+    client, count = Client(), 3_000
+    for n in range(count):
+        scan = widest_scan(n).replace(name("s", n), "a", 1)
+        assert client.ask_all([scan, "WITHDRAW a"]) == [f"OK held {name('root', 0)}", "OK"]
+    retries = [widest_scan(n).replace(name("s", n), "a", 1) for n in range(count)]
+    began = time.monotonic()
+    assert set(client.ask_all(retries)) == {"ERR withdrawn"}
+    assert time.monotonic() - began < 10
+    assert len(fill_backlog(client, noted_scan)) >= 10_000
 
 
 def saved_over_limit(server, scan, count):
@@ -134,6 +148,7 @@ def drawn_backlogs(_server):
         assert client.ask(extra) == "ERR full"
         assert client.ask(f"WITHDRAW {last.split()[1]}") == "OK"
         assert client.ask(extra).startswith("OK held ")
+        assert client.ask(last) == "ERR withdrawn"
 
         awaited += sorted(set(shape.awaited(tag.lower(), len(held))))
         late = [f"MOVE {it} p:late@-" for it in awaited]
@@ -218,6 +233,7 @@ def drawn_writes(server):
     waiting = [Shape(16, 64, 64, 256, True).scan(f"W{n // 20}W", n) for n in range(400)]
     assert not answers_or_down(waiting)
     assert any(pack_more(tag) for tag in range(PAGE))
+    assert Client().ask(f"WITHDRAW {waiting[0].split()[1]}") == "OK"
 
     def drawn_batch(tag):
         numbers = range(draw.choice([1, 30, 300]))
@@ -253,7 +269,9 @@ def connections_run_out():
 
 
 def main():
-    for check in [one_late_depot, widest_scans, batch_without_memory, drawn_writes]:
+    for check in [
+        one_late_depot, widest_scans, endless_corrections, batch_without_memory, drawn_writes
+    ]:
         with Server(check.__name__, STET_MEMORY="64M") as server, timed(check.__name__):
             check(server)
     for limit in ["32M", "64M"]:
