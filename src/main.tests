@@ -238,6 +238,35 @@ test "a depot's retry doesn't bring back a withdrawn scan, even after a restart"
   })
 }
 
+test "a repeated withdrawal leaves the correction held" {
+  with_server(() => {
+    for (request, reply) in [
+      ("MOVE a p:1@x", "OK held x"),
+      ("WITHDRAW a", "OK"),
+      ("MOVE a p:1@y", "OK held y"),
+      ("WITHDRAW a", "ERR version 2"),
+      ("STATUS a", "OK held y"),
+    ] {
+      expect send("desk", request) == reply
+    }
+  })
+}
+
+test "a withdrawal has to name the scan's version, even after a restart" {
+  with_server(() => {
+    expect send("before", "MOVE a p:1@x\nWITHDRAW a 2\nWITHDRAW a 0\nWITHDRAW a").lines()
+      == ["OK held x", "ERR version 1", "ERR bad", "OK"]
+    expect send("before", "MOVE a p:1@y\nMOVE a p:1@y\nWITHDRAW a\nSTATUS a").lines()
+      == ["OK held y", "OK held y", "ERR version 2", "OK held y"]
+    expect send("before", "WITHDRAW a 2\nMOVE a p:1@x\nMOVE a p:1@y\nMOVE a p:1@z").lines()
+      == ["OK", "ERR withdrawn", "ERR withdrawn", "OK held z"]
+    power_loss()
+    start([])
+    expect send("after", "WITHDRAW a 2\nWITHDRAW a {"9".repeat(30)}")
+      == "ERR version 3\nERR version 3"
+  })
+}
+
 test "a scan that's set aside is judged again only if it's withdrawn and sent with another note" {
   with_server(() => {
     early = "PACK j c:B@- c:A@-"
