@@ -285,7 +285,8 @@ table Rival | line: Str                    | reply: Str {
   looped    | "PACK a c:1@- c:1@-"         | "OK aside into_itself"
 }
 
-type Correction = upload(Rival) | withdraw | release | lose_power
+type Version = Int where 1 <= it <= 3
+type Correction = upload(Rival) | withdraw(Version?) | release | lose_power
 type Corrections = List<Correction> where it.size <= 16
 
 // All that has happened under that id.
@@ -303,9 +304,10 @@ fn History.upload(edit self, rival: Rival) -> Text {
   @status()
 }
 
-fn History.withdraw(edit self) -> Text {
+fn History.withdraw(edit self, version: Version) -> Text {
   rival = @present else return "ERR absent"
   if @status() == "OK delivered" { return "ERR delivered" }
+  if version != @withdrawn.size + 1 { return "ERR version {@withdrawn.size + 1}" }
   @withdrawn.push(rival)
   @present = none
   "OK"
@@ -316,12 +318,15 @@ test "uploads and withdrawals agree with a plain history, however they're repeat
 ) {
   with_server(() => {
     var history = History {}
-    start_with: List<Correction> = [:upload(:plain), :withdraw]
-    for n, step in start_with + steps + Rival.all.map(rival => Correction.upload(rival)) {
+    first: List<Correction> = [:upload(:plain), :withdraw(none)]
+    retries = Rival.all.map(rival => Correction.upload(rival)) + first
+    for n, step in first + steps + retries {
       client = "client-{n}"
       match step {
         :upload(rival) => expect send(client, rival.line) == history.upload(rival)
-        :withdraw => expect send(client, "WITHDRAW a") == history.withdraw()
+        :withdraw(none) => expect send(client, "WITHDRAW a") == history.withdraw(1)
+        :withdraw(some(version)) =>
+          expect send(client, "WITHDRAW a {version}") == history.withdraw(version)
         :release => {
           expect send(client, "MOVE x p:1@-") == "OK delivered"
           history.has_x = true
@@ -334,6 +339,16 @@ test "uploads and withdrawals agree with a plain history, however they're repeat
 
       expect send(client, "STATUS a") == history.status()
     }
+  })
+}
+
+test "of operators who withdraw one scan while its correction arrives, just one succeeds" {
+  with_server(() => {
+    expect send("york", "MOVE a p:1@x") == "OK held x"
+    requests = "WITHDRAW a\nMOVE a p:1@y"
+    replies = simulate(only: [], () => tasks.map_index(3, i => send("desk-{i}", requests)))
+    expect replies.count(reply => reply.starts_with("OK\n")) == 1
+    expect send("york", "STATUS a") == "OK held y"
   })
 }
 
