@@ -18,8 +18,6 @@
   packs D into A is set aside if it arrives before B is unpacked from C, and doesn't name that scan.
   It stays there until someone withdraws it and sends it again. The alternative is to retry it after
   each unpacking, which could deliver a mistaken scan much later.
-- **Should a withdrawal name the scan's contents?** It names only the id, so a repeated `WITHDRAW`
-  drops a correction that's held.
 - **May `STATUS` lag?** Until a large movement or release is finished, it may say that a scan awaits
   one that has just been delivered. The alternative is a new answer, for a scan that awaits nothing.
 - **Should `MISSING` estimate when exact counts take too long?** It gives `ERR busy` instead.
@@ -39,6 +37,8 @@
 6. Everything that holds back a scan can be found, with what holds back the most parcels first.
 7. Undelivered scans alone never fill the server so far that it can't take the scans that they await.
 8. A withdrawn scan is never held or delivered again.
+9. Sending any upload or withdrawal again, after it has taken effect, changes nothing, whatever came
+   in between.
 
 ## Other rules that a user would notice
 - Packing an item takes it out of any container that it was in. Unpacking leaves it in none, even

@@ -81,7 +81,10 @@ A container's `MOVE` is followed by a `CARRY parcel container` for each parcel i
 | `MISSING limit` | Lists `id parcels cause` for what holds back the most parcels. The cause is `missing`, `aside`, or `circular` for scans that wait for each other. |
 | `ASIDE limit [after-id]` | Lists `id reason PACK item container [-- note]` for the scans set aside, by id. |
 | `STATUS id` | One of the depots' replies above. |
-| `WITHDRAW id` | Drops an undelivered scan, so that a correction can take its id. |
+| `WITHDRAW id [version]` | Drops an undelivered scan, so that a correction can take its id. The version is 1 by default. |
+
+The scans accepted under an id are its versions, numbered from 1, and repeats and refused uploads
+don't count. A withdrawal only takes the version that it names, so sending it again is always safe.
 
 A withdrawn scan is refused for good, so a depot's retry can't bring it back. A scan that's set aside
 isn't judged again. To have it judged again, withdraw it and send it with a different note.
@@ -96,6 +99,7 @@ If a scan is lost for good, upload a substitute under its id.
 | `withdrawn` | That scan has been withdrawn, whatever has its id now. |
 | `conflict` | A different scan has that id. |
 | `absent`, `delivered` | There's no such scan, or it's too late to withdraw it. |
+| `version N` | The id's scan is version N, and not the one that `WITHDRAW` named. |
 | `ahead` | That position is past the end of the feed. |
 | `full` | There's no room for another held scan or consumer. A scan that can be delivered is still taken. |
 | `busy` | `MISSING` took over a minute, there's too little memory for this listing, or there's no room for this connection. A shorter `READ` or `ASIDE` may work. |
@@ -143,9 +147,9 @@ bags waiting to board one ship, each for a scan of its own, it takes most of its
   and it would cause that, and it's given the right one of the two reasons.
 - An upload is rejected exactly when it has been withdrawn, or another scan has its id, or it's new
   and can't be delivered and the backlog has no room for it. An accepted one stays held or delivered
-  until a `WITHDRAW` names it, which only works on one that's undelivered.
-- A withdrawn scan is never held or delivered again, and taking an upload that was accepted before
-  changes nothing.
+  until a `WITHDRAW` names its id and version, which only works on one that's undelivered.
+- A withdrawn scan is never held or delivered again.
+- An upload or a withdrawal that has taken effect has none if it's sent again, whatever came between.
 - No upload or release takes the backlog past its limits, or further past them than it was.
 - Each upload's answer, even a repeat's, is true at a moment during the write that takes it. A later
   scan in the same write may release one that was answered with `held`.

@@ -31,9 +31,9 @@ claim before state.State.acknowledge(_, consumer, position) inside talk.respond 
 
 claim never uses consumers.Consumers.acknowledge except [state.State.acknowledge]
 
-// A held scan is only dropped when a client's line asks for that scan.
-claim before state.State.withdraw(_, id) inside talk.respond {
-  protocol.parse returned :withdraw(id)
+// A held scan is only dropped when a client's line asks for that version of it.
+claim before state.State.withdraw(_, id, version) inside talk.respond {
+  protocol.parse returned :withdraw(id, version)
 }
 
 claim never uses backlog.Backlog.remove except [state.State.withdraw, state.State.advance]

@@ -200,13 +200,18 @@ fn Auditor.check_blockers(self, state: State, ids: [ScanId], limit: Size) {
 }
 
 fn Auditor.withdraw(edit self, edit state: State, id: ScanId) {
+  version = 1 + @withdrawn.count(upload => upload.id == id)
   if (@waiting.swap_remove(id) else @aside.swap_remove(id)) is some(scan) {
-    expect state.withdraw(id) succeeds
+    for other in [version - 1, version + 1] {
+      expect state.withdraw(id, other) fails :version(version)
+    }
+
+    expect state.withdraw(id, version) succeeds
     @withdrawn.push(Upload { id, scan })
   } else if @delivered.has(id) {
-    expect state.withdraw(id) fails :delivered
+    expect state.withdraw(id, version) fails :delivered
   } else {
-    expect state.withdraw(id) fails :absent
+    expect state.withdraw(id, version) fails :absent
   }
 }
 

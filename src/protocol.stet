@@ -13,7 +13,7 @@ pub type Request =
   | status(ScanId)
   | list_aside(limit: Size, after: ScanId?)
   | list_missing(limit: Size)
-  | withdraw(ScanId)
+  | withdraw(id: ScanId, version: Int)
 
 pub fn parse(line: [u8]) -> Request {
   (first, rest) = line.cut(' ')
@@ -33,7 +33,8 @@ pub fn parse(line: [u8]) -> Request {
     ("ASIDE", [limit]) => :list_aside(parse_limit(limit), none)
     ("ASIDE", [limit, after]) => :list_aside(parse_limit(limit), parse_id(after))
     ("MISSING", [limit]) => :list_missing(parse_limit(limit))
-    ("WITHDRAW", [id]) => :withdraw(parse_id(id))
+    ("WITHDRAW", [id]) => :withdraw(parse_id(id), 1)
+    ("WITHDRAW", [id, version]) => :withdraw(parse_id(id), parse_version(version))
     else => fail Rejection.bad
   }
 }
@@ -68,6 +69,13 @@ fn parse_limit(word: Str) -> Size {
   limit = parse_number(word)
   if not 1 <= limit <= max_lines_per_reply { fail Rejection.bad }
   limit
+}
+
+// A version may be any positive whole number. One that's too large for an Int is no scan's, and nor
+// is the largest Int.
+fn parse_version(word: Str) -> Int {
+  if not word.bytes.all(c => c.is_digit()) or word.bytes.all(c => c == '0') { fail Rejection.bad }
+  word.to_int() else Int.max_value()
 }
 
 fn parse_wait(word: Str) -> Duration {

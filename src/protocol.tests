@@ -48,6 +48,13 @@ test "a number that's out of range is rejected" {
   expect parse(line) fails :bad
 }
 
+expect parse("WITHDRAW a") == :withdraw("a", 1)
+expect parse("WITHDRAW a 010") == :withdraw("a", 10)
+
+test "a version is a positive whole number" {
+  expect parse("WITHDRAW a {each("0", "00", "-1", "+1", "1.5", "x", "1 2")}") fails :bad
+}
+
 test "a request with the wrong arguments is rejected" {
   line = each("READ web", "READ w@b 1", "ACK web {1 << 60}", "STATUS", "ASIDE", "MISSING 1 2")
   expect parse(line) fails :bad

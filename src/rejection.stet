@@ -1,11 +1,12 @@
 // Why a request was rejected. The client gets "ERR" and the case's name, and nothing has changed.
 pub type Rejection =
-  | unknown    // There's no such command.
-  | bad        // An argument is missing, malformed or out of range.
-  | conflict   // A different scan already has this id.
-  | withdrawn  // This scan has been withdrawn, so it can't be taken again.
-  | ahead      // The acknowledged position is past the end of the feed.
-  | full       // A quota has been reached.
-  | absent     // There's no such scan.
-  | delivered  // The scan can't be withdrawn, because it has been delivered.
-  | busy       // The server has too much else to do for now.
+  | unknown                // There's no such command.
+  | bad                    // An argument is missing, malformed or out of range.
+  | conflict               // A different scan already has this id.
+  | withdrawn              // This scan has been withdrawn, so it can't be taken again.
+  | ahead                  // The acknowledged position is past the end of the feed.
+  | full                   // A quota has been reached.
+  | absent                 // There's no such scan.
+  | delivered              // The scan can't be withdrawn, because it has been delivered.
+  | version(present: Int)  // The id's scan isn't the version that was named.
+  | busy                   // The server has too much else to do for now.

@@ -6,7 +6,9 @@ import ./rejection { Rejection }
 import ./scan { Item, Scan, ScanId }
 import ./state { Receipt, Status }
 
-pub fn rejection(reason: Rejection) -> Text { "ERR {reason.name}\n" }
+pub fn rejection(reason: Rejection) -> Text {
+  if reason is :version(present) { "ERR version {present}\n" } else { "ERR {reason.name}\n" }
+}
 
 pub fn receipt(answer: Receipt) -> Text {
   match answer {

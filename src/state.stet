@@ -61,9 +61,10 @@ pub State is saved_state.Stored {
       after.follows(before) or any id: ScanId { after.is_without(before, id) }
     }
 
-    // So a scan that has been taken is never new again, whatever happens before it's repeated.
+    // So an upload or a withdrawal is never new again, whatever happens before it's repeated.
     proved require if before.is_valid() {
-      every upload: Upload { after.has_taken(upload) or not before.has_taken(upload) }
+      (every upload: Upload { after.has_taken(upload) or not before.has_taken(upload) })
+        and every id: ScanId { after.withdrawals.count(id) >= before.withdrawals.count(id) }
     }
   }
 }
@@ -144,23 +145,31 @@ pub fn State.worst_blockers(self, limit: Size) -> List<Blocker> {
 
 // Drops a scan that hasn't been delivered, so that a correction can take its id. The scan is
 // remembered, so that a depot's retry can't bring it back.
-pub fn State.withdraw(edit self, id: ScanId) fails Rejection {
+pub fn State.withdraw(edit self, id: ScanId, version: Int) fails Rejection {
   claim if (old self).is_valid() { @is_valid() }
   claim if (old self).is_valid() {
     if (old @feed).scan(id) is not none {
       fails :delivered
     } else if (old @backlog).scan(id) is none {
       fails :absent
+    } else if version != (old @withdrawals).count(id) + 1 {
+      fails :version(present) and present == @withdrawals.count(id) + 1
     } else {
       succeeds and @is_without(old self, id)
     }
   }
+
+  // A withdrawal that has taken effect never does so again, since the count never goes down.
+  claim if version <= (old @withdrawals).count(id) { fails }
+  claim if succeeds { version == @withdrawals.count(id) }
 
   claim if fails { identical(self, old self) }
   claim identical(self, State { ..old self, backlog: @backlog, withdrawals: @withdrawals })
 
   if @feed.delivered_scan(id) is not none { fail Rejection.delivered }
   held = @backlog.held.get(id) else fail Rejection.absent
+  present = @withdrawals.present_version(id)
+  if version != present { fail Rejection.version(present) }
   @withdrawals.add(id, held.scan)
   @backlog.remove(id)
 }

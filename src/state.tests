@@ -131,7 +131,7 @@ test "a scan takes room for its items, predecessors and note, until it's deliver
   lines = ["MOVE b p:1@a", "MOVE c p:2@a c:3@- -- four", "MOVE c p:2@a c:3@- -- one"]
   expect upload(edit state, lines, capacity) == [held, :rejected(:full), held]
 
-  state.withdraw("b")
+  state.withdraw("b", 1)
   expect upload(edit state, ["MOVE d p:44@a", "MOVE d p:4@a", "MOVE a p:1@-"], capacity)
     == [:rejected(:full), held, :accepted(:delivered)]
   expect not state.backlog.exceeds(Capacity { scans: 0, bytes: 0 })

@@ -83,8 +83,8 @@ fn respond(edit connection: listener.Connection, line: [u8]) -> Text {
       connection.flush()  // Earlier replies shouldn't wait for this one.
       build_listing(() => replies.blockers(worst_blockers(limit)))
     }
-    :withdraw(id) => {
-      tasks.isolated(() => withdraw(id))
+    :withdraw(id, version) => {
+      tasks.isolated(() => withdraw(id, version))
       "OK\n"
     }
   }
@@ -97,10 +97,10 @@ fn acknowledge(consumer: Consumer, position: Size) -> Size {
   })
 }
 
-fn withdraw(id: ScanId) {
+fn withdraw(id: ScanId, version: Int) {
   database.change(rules.no_caller(), (state, tx) => {
     tx.allow_when_full()  // It frees more memory than it takes.
-    state.withdraw(id)
+    state.withdraw(id, version)
   })
 }
 

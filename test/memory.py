@@ -72,7 +72,7 @@ def endless_corrections(_server):
     client, count = Client(), 3_000
     for n in range(count):
         scan = widest_scan(n).replace(name("s", n), "a", 1)
-        assert client.ask_all([scan, "WITHDRAW a"]) == [f"OK held {name('root', 0)}", "OK"]
+        assert client.ask_all([scan, f"WITHDRAW a {n + 1}"]) == [f"OK held {name('root', 0)}", "OK"]
     retries = [widest_scan(n).replace(name("s", n), "a", 1) for n in range(count)]
     began = time.monotonic()
     assert set(client.ask_all(retries)) == {"ERR withdrawn"}
