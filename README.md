@@ -124,8 +124,9 @@ leave enough memory to rank the backlog and to release it. The limit is `STET_ME
 | `PACK leeds-2 p:200@- c:bag@leeds-1` | 1,672 | 10,034 | 642,190 |
 | One that reaches every limit | 29,184 | 574 | 36,792 |
 
-Saved data that's over the limit still opens, but no new scan is held until it's back under. If it
-fills memory, releasing it may get `ERR down` partway, and then needs a restart or more memory.
+Saved data that's over the limit still opens and can be released, but no new scan is held until it's
+back under. While it fills memory, a new consumer or more contents for a container may get
+`ERR down`.
 
 The contents of containers are kept in memory too, and have no limit of their own. The feed and the
 delivered and withdrawn scans are on disk, and are never removed. Their caches can take half of a

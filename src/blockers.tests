@@ -50,7 +50,8 @@ test "scans that are set aside or wait for each other are listed too" {
 
 test "a scan that has just been delivered isn't missing" {
   var state = State()
-  _ = state.advance(parse_uploads(["MOVE b p:1@a", "MOVE a p:1@-"]), max_steps: 2, capacity: roomy)
+  _ = upload(edit state, ["MOVE b p:1@a"])
+  _ = state.advance(parse_uploads(["MOVE a p:1@-"]), max_steps: 1, capacity: roomy)
   expect state.is_busy()
   expect report(state) == []
 }

@@ -18,9 +18,9 @@ pub fn backlog_capacity() -> Capacity {
 // every connection. So uploads stop in time for a merge of its files to fit.
 pub fn is_exhausted() -> Bool { serving.lasts_past(87, 0) }
 
-// How many uploads or other steps one write has memory for. It always gets to try one.
+// How many uploads or other steps one write has memory for. It always gets to try two.
 pub fn steps_that_fit() -> Size {
   limit = runtime.read(:memory_limit) else return Size.largest()
   used = runtime.read(:memory) else return Size.largest()
-  max(serving.may_hold(used, limit) / bytes_per_step, 1)
+  max(serving.may_hold(used, limit) / bytes_per_step, 2)
 }

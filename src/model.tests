@@ -135,7 +135,7 @@ fn Auditor.check_statuses(self, edit state: State, ids: [ScanId]) {
       else panic("the scan is kept")
     uploads = [Upload { id, scan }, Upload { id, scan: Scan { ..scan, note: "another" } }]
     expect state.status(id) == status
-    expect state.advance(uploads, max_steps: 2, capacity: Capacity { scans: 0, bytes: 0 })
+    expect state.advance(uploads, max_steps: 3, capacity: Capacity { scans: 0, bytes: 0 })
       == [:accepted(status), :rejected(:conflict)]
   }
 }

@@ -232,6 +232,10 @@ pub fn State.advance(
         run_works(old self, before, self, receipts, uploads, capacity)
       }
     } else {
+      // Recording a release takes memory, which the store may refuse unless the same change frees
+      // some. The release's first step does, so an upload leaves room for one.
+      if steps > 0 and steps + 1 == max_steps { break }
+
       receipt = @accept(uploads.get(receipts.size) else break, capacity)
       proof if was_valid {
         run_accepts(old self, before, self, receipts, uploads, capacity, receipt)

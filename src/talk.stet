@@ -99,7 +99,7 @@ fn acknowledge(consumer: Consumer, position: Size) -> Size {
 
 fn withdraw(id: ScanId, version: Int) {
   database.change(rules.no_caller(), (state, tx) => {
-    tx.allow_when_full()  // It frees more memory than it takes.
+    tx.allow_when_full()  // It adds rows on disk, but it's how an operator makes room.
     state.withdraw(id, version)
   })
 }

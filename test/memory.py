@@ -83,6 +83,7 @@ def endless_corrections(_server):
 def saved_over_limit(server, scan, count):
     """A backlog that was saved with more room opens, and is released without losing a scan."""
     held = [scan(n) for n in range(count)]
+    assert Client().ask("PACK first p:late@- c:late@-") == "OK delivered"  # No later one adds a row.
     assert all(reply.startswith("OK held ") for reply in Client().ask_all(held))
     server.restart(STET_MEMORY="64M")
     client = Client()
@@ -92,10 +93,8 @@ def saved_over_limit(server, scan, count):
 
     awaited = dict.fromkeys(word.split("@")[1] for it in held for word in it.split() if "@" in word)
     late = [f"PACK {it} p:late@- c:late@-" for it in awaited]
-    assert client.ask(late[0]) == "OK delivered"
-    assert client.ask("ACK newcomer 1") == "OK 1"
     assert set(client.ask_all(late)) == {"OK delivered"}
-    assert event_ids(client.consume(len(late + held))) == ids(late + held)
+    assert event_ids(client.consume(1 + len(late + held))[1:]) == ids(late + held)
     assert client.ask(scan(count)).startswith("OK ")
 
 
@@ -277,7 +276,7 @@ def main():
     for limit in ["32M", "64M"]:
         with Server(limit, STET_MEMORY=limit) as server, timed(f"drawn_backlogs in {limit}"):
             drawn_backlogs(server)
-    for scan, count in [(noted_scan, 170_000), (lambda n: Shape(4, 64, 64).scan("A", n), 29_000)]:
+    for scan, count in [(noted_scan, 150_000), (lambda n: Shape(4, 64, 64).scan("A", n), 31_000)]:
         with Server(f"over{count}", STET_MEMORY="1G") as server, timed("saved_over_limit"):
             saved_over_limit(server, scan, count)
     with Server("small", STET_MEMORY="64M"):
