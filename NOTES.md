@@ -1,31 +1,8 @@
 # Notes
 
 ## Open questions about the spec
-- **Does a scan that's set aside release the scans that name it?** Here it doesn't, since it was
-  never delivered. They wait until someone withdraws it and sends a correction under the same id.
-- **What if two scans name the same previous event for one item?** Both are delivered, since the
-  spec sets aside only a container that would be inside itself.
-- **What if a scan disagrees with what's known to be inside what?** The scan is believed, since a
-  parcel that was handled without a scan shouldn't hold back a whole bag.
-- **What is "at that point" for a movement?** Its place in the feed. A truck's movement and a scan
-  of a bag inside that truck have no item in common, so if neither follows from the other, they're
-  delivered in the order that they become ready. A depot can fix the order by naming the truck too.
-- **Which parcels does a missing scan hold back?** Those that the scans waiting for it name,
-  directly or through other held scans, and those that are now inside a container that they name.
-  The missing scan's own contents are unknown, so a parcel that only it names isn't counted.
-  Nor is one that another held scan has yet to pack into such a container.
-- **Should a scan that's set aside be judged again?** It isn't. With A in B in C in D, a scan that
-  packs D into A is set aside if it arrives before B is unpacked from C, and doesn't name that scan.
-  It stays there until someone withdraws it and sends it again. The alternative is to retry it after
-  each unpacking, which could deliver a mistaken scan much later.
-- **May `STATUS` lag?** Until a large movement or release is finished, it may say that a scan awaits
-  one that has just been delivered. The alternative is a new answer, for a scan that awaits nothing.
-- **Should `MISSING` estimate when exact counts take too long?** It gives `ERR busy` instead.
-  README.md says which backlogs are slow.
-- **Should nesting have a greatest depth?** It has none. Packing a container that isn't empty takes
-  time in proportion to the depth, about 0.2 s at a million, and uploads wait for it.
-- **Can a consumer be removed?** No, so once 10,000 names have been used, no new one can acknowledge.
-- **Who may connect?** The spec has no sign-in, so anyone who can reach the port may do anything.
+- **Should the contents of containers have a limit too?** They have none, so they can still fill
+  memory. A write that adds to it then gets `ERR down`, even one that's part of a release.
 
 ## Rules that must always hold
 1. No event is delivered before its named predecessors.
@@ -41,6 +18,24 @@
    in between.
 
 ## Other rules that a user would notice
+- A scan that's set aside doesn't release the scans that name it. They wait until someone withdraws
+  it and sends a correction under the same id.
+- A scan that's set aside isn't judged again, even if a late `UNPACK` would make it valid.
+- Two scans that name the same previous event for one item are both delivered.
+- A scan that disagrees with what's known to be inside what is believed.
+- A movement carries what's inside at its place in the feed. If neither of two scans follows from the
+  other, as with a truck's movement and a scan of a bag inside it, they're delivered in the order
+  that they become ready. A depot can fix the order by naming the truck too.
+- A missing scan holds back the parcels that the scans waiting for it name, directly or through other
+  held scans, and those that are now inside a container that they name. A parcel that only it names
+  isn't counted, and nor is one that another held scan has yet to pack into such a container.
+- `MISSING` is exact. It never estimates, and answers `ERR busy` after its minute.
+- `STATUS` may lag. Until a large movement or release is finished, it may say that a scan awaits one
+  that has just been delivered.
+- Nesting has no greatest depth. Packing a container that isn't empty takes time in proportion to the
+  depth, about 0.2 s at a million, and uploads wait for it.
+- A consumer can't be removed, so once 10,000 names have been used, no new one can acknowledge.
+- Anyone who can reach the port may do anything.
 - Packing an item takes it out of any container that it was in. Unpacking leaves it in none, even
   if its bag is inside a truck, or it was recorded in another bag.
 - A movement doesn't change what's inside what, so a bag that's scanned inside a truck stays there.
@@ -48,6 +43,10 @@
 - A scan is judged when its predecessors have been delivered, so a held scan may be set aside later.
 - A predecessor is only waited for. Nothing checks that it was about the same item.
 - A repeat has to match in its action, its items and their order, its predecessors and its note.
+- A version has no greatest value, so a huge one gets `ERR version N` and not `ERR bad`.
+- Withdrawals by a release that had no versions weren't recorded, so those scans can be sent again.
+- Past 87% of the memory limit every upload gets `ERR down`, even a repeat, so that there's still
+  memory to answer other requests. A restart frees what the caches have taken.
 - A new consumer starts at the beginning of the feed. Connections that use one name share a position.
 - A loop of scans that wait for each other is listed once, under its first id. They stay held until
   one is withdrawn and corrected.

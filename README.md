@@ -185,7 +185,8 @@ back or past the end of the feed.
   `circular`.
 - The `ASIDE` list.
 - That the server goes on writing until its work is finished, and wakes a `READ` that's waiting.
-- That the backlog's limits leave enough memory to rank it and to release it.
+- How many bytes a scan counts as, and that the backlog's limits leave enough memory to rank it and
+  to release it.
 - Recovery from crashes, power failures and a full disk.
 - That a write which runs out of memory gets `ERR down`.
 - That a long piece of work lets other writers and a shutdown have their turn, how long `MISSING`
@@ -193,4 +194,5 @@ back or past the end of the feed.
 
 The tests compare the queue with a plain model on random scans, asking and withdrawing between any
 two steps of its work, and run the server with simulated faults and races. The scripts in test/ run
-the built program with large backlogs, and slow/largest.sh does so at the limit of a million.
+the built program with large backlogs and with little memory, and slow/largest.sh does so at the
+limit of a million.

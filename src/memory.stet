@@ -6,7 +6,7 @@ import ./backlog { Capacity }
 
 const max_held = 1_000_000
 
-// A step that delivers a scan at every limit takes about half of this until its write is saved.
+// Enough for a step that delivers a scan at every limit, until its write is saved.
 const bytes_per_step = 64 << 10
 
 pub fn backlog_capacity() -> Capacity {
