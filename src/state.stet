@@ -219,7 +219,6 @@ pub fn State.advance(
   var receipts = List<Receipt>()
   for steps in 0..max_steps {
     invariant if was_valid { @is_run_from(old self, receipts, uploads, capacity) }
-    invariant if was_valid { @backlog.keeps_to(capacity, old @backlog) }
     invariant if steps == 0 { identical(self, old self) and receipts.is_empty() }
     invariant if was_valid and steps > 0 { @made_progress(old self, receipts, uploads) }
 

@@ -83,7 +83,9 @@ def endless_corrections(_server):
 def saved_over_limit(server, scan, count):
     """A backlog that was saved with more room opens, and is released without losing a scan."""
     held = [scan(n) for n in range(count)]
-    assert Client().ask("PACK first p:late@- c:late@-") == "OK delivered"  # No later one adds a row.
+
+    # The late scans repeat this packing, so they add nothing to the containers.
+    assert Client().ask("PACK first p:late@- c:late@-") == "OK delivered"
     assert all(reply.startswith("OK held ") for reply in Client().ask_all(held))
     server.restart(STET_MEMORY="64M")
     client = Client()
@@ -185,7 +187,8 @@ def memory_runs_out():
     depot.ask_all([f"MOVE s{n} p:{n}@gap{n} -- {note}" for n in range(10 * PAGE)])
     refusals = []
     for first in range(0, MAX_HELD, 50):
-        scans = [f"PACK in{n} p:{name('', n)}@- c:{name('', n)}@-" for n in range(first, first + 50)]
+        labels = [name("", n) for n in range(first, first + 50)]
+        scans = [f"PACK {it} p:{it}@- c:{it}@-" for it in labels]
         if "ERR down" in depot.ask_all(scans):
             break
         if first % 10_000 == PAGE:
