@@ -200,7 +200,8 @@ def answers_or_down(requests):
     """Each request gets a reply, until one gets ERR down. Returns whether one did."""
     replies = Client().ask_all(requests)
     answered = replies[:replies.index("ERR down")] if "ERR down" in replies else replies
-    assert all(reply.startswith(("OK", "ERR full", "ERR absent")) for reply in answered), set(answered)
+    for reply in answered:
+        assert reply.startswith(("OK", "ERR full", "ERR absent")), reply
     return answered != replies
 
 
