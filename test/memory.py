@@ -214,10 +214,14 @@ def pack_more(tag):
 def batch_without_memory(server):
     """The containers have more than filled memory, and ten depots send scans with many items."""
     assert any(pack_more(tag) for tag in range(PAGE))
-    server.restart(STET_MEMORY="52M")
-    batches = [[f"MOVE m{tag}.{n}{' p:1@-' * 16}" for n in range(PAGE)] for tag in range(100)]
-    with ThreadPoolExecutor(10) as pool:
-        list(pool.map(answers_or_down, batches))
+    links = " p:1@-" * 16
+    for megabytes in [52, 53, 54, 55]:
+        server.restart(STET_MEMORY=f"{megabytes}M")
+        batches = [
+            [f"MOVE m{megabytes}.{tag}.{n}{links}" for n in range(PAGE)] for tag in range(100)
+        ]
+        with ThreadPoolExecutor(10) as pool:
+            list(pool.map(answers_or_down, batches))
 
 
 def uploads_never_stop():
