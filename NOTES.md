@@ -45,8 +45,8 @@
 - A repeat has to match in its action, its items and their order, its predecessors and its note.
 - A version has no greatest value, so a huge one gets `ERR version N` and not `ERR bad`.
 - Withdrawals by a release that had no versions weren't recorded, so those scans can be sent again.
-- Past 87% of the memory limit every upload gets `ERR down`, even a repeat, so that there's still
-  memory to answer other requests. A restart frees what the caches have taken.
+- Past 84% of the memory limit an upload gets `ERR down` unless a held scan awaits it, so that there's
+  still memory to answer other requests. A restart frees what the caches have taken.
 - A new consumer starts at the beginning of the feed. Connections that use one name share a position.
 - A loop of scans that wait for each other is listed once, under its first id. They stay held until
   one is withdrawn and corrected.

@@ -125,8 +125,9 @@ leave enough memory to rank the backlog and to release it. The limit is `STET_ME
 | One that reaches every limit | 29,184 | 574 | 36,792 |
 
 Saved data that's over the limit still opens and can be released, but no new scan is held until it's
-back under. While it fills memory, a new consumer or more contents for a container may get
-`ERR down`.
+back under. While it fills memory, `MISSING` may be `busy`, and a new consumer or more contents for a
+container may get `ERR down`. Don't lower the limit so far that the data takes nearly nine tenths of
+it, or connections are reset with no reply until you raise it again.
 
 The contents of containers are kept in memory too, and have no limit of their own. The feed and the
 delivered and withdrawn scans are on disk, and are never removed. Their caches can take half of a

@@ -161,6 +161,8 @@ pub fn Backlog.set_aside(self, after: ScanId?, limit: Size) -> List<(ScanId, Hel
   @held.all_by(it => it.aside).after(after).limit(limit).to_list()
 }
 
+pub fn Backlog.has_waiter(self, id: ScanId) -> Bool { @held.count_by(it => it.awaited, id) > 0 }
+
 // Records that a scan has been delivered at this position.
 pub fn Backlog.release(edit self, id: ScanId, position: Size) {
   claim @held.row(id) is none
@@ -172,7 +174,7 @@ pub fn Backlog.release(edit self, id: ScanId, position: Size) {
   }
 
   if @held.has(id) { @remove(id) }
-  if @held.count_by(it => it.awaited, id) > 0 { @releases.insert(position, id) }
+  if @has_waiter(id) { @releases.insert(position, id) }
 }
 
 pub fn Backlog.has_releases(self) -> Bool {

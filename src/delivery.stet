@@ -14,7 +14,11 @@ const time_per_change = 50ms
 // Returns a receipt for each upload, once it's on disk. An upload that finds the queue busy helps
 // to finish that work first, so depots can't get ahead of the feed.
 pub fn submit(uploads: [Upload]) -> List<Receipt> {
-  if memory.is_exhausted() { fail error.new(507, "memory is full") }
+  // A scan that others await is always tried, since releasing them may be what frees memory.
+  if memory.is_exhausted() and not uploads.any(it => database.state().backlog.has_waiter(it.id)) {
+    fail error.new(507, "memory is full")
+  }
+
   var receipts = List<Receipt>()
   while receipts.size < uploads.size { receipts += advance(uploads[receipts.size..]) }
 

@@ -14,9 +14,12 @@ pub fn backlog_capacity() -> Capacity {
   Capacity { scans: max_held, bytes: limit / 4 }
 }
 
-// The store lets its caches grow even when memory is full, and at 94% of the limit the runtime ends
-// every connection. So uploads stop in time for a merge of its files to fit.
-pub fn is_exhausted() -> Bool { serving.lasts_past(87, 0) }
+// The store lets its caches grow even when memory is full, and past 90% of the limit the runtime
+// ends connections. So uploads stop in time for the writes under way and a merge of files to fit.
+pub fn is_exhausted() -> Bool {
+  limit = runtime.read(:memory_limit) else return false
+  runtime.read(:memory) is some(used) and used > limit / 100 * 84
+}
 
 // How many uploads or other steps one write has memory for. It always gets to try two.
 pub fn steps_that_fit() -> Size {

@@ -106,6 +106,22 @@ def a_million_fit():
     assert Client().listing("MISSING 1") == [f"root {MAX_HELD} missing"]
 
 
+def awaited_without_memory(server):
+    """A saved backlog that leaves no memory for other uploads still takes the one it awaits."""
+    count = MAX_HELD // 2
+    assert Client().ask_all(["MOVE first p:late@-", "ACK web 1"]) == ["OK delivered", "OK 1"]
+    assert set(Client().ask_all([noted_scan(n) for n in range(count)])) == {"OK held root"}
+    for megabytes in range(180, 0, -3):
+        server.restart(STET_MEMORY=f"{megabytes}M")
+        reply = Client().ask(noted_scan(count))
+        if reply != "ERR full":
+            break
+    assert reply == "ERR down"
+    assert Client().ask("MOVE root p:late@first") == "OK delivered"
+    Client().consume(count + 1)
+    assert Client().ask("MOVE t p:t@other") == "OK held other"
+
+
 class Shape(NamedTuple):
     """The form of each scan in a backlog. A name is as short as it can be, or padded to a size."""
     items: int = 1
@@ -294,6 +310,8 @@ def main():
     if SCANS == MAX_HELD:
         with Server("million", STET_MEMORY="4G"), timed("a_million_fit"):
             a_million_fit()
+        with Server("awaited", STET_MEMORY="4G") as server, timed("awaited_without_memory"):
+            awaited_without_memory(server)
         with Server("exhausted", STET_MEMORY="64M"), timed("uploads_never_stop"):
             uploads_never_stop()
 
