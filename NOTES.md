@@ -1,25 +1,30 @@
 # Notes
 
 ## Open questions about the spec
-- **Should the contents of containers have a limit too?** They have none, so they can still fill
-  memory. A write that adds to it then gets `ERR down`, even one that's part of a release.
+None.
 
 ## Rules that must always hold
-1. No event is delivered before its named predecessors.
+1. No event is delivered before its named predecessors. An id that's written off counts as delivered.
 2. A container's movement produces exactly one event for each parcel inside it at that point,
    however deeply it's nested, and none for any other parcel.
 3. No container is ever inside itself. A scan that would put it there is set aside with a reason.
 4. A confirmed scan is never lost or delivered twice, and it's delivered once its predecessors are.
+   The one exception is a late scan, which was sent under a written-off id and is never delivered.
 5. The feed never changes, and a consumer is offered every event until it acknowledges it.
 6. Everything that holds back a scan can be found, with what holds back the most parcels first.
 7. Undelivered scans alone never fill the server so far that it can't take the scans that they await.
 8. A withdrawn scan is never held or delivered again.
-9. Sending any upload or withdrawal again, after it has taken effect, changes nothing, whatever came
-   in between.
+9. Sending any upload, withdrawal or write-off again, after it has taken effect, changes nothing,
+   whatever came in between.
+10. A write-off never displaces a held or delivered scan. Its one `LOST` event precedes every event of
+    the scans that name it, and is never among another scan's events.
+11. A delivered scan has exactly one `GAP` for each pair of item and written-off predecessor that it
+    names, and no other. They come directly before its own event.
+12. A late scan is never lost, and never changes the feed or what's inside what.
 
 ## Other rules that a user would notice
 - A scan that's set aside doesn't release the scans that name it. They wait until someone withdraws
-  it and sends a correction under the same id.
+  it, and then sends a correction under the same id or writes that id off.
 - A scan that's set aside isn't judged again, even if a late `UNPACK` would make it valid.
 - Two scans that name the same previous event for one item are both delivered.
 - A scan that disagrees with what's known to be inside what is believed.
@@ -30,8 +35,10 @@
   held scans, and those that are now inside a container that they name. A parcel that only it names
   isn't counted, and nor is one that another held scan has yet to pack into such a container.
 - `MISSING` is exact. It never estimates, and answers `ERR busy` after its minute.
-- `STATUS` may lag. Until a large movement or release is finished, it may say that a scan awaits one
-  that has just been delivered.
+- `STATUS` and `WAITING` may lag. Until a large movement or release is finished, they may say that a
+  scan awaits an id that has just been delivered or written off.
+- The contents of containers get no limit, so they can fill memory. A write that adds to it then gets
+  `ERR down`, even one that's part of a release.
 - Nesting has no greatest depth. Packing a container that isn't empty takes time in proportion to the
   depth, about 0.2 s at a million, and uploads wait for it.
 - A consumer can't be removed, so once 10,000 names have been used, no new one can acknowledge.
@@ -46,11 +53,12 @@
 - A version has no greatest value, so a huge one gets `ERR version N` and not `ERR bad`.
 - Withdrawals by a release that had no versions weren't recorded, so those scans can be sent again.
 - Past 84% of the memory limit an upload gets `ERR down` unless a held scan awaits it, so that there's
-  still memory to answer other requests. A restart frees what the caches have taken.
+  still memory to answer other requests. That includes a late scan, but a `WRITEOFF` is always tried.
+  A restart frees what the caches have taken.
 - A new consumer starts at the beginning of the feed. Connections that use one name share a position.
 - A loop of scans that wait for each other is listed once, under its first id. They stay held until
-  one is withdrawn and corrected.
+  one is withdrawn, and then corrected or written off.
 - `MISSING` lists equal counts in the order of their ids, but a tie for the last place may go either way.
-- Uploads wait while a large movement or release is being written. Reads don't, and `ACK` and
-  `WITHDRAW` take turns with it.
+- Uploads and write-offs wait while a large movement or release is being written, and are judged
+  after it. Reads don't wait, and `ACK` and `WITHDRAW` take turns with it.
 - A connection that's silent for five minutes is closed.
