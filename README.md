@@ -80,6 +80,7 @@ A container's `MOVE` is followed by a `CARRY parcel container` for each parcel i
 |-|-|
 | `MISSING limit` | Lists `id parcels cause` for what holds back the most parcels. The cause is `missing`, `aside`, or `circular` for scans that wait for each other. |
 | `ASIDE limit [after-id]` | Lists `id reason PACK item container [-- note]` for the scans set aside, by id. |
+| `WAITING id limit [after-id]` | Lists the held scans that directly await `id`, by their own ids. Each is the line that would upload it. |
 | `STATUS id` | One of the depots' replies above. |
 | `WITHDRAW id [version]` | Drops an undelivered scan, so that a correction can take its id. The version is 1 by default. |
 
@@ -102,7 +103,7 @@ If a scan is lost for good, upload a substitute under its id.
 | `version N` | The id's scan is version N, and not the one that `WITHDRAW` named. |
 | `ahead` | That position is past the end of the feed. |
 | `full` | There's no room for another held scan or consumer. A scan that can be delivered is still taken. |
-| `busy` | `MISSING` took over a minute, there's too little memory for this listing, or there's no room for this connection. A shorter `READ` or `ASIDE` may work. |
+| `busy` | `MISSING` took over a minute, there's too little memory for this listing, or there's no room for this connection. A shorter listing may work, except for `MISSING`. |
 | `unknown`, `long` | The line isn't a command, or is over 4,096 bytes. The connection closes. |
 | `down` | The store failed, or the disk or memory is full. The connection closes. Send again whatever wasn't answered. |
 
@@ -184,7 +185,7 @@ back or past the end of the feed.
   the limits.
 - The parcel counts in `MISSING`, which blockers make a list that's cut short, and which scans are
   `circular`.
-- The `ASIDE` list.
+- The `ASIDE` and `WAITING` lists.
 - That the server goes on writing until its work is finished, and wakes a `READ` that's waiting.
 - How many bytes a scan counts as, and that the backlog's limits leave enough memory to rank it and
   to release it.

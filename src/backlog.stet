@@ -161,6 +161,15 @@ pub fn Backlog.set_aside(self, after: ScanId?, limit: Size) -> List<(ScanId, Hel
   @held.all_by(it => it.aside).after(after).limit(limit).to_list()
 }
 
+// The scans that directly await `id`, in the order of their own ids.
+pub fn Backlog.waiting_for(self, id: ScanId, after: ScanId?, limit: Size) -> List<Upload> {
+  @held
+    .all_with_key(it => it.awaited, id)
+    .after(after)
+    .limit(limit)
+    .map(row => Upload { id: row.key(), scan: row.value().scan })
+}
+
 pub fn Backlog.has_waiter(self, id: ScanId) -> Bool { @held.count_by(it => it.awaited, id) > 0 }
 
 // Records that a scan has been delivered at this position.

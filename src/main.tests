@@ -371,6 +371,30 @@ test "clients that ask what's missing at once each get the list" {
   })
 }
 
+test "the scans that directly await an id are listed in pages" {
+  with_server(() => {
+    [s2, s10, s1, t] = [
+      "MOVE s2 p:2@x -- two",
+      "MOVE s10 p:10@x p:11@x",
+      "UNPACK s1 p:1@y c:b@x",
+      "MOVE t p:2@s2",
+    ]
+    _ = send("depot", [s2, s10, s1, t].join("\n"))
+    expect send("desk", "WAITING x 2") == "OK 2\n{s1}\n{s10}"
+    expect send("desk", "WAITING x 2 s10") == "OK 1\n{s2}"
+    expect send("desk", "WAITING s2 10") == "OK 1\n{t}"
+    expect send("desk", "WAITING t 10\nWAITING nobody 10") == "OK 0\nOK 0"
+  })
+}
+
+test "a scan is listed with single spaces, and its note as it was sent" {
+  with_server(() => {
+    _ = send("depot", "PACK  a   p:1@x  c:bag@- p:1@x  --  dock  4 -- Köln \nMOVE b p:2@x -- ")
+    expect send("desk", "WAITING x 9").lines()
+      == ["OK 2", "PACK a p:1@x c:bag@- p:1@x --  dock  4 -- Köln ", "MOVE b p:2@x"]
+  })
+}
+
 test "requests that are sent together are answered in order, whatever is among them" {
   with_server(() => {
     requests = [

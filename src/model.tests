@@ -121,6 +121,19 @@ fn Auditor.check_aside(self, state: State, page_size: Size) {
   expect state.backlog.set_aside(after, page_size) == []
 }
 
+// Reads the first page of the scans that await each id, and then the rest.
+fn Auditor.check_waiting(self, state: State, ids: [ScanId], page_size: Size) {
+  for id in ids {
+    waiters = @waiting
+      .map((other, scan) => Upload { id: other, scan })
+      .filter(it => @status(it.id) is some(:held(:awaits(awaited))) and awaited.has(id))
+      .sorted_by(it => it.id[..])
+    page = state.backlog.waiting_for(id, none, page_size)
+    expect page == waiters.first_items(page_size)
+    expect page + state.backlog.waiting_for(id, page.last()?.id, 99) == waiters
+  }
+}
+
 // Every scan has its true status, which is also the answer to a repeat of it.
 fn Auditor.check_statuses(self, edit state: State, ids: [ScanId]) {
   for id in ids {
@@ -270,6 +283,7 @@ test "any scans, in any order and with withdrawals, are handled by the rules" (s
     auditor.check_withdrawn(edit state)
     auditor.check_statuses(edit state, ids)
     auditor.check_aside(state, page_size: 1 + rng.below(3))
+    auditor.check_waiting(state, ids, page_size: 1 + rng.below(3))
   }
 }
 

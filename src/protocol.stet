@@ -12,6 +12,7 @@ pub type Request =
   | acknowledge(consumer: Consumer, position: Size)
   | status(ScanId)
   | list_aside(limit: Size, after: ScanId?)
+  | list_waiting(id: ScanId, limit: Size, after: ScanId?)
   | list_missing(limit: Size)
   | withdraw(id: ScanId, version: Int)
 
@@ -32,6 +33,9 @@ pub fn parse(line: [u8]) -> Request {
     ("STATUS", [id]) => :status(parse_id(id))
     ("ASIDE", [limit]) => :list_aside(parse_limit(limit), none)
     ("ASIDE", [limit, after]) => :list_aside(parse_limit(limit), parse_id(after))
+    ("WAITING", [id, limit]) => :list_waiting(parse_id(id), parse_limit(limit), none)
+    ("WAITING", [id, limit, after]) =>
+      :list_waiting(parse_id(id), parse_limit(limit), parse_id(after))
     ("MISSING", [limit]) => :list_missing(parse_limit(limit))
     ("WITHDRAW", [id]) => :withdraw(parse_id(id), 1)
     ("WITHDRAW", [id, version]) => :withdraw(parse_id(id), parse_version(version))
@@ -40,7 +44,8 @@ pub fn parse(line: [u8]) -> Request {
 }
 
 fn is_command(word: Str) -> Bool {
-  word is "MOVE" | "PACK" | "UNPACK" | "READ" | "ACK" | "STATUS" | "ASIDE" | "MISSING" | "WITHDRAW"
+  word is "MOVE" | "PACK" | "UNPACK" | "READ" | "ACK"
+    or word is "STATUS" | "ASIDE" | "WAITING" | "MISSING" | "WITHDRAW"
 }
 
 fn parse_upload(action: Action, arguments: Str) -> Upload {

@@ -60,5 +60,9 @@ test "a request with the wrong arguments is rejected" {
   expect parse(line) fails :bad
 }
 
+test "a listing needs a limit that's in range" {
+  expect parse(each("WAITING x", "WAITING x 0", "WAITING x 1001", "WAITING x 1 a b")) fails :bad
+}
+
 expect parse([0xff]) fails :unknown
 expect parse(concat(["MOVE s1 p:1@- -- ", [0xff]])) fails :bad

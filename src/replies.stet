@@ -3,7 +3,7 @@ import ./backlog { Held }
 import ./blockers { Blocker }
 import ./feed { Entry }
 import ./rejection { Rejection }
-import ./scan { Item, Scan, ScanId }
+import ./scan { Item, Scan, ScanId, Upload }
 import ./state { Receipt, Status }
 
 pub fn rejection(reason: Rejection) -> Text {
@@ -30,6 +30,15 @@ pub fn set_aside(found: [(ScanId, Held)]) -> Text {
     :refused(refusal) = held.obstacle else panic("the scan was set aside")
     with_note("{id} {refusal.name} {describe(held.scan)}", held.scan)
   }))
+}
+
+// Each scan as the line that would upload it.
+pub fn uploads(found: [Upload]) -> Text { listing(found.map(upload => upload_line(upload))) }
+
+fn upload_line(upload: Upload) -> Text {
+  Upload { id, scan } = upload
+  links = scan.links.map(link => "{link.item}@{link.previous else "-"}")
+  with_note("{scan.action.name.upper_ascii()} {id} {links.join(" ")}", scan)
 }
 
 pub fn blockers(found: [Blocker]) -> Text {
