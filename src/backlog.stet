@@ -46,7 +46,7 @@ pub HeldIndexes is store.Indexes<ScanId, Held> {
 pub type Backlog {
   pub readonly held: store.Table<ScanId, Held, store.InMemory, HeldIndexes> = store.Table(),
 
-  // Delivered scans that may still be awaited, by their position in the feed.
+  // Delivered or written-off ids that may still be awaited, by their position in the feed.
   pub readonly releases: store.Table<Int, ScanId> = store.Table(),
 
   // The room that the held scans take. Data from an older release doesn't have it at first.
@@ -172,7 +172,7 @@ pub fn Backlog.waiting_for(self, id: ScanId, after: ScanId?, limit: Size) -> Lis
 
 pub fn Backlog.has_waiter(self, id: ScanId) -> Bool { @held.count_by(it => it.awaited, id) > 0 }
 
-// Records that a scan has been delivered at this position.
+// Records that a scan has been delivered, or its id written off, at this position.
 pub fn Backlog.release(edit self, id: ScanId, position: Size) {
   claim @held.row(id) is none
     and every other: ScanId { other == id or @held.row(other) == (old @held).row(other) }

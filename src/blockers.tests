@@ -1,4 +1,4 @@
-import ./helpers { parse_uploads, roomy, upload }
+import ./helpers { parse_submissions, roomy, upload }
 import ./state { State }
 
 fn report(state: State, limit: Size = 10) -> List<Text> {
@@ -51,7 +51,7 @@ test "scans that are set aside or wait for each other are listed too" {
 test "a scan that has just been delivered isn't missing" {
   var state = State()
   _ = upload(edit state, ["MOVE b p:1@a"])
-  _ = state.advance(parse_uploads(["MOVE a p:1@-"]), max_steps: 1, capacity: roomy)
+  _ = state.advance(parse_submissions(["MOVE a p:1@-"]), max_steps: 1, capacity: roomy)
   expect state.is_busy()
   expect report(state) == []
 }

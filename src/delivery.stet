@@ -3,7 +3,7 @@ import error
 import tasks
 import server/rules
 import ./memory
-import ./scan { Upload }
+import ./scan { Submission }
 import ./state { Receipt, database }
 
 // Other writers wait for the whole change. A step writes only a few rows, but it may read any
@@ -11,21 +11,30 @@ import ./state { Receipt, database }
 const steps_per_change = 2_000
 const time_per_change = 50ms
 
-// Returns a receipt for each upload, once it's on disk. An upload that finds the queue busy helps
+// Returns a receipt for each submission, once it's on disk. One that finds the queue busy helps
 // to finish that work first, so depots can't get ahead of the feed.
-pub fn submit(uploads: [Upload]) -> List<Receipt> {
-  // A scan that others await is always tried, since releasing them may be what frees memory.
-  if memory.is_exhausted() and not uploads.any(it => database.state().backlog.has_waiter(it.id)) {
+pub fn submit(submissions: [Submission]) -> List<Receipt> {
+  if memory.is_exhausted() and not submissions.any(it => may_release(it)) {
     fail error.new(507, "memory is full")
   }
 
   var receipts = List<Receipt>()
-  while receipts.size < uploads.size { receipts += advance(uploads[receipts.size..]) }
+  while receipts.size < submissions.size { receipts += advance(submissions[receipts.size..]) }
 
   receipts
 }
 
-// Finishes whatever an upload's change left undone, even before a restart. It runs until canceled.
+// These are always tried, since releasing held scans may be what frees memory. A write-off that
+// releases none adds nothing.
+fn may_release(submission: Submission) -> Bool {
+  match submission {
+    :upload(upload) => database.state().backlog.has_waiter(upload.id)
+    :write_off(_) => true
+  }
+}
+
+// Finishes whatever a submission's change left undone, even before a restart. It runs until
+// canceled.
 pub fn finish_leftovers() {
   while not tasks.is_canceled() {
     advance_when_busy() catch e {
@@ -45,11 +54,11 @@ fn advance_when_busy() {
   }
 }
 
-fn advance(uploads: [Upload]) -> List<Receipt> {
+fn advance(submissions: [Submission]) -> List<Receipt> {
   steps = min(steps_per_change, memory.steps_that_fit())
   capacity = memory.backlog_capacity()
   database.change(
     rules.no_caller(),
-    (state, _) => state.advance(uploads, steps, capacity, time_per_change),
+    (state, _) => state.advance(submissions, steps, capacity, time_per_change),
   )
 }

@@ -1,18 +1,21 @@
-// The ordered feed of events, which only ever grows. It's on disk, along with every delivered scan.
+// The ordered feed of events, which only ever grows. It's on disk, along with every delivered scan
+// and every write-off.
 part proofs/feed
 
 import server/store
 import ./nesting { Nesting }
-import ./scan { Item, Scan, ScanId, Upload, is_parcel }
+import ./scan { Item, Note, Scan, ScanId, Upload, WriteOff, is_parcel }
 
 // A scan's own event comes first. A movement's is followed by one for each parcel that it carried.
+// An id that's written off has just its own event, which says that it's lost.
 data Event { scan: ScanId, carried: Item? }
 
 pub type Feed {
   pub readonly size: Size = 0,
-  pub readonly latest: ScanId? = none,  // the scan that was delivered last
+  pub readonly latest: ScanId? = none,  // the scan that the feed ends with, if any
   events: store.Table<Int, Event, store.OnDisk> = store.Table(),  // by position, from 1
   delivered: store.Table<ScanId, Scan, store.OnDisk> = store.Table(),
+  lost: store.Table<ScanId, Note, store.OnDisk> = store.Table(),
 }
 
 pub Feed is store.Tables
@@ -23,19 +26,27 @@ pub fn Feed.new() -> Feed { Feed {} }
 
 pub spec fn Feed.scan(self, id: ScanId) -> Scan? { @delivered.row(id) }
 
+// The note that the id was written off with.
+pub spec fn Feed.loss(self, id: ScanId) -> Note? { @lost.row(id) }
+
+pub spec fn Feed.is_lost(self, id: ScanId) -> Bool { @loss(id) is not none }
+
+// Whether the id counts as a delivered predecessor.
+pub spec fn Feed.is_settled(self, id: ScanId) -> Bool { @scan(id) is not none or @is_lost(id) }
+
 pub spec fn Feed.has_event(self, id: ScanId, carried: Item?) -> Bool {
   any position: Int { @events.row(position) == some(Event { scan: id, carried }) }
 }
 
 pub spec fn Feed.is_ready_for(self, scan: Scan) -> Bool {
   every id: ScanId {
-    if scan.names(id) { @scan(id) is not none }
+    if scan.names(id) { @is_settled(id) }
   }
 }
 
-// Whether `id` is one of the scan's predecessors, and is undelivered.
+// Whether `id` is one of the scan's predecessors, and is neither delivered nor written off.
 pub spec fn Feed.lacks(self, scan: Scan, id: ScanId) -> Bool {
-  scan.names(id) and @scan(id) is none
+  scan.names(id) and not @is_settled(id)
 }
 
 pub spec fn Feed.lacks_exactly(self, scan: Scan, ids: [ScanId]) -> Bool {
@@ -100,7 +111,9 @@ pub spec fn Feed.has_exact_movements(self, unfinished: ScanId?) -> Bool {
   opaque
   every position: Int {
     every id: ScanId {
-      if @begins_at(position, id) and unfinished != some(id) { @is_exact_at(position, id) }
+      if @begins_at(position, id) and not @is_lost(id) and unfinished != some(id) {
+        @is_exact_at(position, id)
+      }
     }
   }
 }
@@ -109,7 +122,8 @@ pub spec fn Feed.has_exact_movements(self, unfinished: ScanId?) -> Bool {
 pub spec fn Feed.extends(self, before: Feed) -> Bool {
   before.size <= @size
     and (every position in 1..=before.size { @events.row(position) == before.events.row(position) })
-    and every id: ScanId { before.scan(id) is none or @scan(id) == before.scan(id) }
+    and (every id: ScanId { before.scan(id) is none or @scan(id) == before.scan(id) })
+    and every id: ScanId { before.loss(id) is none or @loss(id) == before.loss(id) }
 }
 
 // Each event comes after every event of each scan that its own scan names, and each of those has
@@ -136,13 +150,18 @@ spec fn Feed.has_no_repeats(self) -> Bool {
   }
 }
 
-// The two tables agree, and the latest scan is one that no other names.
+// The tables agree, and the latest scan is one that no other names.
 spec fn Feed.is_consistent(self) -> Bool {
   (every position: Int {
     (@events.row(position) is not none) == (1 <= position <= @size)
   })
     and (every position: Int {
-      if @events.row(position) is some(event) { @scan(event.scan) is not none }
+      if @events.row(position) is some(event) {
+        @scan(event.scan) is not none or (@is_lost(event.scan) and event.carried is none)
+      }
+    })
+    and (every id: ScanId {
+      if @is_lost(id) { @scan(id) is none and @has_event(id, none) }
     })
     and (every id: ScanId {
       if @scan(id) is some(scan) { @has_event(id, none) and @is_ready_for(scan) }
@@ -163,12 +182,16 @@ pub spec fn Feed.is_valid(self) -> Bool {
 
 pub fn Feed.delivered_scan(self, id: ScanId) -> Scan? { @delivered.get(id) }
 
+pub fn Feed.has_written_off(self, id: ScanId) -> Bool { @lost.has(id) }
+
 pub fn Feed.undelivered_predecessors(self, scan: Scan) -> List<ScanId> {
   claim @lacks_exactly(scan, result)
 
   var undelivered = List<ScanId>()
   for link in scan.links {
-    if link.previous is some(id) and not @delivered.has(id) { undelivered.push_unique(id) }
+    if link.previous is some(id) and not @delivered.has(id) and not @lost.has(id) {
+      undelivered.push_unique(id)
+    }
   }
 
   undelivered
@@ -182,7 +205,8 @@ pub fn Feed.deliver(edit self, upload: Upload) {
     @scan(id) == if id == upload.id { some(upload.scan) } else { (old self).scan(id) }
   }
 
-  claim if (old self).is_valid() {
+  claim identical(@lost, old @lost)
+  claim if (old self).is_valid() and not @is_lost(upload.id) {
     @is_valid() and every parcel: Item { not @has_event(upload.id, parcel) }
   }
 
@@ -243,25 +267,56 @@ pub fn Feed.carry(edit self, parcel: Item) {
   }
 }
 
+// Adds the event that says that an id is lost.
+pub fn Feed.write_off(edit self, request: WriteOff) {
+  proved require not @is_settled(request.id)
+  claim @latest is none and identical(@delivered, old @delivered)
+  claim every id: ScanId {
+    @loss(id) == if id == request.id { some(request.note) } else { (old self).loss(id) }
+  }
+
+  claim @extends(old self)
+  claim if (old self).is_valid() { @is_valid() and @is_as_latest_left_it() }
+  claim if (old self).is_valid() {
+    every item: Item { @container_of(item) == (old self).container_of(item) }
+  }
+
+  claim if (old self).is_valid() and (old self).has_exact_movements(none) {
+    @has_exact_movements(none)
+  }
+
+  @lost.insert(request.id, request.note)
+  @latest = none
+  @append(Event { scan: request.id, carried: none })
+}
+
 fn Feed.append(edit self, take event: Event) {
   @size += 1
   @events.insert(@size, event)
 }
 
-// Whether this change has left every earlier event and scan as it was.
+// Whether this change has left every earlier event, scan and write-off as it was.
 pub fn Feed.only_adds_to(self, before: Feed) -> Bool {
   @events.all_old_rows(before.events, _ => false)
     and @delivered.all_old_rows(before.delivered, _ => false)
+    and @lost.all_old_rows(before.lost, _ => false)
 }
 
 // ## Reading
 
 // An event as a consumer sees it.
-pub data Entry { position: Int, id: ScanId, scan: Scan, carried: Item? }
+pub data Entry { position: Int, id: ScanId, content: Content }
+
+pub type Content = own(Scan) | carry(Scan, parcel: Item) | lost(Note)
 
 spec fn Feed.holds(self, entry: Entry) -> Bool {
-  @events.row(entry.position) == some(Event { scan: entry.id, carried: entry.carried })
-    and @scan(entry.id) == some(entry.scan)
+  Entry { position, id, content } = entry
+  match content {
+    :own(scan) => @begins_at(position, id) and @scan(id) == some(scan)
+    :carry(scan, parcel) =>
+      @events.row(position) == some(Event { scan: id, carried: parcel }) and @scan(id) == some(scan)
+    :lost(note) => @begins_at(position, id) and @loss(id) == some(note)
+  }
 }
 
 // Whether these are the events that follow `position`, in order, with none skipped, and stopping
@@ -280,12 +335,18 @@ pub fn Feed.entries_after(self, position: Size, limit: Size) -> List<Entry> {
 
   var entries = List<Entry>()
   for done, (at, event) in rows {
-    invariant entries.size == done
-      and every i, entry in entries { entry.position == keys[i] and @holds(entry) }
+    invariant entries.size == done and every i, entry in entries {
+      entry.position == keys[i] and if @is_valid() { @holds(entry) }
+    }
 
-    scan = @delivered.get(event.scan) else panic("an event's scan is kept")
-    entries.push(Entry { position: at, id: event.scan, scan, carried: event.carried })
+    entries.push(Entry { position: at, id: event.scan, content: @content_of(event) })
   }
 
   entries
+}
+
+fn Feed.content_of(self, event: Event) -> Content {
+  scan = @delivered.get(event.scan)
+    else return :lost(@lost.get(event.scan) else panic("an event's scan or write-off is kept"))
+  if event.carried is some(parcel) { :carry(scan, parcel) } else { :own(scan) }
 }

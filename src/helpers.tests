@@ -1,6 +1,6 @@
 import ./backlog { Capacity }
 import ./protocol
-import ./scan { Upload }
+import ./scan { Submission, Upload }
 import ./state { Receipt, State }
 
 pub const roomy = Capacity { scans: 1_000 }
@@ -12,7 +12,15 @@ pub fn parse_uploads(lines: [Str]) -> List<Upload> {
   })
 }
 
-// Uploads each line in turn, and finishes all of the work that follows.
+pub fn parse_submissions(lines: [Str]) -> List<Submission> {
+  lines.map(line => match protocol.parse(line) {
+    :upload(upload) => Submission.upload(upload)
+    :write_off(request) => Submission.write_off(request)
+    else => panic("the line isn't a scan or a write-off")
+  })
+}
+
+// Submits each line in turn, and finishes all of the work that follows.
 pub fn upload(edit state: State, lines: [Str], capacity: Capacity = roomy) -> List<Receipt> {
-  state.advance(parse_uploads(lines), 1_000_000, capacity)
+  state.advance(parse_submissions(lines), 1_000_000, capacity)
 }

@@ -439,6 +439,71 @@ test "a scan isn't taken until its whole line has arrived" {
   })
 }
 
+// ## Write-offs
+
+// Sends each request in turn, and expects the reply that's beside it.
+fn exchange(connection: Str, pairs: [(Str, Str)]) {
+  for (request, reply) in pairs { expect send(connection, request) == reply }
+}
+
+fn expect_feed(events: [Str]) {
+  expect send("auditor", "READ auditor 99") == "OK {events.size}\n{events.join("\n")}"
+}
+
+test "a write-off releases the scans that await its id, and is final" {
+  with_server(() => {
+    exchange("before", [
+      ("PACK a p:1@- c:bag@-", "OK delivered"),
+      ("PACK b p:2@- c:bag@x", "OK held x"),
+      ("MOVE m c:bag@b -- York", "OK held b"),
+      ("WAITING x 10", "OK 1\nPACK b p:2@- c:bag@x"),
+      ("WRITEOFF x -- scanner broke", "OK lost"),
+      ("MISSING 10", "OK 0"),
+      ("WAITING x 10", "OK 0"),
+    ])
+    power_loss()
+    start([])
+    exchange("after", [
+      ("STATUS x", "OK lost"),
+      ("WRITEOFF x -- again", "OK lost"),
+      ("WITHDRAW x", "ERR delivered"),
+      ("MOVE n c:bag@m", "OK delivered"),
+      ("MOVE o p:3@x", "OK delivered"),
+    ])
+    expect_feed([
+      "1 a PACK p:1 c:bag",
+      "2 x LOST -- scanner broke",
+      "3 b PACK p:2 c:bag",
+      "4 m MOVE c:bag -- York",
+      "5 m CARRY p:1 c:bag -- York",
+      "6 m CARRY p:2 c:bag -- York",
+      "7 n MOVE c:bag",
+      "8 n CARRY p:1 c:bag",
+      "9 n CARRY p:2 c:bag",
+      "10 o MOVE p:3",
+    ])
+  })
+}
+
+test "only an awaited id that has no scan can be written off" {
+  with_server(() => {
+    _ = send("depot", "MOVE d p:1@-\nMOVE h p:2@x\nPACK j c:A@- c:A@-\nMOVE k c:A@j")
+    exchange("desk", [
+      ("WRITEOFF d", "ERR delivered"),
+      ("WRITEOFF h", "ERR conflict"),
+      ("WRITEOFF j", "ERR conflict"),
+      ("WRITEOFF nobody", "ERR absent"),
+      ("WITHDRAW h", "OK"),
+      ("WRITEOFF x", "ERR absent"),
+      ("WITHDRAW j", "OK"),
+      ("WRITEOFF j", "OK lost"),
+      ("PACK j c:A@- c:A@-", "ERR withdrawn"),
+      ("ASIDE 10", "OK 0"),
+    ])
+    expect_feed(["1 d MOVE p:1", "2 j LOST", "3 k MOVE c:A"])
+  })
+}
+
 // ## Failures
 
 // This runs many times, each with a different fault inside `simulate`: a crash, a power loss, a

@@ -5,7 +5,7 @@ import ./blockers { Blocker }
 import ./feed { Entry }
 import ./helpers { roomy }
 import ./nesting { Refusal }
-import ./scan { Action, Item, Link, Scan, ScanId, Upload }
+import ./scan { Action, Item, Link, Scan, ScanId, Submission, Upload }
 import ./state { Receipt, State, Status }
 
 const containers: List<Item> = ["c:1", "c:2", "c:3", "c:4"]
@@ -21,6 +21,10 @@ fn random_action(edit rng: Rng) -> (Action, List<Item>) {
     2 => (:unpack, [item, pick(edit rng, containers)])
     else => (:pack, [item, pick(edit rng, containers)])
   }
+}
+
+fn as_submissions(uploads: [Upload]) -> List<Submission> {
+  uploads.map(it => Submission.upload(it))
 }
 
 // What's directly inside what.
@@ -70,15 +74,19 @@ fn Auditor.is_ready(self, scan: Scan) -> Bool {
 fn Auditor.check_event(edit self, entry: Entry) {
   @position += 1
   expect entry.position == @position
-  if entry.carried is some(parcel) {
-    expect @delivered.last() == entry.id and @owed.has(parcel)
-    @owed.retain(other => other != parcel)
-  } else {
-    expect @owed == []
-    expect @waiting.swap_remove(entry.id) == entry.scan
-    expect @is_ready(entry.scan) and not @world.is_impossible(entry.scan)
-    @owed = @world.apply(entry.scan)
-    @delivered.push(entry.id)
+  match entry.content {
+    :own(scan) => {
+      expect @owed == []
+      expect @waiting.swap_remove(entry.id) == scan
+      expect @is_ready(scan) and not @world.is_impossible(scan)
+      @owed = @world.apply(scan)
+      @delivered.push(entry.id)
+    }
+    :carry(_, parcel) => {
+      expect @delivered.last() == entry.id and @owed.has(parcel)
+      @owed.retain(other => other != parcel)
+    }
+    :lost(_) => panic("nothing was written off")
   }
 }
 
@@ -148,14 +156,16 @@ fn Auditor.check_statuses(self, edit state: State, ids: [ScanId]) {
       else panic("the scan is kept")
     uploads = [Upload { id, scan }, Upload { id, scan: Scan { ..scan, note: "another" } }]
     expect state.status(id) == status
-    expect state.advance(uploads, max_steps: 3, capacity: Capacity { scans: 0, bytes: 0 })
-      == [:accepted(status), :rejected(:conflict)]
+    expect state.advance(as_submissions(uploads), max_steps: 3, capacity: Capacity {
+      scans: 0,
+      bytes: 0,
+    }) == [:accepted(status), :rejected(:conflict)]
   }
 }
 
 // A withdrawn scan is refused, whatever has its id now, and even if the backlog is full.
 fn Auditor.check_withdrawn(self, edit state: State) {
-  expect state.advance(@withdrawn, max_steps: 999, capacity: Capacity { scans: 0 })
+  expect state.advance(as_submissions(@withdrawn), max_steps: 999, capacity: Capacity { scans: 0 })
     == @withdrawn.map(_ => Receipt.rejected(:withdrawn))
 }
 
@@ -255,7 +265,7 @@ test "any scans, in any order and with withdrawals, are handled by the rules" (s
     }
 
     scan = random_scan(edit rng, ids, n)
-    receipts = state.advance([Upload { id, scan }], max_steps: 1, capacity: roomy)
+    receipts = state.advance([:upload(Upload { id, scan })], max_steps: 1, capacity: roomy)
     if auditor.withdrawn.has(Upload { id, scan }) {
       expect receipts == [:rejected(:withdrawn)]
       continue
@@ -295,7 +305,7 @@ test "the worst of many blockers are listed" (seed: u64) {
     if rng.below(2) == 0 { continue }
     scan = random_scan(edit rng, ids, n)
     auditor.waiting[id] = scan
-    _ = state.advance([Upload { id, scan }], max_steps: 1, capacity: roomy)
+    _ = state.advance([:upload(Upload { id, scan })], max_steps: 1, capacity: roomy)
     auditor.check_step(state)
     while state.is_busy() {
       _ = state.advance([], max_steps: 1, capacity: roomy)
@@ -328,11 +338,19 @@ test "each parcel gets its true history, however late the scans arrive" (seed: u
   rng.shuffle(edit uploads)
   var state = State(), done = 0
   while done < uploads.size or state.is_busy() {
-    done += state.advance(uploads[done..], max_steps: Size(pace) + 1, capacity: roomy).size
+    done += state.advance(
+      as_submissions(uploads[done..]),
+      max_steps: Size(pace) + 1,
+      capacity: roomy,
+    ).size
   }
 
-  events =
-    state.feed.entries_after(0, 999).map(it => (it.carried else it.scan.links[0].item, it.id))
+  events = state.feed.entries_after(0, 999).map(entry => match entry.content {
+    :own(scan) => (scan.links[0].item, entry.id)
+    :carry(_, parcel) => (parcel, entry.id)
+    else => panic("nothing was written off")
+  })
+
   for parcel in parcels {
     expect events.filter(event => event.0 == parcel) == history.filter(event => event.0 == parcel)
   }

@@ -1,7 +1,7 @@
 // Parses a line into a request. README.md lists the commands.
 import ./consumers { Consumer }
 import ./rejection { Rejection }
-import ./scan { Action, Item, Link, Note, Scan, ScanId, Upload, suits }
+import ./scan { Action, Item, Link, Note, Scan, ScanId, Upload, WriteOff, suits }
 
 const max_lines_per_reply = 1_000
 const max_wait_seconds = 60
@@ -15,6 +15,7 @@ pub type Request =
   | list_waiting(id: ScanId, limit: Size, after: ScanId?)
   | list_missing(limit: Size)
   | withdraw(id: ScanId, version: Int)
+  | write_off(WriteOff)
 
 pub fn parse(line: [u8]) -> Request {
   (first, rest) = line.cut(' ')
@@ -39,13 +40,14 @@ pub fn parse(line: [u8]) -> Request {
     ("MISSING", [limit]) => :list_missing(parse_limit(limit))
     ("WITHDRAW", [id]) => :withdraw(parse_id(id), 1)
     ("WITHDRAW", [id, version]) => :withdraw(parse_id(id), parse_version(version))
+    ("WRITEOFF", _) => :write_off(parse_write_off(arguments))
     else => fail Rejection.bad
   }
 }
 
 fn is_command(word: Str) -> Bool {
   word is "MOVE" | "PACK" | "UNPACK" | "READ" | "ACK"
-    or word is "STATUS" | "ASIDE" | "WAITING" | "MISSING" | "WITHDRAW"
+    or word is "STATUS" | "ASIDE" | "WAITING" | "MISSING" | "WITHDRAW" | "WRITEOFF"
 }
 
 fn parse_upload(action: Action, arguments: Str) -> Upload {
@@ -54,8 +56,16 @@ fn parse_upload(action: Action, arguments: Str) -> Upload {
   id = parse_id(words.first() else fail Rejection.bad)
   links = words[1..].map(word => parse_link(word))
   if not suits(action, links) { fail Rejection.bad }
-  Upload { id, scan: Scan { action, links, note: Note.of(note else "") else fail Rejection.bad } }
+  Upload { id, scan: Scan { action, links, note: parse_note(note) } }
 }
+
+fn parse_write_off(arguments: Str) -> WriteOff {
+  (head, note) = arguments.cut_text(" -- ")
+  [id] = head.words().list()[..] else fail Rejection.bad
+  WriteOff { id: parse_id(id), note: parse_note(note) }
+}
+
+fn parse_note(text: Str?) -> Note { Note.of(text else "") else fail Rejection.bad }
 
 // A link is ITEM@PREVIOUS, or ITEM@- for an item's first event.
 fn parse_link(word: Str) -> Link {

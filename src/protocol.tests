@@ -64,5 +64,13 @@ test "a listing needs a limit that's in range" {
   expect parse(each("WAITING x", "WAITING x 0", "WAITING x 1001", "WAITING x 1 a b")) fails :bad
 }
 
+expect parse("WRITEOFF x -- a -- b") == :write_off(WriteOff { id: "x", note: "a -- b" })
+expect parse("WRITEOFF x -- {"n".repeat(256)}") succeeds
+
+test "a write-off has one id, and at most a note" {
+  arguments = each("", " x y", " -", " x --", " -- note", " x -- a\rb", " x -- {"n".repeat(257)}")
+  expect parse("WRITEOFF{arguments}") fails :bad
+}
+
 expect parse([0xff]) fails :unknown
 expect parse(concat(["MOVE s1 p:1@- -- ", [0xff]])) fails :bad

@@ -3,7 +3,7 @@ import ./backlog { Held }
 import ./blockers { Blocker }
 import ./feed { Entry }
 import ./rejection { Rejection }
-import ./scan { Item, Scan, ScanId, Upload }
+import ./scan { Note, Scan, ScanId, Upload }
 import ./state { Receipt, Status }
 
 pub fn rejection(reason: Rejection) -> Text {
@@ -22,13 +22,14 @@ pub fn status(found: Status) -> Text {
     :delivered => "OK delivered\n"
     :held(:awaits(predecessors)) => "OK held {predecessors.join(" ")}\n"
     :held(:refused(refusal)) => "OK aside {refusal.name}\n"
+    :lost => "OK lost\n"
   }
 }
 
 pub fn set_aside(found: [(ScanId, Held)]) -> Text {
   listing(found.map(((id, held)) => {
     :refused(refusal) = held.obstacle else panic("the scan was set aside")
-    with_note("{id} {refusal.name} {describe(held.scan)}", held.scan)
+    with_note("{id} {refusal.name} {describe(held.scan)}", held.scan.note)
   }))
 }
 
@@ -38,7 +39,7 @@ pub fn uploads(found: [Upload]) -> Text { listing(found.map(upload => upload_lin
 fn upload_line(upload: Upload) -> Text {
   Upload { id, scan } = upload
   links = scan.links.map(link => "{link.item}@{link.previous else "-"}")
-  with_note("{scan.action.name.upper_ascii()} {id} {links.join(" ")}", scan)
+  with_note("{scan.action.name.upper_ascii()} {id} {links.join(" ")}", scan.note)
 }
 
 pub fn blockers(found: [Blocker]) -> Text {
@@ -48,13 +49,17 @@ pub fn blockers(found: [Blocker]) -> Text {
 pub fn entries(found: [Entry]) -> Text { listing(found.map(entry => entry_line(entry))) }
 
 fn entry_line(entry: Entry) -> Text {
-  Entry { position, id, scan, carried } = entry
-  event = if carried is some(parcel) { "CARRY {parcel} {scan.item()}" } else { describe(scan) }
-  with_note("{position} {id} {event}", scan)
+  event = match entry.content {
+    :own(scan) => with_note(describe(scan), scan.note)
+    :carry(scan, parcel) => with_note("CARRY {parcel} {scan.item()}", scan.note)
+    :lost(note) => with_note("LOST", note)
+  }
+
+  "{entry.position} {entry.id} {event}"
 }
 
-fn with_note(line: Str, scan: Scan) -> Text {
-  if scan.note.is_empty() { line } else { "{line} -- {scan.note}" }
+fn with_note(line: Str, note: Note) -> Text {
+  if note.is_empty() { line } else { "{line} -- {note}" }
 }
 
 fn describe(scan: Scan) -> Text {

@@ -23,6 +23,12 @@ pub data Scan { action: Action, links: List<Link>, note: Note } where suits(acti
 
 pub data Upload { id: ScanId, scan: Scan }
 
+// An operator's decision to stop waiting for a scan.
+pub data WriteOff { id: ScanId, note: Note }
+
+// The requests that can add to the feed.
+pub type Submission = upload(Upload) | write_off(WriteOff)
+
 pub fn suits(action: Action, links: [Link]) -> Bool {
   match action {
     :move => 1 <= links.size <= max_links

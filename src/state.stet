@@ -1,8 +1,8 @@
 // The stored data, and the order in which scans pass from the backlog to the feed.
 //
 // One scan can carry any number of parcels and release any number of other scans. So that work is
-// done in small steps, which may span several changes and a restart, and no new scan is accepted
-// until it's finished.
+// done in small steps, which may span several changes and a restart, and no new scan or write-off
+// is accepted until it's finished.
 part state_terms, proofs/state
 
 import server/saved_state
@@ -13,12 +13,12 @@ import ./consumers { Consumer, Consumers }
 import ./feed { Entry, Feed }
 import ./nesting { Nesting, Refusal }
 import ./rejection { Rejection }
-import ./scan { Item, Scan, ScanId, Upload, is_container, is_parcel }
+import ./scan { Item, Scan, ScanId, Submission, Upload, WriteOff, is_container, is_parcel }
 import ./withdrawals { Withdrawals }
 
-pub type Status = delivered | held(Obstacle)
+pub type Status = delivered | held(Obstacle) | lost
 
-// The answer to an upload. A rejection is a value, since it mustn't undo the rest of its batch.
+// The answer to a submission. A rejection is a value, since it mustn't undo the rest of its batch.
 pub type Receipt = accepted(Status) | rejected(Rejection)
 
 // A container's movement whose parcels don't all have their events yet.
@@ -108,7 +108,7 @@ pub fn State.acknowledge(edit self, consumer: Consumer, position: Size) -> Size 
 // ## Corrections
 
 pub fn State.status(self, id: ScanId) -> Status fails Rejection {
-  claim if @scan(id) is none { fails :absent } else { succeeds }
+  claim if @scan(id) is none and not @feed.is_lost(id) { fails :absent } else { succeeds }
 
   // While there's work left, a scan may still be said to await one that has just been delivered.
   claim if @is_valid() and succeeds {
@@ -122,8 +122,9 @@ pub fn State.status(self, id: ScanId) -> Status fails Rejection {
   }
 
   if @backlog.held.get(id) is some(held) { return :held(held.obstacle) }
-  if @feed.delivered_scan(id) is none { fail Rejection.absent }
-  :delivered
+  if @feed.delivered_scan(id) is not none { return :delivered }
+  if not @feed.has_written_off(id) { fail Rejection.absent }
+  :lost
 }
 
 // The `limit` blockers that hold back the most parcels. Counting the parcels, choosing by those
@@ -148,7 +149,7 @@ pub fn State.worst_blockers(self, limit: Size) -> List<Blocker> {
 pub fn State.withdraw(edit self, id: ScanId, version: Int) fails Rejection {
   claim if (old self).is_valid() { @is_valid() }
   claim if (old self).is_valid() {
-    if (old @feed).scan(id) is not none {
+    if (old @feed).is_settled(id) {
       fails :delivered
     } else if (old @backlog).scan(id) is none {
       fails :absent
@@ -166,7 +167,7 @@ pub fn State.withdraw(edit self, id: ScanId, version: Int) fails Rejection {
   claim if fails { identical(self, old self) }
   claim identical(self, State { ..old self, backlog: @backlog, withdrawals: @withdrawals })
 
-  if @feed.delivered_scan(id) is not none { fail Rejection.delivered }
+  if @feed.delivered_scan(id) is not none or @feed.has_written_off(id) { fail Rejection.delivered }
   held = @backlog.held.get(id) else fail Rejection.absent
   present = @withdrawals.present_version(id)
   if version != present { fail Rejection.version(present) }
@@ -193,34 +194,35 @@ pub fn State.is_busy(self) -> Bool {
   @movement is not none or @backlog.has_releases()
 }
 
-// Works through unfinished consequences and then the uploads, in order. It stops after `max_steps`,
-// or after the step that uses up `max_time`. Returns a receipt for each upload that it reached.
+// Works through unfinished consequences and then the submissions, in order. It stops after
+// `max_steps`, or after the step that uses up `max_time`. Returns a receipt for each submission
+// that it reached.
 pub fn State.advance(
   edit self,
-  uploads: [Upload],
+  submissions: [Submission],
   max_steps: Size,
   capacity: Capacity,
   max_time: Duration = forever,
 ) -> List<Receipt> {
   spec was_valid = (old self).is_valid()
   claim if was_valid {
-    @is_valid() and @follows(old self) and @honors(result, uploads)
+    @is_valid() and @follows(old self) and @honors(result, submissions)
   }
 
-  claim if was_valid { @only_adds_accepted(old self, result, uploads) }
-  claim if was_valid { @answered_rightly(old self, result, uploads, capacity) }
+  claim if was_valid { @only_adds_accepted(old self, result, submissions) }
+  claim if was_valid { @answered_rightly(old self, result, submissions, capacity) }
   claim if was_valid { @refused_rightly(old self) }
   claim if was_valid { @backlog.keeps_to(capacity, old @backlog) }
   claim identical(@consumers, old @consumers)
 
-  claim if was_valid and max_steps > 0 { @made_progress(old self, result, uploads) }
+  claim if was_valid and max_steps > 0 { @made_progress(old self, result, submissions) }
 
   began = Clock.monotonic()
   var receipts = List<Receipt>()
   for steps in 0..max_steps {
-    invariant if was_valid { @is_run_from(old self, receipts, uploads, capacity) }
+    invariant if was_valid { @is_run_from(old self, receipts, submissions, capacity) }
     invariant if steps == 0 { identical(self, old self) and receipts.is_empty() }
-    invariant if was_valid and steps > 0 { @made_progress(old self, receipts, uploads) }
+    invariant if was_valid and steps > 0 { @made_progress(old self, receipts, submissions) }
 
     if steps > 0 and Clock.monotonic() - began >= max_time { break }
 
@@ -228,16 +230,20 @@ pub fn State.advance(
     if @is_busy() {
       @work()
       proof if was_valid {
-        run_works(old self, before, self, receipts, uploads, capacity)
+        run_works(old self, before, self, receipts, submissions, capacity)
       }
     } else {
       // Recording a release takes memory, which the store may refuse unless the same change frees
-      // some. The release's first step does, so an upload leaves room for one.
+      // some. The release's first step does, so a submission leaves room for one.
       if steps > 0 and steps + 1 == max_steps { break }
 
-      receipt = @accept(uploads.get(receipts.size) else break, capacity)
+      receipt = match submissions.get(receipts.size) else break {
+        :upload(upload) => @accept(upload, capacity)
+        :write_off(request) => @write_off(request)
+      }
+
       proof if was_valid {
-        run_accepts(old self, before, self, receipts, uploads, capacity, receipt)
+        run_accepts(old self, before, self, receipts, submissions, capacity, receipt)
       }
 
       receipts.push(receipt)
@@ -289,10 +295,11 @@ fn State.accept(edit self, upload: Upload, capacity: Capacity) -> Receipt {
   spec was_valid = (old self).is_valid()
   claim if was_valid { @is_one_step_from(old self) }
   claim if was_valid {
-    @honors([result], [upload]) and @only_adds_accepted(old self, [result], [upload])
+    @honors([result], [:upload(upload)])
+      and @only_adds_accepted(old self, [result], [:upload(upload)])
   }
 
-  claim if was_valid { (old self).is_answer_to(upload, result, capacity) }
+  claim if was_valid { (old self).is_answer_to_upload(upload, result, capacity) }
   claim if was_valid { @backlog.keeps_to(capacity, old @backlog) }
   claim if (old self).has_taken(upload) { identical(self, old self) }
 
@@ -301,6 +308,7 @@ fn State.accept(edit self, upload: Upload, capacity: Capacity) -> Receipt {
     return if known == upload.scan { :accepted(:delivered) } else { :rejected(:conflict) }
   }
 
+  if @feed.has_written_off(upload.id) { return :rejected(:conflict) }
   if @backlog.held.get(upload.id) is some(known) {
     if known.scan != upload.scan { return :rejected(:conflict) }
     return :accepted(:held(known.obstacle))
@@ -317,18 +325,42 @@ fn State.accept(edit self, upload: Upload, capacity: Capacity) -> Receipt {
   :accepted(status)
 }
 
+// Gives up on a scan that others await, and releases them.
+fn State.write_off(edit self, request: WriteOff) -> Receipt {
+  proved require not @is_busy()
+  spec was_valid = (old self).is_valid()
+  claim if was_valid { @is_one_step_from(old self) }
+  claim if was_valid {
+    @honors([result], [:write_off(request)])
+      and @only_adds_accepted(old self, [result], [:write_off(request)])
+  }
+
+  claim if was_valid { (old self).is_answer_to_write_off(request.id, result) }
+  claim identical(@backlog.held, old @backlog.held) and identical(@nesting, old @nesting)
+  claim if result is :rejected(_) or (old @feed).is_lost(request.id) { identical(self, old self) }
+
+  if @feed.has_written_off(request.id) { return :accepted(:lost) }
+  if @feed.delivered_scan(request.id) is not none { return :rejected(:delivered) }
+  if @backlog.held.has(request.id) { return :rejected(:conflict) }
+  if not @backlog.has_waiter(request.id) { return :rejected(:absent) }
+
+  @feed.write_off(request)
+  @backlog.release(request.id, @feed.size)
+  :accepted(:lost)
+}
+
 // Delivers a scan that's new or held, or else records why it can't be delivered yet.
 fn State.place(edit self, upload: Upload) -> Status {
   proved require @movement is none
   claim if (old self).is_valid()
-      and (old @feed).scan(upload.id) is none
+      and not (old @feed).is_settled(upload.id)
       and not @withdrawals.includes(upload.id, upload.scan) {
     @is_valid() and @has_status(upload.id, result) and every id: ScanId {
       @scan(id) == if id == upload.id { some(upload.scan) } else { (old self).scan(id) }
     }
   }
 
-  claim @feed.extends(old @feed)
+  claim @feed.extends(old @feed) and every id: ScanId { @feed.loss(id) == (old @feed).loss(id) }
   claim if (old self).is_valid() and (old @backlog).is_due(upload.id) {
     @work_left() < (old self).work_left()
   }

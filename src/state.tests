@@ -1,9 +1,9 @@
-import ./helpers { parse_uploads, roomy, upload }
+import ./helpers { parse_submissions, roomy, upload }
 
 // The delivered scans, in order.
 fn State.order(self) -> Text {
   @feed.entries_after(0, 100)
-    .filter(entry => entry.carried is none)
+    .filter(entry => entry.content is :own(_))
     .map(entry => entry.id)
     .join(" ")
 }
@@ -11,7 +11,7 @@ fn State.order(self) -> Text {
 fn State.carried_by(self, id: Str) -> Text {
   @feed.entries_after(0, 100)
     .filter(entry => entry.id == id)
-    .filter_map(entry => entry.carried)
+    .filter_map(entry => if entry.content is :carry(_, parcel) { some(parcel) } else { none })
     .join(" ")
 }
 
@@ -140,12 +140,32 @@ test "a scan takes room for its items, predecessors and note, until it's deliver
 test "a write that's out of time takes one step, and leaves the rest for the next" {
   var state = State {}
   _ = upload(edit state, ["MOVE b p:1@a", "MOVE c p:1@b"])
-  uploads = parse_uploads(["MOVE a p:1@-", "MOVE d p:2@-"])
+  uploads = parse_submissions(["MOVE a p:1@-", "MOVE d p:2@-"])
   expect state.advance(uploads, 99, capacity: roomy, max_time: 0s) == [:accepted(:delivered)]
   expect state.advance(uploads[1..], 99, capacity: roomy, max_time: 0s) == []
   expect state.order() == "a b"
   expect state.advance(uploads[1..], 99, capacity: roomy, max_time: 1s) == [:accepted(:delivered)]
   expect state.order() == "a b c d"
+}
+
+test "a write-off waits for the work before it, and is judged after that" {
+  var state = State {}
+  _ = upload(edit state, ["PACK a p:1@- c:bag@-", "MOVE c c:bag@b", "MOVE h p:2@x", "MOVE i p:3@c"])
+  left = parse_submissions(["MOVE b c:bag@a", "WRITEOFF c", "WRITEOFF x"])
+  var receipts = List<Receipt>()
+  while receipts.size < left.size or state.is_busy() {
+    receipts += state.advance(left[receipts.size..], max_steps: 1, capacity: roomy)
+  }
+
+  expect receipts == [:accepted(:delivered), :rejected(:delivered), :accepted(:lost)]
+  expect state.feed.entries_after(0, 100).map(it => it.id).join(" ") == "a b b c c i x h"
+}
+
+test "a full backlog still takes a write-off" {
+  var state = State {}
+  _ = upload(edit state, ["MOVE b p:1@a"])
+  expect upload(edit state, ["WRITEOFF a"], Capacity { scans: 0, bytes: 0 }) == [:accepted(:lost)]
+  expect state.order() == "b"
 }
 
 fn keeps_rules(before: State, after: State) -> Bool {

@@ -14,8 +14,8 @@ pub spec fn State.is_valid(self) -> Bool {
     and @records_each_obstacle()
     and @backlog.has_right_total()
     and @has_no_withdrawn_scan()
-    and (every id: ScanId { not @backlog.is_released(id) or @feed.scan(id) is not none })
-    and every id: ScanId { @backlog.scan(id) is none or @feed.scan(id) is none }
+    and (every id: ScanId { not @backlog.is_released(id) or @feed.is_settled(id) })
+    and every id: ScanId { @backlog.scan(id) is none or not @feed.is_settled(id) }
 }
 
 pub proof fn new_state_is_valid() { claim State.new().is_valid() }
@@ -44,7 +44,7 @@ spec fn State.forgets_no_scan(self) -> Bool {
   every waiter: ScanId {
     if @backlog.held.row(waiter) is some(Held { scan, obstacle: :awaits(ids) }) {
       ids.size > 0 and every id in ids {
-        scan.names(id) and (@feed.scan(id) is none or @backlog.is_released(id))
+        scan.names(id) and (not @feed.is_settled(id) or @backlog.is_released(id))
       }
     }
   }
@@ -89,6 +89,7 @@ spec fn State.is_verdict_on(self, scan: Scan, status: Status) -> Bool {
     :delivered => @feed.is_ready_for(scan) and @refusal_of(scan) is none
     :held(:refused(refusal)) => @feed.is_ready_for(scan) and @refusal_of(scan) == some(refusal)
     :held(:awaits(ids)) => ids.size > 0 and @feed.lacks_exactly(scan, ids)
+    :lost => false
   }
 }
 
@@ -98,12 +99,41 @@ spec fn State.has_status(self, id: ScanId, status: Status) -> Bool {
     :held(:refused(refusal)) => @feed.scan(id) is none and @backlog.refusal(id) == some(refusal)
     :held(:awaits(_)) =>
       @feed.scan(id) is none and @backlog.scan(id) is some(scan) and @is_verdict_on(scan, status)
+    :lost => @feed.is_lost(id)
   }
 }
 
-// Whether this is the right answer to an upload that's taken now.
-spec fn State.is_answer_to(self, upload: Upload, receipt: Receipt, capacity: Capacity) -> Bool {
+// Whether this is the right answer to a submission that's taken now.
+spec fn State.is_answer_to(
+  self,
+  submission: Submission,
+  receipt: Receipt,
+  capacity: Capacity,
+) -> Bool {
+  match submission {
+    :upload(upload) => @is_answer_to_upload(upload, receipt, capacity)
+    :write_off(request) => @is_answer_to_write_off(request.id, receipt)
+  }
+}
+
+spec fn State.is_answer_to_write_off(self, id: ScanId, receipt: Receipt) -> Bool {
+  if @feed.is_lost(id) {
+    return receipt is :accepted(status) and @has_status(id, status)
+  }
+
+  if @feed.scan(id) is not none { return receipt == :rejected(:delivered) }
+  if @backlog.scan(id) is not none { return receipt == :rejected(:conflict) }
+  receipt == if @is_named(id) { :accepted(:lost) } else { :rejected(:absent) }
+}
+
+spec fn State.is_answer_to_upload(
+  self,
+  upload: Upload,
+  receipt: Receipt,
+  capacity: Capacity,
+) -> Bool {
   if @withdrawals.includes(upload.id, upload.scan) { return receipt == :rejected(:withdrawn) }
+  if @feed.is_lost(upload.id) { return receipt == :rejected(:conflict) }
   if @scan(upload.id) is some(known) {
     if known != upload.scan { return receipt == :rejected(:conflict) }
     return receipt is :accepted(status) and @has_status(upload.id, status)
@@ -120,8 +150,12 @@ spec fn State.is_answer_to(self, upload: Upload, receipt: Receipt, capacity: Cap
 // Whether an operator has to deal with this id, leaving aside loops of scans.
 spec fn State.cause_of(self, id: ScanId) -> Cause? {
   if @backlog.refusal(id) is not none { return :aside }
-  is_named = any waiter: ScanId { @backlog.scan(waiter) is some(scan) and scan.names(id) }
-  if is_named and @scan(id) is none { :missing } else { none }
+  if @is_named(id) and @scan(id) is none and not @feed.is_lost(id) { :missing } else { none }
+}
+
+// Whether a held scan has this id as a predecessor.
+spec fn State.is_named(self, id: ScanId) -> Bool {
+  any waiter: ScanId { @backlog.scan(waiter) is some(scan) and scan.names(id) }
 }
 
 // ## What a change may do
@@ -146,13 +180,19 @@ spec fn State.is_without(self, before: State, id: ScanId) -> Bool {
     }
 }
 
-// Whether each scan that was accepted is kept, and still has its status unless it was waiting.
-spec fn State.honors(self, receipts: [Receipt], uploads: [Upload]) -> Bool {
-  receipts.size <= uploads.size and every i, receipt in receipts {
-    if receipt is :accepted(status) {
-      @scan(uploads[i].id) == some(uploads[i].scan)
-        and (status is :held(:awaits(_)) or @has_status(uploads[i].id, status))
-    }
+// Whether each scan or write-off that was accepted is kept. A scan still has its status, unless it
+// was waiting.
+spec fn State.honors(self, receipts: [Receipt], submissions: [Submission]) -> Bool {
+  receipts.size <= submissions.size and every i, receipt in receipts {
+    if receipt is :accepted(status) { @keeps(submissions[i], status) }
+  }
+}
+
+spec fn State.keeps(self, submission: Submission, status: Status) -> Bool {
+  match submission {
+    :upload(Upload { id, scan }) =>
+      @scan(id) == some(scan) and (status is :held(:awaits(_)) or @has_status(id, status))
+    :write_off(request) => @feed.is_lost(request.id)
   }
 }
 
@@ -160,15 +200,22 @@ spec fn State.only_adds_accepted(
   self,
   before: State,
   receipts: [Receipt],
-  uploads: [Upload],
+  submissions: [Submission],
 ) -> Bool {
-  every id: ScanId {
+  (every id: ScanId {
     if @scan(id) is not none and before.scan(id) is none {
-      any i in 0..min(receipts.size, uploads.size) {
-        uploads[i].id == id and receipts[i] is :accepted(_)
+      any i in 0..min(receipts.size, submissions.size) {
+        submissions[i] is :upload(upload) and upload.id == id and receipts[i] is :accepted(_)
       }
     }
-  }
+  })
+    and every id: ScanId {
+      if @feed.loss(id) is some(note) and not before.feed.is_lost(id) {
+        any i in 0..min(receipts.size, submissions.size) {
+          submissions[i] == :write_off(WriteOff { id, note }) and receipts[i] is :accepted(_)
+        }
+      }
+    }
 }
 
 // A change takes many steps, so what it decides is judged by a moment between its start and its
@@ -179,20 +226,20 @@ spec fn State.lies_between(self, start: State, end: State) -> Bool {
 }
 
 // Each receipt was the right answer at a moment when the queue was at rest, and had taken the
-// uploads before it.
+// submissions before it.
 spec fn State.answered_rightly(
   self,
   start: State,
   receipts: [Receipt],
-  uploads: [Upload],
+  submissions: [Submission],
   capacity: Capacity,
 ) -> Bool {
-  receipts.size <= uploads.size and every i, receipt in receipts {
+  receipts.size <= submissions.size and every i, receipt in receipts {
     any moment: State {
       moment.lies_between(start, self)
         and not moment.is_busy()
-        and moment.honors(receipts[..i], uploads)
-        and moment.is_answer_to(uploads[i], receipt, capacity)
+        and moment.honors(receipts[..i], submissions)
+        and moment.is_answer_to(submissions[i], receipt, capacity)
     }
   }
 }
@@ -233,12 +280,17 @@ spec fn State.work_left(self) -> (Int, Int, Int, Int) {
   (@backlog.held.size(), @backlog.releases.size(), @backlog.count_due(), walk)
 }
 
-// Whether a change took an upload, or left less work than it found, or had nothing to do.
-spec fn State.made_progress(self, start: State, receipts: [Receipt], uploads: [Upload]) -> Bool {
+// Whether a change took a submission, or left less work than it found, or had nothing to do.
+spec fn State.made_progress(
+  self,
+  start: State,
+  receipts: [Receipt],
+  submissions: [Submission],
+) -> Bool {
   receipts.size > 0
     or if start.is_busy() {
       @work_left() < start.work_left()
     } else {
-      uploads.size == 0 and identical(self, start)
+      submissions.size == 0 and identical(self, start)
     }
 }

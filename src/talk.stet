@@ -15,7 +15,7 @@ import ./memory
 import ./protocol
 import ./rejection { Rejection }
 import ./replies
-import ./scan { ScanId, Upload }
+import ./scan { ScanId, Submission, Upload }
 import ./state { database }
 
 const max_line_size = 4_096
@@ -60,12 +60,13 @@ pub fn handle_connection(edit connection: listener.Connection) {
 fn respond(edit connection: listener.Connection, line: [u8]) -> Text {
   match protocol.parse(line) {
     :upload(first) => {
-      var batch: List<Upload> = [first]
+      var batch: List<Submission> = [:upload(first)]
       batch_size = min(max_batch_size, memory.steps_that_fit())
-      while batch.size < batch_size { batch.push(take_upload(edit connection) else break) }
+      while batch.size < batch_size { batch.push(:upload(take_upload(edit connection) else break)) }
 
-      tasks.isolated(() => delivery.submit(batch).map(it => replies.receipt(it)).join(""))
+      submit(batch)
     }
+    :write_off(request) => submit([:write_off(request)])
     :read_feed(consumer, limit, wait) => {
       wait_for_unread(edit connection, consumer, wait)
       build_listing(
@@ -90,6 +91,10 @@ fn respond(edit connection: listener.Connection, line: [u8]) -> Text {
       "OK\n"
     }
   }
+}
+
+fn submit(batch: [Submission]) -> Text {
+  tasks.isolated(() => delivery.submit(batch).map(it => replies.receipt(it)).join(""))
 }
 
 fn acknowledge(consumer: Consumer, position: Size) -> Size {

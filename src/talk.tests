@@ -2,7 +2,7 @@ import runtime
 import system { FakeDisk }
 import server/saved_state
 import server/saved_state_disk
-import ./helpers { parse_uploads }
+import ./helpers { parse_submissions }
 
 with Fs, Disk, FileInfo, FileControl = FakeDisk.new()
 
@@ -17,7 +17,7 @@ test "a report that doesn't get its turn is refused after a minute" {
 
 test "when the store refuses additions, it still takes a withdrawal" {
   with saved_state.Store = saved_state_disk.open_in(database, "data") {
-    _ = delivery.submit(parse_uploads(["MOVE c p:1@b"]))
+    _ = delivery.submit(parse_submissions(["MOVE c p:1@b"]))
     runtime.simulate_memory_shortage(true)
     withdraw("c", 1)
     expect database.state().backlog.held.size() == 0

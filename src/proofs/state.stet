@@ -5,14 +5,14 @@ spec fn State.is_run_from(
   self,
   start: State,
   receipts: [Receipt],
-  uploads: [Upload],
+  submissions: [Submission],
   capacity: Capacity,
 ) -> Bool {
   @is_valid()
     and @follows(start)
-    and @honors(receipts, uploads)
-    and @only_adds_accepted(start, receipts, uploads)
-    and @answered_rightly(start, receipts, uploads, capacity)
+    and @honors(receipts, submissions)
+    and @only_adds_accepted(start, receipts, submissions)
+    and @answered_rightly(start, receipts, submissions, capacity)
     and @refused_rightly(start)
 }
 
@@ -30,12 +30,12 @@ proof fn run_works(
   before: State,
   after: State,
   receipts: [Receipt],
-  uploads: [Upload],
+  submissions: [Submission],
   capacity: Capacity,
 ) {
-  require before.is_run_from(start, receipts, uploads, capacity)
+  require before.is_run_from(start, receipts, submissions, capacity)
   require after.is_one_step_from(before), after.only_adds_accepted(before, [], [])
-  claim after.is_run_from(start, receipts, uploads, capacity)
+  claim after.is_run_from(start, receipts, submissions, capacity)
 
   keeps_moments(start, before, after)
 }
@@ -45,16 +45,17 @@ proof fn run_accepts(
   before: State,
   after: State,
   receipts: [Receipt],
-  uploads: [Upload],
+  submissions: [Submission],
   capacity: Capacity,
   receipt: Receipt,
 ) {
-  require before.is_run_from(start, receipts, uploads, capacity), receipts.size < uploads.size
-  require not before.is_busy(), before.is_answer_to(uploads[receipts.size], receipt, capacity)
+  require before.is_run_from(start, receipts, submissions, capacity),
+    receipts.size < submissions.size
+  require not before.is_busy(), before.is_answer_to(submissions[receipts.size], receipt, capacity)
   require after.is_one_step_from(before)
-  require after.honors([receipt], [uploads[receipts.size]])
-  require after.only_adds_accepted(before, [receipt], [uploads[receipts.size]])
-  claim after.is_run_from(start, receipts + [receipt], uploads, capacity)
+  require after.honors([receipt], [submissions[receipts.size]])
+  require after.only_adds_accepted(before, [receipt], [submissions[receipts.size]])
+  claim after.is_run_from(start, receipts + [receipt], submissions, capacity)
 
   keeps_moments(start, before, after)
 }
