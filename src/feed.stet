@@ -4,11 +4,14 @@ part proofs/feed
 
 import server/store
 import ./nesting { Nesting }
-import ./scan { Item, Note, Scan, ScanId, Upload, WriteOff, is_parcel }
+import ./scan { Item, Link, Note, Scan, ScanId, Upload, WriteOff, is_parcel }
 
-// A scan's own event comes first. A movement's is followed by one for each parcel that it carried.
-// An id that's written off has just its own event, which says that it's lost.
-data Event { scan: ScanId, carried: Item? }
+// A break in an item's history, since the scan behind its previous event was written off.
+pub data Gap { item: Item, lost: ScanId }
+
+// A scan has an event for each of its gaps, then its own, and then one for each parcel that it
+// carried. An id that's written off has just its own event, which says that it's lost.
+data Event { scan: ScanId, carried: Item?, gap: Gap? = none } where carried is none or gap is none
 
 pub type Feed {
   pub readonly size: Size = 0,
@@ -38,6 +41,17 @@ pub spec fn Feed.has_event(self, id: ScanId, carried: Item?) -> Bool {
   any position: Int { @events.row(position) == some(Event { scan: id, carried }) }
 }
 
+spec fn Feed.has_gap(self, id: ScanId, gap: Gap) -> Bool {
+  any position: Int {
+    @events.row(position) == some(Event { scan: id, carried: none, gap })
+  }
+}
+
+// Whether the scan names the gap's id for the gap's item, and that id has been written off.
+spec fn Feed.calls_for(self, scan: Scan, gap: Gap) -> Bool {
+  scan.links.has(Link { item: gap.item, previous: gap.lost }) and @is_lost(gap.lost)
+}
+
 pub spec fn Feed.is_ready_for(self, scan: Scan) -> Bool {
   every id: ScanId {
     if scan.names(id) { @is_settled(id) }
@@ -56,7 +70,7 @@ pub spec fn Feed.lacks_exactly(self, scan: Scan, ids: [ScanId]) -> Bool {
 // The container that the first `count` events leave `item` directly inside.
 pub spec fn Feed.container_after(self, count: Int, item: Item) -> Item? {
   if count <= 0 { return none }
-  if @events.row(count) is some(Event { scan: id, carried: none })
+  if @events.row(count) is some(Event { scan: id, carried: none, gap: none })
       and @scan(id) is some(scan)
       and scan.handles(item) {
     scan.destination()
@@ -150,6 +164,15 @@ spec fn Feed.has_no_repeats(self) -> Bool {
   }
 }
 
+// No event repeats, so a delivered scan has exactly one for each gap that it calls for.
+spec fn Feed.has_exact_gaps(self) -> Bool {
+  every id: ScanId {
+    every gap: Gap {
+      @has_gap(id, gap) == (@scan(id) is some(scan) and @calls_for(scan, gap))
+    }
+  }
+}
+
 // The tables agree, and the latest scan is one that no other names.
 spec fn Feed.is_consistent(self) -> Bool {
   (every position: Int {
@@ -175,7 +198,7 @@ spec fn Feed.is_consistent(self) -> Bool {
 
 pub spec fn Feed.is_valid(self) -> Bool {
   opaque
-  @has_causes_first() and @has_no_repeats() and @is_consistent()
+  @has_causes_first() and @has_no_repeats() and @has_exact_gaps() and @is_consistent()
 }
 
 // ## Writing
@@ -197,7 +220,22 @@ pub fn Feed.undelivered_predecessors(self, scan: Scan) -> List<ScanId> {
   undelivered
 }
 
-// Adds a scan's own event.
+// In the order that the scan names them.
+fn Feed.gaps_of(self, scan: Scan) -> List<Gap> {
+  claim every gap: Gap { result.has(gap) == @calls_for(scan, gap) }
+  claim result.all_distinct(gap => gap)
+
+  var gaps = List<Gap>()
+  for link in scan.links {
+    if link.previous is some(id) and @lost.has(id) {
+      gaps.push_unique(Gap { item: link.item, lost: id })
+    }
+  }
+
+  gaps
+}
+
+// Adds a scan's gaps and its own event.
 pub fn Feed.deliver(edit self, upload: Upload) {
   proved require @is_ready_for(upload.scan)
   claim @latest == some(upload.id)
@@ -229,6 +267,8 @@ pub fn Feed.deliver(edit self, upload: Upload) {
 
   @delivered.insert(upload.id, upload.scan)
   @latest = upload.id
+  for gap in @gaps_of(upload.scan) { @append(Event { scan: upload.id, carried: none, gap }) }
+
   @append(Event { scan: upload.id, carried: none })
   proof if (old self).is_valid() { keeps_movements(old self, self) }
 }
@@ -307,11 +347,13 @@ pub fn Feed.only_adds_to(self, before: Feed) -> Bool {
 // An event as a consumer sees it.
 pub data Entry { position: Int, id: ScanId, content: Content }
 
-pub type Content = own(Scan) | carry(Scan, parcel: Item) | lost(Note)
+pub type Content = gap(Scan, Gap) | own(Scan) | carry(Scan, parcel: Item) | lost(Note)
 
 spec fn Feed.holds(self, entry: Entry) -> Bool {
   Entry { position, id, content } = entry
   match content {
+    :gap(scan, gap) => @events.row(position) == some(Event { scan: id, carried: none, gap })
+      and @scan(id) == some(scan)
     :own(scan) => @begins_at(position, id) and @scan(id) == some(scan)
     :carry(scan, parcel) =>
       @events.row(position) == some(Event { scan: id, carried: parcel }) and @scan(id) == some(scan)
@@ -348,5 +390,6 @@ pub fn Feed.entries_after(self, position: Size, limit: Size) -> List<Entry> {
 fn Feed.content_of(self, event: Event) -> Content {
   scan = @delivered.get(event.scan)
     else return :lost(@lost.get(event.scan) else panic("an event's scan or write-off is kept"))
+  if event.gap is some(gap) { return :gap(scan, gap) }
   if event.carried is some(parcel) { :carry(scan, parcel) } else { :own(scan) }
 }

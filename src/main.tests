@@ -473,15 +473,50 @@ test "a write-off releases the scans that await its id, and is final" {
     expect_feed([
       "1 a PACK p:1 c:bag",
       "2 x LOST -- scanner broke",
-      "3 b PACK p:2 c:bag",
-      "4 m MOVE c:bag -- York",
-      "5 m CARRY p:1 c:bag -- York",
-      "6 m CARRY p:2 c:bag -- York",
-      "7 n MOVE c:bag",
-      "8 n CARRY p:1 c:bag",
-      "9 n CARRY p:2 c:bag",
-      "10 o MOVE p:3",
+      "3 b GAP c:bag x",
+      "4 b PACK p:2 c:bag",
+      "5 m MOVE c:bag -- York",
+      "6 m CARRY p:1 c:bag -- York",
+      "7 m CARRY p:2 c:bag -- York",
+      "8 n MOVE c:bag",
+      "9 n CARRY p:1 c:bag",
+      "10 n CARRY p:2 c:bag",
+      "11 o GAP p:3 x",
+      "12 o MOVE p:3",
     ])
+  })
+}
+
+test "a delivered scan has a gap for each item and lost id that it names, in that order" {
+  with_server(() => {
+    exchange("desk", [
+      ("MOVE s p:1@x p:2@y p:1@x c:t@x -- hub", "OK held x y"),
+      ("WRITEOFF y", "OK lost"),
+      ("STATUS s", "OK held x"),
+      ("WRITEOFF x", "OK lost"),
+      ("PACK u c:t@x c:t@s", "OK aside into_itself"),
+      ("PACK v p:9@- c:t@s", "OK delivered"),
+      ("MOVE w c:t@y", "OK delivered"),
+    ])
+    expect_feed([
+      "1 y LOST",
+      "2 x LOST",
+      "3 s GAP p:1 x -- hub",
+      "4 s GAP p:2 y -- hub",
+      "5 s GAP c:t x -- hub",
+      "6 s MOVE p:1 -- hub",
+      "7 v PACK p:9 c:t",
+      "8 w GAP c:t y",
+      "9 w MOVE c:t",
+      "10 w CARRY p:9 c:t",
+    ])
+  })
+}
+
+test "an item that names two lost ids has a gap for each" {
+  with_server(() => {
+    _ = send("desk", "MOVE s p:1@y p:1@x p:1@y\nWRITEOFF x\nWRITEOFF y")
+    expect_feed(["1 x LOST", "2 y LOST", "3 s GAP p:1 y", "4 s GAP p:1 x", "5 s MOVE p:1"])
   })
 }
 
@@ -500,7 +535,7 @@ test "only an awaited id that has no scan can be written off" {
       ("PACK j c:A@- c:A@-", "ERR withdrawn"),
       ("ASIDE 10", "OK 0"),
     ])
-    expect_feed(["1 d MOVE p:1", "2 j LOST", "3 k MOVE c:A"])
+    expect_feed(["1 d MOVE p:1", "2 j LOST", "3 k GAP c:A j", "4 k MOVE c:A"])
   })
 }
 

@@ -86,7 +86,7 @@ fn Auditor.check_event(edit self, entry: Entry) {
       expect @delivered.last() == entry.id and @owed.has(parcel)
       @owed.retain(other => other != parcel)
     }
-    :lost(_) => panic("nothing was written off")
+    :gap(_, _) | :lost(_) => panic("nothing was written off")
   }
 }
 

@@ -50,6 +50,7 @@ pub fn entries(found: [Entry]) -> Text { listing(found.map(entry => entry_line(e
 
 fn entry_line(entry: Entry) -> Text {
   event = match entry.content {
+    :gap(scan, gap) => with_note("GAP {gap.item} {gap.lost}", scan.note)
     :own(scan) => with_note(describe(scan), scan.note)
     :carry(scan, parcel) => with_note("CARRY {parcel} {scan.item()}", scan.note)
     :lost(note) => with_note("LOST", note)

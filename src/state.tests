@@ -158,7 +158,7 @@ test "a write-off waits for the work before it, and is judged after that" {
   }
 
   expect receipts == [:accepted(:delivered), :rejected(:delivered), :accepted(:lost)]
-  expect state.feed.entries_after(0, 100).map(it => it.id).join(" ") == "a b b c c i x h"
+  expect state.feed.entries_after(0, 100).map(it => it.id).join(" ") == "a b b c c i x h h"
 }
 
 test "a full backlog still takes a write-off" {
