@@ -450,7 +450,7 @@ fn expect_feed(events: [Str]) {
   expect send("auditor", "READ auditor 99") == "OK {events.size}\n{events.join("\n")}"
 }
 
-test "a write-off releases the scans that await its id, and is final" {
+test "a write-off releases the scans that await its id, and a late scan changes nothing else" {
   with_server(() => {
     exchange("before", [
       ("PACK a p:1@- c:bag@-", "OK delivered"),
@@ -463,10 +463,24 @@ test "a write-off releases the scans that await its id, and is final" {
     ])
     power_loss()
     start([])
+    found = "PACK x p:3@never c:bag@a -- found"
     exchange("after", [
       ("STATUS x", "OK lost"),
       ("WRITEOFF x -- again", "OK lost"),
+      ("LATE 10", "OK 0"),
+      (found, "OK late"),
+      (found, "OK late"),
+      ("MOVE x p:3@-", "ERR conflict"),
+    ])
+    power_loss()
+    start([])
+    exchange("last", [
+      ("STATUS x", "OK late"),
+      ("WRITEOFF x", "OK late"),
       ("WITHDRAW x", "ERR delivered"),
+      ("MISSING 10", "OK 0"),
+      ("LATE 10", "OK 1\n{found}"),
+      ("LATE 10 x", "OK 0"),
       ("MOVE n c:bag@m", "OK delivered"),
       ("MOVE o p:3@x", "OK delivered"),
     ])
@@ -532,10 +546,27 @@ test "only an awaited id that has no scan can be written off" {
       ("WRITEOFF x", "ERR absent"),
       ("WITHDRAW j", "OK"),
       ("WRITEOFF j", "OK lost"),
+      ("WITHDRAW j 2", "ERR delivered"),
+      ("PACK j c:A@- c:A@-", "ERR withdrawn"),
+      ("PACK j c:A@- c:A@- -- again", "OK late"),
       ("PACK j c:A@- c:A@-", "ERR withdrawn"),
       ("ASIDE 10", "OK 0"),
     ])
     expect_feed(["1 d MOVE p:1", "2 j LOST", "3 k GAP c:A j", "4 k MOVE c:A"])
+  })
+}
+
+test "late scans are listed in pages, and one can be sent again under a new id" {
+  with_server(() => {
+    _ = send("desk", "MOVE s p:1@x2 p:1@x10 p:1@x1 p:1@x3")
+    _ = send("desk", "WRITEOFF x1\nWRITEOFF x2\nWRITEOFF x3\nWRITEOFF x10")
+    [x2, x10, x1] = ["MOVE x2 p:1@-", "UNPACK x10 p:1@x2 c:bag@- -- dock  4", "MOVE x1 p:1@x1"]
+    exchange("desk", [
+      ("{x2}\n{x10}\n{x1}", "OK late\nOK late\nOK late"),
+      ("LATE 2", "OK 2\n{x1}\n{x10}"),
+      ("LATE 2 x10", "OK 1\n{x2}"),
+      (x10.replace("x10", "again"), "OK delivered"),
+    ])
   })
 }
 

@@ -13,6 +13,7 @@ pub type Request =
   | status(ScanId)
   | list_aside(limit: Size, after: ScanId?)
   | list_waiting(id: ScanId, limit: Size, after: ScanId?)
+  | list_late(limit: Size, after: ScanId?)
   | list_missing(limit: Size)
   | withdraw(id: ScanId, version: Int)
   | write_off(WriteOff)
@@ -37,6 +38,8 @@ pub fn parse(line: [u8]) -> Request {
     ("WAITING", [id, limit]) => :list_waiting(parse_id(id), parse_limit(limit), none)
     ("WAITING", [id, limit, after]) =>
       :list_waiting(parse_id(id), parse_limit(limit), parse_id(after))
+    ("LATE", [limit]) => :list_late(parse_limit(limit), none)
+    ("LATE", [limit, after]) => :list_late(parse_limit(limit), parse_id(after))
     ("MISSING", [limit]) => :list_missing(parse_limit(limit))
     ("WITHDRAW", [id]) => :withdraw(parse_id(id), 1)
     ("WITHDRAW", [id, version]) => :withdraw(parse_id(id), parse_version(version))
@@ -47,7 +50,7 @@ pub fn parse(line: [u8]) -> Request {
 
 fn is_command(word: Str) -> Bool {
   word is "MOVE" | "PACK" | "UNPACK" | "READ" | "ACK"
-    or word is "STATUS" | "ASIDE" | "WAITING" | "MISSING" | "WITHDRAW" | "WRITEOFF"
+    or word is "STATUS" | "ASIDE" | "WAITING" | "LATE" | "MISSING" | "WITHDRAW" | "WRITEOFF"
 }
 
 fn parse_upload(action: Action, arguments: Str) -> Upload {

@@ -23,6 +23,7 @@ pub fn status(found: Status) -> Text {
     :held(:awaits(predecessors)) => "OK held {predecessors.join(" ")}\n"
     :held(:refused(refusal)) => "OK aside {refusal.name}\n"
     :lost => "OK lost\n"
+    :late => "OK late\n"
   }
 }
 

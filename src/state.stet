@@ -16,7 +16,7 @@ import ./rejection { Rejection }
 import ./scan { Item, Scan, ScanId, Submission, Upload, WriteOff, is_container, is_parcel }
 import ./withdrawals { Withdrawals }
 
-pub type Status = delivered | held(Obstacle) | lost
+pub type Status = delivered | held(Obstacle) | lost | late
 
 // The answer to a submission. A rejection is a value, since it mustn't undo the rest of its batch.
 pub type Receipt = accepted(Status) | rejected(Rejection)
@@ -31,6 +31,9 @@ pub type State {
   movement: Movement? = none,
   consumers: Consumers = Consumers(),
   withdrawals: Withdrawals = Withdrawals(),
+
+  // The scans that turned up after their ids were written off. They're kept for good.
+  late: store.Table<ScanId, Scan, store.OnDisk> = store.Table(),
 }
 
 pub State is store.Tables
@@ -61,7 +64,15 @@ pub State is saved_state.Stored {
       after.follows(before) or any id: ScanId { after.is_without(before, id) }
     }
 
-    // So an upload or a withdrawal is never new again, whatever happens before it's repeated.
+    // A late scan stays late, so it never gets an event of its own.
+    proved require if before.is_valid() {
+      every id: ScanId {
+        before.late.row(id) is none
+          or (after.late.row(id) == before.late.row(id) and after.feed.scan(id) is none)
+      }
+    }
+
+    // An upload or a withdrawal is never new again, whatever happens before it's repeated.
     proved require if before.is_valid() {
       (every upload: Upload { after.has_taken(upload) or not before.has_taken(upload) })
         and every id: ScanId { after.withdrawals.count(id) >= before.withdrawals.count(id) }
@@ -124,7 +135,17 @@ pub fn State.status(self, id: ScanId) -> Status fails Rejection {
   if @backlog.held.get(id) is some(held) { return :held(held.obstacle) }
   if @feed.delivered_scan(id) is not none { return :delivered }
   if not @feed.has_written_off(id) { fail Rejection.absent }
-  :lost
+  @loss_status(id)
+}
+
+// The status of an id that has been written off.
+fn State.loss_status(self, id: ScanId) -> Status {
+  if @late.has(id) { :late } else { :lost }
+}
+
+// The late scans, in the order of their ids.
+pub fn State.late_scans(self, after: ScanId?, limit: Size) -> List<Upload> {
+  @late.all().after(after).limit(limit).map(row => Upload { id: row.key(), scan: row.value() })
 }
 
 // The `limit` blockers that hold back the most parcels. Counting the parcels, choosing by those
@@ -303,12 +324,17 @@ fn State.accept(edit self, upload: Upload, capacity: Capacity) -> Receipt {
   claim if was_valid { @backlog.keeps_to(capacity, old @backlog) }
   claim if (old self).has_taken(upload) { identical(self, old self) }
 
+  // A late scan changes nothing else.
+  claim if was_valid and (old @feed).is_lost(upload.id) {
+    identical(self, State { ..old self, late: @late })
+  }
+
   if @withdrawals.has(upload) { return :rejected(:withdrawn) }
   if @feed.delivered_scan(upload.id) is some(known) {
     return if known == upload.scan { :accepted(:delivered) } else { :rejected(:conflict) }
   }
 
-  if @feed.has_written_off(upload.id) { return :rejected(:conflict) }
+  if @feed.has_written_off(upload.id) { return @keep_late(upload) }
   if @backlog.held.get(upload.id) is some(known) {
     if known.scan != upload.scan { return :rejected(:conflict) }
     return :accepted(:held(known.obstacle))
@@ -325,6 +351,16 @@ fn State.accept(edit self, upload: Upload, capacity: Capacity) -> Receipt {
   :accepted(status)
 }
 
+// The scan is too late for the feed, since what followed it may be there already.
+fn State.keep_late(edit self, upload: Upload) -> Receipt {
+  if @late.get(upload.id) is some(known) {
+    return if known == upload.scan { :accepted(:late) } else { :rejected(:conflict) }
+  }
+
+  @late.insert(upload.id, upload.scan)
+  :accepted(:late)
+}
+
 // Gives up on a scan that others await, and releases them.
 fn State.write_off(edit self, request: WriteOff) -> Receipt {
   proved require not @is_busy()
@@ -339,7 +375,7 @@ fn State.write_off(edit self, request: WriteOff) -> Receipt {
   claim identical(@backlog.held, old @backlog.held) and identical(@nesting, old @nesting)
   claim if result is :rejected(_) or (old @feed).is_lost(request.id) { identical(self, old self) }
 
-  if @feed.has_written_off(request.id) { return :accepted(:lost) }
+  if @feed.has_written_off(request.id) { return :accepted(@loss_status(request.id)) }
   if @feed.delivered_scan(request.id) is not none { return :rejected(:delivered) }
   if @backlog.held.has(request.id) { return :rejected(:conflict) }
   if not @backlog.has_waiter(request.id) { return :rejected(:absent) }

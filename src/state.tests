@@ -161,10 +161,11 @@ test "a write-off waits for the work before it, and is judged after that" {
   expect state.feed.entries_after(0, 100).map(it => it.id).join(" ") == "a b b c c i x h h"
 }
 
-test "a full backlog still takes a write-off" {
+test "a full backlog still takes a write-off, and a late scan" {
   var state = State {}
   _ = upload(edit state, ["MOVE b p:1@a"])
-  expect upload(edit state, ["WRITEOFF a"], Capacity { scans: 0, bytes: 0 }) == [:accepted(:lost)]
+  expect upload(edit state, ["WRITEOFF a", "MOVE a p:1@never"], Capacity { scans: 0, bytes: 0 })
+    == [:accepted(:lost), :accepted(:late)]
   expect state.order() == "b"
 }
 

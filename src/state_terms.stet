@@ -14,6 +14,7 @@ pub spec fn State.is_valid(self) -> Bool {
     and @records_each_obstacle()
     and @backlog.has_right_total()
     and @has_no_withdrawn_scan()
+    and (every id: ScanId { @late.row(id) is none or @feed.is_lost(id) })
     and (every id: ScanId { not @backlog.is_released(id) or @feed.is_settled(id) })
     and every id: ScanId { @backlog.scan(id) is none or not @feed.is_settled(id) }
 }
@@ -60,7 +61,7 @@ spec fn State.records_each_obstacle(self) -> Bool {
   }
 }
 
-// A scan that has been withdrawn is neither held nor delivered.
+// A scan that has been withdrawn isn't held, delivered or late.
 spec fn State.has_no_withdrawn_scan(self) -> Bool {
   every id: ScanId {
     if @scan(id) is some(scan) { not @withdrawals.includes(id, scan) }
@@ -69,8 +70,10 @@ spec fn State.has_no_withdrawn_scan(self) -> Bool {
 
 // ## The right answer for one scan
 
-// The scan that has this id, whether it's delivered or held.
-spec fn State.scan(self, id: ScanId) -> Scan? { @feed.scan(id) else @backlog.scan(id) }
+// The scan that has this id, whether it's delivered, held or late.
+spec fn State.scan(self, id: ScanId) -> Scan? {
+  @feed.scan(id) else @backlog.scan(id) else @late.row(id)
+}
 
 spec fn State.has_taken(self, upload: Upload) -> Bool {
   @scan(upload.id) == some(upload.scan) or @withdrawals.includes(upload.id, upload.scan)
@@ -89,7 +92,7 @@ spec fn State.is_verdict_on(self, scan: Scan, status: Status) -> Bool {
     :delivered => @feed.is_ready_for(scan) and @refusal_of(scan) is none
     :held(:refused(refusal)) => @feed.is_ready_for(scan) and @refusal_of(scan) == some(refusal)
     :held(:awaits(ids)) => ids.size > 0 and @feed.lacks_exactly(scan, ids)
-    :lost => false
+    :lost | :late => false
   }
 }
 
@@ -99,7 +102,8 @@ spec fn State.has_status(self, id: ScanId, status: Status) -> Bool {
     :held(:refused(refusal)) => @feed.scan(id) is none and @backlog.refusal(id) == some(refusal)
     :held(:awaits(_)) =>
       @feed.scan(id) is none and @backlog.scan(id) is some(scan) and @is_verdict_on(scan, status)
-    :lost => @feed.is_lost(id)
+    :lost => @feed.is_lost(id) and @late.row(id) is none
+    :late => @feed.is_lost(id) and @late.row(id) is not none
   }
 }
 
@@ -133,12 +137,12 @@ spec fn State.is_answer_to_upload(
   capacity: Capacity,
 ) -> Bool {
   if @withdrawals.includes(upload.id, upload.scan) { return receipt == :rejected(:withdrawn) }
-  if @feed.is_lost(upload.id) { return receipt == :rejected(:conflict) }
   if @scan(upload.id) is some(known) {
     if known != upload.scan { return receipt == :rejected(:conflict) }
     return receipt is :accepted(status) and @has_status(upload.id, status)
   }
 
+  if @feed.is_lost(upload.id) { return receipt == :accepted(:late) }
   if not @backlog.has_room_for(upload.scan, capacity)
       and not @is_verdict_on(upload.scan, :delivered) {
     return receipt == :rejected(:full)

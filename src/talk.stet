@@ -82,6 +82,11 @@ fn respond(edit connection: listener.Connection, line: [u8]) -> Text {
       build_listing(() => replies.set_aside(database.state().backlog.set_aside(after, limit)))
     :list_waiting(id, limit, after) =>
       build_listing(() => replies.uploads(database.state().backlog.waiting_for(id, after, limit)))
+    :list_late(limit, after) => build_listing(
+      () => replies.uploads(
+        store.read_state(database.state(), state => state.late_scans(after, limit))
+      )
+    )
     :list_missing(limit) => {
       connection.flush()  // Earlier replies shouldn't wait for this one.
       build_listing(() => replies.blockers(worst_blockers(limit)))
