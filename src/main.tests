@@ -570,6 +570,22 @@ test "late scans are listed in pages, and one can be sent again under a new id" 
   })
 }
 
+test "of a write-off and its scan that race, one takes the id, and the scan is kept" {
+  with_server(() => {
+    expect send("york", "MOVE b p:1@x") == "OK held x"
+    requests = ["WRITEOFF x", "MOVE x p:1@-", "WRITEOFF x"]
+    replies = simulate(only: [], () => tasks.map_index(3, i => send("client-{i}", requests[i])))
+    if replies[1] == "OK delivered" {
+      expect replies[0] == "ERR delivered" and replies[2] == "ERR delivered"
+      expect_feed(["1 x MOVE p:1", "2 b MOVE p:1"])
+    } else {
+      expect replies.sorted() is ["OK late", "OK late" | "OK lost", "OK lost"]
+      expect send("desk", "LATE 9") == "OK 1\nMOVE x p:1@-"
+      expect_feed(["1 x LOST", "2 b GAP p:1 x", "3 b MOVE p:1"])
+    }
+  })
+}
+
 // ## Failures
 
 // This runs many times, each with a different fault inside `simulate`: a crash, a power loss, a
@@ -608,6 +624,32 @@ test "whatever fails, a scan is either still held or withdrawn for good" {
     after = send("york again", "STATUS a\nMOVE a p:1@x")
     expect after == "ERR absent\nERR withdrawn"
       or (after == "OK held x\nOK held x" and reply != "OK")
+  })
+}
+
+test "whatever fails, a confirmed write-off is kept, and a retry doesn't repeat its events" {
+  with_server(() => {
+    expect send("york", "MOVE b p:1@x") == "OK held x"
+    reply = simulate(() => send("desk", "WRITEOFF x"))
+
+    whole = "OK 3\n1 x LOST\n2 b GAP p:1 x\n3 b MOVE p:1"
+    feed = send("web", "READ web 9")
+    expect feed == whole or (feed == "OK 0" and reply != "OK lost")
+
+    expect send("desk again", "WRITEOFF x") == "OK lost"
+    expect send("web", "READ web 9") == whole
+  })
+}
+
+test "whatever fails, a confirmed late scan is kept" {
+  with_server(() => {
+    expect send("york", "MOVE b p:1@x\nWRITEOFF x") == "OK held x\nOK lost"
+    reply = simulate(() => send("leeds", "MOVE x p:1@-"))
+
+    after = send("desk", "STATUS x\nLATE 9")
+    expect after == "OK late\nOK 1\nMOVE x p:1@-"
+      or (after == "OK lost\nOK 0" and reply != "OK late")
+    expect_feed(["1 x LOST", "2 b GAP p:1 x", "3 b MOVE p:1"])
   })
 }
 

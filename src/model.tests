@@ -2,10 +2,10 @@
 import random { Rng }
 import ./backlog { Capacity }
 import ./blockers { Blocker }
-import ./feed { Entry }
+import ./feed { Entry, Gap }
 import ./helpers { roomy }
 import ./nesting { Refusal }
-import ./scan { Action, Item, Link, Scan, ScanId, Submission, Upload }
+import ./scan { Action, Item, Link, Note, Scan, ScanId, Submission, Upload, WriteOff }
 import ./state { Receipt, State, Status }
 
 const containers: List<Item> = ["c:1", "c:2", "c:3", "c:4"]
@@ -63,20 +63,40 @@ type Auditor {
   aside: Map<ScanId, Scan> = Map(),
   delivered: List<ScanId> = [],
   withdrawn: List<Upload> = [],
-  owed: List<Item> = [],  // the parcels that still need an event for the latest movement
+  lost: Map<ScanId, Note> = Map(),
+  late: Map<ScanId, Scan> = Map(),
+  unannounced: ScanId? = none,     // a write-off that still needs its event
+  gaps: List<(ScanId, Gap)> = [],  // the events since the last one that wasn't a gap
+  owed: List<Item> = [],           // the parcels that still need an event for the latest movement
   position: Size = 0,
 }
 
+fn Auditor.is_settled(self, id: ScanId) -> Bool { @delivered.has(id) or @lost.has(id) }
+
 fn Auditor.is_ready(self, scan: Scan) -> Bool {
-  scan.links.all(link => link.previous.map(id => @delivered.has(id)) else true)
+  scan.links.all(link => link.previous.map(id => @is_settled(id)) else true)
+}
+
+fn Auditor.gaps_of(self, scan: Scan) -> List<Gap> {
+  List.filled_by(scan.links.size, at => at).filter_map(at => {
+    Link { item, previous } = scan.links[at]
+    lost = try previous
+    is_first = not scan.links[..at].has(scan.links[at])
+    if is_first and @lost.has(lost) { some(Gap { item, lost }) } else { none }
+  })
 }
 
 fn Auditor.check_event(edit self, entry: Entry) {
   @position += 1
   expect entry.position == @position
   match entry.content {
+    :gap(scan, gap) => {
+      expect @owed == [] and @waiting.get(entry.id) == scan
+      @gaps.push((entry.id, gap))
+    }
     :own(scan) => {
-      expect @owed == []
+      expect @owed == [] and @unannounced is none
+      expect replace(edit @gaps, []) == @gaps_of(scan).map(gap => (entry.id, gap))
       expect @waiting.swap_remove(entry.id) == scan
       expect @is_ready(scan) and not @world.is_impossible(scan)
       @owed = @world.apply(scan)
@@ -86,12 +106,16 @@ fn Auditor.check_event(edit self, entry: Entry) {
       expect @delivered.last() == entry.id and @owed.has(parcel)
       @owed.retain(other => other != parcel)
     }
-    :gap(_, _) | :lost(_) => panic("nothing was written off")
+    :lost(note) => {
+      expect @owed == [] and @gaps == []
+      expect @unannounced.take() == entry.id and @lost.get(entry.id) == note
+    }
   }
 }
 
 fn Auditor.check_step(edit self, state: State) {
   for entry in state.feed.entries_after(@position, 100) { @check_event(entry) }
+  expect @gaps == [] and @unannounced is none
   for (id, _) in state.backlog.set_aside(none, 100) {
     if @aside.has(id) { continue }
     scan = @waiting.swap_remove(id) else panic("it set aside a scan that wasn't waiting")
@@ -107,11 +131,13 @@ fn Auditor.refusal(self, id: ScanId) -> Refusal? {
 
 fn Auditor.status(self, id: ScanId) -> Status? {
   if @delivered.has(id) { return :delivered }
+  if @late.has(id) { return :late }
+  if @lost.has(id) { return :lost }
   if @refusal(id) is some(refusal) { return :held(:refused(refusal)) }
 
   var awaited = List<ScanId>()
   for link in (try @waiting.get(id)).links {
-    if link.previous is some(named) and not @delivered.has(named) { awaited.push_unique(named) }
+    if link.previous is some(named) and not @is_settled(named) { awaited.push_unique(named) }
   }
 
   :held(:awaits(awaited))
@@ -150,12 +176,15 @@ fn Auditor.check_statuses(self, edit state: State, ids: [ScanId]) {
       continue
     }
 
+    expect state.status(id) == status
+    if status is :lost { continue }
+
     scan = @waiting.get(id)
       else @aside.get(id)
+      else @late.get(id)
       else state.feed.delivered_scan(id)
       else panic("the scan is kept")
     uploads = [Upload { id, scan }, Upload { id, scan: Scan { ..scan, note: "another" } }]
-    expect state.status(id) == status
     expect state.advance(as_submissions(uploads), max_steps: 3, capacity: Capacity {
       scans: 0,
       bytes: 0,
@@ -173,6 +202,8 @@ fn Auditor.check_at_rest(self, state: State) {
   expect @owed == []
   expect not @waiting.any((_, scan) => @is_ready(scan))
   expect state.backlog.held.size() == @waiting.size + @aside.size
+  expect state.late_scans(none, 99)
+    == @late.map((id, scan) => Upload { id, scan }).sorted_by(it => it.id[..])
 }
 
 // The scans that wait for this one, directly or not.
@@ -193,7 +224,7 @@ fn Auditor.behind(self, id: ScanId) -> Set<ScanId> {
 }
 
 fn Auditor.blocker(self, id: ScanId) -> Blocker? {
-  if @delivered.has(id) { return none }
+  if @is_settled(id) { return none }
   behind = @behind(id)
   cause: blockers.Cause = if @aside.has(id) {
     :aside
@@ -231,10 +262,51 @@ fn Auditor.withdraw(edit self, edit state: State, id: ScanId) {
 
     expect state.withdraw(id, version) succeeds
     @withdrawn.push(Upload { id, scan })
-  } else if @delivered.has(id) {
+  } else if @is_settled(id) {
     expect state.withdraw(id, version) fails :delivered
   } else {
     expect state.withdraw(id, version) fails :absent
+  }
+}
+
+// Records a write-off, and returns the answer that it has to get.
+fn Auditor.write_off(edit self, id: ScanId, note: Note) -> Receipt {
+  if @late.has(id) { return :accepted(:late) }
+  if @lost.has(id) { return :accepted(:lost) }
+  if @delivered.has(id) { return :rejected(:delivered) }
+  if @waiting.has(id) or @aside.has(id) { return :rejected(:conflict) }
+  if @behind(id).is_empty() { return :rejected(:absent) }
+  @lost[id] = note
+  @unannounced = id
+  :accepted(:lost)
+}
+
+// Sends a scan whose id has none.
+fn Auditor.upload(edit self, edit state: State, id: ScanId, scan: Scan) {
+  receipts = state.advance([:upload(Upload { id, scan })], max_steps: 1, capacity: roomy)
+  if @withdrawn.has(Upload { id, scan }) {
+    expect receipts == [:rejected(:withdrawn)]
+    return
+  }
+
+  if @lost.has(id) { @late[id] = scan } else { @waiting[id] = scan }
+  @check_step(state)
+  expect receipts is [:accepted(status)] and @status(id) == status
+}
+
+// An operator may ask or withdraw between any two steps of a movement or a release.
+fn Auditor.finish_work(edit self, edit state: State, edit rng: Rng, ids: [ScanId]) {
+  loop {
+    @check_blockers(state, ids, limit: 1 + rng.below(4))
+    if not state.is_busy() { break }
+    if rng.below(4) == 0 {
+      released = @waiting.filter((_, held) => @is_ready(held)).keys()
+      @withdraw(edit state, rng.choice(released) else ids[rng.below(ids.size)])
+    } else {
+      _ = state.advance([], max_steps: 1, capacity: roomy)
+    }
+
+    @check_step(state)
   }
 }
 
@@ -249,7 +321,10 @@ fn random_scan(edit rng: Rng, ids: [ScanId], number: Int) -> Scan {
   Scan { action, links, note: "" }
 }
 
-test "any scans, in any order and with withdrawals, are handled by the rules" (seed: u64) {
+test "any scans, in any order and with withdrawals and write-offs, are handled by the rules" (
+  seed: u64,
+  has_write_offs: Bool,
+) {
   var rng = random.new(seed), state = State(), auditor = Auditor {}
   var numbers = List.filled_by(30, n => n)
   ids = numbers.map(n => ScanId("s{n}"))
@@ -258,37 +333,22 @@ test "any scans, in any order and with withdrawals, are handled by the rules" (s
   // The second round corrects some of the scans that are stuck.
   for n in numbers + numbers {
     id = ids[n]
-    if auditor.delivered.has(id) { continue }
-    if auditor.waiting.has(id) or auditor.aside.has(id) {
+    if has_write_offs {
+      request = WriteOff { id: ids[rng.below(ids.size)], note: Note("before {id}") }
+      expect state.advance([:write_off(request)], max_steps: 1, capacity: Capacity { scans: 0 })
+        == [auditor.write_off(request.id, request.note)]
+      auditor.check_step(state)
+      auditor.finish_work(edit state, edit rng, ids)
+    }
+
+    if auditor.delivered.has(id) or auditor.late.has(id) { continue }
+    if auditor.waiting.has(id) or auditor.aside.has(id) or auditor.lost.has(id) {
       if rng.below(2) == 0 { continue }
       auditor.withdraw(edit state, id)
     }
 
-    scan = random_scan(edit rng, ids, n)
-    receipts = state.advance([:upload(Upload { id, scan })], max_steps: 1, capacity: roomy)
-    if auditor.withdrawn.has(Upload { id, scan }) {
-      expect receipts == [:rejected(:withdrawn)]
-      continue
-    }
-
-    auditor.waiting[id] = scan
-    auditor.check_step(state)
-    expect receipts is [:accepted(status)] and auditor.status(id) == status
-
-    // An operator may ask or withdraw between any two steps of a movement or a release.
-    loop {
-      auditor.check_blockers(state, ids, limit: 1 + rng.below(4))
-      if not state.is_busy() { break }
-      if rng.below(4) == 0 {
-        released = auditor.waiting.filter((_, held) => auditor.is_ready(held)).keys()
-        auditor.withdraw(edit state, rng.choice(released) else ids[rng.below(ids.size)])
-      } else {
-        _ = state.advance([], max_steps: 1, capacity: roomy)
-      }
-
-      auditor.check_step(state)
-    }
-
+    auditor.upload(edit state, id, random_scan(edit rng, ids, n))
+    auditor.finish_work(edit state, edit rng, ids)
     auditor.check_at_rest(state)
     auditor.check_withdrawn(edit state)
     auditor.check_statuses(edit state, ids)

@@ -23,3 +23,12 @@ test "when the store refuses additions, it still takes a withdrawal" {
     expect database.state().backlog.held.size() == 0
   }
 }
+
+test "when the store refuses additions, it still takes a write-off" {
+  with saved_state.Store = saved_state_disk.open_in(database, "data") {
+    _ = delivery.submit(parse_submissions(["MOVE c p:1@b"]))
+    runtime.simulate_memory_shortage(true)
+    expect delivery.submit(parse_submissions(["WRITEOFF b"])) == [:accepted(:lost)]
+    expect database.state().backlog.held.size() == 0
+  }
+}
