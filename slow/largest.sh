@@ -10,3 +10,4 @@ export STET_MEMORY=8G  # A million scans with two items each need this much room
 "$project/test/scale.py"
 "$project/test/ranking.py"
 "$project/test/memory.py"
+"$project/test/write_offs.py"

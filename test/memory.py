@@ -3,37 +3,9 @@
 import random
 import time
 from concurrent.futures import ThreadPoolExecutor
-from typing import NamedTuple
 
+from backlogs import Shape, fill_backlog, name, noted_scan, widest_scan
 from harness import MAX_HELD, PAGE, SCANS, Client, Server, timed
-
-
-def name(prefix, n):
-    """A name that's as long as it may be."""
-    return f"{prefix}{n}".ljust(64, "x")
-
-
-def noted_scan(n):
-    return f"MOVE s{n} p:{n}@root -- {'n' * 200}"
-
-
-def widest_scan(n):
-    links = " ".join(f"p:{name(f'{link}.', n)}@{name('root', 0)}" for link in range(16))
-    return f"MOVE {name('s', n)} {links} -- {'n' * 256}"
-
-
-def fill_backlog(client, scan):
-    """Sends scan(0), scan(1) and so on until one is refused. Returns those that were held."""
-    held = []
-    while True:
-        scans = [scan(n) for n in range(len(held), len(held) + 100)]
-        replies = client.ask_all(scans)
-        taken = [line for line, reply in zip(scans, replies) if reply.startswith("OK held ")]
-        held += taken
-        if taken != scans:
-            refusals = {reply for reply in replies if not reply.startswith("OK held ")}
-            assert refusals == {"ERR full"}, f"{refusals} after {len(held):,} scans"
-            return held
 
 
 def ids(scans):
@@ -120,29 +92,6 @@ def awaited_without_memory(server):
     assert Client().ask("MOVE root p:late@first") == "OK delivered"
     Client().consume(count + 1)
     assert Client().ask("MOVE t p:t@other") == "OK held other"
-
-
-class Shape(NamedTuple):
-    """The form of each scan in a backlog. A name is as short as it can be, or padded to a size."""
-    items: int = 1
-    id_size: int = 0
-    name_size: int = 0
-    note_size: int = 0
-    shares_predecessor: bool = False
-
-    def awaited(self, tag, n):
-        names = [f"{tag}_{n:x}.{link:x}" for link in range(self.items)]
-        if self.shares_predecessor:
-            names = [f"{tag}_"] * self.items
-        return [it.ljust(self.name_size, "x") for it in names]
-
-    def scan(self, tag, n):
-        links = [
-            f"p:{f'{n:x}.{link:x}'.ljust(self.name_size, 'x')}@{previous}"
-            for link, previous in enumerate(self.awaited(tag, n))
-        ]
-        note = f" -- {'n' * self.note_size}" if self.note_size else ""
-        return f"MOVE {f'{tag}{n:x}'.ljust(self.id_size, 'x')} {' '.join(links)}{note}"
 
 
 def drawn_backlogs(_server):
