@@ -239,6 +239,9 @@ pub fn State.advance(
   claim if was_valid and max_steps > 0 { @made_progress(old self, result, submissions) }
 
   began = Clock.monotonic()
+
+  // A step adds one event at most, apart from gaps. Those take memory too, so they count as steps.
+  max_feed_size = Int(@feed.size) + max_steps
   var receipts = List<Receipt>()
   for steps in 0..max_steps {
     invariant if was_valid { @is_run_from(old self, receipts, submissions, capacity) }
@@ -253,10 +256,12 @@ pub fn State.advance(
       proof if was_valid {
         run_works(old self, before, self, receipts, submissions, capacity)
       }
+
+      if @feed.size >= max_feed_size { break }
     } else {
       // Recording a release takes memory, which the store may refuse unless the same change frees
       // some. The release's first step does, so a submission leaves room for one.
-      if steps > 0 and steps + 1 == max_steps { break }
+      if steps > 0 and (steps + 1 == max_steps or @feed.size >= max_feed_size) { break }
 
       receipt = match submissions.get(receipts.size) else break {
         :upload(upload) => @accept(upload, capacity)

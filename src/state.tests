@@ -169,6 +169,23 @@ test "a full backlog still takes a write-off, and a late scan" {
   expect state.order() == "b"
 }
 
+test "gaps use up a write's steps, but it still begins the release that a submission causes" {
+  var state = State {}
+  links = "p:1@x p:2@x p:3@x"
+  _ = upload(edit state, ["MOVE a {links}", "MOVE b {links}", "MOVE d p:1@c", "MOVE e p:1@c"])
+  _ = state.advance(parse_submissions(["WRITEOFF x"]), max_steps: 4, capacity: roomy)
+  expect state.order() == "a"
+
+  _ = upload(edit state, [])
+  submissions = parse_submissions(["MOVE c {links}", "MOVE f {links}", "MOVE g {links}"])
+  expect state.advance(submissions, max_steps: 4, capacity: roomy).size == 1
+  expect state.order() == "a b c d"
+
+  _ = upload(edit state, [])
+  expect state.advance(submissions[1..], max_steps: 4, capacity: roomy).size == 1
+  expect state.order() == "a b c d e f"
+}
+
 fn keeps_rules(before: State, after: State) -> Bool {
   var tx = saved_state.fake_tx("", Moment.epoch())
   saved_state.run_rules(before, after, edit tx)
