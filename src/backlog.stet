@@ -170,7 +170,11 @@ pub fn Backlog.waiting_for(self, id: ScanId, after: ScanId?, limit: Size) -> Lis
     .map(row => Upload { id: row.key(), scan: row.value().scan })
 }
 
-pub fn Backlog.has_waiter(self, id: ScanId) -> Bool { @held.count_by(it => it.awaited, id) > 0 }
+pub fn Backlog.has_waiter(self, id: ScanId) -> Bool {
+  claim result == @is_awaited(id)
+
+  @held.count_by(it => it.awaited, id) > 0
+}
 
 // Records that a scan has been delivered, or its id written off, at this position.
 pub fn Backlog.release(edit self, id: ScanId, position: Size) {

@@ -173,6 +173,28 @@ spec fn Feed.has_exact_gaps(self) -> Bool {
   }
 }
 
+// A scan's gaps come before its own event, and the parcels that it carried come after that.
+spec fn Feed.has_each_in_order(self) -> Bool {
+  every position: Int {
+    every own: Int {
+      if @events.row(position) is some(event) and @begins_at(own, event.scan) {
+        (event.gap is none or position < own) and (event.carried is none or own < position)
+      }
+    }
+  }
+}
+
+// Nothing comes between two events that have the same id.
+spec fn Feed.has_each_together(self) -> Bool {
+  every first: Int {
+    every last: Int {
+      if @events.row(first) is some(event) and @events.row(last)?.scan == some(event.scan) {
+        every between in first..last { @events.row(between)?.scan == some(event.scan) }
+      }
+    }
+  }
+}
+
 // The tables agree, and the latest scan is one that no other names.
 spec fn Feed.is_consistent(self) -> Bool {
   (every position: Int {
@@ -190,7 +212,7 @@ spec fn Feed.is_consistent(self) -> Bool {
       if @scan(id) is some(scan) { @has_event(id, none) and @is_ready_for(scan) }
     })
     and if @latest is some(latest) {
-      @scan(latest) is not none and every id: ScanId {
+      @scan(latest) is not none and @events.row(@size)?.scan == some(latest) and every id: ScanId {
         if @scan(id) is some(scan) { not scan.names(latest) }
       }
     }
@@ -198,7 +220,12 @@ spec fn Feed.is_consistent(self) -> Bool {
 
 pub spec fn Feed.is_valid(self) -> Bool {
   opaque
-  @has_causes_first() and @has_no_repeats() and @has_exact_gaps() and @is_consistent()
+  @has_causes_first()
+    and @has_no_repeats()
+    and @has_exact_gaps()
+    and @has_each_in_order()
+    and @has_each_together()
+    and @is_consistent()
 }
 
 // ## Writing
@@ -244,12 +271,13 @@ pub fn Feed.deliver(edit self, upload: Upload) {
   }
 
   claim identical(@lost, old @lost)
-  claim if (old self).is_valid() and not @is_lost(upload.id) {
+  spec was_valid = (old self).is_valid() and not (old self).is_lost(upload.id)
+  claim if was_valid {
     @is_valid() and every parcel: Item { not @has_event(upload.id, parcel) }
   }
 
   claim @extends(old self)
-  claim if (old self).is_valid() {
+  claim if was_valid {
     every item: Item {
       @container_of(item)
         == if upload.scan.handles(item) {
@@ -260,17 +288,20 @@ pub fn Feed.deliver(edit self, upload: Upload) {
     }
   }
 
-  claim if (old self).is_valid() { @is_as_latest_left_it() }
-  claim if (old self).is_valid() and (old self).has_exact_movements(none) {
-    @has_exact_movements(@latest)
-  }
+  claim if was_valid { @is_as_latest_left_it() }
+  claim if was_valid and (old self).has_exact_movements(none) { @has_exact_movements(@latest) }
 
   @delivered.insert(upload.id, upload.scan)
   @latest = upload.id
-  for gap in @gaps_of(upload.scan) { @append(Event { scan: upload.id, carried: none, gap }) }
-
+  gaps = @gaps_of(upload.scan)
+  @append_gaps(upload.id, gaps)
   @append(Event { scan: upload.id, carried: none })
-  proof if (old self).is_valid() { keeps_movements(old self, self) }
+  proof if was_valid {
+    delivery_is_valid(old self, self, upload, gaps)
+    keeps_history(old self, self, (old self).size)
+    skips_gaps(self, (old self).size, @size - 1)
+    keeps_movements(old self, self, upload.id)
+  }
 }
 
 // Adds an event for a parcel that the latest scan carried.
@@ -301,9 +332,9 @@ pub fn Feed.carry(edit self, parcel: Item) {
   }
 
   @append(Event { scan: @latest else panic("a movement was delivered"), carried: parcel })
-  proof if (old self).is_valid() {
+  proof if (old self).is_valid() and @latest is some(latest) {
     keeps_history(old self, self, (old self).size)
-    keeps_movements(old self, self)
+    keeps_movements(old self, self, latest)
   }
 }
 
@@ -328,6 +359,23 @@ pub fn Feed.write_off(edit self, request: WriteOff) {
   @lost.insert(request.id, request.note)
   @latest = none
   @append(Event { scan: request.id, carried: none })
+  proof if (old self).is_valid() {
+    keeps_history(old self, self, (old self).size)
+    keeps_movements(old self, self, request.id)
+  }
+}
+
+fn Feed.append_gaps(edit self, id: ScanId, gaps: [Gap]) {
+  claim identical(self, Feed { ..old self, size: @size, events: @events })
+  claim @adds_gaps(old self, id, gaps)
+  claim @extends(old self)
+
+  for done, gap in gaps {
+    invariant @adds_gaps(old self, id, gaps[..done])
+    invariant @extends(old self)
+
+    @append(Event { scan: id, carried: none, gap })
+  }
 }
 
 fn Feed.append(edit self, take event: Event) {
@@ -388,6 +436,14 @@ pub fn Feed.entries_after(self, position: Size, limit: Size) -> List<Entry> {
 }
 
 fn Feed.content_of(self, event: Event) -> Content {
+  claim if @is_valid() {
+    every position: Int {
+      if @events.row(position) == some(event) {
+        @holds(Entry { position, id: event.scan, content: result })
+      }
+    }
+  }
+
   scan = @delivered.get(event.scan)
     else return :lost(@lost.get(event.scan) else panic("an event's scan or write-off is kept"))
   if event.gap is some(gap) { return :gap(scan, gap) }

@@ -38,6 +38,13 @@ claim before state.State.withdraw(_, id, version) inside talk.respond {
 
 claim never uses backlog.Backlog.remove except [state.State.withdraw, state.State.advance]
 
+// An id is only written off when a client's line asks for that, with that note.
+claim before delivery.submit(submissions) inside talk.respond {
+  every submission in submissions {
+    if submission is :write_off(request) { protocol.parse returned :write_off(request) }
+  }
+}
+
 data Options is cli.Cli {
   listen: net.Address,  // where depots and consumers connect
   data: cli.File?,      // the folder that holds the queue (data by default)

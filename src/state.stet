@@ -119,7 +119,11 @@ pub fn State.acknowledge(edit self, consumer: Consumer, position: Size) -> Size 
 // ## Corrections
 
 pub fn State.status(self, id: ScanId) -> Status fails Rejection {
-  claim if @scan(id) is none and not @feed.is_lost(id) { fails :absent } else { succeeds }
+  claim if @backlog.scan(id) is none and not @feed.is_settled(id) {
+    fails :absent
+  } else {
+    succeeds
+  }
 
   // While there's work left, a scan may still be said to await one that has just been delivered.
   claim if @is_valid() and succeeds {
@@ -350,6 +354,8 @@ fn State.accept(edit self, upload: Upload, capacity: Capacity) -> Receipt {
   if status is :held(_) and @backlog.exceeds(capacity) {
     @backlog.remove(upload.id)
     prove if was_valid { @backlog.total_bytes() == (old @backlog).total_bytes() }
+    prove if was_valid { not (old @backlog).has_room_for(upload.scan, capacity) }
+    prove if was_valid { not (old self).is_verdict_on(upload.scan, :delivered) }
     return :rejected(:full)
   }
 
@@ -383,6 +389,7 @@ fn State.write_off(edit self, request: WriteOff) -> Receipt {
   if @feed.has_written_off(request.id) { return :accepted(@loss_status(request.id)) }
   if @feed.delivered_scan(request.id) is not none { return :rejected(:delivered) }
   if @backlog.held.has(request.id) { return :rejected(:conflict) }
+  prove if was_valid { @is_named(request.id) == @backlog.is_awaited(request.id) }
   if not @backlog.has_waiter(request.id) { return :rejected(:absent) }
 
   @feed.write_off(request)

@@ -72,7 +72,7 @@ spec fn State.has_no_withdrawn_scan(self) -> Bool {
 
 // The scan that has this id, whether it's delivered, held or late.
 spec fn State.scan(self, id: ScanId) -> Scan? {
-  @feed.scan(id) else @backlog.scan(id) else @late.row(id)
+  if @feed.is_lost(id) { @late.row(id) } else { @feed.scan(id) else @backlog.scan(id) }
 }
 
 spec fn State.has_taken(self, upload: Upload) -> Bool {
