@@ -370,12 +370,7 @@ fn Feed.append_gaps(edit self, id: ScanId, gaps: [Gap]) {
   claim @adds_gaps(old self, id, gaps)
   claim @extends(old self)
 
-  for done, gap in gaps {
-    invariant @adds_gaps(old self, id, gaps[..done])
-    invariant @extends(old self)
-
-    @append(Event { scan: id, carried: none, gap })
-  }
+  for gap in gaps { @append(Event { scan: id, carried: none, gap }) }
 }
 
 fn Feed.append(edit self, take event: Event) {

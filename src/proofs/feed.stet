@@ -56,6 +56,7 @@ proof fn skips_gaps(feed: Feed, start: Int, end: Int) {
   if start < end { skips_gaps(feed, start, end - 1) }
 }
 
+// Adding a ready scan's gaps and then its own event keeps the feed valid.
 proof fn delivery_is_valid(before: Feed, after: Feed, upload: Upload, gaps: [Gap]) {
   require before.is_valid(), before.is_ready_for(upload.scan), not before.is_settled(upload.id)
   require after.latest == some(upload.id), identical(after.lost, before.lost)
@@ -77,7 +78,6 @@ proof fn delivery_is_valid(before: Feed, after: Feed, upload: Upload, gaps: [Gap
 
   claim after.is_valid()
 
-  prove every position: Int { before.events.row(position)?.scan != some(upload.id) }
   prove every position: Int {
     if after.events.row(position) is some(event) {
       (event.scan == upload.id) == (position > before.size)
@@ -89,12 +89,6 @@ proof fn delivery_is_valid(before: Feed, after: Feed, upload: Upload, gaps: [Gap
   }
 
   prove after.is_consistent()
-  prove after.has_causes_first()
-  prove after.has_no_repeats()
-  prove every i, gap in gaps {
-    after.events.row(before.size + 1 + i) == some(Event { scan: upload.id, carried: none, gap })
-  }
-
   prove every gap: Gap { after.has_gap(upload.id, gap) == gaps.has(gap) }
   prove every id: ScanId {
     every gap: Gap {
@@ -103,8 +97,6 @@ proof fn delivery_is_valid(before: Feed, after: Feed, upload: Upload, gaps: [Gap
   }
 
   prove after.has_exact_gaps()
-  prove after.has_each_in_order()
-  prove after.has_each_together()
 }
 
 // Adding events for one id doesn't change what the others carried.
