@@ -3,7 +3,7 @@
 Depots upload scans late and out of order. This TCP server holds each scan until the scans that it
 names have been delivered, turns a container's movement into an event for every parcel inside it,
 and keeps one ordered feed for tracking consumers. It also lists the missing scans that hold back
-the most parcels.
+the most parcels, and lets an operator write off one that never comes.
 
     stet build
     tmp/main --listen 127.0.0.1:7000 --data data
@@ -63,6 +63,7 @@ The reply comes once the scan is on disk. Sending the same scan again is always 
 | `OK held ID ...` | It's waiting for these predecessors. |
 | `OK aside into_itself` | It's set aside, since it packs a container into that same container. |
 | `OK aside into_own_contents` | It's set aside, since it packs a container into one that's inside it. |
+| `OK late` | Its id has been written off. It's kept, but it will never be delivered. |
 
 ### Consumers
 
@@ -74,6 +75,13 @@ The reply comes once the scan is on disk. Sending the same scan again is always 
 An event is `position id ACTION item [container] [-- note]`. Each delivered scan has one of its own.
 A container's `MOVE` is followed by a `CARRY parcel container` for each parcel inside it.
 
+Two more events come of write-offs:
+
+- `position id LOST [-- note]` says that an operator has given up on that scan, with their note.
+- `position id GAP item lost-id [-- note]` says that the scan names a written-off id for that item. It
+  has the scan's id and note. A scan's gaps come directly before its own event, in the order that it
+  names them, with one for each pair of item and lost id. A container's gap gives its parcels no events.
+
 ### Operators
 
 | Request | Reply |
@@ -81,8 +89,10 @@ A container's `MOVE` is followed by a `CARRY parcel container` for each parcel i
 | `MISSING limit` | Lists `id parcels cause` for what holds back the most parcels. The cause is `missing`, `aside`, or `circular` for scans that wait for each other. |
 | `ASIDE limit [after-id]` | Lists `id reason PACK item container [-- note]` for the scans set aside, by id. |
 | `WAITING id limit [after-id]` | Lists the held scans that directly await `id`, by their own ids. Each is the line that would upload it. |
-| `STATUS id` | One of the depots' replies above. |
+| `LATE limit [after-id]` | Lists the late scans in the same way. |
+| `STATUS id` | One of the depots' replies above, or `OK lost` for a written-off id whose scan hasn't come. |
 | `WITHDRAW id [version]` | Drops an undelivered scan, so that a correction can take its id. The version is 1 by default. |
+| `WRITEOFF id [-- note]` | Gives up on an id that has no scan and that a held scan awaits. The reply is `OK lost`, once that's on disk. |
 
 The scans accepted under an id are its versions, numbered from 1, and repeats and refused uploads
 don't count. A withdrawal only takes the version that it names, so sending it again is always safe.
@@ -90,7 +100,33 @@ don't count. A withdrawal only takes the version that it names, so sending it ag
 A withdrawn scan is refused for good, so a depot's retry can't bring it back. A scan that's set aside
 isn't judged again. To have it judged again, withdraw it and send it with a different note.
 
-If a scan is lost for good, upload a substitute under its id.
+### Lost scans
+
+If a scan is lost for good, see what awaits it with `WAITING`, and write it off. Its id then counts as
+a delivered predecessor, both for the scans that are held and for those sent later. That works even
+when the backlog is full, and for a withdrawn id that has no correction.
+
+    > MOVE york-3 p:300@hull-1 -- arrived in York
+    OK held hull-1
+    > WAITING hull-1 10
+    OK 1
+    MOVE york-3 p:300@hull-1 -- arrived in York
+    > WRITEOFF hull-1 -- scanner broke
+    OK lost
+    > READ web 100
+    OK 3
+    6 hull-1 LOST -- scanner broke
+    7 york-3 GAP p:300 hull-1 -- arrived in York
+    8 york-3 MOVE p:300 -- arrived in York
+
+**A write-off can leave a parcel in the wrong container, or deliver its scans out of order,** since the
+server can't know what the lost scan did or what it followed. **Write off the oldest lost scan first,**
+so that the scans which it holds back are delivered before those that a later one holds back.
+
+A write-off is final, and another one changes nothing and answers as `STATUS` does. If the scan turns
+up, it's too late for the feed, since what followed it may be there already. It gets `OK late` and is
+kept for good, but it has no events, packs and unpacks nothing, awaits nothing and takes none of the
+backlog's room. To have it delivered after all, find it with `LATE` and send it under a new id.
 
 ### Errors
 
@@ -98,11 +134,12 @@ If a scan is lost for good, upload a substitute under its id.
 |-|-|
 | `bad` | An argument is missing, malformed or out of range. |
 | `withdrawn` | That scan has been withdrawn, whatever has its id now. |
-| `conflict` | A different scan has that id. |
-| `absent`, `delivered` | There's no such scan, or it's too late to withdraw it. |
+| `conflict` | A different scan has that id, or the id to write off has a scan that's held or aside. |
+| `absent` | There's no such scan, or nothing awaits the id to write off. |
+| `delivered` | The scan has been delivered, so it can't be withdrawn or written off. `WITHDRAW` also gets this for a written-off id. |
 | `version N` | The id's scan is version N, and not the one that `WITHDRAW` named. |
 | `ahead` | That position is past the end of the feed. |
-| `full` | There's no room for another held scan or consumer. A scan that can be delivered is still taken. |
+| `full` | There's no room for another held scan or consumer. A scan that's late or can be delivered is still taken. |
 | `busy` | `MISSING` took over a minute, there's too little memory for this listing, or there's no room for this connection. A shorter listing may work, except for `MISSING`. |
 | `unknown`, `long` | The line isn't a command, or is over 4,096 bytes. The connection closes. |
 | `down` | The store failed, or the disk or memory is full. The connection closes. Send again whatever wasn't answered. |
@@ -110,7 +147,7 @@ If a scan is lost for good, upload a substitute under its id.
 ### Limits
 
 Ids, item names and consumer names have 1 to 64 letters, digits, `.`, `_` or `-`, and don't begin
-with `-`. A scan names up to 16 items, and its note has up to 256 bytes of printable UTF-8. A
+with `-`. A scan names up to 16 items, and a note has up to 256 bytes of printable UTF-8. A
 listing has up to 1,000 lines, and a read waits up to 60 seconds. There's room for 10,000 consumers.
 
 **There's room for a million undelivered scans, or for a quarter of the memory limit if they reach
@@ -130,9 +167,10 @@ back under. While it fills memory, `MISSING` may be `busy`, and a new consumer o
 container may get `ERR down`. Don't lower the limit so far that the data takes nearly nine tenths of
 it, or connections are reset with no reply until you raise it again.
 
-The contents of containers are kept in memory too, and have no limit of their own. The feed and the
-delivered and withdrawn scans are on disk, and are never removed. Their caches can take half of a
-small limit, so with 64M and over five million events, `MISSING` may be `busy` for a full backlog.
+The contents of containers are kept in memory too, and have no limit of their own. The feed, the
+write-offs and the delivered, withdrawn and late scans are on disk, and are never removed. Their caches
+can take half of a small limit, so with 64M and over five million events, `MISSING` may be `busy` for a
+full backlog.
 
 `MISSING` takes a few seconds at a million scans, but much longer if many missing scans lead to one
 very long chain of held scans, and each also holds back a parcel that's outside it. With 300,000
@@ -140,27 +178,37 @@ bags waiting to board one ship, each for a scan of its own, it takes most of its
 
 ## How sure is it?
 
-**Proved,** of the stored data after any sequence of requests, starting from an empty queue:
+**Proved,** of the stored data after any sequence of requests, starting from an empty queue. Here, a
+written-off id counts as a delivered predecessor.
 
 - An event comes after every event of each predecessor that its scan names, and no event is repeated.
+  For a predecessor that was written off, that's its one `LOST` event.
+- Nothing comes between one scan's events. Its gaps come first, and then its own.
+- A delivered scan has exactly one `GAP` for each pair of item and written-off predecessor that it
+  names. There are no other gaps.
+- An id is written off exactly when a `WRITEOFF` names it while it has no scan and a held scan names
+  it, and each refusal has the right reason. A write-off is final, and itself changes no held or
+  delivered scan, and nothing about what's inside what.
+- A late scan is kept for good and never gets an event. Taking one changes nothing else.
 - Every movement in the feed, apart from one that's still being written, has exactly one event for
   each parcel that was inside its container, at any depth, and none for anything else. What was
   inside is what the `PACK` and `UNPACK` events before it say.
 - No container is inside itself. A scan is set aside only if its predecessors have been delivered
   and it would cause that, and it's given the right one of the two reasons.
-- An upload is rejected exactly when it has been withdrawn, or another scan has its id, or it's new
-  and can't be delivered and the backlog has no room for it. An accepted one stays held or delivered
-  until a `WITHDRAW` names its id and version, which only works on one that's undelivered.
-- A withdrawn scan is never held or delivered again.
-- An upload or a withdrawal that has taken effect has none if it's sent again, whatever came between.
+- An upload is rejected exactly when it has been withdrawn, or another scan has its id, or it's new,
+  isn't late and can't be delivered, and the backlog has no room for it. An accepted one is kept until
+  a `WITHDRAW` names its id and version, which only works on one that's held or aside.
+- A withdrawn scan is never held, delivered or kept as late.
+- An upload, a withdrawal or a write-off that has taken effect has none if it's sent again, whatever
+  came between.
 - No upload or release takes the backlog past its limits, or further past them than it was.
-- Each upload's answer, even a repeat's, is true at a moment during the write that takes it. A later
-  scan in the same write may release one that was answered with `held`.
+- The answer to each upload or write-off, even a repeat, is true at a moment during the write that
+  takes it. A later scan in the same write may release one that was answered with `held`.
 - `STATUS` is true, and names every undelivered predecessor. While a large movement or release is
   being written, it may also name one that has been delivered.
-- Each write for uploads or unfinished work takes an upload, or leaves less work than it found, or
-  has nothing to do. Once there's none left, no scan is waiting whose predecessors have all been
-  delivered.
+- Each write for uploads, write-offs or unfinished work takes an upload or a write-off, or leaves less
+  work than it found, or has nothing to do. Once there's none left, no scan is waiting whose
+  predecessors have all been delivered.
 - No event is changed or removed.
 - `READ` gives the events that follow the consumer's position, in order and with none skipped, up
   to its limit or the end of the feed.
@@ -173,8 +221,9 @@ bags waiting to board one ship, each for a scan of its own, it takes most of its
 The proofs take the store's word for how its tables work, and say nothing of a request that panics.
 They're about the functions in src/state.stet that make each change and work out each answer, in the
 terms that src/state_terms.stet defines. The compiler checks that the store is written in just three
-places: for uploads and unfinished work, for `ACK` and for `WITHDRAW`. The proofs take as given the
-few lines of src/scan.stet that say which link is a scan's item, and which labels are parcels.
+places: for uploads, write-offs and unfinished work, for `ACK` and for `WITHDRAW`. The proofs take as
+given the few lines of src/scan.stet that say which link is a scan's item, and which labels are
+parcels.
 
 **Also checked at every write:** that no event is changed or removed, and that no consumer moves
 back or past the end of the feed.
@@ -185,7 +234,7 @@ back or past the end of the feed.
   the limits.
 - The parcel counts in `MISSING`, which blockers make a list that's cut short, and which scans are
   `circular`.
-- The `ASIDE` and `WAITING` lists.
+- The `ASIDE`, `WAITING` and `LATE` lists, and the order of one scan's gaps.
 - That the server goes on writing until its work is finished, and wakes a `READ` that's waiting.
 - How many bytes a scan counts as, and that the backlog's limits leave enough memory to rank it and
   to release it.
@@ -194,7 +243,7 @@ back or past the end of the feed.
 - That a long piece of work lets other writers and a shutdown have their turn, how long `MISSING`
   takes, and the answers when memory or connections run out.
 
-The tests compare the queue with a plain model on random scans, asking and withdrawing between any
-two steps of its work, and run the server with simulated faults and races. The scripts in test/ run
-the built program with large backlogs and with little memory, and slow/largest.sh does so at the
-limit of a million.
+The tests compare the queue with a plain model on random scans and write-offs, asking and withdrawing
+between any two steps of its work, and run the server with simulated faults and races. The scripts in
+test/ run the built program with large backlogs and with little memory, and slow/largest.sh does so at
+the limit of a million.
