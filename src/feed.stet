@@ -232,14 +232,18 @@ pub spec fn Feed.is_valid(self) -> Bool {
 
 pub fn Feed.delivered_scan(self, id: ScanId) -> Scan? { @delivered.get(id) }
 
-pub fn Feed.has_written_off(self, id: ScanId) -> Bool { @lost.has(id) }
+pub fn Feed.has_written_off(self, id: ScanId) -> Bool {
+  claim result == @is_lost(id)
+
+  @lost.size() > 0 and @lost.has(id)  // The size is much quicker to find than a row.
+}
 
 pub fn Feed.undelivered_predecessors(self, scan: Scan) -> List<ScanId> {
   claim @lacks_exactly(scan, result)
 
   var undelivered = List<ScanId>()
   for link in scan.links {
-    if link.previous is some(id) and not @delivered.has(id) and not @lost.has(id) {
+    if link.previous is some(id) and not @delivered.has(id) and not @has_written_off(id) {
       undelivered.push_unique(id)
     }
   }
@@ -254,7 +258,7 @@ fn Feed.gaps_of(self, scan: Scan) -> List<Gap> {
 
   var gaps = List<Gap>()
   for link in scan.links {
-    if link.previous is some(id) and @lost.has(id) {
+    if link.previous is some(id) and @has_written_off(id) {
       gaps.push_unique(Gap { item: link.item, lost: id })
     }
   }
