@@ -351,11 +351,11 @@ fn State.accept(edit self, upload: Upload, capacity: Capacity) -> Receipt {
 
   // A full backlog never keeps out a scan that can be delivered, since only those can empty it.
   status = @place(upload)
+  proof has_one_verdict(old self, upload.scan, status)
   if status is :held(_) and @backlog.exceeds(capacity) {
     @backlog.remove(upload.id)
     prove if was_valid { @backlog.total_bytes() == (old @backlog).total_bytes() }
     prove if was_valid { not (old @backlog).has_room_for(upload.scan, capacity) }
-    prove if was_valid { not (old self).is_verdict_on(upload.scan, :delivered) }
     return :rejected(:full)
   }
 

@@ -1,4 +1,4 @@
-// Lemmas that carry the claims of `State.advance` from each step to the next.
+// Lemmas for `State.advance`. Most carry its claims from each step to the next.
 part of state
 
 spec fn State.is_run_from(
@@ -58,4 +58,12 @@ proof fn run_accepts(
   claim after.is_run_from(start, receipts + [receipt], submissions, capacity)
 
   keeps_moments(start, before, after)
+}
+
+// A scan that has to be held can't also be due for delivery.
+proof fn has_one_verdict(state: State, scan: Scan, status: Status) {
+  require state.is_verdict_on(scan, status)
+  claim state.is_verdict_on(scan, :delivered) == (status is :delivered)
+
+  if status is :held(:awaits(ids)) { prove state.feed.lacks(scan, ids[0]) }
 }
