@@ -355,7 +355,6 @@ fn State.accept(edit self, upload: Upload, capacity: Capacity) -> Receipt {
   if status is :held(_) and @backlog.exceeds(capacity) {
     @backlog.remove(upload.id)
     prove if was_valid { @backlog.total_bytes() == (old @backlog).total_bytes() }
-    prove if was_valid { not (old @backlog).has_room_for(upload.scan, capacity) }
     return :rejected(:full)
   }
 

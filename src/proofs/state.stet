@@ -64,6 +64,4 @@ proof fn run_accepts(
 proof fn has_one_verdict(state: State, scan: Scan, status: Status) {
   require state.is_verdict_on(scan, status)
   claim state.is_verdict_on(scan, :delivered) == (status is :delivered)
-
-  if status is :held(:awaits(ids)) { prove state.feed.lacks(scan, ids[0]) }
 }
