@@ -60,18 +60,31 @@ def widest_scans(server):
     check_release(Client(), root, held)
 
 
-def saved_over_limit(server, scan, count):
-    """So is one that was saved with more room, and that leaves the store no memory to grow."""
-    held = [scan(n) for n in range(count)]
+def save_and_shrink(server, held):
+    """Holds the scans, and restarts the server in 64M. Returns the id that they all await."""
     assert Client().ask_all(["MOVE first p:1@-", "ACK web 1"]) == ["OK delivered", "OK 1"]
     [reply] = set(Client().ask_all(held))
-    lost = reply.removeprefix("OK held ")
     server.restart(STET_MEMORY="64M")
-    client = Client()
-    assert client.ask(scan(count)) == "ERR full"
+    return reply.removeprefix("OK held ")
+
+
+def saved_over_limit(server):
+    """So is one that was saved with more room."""
+    held = [noted_scan(n) for n in range(150_000)]
+    lost, client = save_and_shrink(server, held), Client()
+    assert client.ask(noted_scan(len(held))) == "ERR full"
     assert client.ask_all([f"WRITEOFF {lost}"] * 2) == ["OK lost"] * 2
     assert client.ask(f"MOVE {lost} p:1@never") == "OK late"
     check_release(client, lost, held)
+
+
+def saved_without_memory(server):
+    """This one takes about 84% of memory, so an upload may get ERR down until it's released."""
+    held = [Shape(16, 64, 64, 256, shares_predecessor=True).scan("A", n) for n in range(15_000)]
+    lost, client = save_and_shrink(server, held), Client()
+    assert client.ask_all([f"WRITEOFF {lost}"] * 2) == ["OK lost"] * 2
+    check_release(client, lost, held)
+    assert client.ask(f"MOVE {lost} p:1@never") == "OK late"
 
 
 def many_late_scans(_server):
@@ -103,13 +116,10 @@ def main():
     for check, limit in [
         (during_a_movement, "4G"), (many_waiting, "4G"),
         (widest_scans, "64M"), (many_late_scans, "64M"),
+        (saved_over_limit, "4G"), (saved_without_memory, "4G"),
     ]:
         with Server(check.__name__, STET_MEMORY=limit) as server, timed(check.__name__):
             check(server)
-    wide = Shape(16, 64, 64, 256, shares_predecessor=True)
-    for scan, count in [(noted_scan, 150_000), (lambda n: wide.scan("A", n), 15_000)]:
-        with Server(f"lost{count}", STET_MEMORY="4G") as server, timed("saved_over_limit"):
-            saved_over_limit(server, scan, count)
 
 
 main()
