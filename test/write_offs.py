@@ -118,7 +118,8 @@ def main():
         (widest_scans, "64M"), (many_late_scans, "64M"),
         (saved_over_limit, "4G"), (saved_without_memory, "4G"),
     ]:
-        with Server(check.__name__, STET_MEMORY=limit) as server, timed(check.__name__):
+        data = f"write_offs.{check.__name__}"  # slow/largest.sh runs every script in one folder.
+        with Server(data, STET_MEMORY=limit) as server, timed(check.__name__):
             check(server)
 
 
