@@ -21,6 +21,8 @@ None.
 11. A delivered scan has exactly one `GAP` for each pair of item and written-off predecessor that it
     names, and no other. They come directly before its own event.
 12. A late scan is never lost, and never changes the feed or what's inside what.
+13. A delivered `LIFT` leaves its item directly inside what directly held its container just before,
+    or in no container if nothing did. It changes what directly holds no other item.
 
 ## Other rules that a user would notice
 - A scan that's set aside doesn't release the scans that name it. They wait until someone withdraws
@@ -39,12 +41,16 @@ None.
   scan awaits an id that has just been delivered or written off.
 - The contents of containers get no limit, so they can fill memory. A write that adds to it then gets
   `ERR down`, even one that's part of a release.
-- Nesting has no greatest depth. Packing a container that isn't empty takes time in proportion to the
-  depth, about 0.2 s at a million, and uploads wait for it.
+- Nesting has no greatest depth. Packing or lifting a container that isn't empty takes time in
+  proportion to the depth, about 0.2 s at a million, and uploads wait for it.
 - A consumer can't be removed, so once 10,000 names have been used, no new one can acknowledge.
 - Anyone who can reach the port may do anything.
 - Packing an item takes it out of any container that it was in. Unpacking leaves it in none, even
   if its bag is inside a truck, or it was recorded in another bag.
+- A `LIFT` that would put a container inside itself is set aside, by rule 3. The reason is
+  `into_itself` if its item directly holds its container, and `into_own_contents` if it does so
+  further out.
+- A `LIFT` of a container out of itself is delivered, and leaves it where it was.
 - A movement doesn't change what's inside what, so a bag that's scanned inside a truck stays there.
 - Only a movement gives events to a container's parcels. Nested containers don't get any.
 - A scan is judged when its predecessors have been delivered, so a held scan may be set aside later.
