@@ -51,6 +51,10 @@ fn World.apply(edit self, scan: Scan) -> List<Item> {
     :move => return @parcels_in(item)
     :pack => @places[item] = scan.links[1].item
     :unpack => _ = @places.swap_remove(item)
+    :lift => match @places.get(scan.links[1].item) {
+      some(outer) => @places[item] = outer
+      none => _ = @places.swap_remove(item)
+    }
   }
 
   []

@@ -120,6 +120,14 @@ pub fn Nesting.unpack(edit self, item: Item) {
   proof makes_no_loop(old self, self, item)
 }
 
+// Puts `item` into whatever directly holds `container`, if anything does, or returns why it can't.
+// Otherwise it leaves `item` in no container.
+pub fn Nesting.lift(edit self, item: Item, container: Item) -> Refusal? {
+  if @containers.get(container) is some(outer) { return @pack(item, outer) }
+  @unpack(item)
+  none
+}
+
 // ## Contents
 
 pub fn Nesting.directly_inside(self, container: Item) -> List<Item> {

@@ -28,6 +28,7 @@ pub fn parse(line: [u8]) -> Request {
     ("MOVE", _) => :upload(parse_upload(:move, arguments))
     ("PACK", _) => :upload(parse_upload(:pack, arguments))
     ("UNPACK", _) => :upload(parse_upload(:unpack, arguments))
+    ("LIFT", _) => :upload(parse_upload(:lift, arguments))
     ("READ", [name, limit]) => :read_feed(parse_consumer(name), parse_limit(limit), 0s)
     ("READ", [name, limit, seconds]) =>
       :read_feed(parse_consumer(name), parse_limit(limit), parse_wait(seconds))
@@ -49,7 +50,7 @@ pub fn parse(line: [u8]) -> Request {
 }
 
 fn is_command(word: Str) -> Bool {
-  word is "MOVE" | "PACK" | "UNPACK" | "READ" | "ACK"
+  word is "MOVE" | "PACK" | "UNPACK" | "LIFT" | "READ" | "ACK"
     or word is "STATUS" | "ASIDE" | "WAITING" | "LATE" | "MISSING" | "WITHDRAW" | "WRITEOFF"
 }
 

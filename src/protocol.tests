@@ -9,8 +9,8 @@ test "a malformed scan is rejected" {
   expect parse("MOVE {arguments}") fails :bad
 }
 
-test "packing and unpacking name a container" {
-  command = each("PACK", "UNPACK")
+test "packing, unpacking and lifting name a container" {
+  command = each("PACK", "UNPACK", "LIFT")
   expect parse("{command} s1 p:1@- c:bag@-") succeeds
   expect parse("{command} s1 p:1@-") fails :bad
   expect parse("{command} s1 c:bag@- p:1@-") fails :bad

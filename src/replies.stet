@@ -69,6 +69,7 @@ fn describe(scan: Scan) -> Text {
     :move => "MOVE {scan.item()}"
     :pack => "PACK {scan.item()} {scan.container()}"
     :unpack => "UNPACK {scan.item()} {scan.container()}"
+    :lift => "LIFT {scan.item()} {scan.container()}"
   }
 }
 

@@ -15,10 +15,10 @@ pub type Note = Text where it.size <= 256 and not it.chars.any(c => c.is_unsafe_
 // An item that a scan touches, and the scan behind its previous event, unless this is its first.
 pub data Link { item: Item, previous: ScanId? }
 
-pub type Action = move | pack | unpack
+pub type Action = move | pack | unpack | lift
 
-// The first link is the item that's moved, packed or unpacked. Unless it's moved, the second is the
-// container that it enters or leaves. Any others only add predecessors.
+// The first link is the item that's moved, packed, unpacked or lifted. Unless it's moved, the
+// second is the container that it enters or leaves. Any others only add predecessors.
 pub data Scan { action: Action, links: List<Link>, note: Note } where suits(action, links)
 
 pub data Upload { id: ScanId, scan: Scan }
@@ -32,7 +32,7 @@ pub type Submission = upload(Upload) | write_off(WriteOff)
 pub fn suits(action: Action, links: [Link]) -> Bool {
   match action {
     :move => 1 <= links.size <= max_links
-    :pack | :unpack => 2 <= links.size <= max_links and is_container(links[1].item)
+    :pack | :unpack | :lift => 2 <= links.size <= max_links and is_container(links[1].item)
   }
 }
 

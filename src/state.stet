@@ -458,6 +458,7 @@ fn State.apply(edit self, scan: Scan) -> Refusal? {
   match scan.action {
     :pack => return @nesting.pack(scan.item(), scan.container())
     :unpack => @nesting.unpack(scan.item())
+    :lift => return @nesting.lift(scan.item(), scan.container())
     :move => if is_container(scan.item()) {
       @movement = Movement { container: scan.item(), reached: scan.item() }
     }
