@@ -789,6 +789,24 @@ test "a container that's lifted out of itself stays where it was" {
   })
 }
 
+test "a lift that races with its bag's change of vehicle goes by their order in the feed" {
+  with_server(() => {
+    deliver("depot", ["PACK a c:bag@- c:van@-"])
+    scans = ["LIFT b p:1@- c:bag@a", "PACK c c:bag@a c:truck@-"]
+    _ = simulate(only: [], () => tasks.map_index(2, i => deliver("client-{i}", [scans[i]])))
+    deliver("depot", ["MOVE v c:van@a", "MOVE t c:truck@c"])
+
+    order = send("web", "ACK web 1\nREAD web 2").lines()[2..].join("\n")
+    movements = send("web", "ACK web 3\nREAD web 9").lines()[2..].join("\n")
+    if order == "2 b LIFT p:1 c:bag\n3 c PACK c:bag c:truck" {
+      expect movements == "4 v MOVE c:van\n5 v CARRY p:1 c:van\n6 t MOVE c:truck"
+    } else {
+      expect order == "2 c PACK c:bag c:truck\n3 b LIFT p:1 c:bag"
+      expect movements == "4 v MOVE c:van\n5 t MOVE c:truck\n6 t CARRY p:1 c:truck"
+    }
+  })
+}
+
 // ## Failures
 
 // This runs many times, each with a different fault inside `simulate`: a crash, a power loss, a
@@ -853,6 +871,27 @@ test "whatever fails, a confirmed late scan is kept" {
     expect after == "OK late\nOK 1\nMOVE x p:1@-"
       or (after == "OK lost\nOK 0" and reply != "OK late")
     expect_feed(["1 x LOST", "2 b GAP p:1 x", "3 b MOVE p:1"])
+  })
+}
+
+test "whatever fails, a confirmed lift is kept, and a retry doesn't lift its parcel again" {
+  with_server(() => {
+    deliver("york", ["PACK a p:1@- c:bag@-", "PACK b c:bag@a c:truck@-"])
+    expect send("york", "UNPACK d c:bag@c c:truck@b") == "OK held c"
+    reply = simulate(() => send("leeds", "LIFT c p:1@a c:bag@b"))
+
+    after = send("desk", "STATUS c")
+    expect after == "OK delivered" or (after == "ERR absent" and reply != "OK delivered")
+
+    deliver("leeds again", ["LIFT c p:1@a c:bag@b", "MOVE e c:truck@d"])
+    expect_feed([
+      "1 a PACK p:1 c:bag",
+      "2 b PACK c:bag c:truck",
+      "3 c LIFT p:1 c:bag",
+      "4 d UNPACK c:bag c:truck",
+      "5 e MOVE c:truck",
+      "6 e CARRY p:1 c:truck",
+    ])
   })
 }
 

@@ -16,9 +16,10 @@ fn pick(edit rng: Rng, items: [Item]) -> Item { items[rng.below(items.size)] }
 // An action, and the one or two items that it's about.
 fn random_action(edit rng: Rng) -> (Action, List<Item>) {
   item = pick(edit rng, containers + parcels)
-  match rng.below(6) {
+  match rng.below(8) {
     0 | 1 => (:move, [item])
     2 => (:unpack, [item, pick(edit rng, containers)])
+    3 => (:lift, [item, pick(edit rng, containers)])
     else => (:pack, [item, pick(edit rng, containers)])
   }
 }
@@ -39,10 +40,21 @@ fn World.parcels_in(self, container: Item) -> List<Item> {
   parcels.filter(parcel => @around(parcel).has(container))
 }
 
-fn World.is_impossible(self, scan: Scan) -> Bool {
-  items = scan.links.map(link => link.item)
-  scan.action is :pack and (items[0] == items[1] or @around(items[1]).has(items[0]))
+// The containers that the scan would put its item in, from the inside out.
+fn World.entered_by(self, scan: Scan) -> List<Item> {
+  match scan.action {
+    :move | :unpack => []
+    :pack => [scan.links[1].item] + @around(scan.links[1].item)
+    :lift => @around(scan.links[1].item)
+  }
 }
+
+fn World.refusal(self, scan: Scan) -> Refusal? {
+  level = try @entered_by(scan).find(scan.links[0].item)
+  if level == 0 { :into_itself } else { :into_own_contents }
+}
+
+fn World.is_impossible(self, scan: Scan) -> Bool { @refusal(scan) is not none }
 
 // Returns the parcels that the scan carries.
 fn World.apply(edit self, scan: Scan) -> List<Item> {
@@ -65,6 +77,7 @@ type Auditor {
   world: World = World {},
   waiting: Map<ScanId, Scan> = Map(),
   aside: Map<ScanId, Scan> = Map(),
+  reasons: Map<ScanId, Refusal> = Map(),  // why each id's scan was last set aside
   delivered: List<ScanId> = [],
   withdrawn: List<Upload> = [],
   lost: Map<ScanId, Note> = Map(),
@@ -123,14 +136,19 @@ fn Auditor.check_step(edit self, state: State) {
   for (id, _) in state.backlog.set_aside(none, 100) {
     if @aside.has(id) { continue }
     scan = @waiting.swap_remove(id) else panic("it set aside a scan that wasn't waiting")
-    expect @is_ready(scan) and @world.is_impossible(scan)
+    expect @is_ready(scan)
+    @reasons[id] = @world.refusal(scan) else panic("it set aside a scan that was possible")
     @aside[id] = scan
+  }
+
+  for container in containers {
+    expect state.nesting.directly_inside(container).sorted()
+      == @world.places.filter((_, place) => place == container).keys().sorted()
   }
 }
 
 fn Auditor.refusal(self, id: ScanId) -> Refusal? {
-  scan = try @aside.get(id)
-  if scan.links[0].item == scan.links[1].item { :into_itself } else { :into_own_contents }
+  if @aside.has(id) { @reasons.get(id) } else { none }
 }
 
 fn Auditor.status(self, id: ScanId) -> Status? {
