@@ -73,7 +73,7 @@ pub spec fn Feed.container_after(self, count: Int, item: Item) -> Item? {
   if @events.row(count) is some(Event { scan: id, carried: none, gap: none })
       and @scan(id) is some(scan)
       and scan.handles(item) {
-    scan.destination()
+    scan.destination(outer: @container_after(count - 1, scan.container()))
   } else {
     @container_after(count - 1, item)
   }
@@ -285,7 +285,7 @@ pub fn Feed.deliver(edit self, upload: Upload) {
     every item: Item {
       @container_of(item)
         == if upload.scan.handles(item) {
-          upload.scan.destination()
+          upload.scan.destination(outer: (old self).container_of(upload.scan.container()))
         } else {
           (old self).container_of(item)
         }

@@ -120,12 +120,34 @@ pub fn Nesting.unpack(edit self, item: Item) {
   proof makes_no_loop(old self, self, item)
 }
 
-// Puts `item` into whatever directly holds `container`, if anything does, or returns why it can't.
-// Otherwise it leaves `item` in no container.
+// Puts `item` into whatever directly holds `container`, or returns why it can't. If nothing holds
+// `container`, it leaves `item` in none.
 pub fn Nesting.lift(edit self, item: Item, container: Item) -> Refusal? {
-  if @containers.get(container) is some(outer) { return @pack(item, outer) }
-  @unpack(item)
-  none
+  claim (result is not none) == (old self).encloses(item, container)
+  claim (result is some(:into_itself)) == ((old self).container_of(container) == some(item))
+  claim if result is not none { identical(self, old self) }
+  claim if result is none {
+    @container_of(item) == (old self).container_of(container) and @differs_only_at(old self, item)
+  }
+
+  claim if (old self).has_no_loops() { @has_no_loops() }
+
+  // A parcel never drops off a truck or a ship that its bag is on.
+  claim if result is none {
+    every around: Item {
+      if (old self).encloses(around, container) { @encloses(around, item) }
+    }
+  }
+
+  outer = @containers.get(container) else {
+    @unpack(item)
+    return none
+  }
+
+  proof one_level(self, outer, item)
+  refusal = @pack(item, outer)
+  proof if refusal is none { stays_within(old self, self, item, outer) }
+  refusal
 }
 
 // ## Contents

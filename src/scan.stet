@@ -51,14 +51,19 @@ pub spec fn Scan.names(self, id: ScanId) -> Bool {
 
 pub spec fn Scan.moves_container(self) -> Bool { @action is :move and is_container(@links[0].item) }
 
-// Whether the scan packs or unpacks `item`.
+// Whether the scan packs, unpacks or lifts `item`.
 pub spec fn Scan.handles(self, item: Item) -> Bool {
   @action is not :move and @links[0].item == item
 }
 
-// The container that a scan leaves the item that it handles in.
-pub spec fn Scan.destination(self) -> Item? {
-  if @action is :pack { @links[1].item } else { none }
+// The container that a scan leaves the item that it handles in. `outer` is what directly held the
+// scan's own container just before.
+pub spec fn Scan.destination(self, outer: Item?) -> Item? {
+  match @action {
+    :pack => @links[1].item
+    :lift => outer
+    :move | :unpack => none
+  }
 }
 
 pub fn is_parcel(label: Str) -> Bool { label.starts_with("p:") }

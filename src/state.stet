@@ -440,6 +440,7 @@ fn State.place(edit self, upload: Upload) -> Status {
   claim @nesting.container_of(item) == match (result, upload.scan.action) {
     (:delivered, :pack) => some(upload.scan.container())
     (:delivered, :unpack) => none
+    (:delivered, :lift) => (old @nesting).container_of(upload.scan.container())
     else => (old @nesting).container_of(item)
   }
 
@@ -455,6 +456,27 @@ fn State.place(edit self, upload: Upload) -> Status {
 }
 
 fn State.apply(edit self, scan: Scan) -> Refusal? {
+  claim result == (old self).refusal_of(scan)
+  claim if result is not none { identical(self, old self) }
+  claim identical(self, State { ..old self, nesting: @nesting, movement: @movement })
+  claim if (old @nesting).has_no_loops() { @nesting.has_no_loops() }
+
+  spec item = scan.item()
+  claim @nesting.differs_only_at(old @nesting, item)
+  claim @nesting.container_of(item)
+    == if result is none and scan.handles(item) {
+      scan.destination(outer: (old @nesting).container_of(scan.container()))
+    } else {
+      (old @nesting).container_of(item)
+    }
+
+  claim @movement
+    == if scan.moves_container() {
+      some(Movement { container: item, reached: item })
+    } else {
+      old @movement
+    }
+
   match scan.action {
     :pack => return @nesting.pack(scan.item(), scan.container())
     :unpack => @nesting.unpack(scan.item())

@@ -81,9 +81,14 @@ spec fn State.has_taken(self, upload: Upload) -> Bool {
 
 // How the scan would put a container inside itself, if it were delivered now.
 spec fn State.refusal_of(self, scan: Scan) -> Refusal? {
-  if scan.action is not :pack { return none }
-  if scan.container() == scan.item() { return :into_itself }
-  if @nesting.encloses(scan.item(), scan.container()) { :into_own_contents } else { none }
+  entered = match scan.action {
+    :pack => scan.container()
+    :lift => try @nesting.container_of(scan.container())
+    :move | :unpack => return none
+  }
+
+  if entered == scan.item() { return :into_itself }
+  if @nesting.encloses(scan.item(), entered) { :into_own_contents } else { none }
 }
 
 // Whether this is what has to become of a scan that's looked at now.

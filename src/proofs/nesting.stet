@@ -98,3 +98,38 @@ proof fn was_within_by_levels(
     was_within_by_levels(before, after, moved, container, outer, levels - 1)
   }
 }
+
+// Moving something that `item` isn't within leaves `item` within all that it was.
+proof fn stays_within(before: Nesting, after: Nesting, moved: Item, item: Item) {
+  require after.differs_only_at(before, moved), not before.is_within(item, moved)
+  claim every outer: Item {
+    if before.is_within(item, outer) { after.is_within(item, outer) }
+  }
+
+  prove every outer: Item {
+    every levels: Levels {
+      if before.leads_out(item, outer, levels.count) { after.is_within(item, outer) }
+    }
+  } by {
+    stays_within_by_levels(before, after, moved, item, outer, levels.count)
+  }
+}
+
+proof fn stays_within_by_levels(
+  before: Nesting,
+  after: Nesting,
+  moved: Item,
+  item: Item,
+  outer: Item,
+  levels: Int,
+) {
+  require after.differs_only_at(before, moved), not before.is_within(item, moved)
+  require before.leads_out(item, outer, levels)
+  claim after.is_within(item, outer)
+
+  one_level(before, item, moved)
+  one_level(after, item, outer)
+  if levels > 0 and before.container_of(item) is some(container) {
+    stays_within_by_levels(before, after, moved, container, outer, levels - 1)
+  }
+}
