@@ -128,7 +128,6 @@ proof fn stays_within_by_levels(
   claim after.is_within(item, outer)
 
   one_level(before, item, moved)
-  one_level(after, item, outer)
   if levels > 0 and before.container_of(item) is some(container) {
     stays_within_by_levels(before, after, moved, container, outer, levels - 1)
   }
