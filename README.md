@@ -45,6 +45,7 @@ Sending many scans without waiting is much faster, but keep reading the replies 
 
     PACK   id item@previous container@previous [other@previous ...] [-- note]
     UNPACK id item@previous container@previous [other@previous ...] [-- note]
+    LIFT   id item@previous container@previous [other@previous ...] [-- note]
     MOVE   id item@previous                    [other@previous ...] [-- note]
 
 - The depot chooses `id`. An item is a parcel, `p:NAME`, or a container, `c:NAME`.
@@ -61,9 +62,22 @@ The reply comes once the scan is on disk. Sending the same scan again is always 
 |-|-|
 | `OK delivered` | It's in the feed. A large movement's last events may follow shortly. |
 | `OK held ID ...` | It's waiting for these predecessors. |
-| `OK aside into_itself` | It's set aside, since it packs a container into that same container. |
-| `OK aside into_own_contents` | It's set aside, since it packs a container into one that's inside it. |
+| `OK aside into_itself` | It's set aside, since it would put a container directly into itself. |
+| `OK aside into_own_contents` | It's set aside, since it would put a container into one that's inside it. |
 | `OK late` | Its id has been written off. It's kept, but it will never be delivered. |
+
+`UNPACK` and `LIFT` both take an item out of a container, wherever it was recorded before, and a
+container that's taken out keeps its own contents.
+
+- **Use `UNPACK` when the item is unloaded.** It's left in no container, even if its bag is on a truck.
+- **Use `LIFT` when it stays aboard,** as when a bag splits or is opened for sorting in a cage or on a
+  truck. It's left directly inside whatever directly holds the bag, so you don't need the truck's
+  label. If nothing holds the bag, it's left in no container.
+
+What holds the bag is judged at the `LIFT`'s place in the feed, and not when it's uploaded. Its event
+names the item and the bag, and it has no `CARRY` events. A `LIFT` whose item holds its container, as
+in `LIFT id c:truck@- c:bag@-` for a bag on that truck, would put the item inside itself, so it's set
+aside.
 
 ### Consumers
 
@@ -87,7 +101,7 @@ Two more events come of write-offs:
 | Request | Reply |
 |-|-|
 | `MISSING limit` | Lists `id parcels cause` for what holds back the most parcels. The cause is `missing`, `aside`, or `circular` for scans that wait for each other. |
-| `ASIDE limit [after-id]` | Lists `id reason PACK item container [-- note]` for the scans set aside, by id. |
+| `ASIDE limit [after-id]` | Lists `id reason ACTION item container [-- note]` for the scans set aside, by id. |
 | `WAITING id limit [after-id]` | Lists the held scans that directly await `id`, by their own ids. Each is the line that would upload it. |
 | `LATE limit [after-id]` | Lists the late scans in the same way. |
 | `STATUS id` | One of the depots' replies above, or `OK lost` for a written-off id whose scan hasn't come. |
@@ -125,8 +139,8 @@ so that the scans which it holds back are delivered before those that a later on
 
 A write-off is final, and another one changes nothing and answers as `STATUS` does. If the scan turns
 up, it's too late for the feed, since what followed it may be there already. It gets `OK late` and is
-kept for good, but it has no events, packs and unpacks nothing, awaits nothing and takes none of the
-backlog's room. To have it delivered after all, find it with `LATE` and send it under a new id.
+kept for good, but it has no events, packs, unpacks and lifts nothing, awaits nothing and takes none
+of the backlog's room. To have it delivered after all, find it with `LATE` and send it under a new id.
 
 ### Errors
 
@@ -192,7 +206,10 @@ written-off id counts as a delivered predecessor.
 - A late scan is kept for good and never gets an event. Taking one changes nothing else.
 - Every movement in the feed, apart from one that's still being written, has exactly one event for
   each parcel that was inside its container, at any depth, and none for anything else. What was
-  inside is what the `PACK` and `UNPACK` events before it say.
+  inside is what the `PACK`, `UNPACK` and `LIFT` events before it say.
+- A delivered `LIFT` leaves its item directly inside what directly held its container just before, or
+  in no container if nothing did. So the item is inside everything that its container was in. It
+  changes what directly holds no other item.
 - No container is inside itself. A scan is set aside only if its predecessors have been delivered
   and it would cause that, and it's given the right one of the two reasons.
 - An upload is rejected exactly when it has been withdrawn, or another scan has its id, or it's new,
@@ -222,8 +239,8 @@ The proofs take the store's word for how its tables work, and say nothing of a r
 They're about the functions in src/state.stet that make each change and work out each answer, in the
 terms that src/state_terms.stet defines. The compiler checks that the store is written in just three
 places: for uploads, write-offs and unfinished work, for `ACK` and for `WITHDRAW`. The proofs take as
-given the few lines of src/scan.stet that say which link is a scan's item, and which labels are
-parcels.
+given the few lines of src/scan.stet that say which links are a scan's item and its container,
+and which labels are parcels.
 
 **Also checked at every write:** that no event is changed or removed, and that no consumer moves
 back or past the end of the feed.
