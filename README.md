@@ -195,6 +195,9 @@ bags waiting to board one ship, each for a scan of its own, it takes most of its
 **Proved,** of the stored data after any sequence of requests, starting from an empty queue. Here, a
 written-off id counts as a delivered predecessor.
 
+None of these rules promises that there's enough memory or disk. If there isn't, a write can get
+`ERR down`, even if it's a repeat or could be delivered, and a listing can get `ERR busy`.
+
 - An event comes after every event of each predecessor that its scan names, and no event is repeated.
   For a predecessor that was written off, that's its one `LOST` event.
 - Nothing comes between one scan's events. Its gaps come first, and then its own.
@@ -204,7 +207,7 @@ written-off id counts as a delivered predecessor.
   it, and each refusal has the right reason. A write-off is final, and itself changes no held or
   delivered scan, and nothing about what's inside what.
 - A late scan is kept for good and never gets an event. Taking one changes nothing else.
-- Every movement in the feed, apart from one that's still being written, has exactly one event for
+- Every movement in the feed, apart from one that's still being written, has exactly one `CARRY` for
   each parcel that was inside its container, at any depth, and none for anything else. What was
   inside is what the `PACK`, `UNPACK` and `LIFT` events before it say.
 - A delivered `LIFT` leaves its item directly inside what directly held its container just before, or
@@ -212,35 +215,36 @@ written-off id counts as a delivered predecessor.
   changes what directly holds no other item.
 - No container is inside itself. A scan is set aside only if its predecessors have been delivered
   and it would cause that, and it's given the right one of the two reasons.
-- An upload is rejected exactly when it has been withdrawn, or another scan has its id, or it's new,
-  isn't late and can't be delivered, and the backlog has no room for it. An accepted one is kept until
-  a `WITHDRAW` names its id and version, which only works on one that's held or aside.
+- A well-formed upload is refused in just three cases: it has been withdrawn, another scan has its id,
+  or it would be newly held or set aside and the backlog has no room, even if other scans await it.
+- An accepted scan is kept until a `WITHDRAW` names its id and version, which only works on one that's
+  held or aside.
 - A withdrawn scan is never held, delivered or kept as late.
-- An upload, a withdrawal or a write-off that has taken effect has none if it's sent again, whatever
-  came between.
+- Once an upload, a withdrawal or a write-off has taken effect, sending it again changes nothing,
+  whatever came between.
 - No upload or release takes the backlog past its limits, or further past them than it was.
-- The answer to each upload or write-off, even a repeat, is true at a moment during the write that
-  takes it. A later scan in the same write may release one that was answered with `held`.
+- The answer to each upload or write-off, even a repeat, was true when the server took it. A scan
+  that's answered with `held` may have been released by the time that the reply arrives.
 - `STATUS` is true, and names every undelivered predecessor. While a large movement or release is
   being written, it may also name one that has been delivered.
-- Each write for uploads, write-offs or unfinished work takes an upload or a write-off, or leaves less
-  work than it found, or has nothing to do. Once there's none left, no scan is waiting whose
-  predecessors have all been delivered.
+- A movement or a release finishes if the server keeps working on it. After that, no scan is waiting
+  whose predecessors have all been delivered.
 - No event is changed or removed.
 - `READ` gives the events that follow the consumer's position, in order and with none skipped, up
   to its limit or the end of the feed.
 - Only an `ACK` that names a consumer moves it, and then to that position unless it's further on
   already. It never moves back or past the end of the feed. An `ACK` is refused only for being
   `ahead`, or when there's no room for another consumer.
-- `MISSING` lists no id twice, and puts the highest counts first. What it calls `missing` or `aside`
-  really is, and it leaves none of those out unless the list is at its limit.
+- `MISSING` lists no id twice, and is sorted by the counts that it shows. What it calls `missing` or
+  `aside` really is, and it leaves none of those out unless the list is at its limit. That it finds
+  what holds back the most parcels is only tested.
 
-The proofs take the store's word for how its tables work, and say nothing of a request that panics.
-They're about the functions in src/state.stet that make each change and work out each answer, in the
-terms that src/state_terms.stet defines. The compiler checks that the store is written in just three
-places: for uploads, write-offs and unfinished work, for `ACK` and for `WITHDRAW`. The proofs take as
-given the few lines of src/scan.stet that say which links are a scan's item and its container,
-and which labels are parcels.
+The proofs take the store's word for how its tables work, and say nothing of a request that panics, or
+of data that an earlier release saved. They're about the functions in src/state.stet that make each
+change and work out each answer, in the terms that src/state_terms.stet defines. The compiler checks
+that the store is written in just three places: for uploads, write-offs and unfinished work, for `ACK`
+and for `WITHDRAW`. The proofs take as given the few lines of src/scan.stet that say which links are a
+scan's item and its container, and which labels are parcels.
 
 **Also checked at every write:** that no event is changed or removed, and that no consumer moves
 back or past the end of the feed.
