@@ -44,3 +44,57 @@ README.md or NOTES.md allows each of these, but they could hurt a user. The wors
    parcels.
 6. **Any client can move any consumer, or use up their names for good.** After `ACK`s under 10,000
    names, a new consumer's `ACK` gets `ERR full`.
+
+## 2027-01-08, at b6fccff (a second look)
+
+**No bug found.** This went where the review above didn't, again with the built program.
+
+- Real disk faults under load: failed syncs, reads and removals, no space, and few file descriptors.
+  With the faults no confirmed scan was lost or repeated, and no event changed. With syncs slowed to
+  2 s, no repeat or refusal was answered before the write that it depended on was saved.
+- One flipped bit in a data file, 120 times. The server exited with 4, said `ERR down`, or gave the
+  same answers. A plain copy of a running server's folder either opened whole or exited with 4. Data
+  folders inside one another kept apart.
+- Data from four earlier builds, back to 66c040e, each stopped partway through a large movement with
+  50,000 scans awaiting it. This build finished the work exactly, and the old ones refuse its data.
+- `MISSING` against a plain count, at eight limits on 40 drawn backlogs of up to 4,000 scans, with loops
+  and nested containers.
+- Random ids for about 17 minutes in 64M: 83 million events in one run, and 6 million scans in another.
+- 2,000 depots waiting on a movement of 3 million parcels (an `ACK` took up to 9 s), clients that flood
+  it with reads or abandon them, a bad line amid pipelined scans, and the five-minute timeout.
+
+### More known gaps, for the owner to decide
+
+README.md or NOTES.md allows each of these too. The worst is first.
+
+7. **Two depots that choose the same id can have a scan delivered before its real predecessor.** York
+   sends `MOVE 7 p:other@-`. Leeds sends `MOVE 8 p:1@7`, which is delivered at once, and then its late
+   `MOVE 7 p:1@-`, which gets `ERR conflict`. Consumers see no gap. README.md doesn't tell depots to
+   keep their ids apart.
+8. **A parcel can miss its truck's movements, or get ones that it wasn't on, with no warning.**
+   - Send `PACK a p:1@- c:bag@-`, `PACK b c:bag@a c:truck@-`, `UNPACK u p:1@a c:bag@b`, and then the late
+     `MOVE m c:truck@b`. The parcel gets no `CARRY`. To avoid that, whoever opens the bag has to know
+     the id of the truck's last movement.
+   - Send `PACK a p:1@- c:A@-`, `PACK b p:1@a c:B@-`, and the late `UNPACK u p:1@a c:A@a`. That takes the
+     parcel out of `B`, so `MOVE m c:B@b` doesn't carry it.
+   - Send `PACK a p:1@- c:bag@-` and `MOVE d p:1@a -- handed over`. With no `UNPACK`, the bag's later
+     movements still carry the parcel.
+9. **An operator's `MISSING` can get depots cut off.** With `STET_MEMORY=256M`, pack 1.5 million parcels
+   into `c:ship` and send `MOVE h c:ship@gap`. Three depots and three consumers had no errors until
+   `MISSING 5` was asked ten times. Each got `ERR busy` after 3 s, and meanwhile 3,872 of 12,709 batches
+   of uploads got `ERR down`, and over a third of the reads got `ERR busy`. With 64M, 250,000 parcels
+   were enough.
+10. **Near the memory limit, a confirmed movement can stay half written for minutes.** This adds to gap 1.
+    Pack 900,000 to 950,000 parcels with 60-letter names into one container, restart with 64M (they take
+    44M), and move it four or five times. The last movement got `OK delivered`, and then uploads got
+    `ERR down` for 1 to 4 minutes, and at times even `READ w 1` got `ERR busy`. The longer runs recovered
+    by themselves, with every event. In 32M, the caches alone brought a passing `ERR down` after 4.5
+    million scans, with only 1,000 parcels in containers.
+11. **`MISSING` can put a scan that holds back a whole bag last.** Send `PACK a p:1@x c:bag@-`,
+    `PACK b p:2@- c:bag@a`, `PACK c p:3@- c:bag@b`, `PACK d c:bag@c c:truck@y` and `MOVE f p:9@z`. It lists
+    `x 3`, `z 1` and `y 0`, though `y` keeps three parcels off the truck.
+12. **`MISSING` has no second page,** though rule 6 in NOTES.md says that every blocker can be found. Of
+    1,500 missing scans, 500 can't be listed until others are settled.
+13. **A `WITHDRAW` from before there were versions isn't safe to repeat after an upgrade.** On 66f5f6b, send
+    `MOVE s p:1@gone`, `WITHDRAW s` and the correction `MOVE s p:2@gone`. On this build, `WITHDRAW s` again
+    gets `OK` and drops the correction. NOTES.md warns only that the withdrawn scan can come back.
