@@ -16,18 +16,26 @@ def widest_scan(n):
     return f"MOVE {name('s', n)} {links} -- {'n' * 256}"
 
 
-def fill_backlog(client, scan):
-    """Sends scan(0), scan(1) and so on until one is refused. Returns those that were held."""
-    held = []
+def fill(client, scan, accepted):
+    """Sends scan(0), scan(1) and so on until one gets ERR full. Returns those that were taken."""
+    kept = []
     while True:
-        scans = [scan(n) for n in range(len(held), len(held) + 100)]
+        scans = [scan(n) for n in range(len(kept), len(kept) + 100)]
         replies = client.ask_all(scans)
-        taken = [line for line, reply in zip(scans, replies) if reply.startswith("OK held ")]
-        held += taken
+        taken = [line for line, reply in zip(scans, replies) if reply.startswith(accepted)]
+        kept += taken
         if taken != scans:
-            refusals = {reply for reply in replies if not reply.startswith("OK held ")}
-            assert refusals == {"ERR full"}, f"{refusals} after {len(held):,} scans"
-            return held
+            refusals = {reply for reply in replies if not reply.startswith(accepted)}
+            assert refusals == {"ERR full"}, f"{refusals} after {len(kept):,} scans"
+            return kept
+
+
+def fill_backlog(client, scan):
+    return fill(client, scan, "OK held ")
+
+
+def fill_containers(client, scan):
+    return fill(client, scan, "OK delivered")
 
 
 class Shape(NamedTuple):

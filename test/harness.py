@@ -67,11 +67,11 @@ class Client:
         assert head.startswith("OK "), head
         return [self.line() for _ in range(int(head[3:]))]
 
-    def consume(self, count):
+    def consume(self, count, page_size=PAGE):
         """Reads and acknowledges exactly `count` events, and returns them without positions."""
         events = []
         while len(events) < count:
-            page = self.listing(f"READ web {PAGE} 60")
+            page = self.listing(f"READ web {page_size} 60")
             position = page[-1].split()[0]
             assert self.ask(f"ACK web {position}") == f"OK {position}"
             events += [line.split(" ", 1)[1] for line in page]
