@@ -1,5 +1,6 @@
 // The scans that have been accepted but not delivered.
 import server/store
+import ./capacity { Capacity }
 import ./nesting { Refusal }
 import ./scan { Scan, ScanId, Upload }
 
@@ -10,9 +11,6 @@ pub type Obstacle =
 pub data Held { scan: Scan, obstacle: Obstacle }
 
 pub spec fn Held.awaits(self, id: ScanId) -> Bool { @obstacle is :awaits(ids) and ids.has(id) }
-
-// The most that the backlog may hold, as a count and as a total of `bytes_for`.
-pub data Capacity { scans: Size, bytes: Size = Size.largest() }
 
 // Enough memory to hold a scan and to rank it, which both keep its names in several places. The
 // total is saved, so it has to be counted again if this rule changes.

@@ -1,4 +1,4 @@
-import ./backlog { Capacity }
+import ./capacity { Capacity }
 import ./protocol
 import ./scan { Submission, Upload }
 import ./state { Receipt, State }

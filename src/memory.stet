@@ -2,7 +2,7 @@
 // its own caches can take nearly half, which leaves a quarter for the backlog.
 import runtime
 import serving
-import ./backlog { Capacity }
+import ./capacity { Capacity }
 
 const max_held = 1_000_000
 

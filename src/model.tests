@@ -1,6 +1,6 @@
 // Checks the queue against plain lists and maps, which share none of its code.
 import random { Rng }
-import ./backlog { Capacity }
+import ./capacity { Capacity }
 import ./blockers { Blocker }
 import ./feed { Entry, Gap }
 import ./helpers { roomy }

@@ -7,6 +7,9 @@ import ./scan { Item }
 // How a scan would put a container inside itself.
 pub type Refusal = into_itself | into_own_contents
 
+// About the memory that it takes to record an item in a container, if their labels don't compress.
+pub fn bytes_for(item: Str, container: Str) -> Int { max(4 * (item.size + container.size), 52) }
+
 data NestingIndexes { container: store.Index<Item> }
 
 NestingIndexes is store.Indexes<Text, Item> {
@@ -26,6 +29,10 @@ pub fn Nesting.new() -> Nesting { Nesting {} }
 // ## What the claims mean
 
 pub spec fn Nesting.container_of(self, item: Item) -> Item? { @containers.row(item) }
+
+pub spec fn Nesting.total_bytes(self) -> Int {
+  @containers.contents().entry_list().sum(entry => bytes_for(entry.key, entry.value))
+}
 
 // Whether going out by this many levels from `item` leads to `outer`.
 spec fn Nesting.leads_out(self, item: Item, outer: Item, levels: Int) -> Bool {

@@ -7,8 +7,9 @@ part state_terms, proofs/state
 
 import server/saved_state
 import server/store
-import ./backlog { Backlog, Capacity, Held, Obstacle }
+import ./backlog { Backlog, Held, Obstacle }
 import ./blockers { Blocker, Cause }
+import ./capacity { Capacity }
 import ./consumers { Consumer, Consumers }
 import ./feed { Entry, Feed }
 import ./nesting { Nesting, Refusal }
@@ -332,6 +333,15 @@ fn State.accept(edit self, upload: Upload, capacity: Capacity) -> Receipt {
   claim if was_valid { (old self).is_answer_to_upload(upload, result, capacity) }
   claim if was_valid { @backlog.keeps_to(capacity, old @backlog) }
   claim if (old self).has_taken(upload) { identical(self, old self) }
+
+  // Only an awaited scan takes the contents past their limit, apart from the few letters by which
+  // a lifted item's new container may be longer than the one that it left.
+  claim if was_valid and not (old self).is_named(upload.id) {
+    @nesting.total_bytes() <= max(
+      capacity.contents + if upload.scan.action is :lift { 4 * 63 } else { 0 },
+      (old @nesting).total_bytes(),
+    )
+  }
 
   // A late scan changes nothing else.
   claim if was_valid and (old @feed).is_lost(upload.id) {

@@ -1,0 +1,57 @@
+#!/usr/bin/env -S python3 -B
+"""Runs the built server with its containers and its backlog both full, of drawn names."""
+import random
+import string
+
+from backlogs import fill_backlog, fill_containers
+from harness import MAX_HELD, SCANS, Client, Server, timed
+
+# Enough for the store's caches to take all that they can, when there's time for that.
+EVENTS = 5_000_000 if SCANS == MAX_HELD else 100_000
+
+draw = random.Random(5)
+
+
+def letters(count):
+    """The store can't compress these."""
+    return "".join(draw.choices(string.ascii_letters + string.digits, k=count))
+
+
+def full_ship(parcel_size, bag_size, bag_count):
+    """Whatever the names are like, the contents can be moved, read about and unpacked."""
+    client = Client()
+    bags = [f"c:{letters(bag_size)}" for _ in range(bag_count)]
+    loads = [f"PACK load{n} {bag}@- c:ship.@-" for n, bag in enumerate(bags)]
+    assert set(client.ask_all(loads)) == {"OK delivered"}
+    packs = fill_containers(
+        client, lambda n: f"PACK in{n} p:{letters(parcel_size)}@- {draw.choice(bags)}@-"
+    )
+    parcels = sorted({pack.split()[2].removesuffix("@-") for pack in packs})
+    fill_backlog(client, lambda n: f"MOVE {letters(64)} p:{n:05}.@gap -- {letters(256)}")
+
+    end = len(loads) + len(packs)
+    for n in range(EVENTS // len(parcels)):
+        assert client.ask(f"MOVE sail{n} c:ship.@-") == "OK delivered"
+        end += 1 + len(parcels)
+    note = letters(256)
+    assert client.ask(f"MOVE dock c:ship.@- -- {note}") == "OK delivered"
+    assert client.ask(f"ACK web {end}") == f"OK {end}"
+    events = client.consume(1 + len(parcels))
+    assert sorted(events[1:]) == [f"dock CARRY {it} c:ship. -- {note}" for it in parcels]
+
+    unpacks = [f"UNPACK out{n} {it}@- c:ship.@-" for n, it in enumerate(parcels[::10])]
+    assert set(client.ask_all(unpacks)) == {"OK delivered"}
+    again = [f"PACK again{n} {it}@- {bags[0]}@-" for n, it in enumerate(parcels[::10])]
+    assert set(client.ask_all(again)) == {"OK delivered"}
+    assert client.ask(f"PACK extra {parcels[0]}@- {bags[0]}@-") == "ERR full"
+
+
+def main():
+    shapes = [(5, 4, 1_000), (64, 64, 10_000)]
+    shapes += [(draw.randint(4, 64), draw.randint(1, 64), draw.choice([1, 10_000])) for _ in "ab"]
+    for n, shape in enumerate(shapes):
+        with Server(f"contents{n}", STET_MEMORY="64M"), timed(f"full_ship{shape}"):
+            full_ship(*shape)
+
+
+main()
