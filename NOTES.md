@@ -23,6 +23,7 @@ None.
 12. A late scan is never lost, and never changes the feed or what's inside what.
 13. A delivered `LIFT` leaves its item directly inside what directly held its container just before,
     or in no container if nothing did. It changes what directly holds no other item.
+14. Contents within their limit can always be moved, unpacked and counted.
 
 ## Other rules that a user would notice
 - A scan that's set aside doesn't release the scans that name it. They wait until someone withdraws
@@ -39,8 +40,11 @@ None.
 - `MISSING` is exact. It never estimates, and answers `ERR busy` after its minute.
 - `STATUS` and `WAITING` may lag. Until a large movement or release is finished, they may say that a
   scan awaits an id that has just been delivered or written off.
-- The contents of containers get no limit, so they can fill memory. A write that adds to it then gets
-  `ERR down`, even one that's part of a release.
+- Full containers refuse a new `PACK` or `LIFT` even if its item is packed already, or it would leave
+  the item in no container, or it would be set aside. Naming its own id doesn't make a scan awaited.
+- A held `PACK` or `LIFT` reserves no room. So awaited scans and releases can take the contents any
+  distance past their limit. If they fill memory, a write that adds to it gets `ERR down`, even one
+  that's part of a release.
 - Nesting has no greatest depth. Packing or lifting a container that isn't empty takes time in
   proportion to the depth, about 0.2 s at a million, and uploads wait for it.
 - A consumer can't be removed, so once 10,000 names have been used, no new one can acknowledge.

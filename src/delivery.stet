@@ -56,7 +56,7 @@ fn advance_when_busy() {
 
 fn advance(submissions: [Submission]) -> List<Receipt> {
   steps = min(steps_per_change, memory.steps_that_fit())
-  capacity = memory.backlog_capacity()
+  capacity = memory.queue_capacity()
   database.change(
     rules.no_caller(),
     (state, _) => state.advance(submissions, steps, capacity, time_per_change),

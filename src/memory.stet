@@ -1,5 +1,6 @@
 // Shares out the process's memory limit. The store refuses to grow past three quarters of it, and
-// its own caches can take nearly half, which leaves a quarter for the backlog.
+// its own caches take over a third. The backlog and the contents of containers may each count as a
+// quarter, which fits because a backlog takes under half of that unless it's being ranked.
 import runtime
 import serving
 import ./capacity { Capacity }
@@ -9,9 +10,9 @@ const max_held = 1_000_000
 // Enough for a step that delivers a scan at every limit, until its write is saved.
 const bytes_per_step = 64 << 10
 
-pub fn backlog_capacity() -> Capacity {
+pub fn queue_capacity() -> Capacity {
   limit = runtime.read(:memory_limit) else return Capacity { scans: max_held }
-  Capacity { scans: max_held, bytes: limit / 4 }
+  Capacity { scans: max_held, bytes: limit / 4, contents: limit / 4 }
 }
 
 // The store lets its caches grow even when memory is full, and past 90% of the limit the runtime

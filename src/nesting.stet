@@ -20,6 +20,9 @@ pub type Nesting {
   // The container that each item is directly inside. An item that's in none has no row. The keys
   // are Items, but the prover only knows the order of a range if their type is a plain Text.
   containers: store.Table<Text, Item, store.InMemory, NestingIndexes> = store.Table(),
+
+  // The room that those rows take. Data from an older release doesn't have it at first.
+  bytes: Int? = none,
 }
 
 pub Nesting is store.Tables
@@ -33,6 +36,8 @@ pub spec fn Nesting.container_of(self, item: Item) -> Item? { @containers.row(it
 pub spec fn Nesting.total_bytes(self) -> Int {
   @containers.contents().entry_list().sum(entry => bytes_for(entry.key, entry.value))
 }
+
+pub spec fn Nesting.has_right_total(self) -> Bool { @bytes is none or @bytes == @total_bytes() }
 
 // Whether going out by this many levels from `item` leads to `outer`.
 spec fn Nesting.leads_out(self, item: Item, outer: Item, levels: Int) -> Bool {
@@ -76,6 +81,29 @@ spec fn Nesting.is_unvisited(self, root: Item, reached: Item, label: Text) -> Bo
   any item: Item { item == label and not @has_visited(root, reached, item) }
 }
 
+// ## Room
+
+// If it has to add up the rows, it keeps the total, so that it only does so once.
+pub fn Nesting.used_bytes(edit self) -> Int {
+  if @bytes is some(known) { return known }
+  var total = 0
+  for row in @containers.all() { total += bytes_for(row.key(), row.value()) }
+
+  @bytes = total
+  total
+}
+
+fn Nesting.set_container(edit self, item: Item, container: Item?) {
+  others = @used_bytes() - (@containers.get(item).map(it => bytes_for(item, it)) else 0)
+  if container is some(label) {
+    @containers.put(item, label)
+    @bytes = others + bytes_for(item, label)
+  } else {
+    @containers.remove(item)
+    @bytes = others
+  }
+}
+
 // ## Packing
 
 // Whether `item` is inside `container`, at any depth.
@@ -113,7 +141,7 @@ pub fn Nesting.pack(edit self, item: Item, container: Item) -> Refusal? {
 
   if container == item { return :into_itself }
   if @is_inside(container, item) { return :into_own_contents }
-  @containers.put(item, container)
+  @set_container(item, container)
   proof makes_no_loop(old self, self, item)
   none
 }
@@ -123,7 +151,7 @@ pub fn Nesting.unpack(edit self, item: Item) {
   claim @container_of(item) is none and @differs_only_at(old self, item)
   claim if (old self).has_no_loops() { @has_no_loops() }
 
-  @containers.remove(item)
+  @set_container(item, none)
   proof makes_no_loop(old self, self, item)
 }
 

@@ -359,6 +359,11 @@ fn State.accept(edit self, upload: Upload, capacity: Capacity) -> Receipt {
     return :accepted(:held(known.obstacle))
   }
 
+  // Full containers never keep out a scan that's awaited, or the backlog couldn't empty.
+  if @would_overfill(upload.scan, capacity) and not @backlog.has_waiter(upload.id) {
+    return :rejected(:full)
+  }
+
   // A full backlog never keeps out a scan that can be delivered, since only those can empty it.
   status = @place(upload)
   proof has_one_verdict(old self, upload.scan, status)
@@ -369,6 +374,12 @@ fn State.accept(edit self, upload: Upload, capacity: Capacity) -> Receipt {
   }
 
   :accepted(status)
+}
+
+// Whether the scan packs or lifts an item, and the containers have no room for one more like it.
+fn State.would_overfill(edit self, scan: Scan, capacity: Capacity) -> Bool {
+  scan.action is :pack | :lift
+    and @nesting.used_bytes() + nesting.bytes_for(scan.item(), scan.container()) > capacity.contents
 }
 
 // The scan is too late for the feed, since what followed it may be there already.

@@ -137,6 +137,70 @@ test "a scan takes room for its items, predecessors and note, until it's deliver
   expect not state.backlog.exceeds(Capacity { scans: 0, bytes: 0 })
 }
 
+// ## Full containers
+
+fn room_for(contents: Size) -> Capacity { Capacity { ..roomy, contents } }
+
+test "an item takes room for its label and its container's, until it's unpacked" {
+  var state = State {}
+  for (line, bytes) in [
+    ("PACK a p:1@- c:bag@-", 52),
+    ("PACK b c:bag@- c:a-long-truck@-", 52 + 4 * 19),
+    ("LIFT c p:1@- c:bag@-", 4 * 17 + 4 * 19),
+    ("PACK d p:1@- c:a-longer-truck@-", 4 * 19 + 4 * 19),
+    ("PACK e c:bag@- c:bag@-", 4 * 19 + 4 * 19),
+    ("UNPACK f p:1@- c:bag@-", 4 * 19),
+    ("UNPACK g p:1@- c:bag@-", 4 * 19),
+    ("LIFT h c:bag@- c:a-long-truck@-", 0),
+  ] {
+    _ = upload(edit state, [line])
+    expect state.nesting.used_bytes() == bytes
+  }
+}
+
+test "full containers refuse any new PACK or LIFT, until an item is unpacked" {
+  var state = State {}
+  expect upload(edit state, ["PACK a p:1@- c:1@-"], room_for(52)) == [:accepted(:delivered)]
+
+  links = each("p:2@- c:1@-", "p:2@gap c:1@-", "p:1@- c:2@-", "c:1@- c:1@-")
+  line = "{each("PACK", "LIFT")} b {links}"
+  expect upload(edit state, [line], room_for(103)) == [:rejected(:full)]
+  expect state.status("b") fails :absent
+  expect upload(edit state, ["MOVE m c:1@-", "UNPACK u p:1@- c:1@-", line], room_for(52))
+    is [:accepted(:delivered), :accepted(:delivered), :accepted(_)]
+  expect state.carried_by("m") == "p:1"
+}
+
+test "repeats, late scans, withdrawals and conflicts come before full containers" {
+  var state = State {}
+  lines = ["PACK a p:1@- c:1@-", "PACK b p:2@x c:1@y", "PACK c p:3@x c:1@-"]
+  _ = upload(edit state, lines)
+  _ = upload(edit state, ["WRITEOFF y"])
+  state.withdraw("c", 1)
+  expect upload(edit state, lines, room_for(0))
+    == [:accepted(:delivered), :accepted(:held(:awaits(["x"]))), :rejected(:withdrawn)]
+  expect upload(
+    edit state,
+    ["LIFT a p:1@- c:1@-", "LIFT b p:1@- c:1@-", "PACK y p:4@- c:1@-"],
+    room_for(0),
+  ) == [:rejected(:conflict), :rejected(:conflict), :accepted(:late)]
+}
+
+test "full containers take an awaited scan, and don't stop a release" {
+  var state = State {}
+  _ = upload(edit state, ["PACK c p:3@b c:1@-"])
+  lines = ["PACK b p:2@a c:1@-", "PACK a p:1@- c:1@-", "PACK d p:4@d c:1@-", "MOVE m c:1@-"]
+  expect upload(edit state, lines, room_for(0)) == [
+    :accepted(:held(:awaits(["a"]))),
+    :accepted(:delivered),
+    :rejected(:full),
+    :accepted(:delivered),
+  ]
+  expect state.carried_by("m") == "p:1 p:2 p:3"
+}
+
+// ## Writes
+
 test "a write that's out of time takes one step, and leaves the rest for the next" {
   var state = State {}
   _ = upload(edit state, ["MOVE b p:1@a", "MOVE c p:1@b"])

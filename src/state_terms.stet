@@ -148,6 +148,13 @@ spec fn State.is_answer_to_upload(
   }
 
   if @feed.is_lost(upload.id) { return receipt == :accepted(:late) }
+  if upload.scan.action is :pack | :lift
+      and not @is_named(upload.id)
+      and @nesting.total_bytes() + nesting.bytes_for(upload.scan.item(), upload.scan.container())
+        > capacity.contents {
+    return receipt == :rejected(:full)
+  }
+
   if not @backlog.has_room_for(upload.scan, capacity)
       and not @is_verdict_on(upload.scan, :delivered) {
     return receipt == :rejected(:full)

@@ -143,6 +143,16 @@ def check_every_question():
     return refused
 
 
+def awaited_packs(labels):
+    """Scans that fill the containers past their limit, since a held scan awaits each PACK."""
+    scans = []
+    for first in range(0, len(labels), 10):
+        group = labels[first:first + 10]
+        scans.append(f"MOVE _{group[0].rstrip('x')} {' '.join(f'p:w@{it}' for it in group)}")
+        scans += [f"PACK {it} p:{it}@- c:{it}@-" for it in group]
+    return scans
+
+
 def memory_runs_out():
     """The containers fill up until the server has no memory for more."""
     depot, note = Client(), "n" * 200
@@ -153,8 +163,7 @@ def memory_runs_out():
     refusals = []
     for first in range(0, MAX_HELD, 50):
         labels = [name("", n) for n in range(first, first + 50)]
-        scans = [f"PACK {it} p:{it}@- c:{it}@-" for it in labels]
-        if "ERR down" in depot.ask_all(scans):
+        if "ERR down" in depot.ask_all(awaited_packs(labels)):
             break
         if first % 10_000 == PAGE:
             refusals.append(check_every_question())
@@ -173,7 +182,7 @@ def answers_or_down(requests):
 def pack_more(tag):
     """Returns whether the server ran out of memory for these containers' contents."""
     labels = [name(f"{tag}.", n) for n in range(PAGE)]
-    return answers_or_down([f"PACK {it} p:{it}@- c:{it}@-" for it in labels])
+    return answers_or_down(awaited_packs(labels))
 
 
 def batch_without_memory(server):
@@ -191,12 +200,14 @@ def batch_without_memory(server):
 
 def uploads_never_stop():
     """After the containers have filled memory, the feed's caches mustn't take the last of it."""
-    fill_backlog(Client(), noted_scan)
+    held = fill_backlog(Client(), noted_scan)
+    assert set(Client().ask_all([f"WITHDRAW {it}" for it in ids(held[-15:])])) == {"OK"}
     for tag in range(PAGE):
         pack_more(tag)
         answers_or_down([f"MOVE v{tag}.{n}{' p:1@-' * 16}" for n in range(PAGE)])
         answers_or_down([f"MOVE w{tag}.{n} p:1@-" for n in range(PAGE)])
         assert Client().ask("STATUS nothing") == "ERR absent"
+    assert any(pack_more(tag) for tag in range(PAGE, 2 * PAGE))
 
 
 def drawn_writes(server):
