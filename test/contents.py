@@ -1,5 +1,5 @@
 #!/usr/bin/env -S python3 -B
-"""Runs the built server with its containers and its backlog both full, of drawn names."""
+"""Runs the built server in 64M with its containers full, of drawn names and drawn nesting."""
 import random
 import string
 
@@ -13,7 +13,7 @@ draw = random.Random(5)
 
 
 def letters(count):
-    """The store can't compress these."""
+    """The store can't compress these. They have no dot, so they can't be a name that does."""
     return "".join(draw.choices(string.ascii_letters + string.digits, k=count))
 
 
@@ -46,12 +46,43 @@ def full_ship(parcel_size, bag_size, bag_count):
     assert client.ask(f"PACK extra {parcels[0]}@- {bags[0]}@-") == "ERR full"
 
 
+def drawn_nesting(share, spread):
+    """However full containers are nested, MISSING counts their parcels.
+
+    This share of the items are containers, and each item goes into one of the `spread` newest.
+    """
+    client, containers = Client(), ["c:ship"]
+
+    def pack(n):
+        outer = containers[-draw.randint(1, min(spread, len(containers)))]
+        if draw.random() >= share:
+            return f"PACK in{n} p:{n}@- {outer}@-"
+        containers.append(f"c:{n}")
+        return f"PACK in{n} c:{n}@- {outer}@-"
+
+    places = [line.replace("@-", "").split()[2:] for line in fill_containers(client, pack)]
+    groups = [["c:ship"]] + [[item for item, _ in draw.sample(places, k)] for k in [1, 4, 16, 16]]
+    expected = []
+    for n, named in enumerate(groups):
+        links = " ".join(f"{item}@gap{n}" for item in named)
+        assert client.ask(f"MOVE h{n} {links}") == f"OK held gap{n}"
+        stuck = set(named)
+        for item, outer in places:
+            if outer in stuck:
+                stuck.add(item)
+        expected.append(f"gap{n} {sum(item.startswith('p:') for item in stuck)} missing")
+    assert sorted(client.listing("MISSING 10")) == expected
+
+
 def main():
     shapes = [(5, 4, 1_000), (64, 64, 10_000)]
     shapes += [(draw.randint(4, 64), draw.randint(1, 64), draw.choice([1, 10_000])) for _ in "ab"]
     for n, shape in enumerate(shapes):
         with Server(f"contents{n}", STET_MEMORY="64M"), timed(f"full_ship{shape}"):
             full_ship(*shape)
+    for n, shape in enumerate([(0.999, 1), (0.5, 1), (0.5, 10), (0.9, MAX_HELD), (0.001, 1_000)]):
+        with Server(f"nesting{n}", STET_MEMORY="64M"), timed(f"drawn_nesting{shape}"):
+            drawn_nesting(*shape)
 
 
 main()
