@@ -43,11 +43,11 @@ pub fn worst(backlog: Backlog, nesting: Nesting, limit: Size) -> List<Blocker> {
     cause_in(backlog, id) is none or any blocker in result { blocker.id == id }
   }
 
-  var effects = Effects(backlog, nesting)
+  var effects = Effects(backlog)
   edges = Graph.from_edges(effects.names.size, effects.edges) else panic("each node has a name")
   components = edges.strongly_connected_components()
   effects.add_loops(edges, components)
-  spans = effects.parcel_spans()
+  spans = effects.parcel_spans(nesting)
 
   scores = reach.top_sources(edges, components, effects.causes.keys(), spans, limit)
   proof lists_sources(scores, effects.causes, limit)
@@ -60,12 +60,11 @@ pub fn worst(backlog: Backlog, nesting: Nesting, limit: Size) -> List<Blocker> {
 type Effects {
   names: Set<Text> = Set(),  // A node's number is its position here.
   edges: List<(Int, Int)> = [],
-  contents: List<(Int, Int)> = [],  // from each container to what's directly inside it
   causes: Map<Size, Cause> = Map(),
 }
   claim every node, _ in @causes { node < @names.size }
 
-fn Effects.new(backlog: Backlog, nesting: Nesting) -> Effects {
+fn Effects.new(backlog: Backlog) -> Effects {
   claim every id: ScanId { result.cause_of(id) == cause_in(backlog, id) }
 
   // These have been delivered, though the queue hasn't yet got to all of the scans that await them.
@@ -84,7 +83,6 @@ fn Effects.new(backlog: Backlog, nesting: Nesting) -> Effects {
     effects.add_scan(row.key(), row.value(), backlog, released)
   }
 
-  effects.add_contents(nesting)
   effects
 }
 
@@ -124,33 +122,35 @@ fn Effects.item_node(edit self, item: Item) -> Size {
   @node(item)
 }
 
-// The contents get nodes at the end, so this loop comes to them too.
-fn Effects.add_contents(edit self, nesting: Nesting) {
-  claim every id: ScanId { @cause_of(id) == (old self).cause_of(id) }
-
-  var node = 0
-  while node < @names.size {
-    if is_container(@names.key_at(node)) {
-      // allow(slow-guard): a label is short.
-      container = Item(@names.key_at(node))
-      for item in nesting.directly_inside(container) { @contents.push((node, @item_node(item))) }
-    }
-
-    node += 1
-  }
-}
-
 // Numbers the parcels so that those in any container, at any depth, are consecutive. The ranking
-// can then count a container's parcels without visiting them.
-fn Effects.parcel_spans(self) -> List<Span> {
-  forest = Graph.from_edges(@names.size, @contents) else panic("each node has a name")
+// can then count a container's parcels without visiting them. Only the items that held scans name
+// have nodes, and the other parcels are just counted, so the contents take no memory here.
+fn Effects.parcel_spans(self, nesting: Nesting) -> List<Span> {
+  var contents = List<(Int, Int)>()  // from each container to the outermost nodes inside it
+  var own_parcels = List.filled_by(@names.size, node => Size(is_parcel(@names.key_at(node))))
+  for node in 0..@names.size {
+    if not is_container(@names.key_at(node)) { continue }
+
+    // allow(slow-guard): a label is short.
+    nesting.search(Item(@names.key_at(node)), label => {
+      if @names.position(label) is some(inner) {
+        contents.push((node, inner))
+        return false
+      }
+
+      if is_parcel(label) { own_parcels[node] += 1 }
+      is_container(label)
+    })
+  }
+
+  forest = Graph.from_edges(@names.size, contents) else panic("each node has a name")
   var is_root = List.filled(@names.size, true)
-  for (_, item) in @contents { is_root[item] = false }
+  for (_, item) in contents { is_root[item] = false }
 
   var spans = List.filled(@names.size, Span {}), numbered: Size = 0
   for node in forest.postorder(List.filled_by(@names.size, n => n).filter(n => is_root[n])) {
     start = forest.successors(node).map(item => spans[item].start).min() else numbered
-    if is_parcel(@names.key_at(node)) { numbered += 1 }
+    numbered += own_parcels[node]
     spans[node] = Span { start, end: numbered }
   }
 

@@ -142,8 +142,13 @@ fn Auditor.check_step(edit self, state: State) {
   }
 
   for container in containers {
-    expect state.nesting.directly_inside(container).sorted()
-      == @world.places.filter((_, place) => place == container).keys().sorted()
+    var inside = List<Item>()
+    state.nesting.search(container, label => {
+      inside.push(Item(label))
+      false
+    })
+
+    expect inside.sorted() == @world.places.filter((_, place) => place == container).keys().sorted()
   }
 }
 

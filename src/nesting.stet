@@ -187,8 +187,22 @@ pub fn Nesting.lift(edit self, item: Item, container: Item) -> Refusal? {
 
 // ## Contents
 
-pub fn Nesting.directly_inside(self, container: Item) -> List<Item> {
-  @containers.all_with_key(it => it.container, container).keys().map(label => Item(label))
+// Calls `should_enter` with the label of each item that's directly inside `root`, or directly
+// inside an item for which it returned true. Its memory doesn't grow with the width or the depth.
+pub fn Nesting.search(self, root: Item, should_enter: fn(Str) -> Bool) {
+  var container = copy root, last: Text? = none
+  loop {
+    rest = @containers.all_with_key(it => it.container, container).after(last)
+    if rest.first_where(row => should_enter(row.key())) is some(inner) {
+      container = Item(inner.key())
+      last = none
+    } else if container == root {
+      return
+    } else {
+      last = container
+      container = @containers.get(container) else panic("a search stays inside its root")
+    }
+  }
 }
 
 // Takes one step of a depth-first walk through all that's inside `root`, which begins with
