@@ -124,6 +124,15 @@ test "a full backlog still takes repeats, and the scans that can empty it" {
   expect state.backlog.held.size() == 0
 }
 
+test "a full backlog takes an awaited scan that has to wait itself" {
+  var state = State {}
+  capacity = Capacity { scans: 20 }
+  for n in 0..20 { _ = upload(edit state, ["MOVE s{n} p:{n}@root"], capacity) }
+  expect upload(edit state, ["MOVE root p:0@older", "MOVE t p:t@other", "WRITEOFF older"], capacity)
+    == [:accepted(:held(:awaits(["older"]))), :rejected(:full), :accepted(:lost)]
+  expect state.backlog.held.size() == 0
+}
+
 test "a scan takes room for its items, predecessors and note, until it's delivered or withdrawn" {
   var state = State {}
   capacity = Capacity { scans: 9, bytes: (768 + 8 * 4) + (2 * 768 + 8 * 7 + 3) }

@@ -1,6 +1,6 @@
 #!/usr/bin/env -S python3 -B
 """Runs the built server in 64M, with its containers or its backlog at their limits."""
-from backlogs import fill_containers
+from backlogs import fill_backlog, fill_containers
 from harness import Client, Server, timed
 
 
@@ -49,8 +49,36 @@ def bags_of_ten(_server):
     assert client.listing("MISSING 5") == ["gap 200000 missing", "other 11 missing"]
 
 
+def all_await_root():
+    client = Client()
+    assert len(fill_backlog(client, lambda n: f"MOVE s{n} p:{n}@root")) == 19_703
+    return client
+
+
+def lost_behind_root(_server):
+    """A full backlog holds the scan that it awaits, so that what's really lost can be found."""
+    client = all_await_root()
+    assert client.ask("MOVE root p:0@older") == "OK held older"
+    assert client.ask("MOVE t p:t@other") == "ERR full"
+    assert client.listing("MISSING 10") == ["older 19703 missing"]
+    assert client.ask("WRITEOFF older") == "OK lost"
+    assert client.consume(19_706)[:3] == ["older LOST", "root GAP p:0 older", "root MOVE p:0"]
+
+
+def margin_used_up(server):
+    """Awaited scans have a limit too, and the one that can be delivered is still taken."""
+    client = all_await_root()
+    chain = ["MOVE root p:0@r1"] + [f"MOVE r{n} p:0@r{n + 1}" for n in range(1, 1_020)]
+    assert client.ask_all(chain) == [f"OK held r{n}" for n in range(1, 1_020)] + ["ERR full"]
+    server.restart()
+    client = Client()
+    assert client.listing("MISSING 1") == ["r1019 19703 missing"]
+    assert client.ask("MOVE r1019 p:0@-") == "OK delivered"
+    client.consume(20_723)
+
+
 def main():
-    for check in [one_full_box, one_held_ship, bags_of_ten]:
+    for check in [one_full_box, one_held_ship, bags_of_ten, lost_behind_root, margin_used_up]:
         with Server(f"crowding.{check.__name__}", STET_MEMORY="64M") as server:
             with timed(check.__name__):
                 check(server)
