@@ -334,6 +334,15 @@ fn State.accept(edit self, upload: Upload, capacity: Capacity) -> Receipt {
   claim if was_valid { @backlog.keeps_to(capacity, old @backlog) }
   claim if (old self).has_taken(upload) { identical(self, old self) }
 
+  // An awaited scan is only refused for room if it can't be delivered, and would take the backlog
+  // more than a twentieth past a limit.
+  claim if was_valid and (old self).is_named(upload.id) and result == :rejected(:full) {
+    not (old self).is_verdict_on(upload.scan, :delivered)
+      and (20 * ((old @backlog).held.size() + 1) > 21 * capacity.scans
+        or 20 * ((old @backlog).total_bytes() + backlog.bytes_for(upload.scan))
+          > 21 * capacity.bytes)
+  }
+
   // Only an awaited scan takes the contents past their limit, apart from the few letters by which
   // a lifted item's new container may be longer than the one that it left.
   claim if was_valid and not (old self).is_named(upload.id) {
