@@ -13,6 +13,7 @@ None.
 5. The feed never changes, and a consumer is offered every event until it acknowledges it.
 6. Everything that holds back a scan can be found, with what holds back the most parcels first.
 7. Undelivered scans alone never fill the server so far that it can't take the scans that they await.
+   Such a scan is refused for room only if it can't be delivered and the margin can't hold it.
 8. A withdrawn scan is never held or delivered again.
 9. Sending any upload, withdrawal or write-off again, after it has taken effect, changes nothing,
    whatever came in between.

@@ -100,22 +100,26 @@ pub spec fn Backlog.bytes_of(self, id: ScanId) -> Int {
 
 pub spec fn Backlog.has_right_total(self) -> Bool { @bytes is none or @bytes == @total_bytes() }
 
-pub spec fn Backlog.has_room_for(self, scan: Scan, capacity: Capacity) -> Bool {
-  @held.size() < capacity.scans and @total_bytes() + bytes_for(scan) <= capacity.bytes
+pub spec fn Backlog.has_room_for(self, scan: Scan, capacity: Capacity, is_awaited: Bool) -> Bool {
+  @held.size() < capacity.max_scans(is_awaited)
+    and @total_bytes() + bytes_for(scan) <= capacity.max_bytes(is_awaited)
 }
 
 // Whether the backlog is within its capacity, or at least no further over it than `before`.
-pub spec fn Backlog.keeps_to(self, capacity: Capacity, before: Backlog) -> Bool {
-  @held.size() <= max(capacity.scans, before.held.size())
-    and @total_bytes() <= max(capacity.bytes, before.total_bytes())
+pub spec fn Backlog.keeps_to(self, capacity: Capacity, before: Backlog, is_awaited: Bool) -> Bool {
+  @held.size() <= max(capacity.max_scans(is_awaited), before.held.size())
+    and @total_bytes() <= max(capacity.max_bytes(is_awaited), before.total_bytes())
 }
 
-pub fn Backlog.exceeds(self, capacity: Capacity) -> Bool {
+// `is_awaited` is about the scan that has just been added.
+pub fn Backlog.exceeds(self, capacity: Capacity, is_awaited: Bool) -> Bool {
   claim if @has_right_total() {
-    result == (@held.size() > capacity.scans or @total_bytes() > capacity.bytes)
+    result
+      == (@held.size() > capacity.max_scans(is_awaited)
+        or @total_bytes() > capacity.max_bytes(is_awaited))
   }
 
-  @held.size() > capacity.scans or @used_bytes() > capacity.bytes
+  @held.size() > capacity.max_scans(is_awaited) or @used_bytes() > capacity.max_bytes(is_awaited)
 }
 
 fn Backlog.used_bytes(self) -> Int {

@@ -238,7 +238,7 @@ pub fn State.advance(
   claim if was_valid { @only_adds_accepted(old self, result, submissions) }
   claim if was_valid { @answered_rightly(old self, result, submissions, capacity) }
   claim if was_valid { @refused_rightly(old self) }
-  claim if was_valid { @backlog.keeps_to(capacity, old @backlog) }
+  claim if was_valid { @backlog.keeps_to(capacity, old @backlog, is_awaited: true) }
   claim identical(@consumers, old @consumers)
 
   claim if was_valid and max_steps > 0 { @made_progress(old self, result, submissions) }
@@ -331,7 +331,10 @@ fn State.accept(edit self, upload: Upload, capacity: Capacity) -> Receipt {
   }
 
   claim if was_valid { (old self).is_answer_to_upload(upload, result, capacity) }
-  claim if was_valid { @backlog.keeps_to(capacity, old @backlog) }
+  claim if was_valid {
+    @backlog.keeps_to(capacity, old @backlog, (old self).is_named(upload.id))
+  }
+
   claim if (old self).has_taken(upload) { identical(self, old self) }
 
   // An awaited scan is only refused for room if it can't be delivered, and would take the backlog
@@ -369,14 +372,13 @@ fn State.accept(edit self, upload: Upload, capacity: Capacity) -> Receipt {
   }
 
   // Full containers never keep out a scan that's awaited, or the backlog couldn't empty.
-  if @would_overfill(upload.scan, capacity) and not @backlog.has_waiter(upload.id) {
-    return :rejected(:full)
-  }
+  is_awaited = @backlog.has_waiter(upload.id)
+  if not is_awaited and @would_overfill(upload.scan, capacity) { return :rejected(:full) }
 
   // A full backlog never keeps out a scan that can be delivered, since only those can empty it.
   status = @place(upload)
   proof has_one_verdict(old self, upload.scan, status)
-  if status is :held(_) and @backlog.exceeds(capacity) {
+  if status is :held(_) and @backlog.exceeds(capacity, is_awaited) {
     @backlog.remove(upload.id)
     prove if was_valid { @backlog.total_bytes() == (old @backlog).total_bytes() }
     return :rejected(:full)

@@ -133,6 +133,29 @@ test "a full backlog takes an awaited scan that has to wait itself" {
   expect state.backlog.held.size() == 0
 }
 
+test "awaited scans may go a twentieth past either limit, whether they're held or set aside" {
+  var state = State {}
+
+  // Each scan here counts as 1,600 bytes.
+  capacity = each(Capacity { scans: each(40, 59) }, Capacity { scans: 99, bytes: 40 * 1_600 })
+  _ = upload(edit state, ["MOVE z p:1@-"])
+  for n in 0..capacity.scans {
+    _ = upload(edit state, ["MOVE s{n} p:1@{["a", "b", "c"][n % 3]} p:2@-"], capacity)
+  }
+
+  for (line, receipt) in [
+    ("MOVE d p:1@d p:2@-", Receipt.rejected(:full)),
+    ("PACK a c:1@z c:1@-", :accepted(:held(:refused(:into_itself)))),
+    ("MOVE d p:1@x p:2@-", :rejected(:full)),
+    ("MOVE b p:1@x p:2@-", :accepted(:held(:awaits(["x"])))),
+    ("MOVE c p:1@x p:2@-", :rejected(:full)),
+    ("PACK c c:1@z c:1@-", :rejected(:full)),
+    ("MOVE c p:1@z p:2@-", :accepted(:delivered)),
+  ] {
+    expect upload(edit state, [line], capacity) == [receipt]
+  }
+}
+
 test "a scan takes room for its items, predecessors and note, until it's delivered or withdrawn" {
   var state = State {}
   capacity = Capacity { scans: 9, bytes: (768 + 8 * 4) + (2 * 768 + 8 * 7 + 3) }
@@ -143,7 +166,7 @@ test "a scan takes room for its items, predecessors and note, until it's deliver
   state.withdraw("b", 1)
   expect upload(edit state, ["MOVE d p:44@a", "MOVE d p:4@a", "MOVE a p:1@-"], capacity)
     == [:rejected(:full), held, :accepted(:delivered)]
-  expect not state.backlog.exceeds(Capacity { scans: 0, bytes: 0 })
+  expect not state.backlog.exceeds(Capacity { scans: 0, bytes: 0 }, is_awaited: false)
 }
 
 // ## Full containers

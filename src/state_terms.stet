@@ -155,7 +155,7 @@ spec fn State.is_answer_to_upload(
     return receipt == :rejected(:full)
   }
 
-  if not @backlog.has_room_for(upload.scan, capacity)
+  if not @backlog.has_room_for(upload.scan, capacity, @is_named(upload.id))
       and not @is_verdict_on(upload.scan, :delivered) {
     return receipt == :rejected(:full)
   }
