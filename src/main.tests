@@ -807,6 +807,36 @@ test "a lift that races with its bag's change of vehicle goes by their order in 
   })
 }
 
+// ## Awaited scans
+
+test "more than a thousand missing scans are listed in pages" {
+  with_server(() => {
+    numbers = List.filled_by(1_500, n => 1_000 + n)
+    _ = send_for_lines("depot", numbers.map(n => "MOVE s{n} p:{n}@m{n}").join("\n"), numbers.size)
+
+    ids = numbers.map(n => "m{n}")
+    expect send("desk", "AWAITED 1000") == "OK 1000\n{ids[..1_000].join("\n")}"
+    expect send("desk", "AWAITED 1000 m1999") == "OK 500\n{ids[1_000..].join("\n")}"
+    exchange("desk", [("AWAITED 1000 m2499", "OK 0"), ("AWAITED 1001", "ERR bad")])
+  })
+}
+
+test "an awaited id is listed once, and only while it has no scan and isn't written off" {
+  with_server(() => exchange("desk", [
+    ("MOVE a p:1@x", "OK held x"),
+    ("MOVE b p:2@a p:3@x", "OK held a x"),
+    ("PACK c c:A@- c:A@-", "OK aside into_itself"),
+    ("MOVE d p:4@c", "OK held c"),
+    ("MOVE e p:5@f", "OK held f"),
+    ("MOVE f p:5@e", "OK held e"),
+    ("AWAITED 10", "OK 1\nx"),
+    ("WITHDRAW c", "OK"),
+    ("AWAITED 10", "OK 2\nc\nx"),
+    ("WRITEOFF x", "OK lost"),
+    ("AWAITED 10", "OK 1\nc"),
+  ]))
+}
+
 // ## Failures
 
 // This runs many times, each with a different fault inside `simulate`: a crash, a power loss, a

@@ -61,6 +61,7 @@ def lost_behind_root(_server):
     assert client.ask("MOVE root p:0@older") == "OK held older"
     assert client.ask("MOVE t p:t@other") == "ERR full"
     assert client.listing("MISSING 10") == ["older 19703 missing"]
+    assert client.listing("AWAITED 10") == ["older"]
     assert client.ask("WRITEOFF older") == "OK lost"
     assert client.consume(19_706)[:3] == ["older LOST", "root GAP p:0 older", "root MOVE p:0"]
 
