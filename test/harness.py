@@ -67,6 +67,13 @@ class Client:
         assert head.startswith("OK "), head
         return [self.line() for _ in range(int(head[3:]))]
 
+    def all_awaited(self):
+        found = page = self.listing(f"AWAITED {PAGE}")
+        while len(page) == PAGE:
+            page = self.listing(f"AWAITED {PAGE} {page[-1]}")
+            found += page
+        return found
+
     def consume(self, count, page_size=PAGE):
         """Reads and acknowledges exactly `count` events, and returns them without positions."""
         events = []

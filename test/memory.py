@@ -95,7 +95,7 @@ def awaited_without_memory(server):
 
 
 def drawn_backlogs(_server):
-    """Whatever its scans are like, a full backlog can be ranked, corrected and released."""
+    """Whatever its scans are like, a full backlog can be ranked, listed, corrected and released."""
     draw, client = random.Random(3), Client()
     shapes = [Shape(), Shape(1, 64), Shape(16), Shape(16, 64), Shape(16, 64, 64, 256)]
     shapes += [
@@ -108,6 +108,7 @@ def drawn_backlogs(_server):
         held = fill_backlog(client, lambda n: shape.scan(tag, n))
         awaited = sorted({it for n in range(len(held)) for it in shape.awaited(tag, n)})
         assert len(client.listing(f"MISSING {PAGE}")) == min(len(awaited), PAGE), shape
+        assert client.all_awaited() == awaited, shape
 
         # This scan is no larger than the last one, so it fits in that one's room.
         extra, last = shape.scan(tag.lower(), len(held) - 1), held.pop()

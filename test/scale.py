@@ -62,6 +62,9 @@ def late_depot(server):
         counts = [int(line.split()[1]) for line in Client().listing(f"MISSING {PAGE}")]
         assert counts == sorted((49 - n % 49 for n in parcels), reverse=True)[:PAGE]
 
+    with timed("list them all"):
+        assert Client().all_awaited() == sorted(f"first{n}" for n in parcels)
+
     with timed("upload the missing scans"):
         firsts = [f"MOVE first{n} p:{n}@-" for n in reversed(parcels)]
         assert set(upload_from_depots(firsts, 4)) == {"OK delivered"}
@@ -89,6 +92,8 @@ def long_chain(_server):
     with timed(f"rank {SCANS:,} missing scans along one chain"):
         expected = [f"gap{n} {SCANS - n} missing" for n in range(PAGE)]
         assert client.listing(f"MISSING {PAGE}") == expected
+    with timed("list them all, and none of the chain"):
+        assert client.all_awaited() == sorted(f"gap{n}" for n in numbers)
     with timed("release the chain"):
         client.ask_all([f"MOVE gap{n} p:k{n}@-" for n in reversed(numbers)])
         events = client.consume(2 * SCANS)
