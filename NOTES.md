@@ -12,6 +12,7 @@ None.
    The one exception is a late scan, which was sent under a written-off id and is never delivered.
 5. The feed never changes, and a consumer is offered every event until it acknowledges it.
 6. Everything that holds back a scan can be found, with what holds back the most parcels first.
+   Every missing scan can be listed, but a loop only among the first 1,000 lines of `MISSING`.
 7. Undelivered scans alone never fill the server so far that it can't take the scans that they await.
    Such a scan is refused for room only if it can't be delivered and the margin can't hold it.
 8. A withdrawn scan is never held or delivered again.

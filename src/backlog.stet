@@ -172,6 +172,27 @@ pub fn Backlog.waiting_for(self, id: ScanId, after: ScanId?, limit: Size) -> Lis
     .map(row => Upload { id: row.key(), scan: row.value().scan })
 }
 
+// The awaited ids that have no scan and aren't written off, in order. It may pass over the id of
+// every held scan, but only once each, however many await it.
+pub fn Backlog.missing_ids(self, after: ScanId?, limit: Size) -> List<ScanId> {
+  released = @released_ids()
+  var found = List<ScanId>(), last = copy after
+  while found.size < limit {
+    id = @held.all_by(it => it.awaited).after(last).first()?.walk_key() else break
+    if not @held.has(id) and not released.has(id) { found.push(id) }
+    last = id
+  }
+
+  found
+}
+
+// These are in the feed, though the queue hasn't yet got to all of the scans that await them.
+pub fn Backlog.released_ids(self) -> Set<ScanId> {
+  claim every id: ScanId { result.has(id) == @is_released(id) }
+
+  Set.of(@releases.all().values())
+}
+
 pub fn Backlog.has_waiter(self, id: ScanId) -> Bool {
   claim result == @is_awaited(id)
 

@@ -67,10 +67,7 @@ type Effects {
 fn Effects.new(backlog: Backlog) -> Effects {
   claim every id: ScanId { result.cause_of(id) == cause_in(backlog, id) }
 
-  // These have been delivered, though the queue hasn't yet got to all of the scans that await them.
-  released = Set.of(backlog.releases.all().values())
-  prove every id: ScanId { released.has(id) == backlog.is_released(id) }
-
+  released = backlog.released_ids()
   var effects = Effects {}
   for row in backlog.held.all() {
     invariant effects.is_true_of(backlog)

@@ -270,7 +270,7 @@ fn Auditor.blocker(self, id: ScanId) -> Blocker? {
 }
 
 // Checks the whole list, and one that's cut short, where a tie for the last place may go either
-// way.
+// way. Then it checks the pages of missing ids.
 fn Auditor.check_blockers(self, state: State, ids: [ScanId], limit: Size) {
   ranked = ids.filter_map(id => @blocker(id)).sorted_by(it => (-it.parcels, it.id[..]))
   expect state.worst_blockers(ids.size) == ranked
@@ -278,6 +278,12 @@ fn Auditor.check_blockers(self, state: State, ids: [ScanId], limit: Size) {
   listed = state.worst_blockers(limit)
   expect listed.map(it => it.parcels) == ranked.first_items(limit).map(it => it.parcels)
   expect listed == ranked.filter(it => listed.has(it))
+
+  missing = ranked.filter(it => it.cause is :missing).map(it => it.id).sorted()
+  page = state.backlog.missing_ids(none, limit)
+  expect page == missing.first_items(limit)
+  expect page + state.backlog.missing_ids(page.last(), ids.size) == missing
+  expect state.backlog.missing_ids(ids[limit], ids.size) == missing.filter(id => id > ids[limit])
 }
 
 fn Auditor.withdraw(edit self, edit state: State, id: ScanId) {

@@ -15,6 +15,7 @@ pub type Request =
   | list_waiting(id: ScanId, limit: Size, after: ScanId?)
   | list_late(limit: Size, after: ScanId?)
   | list_missing(limit: Size)
+  | list_awaited(limit: Size, after: ScanId?)
   | withdraw(id: ScanId, version: Int)
   | write_off(WriteOff)
 
@@ -42,6 +43,8 @@ pub fn parse(line: [u8]) -> Request {
     ("LATE", [limit]) => :list_late(parse_limit(limit), none)
     ("LATE", [limit, after]) => :list_late(parse_limit(limit), parse_id(after))
     ("MISSING", [limit]) => :list_missing(parse_limit(limit))
+    ("AWAITED", [limit]) => :list_awaited(parse_limit(limit), none)
+    ("AWAITED", [limit, after]) => :list_awaited(parse_limit(limit), parse_id(after))
     ("WITHDRAW", [id]) => :withdraw(parse_id(id), 1)
     ("WITHDRAW", [id, version]) => :withdraw(parse_id(id), parse_version(version))
     ("WRITEOFF", _) => :write_off(parse_write_off(arguments))
@@ -50,8 +53,8 @@ pub fn parse(line: [u8]) -> Request {
 }
 
 fn is_command(word: Str) -> Bool {
-  word is "MOVE" | "PACK" | "UNPACK" | "LIFT" | "READ" | "ACK"
-    or word is "STATUS" | "ASIDE" | "WAITING" | "LATE" | "MISSING" | "WITHDRAW" | "WRITEOFF"
+  word is "MOVE" | "PACK" | "UNPACK" | "LIFT" | "READ" | "ACK" | "WITHDRAW" | "WRITEOFF"
+    or word is "STATUS" | "ASIDE" | "WAITING" | "LATE" | "MISSING" | "AWAITED"
 }
 
 fn parse_upload(action: Action, arguments: Str) -> Upload {

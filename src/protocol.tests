@@ -63,6 +63,9 @@ test "a request with the wrong arguments is rejected" {
 test "a listing needs a limit that's in range" {
   expect parse(each("WAITING x", "WAITING x 0", "WAITING x 1001", "WAITING x 1 a b")) fails :bad
   expect parse(each("LATE", "LATE 0", "LATE 1001", "LATE 1 a b")) fails :bad
+  expect parse(
+    each("AWAITED", "AWAITED 0", "AWAITED 1001", "AWAITED 1 -", "AWAITED 1 a b")
+  ) fails :bad
 }
 
 expect parse("WRITEOFF x -- a -- b") == :write_off(WriteOff { id: "x", note: "a -- b" })

@@ -47,6 +47,8 @@ pub fn blockers(found: [Blocker]) -> Text {
   listing(found.map(blocker => "{blocker.id} {blocker.parcels} {blocker.cause.name}"))
 }
 
+pub fn ids(found: [ScanId]) -> Text { listing(found) }
+
 pub fn entries(found: [Entry]) -> Text { listing(found.map(entry => entry_line(entry))) }
 
 fn entry_line(entry: Entry) -> Text {

@@ -91,6 +91,7 @@ fn respond(edit connection: listener.Connection, line: [u8]) -> Text {
       connection.flush()  // Earlier replies shouldn't wait for this one.
       build_listing(() => replies.blockers(worst_blockers(limit)))
     }
+    :list_awaited(limit, after) => build_listing(() => replies.ids(missing_ids(after, limit)))
     :withdraw(id, version) => {
       tasks.isolated(() => withdraw(id, version))
       "OK\n"
@@ -160,6 +161,13 @@ fn worst_blockers(limit: Size) -> List<Blocker> {
   }
 
   found else fail Rejection.busy
+}
+
+// Other clients are served while this runs too. It takes little memory, so it needn't wait its
+// turn.
+fn missing_ids(after: ScanId?, limit: Size) -> List<ScanId> {
+  state = database.state()
+  cores.compute(() => state.backlog.missing_ids(after, limit)) else fail Rejection.busy
 }
 
 // The listener calls this whenever a connection ends, unless handle_connection returned normally.
