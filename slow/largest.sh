@@ -12,3 +12,4 @@ export STET_MEMORY=8G  # A million scans with two items each need this much room
 "$project/test/memory.py"
 "$project/test/write_offs.py"
 "$project/test/lifts.py"
+"$project/test/contents.py"

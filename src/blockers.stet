@@ -44,7 +44,7 @@ pub fn worst(backlog: Backlog, nesting: Nesting, limit: Size) -> List<Blocker> {
   }
 
   var effects = Effects(backlog)
-  edges = Graph.from_edges(effects.names.size, effects.edges) else panic("each node has a name")
+  edges = effects.take_graph()
   components = edges.strongly_connected_components()
   effects.add_loops(edges, components)
   spans = effects.parcel_spans(nesting)
@@ -88,26 +88,50 @@ fn Effects.add_scan(edit self, id: ScanId, held: Held, backlog: Backlog, release
   proved require every other: ScanId { released.has(other) == backlog.is_released(other) }
   claim @is_true_of(backlog) and @extends(old self) and @covers(id, held, released)
 
-  node = @node(id)
+  // To save memory, a scan that awaits one id and holds back no other scan shares that id's node.
+  node = match held.obstacle {
+    :awaits([only]) if not released.has(only) and not backlog.has_waiter(id) =>
+      @predecessor_node(only, backlog)
+    else => @scan_node(id, held, backlog, released)
+  }
+
   for link in held.scan.links {
-    invariant @is_true_of(backlog) and @extends(old self) and @names.position(id) == some(node)
+    invariant @is_true_of(backlog) and @extends(old self) and @covers(id, held, released)
 
     @edges.push((node, @item_node(link.item)))
   }
+}
 
+fn Effects.scan_node(
+  edit self,
+  id: ScanId,
+  held: Held,
+  backlog: Backlog,
+  released: Set<ScanId>,
+) -> Size {
+  proved require @is_true_of(backlog), backlog.held.row(id) == some(held)
+  proved require every other: ScanId { released.has(other) == backlog.is_released(other) }
+  claim @is_true_of(backlog) and @extends(old self) and @covers(id, held, released)
+
+  node = @node(id)
   match held.obstacle {
     :refused(_) => @causes[node] = :aside
     :awaits(predecessors) => for at, other in predecessors {
       invariant @is_true_of(backlog) and @extends(old self)
       invariant every seen in predecessors[..at] { released.has(seen) or @names.has(seen) }
 
-      if released.has(other) { continue }
-      is_missing = not @names.has(other) and not backlog.held.has(other)
-      source = @node(other)
-      if is_missing { @causes[source] = :missing }
-      @edges.push((source, node))
+      if not released.has(other) { @edges.push((@predecessor_node(other, backlog), node)) }
     }
   }
+
+  node
+}
+
+fn Effects.predecessor_node(edit self, id: ScanId, backlog: Backlog) -> Size {
+  is_missing = not @names.has(id) and not backlog.held.has(id)
+  node = @node(id)
+  if is_missing { @causes[node] = :missing }
+  node
 }
 
 fn Effects.item_node(edit self, item: Item) -> Size {
@@ -117,6 +141,11 @@ fn Effects.item_node(edit self, item: Item) -> Size {
 
   prove every id: ScanId { id != item }  // A label has a colon, and an id can't.
   @node(item)
+}
+
+// This frees the list of edges, which takes more memory than the graph.
+fn Effects.take_graph(edit self) -> Graph {
+  Graph.from_edges(@names.size, replace(edit @edges, [])) else panic("each node has a name")
 }
 
 // Numbers the parcels so that those in any container, at any depth, are consecutive. The ranking

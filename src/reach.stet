@@ -34,9 +34,9 @@ pub fn top_sources(
       and (result.size == limit or count_for(result, node) == sources.count_of(node))
   }
 
+  ordered = upstream_first(edges, components, sources)
   var best = List<Score>(), masks = List.filled(components.count, u64(0))
   var losers = Losers(edges.node_count), done: Size = 0
-  ordered = upstream_first(edges, components, sources)
   while done < ordered.size {
     invariant done <= ordered.size
       and best.size <= limit

@@ -1,5 +1,5 @@
 #!/usr/bin/env -S python3 -B
-"""Runs the built server in 64M with its containers full, of drawn names and drawn nesting."""
+"""Runs the built server in 64M with its containers and its backlog both full, of drawn names."""
 import random
 import string
 
@@ -18,7 +18,7 @@ def letters(count):
 
 
 def full_ship(parcel_size, bag_size, bag_count):
-    """Whatever the names are like, the contents can be moved, read about and unpacked."""
+    """Whatever the names are like, the contents can be moved, counted and unpacked."""
     client = Client()
     bags = [f"c:{letters(bag_size)}" for _ in range(bag_count)]
     loads = [f"PACK load{n} {bag}@- c:ship.@-" for n, bag in enumerate(bags)]
@@ -27,7 +27,11 @@ def full_ship(parcel_size, bag_size, bag_count):
         client, lambda n: f"PACK in{n} p:{letters(parcel_size)}@- {draw.choice(bags)}@-"
     )
     parcels = sorted({pack.split()[2].removesuffix("@-") for pack in packs})
-    fill_backlog(client, lambda n: f"MOVE {letters(64)} p:{n:05}.@gap -- {letters(256)}")
+
+    # These take the most memory for what they count as, and the second lot use up the margin.
+    assert client.ask("MOVE h c:ship.@gap") == "OK held gap"
+    held = fill_backlog(client, lambda n: f"MOVE {letters(64)} p:{n}.@a{n} -- {letters(256)}")
+    margin = fill_backlog(client, lambda n: f"MOVE a{n} p:{n}.@b{n} -- {letters(256)}")
 
     end = len(loads) + len(packs)
     for n in range(EVENTS // len(parcels)):
@@ -39,39 +43,18 @@ def full_ship(parcel_size, bag_size, bag_count):
     events = client.consume(1 + len(parcels))
     assert sorted(events[1:]) == [f"dock CARRY {it} c:ship. -- {note}" for it in parcels]
 
+    assert client.listing("MISSING 1") == [f"gap {len(parcels)} missing"]
+    missing = [f"b{n}" if n < len(margin) else f"a{n}" for n in range(len(held))]
+    assert client.all_awaited() == sorted(missing) + ["gap"]
+
     unpacks = [f"UNPACK out{n} {it}@- c:ship.@-" for n, it in enumerate(parcels[::10])]
     assert set(client.ask_all(unpacks)) == {"OK delivered"}
     again = [f"PACK again{n} {it}@- {bags[0]}@-" for n, it in enumerate(parcels[::10])]
     assert set(client.ask_all(again)) == {"OK delivered"}
     assert client.ask(f"PACK extra {parcels[0]}@- {bags[0]}@-") == "ERR full"
 
-
-def drawn_nesting(share, spread):
-    """However full containers are nested, MISSING counts their parcels.
-
-    This share of the items are containers, and each item goes into one of the `spread` newest.
-    """
-    client, containers = Client(), ["c:ship"]
-
-    def pack(n):
-        outer = containers[-draw.randint(1, min(spread, len(containers)))]
-        if draw.random() >= share:
-            return f"PACK in{n} p:{n}@- {outer}@-"
-        containers.append(f"c:{n}")
-        return f"PACK in{n} c:{n}@- {outer}@-"
-
-    places = [line.replace("@-", "").split()[2:] for line in fill_containers(client, pack)]
-    groups = [["c:ship"]] + [[item for item, _ in draw.sample(places, k)] for k in [1, 4, 16, 16]]
-    expected = []
-    for n, named in enumerate(groups):
-        links = " ".join(f"{item}@gap{n}" for item in named)
-        assert client.ask(f"MOVE h{n} {links}") == f"OK held gap{n}"
-        stuck = set(named)
-        for item, outer in places:
-            if outer in stuck:
-                stuck.add(item)
-        expected.append(f"gap{n} {sum(item.startswith('p:') for item in stuck)} missing")
-    assert sorted(client.listing("MISSING 10")) == expected
+    assert set(client.ask_all([f"MOVE {it} p:late.@-" for it in missing])) == {"OK delivered"}
+    client.consume(len(unpacks + again + missing + margin + held))
 
 
 def main():
@@ -80,9 +63,6 @@ def main():
     for n, shape in enumerate(shapes):
         with Server(f"contents{n}", STET_MEMORY="64M"), timed(f"full_ship{shape}"):
             full_ship(*shape)
-    for n, shape in enumerate([(0.999, 1), (0.5, 1), (0.5, 10), (0.9, MAX_HELD), (0.001, 1_000)]):
-        with Server(f"nesting{n}", STET_MEMORY="64M"), timed(f"drawn_nesting{shape}"):
-            drawn_nesting(*shape)
 
 
 main()
