@@ -74,6 +74,7 @@ fn World.apply(edit self, scan: Scan) -> List<Item> {
 
 // Follows the queue a step at a time, and fails the test at the first step that breaks a rule.
 type Auditor {
+  capacity: Capacity = roomy,
   world: World = World {},
   waiting: Map<ScanId, Scan> = Map(),
   aside: Map<ScanId, Scan> = Map(),
@@ -314,11 +315,39 @@ fn Auditor.write_off(edit self, id: ScanId, note: Note) -> Receipt {
   :accepted(:lost)
 }
 
+fn room_in_containers(item: Item, container: Item) -> Int { max(52, 4 * "{item}{container}".size) }
+
+fn room_in_backlog(scan: Scan) -> Int {
+  letters = scan.links.map(link => "{link.item}{link.previous else ""}").join("")
+  768 * scan.links.size + 8 * letters.size + scan.note.size
+}
+
+fn Auditor.has_room_for(self, id: ScanId, scan: Scan) -> Bool {
+  is_awaited = not @behind(id).is_empty()
+  if scan.action is :pack | :lift and not is_awaited {
+    used = @world.places.map((item, container) => room_in_containers(item, container)).sum()
+    needed = room_in_containers(scan.links[0].item, scan.links[1].item)
+    if used + needed > @capacity.contents { return false }
+  }
+
+  if @is_ready(scan) and not @world.is_impossible(scan) { return true }
+  scans = @waiting.values() + @aside.values() + [scan]
+  percent = if is_awaited { 105 } else { 100 }
+  100 * scans.size <= percent * @capacity.scans
+    and 100 * scans.sum(it => room_in_backlog(it)) <= percent * @capacity.bytes
+}
+
 // Sends a scan whose id has none.
 fn Auditor.upload(edit self, edit state: State, id: ScanId, scan: Scan) {
-  receipts = state.advance([:upload(Upload { id, scan })], max_steps: 1, capacity: roomy)
+  receipts = state.advance([:upload(Upload { id, scan })], max_steps: 1, capacity: @capacity)
   if @withdrawn.has(Upload { id, scan }) {
     expect receipts == [:rejected(:withdrawn)]
+    return
+  }
+
+  if not @lost.has(id) and not @has_room_for(id, scan) {
+    expect receipts == [:rejected(:full)]
+    @check_step(state)
     return
   }
 
@@ -354,11 +383,8 @@ fn random_scan(edit rng: Rng, ids: [ScanId], number: Int) -> Scan {
   Scan { action, links, note: "" }
 }
 
-test "any scans, in any order and with withdrawals and write-offs, are handled by the rules" (
-  seed: u64,
-  has_write_offs: Bool,
-) {
-  var rng = random.new(seed), state = State(), auditor = Auditor {}
+fn check_history(seed: u64, has_write_offs: Bool, capacity: Capacity) {
+  var rng = random.new(seed), state = State(), auditor = Auditor { capacity }
   var numbers = List.filled_by(30, n => n)
   ids = numbers.map(n => ScanId("s{n}"))
   rng.shuffle(edit numbers)
@@ -388,6 +414,24 @@ test "any scans, in any order and with withdrawals and write-offs, are handled b
     auditor.check_aside(state, page_size: 1 + rng.below(3))
     auditor.check_waiting(state, ids, page_size: 1 + rng.below(3))
   }
+}
+
+test "any scans, in any order and with withdrawals and write-offs, are handled by the rules" (
+  seed: u64,
+  has_write_offs: Bool,
+) {
+  check_history(seed, has_write_offs, roomy)
+}
+
+test "a queue with little room refuses just the scans that the rules say" (seed: u64) {
+  var rng = random.new(seed)
+  capacity = Capacity {
+    scans: 15 + rng.below(10),
+    bytes: rng.below(35_000),
+    contents: rng.below(400),
+  }
+
+  check_history(seed, has_write_offs: rng.below(2) == 0, capacity: capacity)
 }
 
 // The ranking takes its shortcuts only once it has scored 64 blockers.

@@ -1,5 +1,7 @@
 #!/usr/bin/env -S python3 -B
 """Runs the built server in 64M, with its containers or its backlog at their limits."""
+from concurrent.futures import ThreadPoolExecutor
+
 from backlogs import fill_backlog, fill_containers
 from harness import Client, Server, timed
 
@@ -25,6 +27,29 @@ def one_full_box(server):
     assert client.ask_all([root, "STATUS root"]) == ["ERR full", "ERR absent"]
     assert client.ask("MOVE w p:w@root") == "OK held root"
     assert client.ask_all([root, "STATUS w"]) == ["OK delivered"] * 2
+
+
+def depots_race(_server):
+    """Depots that pack at once get exactly the room that README.md gives, between them."""
+    def depot(first):
+        return len(fill_containers(Client(), lambda n: boxed(first + 6 * n)))
+
+    with ThreadPoolExecutor(6) as pool:
+        assert sum(pool.map(depot, range(6))) == 62_601
+
+
+def packed_with_more_memory(server):
+    """Contents that are over their limit open, and can be counted, moved and unpacked."""
+    server.restart(STET_MEMORY="128M")
+    count = len(fill_containers(Client(), boxed))
+    server.restart(STET_MEMORY="64M")
+    client = Client()
+    assert client.ask_all([boxed(count), "MOVE h c:box@gap"]) == ["ERR full", "OK held gap"]
+    assert client.listing("MISSING 5") == [f"gap {count} missing"]
+    unpacks = [f"UNPACK u{n} p:{n:060}@- c:box@-" for n in range(count - 62_600)]
+    assert set(client.ask_all(["MOVE gap p:gap@-"] + unpacks)) == {"OK delivered"}
+    assert client.ask_all([boxed(count), boxed(count + 1)]) == ["OK delivered", "ERR full"]
+    client.consume(2 * count + len(unpacks) + 3)
 
 
 def one_held_ship(server):
@@ -79,7 +104,10 @@ def margin_used_up(server):
 
 
 def main():
-    for check in [one_full_box, one_held_ship, bags_of_ten, lost_behind_root, margin_used_up]:
+    for check in [
+        one_full_box, depots_race, packed_with_more_memory, one_held_ship, bags_of_ten,
+        lost_behind_root, margin_used_up,
+    ]:
         with Server(f"crowding.{check.__name__}", STET_MEMORY="64M") as server:
             with timed(check.__name__):
                 check(server)
