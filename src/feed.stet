@@ -140,6 +140,13 @@ pub spec fn Feed.extends(self, before: Feed) -> Bool {
     and every id: ScanId { before.loss(id) is none or @loss(id) == before.loss(id) }
 }
 
+// What `only_adds_to` tests. Unlike `extends`, it doesn't rely on the feed's size being right.
+pub spec fn Feed.keeps_rows_of(self, before: Feed) -> Bool {
+  @extends(before) and every position: Int {
+    before.events.row(position) is none or @events.row(position) == before.events.row(position)
+  }
+}
+
 // Each event comes after every event of each scan that its own scan names, and each of those has
 // one.
 spec fn Feed.has_causes_first(self) -> Bool {
@@ -280,7 +287,7 @@ pub fn Feed.deliver(edit self, upload: Upload) {
     @is_valid() and every parcel: Item { not @has_event(upload.id, parcel) }
   }
 
-  claim @extends(old self)
+  claim @keeps_rows_of(old self)
   claim if was_valid {
     every item: Item {
       @container_of(item)
@@ -325,7 +332,7 @@ pub fn Feed.carry(edit self, parcel: Item) {
     }
   }
 
-  claim @extends(old self)
+  claim @keeps_rows_of(old self)
   claim if (old self).is_valid() {
     every item: Item { @container_of(item) == (old self).container_of(item) }
   }
@@ -350,7 +357,7 @@ pub fn Feed.write_off(edit self, request: WriteOff) {
     @loss(id) == if id == request.id { some(request.note) } else { (old self).loss(id) }
   }
 
-  claim @extends(old self)
+  claim @keeps_rows_of(old self)
   claim if (old self).is_valid() { @is_valid() and @is_as_latest_left_it() }
   claim if (old self).is_valid() {
     every item: Item { @container_of(item) == (old self).container_of(item) }
@@ -372,7 +379,7 @@ pub fn Feed.write_off(edit self, request: WriteOff) {
 fn Feed.append_gaps(edit self, id: ScanId, gaps: [Gap]) {
   claim identical(self, Feed { ..old self, size: @size, events: @events })
   claim @adds_gaps(old self, id, gaps)
-  claim @extends(old self)
+  claim @keeps_rows_of(old self)
 
   for gap in gaps { @append(Event { scan: id, carried: none, gap }) }
 }

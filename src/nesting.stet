@@ -33,8 +33,23 @@ pub fn Nesting.new() -> Nesting { Nesting {} }
 
 pub spec fn Nesting.container_of(self, item: Item) -> Item? { @containers.row(item) }
 
+spec fn total_of(rows: SpecMap<Text, Item>) -> Int {
+  rows.entry_list().sum(entry => bytes_for(entry.key, entry.value))
+}
+
 pub spec fn Nesting.total_bytes(self) -> Int {
-  @containers.contents().entry_list().sum(entry => bytes_for(entry.key, entry.value))
+  opaque
+  total_of(@containers.contents())
+}
+
+pub spec fn Nesting.bytes_of(self, item: Item) -> Int {
+  if @container_of(item) is some(container) { bytes_for(item, container) } else { 0 }
+}
+
+// Whether the total has followed a change to what holds this item.
+pub spec fn Nesting.accounts_for(self, before: Nesting, item: Item) -> Bool {
+  @total_bytes() == before.total_bytes() - before.bytes_of(item) + @bytes_of(item)
+    and if before.has_right_total() { @has_right_total() }
 }
 
 pub spec fn Nesting.has_right_total(self) -> Bool { @bytes is none or @bytes == @total_bytes() }
@@ -67,6 +82,13 @@ pub spec fn Nesting.differs_only_at(self, before: Nesting, item: Item) -> Bool {
   }
 }
 
+pub spec fn Nesting.has_same_contents(self, before: Nesting) -> Bool {
+  @total_bytes() == before.total_bytes() and every item: Item {
+    @container_of(item) == before.container_of(item)
+      and every outer: Item { @is_within(item, outer) == before.is_within(item, outer) }
+  }
+}
+
 // Whether a walk from `root` that has got to `reached` has come to `item`.
 pub spec fn Nesting.has_visited(self, root: Item, reached: Item, item: Item) -> Bool {
   opaque
@@ -85,15 +107,29 @@ spec fn Nesting.is_unvisited(self, root: Item, reached: Item, label: Text) -> Bo
 
 // If it has to add up the rows, it keeps the total, so that it only does so once.
 pub fn Nesting.used_bytes(edit self) -> Int {
+  claim if (old self).has_right_total() { result == @total_bytes() and @has_right_total() }
+  claim @has_same_contents(old self)
+
   if @bytes is some(known) { return known }
   var total = 0
-  for row in @containers.all() { total += bytes_for(row.key(), row.value()) }
+  spec var left = @containers.contents()
+  for row in @containers.all() {
+    invariant every label: Text { identical(left.get(label), _rest.rows_left().get(label)) }
+    invariant total + total_of(left) == @total_bytes()
+
+    total += bytes_for(row.key(), row.value())
+    spec left = left.without(row.key())
+  }
 
   @bytes = total
+  proof same_ways_out(old self, self)
   total
 }
 
 fn Nesting.set_container(edit self, item: Item, container: Item?) {
+  claim @container_of(item) == container and @differs_only_at(old self, item)
+  claim @accounts_for(old self, item)
+
   others = @used_bytes() - (@containers.get(item).map(it => bytes_for(item, it)) else 0)
   if container is some(label) {
     @containers.put(item, label)
@@ -102,6 +138,8 @@ fn Nesting.set_container(edit self, item: Item, container: Item?) {
     @containers.remove(item)
     @bytes = others
   }
+
+  proof same_total((old @containers).contents().without(item), @containers.contents().without(item))
 }
 
 // ## Packing
@@ -138,6 +176,7 @@ pub fn Nesting.pack(edit self, item: Item, container: Item) -> Refusal? {
   }
 
   claim if (old self).has_no_loops() { @has_no_loops() }
+  claim @accounts_for(old self, item)
 
   if container == item { return :into_itself }
   if @is_inside(container, item) { return :into_own_contents }
@@ -150,6 +189,7 @@ pub fn Nesting.pack(edit self, item: Item, container: Item) -> Refusal? {
 pub fn Nesting.unpack(edit self, item: Item) {
   claim @container_of(item) is none and @differs_only_at(old self, item)
   claim if (old self).has_no_loops() { @has_no_loops() }
+  claim @accounts_for(old self, item)
 
   @set_container(item, none)
   proof makes_no_loop(old self, self, item)
@@ -166,6 +206,7 @@ pub fn Nesting.lift(edit self, item: Item, container: Item) -> Refusal? {
   }
 
   claim if (old self).has_no_loops() { @has_no_loops() }
+  claim @accounts_for(old self, item)
 
   // A parcel never drops off a truck or a ship that its bag is on.
   claim if result is none {

@@ -239,7 +239,7 @@ pub fn State.advance(
   claim if was_valid { @answered_rightly(old self, result, submissions, capacity) }
   claim if was_valid { @refused_rightly(old self) }
   claim if was_valid { @backlog.keeps_to(capacity, old @backlog, is_awaited: true) }
-  claim identical(@consumers, old @consumers)
+  claim identical(@consumers, old @consumers) and @feed.keeps_rows_of(old @feed)
 
   claim if was_valid and max_steps > 0 { @made_progress(old self, result, submissions) }
 
@@ -250,6 +250,7 @@ pub fn State.advance(
   var receipts = List<Receipt>()
   for steps in 0..max_steps {
     invariant if was_valid { @is_run_from(old self, receipts, submissions, capacity) }
+    invariant @feed.keeps_rows_of(old @feed)
     invariant if steps == 0 { identical(self, old self) and receipts.is_empty() }
     invariant if was_valid and steps > 0 { @made_progress(old self, receipts, submissions) }
 
@@ -286,6 +287,7 @@ pub fn State.advance(
 
 // Takes one step of the unfinished movement, or else of the oldest release.
 fn State.work(edit self) {
+  claim @feed.keeps_rows_of(old @feed)
   claim if (old self).is_valid() {
     @is_one_step_from(old self) and @only_adds_accepted(old self, [], [])
   }
@@ -324,6 +326,7 @@ fn State.continue_movement(edit self, movement: Movement) {
 fn State.accept(edit self, upload: Upload, capacity: Capacity) -> Receipt {
   proved require not @is_busy()
   spec was_valid = (old self).is_valid()
+  claim @feed.keeps_rows_of(old @feed)
   claim if was_valid { @is_one_step_from(old self) }
   claim if was_valid {
     @honors([result], [:upload(upload)])
@@ -373,6 +376,7 @@ fn State.accept(edit self, upload: Upload, capacity: Capacity) -> Receipt {
 
   // Full containers never keep out a scan that's awaited, or the backlog couldn't empty.
   is_awaited = @backlog.has_waiter(upload.id)
+  proof if was_valid { awaits_what_is_named(self, upload.id) }
   if not is_awaited and @would_overfill(upload.scan, capacity) { return :rejected(:full) }
 
   // A full backlog never keeps out a scan that can be delivered, since only those can empty it.
@@ -389,6 +393,14 @@ fn State.accept(edit self, upload: Upload, capacity: Capacity) -> Receipt {
 
 // Whether the scan packs or lifts an item, and the containers have no room for one more like it.
 fn State.would_overfill(edit self, scan: Scan, capacity: Capacity) -> Bool {
+  proved require @movement is none
+  claim if (old self).is_valid() {
+    @is_valid() and result == (old self).lacks_room_to_pack(scan, capacity)
+  }
+
+  claim identical(self, State { ..old self, nesting: @nesting })
+  claim @nesting.has_same_contents(old @nesting)
+
   scan.action is :pack | :lift
     and @nesting.used_bytes() + nesting.bytes_for(scan.item(), scan.container()) > capacity.contents
 }
@@ -407,6 +419,7 @@ fn State.keep_late(edit self, upload: Upload) -> Receipt {
 fn State.write_off(edit self, request: WriteOff) -> Receipt {
   proved require not @is_busy()
   spec was_valid = (old self).is_valid()
+  claim @feed.keeps_rows_of(old @feed)
   claim if was_valid { @is_one_step_from(old self) }
   claim if was_valid {
     @honors([result], [:write_off(request)])
@@ -420,7 +433,7 @@ fn State.write_off(edit self, request: WriteOff) -> Receipt {
   if @feed.has_written_off(request.id) { return :accepted(@loss_status(request.id)) }
   if @feed.delivered_scan(request.id) is not none { return :rejected(:delivered) }
   if @backlog.held.has(request.id) { return :rejected(:conflict) }
-  prove if was_valid { @is_named(request.id) == @backlog.is_awaited(request.id) }
+  proof if was_valid { awaits_what_is_named(self, request.id) }
   if not @backlog.has_waiter(request.id) { return :rejected(:absent) }
 
   @feed.write_off(request)
@@ -439,7 +452,8 @@ fn State.place(edit self, upload: Upload) -> Status {
     }
   }
 
-  claim @feed.extends(old @feed) and every id: ScanId { @feed.loss(id) == (old @feed).loss(id) }
+  claim @feed.keeps_rows_of(old @feed)
+  claim every id: ScanId { @feed.loss(id) == (old @feed).loss(id) }
   claim if (old self).is_valid() and (old @backlog).is_due(upload.id) {
     @work_left() < (old self).work_left()
   }
@@ -468,7 +482,7 @@ fn State.place(edit self, upload: Upload) -> Status {
 
   // Only a delivered scan changes what's inside what, and only for the item that it's about.
   spec item = upload.scan.item()
-  claim @nesting.differs_only_at(old @nesting, item)
+  claim @nesting.differs_only_at(old @nesting, item) and @nesting.accounts_for(old @nesting, item)
   claim @nesting.container_of(item) == match (result, upload.scan.action) {
     (:delivered, :pack) => some(upload.scan.container())
     (:delivered, :unpack) => none
@@ -494,7 +508,7 @@ fn State.apply(edit self, scan: Scan) -> Refusal? {
   claim if (old @nesting).has_no_loops() { @nesting.has_no_loops() }
 
   spec item = scan.item()
-  claim @nesting.differs_only_at(old @nesting, item)
+  claim @nesting.differs_only_at(old @nesting, item) and @nesting.accounts_for(old @nesting, item)
   claim @nesting.container_of(item)
     == if result is none and scan.handles(item) {
       scan.destination(outer: (old @nesting).container_of(scan.container()))

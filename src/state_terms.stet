@@ -13,6 +13,7 @@ pub spec fn State.is_valid(self) -> Bool {
     and @forgets_no_scan()
     and @records_each_obstacle()
     and @backlog.has_right_total()
+    and @nesting.has_right_total()
     and @has_no_withdrawn_scan()
     and (every id: ScanId { @late.row(id) is none or @feed.is_lost(id) })
     and (every id: ScanId { not @backlog.is_released(id) or @feed.is_settled(id) })
@@ -148,10 +149,7 @@ spec fn State.is_answer_to_upload(
   }
 
   if @feed.is_lost(upload.id) { return receipt == :accepted(:late) }
-  if upload.scan.action is :pack | :lift
-      and not @is_named(upload.id)
-      and @nesting.total_bytes() + nesting.bytes_for(upload.scan.item(), upload.scan.container())
-        > capacity.contents {
+  if @lacks_room_to_pack(upload.scan, capacity) and not @is_named(upload.id) {
     return receipt == :rejected(:full)
   }
 
@@ -161,6 +159,12 @@ spec fn State.is_answer_to_upload(
   }
 
   receipt is :accepted(status) and @is_verdict_on(upload.scan, status)
+}
+
+spec fn State.lacks_room_to_pack(self, scan: Scan, capacity: Capacity) -> Bool {
+  scan.action is :pack | :lift
+    and @nesting.total_bytes() + nesting.bytes_for(scan.item(), scan.container())
+      > capacity.contents
 }
 
 // Whether an operator has to deal with this id, leaving aside loops of scans.
