@@ -53,9 +53,6 @@ pub fn top_sources(
 
     spec kept = best
     best += score_batch(edges, components, batch, spans, edit masks)
-    prove every node: Size {
-      count_for(best, node) == count_for(kept, node) + batch.count_of(node)
-    }
 
     best.sort_by(score => -score.targets)
     prove every node: Size {

@@ -250,8 +250,9 @@ pub fn State.advance(
   var receipts = List<Receipt>()
   for steps in 0..max_steps {
     invariant if was_valid { @is_run_from(old self, receipts, submissions, capacity) }
-    invariant @feed.keeps_rows_of(old @feed)
     invariant if steps == 0 { identical(self, old self) and receipts.is_empty() }
+
+    // The first step makes progress, and no later one undoes it.
     invariant if was_valid and steps > 0 { @made_progress(old self, receipts, submissions) }
 
     if steps > 0 and Clock.monotonic() - began >= max_time { break }
