@@ -56,6 +56,13 @@ Sending many scans without waiting is much faster, but keep reading the replies 
   among the truck's movements.
 - The note, such as a place and a time, is passed on with each of the scan's events.
 
+**All depots share one set of ids.** If two choose the same one, the first scan to arrive takes it, and
+the other gets `ERR conflict`. The server can't tell which was meant by a scan that names that id, so
+**that scan can be delivered before its real predecessor,** with no `GAP` or other warning. To avoid
+that, give each depot a prefix of its own, as in `york-7` and `leeds-7`, and never reuse an id, even
+after a scanner is reset. After a clash, the refused scan can be sent under a new id, but what has been
+delivered stays in its order.
+
 The reply comes once the scan is on disk. Sending the same scan again is always safe.
 
 | Reply | Meaning |

@@ -45,6 +45,12 @@ test "a repeat gets the scan's status, and another scan can't take its id" {
   expect state.order() == "a b"
 }
 
+test "if two depots choose one id, the first scan takes it and releases the other's successors" {
+  var state = State {}
+  expect upload(edit state, ["MOVE 7 p:other@-", "MOVE 8 p:1@7", "MOVE 7 p:1@-"])
+    == [:accepted(:delivered), :accepted(:delivered), :rejected(:conflict)]
+}
+
 test "a container can't go into itself or into anything that it holds" {
   var state = State {}
   _ = upload(edit state, ["PACK a c:bag@- c:cage@-", "PACK b c:cage@a c:van@-"])
