@@ -1,7 +1,10 @@
 # Notes
 
 ## Open questions about the spec
-None.
+- Should a scan's id and note count for more of the backlog's room? Rule 14 can't be met in two corners
+  while a scan counts as it does and 300,000 parcels fit in 64M. Both take full containers, and a full
+  backlog whose long ids and notes don't compress. After millions of events, `MISSING` may then be
+  `busy` while other clients are active, and with under 48M an upload may get `ERR down`.
 
 ## Rules that must always hold
 1. No event is delivered before its named predecessors. An id that's written off counts as delivered.
@@ -40,6 +43,7 @@ None.
   held scans, and those that are now inside a container that they name. A parcel that only it names
   isn't counted, and nor is one that another held scan has yet to pack into such a container.
 - `MISSING` is exact. It never estimates, and answers `ERR busy` after its minute.
+- A page of `AWAITED` passes over the awaited ids that are held, about two seconds for a million.
 - `STATUS` and `WAITING` may lag. Until a large movement or release is finished, they may say that a
   scan awaits an id that has just been delivered or written off.
 - Full containers refuse a new `PACK` or `LIFT` even if its item is packed already, or it would leave

@@ -108,12 +108,17 @@ Two more events come of write-offs:
 | Request | Reply |
 |-|-|
 | `MISSING limit` | Lists `id parcels cause` for what holds back the most parcels. The cause is `missing`, `aside`, or `circular` for scans that wait for each other. |
+| `AWAITED limit [after-id]` | Lists the ids that `MISSING` would call `missing`, in order and without counts. |
 | `ASIDE limit [after-id]` | Lists `id reason ACTION item container [-- note]` for the scans set aside, by id. |
 | `WAITING id limit [after-id]` | Lists the held scans that directly await `id`, by their own ids. Each is the line that would upload it. |
 | `LATE limit [after-id]` | Lists the late scans in the same way. |
 | `STATUS id` | One of the depots' replies above, or `OK lost` for a written-off id whose scan hasn't come. |
 | `WITHDRAW id [version]` | Drops an undelivered scan, so that a correction can take its id. The version is 1 by default. |
 | `WRITEOFF id [-- note]` | Gives up on an id that has no scan and that a held scan awaits. The reply is `OK lost`, once that's on disk. |
+
+`MISSING` has no second page. To find all that the depots have to send again, use `AWAITED`, and pass
+each page's last id to get the next. That works even on a backlog that `MISSING` is too slow to rank.
+**Loops are only found by `MISSING`, and only among its first 1,000 lines.**
 
 The scans accepted under an id are its versions, numbered from 1, and repeats and refused uploads
 don't count. A withdrawal only takes the version that it names, so sending it again is always safe.
@@ -160,7 +165,7 @@ of the backlog's room. To have it delivered after all, find it with `LATE` and s
 | `delivered` | The scan has been delivered, so it can't be withdrawn or written off. `WITHDRAW` also gets this for a written-off id. |
 | `version N` | The id's scan is version N, and not the one that `WITHDRAW` named. |
 | `ahead` | That position is past the end of the feed. |
-| `full` | There's no room for another held scan or consumer. A scan that's late or can be delivered is still taken. |
+| `full` | There's no room for another held scan, item in a container or consumer. See Limits. |
 | `busy` | `MISSING` took over a minute, there's too little memory for this listing, or there's no room for this connection. A shorter listing may work, except for `MISSING`. |
 | `unknown`, `long` | The line isn't a command, or is over 4,096 bytes. The connection closes. |
 | `down` | The store failed, or the disk or memory is full. The connection closes. Send again whatever wasn't answered. |
@@ -183,15 +188,49 @@ leave enough memory to rank the backlog and to release it. The limit is `STET_ME
 | `PACK leeds-2 p:200@- c:bag@leeds-1` | 1,672 | 10,034 | 642,190 |
 | One that reaches every limit | 29,184 | 574 | 36,792 |
 
-Saved data that's over the limit still opens and can be released, but no new scan is held until it's
-back under. While it fills memory, `MISSING` may be `busy`, and a new consumer or more contents for a
-container may get `ERR down`. Don't lower the limit so far that the data takes nearly nine tenths of
-it, or connections are reset with no reply until you raise it again.
+A full backlog still takes a scan that's late or can be delivered. **A new scan that a held scan awaits
+may take it up to a twentieth past each of its two limits,** whether that scan is then held or set
+aside. That margin is 50,000 scans, or 838,860 bytes in 64M.
 
-The contents of containers are kept in memory too, and have no limit of their own. The feed, the
-write-offs and the delivered, withdrawn and late scans are on disk, and are never removed. Their caches
-can take half of a small limit, so with 64M and over five million events, `MISSING` may be `busy` for a
-full backlog.
+If the margin is used up, such a scan gets `ERR full` too, and `MISSING` goes on calling it missing, so
+don't write it off. Have the depot send its scans oldest first, since one that can be delivered needs
+no room. If the oldest is lost, make room for the scan that names it, and then write off the lost id.
+You can make room by settling other missing scans, or by restarting with more memory. As a last
+resort, `WITHDRAW` some held scans, and send them later with a different note.
+
+**The contents of containers have room for another quarter of the memory limit.** Each item that's in
+a container counts as 4 bytes for each letter of its label and of that container's, including `p:` and
+`c:`, and as 52 at least. Unpacking it frees that room.
+
+| Item | Counts as | Fit in 64M | Fit in 4G |
+|-|-|-|-|
+| `p:123456` in `c:ship` | 56 | 299,593 | 19,173,961 |
+| A parcel with a 60-letter name in `c:box` | 268 | 62,601 | 4,006,499 |
+| The longest label in the longest | 528 | 31,775 | 2,033,601 |
+
+A new `PACK` or `LIFT` gets `ERR full` if there's no room for one more item with the two labels that it
+names, whether or not it has to wait. Repeats, late scans, `withdrawn` and `conflict` come first. This
+never refuses a scan that a held scan awaits, and never stops a release, so those can take the contents
+past their limit.
+
+The two limits are meant to leave enough memory to move, unpack, read about and count the contents,
+even with a full backlog. **Give the server at least 48M for that,** since the store takes more of a
+smaller limit. The feed, the write-offs and the delivered, withdrawn and late scans are on disk, and
+are never removed. After some millions of events, their caches take over a third of 64M. `MISSING` needs
+no memory for the contents, but it does for the backlog. So if the caches, the containers and the
+backlog are all full, of names and notes that don't compress, it may be `busy` while other clients are
+active. A restart empties the caches.
+
+**It's safe to lower the memory limit to four times what the backlog or the contents count as,**
+whichever is more, and not below 48M. Saved data that's over a limit still opens, and new scans are
+refused as above until it's back under. But the further over it is, the less memory there is to work in:
+
+- Once the data takes about a third of the memory limit, the caches can fill the rest. Then a movement
+  can stall for minutes, while uploads get `ERR down`, even an `UNPACK`, and listings get `ERR busy`.
+- At nearly nine tenths, connections are reset with no reply.
+
+The server logs what its data takes when it starts. If that's too much, raise the limit, and release or
+unpack enough before you lower it again.
 
 `MISSING` takes a few seconds at a million scans, but much longer if many missing scans lead to one
 very long chain of held scans, and each also holds back a parcel that's outside it. With 300,000
@@ -222,14 +261,20 @@ None of these rules promises that there's enough memory or disk. If there isn't,
   changes what directly holds no other item.
 - No container is inside itself. A scan is set aside only if its predecessors have been delivered
   and it would cause that, and it's given the right one of the two reasons.
-- A well-formed upload is refused in just three cases: it has been withdrawn, another scan has its id,
-  or it would be newly held or set aside and the backlog has no room, even if other scans await it.
+- A well-formed upload is refused in just four cases: it has been withdrawn, another scan has its id,
+  it's a new `PACK` or `LIFT` that isn't late or awaited and the containers have no room, or it would be
+  newly held or set aside and the backlog has no room.
+- A scan that a held scan awaits gets `ERR full` only if it can't be delivered, and would take the
+  backlog more than a twentieth past a limit.
 - An accepted scan is kept until a `WITHDRAW` names its id and version, which only works on one that's
   held or aside.
 - A withdrawn scan is never held, delivered or kept as late.
 - Once an upload, a withdrawal or a write-off has taken effect, sending it again changes nothing,
   whatever came between.
-- No upload or release takes the backlog past its limits, or further past them than it was.
+- No upload or release takes the backlog past its limits and their margin, or further past them than
+  it was. Only an awaited scan uses the margin.
+- Only an awaited scan or a release takes the contents past their limit, or further past it. The one
+  exception is a `LIFT` that leaves its item in a container with a longer name, by 252 bytes at most.
 - The answer to each upload or write-off, even a repeat, was true when the server took it. A scan
   that's answered with `held` may have been released by the time that the reply arrives.
 - `STATUS` is true, and names every undelivered predecessor. While a large movement or release is
@@ -262,10 +307,10 @@ back or past the end of the feed.
   the limits.
 - The parcel counts in `MISSING`, which blockers make a list that's cut short, and which scans are
   `circular`.
-- The `ASIDE`, `WAITING` and `LATE` lists, and the order of one scan's gaps.
+- The `AWAITED`, `ASIDE`, `WAITING` and `LATE` lists, and the order of one scan's gaps.
 - That the server goes on writing until its work is finished, and wakes a `READ` that's waiting.
-- How many bytes a scan counts as, and that the backlog's limits leave enough memory to rank it and
-  to release it.
+- How many bytes a scan or an item counts as. That the limits leave enough memory to rank and release
+  the backlog, and to move, unpack, read about and count the contents.
 - Recovery from crashes, power failures and a full disk.
 - That a write which runs out of memory gets `ERR down`.
 - That a long piece of work lets other writers and a shutdown have their turn, how long `MISSING`
