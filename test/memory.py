@@ -77,6 +77,12 @@ def a_million_fit():
     assert len(fill_backlog(Client(), noted_scan)) == MAX_HELD
     assert Client().listing("MISSING 1") == [f"root {MAX_HELD} missing"]
 
+    last = MAX_HELD // 20
+    chain = ["MOVE root p:0@r1"] + [f"MOVE r{n} p:0@r{n + 1}" for n in range(1, last + 1)]
+    assert Client().ask_all(chain) == [f"OK held r{n + 1}" for n in range(last)] + ["ERR full"]
+    assert Client().listing("MISSING 1") == [f"r{last} {MAX_HELD} missing"]
+    assert Client().all_awaited() == [f"r{last}"]
+
 
 def awaited_without_memory(server):
     """A saved backlog that leaves no memory for other uploads still takes the one it awaits."""
