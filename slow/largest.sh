@@ -1,5 +1,5 @@
 #!/bin/sh
-# Runs the scripts with the backlog at its limit, which takes a few minutes. Build first.
+# Runs the scripts with the backlog at its limit, which takes about ten minutes. Build first.
 set -e
 project=$(cd "$(dirname "$0")/.." && pwd)
 folder=$(mktemp -d)
@@ -10,6 +10,7 @@ export STET_MEMORY=8G  # A million scans with two items each need this much room
 "$project/test/scale.py"
 "$project/test/ranking.py"
 "$project/test/memory.py"
+"$project/test/exhaustion.py"
 "$project/test/write_offs.py"
 "$project/test/lifts.py"
 "$project/test/contents.py"
