@@ -1,11 +1,5 @@
 # Notes
 
-## Open questions about the spec
-- Should a scan's id and note count for more of the backlog's room? Rule 14 can't be met in two corners
-  while a scan counts as it does and 300,000 parcels fit in 64M. Both take full containers, and a full
-  backlog whose long ids and notes don't compress. After millions of events, `MISSING` may then be
-  `busy` while other clients are active, and with under 48M an upload may get `ERR down`.
-
 ## Rules that must always hold
 1. No event is delivered before its named predecessors. An id that's written off counts as delivered.
 2. A container's movement produces exactly one event for each parcel inside it at that point,
@@ -28,53 +22,56 @@
 12. A late scan is never lost, and never changes the feed or what's inside what.
 13. A delivered `LIFT` leaves its item directly inside what directly held its container just before,
     or in no container if nothing did. It changes what directly holds no other item.
-14. Contents within their limit can always be moved, unpacked and counted.
+14. With a memory limit of at least 48M, contents within their limit can always be moved, unpacked and
+    counted, even with a full backlog. But if the caches, the containers and the backlog are all full,
+    of names and notes that don't compress, `MISSING` may be `busy` while other clients are active.
 
 ## Other rules that a user would notice
-- A scan that's set aside doesn't release the scans that name it. They wait until someone withdraws
-  it, and then sends a correction under the same id or writes that id off.
-- A scan that's set aside isn't judged again, even if a late `UNPACK` would make it valid.
-- Two scans that name the same previous event for one item are both delivered.
-- A scan that disagrees with what's known to be inside what is believed.
-- A movement carries what's inside at its place in the feed. If neither of two scans follows from the
-  other, as with a truck's movement and a scan of a bag inside it, they're delivered in the order
-  that they become ready. A depot can fix the order by naming the truck too.
-- A missing scan holds back the parcels that the scans waiting for it name, directly or through other
-  held scans, and those that are now inside a container that they name. A parcel that only it names
-  isn't counted, and nor is one that another held scan has yet to pack into such a container.
-- `MISSING` is exact. It never estimates, and answers `ERR busy` after its minute.
-- A page of `AWAITED` passes over the awaited ids that are held, about two seconds for a million.
-- `STATUS` and `WAITING` may lag. Until a large movement or release is finished, they may say that a
+
+### Order
+- A predecessor is only waited for. Nothing checks that it was about the same item, and two scans that
+  name the same previous event for one item are both delivered.
+- If neither of two scans follows from the other, as with a truck's movement and a scan of a bag inside
+  it, they're delivered in the order that they become ready.
+- A scan is judged when its predecessors have been delivered, so a held scan may be set aside later.
+- A scan that's set aside, or a loop of scans that wait for each other, holds back the scans that name
+  it until it, or one of the loop, is withdrawn and then corrected under the same id or written off.
+- A repeat has to match in its action, its items and their order, its predecessors and its note.
+- Uploads and write-offs wait while a large movement or release is being written, and are judged after
+  it. `ACK` and `WITHDRAW` take turns with it. Reads don't wait, so `STATUS` and `WAITING` may say that a
   scan awaits an id that has just been delivered or written off.
+
+### Containers
+- A scan that disagrees with what's known to be inside what is believed. So packing an item takes it out
+  of any container that it was in.
+- Only a movement gives events to a container's parcels, and nested containers don't get any. It doesn't
+  change what's inside what, so a bag that's scanned inside a truck stays there.
+- A `LIFT` is set aside as `into_itself` if its item directly holds its container, and as
+  `into_own_contents` if it does so further out. One that lifts a container out of itself is delivered,
+  and leaves it where it was.
+- Nesting has no greatest depth. Packing or lifting a container that isn't empty takes time in
+  proportion to the depth, about 0.2 s at a million, and uploads wait for it.
+
+### Room
 - Full containers refuse a new `PACK` or `LIFT` even if its item is packed already, or it would leave
   the item in no container, or it would be set aside. Naming its own id doesn't make a scan awaited.
 - A held `PACK` or `LIFT` reserves no room. So awaited scans and releases can take the contents any
   distance past their limit. If they fill memory, a write that adds to it gets `ERR down`, even one
   that's part of a release.
-- Nesting has no greatest depth. Packing or lifting a container that isn't empty takes time in
-  proportion to the depth, about 0.2 s at a million, and uploads wait for it.
-- A consumer can't be removed, so once 10,000 names have been used, no new one can acknowledge.
-- Anyone who can reach the port may do anything.
-- Packing an item takes it out of any container that it was in. Unpacking leaves it in none, even
-  if its bag is inside a truck, or it was recorded in another bag.
-- A `LIFT` that would put a container inside itself is set aside, by rule 3. The reason is
-  `into_itself` if its item directly holds its container, and `into_own_contents` if it does so
-  further out.
-- A `LIFT` of a container out of itself is delivered, and leaves it where it was.
-- A movement doesn't change what's inside what, so a bag that's scanned inside a truck stays there.
-- Only a movement gives events to a container's parcels. Nested containers don't get any.
-- A scan is judged when its predecessors have been delivered, so a held scan may be set aside later.
-- A predecessor is only waited for. Nothing checks that it was about the same item.
-- A repeat has to match in its action, its items and their order, its predecessors and its note.
-- A version has no greatest value, so a huge one gets `ERR version N` and not `ERR bad`.
-- Withdrawals by a release that had no versions weren't recorded, so those scans can be sent again.
 - Past 84% of the memory limit an upload gets `ERR down` unless a held scan awaits it, so that there's
   still memory to answer other requests. That includes a late scan, but a `WRITEOFF` is always tried.
-  A restart frees what the caches have taken.
-- A new consumer starts at the beginning of the feed. Connections that use one name share a position.
-- A loop of scans that wait for each other is listed once, under its first id. They stay held until
-  one is withdrawn, and then corrected or written off.
-- `MISSING` lists equal counts in the order of their ids, but a tie for the last place may go either way.
-- Uploads and write-offs wait while a large movement or release is being written, and are judged
-  after it. Reads don't wait, and `ACK` and `WITHDRAW` take turns with it.
-- A connection that's silent for five minutes is closed.
+
+### Operators and consumers
+- A missing scan holds back the parcels that the scans waiting for it name, directly or through other
+  held scans, and those that are now inside a container that they name. A parcel that only it names
+  isn't counted, and nor is one that another held scan has yet to pack into such a container.
+- `MISSING` never estimates. It lists a loop once, under its first id, and equal counts in the order of
+  their ids, but a tie for the last place may go either way.
+- Ids are ordered by their bytes, so `10` comes before `9`, and `B` before `a`.
+- A page of `AWAITED` passes over the awaited ids that are held, about two seconds for a million.
+- A version has no greatest value, so a huge one gets `ERR version N` and not `ERR bad`.
+- Withdrawals from before there were versions weren't recorded. So those scans can be sent again, and
+  **repeating such a `WITHDRAW` after an upgrade drops the correction,** if that's still undelivered.
+- A new consumer starts at the beginning of the feed, and connections that use one name share a
+  position. A consumer can't be removed, so once 10,000 names have been used, no new one can acknowledge.
+- A connection that's silent for five minutes is closed, with no reply.
