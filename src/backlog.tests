@@ -1,9 +1,8 @@
-import ./helpers { parse_uploads }
+import ./helpers { parse_scan }
 
 test "scans that an older release saved take their room too" {
-  [first, second] = parse_uploads(["MOVE b p:1@a", "MOVE c p:22@a"])[..] else panic("there are two")
   var backlog = Backlog()
-  for upload in [first, second] {
+  for upload in [parse_scan("MOVE b p:1@a"), parse_scan("MOVE c p:22@a")] {
     backlog.held.put(upload.id, Held { scan: upload.scan, obstacle: :awaits(["a"]) })
   }
 

@@ -1,4 +1,4 @@
-import ./helpers { parse_submissions, roomy, upload }
+import ./helpers { parse_submissions, roomy, submit }
 import ./state { State }
 
 fn report(state: State, limit: Size = 10) -> List<Text> {
@@ -7,7 +7,7 @@ fn report(state: State, limit: Size = 10) -> List<Text> {
 
 fn report_after(lines: [Str]) -> List<Text> {
   var state = State()
-  _ = upload(edit state, lines)
+  _ = submit(edit state, lines)
   report(state)
 }
 
@@ -15,7 +15,7 @@ expect report_after([]) == []
 
 test "the scan that holds back the most parcels comes first, and not the most scans" {
   var state = State()
-  _ = upload(edit state, [
+  _ = submit(edit state, [
     "MOVE a1 p:1@a0",
     "MOVE a2 p:1@a1",
     "MOVE a3 p:1@a2",
@@ -50,7 +50,7 @@ test "scans that are set aside or wait for each other are listed too" {
 
 test "a scan that has just been delivered isn't missing" {
   var state = State()
-  _ = upload(edit state, ["MOVE b p:1@a"])
+  _ = submit(edit state, ["MOVE b p:1@a"])
   _ = state.advance(parse_submissions(["MOVE a p:1@-"]), max_steps: 1, capacity: roomy)
   expect state.is_busy()
   expect report(state) == []

@@ -1,16 +1,10 @@
+// What the tests of single modules share. They write scans and write-offs as a client would.
 import ./capacity { Capacity }
 import ./protocol
 import ./scan { Submission, Upload }
 import ./state { Receipt, State }
 
 pub const roomy = Capacity { scans: 1_000 }
-
-pub fn parse_uploads(lines: [Str]) -> List<Upload> {
-  lines.map(line => {
-    :upload(upload) = protocol.parse(line) else panic("the line isn't a scan")
-    upload
-  })
-}
 
 pub fn parse_submissions(lines: [Str]) -> List<Submission> {
   lines.map(line => match protocol.parse(line) {
@@ -20,7 +14,12 @@ pub fn parse_submissions(lines: [Str]) -> List<Submission> {
   })
 }
 
-// Submits each line in turn, and finishes all of the work that follows.
-pub fn upload(edit state: State, lines: [Str], capacity: Capacity = roomy) -> List<Receipt> {
+pub fn parse_scan(line: Str) -> Upload {
+  [:upload(upload)] = parse_submissions([line]) else panic("the line isn't a scan")
+  upload
+}
+
+// Submits each scan or write-off in turn, and finishes all of the work that follows.
+pub fn submit(edit state: State, lines: [Str], capacity: Capacity = roomy) -> List<Receipt> {
   state.advance(parse_submissions(lines), 1_000_000, capacity)
 }
