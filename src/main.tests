@@ -3,25 +3,17 @@ import tasks
 import server/scenarios {
   checkpoint, power_loss, send_sigterm, set_disk_fault, start, wait, write_bytes,
 }
+import ./scenes/client {
+  deliver, exchange, expect_feed, lose_power_and_restart, send, send_for_lines, with_server,
+}
 
 with scenarios
-
-fn with_server(scenario: fn()) {
-  scenarios.run(main, settings: ["--listen", "127.0.0.1:8090"], scenario)
-}
-
-// Sends requests on the named connection, which stays open, and returns the replies, if any.
-fn send(connection: Str, requests: Str) -> Text {
-  write_bytes(connection, "{requests}\n", 10s).bytes().utf8_lossy().trim_end()
-}
 
 test "a confirmed scan survives a power failure, and keeps its id" {
   with_server(() => {
     expect send("before", "MOVE s2 p:1@s1") == "OK held s1"
-    power_loss()
-    start([])
-    expect send("after", "MOVE s2 p:2@s1") == "ERR conflict"
-    expect send("after", "MOVE s2 p:1@s1") == "OK held s1"
+    lose_power_and_restart()
+    exchange("after", [("MOVE s2 p:2@s1", "ERR conflict"), ("MOVE s2 p:1@s1", "OK held s1")])
   })
 }
 
@@ -30,14 +22,13 @@ test "a line that isn't a command closes the connection, and a bad argument does
     reply = write_bytes("stranger", "MOVE s2\nHELLO\nMOVE s2 p:1@s1\n", 1s)
     expect reply.bytes() == "ERR bad\nERR unknown\n"
     expect reply.is_closed()
-    expect send("depot", "MOVE s2 p:2@s1") == "OK held s1"
-    expect send("depot", "MOVE {"s".repeat(5_000)}") == "ERR long"
+    exchange("depot", [("MOVE s2 p:2@s1", "OK held s1"), ("MOVE {"s".repeat(5_000)}", "ERR long")])
   })
 }
 
 test "a late scan releases the scans that waited for it" {
   with_server(() => {
-    expect send("york", "MOVE s3 p:1@s2\nMOVE s2 p:1@s1") == "OK held s2\nOK held s1"
+    exchange("york", [("MOVE s3 p:1@s2", "OK held s2"), ("MOVE s2 p:1@s1", "OK held s1")])
     expect send("leeds", "MOVE s1 p:1@-") == "OK delivered"
     expect send("york", "MOVE s3 p:1@s2") == "OK delivered"
     expect send("web", "READ web 9") == "OK 3\n1 s1 MOVE p:1\n2 s2 MOVE p:1\n3 s3 MOVE p:1"
@@ -46,15 +37,14 @@ test "a late scan releases the scans that waited for it" {
 
 test "each consumer is offered an event until it acknowledges it" {
   with_server(() => {
-    _ = send("depot", "MOVE s1 p:1@- -- Leeds\nMOVE s2 p:2@-")
+    deliver("depot", ["MOVE s1 p:1@- -- Leeds", "MOVE s2 p:2@-"])
     for _ in 0..2 {
       expect send("web", "READ web 1") == "OK 1\n1 s1 MOVE p:1 -- Leeds"
     }
 
-    expect send("web", "ACK web 1\nACK web 0\nACK web 3") == "OK 1\nOK 1\nERR ahead"
+    exchange("web", [("ACK web 1", "OK 1"), ("ACK web 0", "OK 1"), ("ACK web 3", "ERR ahead")])
 
-    power_loss()
-    start([])
+    lose_power_and_restart()
     expect send("web again", "READ web 9") == "OK 1\n2 s2 MOVE p:2"
     expect send("mail", "READ mail 1") == "OK 1\n1 s1 MOVE p:1 -- Leeds"
   })
@@ -89,10 +79,7 @@ test "consumers agree with a plain list of events, through power failures" (step
             expect reply == "OK {positions[Int(reader)]}"
           }
         }
-        :lose_power => {
-          power_loss()
-          start([])
-        }
+        :lose_power => lose_power_and_restart()
       }
     }
   })
@@ -165,7 +152,7 @@ test "a shutdown answers a read that's waiting" {
 
 test "acknowledgments that race leave the consumer at the furthest" {
   with_server(() => {
-    _ = send("depot", "MOVE s1 p:1@-\nMOVE s2 p:2@-\nMOVE s3 p:3@-")
+    deliver("depot", ["MOVE s1 p:1@-", "MOVE s2 p:2@-", "MOVE s3 p:3@-"])
     _ = simulate(only: [], () => tasks.map([2, 1], at => send("web-{at}", "ACK web {at}")))
     expect send("web", "READ web 9") == "OK 1\n3 s3 MOVE p:3"
   })
@@ -192,7 +179,7 @@ test "a bag that seems to arrive before it's packed arrives with its parcels" {
     expect send("york", "MOVE y1 c:bag@l2 -- arrived in York") == "OK held l2"
     expect send("web", "READ web 9") == "OK 0"
     expect send("desk", "MISSING 9") == "OK 1\nl2 0 missing"
-    _ = send("leeds", "PACK l1 p:1@- c:bag@-\nPACK l2 p:2@- c:bag@l1")
+    deliver("leeds", ["PACK l1 p:1@- c:bag@-", "PACK l2 p:2@- c:bag@l1"])
     expect send("web", "READ web 9").lines() == [
       "OK 5",
       "1 l1 PACK p:1 c:bag",
@@ -203,77 +190,112 @@ test "a bag that seems to arrive before it's packed arrives with its parcels" {
     ]
 
     expect send("york", "UNPACK y2 p:1@y1 c:bag@y1") == "OK delivered"
-    expect send("web", "ACK web 5\nREAD web 9") == "OK 5\nOK 1\n6 y2 UNPACK p:1 c:bag"
+    exchange("web", [("ACK web 5", "OK 5"), ("READ web 9", "OK 1\n6 y2 UNPACK p:1 c:bag")])
   })
 }
 
 test "a correction takes the place of a scan that was set aside" {
   with_server(() => {
-    _ = send("york", "MOVE y1 c:cage@l2\nPACK l2 c:cage@l1 c:bag@l1 -- dock 4")
-    _ = send("leeds", "PACK l1 c:bag@- c:cage@-\nPACK l3 c:van@- c:van@-")
-    expect send("desk", "STATUS l1\nSTATUS l2\nSTATUS y1\nSTATUS y2").lines()
-      == ["OK delivered", "OK aside into_own_contents", "OK held l2", "ERR absent"]
-    expect send("desk", "ASIDE 1") == "OK 1\nl2 into_own_contents PACK c:cage c:bag -- dock 4"
-    expect send("desk", "ASIDE 9 l2") == "OK 1\nl3 into_itself PACK c:van c:van"
+    exchange("york", [
+      ("MOVE y1 c:cage@l2", "OK held l2"),
+      ("PACK l2 c:cage@l1 c:bag@l1 -- dock 4", "OK held l1"),
+    ])
+    exchange("leeds", [
+      ("PACK l1 c:bag@- c:cage@-", "OK delivered"),
+      ("PACK l3 c:van@- c:van@-", "OK aside into_itself"),
+    ])
+    exchange("desk", [
+      ("STATUS l1", "OK delivered"),
+      ("STATUS l2", "OK aside into_own_contents"),
+      ("STATUS y1", "OK held l2"),
+      ("STATUS y2", "ERR absent"),
+      ("ASIDE 1", "OK 1\nl2 into_own_contents PACK c:cage c:bag -- dock 4"),
+      ("ASIDE 9 l2", "OK 1\nl3 into_itself PACK c:van c:van"),
+    ])
 
     correction = "PACK l2 c:cage@l1 c:van@-"
-    expect send("desk", "{correction}\nWITHDRAW l2\n{correction}\nSTATUS y1").lines()
-      == ["ERR conflict", "OK", "OK delivered", "OK delivered"]
-    expect send("desk", "WITHDRAW l2\nWITHDRAW y2") == "ERR delivered\nERR absent"
+    exchange("desk", [
+      (correction, "ERR conflict"),
+      ("WITHDRAW l2", "OK"),
+      (correction, "OK delivered"),
+      ("STATUS y1", "OK delivered"),
+      ("WITHDRAW l2", "ERR delivered"),
+      ("WITHDRAW y2", "ERR absent"),
+    ])
   })
 }
 
 test "a depot's retry doesn't bring back a withdrawn scan, even after a restart" {
   with_server(() => {
     wrong = "PACK a p:1@x c:wrong@-"
-    expect send("before", "{wrong}\nWITHDRAW a") == "OK held x\nOK"
-    power_loss()
-    start([])
-    expect send("after", "{wrong}\nSTATUS a\nWITHDRAW a\nMISSING 10").lines()
-      == ["ERR withdrawn", "ERR absent", "ERR absent", "OK 0"]
-    expect send("after", "PACK a p:1@x c:right@-\n{wrong}\nMOVE x p:1@-").lines()
-      == ["OK held x", "ERR withdrawn", "OK delivered"]
-    expect send("after", "{wrong}\nPACK a p:1@x c:third@-") == "ERR withdrawn\nERR conflict"
+    exchange("before", [(wrong, "OK held x"), ("WITHDRAW a", "OK")])
+    lose_power_and_restart()
+    exchange("after", [
+      (wrong, "ERR withdrawn"),
+      ("STATUS a", "ERR absent"),
+      ("WITHDRAW a", "ERR absent"),
+      ("MISSING 10", "OK 0"),
+      ("PACK a p:1@x c:right@-", "OK held x"),
+      (wrong, "ERR withdrawn"),
+      ("MOVE x p:1@-", "OK delivered"),
+      (wrong, "ERR withdrawn"),
+      ("PACK a p:1@x c:third@-", "ERR conflict"),
+    ])
     expect send("web", "READ web 9") == "OK 2\n1 x MOVE p:1\n2 a PACK p:1 c:right"
   })
 }
 
 test "a repeated withdrawal leaves the correction held" {
   with_server(() => {
-    for (request, reply) in [
+    exchange("desk", [
       ("MOVE a p:1@x", "OK held x"),
       ("WITHDRAW a", "OK"),
       ("MOVE a p:1@y", "OK held y"),
       ("WITHDRAW a", "ERR version 2"),
       ("STATUS a", "OK held y"),
-    ] {
-      expect send("desk", request) == reply
-    }
+    ])
   })
 }
 
 test "a withdrawal has to name the scan's version, even after a restart" {
   with_server(() => {
-    expect send("before", "MOVE a p:1@x\nWITHDRAW a 2\nWITHDRAW a 0\nWITHDRAW a").lines()
-      == ["OK held x", "ERR version 1", "ERR bad", "OK"]
-    expect send("before", "MOVE a p:1@y\nMOVE a p:1@y\nWITHDRAW a\nSTATUS a").lines()
-      == ["OK held y", "OK held y", "ERR version 2", "OK held y"]
-    expect send("before", "WITHDRAW a 2\nMOVE a p:1@x\nMOVE a p:1@y\nMOVE a p:1@z").lines()
-      == ["OK", "ERR withdrawn", "ERR withdrawn", "OK held z"]
-    power_loss()
-    start([])
-    expect send("after", "WITHDRAW a 2\nWITHDRAW a {"9".repeat(30)}")
-      == "ERR version 3\nERR version 3"
+    exchange("before", [
+      ("MOVE a p:1@x", "OK held x"),
+      ("WITHDRAW a 2", "ERR version 1"),
+      ("WITHDRAW a 0", "ERR bad"),
+      ("WITHDRAW a", "OK"),
+      ("MOVE a p:1@y", "OK held y"),
+      ("MOVE a p:1@y", "OK held y"),
+      ("WITHDRAW a", "ERR version 2"),
+      ("STATUS a", "OK held y"),
+      ("WITHDRAW a 2", "OK"),
+      ("MOVE a p:1@x", "ERR withdrawn"),
+      ("MOVE a p:1@y", "ERR withdrawn"),
+      ("MOVE a p:1@z", "OK held z"),
+    ])
+    lose_power_and_restart()
+    exchange("after", [
+      ("WITHDRAW a 2", "ERR version 3"),
+      ("WITHDRAW a {"9".repeat(30)}", "ERR version 3"),
+    ])
   })
 }
 
 test "a scan that's set aside is judged again only if it's withdrawn and sent with another note" {
   with_server(() => {
     early = "PACK j c:B@- c:A@-"
-    expect send("depot", "PACK i c:A@- c:B@-\n{early}\nUNPACK k c:A@i c:B@i").lines()
-      == ["OK delivered", "OK aside into_own_contents", "OK delivered"]
-    expect send("desk", "STATUS j\nWITHDRAW j\n{early}\n{early} -- checked\nWITHDRAW j").lines()
-      == ["OK aside into_own_contents", "OK", "ERR withdrawn", "OK delivered", "ERR delivered"]
+    exchange("depot", [
+      ("PACK i c:A@- c:B@-", "OK delivered"),
+      (early, "OK aside into_own_contents"),
+      ("UNPACK k c:A@i c:B@i", "OK delivered"),
+    ])
+    exchange("desk", [
+      ("STATUS j", "OK aside into_own_contents"),
+      ("WITHDRAW j", "OK"),
+      (early, "ERR withdrawn"),
+      ("{early} -- checked", "OK delivered"),
+      ("WITHDRAW j", "ERR delivered"),
+    ])
   })
 }
 
@@ -331,10 +353,7 @@ test "uploads and withdrawals agree with a plain history, however they're repeat
           expect send(client, "MOVE x p:1@-") == "OK delivered"
           history.has_x = true
         }
-        :lose_power => {
-          power_loss()
-          start([])
-        }
+        :lose_power => lose_power_and_restart()
       }
 
       expect send(client, "STATUS a") == history.status()
@@ -345,9 +364,10 @@ test "uploads and withdrawals agree with a plain history, however they're repeat
 test "of operators who withdraw one scan while its correction arrives, just one succeeds" {
   with_server(() => {
     expect send("york", "MOVE a p:1@x") == "OK held x"
-    requests = "WITHDRAW a\nMOVE a p:1@y"
-    replies = simulate(only: [], () => tasks.map_index(3, i => send("desk-{i}", requests)))
-    expect replies.count(reply => reply.starts_with("OK\n")) == 1
+    requests: List<Text> = ["WITHDRAW a", "MOVE a p:1@y"]
+    replies =
+      simulate(only: [], () => tasks.map_index(3, i => send_for_lines("desk-{i}", requests, 2)))
+    expect replies.count(lines => lines[0] == "OK") == 1
     expect send("york", "STATUS a") == "OK held y"
   })
 }
@@ -364,7 +384,10 @@ test "a withdrawal that races with the scan's release either wins or is rejected
 
 test "clients that ask what's missing at once each get the list" {
   with_server(() => {
-    _ = send("york", "PACK y1 p:1@l1 c:bag@-\nPACK y2 p:2@h1 c:bag@y1")
+    exchange("york", [
+      ("PACK y1 p:1@l1 c:bag@-", "OK held l1"),
+      ("PACK y2 p:2@h1 c:bag@y1", "OK held h1 y1"),
+    ])
     replies = simulate(only: [], () => tasks.map_index(3, i => send("desk-{i}", "MISSING 9")))
     for reply in replies { expect reply == "OK 2\nl1 2 missing\nh1 1 missing" }
     expect send("desk", "MISSING 1") == "OK 1\nl1 2 missing"
@@ -379,17 +402,28 @@ test "the scans that directly await an id are listed in pages" {
       "UNPACK s1 p:1@y c:b@x",
       "MOVE t p:2@s2",
     ]
-    _ = send("depot", [s2, s10, s1, t].join("\n"))
-    expect send("desk", "WAITING x 2") == "OK 2\n{s1}\n{s10}"
-    expect send("desk", "WAITING x 2 s10") == "OK 1\n{s2}"
-    expect send("desk", "WAITING s2 10") == "OK 1\n{t}"
-    expect send("desk", "WAITING t 10\nWAITING nobody 10") == "OK 0\nOK 0"
+    exchange("depot", [
+      (s2, "OK held x"),
+      (s10, "OK held x"),
+      (s1, "OK held y x"),
+      (t, "OK held s2"),
+    ])
+    exchange("desk", [
+      ("WAITING x 2", "OK 2\n{s1}\n{s10}"),
+      ("WAITING x 2 s10", "OK 1\n{s2}"),
+      ("WAITING s2 10", "OK 1\n{t}"),
+      ("WAITING t 10", "OK 0"),
+      ("WAITING nobody 10", "OK 0"),
+    ])
   })
 }
 
 test "a scan is listed with single spaces, and its note as it was sent" {
   with_server(() => {
-    _ = send("depot", "PACK  a   p:1@x  c:bag@- p:1@x  --  dock  4 -- Köln \nMOVE b p:2@x -- ")
+    exchange("depot", [
+      ("PACK  a   p:1@x  c:bag@- p:1@x  --  dock  4 -- Köln ", "OK held x"),
+      ("MOVE b p:2@x -- ", "OK held x"),
+    ])
     expect send("desk", "WAITING x 9").lines()
       == ["OK 2", "PACK a p:1@x c:bag@- p:1@x --  dock  4 -- Köln ", "MOVE b p:2@x"]
   })
@@ -397,27 +431,16 @@ test "a scan is listed with single spaces, and its note as it was sent" {
 
 test "requests that are sent together are answered in order, whatever is among them" {
   with_server(() => {
-    requests = [
-      "MOVE a p:1@-",
-      "MOVE c p:1@b -- Hull",
-      "MOVE a p:2@-",
-      "MOVE",
-      "STATUS c",
-      "MOVE b p:1@a",
-      "READ web 9",
-    ]
-    expect send("depot", requests.join("\r\n")).lines() == [
-      "OK delivered",
-      "OK held b",
-      "ERR conflict",
-      "ERR bad",
-      "OK held b",
-      "OK delivered",
-      "OK 3",
-      "1 a MOVE p:1",
-      "2 b MOVE p:1",
-      "3 c MOVE p:1 -- Hull",
-    ]
+    // A line may end in CR LF.
+    exchange("depot", [
+      ("MOVE a p:1@-\r", "OK delivered"),
+      ("MOVE c p:1@b -- Hull\r", "OK held b"),
+      ("MOVE a p:2@-\r", "ERR conflict"),
+      ("MOVE\r", "ERR bad"),
+      ("STATUS c\r", "OK held b"),
+      ("MOVE b p:1@a\r", "OK delivered"),
+      ("READ web 9", "OK 3\n1 a MOVE p:1\n2 b MOVE p:1\n3 c MOVE p:1 -- Hull"),
+    ])
   })
 }
 
@@ -441,15 +464,6 @@ test "a scan isn't taken until its whole line has arrived" {
 
 // ## Write-offs
 
-// Sends each request in turn, and expects the reply that's beside it.
-fn exchange(connection: Str, pairs: [(Str, Str)]) {
-  for (request, reply) in pairs { expect send(connection, request) == reply }
-}
-
-fn expect_feed(events: [Str]) {
-  expect send("auditor", "READ auditor 99") == "OK {events.size}\n{events.join("\n")}"
-}
-
 test "a write-off releases the scans that await its id, and a late scan changes nothing else" {
   with_server(() => {
     exchange("before", [
@@ -461,8 +475,7 @@ test "a write-off releases the scans that await its id, and a late scan changes 
       ("MISSING 10", "OK 0"),
       ("WAITING x 10", "OK 0"),
     ])
-    power_loss()
-    start([])
+    lose_power_and_restart()
     found = "PACK x p:3@never c:bag@a -- found"
     exchange("after", [
       ("STATUS x", "OK lost"),
@@ -472,8 +485,7 @@ test "a write-off releases the scans that await its id, and a late scan changes 
       (found, "OK late"),
       ("MOVE x p:3@-", "ERR conflict"),
     ])
-    power_loss()
-    start([])
+    lose_power_and_restart()
     exchange("last", [
       ("STATUS x", "OK late"),
       ("WRITEOFF x", "OK late"),
@@ -529,14 +541,23 @@ test "a delivered scan has a gap for each item and lost id that it names, in tha
 
 test "an item that names two lost ids has a gap for each" {
   with_server(() => {
-    _ = send("desk", "MOVE s p:1@y p:1@x p:1@y\nWRITEOFF x\nWRITEOFF y")
+    exchange("desk", [
+      ("MOVE s p:1@y p:1@x p:1@y", "OK held y x"),
+      ("WRITEOFF x", "OK lost"),
+      ("WRITEOFF y", "OK lost"),
+    ])
     expect_feed(["1 x LOST", "2 y LOST", "3 s GAP p:1 y", "4 s GAP p:1 x", "5 s MOVE p:1"])
   })
 }
 
 test "only an awaited id that has no scan can be written off" {
   with_server(() => {
-    _ = send("depot", "MOVE d p:1@-\nMOVE h p:2@x\nPACK j c:A@- c:A@-\nMOVE k c:A@j")
+    exchange("depot", [
+      ("MOVE d p:1@-", "OK delivered"),
+      ("MOVE h p:2@x", "OK held x"),
+      ("PACK j c:A@- c:A@-", "OK aside into_itself"),
+      ("MOVE k c:A@j", "OK held j"),
+    ])
     exchange("desk", [
       ("WRITEOFF d", "ERR delivered"),
       ("WRITEOFF h", "ERR conflict"),
@@ -558,8 +579,13 @@ test "only an awaited id that has no scan can be written off" {
 
 test "late scans are listed in pages, and one can be sent again under a new id" {
   with_server(() => {
-    _ = send("desk", "MOVE s p:1@x2 p:1@x10 p:1@x1 p:1@x3")
-    _ = send("desk", "WRITEOFF x1\nWRITEOFF x2\nWRITEOFF x3\nWRITEOFF x10")
+    exchange("desk", [
+      ("MOVE s p:1@x2 p:1@x10 p:1@x1 p:1@x3", "OK held x2 x10 x1 x3"),
+      ("WRITEOFF x1", "OK lost"),
+      ("WRITEOFF x2", "OK lost"),
+      ("WRITEOFF x3", "OK lost"),
+      ("WRITEOFF x10", "OK lost"),
+    ])
     [x2, x10, x1] = ["MOVE x2 p:1@-", "UNPACK x10 p:1@x2 c:bag@- -- dock  4", "MOVE x1 p:1@x1"]
     exchange("desk", [
       ("{x2}\n{x10}\n{x1}", "OK late\nOK late\nOK late"),
@@ -588,10 +614,6 @@ test "of a write-off and its scan that race, one takes the id, and the scan is k
 
 // ## Lifts
 
-fn deliver(connection: Str, scans: [Str]) {
-  for scan in scans { expect send(connection, scan) == "OK delivered" }
-}
-
 test "a parcel that's lifted out of its bag stays on the truck, even after a restart" {
   with_server(() => {
     deliver("before", [
@@ -614,8 +636,7 @@ test "a parcel that's lifted out of its bag stays on the truck, even after a res
       "8 g MOVE c:bag",
       "9 g CARRY p:2 c:bag",
     ])
-    power_loss()
-    start([])
+    lose_power_and_restart()
     exchange("after", [
       ("LIFT d p:1@a c:bag@c -- bag split", "OK delivered"),
       ("UNPACK d p:1@a c:bag@c -- bag split", "ERR conflict"),
@@ -680,8 +701,7 @@ test "a lift goes by what holds the bag at its place in the feed, and not when i
       ("WAITING c 10", "OK 1\nLIFT d p:1@a c:bag@c"),
       ("MISSING 10", "OK 1\nc 1 missing"),
     ])
-    power_loss()
-    start([])
+    lose_power_and_restart()
     deliver("after", [
       "PACK c c:bag@b c:truck@-",
       "MOVE e c:van@b",
@@ -793,11 +813,13 @@ test "a lift that races with its bag's change of vehicle goes by their order in 
   with_server(() => {
     deliver("depot", ["PACK a c:bag@- c:van@-"])
     scans = ["LIFT b p:1@- c:bag@a", "PACK c c:bag@a c:truck@-"]
-    _ = simulate(only: [], () => tasks.map_index(2, i => deliver("client-{i}", [scans[i]])))
+    replies = simulate(only: [], () => tasks.map_index(2, i => send("client-{i}", scans[i])))
+    expect replies == ["OK delivered", "OK delivered"]
     deliver("depot", ["MOVE v c:van@a", "MOVE t c:truck@c"])
 
-    order = send("web", "ACK web 1\nREAD web 2").lines()[2..].join("\n")
-    movements = send("web", "ACK web 3\nREAD web 9").lines()[2..].join("\n")
+    events = send("web", "READ web 9").lines()[1..].map(line => Text(line))
+    order = events[1..3].join("\n")
+    movements = events[3..].join("\n")
     if order == "2 b LIFT p:1 c:bag\n3 c PACK c:bag c:truck" {
       expect movements == "4 v MOVE c:van\n5 v CARRY p:1 c:van\n6 t MOVE c:truck"
     } else {
@@ -812,12 +834,15 @@ test "a lift that races with its bag's change of vehicle goes by their order in 
 test "more than a thousand missing scans are listed in pages" {
   with_server(() => {
     numbers = List.filled_by(1_500, n => 1_000 + n)
-    _ = send_for_lines("depot", numbers.map(n => "MOVE s{n} p:{n}@m{n}").join("\n"), numbers.size)
+    _ = send_for_lines("depot", numbers.map(n => "MOVE s{n} p:{n}@m{n}"), numbers.size)
 
     ids = numbers.map(n => "m{n}")
-    expect send("desk", "AWAITED 1000") == "OK 1000\n{ids[..1_000].join("\n")}"
-    expect send("desk", "AWAITED 1000 m1999") == "OK 500\n{ids[1_000..].join("\n")}"
-    exchange("desk", [("AWAITED 1000 m2499", "OK 0"), ("AWAITED 1001", "ERR bad")])
+    exchange("desk", [
+      ("AWAITED 1000", "OK 1000\n{ids[..1_000].join("\n")}"),
+      ("AWAITED 1000 m1999", "OK 500\n{ids[1_000..].join("\n")}"),
+      ("AWAITED 1000 m2499", "OK 0"),
+      ("AWAITED 1001", "ERR bad"),
+    ])
   })
 }
 
@@ -857,7 +882,7 @@ test "whatever fails, a confirmed scan is kept, and a retry doesn't repeat its e
 
 test "whatever fails, an acknowledgment is kept if it was confirmed, and skips no other event" {
   with_server(() => {
-    _ = send("depot", "MOVE s1 p:1@-\nMOVE s2 p:2@-")
+    deliver("depot", ["MOVE s1 p:1@-", "MOVE s2 p:2@-"])
     reply = simulate(() => send("web", "ACK web 1"))
 
     whole = "OK 2\n1 s1 MOVE p:1\n2 s2 MOVE p:2"
@@ -872,9 +897,9 @@ test "whatever fails, a scan is either still held or withdrawn for good" {
     expect send("york", "MOVE a p:1@x") == "OK held x"
     reply = simulate(() => send("desk", "WITHDRAW a"))
 
-    after = send("york again", "STATUS a\nMOVE a p:1@x")
-    expect after == "ERR absent\nERR withdrawn"
-      or (after == "OK held x\nOK held x" and reply != "OK")
+    after = (send("york again", "STATUS a"), send("york again", "MOVE a p:1@x"))
+    expect after is ("ERR absent", "ERR withdrawn")
+      or (after is ("OK held x", "OK held x") and reply != "OK")
   })
 }
 
@@ -894,12 +919,12 @@ test "whatever fails, a confirmed write-off is kept, and a retry doesn't repeat 
 
 test "whatever fails, a confirmed late scan is kept" {
   with_server(() => {
-    expect send("york", "MOVE b p:1@x\nWRITEOFF x") == "OK held x\nOK lost"
+    exchange("york", [("MOVE b p:1@x", "OK held x"), ("WRITEOFF x", "OK lost")])
     reply = simulate(() => send("leeds", "MOVE x p:1@-"))
 
-    after = send("desk", "STATUS x\nLATE 9")
-    expect after == "OK late\nOK 1\nMOVE x p:1@-"
-      or (after == "OK lost\nOK 0" and reply != "OK late")
+    after = (send("desk", "STATUS x"), send("desk", "LATE 9"))
+    expect after is ("OK late", "OK 1\nMOVE x p:1@-")
+      or (after is ("OK lost", "OK 0") and reply != "OK late")
     expect_feed(["1 x LOST", "2 b GAP p:1 x", "3 b MOVE p:1"])
   })
 }
@@ -937,28 +962,19 @@ test "a scan that can't be saved isn't confirmed or delivered" {
   })
 }
 
-// Like `send`, but it reads on through pauses until it has this many lines.
-fn send_for_lines(connection: Str, requests: Str, count: Int) -> List<Text> {
-  reply = scenarios.write_bytes_until(connection, "{requests}\n", 30s, so_far => {
-    so_far.bytes().count(byte => byte == '\n') >= count
-  })
-
-  reply.bytes().utf8_lossy().lines().map(line => Text(line))
-}
-
 test "a batch that takes several writes gets each scan's own reply" {
   with_server(() => {
     packs = List.filled_by(300, n => "PACK in-{n} p:{n}@- c:van@-")
-    _ = send_for_lines("depot", packs.join("\n"), packs.size)
+    _ = send_for_lines("depot", packs, packs.size)
 
     // Each movement takes 300 steps, so only a few fit in one write.
     rounds = List.filled_by(15, n => n)
     requests = rounds.flat_map(n => ["MOVE go-{n} c:van@-", "MOVE late-{n} p:{n}@gap-{n}"])
-    expect send_for_lines("depot", requests.join("\n"), requests.size)
+    expect send_for_lines("depot", requests, requests.size)
       == rounds.flat_map(n => ["OK delivered", "OK held gap-{n}"])
 
     end = 300 + 15 * 301
-    expect send("web", "ACK web {end + 1}\nACK web {end}") == "ERR ahead\nOK {end}"
+    exchange("web", [("ACK web {end + 1}", "ERR ahead"), ("ACK web {end}", "OK {end}")])
   })
 }
 
@@ -970,11 +986,12 @@ test "a movement that takes three writes is finished, whatever interrupts it" {
     count = 4_100
     parcels = List.filled_by(count, n => "p:{n.zero_pad(4)}")
     for batch in parcels.chunks(1_000) {
-      packs = batch.map(parcel => "PACK in-{parcel[2..]} {parcel}@- c:van@-").join("\n")
+      packs = batch.map(parcel => "PACK in-{parcel[2..]} {parcel}@- c:van@-")
       expect send_for_lines("depot", packs, batch.size) == List.filled(batch.size, "OK delivered")
     }
 
-    expect send("depot", "ACK web {count}\nMOVE next p:0000@go") == "OK {count}\nOK held go"
+    expect send("depot", "ACK web {count}") == "OK {count}"
+    expect send("depot", "MOVE next p:0000@go") == "OK held go"
 
     // The reply comes after the first write, while the second is still on its way.
     set_disk_fault(:slow(1s))
@@ -1000,7 +1017,7 @@ test "a movement that takes three writes is finished, whatever interrupts it" {
     var position = count + 1
     for batch in parcels.chunks(1_000) {
       expected = List.filled_by(batch.size, i => "{position + 1 + i} go CARRY {batch[i]} c:van")
-      expect send_for_lines("web", "READ web {batch.size}", batch.size + 1)[1..] == expected
+      expect send_for_lines("web", ["READ web {batch.size}"], batch.size + 1)[1..] == expected
       position += batch.size
       expect send("web", "ACK web {position}") == "OK {position}"
     }
