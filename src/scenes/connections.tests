@@ -61,3 +61,14 @@ test "a line that isn't a command closes the connection, and a bad argument does
     exchange("depot", [("MOVE s2 p:2@s1", "OK held s1"), ("MOVE {"s".repeat(5_000)}", "ERR long")])
   })
 }
+
+test "a connection that's silent for five minutes is closed with no reply" {
+  with_server(() => {
+    expect send("depot", "MOVE a p:1@x") == "OK held x"
+    before = write_bytes("depot", "", 299s)  // An empty write only listens.
+    expect before.bytes() == "" and not before.is_closed()
+    after = write_bytes("depot", "", 2s)
+    expect after.bytes() == "" and after.is_closed()
+    expect send("depot again", "STATUS a") == "OK held x"
+  })
+}

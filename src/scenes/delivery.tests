@@ -1,7 +1,7 @@
 // Scans wait for their predecessors, and then reach the feed or are set aside.
 import tasks
 import server/scenarios
-import ./client { deliver, exchange, send, with_server }
+import ./client { deliver, exchange, expect_feed, send, with_server }
 
 with scenarios
 
@@ -47,5 +47,66 @@ test "of two depots that pack containers into each other at once, one is set asi
     }
 
     expect send("web", "READ web 9") == "OK 1\n1 {winner}"
+  })
+}
+
+// ## What README.md warns depots about
+
+test "a parcel that's handed over with no UNPACK is still carried by its bag" {
+  with_server(() => {
+    deliver("depot", ["PACK a p:1@- c:bag@-", "MOVE d p:1@a -- handed over", "MOVE m c:bag@a"])
+    expect_feed([
+      "1 a PACK p:1 c:bag",
+      "2 d MOVE p:1 -- handed over",
+      "3 m MOVE c:bag",
+      "4 m CARRY p:1 c:bag",
+    ])
+  })
+}
+
+test "an UNPACK that's uploaded late takes a parcel out of its next bag" {
+  with_server(() => {
+    deliver("depot", [
+      "PACK a p:1@- c:A@-",
+      "PACK b p:1@a c:B@-",
+      "UNPACK u p:1@a c:A@a",
+      "MOVE m c:B@b",
+    ])
+    expect_feed(["1 a PACK p:1 c:A", "2 b PACK p:1 c:B", "3 u UNPACK p:1 c:A", "4 m MOVE c:B"])
+  })
+}
+
+test "an unpacked parcel misses a late movement of its bag's truck" {
+  with_server(() => {
+    deliver("depot", [
+      "PACK a p:1@- c:bag@-",
+      "PACK b c:bag@a c:truck@-",
+      "UNPACK u p:1@a c:bag@b",
+      "MOVE m c:truck@b",
+    ])
+    expect_feed([
+      "1 a PACK p:1 c:bag",
+      "2 b PACK c:bag c:truck",
+      "3 u UNPACK p:1 c:bag",
+      "4 m MOVE c:truck",
+    ])
+  })
+}
+
+test "an UNPACK that names the truck's late movement waits for it to carry the parcel" {
+  with_server(() => {
+    exchange("depot", [
+      ("PACK a p:1@- c:bag@-", "OK delivered"),
+      ("PACK b c:bag@a c:truck@-", "OK delivered"),
+      ("UNPACK u p:1@m c:bag@b", "OK held m"),
+      ("MOVE m c:truck@b", "OK delivered"),
+    ])
+    expect_feed([
+      "1 a PACK p:1 c:bag",
+      "2 b PACK c:bag c:truck",
+      "3 m MOVE c:truck",
+      "4 m CARRY p:1 c:truck",
+      "5 u UNPACK p:1 c:bag",
+    ])
   })
 }

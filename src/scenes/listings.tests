@@ -82,3 +82,22 @@ test "a scan is listed with single spaces, and its note as it was sent" {
       == ["OK 2", "PACK a p:1@x c:bag@- p:1@x --  dock  4 -- Köln ", "MOVE b p:2@x"]
   })
 }
+
+test "ids are listed in the order of their bytes, and a page may begin after any id" {
+  with_server(() => exchange("desk", [
+    ("MOVE s p:1@a p:2@B p:3@_x p:4@10 p:5@9", "OK held a B _x 10 9"),
+    ("AWAITED 10", "OK 5\n10\n9\nB\n_x\na"),
+    ("AWAITED 2 A", "OK 2\nB\n_x"),
+  ]))
+}
+
+test "a missing scan doesn't hold back the parcels that other held scans have yet to pack" {
+  with_server(() => exchange("desk", [
+    ("PACK a p:1@x c:bag@-", "OK held x"),
+    ("PACK b p:2@- c:bag@a", "OK held a"),
+    ("PACK c p:3@- c:bag@b", "OK held b"),
+    ("PACK d c:bag@c c:truck@y", "OK held c y"),
+    ("MOVE f p:9@z", "OK held z"),
+    ("MISSING 10", "OK 3\nx 3 missing\nz 1 missing\ny 0 missing"),
+  ]))
+}

@@ -152,3 +152,18 @@ test "of a write-off and its scan that race, one takes the id, and the scan is k
     }
   })
 }
+
+test "a loop of scans is broken by withdrawing one, and then writing off its id" {
+  with_server(() => {
+    exchange("desk", [
+      ("MOVE e p:5@f", "OK held f"),
+      ("MOVE f p:5@e", "OK held e"),
+      ("MISSING 10", "OK 1\ne 1 circular"),
+      ("WRITEOFF e", "ERR conflict"),
+      ("WITHDRAW e", "OK"),
+      ("MISSING 10", "OK 1\ne 1 missing"),
+      ("WRITEOFF e", "OK lost"),
+    ])
+    expect_feed(["1 e LOST", "2 f GAP p:5 e", "3 f MOVE p:5"])
+  })
+}
