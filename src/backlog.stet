@@ -1,16 +1,20 @@
-// The scans that have been accepted but not delivered.
+// The pending scans, which have been accepted but not delivered. Each is either held, because it
+// awaits a predecessor, or set aside.
 import server/store
 import ./capacity { Capacity }
-import ./nesting { Refusal }
+import ./nesting { AsideReason }
 import ./scan { Scan, ScanId, Upload }
 
 pub type Obstacle =
-  | awaits(List<ScanId>)  // The predecessors that were undelivered when it was last looked at.
-  | refused(Refusal)      // It has been set aside.
+  | awaits(List<ScanId>)  // It's held. These were undelivered when it was last looked at.
+  | aside(AsideReason)
 
-pub data Held { scan: Scan, obstacle: Obstacle }
+// Here and for `Backlog`, `as` gives the name that's in saved data, which has to stay.
+pub Obstacle is store.Row { aside as "refused" }
 
-pub spec fn Held.awaits(self, id: ScanId) -> Bool { @obstacle is :awaits(ids) and ids.has(id) }
+pub data Pending { scan: Scan, obstacle: Obstacle }
+
+pub spec fn Pending.awaits(self, id: ScanId) -> Bool { @obstacle is :awaits(ids) and ids.has(id) }
 
 // Enough memory to hold a scan and to rank it, which both keep its names in several places. The
 // total is saved, so it has to be counted again if this rule changes.
@@ -20,15 +24,15 @@ pub fn bytes_for(scan: Scan) -> Int {
   scan.note.size + scan.links.sum(link => 768 + 8 * (link.item.size + (link.previous?.size else 0)))
 }
 
-pub data HeldIndexes { awaited: store.Index<ScanId>, aside: store.Index<ScanId> }
+pub data PendingIndexes { awaited: store.Index<ScanId>, aside: store.Index<ScanId> }
 
-pub HeldIndexes is store.Indexes<ScanId, Held> {
-  fn add_keys(edit self, id: ScanId, held: Held) {
+pub PendingIndexes is store.Indexes<ScanId, Pending> {
+  fn add_keys(edit self, id: ScanId, pending: Pending) {
     claim every key: ScanId {
-      @awaited.has(key) == ((old @awaited).has(key) or held.awaits(key))
+      @awaited.has(key) == ((old @awaited).has(key) or pending.awaits(key))
     }
 
-    match held.obstacle {
+    match pending.obstacle {
       :awaits(predecessors) => for at, predecessor in predecessors {
         invariant every key: ScanId {
           @awaited.has(key) == ((old @awaited).has(key) or predecessors[..at].has(key))
@@ -36,53 +40,54 @@ pub HeldIndexes is store.Indexes<ScanId, Held> {
 
         @awaited.add(predecessor)
       }
-      :refused(_) => @aside.add(id)
+      :aside(_) => @aside.add(id)
     }
   }
 }
 
 pub type Backlog {
-  pub readonly held: store.Table<ScanId, Held, store.InMemory, HeldIndexes> = store.Table(),
+  pub readonly pending: store.Table<ScanId, Pending, store.InMemory, PendingIndexes> =
+    store.Table(),
 
   // Delivered or written-off ids that may still be awaited, by their position in the feed.
   pub readonly releases: store.Table<Int, ScanId> = store.Table(),
 
-  // The room that the held scans take. Data from an older release doesn't have it at first.
+  // The room that the pending scans take. Data from an older release doesn't have it at first.
   bytes: Int? = none,
 }
 
-pub Backlog is store.Tables
+pub Backlog is store.Tables { pending as "held" }
 
 pub fn Backlog.new() -> Backlog { Backlog {} }
 
-pub spec fn Backlog.scan(self, id: ScanId) -> Scan? { @held.row(id)?.scan }
+pub spec fn Backlog.scan(self, id: ScanId) -> Scan? { @pending.row(id)?.scan }
 
-pub spec fn Backlog.refusal(self, id: ScanId) -> Refusal? {
-  if @held.row(id) is some(Held { obstacle: :refused(refusal), .. }) { refusal } else { none }
+pub spec fn Backlog.aside_reason(self, id: ScanId) -> AsideReason? {
+  if @pending.row(id) is some(Pending { obstacle: :aside(reason), .. }) { reason } else { none }
 }
 
 pub spec fn Backlog.is_awaited(self, id: ScanId) -> Bool {
-  any waiter: ScanId { @held.row(waiter) is some(held) and held.awaits(id) }
+  any waiter: ScanId { @pending.row(waiter) is some(pending) and pending.awaits(id) }
 }
 
 pub spec fn Backlog.is_released(self, id: ScanId) -> Bool {
   any position: Int { @releases.row(position) == some(id) }
 }
 
-spec fn awaits_any(held: Held, releases: store.Table<Int, ScanId>) -> Bool {
-  any position: Int { releases.row(position) is some(id) and held.awaits(id) }
+spec fn awaits_any(pending: Pending, releases: store.Table<Int, ScanId>) -> Bool {
+  any position: Int { releases.row(position) is some(id) and pending.awaits(id) }
 }
 
 // Whether the scan awaits one that has been delivered, and so has to be looked at again.
 pub spec fn Backlog.is_due(self, id: ScanId) -> Bool {
-  @held.row(id) is some(held) and awaits_any(held, @releases)
+  @pending.row(id) is some(pending) and awaits_any(pending, @releases)
 }
 
 pub spec fn Backlog.count_due(self) -> Int {
   claim result >= 0
 
   releases = @releases
-  @held.sum(held => Int(awaits_any(held, releases)))
+  @pending.sum(pending => Int(awaits_any(pending, releases)))
 }
 
 // Whether each release that some scan awaits has been kept.
@@ -92,7 +97,7 @@ pub spec fn Backlog.keeps_releases_of(self, before: Backlog) -> Bool {
   }
 }
 
-pub spec fn Backlog.total_bytes(self) -> Int { @held.sum(held => bytes_for(held.scan)) }
+pub spec fn Backlog.total_bytes(self) -> Int { @pending.sum(pending => bytes_for(pending.scan)) }
 
 pub spec fn Backlog.bytes_of(self, id: ScanId) -> Int {
   if @scan(id) is some(scan) { bytes_for(scan) } else { 0 }
@@ -101,13 +106,13 @@ pub spec fn Backlog.bytes_of(self, id: ScanId) -> Int {
 pub spec fn Backlog.has_right_total(self) -> Bool { @bytes is none or @bytes == @total_bytes() }
 
 pub spec fn Backlog.has_room_for(self, scan: Scan, capacity: Capacity, is_awaited: Bool) -> Bool {
-  @held.size() < capacity.max_scans(is_awaited)
+  @pending.size() < capacity.max_scans(is_awaited)
     and @total_bytes() + bytes_for(scan) <= capacity.max_bytes(is_awaited)
 }
 
 // Whether the backlog is within its capacity, or at least no further over it than `before`.
 pub spec fn Backlog.keeps_to(self, capacity: Capacity, before: Backlog, is_awaited: Bool) -> Bool {
-  @held.size() <= max(capacity.max_scans(is_awaited), before.held.size())
+  @pending.size() <= max(capacity.max_scans(is_awaited), before.pending.size())
     and @total_bytes() <= max(capacity.max_bytes(is_awaited), before.total_bytes())
 }
 
@@ -115,11 +120,11 @@ pub spec fn Backlog.keeps_to(self, capacity: Capacity, before: Backlog, is_await
 pub fn Backlog.exceeds(self, capacity: Capacity, is_awaited: Bool) -> Bool {
   claim if @has_right_total() {
     result
-      == (@held.size() > capacity.max_scans(is_awaited)
+      == (@pending.size() > capacity.max_scans(is_awaited)
         or @total_bytes() > capacity.max_bytes(is_awaited))
   }
 
-  @held.size() > capacity.max_scans(is_awaited) or @used_bytes() > capacity.max_bytes(is_awaited)
+  @pending.size() > capacity.max_scans(is_awaited) or @used_bytes() > capacity.max_bytes(is_awaited)
 }
 
 fn Backlog.used_bytes(self) -> Int {
@@ -127,8 +132,8 @@ fn Backlog.used_bytes(self) -> Int {
 
   if @bytes is some(known) { return known }
   var total = 0
-  spec var left = @held.contents()
-  for row in @held.all() {
+  spec var left = @pending.contents()
+  for row in @pending.all() {
     invariant every id: ScanId { identical(left.get(id), _rest.rows_left().get(id)) }
     invariant total + left.entry_list().sum(entry => bytes_for(entry.value.scan)) == @total_bytes()
 
@@ -140,32 +145,32 @@ fn Backlog.used_bytes(self) -> Int {
 }
 
 fn Backlog.bytes_without(self, id: ScanId) -> Int {
-  @used_bytes() - (@held.get(id).map(held => bytes_for(held.scan)) else 0)
+  @used_bytes() - (@pending.get(id).map(pending => bytes_for(pending.scan)) else 0)
 }
 
-pub fn Backlog.hold(edit self, upload: Upload, take obstacle: Obstacle) {
+pub fn Backlog.put(edit self, upload: Upload, take obstacle: Obstacle) {
   claim if (old self).is_due(upload.id) and not @is_due(upload.id) {
     @count_due() < (old self).count_due()
   }
 
   @bytes = @bytes_without(upload.id) + bytes_for(upload.scan)
-  @held.put(upload.id, Held { scan: upload.scan, obstacle })
+  @pending.put(upload.id, Pending { scan: upload.scan, obstacle })
 }
 
 // The scans that await this one go on waiting.
 pub fn Backlog.remove(edit self, id: ScanId) {
   @bytes = @bytes_without(id)
-  @held.remove(id)
+  @pending.remove(id)
 }
 
 // The scans that have been set aside, in the order of their ids.
-pub fn Backlog.set_aside(self, after: ScanId?, limit: Size) -> List<(ScanId, Held)> {
-  @held.all_by(it => it.aside).after(after).limit(limit).to_list()
+pub fn Backlog.set_aside(self, after: ScanId?, limit: Size) -> List<(ScanId, Pending)> {
+  @pending.all_by(it => it.aside).after(after).limit(limit).to_list()
 }
 
 // The scans that directly await `id`, in the order of their own ids.
 pub fn Backlog.waiting_for(self, id: ScanId, after: ScanId?, limit: Size) -> List<Upload> {
-  @held
+  @pending
     .all_with_key(it => it.awaited, id)
     .after(after)
     .limit(limit)
@@ -173,13 +178,13 @@ pub fn Backlog.waiting_for(self, id: ScanId, after: ScanId?, limit: Size) -> Lis
 }
 
 // The awaited ids that have no scan and aren't written off, in order. It may pass over the id of
-// every held scan, but only once each, however many await it.
+// every pending scan, but only once each, however many await it.
 pub fn Backlog.missing_ids(self, after: ScanId?, limit: Size) -> List<ScanId> {
   released = @released_ids()
   var found = List<ScanId>(), last = copy after
   while found.size < limit {
-    id = @held.all_by(it => it.awaited).after(last).first()?.walk_key() else break
-    if not @held.has(id) and not released.has(id) { found.push(id) }
+    id = @pending.all_by(it => it.awaited).after(last).first()?.walk_key() else break
+    if not @pending.has(id) and not released.has(id) { found.push(id) }
     last = id
   }
 
@@ -196,20 +201,22 @@ pub fn Backlog.released_ids(self) -> Set<ScanId> {
 pub fn Backlog.has_waiter(self, id: ScanId) -> Bool {
   claim result == @is_awaited(id)
 
-  @held.count_by(it => it.awaited, id) > 0
+  @pending.count_by(it => it.awaited, id) > 0
 }
 
 // Records that a scan has been delivered, or its id written off, at this position.
 pub fn Backlog.release(edit self, id: ScanId, position: Size) {
-  claim @held.row(id) is none
-    and every other: ScanId { other == id or @held.row(other) == (old @held).row(other) }
+  claim @pending.row(id) is none and every other: ScanId {
+    other == id or @pending.row(other) == (old @pending).row(other)
+  }
+
   claim @keeps_releases_of(old self) and if @is_awaited(id) { @is_released(id) }
-  claim if (old self).scan(id) is not none { @held.size() < (old @held).size() }
+  claim if (old self).scan(id) is not none { @pending.size() < (old @pending).size() }
   claim every other: ScanId {
     if @is_released(other) { other == id or (old self).is_released(other) }
   }
 
-  if @held.has(id) { @remove(id) }
+  if @pending.has(id) { @remove(id) }
   if @has_waiter(id) { @releases.insert(position, id) }
 }
 
@@ -222,9 +229,9 @@ pub fn Backlog.has_releases(self) -> Bool {
 // Returns a scan that awaits the oldest release, for the caller to deliver or to hold again. If
 // there's none left, it forgets that release.
 pub fn Backlog.next_released(edit self) -> Upload? {
-  claim identical(@held, old @held) and @keeps_releases_of(old self)
+  claim identical(@pending, old @pending) and @keeps_releases_of(old self)
   claim if result is some(upload) {
-    @scan(upload.id) == some(upload.scan) and @refusal(upload.id) is none
+    @scan(upload.id) == some(upload.scan) and @aside_reason(upload.id) is none
   }
 
   claim every id: ScanId {
@@ -237,10 +244,10 @@ pub fn Backlog.next_released(edit self) -> Upload? {
   }
 
   [(position, released)] = @releases.all().limit(1).to_list() else return none
-  [(id, held)] = @held.all_with_key(it => it.awaited, released).limit(1).to_list() else {
+  [(id, pending)] = @pending.all_with_key(it => it.awaited, released).limit(1).to_list() else {
     @releases.remove(position)
     return none
   }
 
-  Upload { id, scan: held.scan }
+  Upload { id, scan: pending.scan }
 }

@@ -2,7 +2,7 @@
 part proofs/blockers
 
 import graph { Components, Graph }
-import ./backlog { Backlog, Held }
+import ./backlog { Backlog, Pending }
 import ./nesting { Nesting }
 import ./reach { Span }
 import ./scan { Item, ScanId, is_container, is_parcel }
@@ -16,7 +16,7 @@ pub data Blocker { id: ScanId, cause: Cause, parcels: Size }
 
 // Why this id is a blocker, leaving aside loops of scans.
 pub spec fn cause_in(backlog: Backlog, id: ScanId) -> Cause? {
-  if backlog.refusal(id) is not none { return :aside }
+  if backlog.aside_reason(id) is not none { return :aside }
   if backlog.scan(id) is none and backlog.is_awaited(id) and not backlog.is_released(id) {
     :missing
   } else {
@@ -69,11 +69,11 @@ fn Effects.new(backlog: Backlog) -> Effects {
 
   released = backlog.released_ids()
   var effects = Effects {}
-  for row in backlog.held.all() {
+  for row in backlog.pending.all() {
     invariant effects.is_true_of(backlog)
     invariant every id: ScanId {
-      if backlog.held.row(id) is some(held) and _rest.rows_left().get(id) is none {
-        effects.covers(id, held, released)
+      if backlog.pending.row(id) is some(pending) and _rest.rows_left().get(id) is none {
+        effects.covers(id, pending, released)
       }
     }
 
@@ -83,20 +83,26 @@ fn Effects.new(backlog: Backlog) -> Effects {
   effects
 }
 
-fn Effects.add_scan(edit self, id: ScanId, held: Held, backlog: Backlog, released: Set<ScanId>) {
-  proved require @is_true_of(backlog), backlog.held.row(id) == some(held)
+fn Effects.add_scan(
+  edit self,
+  id: ScanId,
+  pending: Pending,
+  backlog: Backlog,
+  released: Set<ScanId>,
+) {
+  proved require @is_true_of(backlog), backlog.pending.row(id) == some(pending)
   proved require every other: ScanId { released.has(other) == backlog.is_released(other) }
-  claim @is_true_of(backlog) and @extends(old self) and @covers(id, held, released)
+  claim @is_true_of(backlog) and @extends(old self) and @covers(id, pending, released)
 
   // To save memory, a scan that awaits one id and holds back no other scan shares that id's node.
-  node = match held.obstacle {
+  node = match pending.obstacle {
     :awaits([only]) if not released.has(only) and not backlog.has_waiter(id) =>
       @predecessor_node(only, backlog)
-    else => @scan_node(id, held, backlog, released)
+    else => @scan_node(id, pending, backlog, released)
   }
 
-  for link in held.scan.links {
-    invariant @is_true_of(backlog) and @extends(old self) and @covers(id, held, released)
+  for link in pending.scan.links {
+    invariant @is_true_of(backlog) and @extends(old self) and @covers(id, pending, released)
 
     @edges.push((node, @item_node(link.item)))
   }
@@ -105,17 +111,17 @@ fn Effects.add_scan(edit self, id: ScanId, held: Held, backlog: Backlog, release
 fn Effects.scan_node(
   edit self,
   id: ScanId,
-  held: Held,
+  pending: Pending,
   backlog: Backlog,
   released: Set<ScanId>,
 ) -> Size {
-  proved require @is_true_of(backlog), backlog.held.row(id) == some(held)
+  proved require @is_true_of(backlog), backlog.pending.row(id) == some(pending)
   proved require every other: ScanId { released.has(other) == backlog.is_released(other) }
-  claim @is_true_of(backlog) and @extends(old self) and @covers(id, held, released)
+  claim @is_true_of(backlog) and @extends(old self) and @covers(id, pending, released)
 
   node = @node(id)
-  match held.obstacle {
-    :refused(_) => @causes[node] = :aside
+  match pending.obstacle {
+    :aside(_) => @causes[node] = :aside
     :awaits(predecessors) => for at, other in predecessors {
       invariant @is_true_of(backlog) and @extends(old self)
       invariant every seen in predecessors[..at] { released.has(seen) or @names.has(seen) }
@@ -128,7 +134,7 @@ fn Effects.scan_node(
 }
 
 fn Effects.predecessor_node(edit self, id: ScanId, backlog: Backlog) -> Size {
-  is_missing = not @names.has(id) and not backlog.held.has(id)
+  is_missing = not @names.has(id) and not backlog.pending.has(id)
   node = @node(id)
   if is_missing { @causes[node] = :missing }
   node

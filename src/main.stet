@@ -17,7 +17,7 @@ import ./protocol
 import ./state { database }
 import ./talk
 
-// The store's rules let any write move a consumer on or drop a held scan, so there are no others.
+// The store's rules let any write move a consumer on or drop a scan, so there are no others.
 claim never uses saved_state.Database.change except [
   delivery.advance,
   talk.acknowledge,
@@ -31,7 +31,7 @@ claim before state.State.acknowledge(_, consumer, position) inside talk.respond 
 
 claim never uses consumers.Consumers.acknowledge except [state.State.acknowledge]
 
-// A held scan is only dropped when a client's line asks for that version of it.
+// A pending scan is only dropped when a client's line asks for that version of it.
 claim before state.State.withdraw(_, id, version) inside talk.respond {
   protocol.parse returned :withdraw(id, version)
 }

@@ -4,7 +4,7 @@ import ./capacity { Capacity }
 import ./blockers { Blocker }
 import ./feed { Entry, Gap }
 import ./helpers { roomy }
-import ./nesting { Refusal }
+import ./nesting { AsideReason }
 import ./scan { Action, Item, Link, Note, Scan, ScanId, Submission, Upload, WriteOff }
 import ./state { Receipt, State, Status }
 
@@ -49,12 +49,12 @@ fn World.entered_by(self, scan: Scan) -> List<Item> {
   }
 }
 
-fn World.refusal(self, scan: Scan) -> Refusal? {
+fn World.aside_reason(self, scan: Scan) -> AsideReason? {
   level = try @entered_by(scan).find(scan.links[0].item)
   if level == 0 { :into_itself } else { :into_own_contents }
 }
 
-fn World.is_impossible(self, scan: Scan) -> Bool { @refusal(scan) is not none }
+fn World.is_impossible(self, scan: Scan) -> Bool { @aside_reason(scan) is not none }
 
 // Returns the parcels that the scan carries.
 fn World.apply(edit self, scan: Scan) -> List<Item> {
@@ -78,7 +78,7 @@ type Auditor {
   world: World = World {},
   waiting: Map<ScanId, Scan> = Map(),
   aside: Map<ScanId, Scan> = Map(),
-  reasons: Map<ScanId, Refusal> = Map(),  // why each id's scan was last set aside
+  reasons: Map<ScanId, AsideReason> = Map(),  // why each id's scan was last set aside
   delivered: List<ScanId> = [],
   withdrawn: List<Upload> = [],
   lost: Map<ScanId, Note> = Map(),
@@ -138,7 +138,7 @@ fn Auditor.check_step(edit self, state: State) {
     if @aside.has(id) { continue }
     scan = @waiting.swap_remove(id) else panic("it set aside a scan that wasn't waiting")
     expect @is_ready(scan)
-    @reasons[id] = @world.refusal(scan) else panic("it set aside a scan that was possible")
+    @reasons[id] = @world.aside_reason(scan) else panic("it set aside a scan that was possible")
     @aside[id] = scan
   }
 
@@ -153,7 +153,7 @@ fn Auditor.check_step(edit self, state: State) {
   }
 }
 
-fn Auditor.refusal(self, id: ScanId) -> Refusal? {
+fn Auditor.aside_reason(self, id: ScanId) -> AsideReason? {
   if @aside.has(id) { @reasons.get(id) } else { none }
 }
 
@@ -161,21 +161,22 @@ fn Auditor.status(self, id: ScanId) -> Status? {
   if @delivered.has(id) { return :delivered }
   if @late.has(id) { return :late }
   if @lost.has(id) { return :lost }
-  if @refusal(id) is some(refusal) { return :held(:refused(refusal)) }
+  if @aside_reason(id) is some(reason) { return :pending(:aside(reason)) }
 
   var awaited = List<ScanId>()
   for link in (try @waiting.get(id)).links {
     if link.previous is some(named) and not @is_settled(named) { awaited.push_unique(named) }
   }
 
-  :held(:awaits(awaited))
+  :pending(:awaits(awaited))
 }
 
 // Reads the scans that are set aside a page at a time.
 fn Auditor.check_aside(self, state: State, page_size: Size) {
   var after: ScanId? = none
   for ids in @aside.keys().sorted().chunks(page_size) {
-    expect state.backlog.set_aside(after, page_size).map(((id, held)) => (id, some(held.scan)))
+    expect state.backlog.set_aside(after, page_size)
+        .map(((id, pending)) => (id, some(pending.scan)))
       == ids.map(id => (id, @aside.get(id)))
     after = ids.last()
   }
@@ -188,7 +189,7 @@ fn Auditor.check_waiting(self, state: State, ids: [ScanId], page_size: Size) {
   for id in ids {
     waiters = @waiting
       .map((other, scan) => Upload { id: other, scan })
-      .filter(it => @status(it.id) is some(:held(:awaits(awaited))) and awaited.has(id))
+      .filter(it => @status(it.id) is some(:pending(:awaits(awaited))) and awaited.has(id))
       .sorted_by(it => it.id[..])
     page = state.backlog.waiting_for(id, none, page_size)
     expect page == waiters.first_items(page_size)
@@ -229,7 +230,7 @@ fn Auditor.check_withdrawn(self, edit state: State) {
 fn Auditor.check_at_rest(self, state: State) {
   expect @owed == []
   expect not @waiting.any((_, scan) => @is_ready(scan))
-  expect state.backlog.held.size() == @waiting.size + @aside.size
+  expect state.backlog.pending.size() == @waiting.size + @aside.size
   expect state.late_scans(none, 99)
     == @late.map((id, scan) => Upload { id, scan }).sorted_by(it => it.id[..])
 }

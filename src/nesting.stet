@@ -4,8 +4,8 @@ part proofs/nesting, proofs/walk
 import server/store
 import ./scan { Item }
 
-// How a scan would put a container inside itself.
-pub type Refusal = into_itself | into_own_contents
+// Why a scan is set aside: how it would put a container inside itself.
+pub type AsideReason = into_itself | into_own_contents
 
 // About the memory that it takes to record an item in a container, if their labels don't compress.
 pub fn bytes_for(item: Str, container: Str) -> Int { max(4 * (item.size + container.size), 52) }
@@ -167,7 +167,7 @@ pub fn Nesting.is_inside(self, item: Item, container: Item) -> Bool {
 }
 
 // Puts `item` into `container`, which takes it out of any other, or returns why it can't.
-pub fn Nesting.pack(edit self, item: Item, container: Item) -> Refusal? {
+pub fn Nesting.pack(edit self, item: Item, container: Item) -> AsideReason? {
   claim (result is not none) == (container == item or (old self).encloses(item, container))
   claim (result is some(:into_itself)) == (container == item)
   claim if result is not none { identical(self, old self) }
@@ -197,7 +197,7 @@ pub fn Nesting.unpack(edit self, item: Item) {
 
 // Puts `item` into whatever directly holds `container`, or returns why it can't. If nothing holds
 // `container`, it leaves `item` in none.
-pub fn Nesting.lift(edit self, item: Item, container: Item) -> Refusal? {
+pub fn Nesting.lift(edit self, item: Item, container: Item) -> AsideReason? {
   claim (result is not none) == (old self).encloses(item, container)
   claim (result is some(:into_itself)) == ((old self).container_of(container) == some(item))
   claim if result is not none { identical(self, old self) }
@@ -221,9 +221,9 @@ pub fn Nesting.lift(edit self, item: Item, container: Item) -> Refusal? {
   }
 
   proof one_level(self, outer, item)
-  refusal = @pack(item, outer)
-  proof if refusal is none { stays_within(old self, self, item, outer) }
-  refusal
+  reason = @pack(item, outer)
+  proof if reason is none { stays_within(old self, self, item, outer) }
+  reason
 }
 
 // ## Contents

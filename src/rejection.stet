@@ -2,7 +2,7 @@
 pub type Rejection =
   | unknown                // There's no such command.
   | bad                    // An argument is missing, malformed or out of range.
-  | conflict               // Another scan has this id, or a held one has the id to write off.
+  | conflict               // Another scan has this id, or a pending one has the id to write off.
   | withdrawn              // This scan has been withdrawn, so it can't be taken again.
   | ahead                  // The acknowledged position is past the end of the feed.
   | full                   // A quota has been reached.

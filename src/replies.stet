@@ -1,5 +1,5 @@
 // The text of each reply, with its line endings.
-import ./backlog { Held }
+import ./backlog { Pending }
 import ./blockers { Blocker }
 import ./feed { Entry }
 import ./rejection { Rejection }
@@ -20,17 +20,17 @@ pub fn receipt(answer: Receipt) -> Text {
 pub fn status(found: Status) -> Text {
   match found {
     :delivered => "OK delivered\n"
-    :held(:awaits(predecessors)) => "OK held {predecessors.join(" ")}\n"
-    :held(:refused(refusal)) => "OK aside {refusal.name}\n"
+    :pending(:awaits(predecessors)) => "OK held {predecessors.join(" ")}\n"
+    :pending(:aside(reason)) => "OK aside {reason.name}\n"
     :lost => "OK lost\n"
     :late => "OK late\n"
   }
 }
 
-pub fn set_aside(found: [(ScanId, Held)]) -> Text {
-  listing(found.map(((id, held)) => {
-    :refused(refusal) = held.obstacle else panic("the scan was set aside")
-    with_note("{id} {refusal.name} {describe(held.scan)}", held.scan.note)
+pub fn set_aside(found: [(ScanId, Pending)]) -> Text {
+  listing(found.map(((id, pending)) => {
+    :aside(reason) = pending.obstacle else panic("the scan was set aside")
+    with_note("{id} {reason.name} {describe(pending.scan)}", pending.scan.note)
   }))
 }
 

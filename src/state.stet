@@ -7,17 +7,17 @@ part state_terms, proofs/state
 
 import server/saved_state
 import server/store
-import ./backlog { Backlog, Held, Obstacle }
+import ./backlog { Backlog, Pending, Obstacle }
 import ./blockers { Blocker, Cause }
 import ./capacity { Capacity }
 import ./consumers { Consumer, Consumers }
 import ./feed { Entry, Feed }
-import ./nesting { Nesting, Refusal }
+import ./nesting { Nesting, AsideReason }
 import ./rejection { Rejection }
 import ./scan { Item, Scan, ScanId, Submission, Upload, WriteOff, is_container, is_parcel }
 import ./withdrawals { Withdrawals }
 
-pub type Status = delivered | held(Obstacle) | lost | late
+pub type Status = delivered | pending(Obstacle) | lost | late
 
 // The answer to a submission. A rejection is a value, since it mustn't undo the rest of its batch.
 pub type Receipt = accepted(Status) | rejected(Rejection)
@@ -128,16 +128,18 @@ pub fn State.status(self, id: ScanId) -> Status fails Rejection {
 
   // While there's work left, a scan may still be said to await one that has just been delivered.
   claim if @is_valid() and succeeds {
-    if @is_busy() and result is :held(:awaits(ids)) {
-      @backlog.refusal(id) is none and @backlog.scan(id) is some(scan) and every other: ScanId {
-        if ids.has(other) { scan.names(other) } else { not @feed.lacks(scan, other) }
-      }
+    if @is_busy() and result is :pending(:awaits(ids)) {
+      @backlog.aside_reason(id) is none
+        and @backlog.scan(id) is some(scan)
+        and every other: ScanId {
+          if ids.has(other) { scan.names(other) } else { not @feed.lacks(scan, other) }
+        }
     } else {
       @has_status(id, result)
     }
   }
 
-  if @backlog.held.get(id) is some(held) { return :held(held.obstacle) }
+  if @backlog.pending.get(id) is some(pending) { return :pending(pending.obstacle) }
   if @feed.delivered_scan(id) is not none { return :delivered }
   if not @feed.has_written_off(id) { fail Rejection.absent }
   @loss_status(id)
@@ -194,10 +196,10 @@ pub fn State.withdraw(edit self, id: ScanId, version: Int) fails Rejection {
   claim identical(self, State { ..old self, backlog: @backlog, withdrawals: @withdrawals })
 
   if @feed.delivered_scan(id) is not none or @feed.has_written_off(id) { fail Rejection.delivered }
-  held = @backlog.held.get(id) else fail Rejection.absent
+  pending = @backlog.pending.get(id) else fail Rejection.absent
   present = @withdrawals.present_version(id)
   if version != present { fail Rejection.version(present) }
-  @withdrawals.add(id, held.scan)
+  @withdrawals.add(id, pending.scan)
   @backlog.remove(id)
 }
 
@@ -211,7 +213,7 @@ pub fn State.is_busy(self) -> Bool {
   // And no scan whose predecessors have all been delivered is still waiting.
   claim if @is_valid() and not result {
     every id: ScanId {
-      if @backlog.held.row(id) is some(Held { scan, obstacle: :awaits(_) }) {
+      if @backlog.pending.row(id) is some(Pending { scan, obstacle: :awaits(_) }) {
         not @feed.is_ready_for(scan)
       }
     }
@@ -237,7 +239,7 @@ pub fn State.advance(
 
   claim if was_valid { @only_adds_accepted(old self, result, submissions) }
   claim if was_valid { @answered_rightly(old self, result, submissions, capacity) }
-  claim if was_valid { @refused_rightly(old self) }
+  claim if was_valid { @set_aside_rightly(old self) }
   claim if was_valid { @backlog.keeps_to(capacity, old @backlog, is_awaited: true) }
   claim identical(@consumers, old @consumers) and @feed.keeps_rows_of(old @feed)
 
@@ -295,7 +297,7 @@ fn State.work(edit self) {
 
   claim if (old self).is_valid() and (old self).is_busy() { @work_left() < (old self).work_left() }
   claim if (old self).is_valid() {
-    @backlog.held.size() <= (old @backlog).held.size()
+    @backlog.pending.size() <= (old @backlog).pending.size()
       and @backlog.total_bytes() <= (old @backlog).total_bytes()
   }
 
@@ -345,7 +347,7 @@ fn State.accept(edit self, upload: Upload, capacity: Capacity) -> Receipt {
   // more than a twentieth past a limit.
   claim if was_valid and (old self).is_named(upload.id) and result == :rejected(:full) {
     not (old self).is_verdict_on(upload.scan, :delivered)
-      and (20 * ((old @backlog).held.size() + 1) > 21 * capacity.scans
+      and (20 * ((old @backlog).pending.size() + 1) > 21 * capacity.scans
         or 20 * ((old @backlog).total_bytes() + backlog.bytes_for(upload.scan))
           > 21 * capacity.bytes)
   }
@@ -370,9 +372,9 @@ fn State.accept(edit self, upload: Upload, capacity: Capacity) -> Receipt {
   }
 
   if @feed.has_written_off(upload.id) { return @keep_late(upload) }
-  if @backlog.held.get(upload.id) is some(known) {
+  if @backlog.pending.get(upload.id) is some(known) {
     if known.scan != upload.scan { return :rejected(:conflict) }
-    return :accepted(:held(known.obstacle))
+    return :accepted(:pending(known.obstacle))
   }
 
   // Full containers never keep out a scan that's awaited, or the backlog couldn't empty.
@@ -383,7 +385,7 @@ fn State.accept(edit self, upload: Upload, capacity: Capacity) -> Receipt {
   // A full backlog never keeps out a scan that can be delivered, since only those can empty it.
   status = @place(upload)
   proof has_one_verdict(old self, upload.scan, status)
-  if status is :held(_) and @backlog.exceeds(capacity, is_awaited) {
+  if status is :pending(_) and @backlog.exceeds(capacity, is_awaited) {
     @backlog.remove(upload.id)
     prove if was_valid { @backlog.total_bytes() == (old @backlog).total_bytes() }
     return :rejected(:full)
@@ -428,12 +430,12 @@ fn State.write_off(edit self, request: WriteOff) -> Receipt {
   }
 
   claim if was_valid { (old self).is_answer_to_write_off(request.id, result) }
-  claim identical(@backlog.held, old @backlog.held) and identical(@nesting, old @nesting)
+  claim identical(@backlog.pending, old @backlog.pending) and identical(@nesting, old @nesting)
   claim if result is :rejected(_) or (old @feed).is_lost(request.id) { identical(self, old self) }
 
   if @feed.has_written_off(request.id) { return :accepted(@loss_status(request.id)) }
   if @feed.delivered_scan(request.id) is not none { return :rejected(:delivered) }
-  if @backlog.held.has(request.id) { return :rejected(:conflict) }
+  if @backlog.pending.has(request.id) { return :rejected(:conflict) }
   proof if was_valid { awaits_what_is_named(self, request.id) }
   if not @backlog.has_waiter(request.id) { return :rejected(:absent) }
 
@@ -460,13 +462,13 @@ fn State.place(edit self, upload: Upload) -> Status {
   }
 
   claim every id: ScanId {
-    id == upload.id or @backlog.held.row(id) == (old @backlog).held.row(id)
+    id == upload.id or @backlog.pending.row(id) == (old @backlog).pending.row(id)
   }
 
-  claim @backlog.held.size()
-    == (old @backlog).held.size()
+  claim @backlog.pending.size()
+    == (old @backlog).pending.size()
       - Int((old @backlog).scan(upload.id) is not none)
-      + Int(result is :held(_))
+      + Int(result is :pending(_))
   claim @backlog.total_bytes()
     == (old @backlog).total_bytes()
       - (old @backlog).bytes_of(upload.id)
@@ -474,11 +476,11 @@ fn State.place(edit self, upload: Upload) -> Status {
 
   // A scan that's ready is delivered, unless it would put a container inside itself.
   claim (old self).is_verdict_on(upload.scan, result)
-  claim if result is :held(obstacle) {
+  claim if result is :pending(obstacle) {
     identical(self, State { ..old self, backlog: @backlog })
       and identical(@backlog.releases, (old @backlog).releases)
-      and @backlog.held.differs_only_at((old @backlog).held, upload.id)
-      and @backlog.held.row(upload.id) == some(Held { scan: upload.scan, obstacle })
+      and @backlog.pending.differs_only_at((old @backlog).pending, upload.id)
+      and @backlog.pending.row(upload.id) == some(Pending { scan: upload.scan, obstacle })
   }
 
   // Only a delivered scan changes what's inside what, and only for the item that it's about.
@@ -494,16 +496,16 @@ fn State.place(edit self, upload: Upload) -> Status {
   proof nesting.walk_begins(@nesting, item)
   proof if @is_valid() { feed.finishes_latest(@feed, @nesting) }
   awaited = @feed.undelivered_predecessors(upload.scan)
-  if not awaited.is_empty() { return @hold(upload, :awaits(awaited)) }
-  if @apply(upload.scan) is some(refusal) { return @hold(upload, :refused(refusal)) }
+  if not awaited.is_empty() { return @keep_pending(upload, :awaits(awaited)) }
+  if @apply(upload.scan) is some(reason) { return @keep_pending(upload, :aside(reason)) }
 
   @feed.deliver(upload)
   @backlog.release(upload.id, @feed.size)
   :delivered
 }
 
-fn State.apply(edit self, scan: Scan) -> Refusal? {
-  claim result == (old self).refusal_of(scan)
+fn State.apply(edit self, scan: Scan) -> AsideReason? {
+  claim result == (old self).reason_to_set_aside(scan)
   claim if result is not none { identical(self, old self) }
   claim identical(self, State { ..old self, nesting: @nesting, movement: @movement })
   claim if (old @nesting).has_no_loops() { @nesting.has_no_loops() }
@@ -536,7 +538,7 @@ fn State.apply(edit self, scan: Scan) -> Refusal? {
   none
 }
 
-fn State.hold(edit self, upload: Upload, obstacle: Obstacle) -> Status {
-  @backlog.hold(upload, obstacle)
-  :held(obstacle)
+fn State.keep_pending(edit self, upload: Upload, obstacle: Obstacle) -> Status {
+  @backlog.put(upload, obstacle)
+  :pending(obstacle)
 }

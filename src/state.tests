@@ -21,7 +21,7 @@ test "a scan waits for every one of its predecessors" {
   expect state.order() == "a b"
   _ = submit(edit state, ["MOVE c p:2@-"])
   expect state.order() == "a b c last"
-  expect state.backlog.held.size() == 0
+  expect state.backlog.pending.size() == 0
 }
 
 test "a scan that names one predecessor twice is delivered once" {
@@ -38,8 +38,11 @@ test "scans that name the same predecessor are all delivered" {
 
 test "a repeat gets the scan's status, and another scan can't take its id" {
   var state = State {}
-  expect submit(edit state, ["MOVE b p:1@a", "MOVE b p:1@a", "MOVE b p:1@-"])
-    == [:accepted(:held(:awaits(["a"]))), :accepted(:held(:awaits(["a"]))), :rejected(:conflict)]
+  expect submit(edit state, ["MOVE b p:1@a", "MOVE b p:1@a", "MOVE b p:1@-"]) == [
+    :accepted(:pending(:awaits(["a"]))),
+    :accepted(:pending(:awaits(["a"]))),
+    :rejected(:conflict),
+  ]
   expect submit(edit state, ["MOVE a p:1@-", "MOVE b p:1@a", "MOVE b p:1@a -- again"])
     == [:accepted(:delivered), :accepted(:delivered), :rejected(:conflict)]
   expect state.order() == "a b"
@@ -55,10 +58,10 @@ test "a container can't go into itself or into anything that it holds" {
   var state = State {}
   _ = submit(edit state, ["PACK a c:bag@- c:cage@-", "PACK b c:cage@a c:van@-"])
   expect submit(edit state, ["PACK x c:van@b c:van@b"])
-    == [:accepted(:held(:refused(:into_itself)))]
+    == [:accepted(:pending(:aside(:into_itself)))]
   for _ in 0..2 {
     expect submit(edit state, ["PACK y c:van@b c:bag@a"])
-      == [:accepted(:held(:refused(:into_own_contents)))]
+      == [:accepted(:pending(:aside(:into_own_contents)))]
   }
 
   expect state.order() == "a b"
@@ -71,7 +74,7 @@ test "a scan is judged when its turn comes, and not when it arrives" {
   _ = submit(edit state, ["UNPACK b c:1@a c:2@a"])
   expect state.order() == "a b c"
   expect submit(edit state, ["PACK d c:1@c c:2@c"])
-    == [:accepted(:held(:refused(:into_own_contents)))]
+    == [:accepted(:pending(:aside(:into_own_contents)))]
 }
 
 test "a scan that's set aside doesn't release those that name it" {
@@ -123,11 +126,11 @@ test "a late movement carries what was inside then, and not what's inside now" {
 test "a full backlog still takes repeats, and the scans that can empty it" {
   var state = State {}
   lines = ["MOVE b p:1@a", "MOVE c p:1@b", "PACK x c:1@- c:1@-", "MOVE b p:1@a", "MOVE a p:1@-"]
-  held = Receipt.accepted(:held(:awaits(["a"])))
+  held = Receipt.accepted(:pending(:awaits(["a"])))
   expect submit(edit state, lines, Capacity { scans: 1 })
     == [held, :rejected(:full), :rejected(:full), held, :accepted(:delivered)]
   expect state.order() == "a b"
-  expect state.backlog.held.size() == 0
+  expect state.backlog.pending.size() == 0
 }
 
 test "a full backlog takes an awaited scan that has to wait itself" {
@@ -135,8 +138,8 @@ test "a full backlog takes an awaited scan that has to wait itself" {
   capacity = Capacity { scans: 20 }
   for n in 0..20 { _ = submit(edit state, ["MOVE s{n} p:{n}@root"], capacity) }
   expect submit(edit state, ["MOVE root p:0@older", "MOVE t p:t@other", "WRITEOFF older"], capacity)
-    == [:accepted(:held(:awaits(["older"]))), :rejected(:full), :accepted(:lost)]
-  expect state.backlog.held.size() == 0
+    == [:accepted(:pending(:awaits(["older"]))), :rejected(:full), :accepted(:lost)]
+  expect state.backlog.pending.size() == 0
 }
 
 test "awaited scans may go a twentieth past either limit, whether they're held or set aside" {
@@ -151,9 +154,9 @@ test "awaited scans may go a twentieth past either limit, whether they're held o
 
   for (line, receipt) in [
     ("MOVE d p:1@d p:2@-", Receipt.rejected(:full)),
-    ("PACK a c:1@z c:1@-", :accepted(:held(:refused(:into_itself)))),
+    ("PACK a c:1@z c:1@-", :accepted(:pending(:aside(:into_itself)))),
     ("MOVE d p:1@x p:2@-", :rejected(:full)),
-    ("MOVE b p:1@x p:2@-", :accepted(:held(:awaits(["x"])))),
+    ("MOVE b p:1@x p:2@-", :accepted(:pending(:awaits(["x"])))),
     ("MOVE c p:1@x p:2@-", :rejected(:full)),
     ("PACK c c:1@z c:1@-", :rejected(:full)),
     ("MOVE c p:1@z p:2@-", :accepted(:delivered)),
@@ -165,7 +168,7 @@ test "awaited scans may go a twentieth past either limit, whether they're held o
 test "a scan takes room for its items, predecessors and note, until it's delivered or withdrawn" {
   var state = State {}
   capacity = Capacity { scans: 9, bytes: (768 + 8 * 4) + (2 * 768 + 8 * 7 + 3) }
-  held = Receipt.accepted(:held(:awaits(["a"])))
+  held = Receipt.accepted(:pending(:awaits(["a"])))
   lines = ["MOVE b p:1@a", "MOVE c p:2@a c:3@- -- four", "MOVE c p:2@a c:3@- -- one"]
   expect submit(edit state, lines, capacity) == [held, :rejected(:full), held]
 
@@ -216,7 +219,7 @@ test "repeats, late scans, withdrawals and conflicts come before full containers
   _ = submit(edit state, ["WRITEOFF y"])
   state.withdraw("c", 1)
   expect submit(edit state, lines, room_for(0))
-    == [:accepted(:delivered), :accepted(:held(:awaits(["x"]))), :rejected(:withdrawn)]
+    == [:accepted(:delivered), :accepted(:pending(:awaits(["x"]))), :rejected(:withdrawn)]
   expect submit(
     edit state,
     ["LIFT a p:1@- c:1@-", "LIFT b p:1@- c:1@-", "PACK y p:4@- c:1@-"],
@@ -229,7 +232,7 @@ test "full containers take an awaited scan, and don't stop a release" {
   _ = submit(edit state, ["PACK c p:3@b c:1@-"])
   lines = ["PACK b p:2@a c:1@-", "PACK a p:1@- c:1@-", "PACK d p:4@d c:1@-", "MOVE m c:1@-"]
   expect submit(edit state, lines, room_for(0)) == [
-    :accepted(:held(:awaits(["a"]))),
+    :accepted(:pending(:awaits(["a"]))),
     :accepted(:delivered),
     :rejected(:full),
     :accepted(:delivered),

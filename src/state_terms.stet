@@ -44,7 +44,7 @@ spec fn State.carries_exactly(self) -> Bool {
 // queue is going to look at the scan again.
 spec fn State.forgets_no_scan(self) -> Bool {
   every waiter: ScanId {
-    if @backlog.held.row(waiter) is some(Held { scan, obstacle: :awaits(ids) }) {
+    if @backlog.pending.row(waiter) is some(Pending { scan, obstacle: :awaits(ids) }) {
       ids.size > 0 and every id in ids {
         scan.names(id) and (not @feed.is_settled(id) or @backlog.is_released(id))
       }
@@ -57,7 +57,9 @@ spec fn State.forgets_no_scan(self) -> Bool {
 spec fn State.records_each_obstacle(self) -> Bool {
   every waiter: ScanId {
     every id: ScanId {
-      if @backlog.held.row(waiter) is some(held) and @feed.lacks(held.scan, id) { held.awaits(id) }
+      if @backlog.pending.row(waiter) is some(pending) and @feed.lacks(pending.scan, id) {
+        pending.awaits(id)
+      }
     }
   }
 }
@@ -81,7 +83,7 @@ spec fn State.has_taken(self, upload: Upload) -> Bool {
 }
 
 // How the scan would put a container inside itself, if it were delivered now.
-spec fn State.refusal_of(self, scan: Scan) -> Refusal? {
+spec fn State.reason_to_set_aside(self, scan: Scan) -> AsideReason? {
   entered = match scan.action {
     :pack => scan.container()
     :lift => try @nesting.container_of(scan.container())
@@ -95,9 +97,10 @@ spec fn State.refusal_of(self, scan: Scan) -> Refusal? {
 // Whether this is what has to become of a scan that's looked at now.
 spec fn State.is_verdict_on(self, scan: Scan, status: Status) -> Bool {
   match status {
-    :delivered => @feed.is_ready_for(scan) and @refusal_of(scan) is none
-    :held(:refused(refusal)) => @feed.is_ready_for(scan) and @refusal_of(scan) == some(refusal)
-    :held(:awaits(ids)) => ids.size > 0 and @feed.lacks_exactly(scan, ids)
+    :delivered => @feed.is_ready_for(scan) and @reason_to_set_aside(scan) is none
+    :pending(:aside(reason)) =>
+      @feed.is_ready_for(scan) and @reason_to_set_aside(scan) == some(reason)
+    :pending(:awaits(ids)) => ids.size > 0 and @feed.lacks_exactly(scan, ids)
     :lost | :late => false
   }
 }
@@ -105,8 +108,8 @@ spec fn State.is_verdict_on(self, scan: Scan, status: Status) -> Bool {
 spec fn State.has_status(self, id: ScanId, status: Status) -> Bool {
   match status {
     :delivered => @feed.scan(id) is not none
-    :held(:refused(refusal)) => @feed.scan(id) is none and @backlog.refusal(id) == some(refusal)
-    :held(:awaits(_)) =>
+    :pending(:aside(reason)) => @feed.scan(id) is none and @backlog.aside_reason(id) == some(reason)
+    :pending(:awaits(_)) =>
       @feed.scan(id) is none and @backlog.scan(id) is some(scan) and @is_verdict_on(scan, status)
     :lost => @feed.is_lost(id) and @late.row(id) is none
     :late => @feed.is_lost(id) and @late.row(id) is not none
@@ -169,11 +172,11 @@ spec fn State.lacks_room_to_pack(self, scan: Scan, capacity: Capacity) -> Bool {
 
 // Whether an operator has to deal with this id, leaving aside loops of scans.
 spec fn State.cause_of(self, id: ScanId) -> Cause? {
-  if @backlog.refusal(id) is not none { return :aside }
+  if @backlog.aside_reason(id) is not none { return :aside }
   if @is_named(id) and @scan(id) is none and not @feed.is_lost(id) { :missing } else { none }
 }
 
-// Whether a held scan has this id as a predecessor.
+// Whether a pending scan has this id as a predecessor.
 spec fn State.is_named(self, id: ScanId) -> Bool {
   any waiter: ScanId { @backlog.scan(waiter) is some(scan) and scan.names(id) }
 }
@@ -185,18 +188,19 @@ spec fn State.is_named(self, id: ScanId) -> Bool {
 spec fn State.follows(self, before: State) -> Bool {
   @feed.extends(before.feed) and identical(@withdrawals, before.withdrawals) and every id: ScanId {
     (before.scan(id) is none or @scan(id) == before.scan(id))
-      and (before.backlog.refusal(id) is none or @backlog.refusal(id) == before.backlog.refusal(id))
+      and (before.backlog.aside_reason(id) is none
+        or @backlog.aside_reason(id) == before.backlog.aside_reason(id))
   }
 }
 
-// Whether nothing has changed since `before`, except that this held scan has been withdrawn.
+// Whether nothing has changed since `before`, except that this pending scan has been withdrawn.
 spec fn State.is_without(self, before: State, id: ScanId) -> Bool {
   identical(self, State { ..before, backlog: @backlog, withdrawals: @withdrawals })
     and before.backlog.scan(id) is some(scan)
     and @withdrawals.adds(before.withdrawals, id, scan)
     and @scan(id) is none
     and every other: ScanId {
-      other == id or @backlog.held.row(other) == before.backlog.held.row(other)
+      other == id or @backlog.pending.row(other) == before.backlog.pending.row(other)
     }
 }
 
@@ -211,7 +215,7 @@ spec fn State.honors(self, receipts: [Receipt], submissions: [Submission]) -> Bo
 spec fn State.keeps(self, submission: Submission, status: Status) -> Bool {
   match submission {
     :upload(Upload { id, scan }) =>
-      @scan(id) == some(scan) and (status is :held(:awaits(_)) or @has_status(id, status))
+      @scan(id) == some(scan) and (status is :pending(:awaits(_)) or @has_status(id, status))
     :write_off(request) => @feed.is_lost(request.id)
   }
 }
@@ -266,13 +270,13 @@ spec fn State.answered_rightly(
 
 // Each scan that's newly set aside would have made a loop, in the way that its reason says, at a
 // moment when its predecessors had been delivered.
-spec fn State.refused_rightly(self, start: State) -> Bool {
+spec fn State.set_aside_rightly(self, start: State) -> Bool {
   every id: ScanId {
-    if @backlog.refusal(id) is some(refusal) and start.backlog.refusal(id) is none {
+    if @backlog.aside_reason(id) is some(reason) and start.backlog.aside_reason(id) is none {
       any moment: State {
         moment.lies_between(start, self)
           and @scan(id) is some(scan)
-          and moment.is_verdict_on(scan, :held(:refused(refusal)))
+          and moment.is_verdict_on(scan, :pending(:aside(reason)))
       }
     }
   }
@@ -281,8 +285,8 @@ spec fn State.refused_rightly(self, start: State) -> Bool {
 // What each step of `advance` keeps to.
 spec fn State.is_one_step_from(self, before: State) -> Bool {
   @is_valid() and @follows(before) and every id: ScanId {
-    if @backlog.refusal(id) is some(refusal) and before.backlog.refusal(id) is none {
-      @scan(id) is some(scan) and before.is_verdict_on(scan, :held(:refused(refusal)))
+    if @backlog.aside_reason(id) is some(reason) and before.backlog.aside_reason(id) is none {
+      @scan(id) is some(scan) and before.is_verdict_on(scan, :pending(:aside(reason)))
     }
   }
 }
@@ -297,7 +301,7 @@ spec fn State.work_left(self) -> (Int, Int, Int, Int) {
     0
   }
 
-  (@backlog.held.size(), @backlog.releases.size(), @backlog.count_due(), walk)
+  (@backlog.pending.size(), @backlog.releases.size(), @backlog.count_due(), walk)
 }
 
 // Whether a change took a submission, or left less work than it found, or had nothing to do.

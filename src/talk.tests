@@ -20,7 +20,7 @@ test "when the store refuses additions, it still takes a withdrawal" {
     _ = delivery.submit(parse_submissions(["MOVE c p:1@b"]))
     runtime.simulate_memory_shortage(true)
     withdraw("c", 1)
-    expect database.state().backlog.held.size() == 0
+    expect database.state().backlog.pending.size() == 0
   }
 }
 
@@ -29,6 +29,6 @@ test "when the store refuses additions, it still takes a write-off" {
     _ = delivery.submit(parse_submissions(["MOVE c p:1@b"]))
     runtime.simulate_memory_shortage(true)
     expect delivery.submit(parse_submissions(["WRITEOFF b"])) == [:accepted(:lost)]
-    expect database.state().backlog.held.size() == 0
+    expect database.state().backlog.pending.size() == 0
   }
 }

@@ -14,9 +14,9 @@ spec fn Effects.is_true_of(self, backlog: Backlog) -> Bool {
 }
 
 // Whether what holds back this scan has been added.
-spec fn Effects.covers(self, id: ScanId, held: Held, released: Set<ScanId>) -> Bool {
-  match held.obstacle {
-    :refused(_) => @cause_of(id) is not none
+spec fn Effects.covers(self, id: ScanId, pending: Pending, released: Set<ScanId>) -> Bool {
+  match pending.obstacle {
+    :aside(_) => @cause_of(id) is not none
     :awaits(ids) => every other in ids { released.has(other) or @names.has(other) }
   }
 }

@@ -13,7 +13,7 @@ spec fn State.is_run_from(
     and @honors(receipts, submissions)
     and @only_adds_accepted(start, receipts, submissions)
     and @answered_rightly(start, receipts, submissions, capacity)
-    and @refused_rightly(start)
+    and @set_aside_rightly(start)
 }
 
 // A step keeps the moments that the run had passed, and adds the one that it began at.
