@@ -9,7 +9,6 @@ pub type Obstacle =
   | awaits(List<ScanId>)  // It's held. These were undelivered when it was last looked at.
   | aside(AsideReason)
 
-// Here and for `Backlog`, `as` gives the name that's in saved data, which has to stay.
 pub Obstacle is store.Row { aside as "refused" }
 
 pub data Pending { scan: Scan, obstacle: Obstacle }

@@ -1,5 +1,5 @@
 // The ordered feed of events, which only ever grows. It's on disk, along with every delivered scan
-// and every write-off.
+// and every write-off. Replies, events and saved data call a written-off id "lost".
 part proofs/feed
 
 import server/store
@@ -7,10 +7,12 @@ import ./nesting { Nesting }
 import ./scan { Item, Link, Note, Scan, ScanId, Upload, WriteOff, is_parcel }
 
 // A break in an item's history, since the scan behind its previous event was written off.
-pub data Gap { item: Item, lost: ScanId }
+pub data Gap { item: Item, written_off: ScanId }
+
+pub Gap is store.Row { written_off as "lost" }
 
 // A scan has an event for each of its gaps, then its own, and then one for each parcel that it
-// carried. An id that's written off has just its own event, which says that it's lost.
+// carried. An id that's written off has just its own event, which says so.
 data Event { scan: ScanId, carried: Item?, gap: Gap? = none } where carried is none or gap is none
 
 pub type Feed {
@@ -18,10 +20,10 @@ pub type Feed {
   pub readonly latest: ScanId? = none,  // the scan that the feed ends with, if any
   events: store.Table<Int, Event, store.OnDisk> = store.Table(),  // by position, from 1
   delivered: store.Table<ScanId, Scan, store.OnDisk> = store.Table(),
-  lost: store.Table<ScanId, Note, store.OnDisk> = store.Table(),
+  write_offs: store.Table<ScanId, Note, store.OnDisk> = store.Table(),
 }
 
-pub Feed is store.Tables
+pub Feed is store.Tables { write_offs as "lost" }
 
 pub fn Feed.new() -> Feed { Feed {} }
 
@@ -30,12 +32,14 @@ pub fn Feed.new() -> Feed { Feed {} }
 pub spec fn Feed.scan(self, id: ScanId) -> Scan? { @delivered.row(id) }
 
 // The note that the id was written off with.
-pub spec fn Feed.loss(self, id: ScanId) -> Note? { @lost.row(id) }
+pub spec fn Feed.write_off_note(self, id: ScanId) -> Note? { @write_offs.row(id) }
 
-pub spec fn Feed.is_lost(self, id: ScanId) -> Bool { @loss(id) is not none }
+pub spec fn Feed.is_written_off(self, id: ScanId) -> Bool { @write_off_note(id) is not none }
 
 // Whether the id counts as a delivered predecessor.
-pub spec fn Feed.is_settled(self, id: ScanId) -> Bool { @scan(id) is not none or @is_lost(id) }
+pub spec fn Feed.is_settled(self, id: ScanId) -> Bool {
+  @scan(id) is not none or @is_written_off(id)
+}
 
 pub spec fn Feed.has_event(self, id: ScanId, carried: Item?) -> Bool {
   any position: Int { @events.row(position) == some(Event { scan: id, carried }) }
@@ -49,7 +53,8 @@ spec fn Feed.has_gap(self, id: ScanId, gap: Gap) -> Bool {
 
 // Whether the scan names the gap's id for the gap's item, and that id has been written off.
 spec fn Feed.calls_for(self, scan: Scan, gap: Gap) -> Bool {
-  scan.links.has(Link { item: gap.item, previous: gap.lost }) and @is_lost(gap.lost)
+  scan.links.has(Link { item: gap.item, previous: gap.written_off })
+    and @is_written_off(gap.written_off)
 }
 
 pub spec fn Feed.is_ready_for(self, scan: Scan) -> Bool {
@@ -125,7 +130,7 @@ pub spec fn Feed.has_exact_movements(self, unfinished: ScanId?) -> Bool {
   opaque
   every position: Int {
     every id: ScanId {
-      if @begins_at(position, id) and not @is_lost(id) and unfinished != some(id) {
+      if @begins_at(position, id) and not @is_written_off(id) and unfinished != some(id) {
         @is_exact_at(position, id)
       }
     }
@@ -137,7 +142,9 @@ pub spec fn Feed.extends(self, before: Feed) -> Bool {
   before.size <= @size
     and (every position in 1..=before.size { @events.row(position) == before.events.row(position) })
     and (every id: ScanId { before.scan(id) is none or @scan(id) == before.scan(id) })
-    and every id: ScanId { before.loss(id) is none or @loss(id) == before.loss(id) }
+    and every id: ScanId {
+      before.write_off_note(id) is none or @write_off_note(id) == before.write_off_note(id)
+    }
 }
 
 // What `only_adds_to` tests. Unlike `extends`, it doesn't rely on the feed's size being right.
@@ -209,11 +216,11 @@ spec fn Feed.is_consistent(self) -> Bool {
   })
     and (every position: Int {
       if @events.row(position) is some(event) {
-        @scan(event.scan) is not none or (@is_lost(event.scan) and event.carried is none)
+        @scan(event.scan) is not none or (@is_written_off(event.scan) and event.carried is none)
       }
     })
     and (every id: ScanId {
-      if @is_lost(id) { @scan(id) is none and @has_event(id, none) }
+      if @is_written_off(id) { @scan(id) is none and @has_event(id, none) }
     })
     and (every id: ScanId {
       if @scan(id) is some(scan) { @has_event(id, none) and @is_ready_for(scan) }
@@ -239,10 +246,10 @@ pub spec fn Feed.is_valid(self) -> Bool {
 
 pub fn Feed.delivered_scan(self, id: ScanId) -> Scan? { @delivered.get(id) }
 
-pub fn Feed.has_written_off(self, id: ScanId) -> Bool {
-  claim result == @is_lost(id)
+pub fn Feed.has_write_off(self, id: ScanId) -> Bool {
+  claim result == @is_written_off(id)
 
-  @lost.size() > 0 and @lost.has(id)  // The size is much quicker to find than a row.
+  @write_offs.size() > 0 and @write_offs.has(id)  // The size is much quicker to find than a row.
 }
 
 pub fn Feed.undelivered_predecessors(self, scan: Scan) -> List<ScanId> {
@@ -250,7 +257,7 @@ pub fn Feed.undelivered_predecessors(self, scan: Scan) -> List<ScanId> {
 
   var undelivered = List<ScanId>()
   for link in scan.links {
-    if link.previous is some(id) and not @delivered.has(id) and not @has_written_off(id) {
+    if link.previous is some(id) and not @delivered.has(id) and not @has_write_off(id) {
       undelivered.push_unique(id)
     }
   }
@@ -265,8 +272,8 @@ fn Feed.gaps_of(self, scan: Scan) -> List<Gap> {
 
   var gaps = List<Gap>()
   for link in scan.links {
-    if link.previous is some(id) and @has_written_off(id) {
-      gaps.push_unique(Gap { item: link.item, lost: id })
+    if link.previous is some(id) and @has_write_off(id) {
+      gaps.push_unique(Gap { item: link.item, written_off: id })
     }
   }
 
@@ -281,8 +288,8 @@ pub fn Feed.deliver(edit self, upload: Upload) {
     @scan(id) == if id == upload.id { some(upload.scan) } else { (old self).scan(id) }
   }
 
-  claim identical(@lost, old @lost)
-  spec was_valid = (old self).is_valid() and not (old self).is_lost(upload.id)
+  claim identical(@write_offs, old @write_offs)
+  spec was_valid = (old self).is_valid() and not (old self).is_written_off(upload.id)
   claim if was_valid {
     @is_valid() and every parcel: Item { not @has_event(upload.id, parcel) }
   }
@@ -349,12 +356,13 @@ pub fn Feed.carry(edit self, parcel: Item) {
   }
 }
 
-// Adds the event that says that an id is lost.
+// Adds the event that says that an id is written off.
 pub fn Feed.write_off(edit self, request: WriteOff) {
   proved require not @is_settled(request.id)
   claim @latest is none and identical(@delivered, old @delivered)
   claim every id: ScanId {
-    @loss(id) == if id == request.id { some(request.note) } else { (old self).loss(id) }
+    @write_off_note(id)
+      == if id == request.id { some(request.note) } else { (old self).write_off_note(id) }
   }
 
   claim @keeps_rows_of(old self)
@@ -367,7 +375,7 @@ pub fn Feed.write_off(edit self, request: WriteOff) {
     @has_exact_movements(none)
   }
 
-  @lost.insert(request.id, request.note)
+  @write_offs.insert(request.id, request.note)
   @latest = none
   @append(Event { scan: request.id, carried: none })
   proof if (old self).is_valid() {
@@ -393,7 +401,7 @@ fn Feed.append(edit self, take event: Event) {
 pub fn Feed.only_adds_to(self, before: Feed) -> Bool {
   @events.all_old_rows(before.events, _ => false)
     and @delivered.all_old_rows(before.delivered, _ => false)
-    and @lost.all_old_rows(before.lost, _ => false)
+    and @write_offs.all_old_rows(before.write_offs, _ => false)
 }
 
 // ## Reading
@@ -401,7 +409,7 @@ pub fn Feed.only_adds_to(self, before: Feed) -> Bool {
 // An event as a consumer sees it.
 pub data Entry { position: Int, id: ScanId, content: Content }
 
-pub type Content = gap(Scan, Gap) | own(Scan) | carry(Scan, parcel: Item) | lost(Note)
+pub type Content = gap(Scan, Gap) | own(Scan) | carry(Scan, parcel: Item) | written_off(Note)
 
 spec fn Feed.holds(self, entry: Entry) -> Bool {
   Entry { position, id, content } = entry
@@ -411,7 +419,7 @@ spec fn Feed.holds(self, entry: Entry) -> Bool {
     :own(scan) => @begins_at(position, id) and @scan(id) == some(scan)
     :carry(scan, parcel) =>
       @events.row(position) == some(Event { scan: id, carried: parcel }) and @scan(id) == some(scan)
-    :lost(note) => @begins_at(position, id) and @loss(id) == some(note)
+    :written_off(note) => @begins_at(position, id) and @write_off_note(id) == some(note)
   }
 }
 
@@ -427,7 +435,7 @@ pub fn Feed.entries_after(self, position: Size, limit: Size) -> List<Entry> {
 
   rows = @events.all().after(position).limit(limit).to_list()
   spec keys = rows.map(row => row.0)
-  proof if @is_valid() and limit < 1 << 32 { has_no_gaps(keys, position, @size, limit) }
+  proof if @is_valid() and limit < 1 << 32 { are_consecutive(keys, position, @size, limit) }
 
   var entries = List<Entry>()
   for done, (at, event) in rows {
@@ -450,8 +458,9 @@ fn Feed.content_of(self, event: Event) -> Content {
     }
   }
 
-  scan = @delivered.get(event.scan)
-    else return :lost(@lost.get(event.scan) else panic("an event's scan or write-off is kept"))
+  scan = @delivered.get(event.scan) else return :written_off(
+    @write_offs.get(event.scan) else panic("an event's scan or write-off is kept")
+  )
   if event.gap is some(gap) { return :gap(scan, gap) }
   if event.carried is some(parcel) { :carry(scan, parcel) } else { :own(scan) }
 }

@@ -81,7 +81,7 @@ type Auditor {
   reasons: Map<ScanId, AsideReason> = Map(),  // why each id's scan was last set aside
   delivered: List<ScanId> = [],
   withdrawn: List<Upload> = [],
-  lost: Map<ScanId, Note> = Map(),
+  write_offs: Map<ScanId, Note> = Map(),
   late: Map<ScanId, Scan> = Map(),
   unannounced: ScanId? = none,     // a write-off that still needs its event
   gaps: List<(ScanId, Gap)> = [],  // the events since the last one that wasn't a gap
@@ -89,7 +89,7 @@ type Auditor {
   position: Size = 0,
 }
 
-fn Auditor.is_settled(self, id: ScanId) -> Bool { @delivered.has(id) or @lost.has(id) }
+fn Auditor.is_settled(self, id: ScanId) -> Bool { @delivered.has(id) or @write_offs.has(id) }
 
 fn Auditor.is_ready(self, scan: Scan) -> Bool {
   scan.links.all(link => link.previous.map(id => @is_settled(id)) else true)
@@ -98,9 +98,9 @@ fn Auditor.is_ready(self, scan: Scan) -> Bool {
 fn Auditor.gaps_of(self, scan: Scan) -> List<Gap> {
   List.filled_by(scan.links.size, at => at).filter_map(at => {
     Link { item, previous } = scan.links[at]
-    lost = try previous
+    written_off = try previous
     is_first = not scan.links[..at].has(scan.links[at])
-    if is_first and @lost.has(lost) { some(Gap { item, lost }) } else { none }
+    if is_first and @write_offs.has(written_off) { some(Gap { item, written_off }) } else { none }
   })
 }
 
@@ -124,9 +124,9 @@ fn Auditor.check_event(edit self, entry: Entry) {
       expect @delivered.last() == entry.id and @owed.has(parcel)
       @owed.retain(other => other != parcel)
     }
-    :lost(note) => {
+    :written_off(note) => {
       expect @owed == [] and @gaps == []
-      expect @unannounced.take() == entry.id and @lost.get(entry.id) == note
+      expect @unannounced.take() == entry.id and @write_offs.get(entry.id) == note
     }
   }
 }
@@ -160,7 +160,7 @@ fn Auditor.aside_reason(self, id: ScanId) -> AsideReason? {
 fn Auditor.status(self, id: ScanId) -> Status? {
   if @delivered.has(id) { return :delivered }
   if @late.has(id) { return :late }
-  if @lost.has(id) { return :lost }
+  if @write_offs.has(id) { return :written_off }
   if @aside_reason(id) is some(reason) { return :pending(:aside(reason)) }
 
   var awaited = List<ScanId>()
@@ -206,7 +206,7 @@ fn Auditor.check_statuses(self, edit state: State, ids: [ScanId]) {
     }
 
     expect state.status(id) == status
-    if status is :lost { continue }
+    if status is :written_off { continue }
 
     scan = @waiting.get(id)
       else @aside.get(id)
@@ -307,13 +307,13 @@ fn Auditor.withdraw(edit self, edit state: State, id: ScanId) {
 // Records a write-off, and returns the answer that it has to get.
 fn Auditor.write_off(edit self, id: ScanId, note: Note) -> Receipt {
   if @late.has(id) { return :accepted(:late) }
-  if @lost.has(id) { return :accepted(:lost) }
+  if @write_offs.has(id) { return :accepted(:written_off) }
   if @delivered.has(id) { return :rejected(:delivered) }
   if @waiting.has(id) or @aside.has(id) { return :rejected(:conflict) }
   if @behind(id).is_empty() { return :rejected(:absent) }
-  @lost[id] = note
+  @write_offs[id] = note
   @unannounced = id
-  :accepted(:lost)
+  :accepted(:written_off)
 }
 
 fn room_in_containers(item: Item, container: Item) -> Int { max(52, 4 * "{item}{container}".size) }
@@ -346,13 +346,13 @@ fn Auditor.upload(edit self, edit state: State, id: ScanId, scan: Scan) {
     return
   }
 
-  if not @lost.has(id) and not @has_room_for(id, scan) {
+  if not @write_offs.has(id) and not @has_room_for(id, scan) {
     expect receipts == [:rejected(:full)]
     @check_step(state)
     return
   }
 
-  if @lost.has(id) { @late[id] = scan } else { @waiting[id] = scan }
+  if @write_offs.has(id) { @late[id] = scan } else { @waiting[id] = scan }
   @check_step(state)
   expect receipts is [:accepted(status)] and @status(id) == status
 }
@@ -402,7 +402,7 @@ fn check_history(seed: u64, has_write_offs: Bool, capacity: Capacity) {
     }
 
     if auditor.delivered.has(id) or auditor.late.has(id) { continue }
-    if auditor.waiting.has(id) or auditor.aside.has(id) or auditor.lost.has(id) {
+    if auditor.waiting.has(id) or auditor.aside.has(id) or auditor.write_offs.has(id) {
       if rng.below(2) == 0 { continue }
       auditor.withdraw(edit state, id)
     }

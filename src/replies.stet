@@ -22,7 +22,7 @@ pub fn status(found: Status) -> Text {
     :delivered => "OK delivered\n"
     :pending(:awaits(predecessors)) => "OK held {predecessors.join(" ")}\n"
     :pending(:aside(reason)) => "OK aside {reason.name}\n"
-    :lost => "OK lost\n"
+    :written_off => "OK lost\n"
     :late => "OK late\n"
   }
 }
@@ -53,10 +53,10 @@ pub fn entries(found: [Entry]) -> Text { listing(found.map(entry => entry_line(e
 
 fn entry_line(entry: Entry) -> Text {
   event = match entry.content {
-    :gap(scan, gap) => with_note("GAP {gap.item} {gap.lost}", scan.note)
+    :gap(scan, gap) => with_note("GAP {gap.item} {gap.written_off}", scan.note)
     :own(scan) => with_note(describe(scan), scan.note)
     :carry(scan, parcel) => with_note("CARRY {parcel} {scan.item()}", scan.note)
-    :lost(note) => with_note("LOST", note)
+    :written_off(note) => with_note("LOST", note)
   }
 
   "{entry.position} {entry.id} {event}"

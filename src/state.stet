@@ -17,7 +17,7 @@ import ./rejection { Rejection }
 import ./scan { Item, Scan, ScanId, Submission, Upload, WriteOff, is_container, is_parcel }
 import ./withdrawals { Withdrawals }
 
-pub type Status = delivered | pending(Obstacle) | lost | late
+pub type Status = delivered | pending(Obstacle) | written_off | late
 
 // The answer to a submission. A rejection is a value, since it mustn't undo the rest of its batch.
 pub type Receipt = accepted(Status) | rejected(Rejection)
@@ -25,6 +25,8 @@ pub type Receipt = accepted(Status) | rejected(Rejection)
 // A container's movement whose parcels don't all have their events yet.
 data Movement { container: Item, reached: Item }
 
+// Where a part has a line such as `pending as "held"`, the quoted name is the one in saved data,
+// and has to stay for that data to open.
 pub type State {
   pub readonly feed: Feed = Feed(),
   pub readonly backlog: Backlog = Backlog(),
@@ -141,13 +143,13 @@ pub fn State.status(self, id: ScanId) -> Status fails Rejection {
 
   if @backlog.pending.get(id) is some(pending) { return :pending(pending.obstacle) }
   if @feed.delivered_scan(id) is not none { return :delivered }
-  if not @feed.has_written_off(id) { fail Rejection.absent }
-  @loss_status(id)
+  if not @feed.has_write_off(id) { fail Rejection.absent }
+  @written_off_status(id)
 }
 
 // The status of an id that has been written off.
-fn State.loss_status(self, id: ScanId) -> Status {
-  if @late.has(id) { :late } else { :lost }
+fn State.written_off_status(self, id: ScanId) -> Status {
+  if @late.has(id) { :late } else { :written_off }
 }
 
 // The late scans, in the order of their ids.
@@ -195,7 +197,7 @@ pub fn State.withdraw(edit self, id: ScanId, version: Int) fails Rejection {
   claim if fails { identical(self, old self) }
   claim identical(self, State { ..old self, backlog: @backlog, withdrawals: @withdrawals })
 
-  if @feed.delivered_scan(id) is not none or @feed.has_written_off(id) { fail Rejection.delivered }
+  if @feed.delivered_scan(id) is not none or @feed.has_write_off(id) { fail Rejection.delivered }
   pending = @backlog.pending.get(id) else fail Rejection.absent
   present = @withdrawals.present_version(id)
   if version != present { fail Rejection.version(present) }
@@ -362,7 +364,7 @@ fn State.accept(edit self, upload: Upload, capacity: Capacity) -> Receipt {
   }
 
   // A late scan changes nothing else.
-  claim if was_valid and (old @feed).is_lost(upload.id) {
+  claim if was_valid and (old @feed).is_written_off(upload.id) {
     identical(self, State { ..old self, late: @late })
   }
 
@@ -371,7 +373,7 @@ fn State.accept(edit self, upload: Upload, capacity: Capacity) -> Receipt {
     return if known == upload.scan { :accepted(:delivered) } else { :rejected(:conflict) }
   }
 
-  if @feed.has_written_off(upload.id) { return @keep_late(upload) }
+  if @feed.has_write_off(upload.id) { return @keep_late(upload) }
   if @backlog.pending.get(upload.id) is some(known) {
     if known.scan != upload.scan { return :rejected(:conflict) }
     return :accepted(:pending(known.obstacle))
@@ -431,9 +433,11 @@ fn State.write_off(edit self, request: WriteOff) -> Receipt {
 
   claim if was_valid { (old self).is_answer_to_write_off(request.id, result) }
   claim identical(@backlog.pending, old @backlog.pending) and identical(@nesting, old @nesting)
-  claim if result is :rejected(_) or (old @feed).is_lost(request.id) { identical(self, old self) }
+  claim if result is :rejected(_) or (old @feed).is_written_off(request.id) {
+    identical(self, old self)
+  }
 
-  if @feed.has_written_off(request.id) { return :accepted(@loss_status(request.id)) }
+  if @feed.has_write_off(request.id) { return :accepted(@written_off_status(request.id)) }
   if @feed.delivered_scan(request.id) is not none { return :rejected(:delivered) }
   if @backlog.pending.has(request.id) { return :rejected(:conflict) }
   proof if was_valid { awaits_what_is_named(self, request.id) }
@@ -441,7 +445,7 @@ fn State.write_off(edit self, request: WriteOff) -> Receipt {
 
   @feed.write_off(request)
   @backlog.release(request.id, @feed.size)
-  :accepted(:lost)
+  :accepted(:written_off)
 }
 
 // Delivers a scan that's new or held, or else records why it can't be delivered yet.
@@ -456,7 +460,7 @@ fn State.place(edit self, upload: Upload) -> Status {
   }
 
   claim @feed.keeps_rows_of(old @feed)
-  claim every id: ScanId { @feed.loss(id) == (old @feed).loss(id) }
+  claim every id: ScanId { @feed.write_off_note(id) == (old @feed).write_off_note(id) }
   claim if (old self).is_valid() and (old @backlog).is_due(upload.id) {
     @work_left() < (old self).work_left()
   }

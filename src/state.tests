@@ -138,7 +138,7 @@ test "a full backlog takes an awaited scan that has to wait itself" {
   capacity = Capacity { scans: 20 }
   for n in 0..20 { _ = submit(edit state, ["MOVE s{n} p:{n}@root"], capacity) }
   expect submit(edit state, ["MOVE root p:0@older", "MOVE t p:t@other", "WRITEOFF older"], capacity)
-    == [:accepted(:pending(:awaits(["older"]))), :rejected(:full), :accepted(:lost)]
+    == [:accepted(:pending(:awaits(["older"]))), :rejected(:full), :accepted(:written_off)]
   expect state.backlog.pending.size() == 0
 }
 
@@ -262,7 +262,7 @@ test "a write-off waits for the work before it, and is judged after that" {
     receipts += state.advance(left[receipts.size..], max_steps: 1, capacity: roomy)
   }
 
-  expect receipts == [:accepted(:delivered), :rejected(:delivered), :accepted(:lost)]
+  expect receipts == [:accepted(:delivered), :rejected(:delivered), :accepted(:written_off)]
   expect state.feed.entries_after(0, 100).map(it => it.id).join(" ") == "a b b c c i x h h"
 }
 
@@ -270,7 +270,7 @@ test "a full backlog still takes a write-off, and a late scan" {
   var state = State {}
   _ = submit(edit state, ["MOVE b p:1@a"])
   expect submit(edit state, ["WRITEOFF a", "MOVE a p:1@never"], Capacity { scans: 0, bytes: 0 })
-    == [:accepted(:lost), :accepted(:late)]
+    == [:accepted(:written_off), :accepted(:late)]
   expect state.order() == "b"
 }
 

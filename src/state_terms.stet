@@ -15,7 +15,7 @@ pub spec fn State.is_valid(self) -> Bool {
     and @backlog.has_right_total()
     and @nesting.has_right_total()
     and @has_no_withdrawn_scan()
-    and (every id: ScanId { @late.row(id) is none or @feed.is_lost(id) })
+    and (every id: ScanId { @late.row(id) is none or @feed.is_written_off(id) })
     and (every id: ScanId { not @backlog.is_released(id) or @feed.is_settled(id) })
     and every id: ScanId { @backlog.scan(id) is none or not @feed.is_settled(id) }
 }
@@ -75,7 +75,7 @@ spec fn State.has_no_withdrawn_scan(self) -> Bool {
 
 // The scan that has this id, whether it's delivered, held or late.
 spec fn State.scan(self, id: ScanId) -> Scan? {
-  if @feed.is_lost(id) { @late.row(id) } else { @feed.scan(id) else @backlog.scan(id) }
+  if @feed.is_written_off(id) { @late.row(id) } else { @feed.scan(id) else @backlog.scan(id) }
 }
 
 spec fn State.has_taken(self, upload: Upload) -> Bool {
@@ -101,7 +101,7 @@ spec fn State.is_verdict_on(self, scan: Scan, status: Status) -> Bool {
     :pending(:aside(reason)) =>
       @feed.is_ready_for(scan) and @reason_to_set_aside(scan) == some(reason)
     :pending(:awaits(ids)) => ids.size > 0 and @feed.lacks_exactly(scan, ids)
-    :lost | :late => false
+    :written_off | :late => false
   }
 }
 
@@ -111,8 +111,8 @@ spec fn State.has_status(self, id: ScanId, status: Status) -> Bool {
     :pending(:aside(reason)) => @feed.scan(id) is none and @backlog.aside_reason(id) == some(reason)
     :pending(:awaits(_)) =>
       @feed.scan(id) is none and @backlog.scan(id) is some(scan) and @is_verdict_on(scan, status)
-    :lost => @feed.is_lost(id) and @late.row(id) is none
-    :late => @feed.is_lost(id) and @late.row(id) is not none
+    :written_off => @feed.is_written_off(id) and @late.row(id) is none
+    :late => @feed.is_written_off(id) and @late.row(id) is not none
   }
 }
 
@@ -130,13 +130,13 @@ spec fn State.is_answer_to(
 }
 
 spec fn State.is_answer_to_write_off(self, id: ScanId, receipt: Receipt) -> Bool {
-  if @feed.is_lost(id) {
+  if @feed.is_written_off(id) {
     return receipt is :accepted(status) and @has_status(id, status)
   }
 
   if @feed.scan(id) is not none { return receipt == :rejected(:delivered) }
   if @backlog.scan(id) is not none { return receipt == :rejected(:conflict) }
-  receipt == if @is_named(id) { :accepted(:lost) } else { :rejected(:absent) }
+  receipt == if @is_named(id) { :accepted(:written_off) } else { :rejected(:absent) }
 }
 
 spec fn State.is_answer_to_upload(
@@ -151,7 +151,7 @@ spec fn State.is_answer_to_upload(
     return receipt is :accepted(status) and @has_status(upload.id, status)
   }
 
-  if @feed.is_lost(upload.id) { return receipt == :accepted(:late) }
+  if @feed.is_written_off(upload.id) { return receipt == :accepted(:late) }
   if @lacks_room_to_pack(upload.scan, capacity) and not @is_named(upload.id) {
     return receipt == :rejected(:full)
   }
@@ -173,7 +173,7 @@ spec fn State.lacks_room_to_pack(self, scan: Scan, capacity: Capacity) -> Bool {
 // Whether an operator has to deal with this id, leaving aside loops of scans.
 spec fn State.cause_of(self, id: ScanId) -> Cause? {
   if @backlog.aside_reason(id) is not none { return :aside }
-  if @is_named(id) and @scan(id) is none and not @feed.is_lost(id) { :missing } else { none }
+  if @is_named(id) and @scan(id) is none and not @feed.is_written_off(id) { :missing } else { none }
 }
 
 // Whether a pending scan has this id as a predecessor.
@@ -216,7 +216,7 @@ spec fn State.keeps(self, submission: Submission, status: Status) -> Bool {
   match submission {
     :upload(Upload { id, scan }) =>
       @scan(id) == some(scan) and (status is :pending(:awaits(_)) or @has_status(id, status))
-    :write_off(request) => @feed.is_lost(request.id)
+    :write_off(request) => @feed.is_written_off(request.id)
   }
 }
 
@@ -234,7 +234,7 @@ spec fn State.only_adds_accepted(
     }
   })
     and every id: ScanId {
-      if @feed.loss(id) is some(note) and not before.feed.is_lost(id) {
+      if @feed.write_off_note(id) is some(note) and not before.feed.is_written_off(id) {
         any i in 0..min(receipts.size, submissions.size) {
           submissions[i] == :write_off(WriteOff { id, note }) and receipts[i] is :accepted(_)
         }

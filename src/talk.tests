@@ -28,7 +28,7 @@ test "when the store refuses additions, it still takes a write-off" {
   with saved_state.Store = saved_state_disk.open_in(database, "data") {
     _ = delivery.submit(parse_submissions(["MOVE c p:1@b"]))
     runtime.simulate_memory_shortage(true)
-    expect delivery.submit(parse_submissions(["WRITEOFF b"])) == [:accepted(:lost)]
+    expect delivery.submit(parse_submissions(["WRITEOFF b"])) == [:accepted(:written_off)]
     expect database.state().backlog.pending.size() == 0
   }
 }

@@ -14,7 +14,7 @@ spec fn Feed.adds_gaps(self, before: Feed, id: ScanId, gaps: [Gap]) -> Bool {
 }
 
 // The first few numbers of a range, taken in order, are consecutive.
-proof fn has_no_gaps(keys: [Int], start: Int, end: Int, limit: Int) {
+proof fn are_consecutive(keys: [Int], start: Int, end: Int, limit: Int) {
   require keys.size <= limit, every key in keys { start < key <= end }
   require every i in 1..keys.size { keys[i - 1] < keys[i] }
   require every key in start + 1..=end {
@@ -24,13 +24,13 @@ proof fn has_no_gaps(keys: [Int], start: Int, end: Int, limit: Int) {
   claim keys.size == min(limit, max(end - start, 0))
   claim every i, key in keys { key == start + 1 + i }
 
-  if keys.size > 0 { has_no_gaps(keys[1..], start + 1, end, limit - 1) }
+  if keys.size > 0 { are_consecutive(keys[1..], start + 1, end, limit - 1) }
 }
 
 // Adding events doesn't change where the earlier ones left an item.
 proof fn keeps_history(before: Feed, after: Feed, count: Int) {
   require before.is_valid(), after.extends(before), count <= before.size
-  require every id: ScanId { not before.is_lost(id) or after.scan(id) is none }
+  require every id: ScanId { not before.is_written_off(id) or after.scan(id) is none }
   claim every earlier in 0..=count {
     every item: Item {
       after.container_after(earlier, item) == before.container_after(earlier, item)
@@ -59,7 +59,7 @@ proof fn skips_gaps(feed: Feed, start: Int, end: Int) {
 // Adding a ready scan's gaps and then its own event keeps the feed valid.
 proof fn delivery_is_valid(before: Feed, after: Feed, upload: Upload, gaps: [Gap]) {
   require before.is_valid(), before.is_ready_for(upload.scan), not before.is_settled(upload.id)
-  require after.latest == some(upload.id), identical(after.lost, before.lost)
+  require after.latest == some(upload.id), identical(after.write_offs, before.write_offs)
   require every id: ScanId {
     after.scan(id) == if id == upload.id { some(upload.scan) } else { before.scan(id) }
   }
@@ -102,7 +102,7 @@ proof fn delivery_is_valid(before: Feed, after: Feed, upload: Upload, gaps: [Gap
 // Adding events for one id doesn't change what the others carried.
 proof fn keeps_movements(before: Feed, after: Feed, added: ScanId) {
   require before.is_valid(), after.extends(before)
-  require every id: ScanId { not before.is_lost(id) or after.scan(id) is none }
+  require every id: ScanId { not before.is_written_off(id) or after.scan(id) is none }
   require every position: Int {
     after.events.row(position) == before.events.row(position)
       or (position > before.size and after.events.row(position)?.scan == some(added))
