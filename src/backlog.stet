@@ -1,8 +1,8 @@
 // The pending scans, which have been accepted but not delivered. Each is either held, because it
 // awaits a predecessor, or set aside.
 import server/store
-import ./capacity { Capacity }
 import ./nesting { AsideReason }
+import ./room { Capacity, scan_bytes }
 import ./scan { Scan, ScanId, Upload }
 
 pub type Obstacle =
@@ -14,14 +14,6 @@ pub Obstacle is store.Row { aside as "refused" }
 pub data Pending { scan: Scan, obstacle: Obstacle }
 
 pub spec fn Pending.awaits(self, id: ScanId) -> Bool { @obstacle is :awaits(ids) and ids.has(id) }
-
-// Enough memory to hold a scan and to rank it, which both keep its names in several places. The
-// total is saved, so it has to be counted again if this rule changes.
-pub fn bytes_for(scan: Scan) -> Int {
-  claim result >= 0
-
-  scan.note.size + scan.links.sum(link => 768 + 8 * (link.item.size + (link.previous?.size else 0)))
-}
 
 pub data PendingIndexes { awaited: store.Index<ScanId>, aside: store.Index<ScanId> }
 
@@ -96,17 +88,17 @@ pub spec fn Backlog.keeps_releases_of(self, before: Backlog) -> Bool {
   }
 }
 
-pub spec fn Backlog.total_bytes(self) -> Int { @pending.sum(pending => bytes_for(pending.scan)) }
+pub spec fn Backlog.total_bytes(self) -> Int { @pending.sum(pending => scan_bytes(pending.scan)) }
 
 pub spec fn Backlog.bytes_of(self, id: ScanId) -> Int {
-  if @scan(id) is some(scan) { bytes_for(scan) } else { 0 }
+  if @scan(id) is some(scan) { scan_bytes(scan) } else { 0 }
 }
 
 pub spec fn Backlog.has_right_total(self) -> Bool { @bytes is none or @bytes == @total_bytes() }
 
 pub spec fn Backlog.has_room_for(self, scan: Scan, capacity: Capacity, is_awaited: Bool) -> Bool {
   @pending.size() < capacity.max_scans(is_awaited)
-    and @total_bytes() + bytes_for(scan) <= capacity.max_bytes(is_awaited)
+    and @total_bytes() + scan_bytes(scan) <= capacity.max_bytes(is_awaited)
 }
 
 // Whether the backlog is within its capacity, or at least no further over it than `before`.
@@ -134,9 +126,9 @@ fn Backlog.used_bytes(self) -> Int {
   spec var left = @pending.contents()
   for row in @pending.all() {
     invariant every id: ScanId { identical(left.get(id), _rest.rows_left().get(id)) }
-    invariant total + left.entry_list().sum(entry => bytes_for(entry.value.scan)) == @total_bytes()
+    invariant total + left.entry_list().sum(entry => scan_bytes(entry.value.scan)) == @total_bytes()
 
-    total += bytes_for(row.value().scan)
+    total += scan_bytes(row.value().scan)
     spec left = left.without(row.key())
   }
 
@@ -144,7 +136,7 @@ fn Backlog.used_bytes(self) -> Int {
 }
 
 fn Backlog.bytes_without(self, id: ScanId) -> Int {
-  @used_bytes() - (@pending.get(id).map(pending => bytes_for(pending.scan)) else 0)
+  @used_bytes() - (@pending.get(id).map(pending => scan_bytes(pending.scan)) else 0)
 }
 
 pub fn Backlog.put(edit self, upload: Upload, take obstacle: Obstacle) {
@@ -152,7 +144,7 @@ pub fn Backlog.put(edit self, upload: Upload, take obstacle: Obstacle) {
     @count_due() < (old self).count_due()
   }
 
-  @bytes = @bytes_without(upload.id) + bytes_for(upload.scan)
+  @bytes = @bytes_without(upload.id) + scan_bytes(upload.scan)
   @pending.put(upload.id, Pending { scan: upload.scan, obstacle })
 }
 

@@ -1,6 +1,6 @@
 // What the tests of single modules share. They write scans and write-offs as a client would.
-import ./capacity { Capacity }
 import ./protocol
+import ./room { Capacity }
 import ./scan { Submission, Upload }
 import ./state { Receipt, State }
 

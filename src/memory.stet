@@ -3,7 +3,7 @@
 // quarter, which fits because a backlog takes under half of that unless it's being ranked.
 import runtime
 import serving
-import ./capacity { Capacity }
+import ./room { Capacity }
 
 const max_held = 1_000_000
 

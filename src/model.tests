@@ -1,10 +1,10 @@
 // Checks the queue against plain lists and maps, which share none of its code.
 import random { Rng }
-import ./capacity { Capacity }
 import ./blockers { Blocker }
 import ./feed { Entry, Gap }
 import ./helpers { roomy }
 import ./nesting { AsideReason }
+import ./room { Capacity }
 import ./scan { Action, Item, Link, Note, Scan, ScanId, Submission, Upload, WriteOff }
 import ./state { Receipt, State, Status }
 

@@ -2,13 +2,11 @@
 part proofs/nesting, proofs/walk
 
 import server/store
+import ./room { item_bytes }
 import ./scan { Item }
 
 // Why a scan is set aside: how it would put a container inside itself.
 pub type AsideReason = into_itself | into_own_contents
-
-// About the memory that it takes to record an item in a container, if their labels don't compress.
-pub fn bytes_for(item: Str, container: Str) -> Int { max(4 * (item.size + container.size), 52) }
 
 data NestingIndexes { container: store.Index<Item> }
 
@@ -34,7 +32,7 @@ pub fn Nesting.new() -> Nesting { Nesting {} }
 pub spec fn Nesting.container_of(self, item: Item) -> Item? { @containers.row(item) }
 
 spec fn total_of(rows: SpecMap<Text, Item>) -> Int {
-  rows.entry_list().sum(entry => bytes_for(entry.key, entry.value))
+  rows.entry_list().sum(entry => item_bytes(entry.key, entry.value))
 }
 
 pub spec fn Nesting.total_bytes(self) -> Int {
@@ -43,7 +41,7 @@ pub spec fn Nesting.total_bytes(self) -> Int {
 }
 
 pub spec fn Nesting.bytes_of(self, item: Item) -> Int {
-  if @container_of(item) is some(container) { bytes_for(item, container) } else { 0 }
+  if @container_of(item) is some(container) { item_bytes(item, container) } else { 0 }
 }
 
 // Whether the total has followed a change to what holds this item.
@@ -117,7 +115,7 @@ pub fn Nesting.used_bytes(edit self) -> Int {
     invariant every label: Text { identical(left.get(label), _rest.rows_left().get(label)) }
     invariant total + total_of(left) == @total_bytes()
 
-    total += bytes_for(row.key(), row.value())
+    total += item_bytes(row.key(), row.value())
     spec left = left.without(row.key())
   }
 
@@ -130,10 +128,10 @@ fn Nesting.set_container(edit self, item: Item, container: Item?) {
   claim @container_of(item) == container and @differs_only_at(old self, item)
   claim @accounts_for(old self, item)
 
-  others = @used_bytes() - (@containers.get(item).map(it => bytes_for(item, it)) else 0)
+  others = @used_bytes() - (@containers.get(item).map(it => item_bytes(item, it)) else 0)
   if container is some(label) {
     @containers.put(item, label)
-    @bytes = others + bytes_for(item, label)
+    @bytes = others + item_bytes(item, label)
   } else {
     @containers.remove(item)
     @bytes = others

@@ -9,11 +9,11 @@ import server/saved_state
 import server/store
 import ./backlog { Backlog, Pending, Obstacle }
 import ./blockers { Blocker, Cause }
-import ./capacity { Capacity }
 import ./consumers { Consumer, Consumers }
 import ./feed { Entry, Feed }
 import ./nesting { Nesting, AsideReason }
 import ./rejection { Rejection }
+import ./room { Capacity, item_bytes, scan_bytes }
 import ./scan { Item, Scan, ScanId, Submission, Upload, WriteOff, is_container, is_parcel }
 import ./withdrawals { Withdrawals }
 
@@ -350,15 +350,13 @@ fn State.accept(edit self, upload: Upload, capacity: Capacity) -> Receipt {
   claim if was_valid and (old self).is_named(upload.id) and result == :rejected(:full) {
     not (old self).is_verdict_on(upload.scan, :delivered)
       and (20 * ((old @backlog).pending.size() + 1) > 21 * capacity.scans
-        or 20 * ((old @backlog).total_bytes() + backlog.bytes_for(upload.scan))
-          > 21 * capacity.bytes)
+        or 20 * ((old @backlog).total_bytes() + scan_bytes(upload.scan)) > 21 * capacity.bytes)
   }
 
-  // Only an awaited scan takes the contents past their limit, apart from the few letters by which
-  // a lifted item's new container may be longer than the one that it left.
+  // Only an awaited scan takes the contents past their limit, apart from a lift's overrun.
   claim if was_valid and not (old self).is_named(upload.id) {
     @nesting.total_bytes() <= max(
-      capacity.contents + if upload.scan.action is :lift { 4 * 63 } else { 0 },
+      capacity.contents + if upload.scan.action is :lift { max_lift_overrun } else { 0 },
       (old @nesting).total_bytes(),
     )
   }
@@ -407,7 +405,7 @@ fn State.would_overfill(edit self, scan: Scan, capacity: Capacity) -> Bool {
   claim @nesting.has_same_contents(old @nesting)
 
   scan.action is :pack | :lift
-    and @nesting.used_bytes() + nesting.bytes_for(scan.item(), scan.container()) > capacity.contents
+    and @nesting.used_bytes() + item_bytes(scan.item(), scan.container()) > capacity.contents
 }
 
 // The scan is too late for the feed, since what followed it may be there already.

@@ -166,9 +166,12 @@ spec fn State.is_answer_to_upload(
 
 spec fn State.lacks_room_to_pack(self, scan: Scan, capacity: Capacity) -> Bool {
   scan.action is :pack | :lift
-    and @nesting.total_bytes() + nesting.bytes_for(scan.item(), scan.container())
-      > capacity.contents
+    and @nesting.total_bytes() + item_bytes(scan.item(), scan.container()) > capacity.contents
 }
+
+// A LIFT is given room by the container that it names, but leaves its item in another. That one's
+// name may be 63 letters longer, and each counts as 4 bytes.
+const max_lift_overrun = 63 * 4
 
 // Whether an operator has to deal with this id, leaving aside loops of scans.
 spec fn State.cause_of(self, id: ScanId) -> Cause? {
