@@ -107,18 +107,14 @@ pub spec fn Backlog.keeps_to(self, capacity: Capacity, before: Backlog, is_await
     and @total_bytes() <= max(capacity.max_bytes(is_awaited), before.total_bytes())
 }
 
-// `is_awaited` is about the scan that has just been added.
-pub fn Backlog.exceeds(self, capacity: Capacity, is_awaited: Bool) -> Bool {
-  claim if @has_right_total() {
-    result
-      == (@pending.size() > capacity.max_scans(is_awaited)
-        or @total_bytes() > capacity.max_bytes(is_awaited))
-  }
+pub fn Backlog.would_overfill(self, scan: Scan, capacity: Capacity, is_awaited: Bool) -> Bool {
+  claim if @has_right_total() { result != @has_room_for(scan, capacity, is_awaited) }
 
-  @pending.size() > capacity.max_scans(is_awaited) or @used_bytes() > capacity.max_bytes(is_awaited)
+  @pending.size() >= capacity.max_scans(is_awaited)
+    or @used_bytes() + scan_bytes(scan) > capacity.max_bytes(is_awaited)
 }
 
-fn Backlog.used_bytes(self) -> Int {
+pub fn Backlog.used_bytes(self) -> Int {
   claim if @has_right_total() { result == @total_bytes() }
 
   if @bytes is some(known) { return known }

@@ -164,23 +164,34 @@ pub fn Nesting.is_inside(self, item: Item, container: Item) -> Bool {
   false
 }
 
-// Puts `item` into `container`, which takes it out of any other, or returns why it can't.
-pub fn Nesting.pack(edit self, item: Item, container: Item) -> AsideReason? {
-  claim (result is not none) == (container == item or (old self).encloses(item, container))
+// Why `item` can't be put into `container`, if it can't.
+pub fn Nesting.reason_not_to_pack(self, item: Item, container: Item) -> AsideReason? {
+  claim (result is not none) == (container == item or @encloses(item, container))
   claim (result is some(:into_itself)) == (container == item)
-  claim if result is not none { identical(self, old self) }
-  claim if result is none {
-    @container_of(item) == some(container) and @differs_only_at(old self, item)
-  }
 
+  if container == item { return :into_itself }
+  if @is_inside(container, item) { :into_own_contents } else { none }
+}
+
+// Why `item` can't be lifted out of `container`, if it can't.
+pub fn Nesting.reason_not_to_lift(self, item: Item, container: Item) -> AsideReason? {
+  claim (result is not none) == @encloses(item, container)
+  claim (result is some(:into_itself)) == (@container_of(container) == some(item))
+
+  outer = try @containers.get(container)
+  proof one_level(self, outer, item)
+  @reason_not_to_pack(item, outer)
+}
+
+// Puts `item` into `container`, which takes it out of any other.
+pub fn Nesting.pack(edit self, item: Item, container: Item) {
+  proved require container != item, not @encloses(item, container)
+  claim @container_of(item) == some(container) and @differs_only_at(old self, item)
   claim if (old self).has_no_loops() { @has_no_loops() }
   claim @accounts_for(old self, item)
 
-  if container == item { return :into_itself }
-  if @is_inside(container, item) { return :into_own_contents }
   @set_container(item, container)
   proof makes_no_loop(old self, self, item)
-  none
 }
 
 // Leaves `item` in no container. It keeps its own contents.
@@ -193,35 +204,23 @@ pub fn Nesting.unpack(edit self, item: Item) {
   proof makes_no_loop(old self, self, item)
 }
 
-// Puts `item` into whatever directly holds `container`, or returns why it can't. If nothing holds
-// `container`, it leaves `item` in none.
-pub fn Nesting.lift(edit self, item: Item, container: Item) -> AsideReason? {
-  claim (result is not none) == (old self).encloses(item, container)
-  claim (result is some(:into_itself)) == ((old self).container_of(container) == some(item))
-  claim if result is not none { identical(self, old self) }
-  claim if result is none {
-    @container_of(item) == (old self).container_of(container) and @differs_only_at(old self, item)
-  }
-
+// Puts `item` into whatever directly holds `container`, or leaves it in none if nothing does.
+pub fn Nesting.lift(edit self, item: Item, container: Item) {
+  proved require not @encloses(item, container)
+  claim @container_of(item) == (old self).container_of(container)
+    and @differs_only_at(old self, item)
   claim if (old self).has_no_loops() { @has_no_loops() }
   claim @accounts_for(old self, item)
 
   // A parcel never drops off a truck or a ship that its bag is on.
-  claim if result is none {
-    every around: Item {
-      if (old self).encloses(around, container) { @encloses(around, item) }
-    }
+  claim every around: Item {
+    if (old self).encloses(around, container) { @encloses(around, item) }
   }
 
-  outer = @containers.get(container) else {
-    @unpack(item)
-    return none
-  }
-
+  outer = @containers.get(container) else return @unpack(item)
   proof one_level(self, outer, item)
-  reason = @pack(item, outer)
-  proof if reason is none { stays_within(old self, self, item, outer) }
-  reason
+  @pack(item, outer)
+  proof stays_within(old self, self, item, outer)
 }
 
 // ## Contents

@@ -306,7 +306,7 @@ fn State.work(edit self) {
   if @movement is some(movement) {
     @continue_movement(movement)
   } else if @backlog.next_released() is some(upload) {
-    _ = @place(upload)
+    _ = @place(upload, @obstacle_to(upload.scan))
   }
 }
 
@@ -383,15 +383,12 @@ fn State.accept(edit self, upload: Upload, capacity: Capacity) -> Receipt {
   if not is_awaited and @would_overfill(upload.scan, capacity) { return :rejected(:full) }
 
   // A full backlog never keeps out a scan that can be delivered, since only those can empty it.
-  status = @place(upload)
-  proof has_one_verdict(old self, upload.scan, status)
-  if status is :pending(_) and @backlog.exceeds(capacity, is_awaited) {
-    @backlog.remove(upload.id)
-    prove if was_valid { @backlog.total_bytes() == (old @backlog).total_bytes() }
+  obstacle = @obstacle_to(upload.scan)
+  if obstacle is not none and @backlog.would_overfill(upload.scan, capacity, is_awaited) {
     return :rejected(:full)
   }
 
-  :accepted(status)
+  :accepted(@place(upload, obstacle))
 }
 
 // Whether the scan packs or lifts an item, and the containers have no room for one more like it.
@@ -446,9 +443,23 @@ fn State.write_off(edit self, request: WriteOff) -> Receipt {
   :accepted(:written_off)
 }
 
-// Delivers a scan that's new or held, or else records why it can't be delivered yet.
-fn State.place(edit self, upload: Upload) -> Status {
-  proved require @movement is none
+// What keeps the scan from being delivered now, if anything.
+fn State.obstacle_to(self, scan: Scan) -> Obstacle? {
+  claim @is_obstacle_to(scan, result)
+  claim (result is none) == @is_verdict_on(scan, :delivered)
+
+  awaited = @feed.undelivered_predecessors(scan)
+  if not awaited.is_empty() { return :awaits(awaited) }
+  match scan.action {
+    :pack => :aside(try @nesting.reason_not_to_pack(scan.item(), scan.container()))
+    :lift => :aside(try @nesting.reason_not_to_lift(scan.item(), scan.container()))
+    :move | :unpack => none
+  }
+}
+
+// Delivers a scan that's new or held, or else keeps it in the backlog with its obstacle.
+fn State.place(edit self, upload: Upload, obstacle: Obstacle?) -> Status {
+  proved require @movement is none, @is_obstacle_to(upload.scan, obstacle)
   claim if (old self).is_valid()
       and not (old @feed).is_settled(upload.id)
       and not @withdrawals.includes(upload.id, upload.scan) {
@@ -478,11 +489,11 @@ fn State.place(edit self, upload: Upload) -> Status {
 
   // A scan that's ready is delivered, unless it would put a container inside itself.
   claim (old self).is_verdict_on(upload.scan, result)
-  claim if result is :pending(obstacle) {
+  claim if result is :pending(found) {
     identical(self, State { ..old self, backlog: @backlog })
       and identical(@backlog.releases, (old @backlog).releases)
       and @backlog.pending.differs_only_at((old @backlog).pending, upload.id)
-      and @backlog.pending.row(upload.id) == some(Pending { scan: upload.scan, obstacle })
+      and @backlog.pending.row(upload.id) == some(Pending { scan: upload.scan, obstacle: found })
   }
 
   // Only a delivered scan changes what's inside what, and only for the item that it's about.
@@ -497,25 +508,26 @@ fn State.place(edit self, upload: Upload) -> Status {
 
   proof nesting.walk_begins(@nesting, item)
   proof if @is_valid() { feed.finishes_latest(@feed, @nesting) }
-  awaited = @feed.undelivered_predecessors(upload.scan)
-  if not awaited.is_empty() { return @keep_pending(upload, :awaits(awaited)) }
-  if @apply(upload.scan) is some(reason) { return @keep_pending(upload, :aside(reason)) }
+  if obstacle is some(found) {
+    @backlog.put(upload, found)
+    return :pending(found)
+  }
 
+  @apply(upload.scan)
   @feed.deliver(upload)
   @backlog.release(upload.id, @feed.size)
   :delivered
 }
 
-fn State.apply(edit self, scan: Scan) -> AsideReason? {
-  claim result == (old self).reason_to_set_aside(scan)
-  claim if result is not none { identical(self, old self) }
+fn State.apply(edit self, scan: Scan) {
+  proved require @reason_to_set_aside(scan) is none
   claim identical(self, State { ..old self, nesting: @nesting, movement: @movement })
   claim if (old @nesting).has_no_loops() { @nesting.has_no_loops() }
 
   spec item = scan.item()
   claim @nesting.differs_only_at(old @nesting, item) and @nesting.accounts_for(old @nesting, item)
   claim @nesting.container_of(item)
-    == if result is none and scan.handles(item) {
+    == if scan.handles(item) {
       scan.destination(outer: (old @nesting).container_of(scan.container()))
     } else {
       (old @nesting).container_of(item)
@@ -529,18 +541,11 @@ fn State.apply(edit self, scan: Scan) -> AsideReason? {
     }
 
   match scan.action {
-    :pack => return @nesting.pack(scan.item(), scan.container())
+    :pack => @nesting.pack(scan.item(), scan.container())
     :unpack => @nesting.unpack(scan.item())
-    :lift => return @nesting.lift(scan.item(), scan.container())
+    :lift => @nesting.lift(scan.item(), scan.container())
     :move => if is_container(scan.item()) {
       @movement = Movement { container: scan.item(), reached: scan.item() }
     }
   }
-
-  none
-}
-
-fn State.keep_pending(edit self, upload: Upload, obstacle: Obstacle) -> Status {
-  @backlog.put(upload, obstacle)
-  :pending(obstacle)
 }

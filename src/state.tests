@@ -175,7 +175,7 @@ test "a scan takes room for its items, predecessors and note, until it's deliver
   state.withdraw("b", 1)
   expect submit(edit state, ["MOVE d p:44@a", "MOVE d p:4@a", "MOVE a p:1@-"], capacity)
     == [:rejected(:full), held, :accepted(:delivered)]
-  expect not state.backlog.exceeds(Capacity { scans: 0, bytes: 0 }, is_awaited: false)
+  expect state.backlog.pending.size() == 0 and state.backlog.used_bytes() == 0
 }
 
 // ## Full containers

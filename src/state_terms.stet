@@ -105,6 +105,13 @@ spec fn State.is_verdict_on(self, scan: Scan, status: Status) -> Bool {
   }
 }
 
+spec fn State.is_obstacle_to(self, scan: Scan, obstacle: Obstacle?) -> Bool {
+  match obstacle {
+    some(found) => @is_verdict_on(scan, :pending(found))
+    none => @is_verdict_on(scan, :delivered)
+  }
+}
+
 spec fn State.has_status(self, id: ScanId, status: Status) -> Bool {
   match status {
     :delivered => @feed.scan(id) is not none

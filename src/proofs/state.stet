@@ -60,12 +60,6 @@ proof fn run_accepts(
   keeps_moments(start, before, after)
 }
 
-// A scan that has to be held can't also be due for delivery.
-proof fn has_one_verdict(state: State, scan: Scan, status: Status) {
-  require state.is_verdict_on(scan, status)
-  claim state.is_verdict_on(scan, :delivered) == (status is :delivered)
-}
-
 proof fn awaits_what_is_named(state: State, id: ScanId) {
   require state.is_valid(), not state.feed.is_settled(id)
   claim state.is_named(id) == state.backlog.is_awaited(id)
