@@ -2,7 +2,7 @@
 // awaits a predecessor, or set aside.
 import server/store
 import ./nesting { AsideReason }
-import ./room { Capacity, scan_bytes }
+import ./room { Allowance, scan_bytes }
 import ./scan { Scan, ScanId, Upload }
 
 pub type Obstacle =
@@ -43,13 +43,15 @@ pub type Backlog {
   // Delivered or written-off ids that may still be awaited, by their position in the feed.
   pub readonly releases: store.Table<Int, ScanId> = store.Table(),
 
-  // The room that the pending scans take. Data from an older release doesn't have it at first.
+  // The running total of `scan_bytes`, which room.stet explains.
   bytes: Int? = none,
 }
 
 pub Backlog is store.Tables { pending as "held" }
 
 pub fn Backlog.new() -> Backlog { Backlog {} }
+
+// ## What the claims mean
 
 pub spec fn Backlog.scan(self, id: ScanId) -> Scan? { @pending.row(id)?.scan }
 
@@ -96,22 +98,22 @@ pub spec fn Backlog.bytes_of(self, id: ScanId) -> Int {
 
 pub spec fn Backlog.has_right_total(self) -> Bool { @bytes is none or @bytes == @total_bytes() }
 
-pub spec fn Backlog.has_room_for(self, scan: Scan, capacity: Capacity, is_awaited: Bool) -> Bool {
-  @pending.size() < capacity.max_scans(is_awaited)
-    and @total_bytes() + scan_bytes(scan) <= capacity.max_bytes(is_awaited)
+pub spec fn Backlog.has_room_for(self, scan: Scan, allowance: Allowance) -> Bool {
+  @pending.size() < allowance.scans and @total_bytes() + scan_bytes(scan) <= allowance.bytes
 }
 
-// Whether the backlog is within its capacity, or at least no further over it than `before`.
-pub spec fn Backlog.keeps_to(self, capacity: Capacity, before: Backlog, is_awaited: Bool) -> Bool {
-  @pending.size() <= max(capacity.max_scans(is_awaited), before.pending.size())
-    and @total_bytes() <= max(capacity.max_bytes(is_awaited), before.total_bytes())
+// Whether the backlog is within the allowance, or at least no further over it than `before`.
+pub spec fn Backlog.keeps_to(self, allowance: Allowance, before: Backlog) -> Bool {
+  @pending.size() <= max(allowance.scans, before.pending.size())
+    and @total_bytes() <= max(allowance.bytes, before.total_bytes())
 }
 
-pub fn Backlog.would_overfill(self, scan: Scan, capacity: Capacity, is_awaited: Bool) -> Bool {
-  claim if @has_right_total() { result != @has_room_for(scan, capacity, is_awaited) }
+// ## Room
 
-  @pending.size() >= capacity.max_scans(is_awaited)
-    or @used_bytes() + scan_bytes(scan) > capacity.max_bytes(is_awaited)
+pub fn Backlog.would_overfill(self, scan: Scan, allowance: Allowance) -> Bool {
+  claim if @has_right_total() { result != @has_room_for(scan, allowance) }
+
+  @pending.size() >= allowance.scans or @used_bytes() + scan_bytes(scan) > allowance.bytes
 }
 
 pub fn Backlog.used_bytes(self) -> Int {
@@ -131,9 +133,18 @@ pub fn Backlog.used_bytes(self) -> Int {
   total
 }
 
+pub fn Backlog.save_total(edit self) {
+  claim if (old self).has_right_total() { @has_right_total() }
+  claim identical(self, Backlog { ..old self, bytes: @bytes })
+
+  if @bytes is none { @bytes = @used_bytes() }
+}
+
 fn Backlog.bytes_without(self, id: ScanId) -> Int {
   @used_bytes() - (@pending.get(id).map(pending => scan_bytes(pending.scan)) else 0)
 }
+
+// ## Adding and removing
 
 pub fn Backlog.put(edit self, upload: Upload, take obstacle: Obstacle) {
   claim if (old self).is_due(upload.id) and not @is_due(upload.id) {
@@ -149,6 +160,8 @@ pub fn Backlog.remove(edit self, id: ScanId) {
   @bytes = @bytes_without(id)
   @pending.remove(id)
 }
+
+// ## Listings
 
 // The scans that have been set aside, in the order of their ids.
 pub fn Backlog.set_aside(self, after: ScanId?, limit: Size) -> List<(ScanId, Pending)> {
@@ -177,6 +190,8 @@ pub fn Backlog.missing_ids(self, after: ScanId?, limit: Size) -> List<ScanId> {
 
   found
 }
+
+// ## Releases
 
 // These are in the feed, though the queue hasn't yet got to all of the scans that await them.
 pub fn Backlog.released_ids(self) -> Set<ScanId> {

@@ -2,8 +2,8 @@
 part proofs/nesting, proofs/walk
 
 import server/store
-import ./room { item_bytes }
-import ./scan { Item }
+import ./room { Allowance, item_bytes }
+import ./scan { Item, Scan }
 
 // Why a scan is set aside: how it would put a container inside itself.
 pub type AsideReason = into_itself | into_own_contents
@@ -19,7 +19,7 @@ pub type Nesting {
   // are Items, but the prover only knows the order of a range if their type is a plain Text.
   containers: store.Table<Text, Item, store.InMemory, NestingIndexes> = store.Table(),
 
-  // The room that those rows take. Data from an older release doesn't have it at first.
+  // The running total of `item_bytes`, which room.stet explains.
   bytes: Int? = none,
 }
 
@@ -51,6 +51,11 @@ pub spec fn Nesting.accounts_for(self, before: Nesting, item: Item) -> Bool {
 }
 
 pub spec fn Nesting.has_right_total(self) -> Bool { @bytes is none or @bytes == @total_bytes() }
+
+pub spec fn Nesting.has_room_for(self, scan: Scan, limit: Int) -> Bool {
+  scan.action is :move | :unpack
+    or @total_bytes() + item_bytes(scan.item(), scan.container()) <= limit
+}
 
 // Whether going out by this many levels from `item` leads to `outer`.
 spec fn Nesting.leads_out(self, item: Item, outer: Item, levels: Int) -> Bool {
@@ -103,10 +108,19 @@ spec fn Nesting.is_unvisited(self, root: Item, reached: Item, label: Text) -> Bo
 
 // ## Room
 
-// If it has to add up the rows, it keeps the total, so that it only does so once.
-pub fn Nesting.used_bytes(edit self) -> Int {
-  claim if (old self).has_right_total() { result == @total_bytes() and @has_right_total() }
-  claim @has_same_contents(old self)
+// Whether the scan packs or lifts an item, and there's no room for one more like it.
+pub fn Nesting.would_overfill(self, scan: Scan, allowance: Allowance) -> Bool {
+  claim if @has_right_total() {
+    result == (allowance.contents is some(limit) and not @has_room_for(scan, limit))
+  }
+
+  scan.action is :pack | :lift
+    and allowance.contents is some(limit)
+    and @used_bytes() + item_bytes(scan.item(), scan.container()) > limit
+}
+
+pub fn Nesting.used_bytes(self) -> Int {
+  claim if @has_right_total() { result == @total_bytes() }
 
   if @bytes is some(known) { return known }
   var total = 0
@@ -119,16 +133,28 @@ pub fn Nesting.used_bytes(edit self) -> Int {
     spec left = left.without(row.key())
   }
 
-  @bytes = total
-  proof same_ways_out(old self, self)
   total
 }
+
+pub fn Nesting.save_total(edit self) {
+  claim if (old self).has_right_total() { @has_right_total() }
+  claim @has_same_contents(old self)
+
+  if @bytes is none { @bytes = @used_bytes() }
+  proof same_ways_out(old self, self)
+}
+
+fn Nesting.bytes_without(self, item: Item) -> Int {
+  @used_bytes() - (@containers.get(item).map(container => item_bytes(item, container)) else 0)
+}
+
+// ## Packing
 
 fn Nesting.set_container(edit self, item: Item, container: Item?) {
   claim @container_of(item) == container and @differs_only_at(old self, item)
   claim @accounts_for(old self, item)
 
-  others = @used_bytes() - (@containers.get(item).map(it => item_bytes(item, it)) else 0)
+  others = @bytes_without(item)
   if container is some(label) {
     @containers.put(item, label)
     @bytes = others + item_bytes(item, label)
@@ -139,8 +165,6 @@ fn Nesting.set_container(edit self, item: Item, container: Item?) {
 
   proof same_total((old @containers).contents().without(item), @containers.contents().without(item))
 }
-
-// ## Packing
 
 // Whether `item` is inside `container`, at any depth.
 pub fn Nesting.is_inside(self, item: Item, container: Item) -> Bool {

@@ -1,7 +1,8 @@
 // How much room the backlog and the contents of containers count as, and how much they may have.
 //
 // Each of the two keeps a running total, which is saved. So if `scan_bytes`, `item_bytes` or one of
-// their numbers changes, the totals in saved data have to be added up again.
+// their numbers changes, the totals in saved data have to be added up again. Data from an older
+// release has no totals at first, so `used_bytes` adds up its rows until `save_total` is called.
 import ./scan { Scan }
 
 // A pending scan needs memory to be kept and to be ranked, which both have its names in several
@@ -32,11 +33,17 @@ pub data Capacity {
   contents: Size = Size.largest(),  // what's in containers, as a total of `item_bytes`
 }
 
-// A scan that a held scan awaits may take the backlog a twentieth past each of its limits.
-fn with_margin(limit: Size, is_awaited: Bool) -> Int {
-  if is_awaited { limit + limit / 20 } else { limit }
+// How far one new scan may fill the queue. It's a Capacity with that scan's exemptions applied.
+pub data Allowance { scans: Int, bytes: Int, contents: Int? }
+
+pub fn Capacity.for_ordinary_scan(self) -> Allowance {
+  Allowance { scans: @scans, bytes: @bytes, contents: @contents }
 }
 
-pub fn Capacity.max_scans(self, is_awaited: Bool) -> Int { with_margin(@scans, is_awaited) }
+// The backlog can't empty without the scans that it awaits. So those may take it a twentieth past
+// each of its limits, and full containers never keep them out.
+pub fn Capacity.for_awaited_scan(self) -> Allowance {
+  Allowance { scans: with_margin(@scans), bytes: with_margin(@bytes), contents: none }
+}
 
-pub fn Capacity.max_bytes(self, is_awaited: Bool) -> Int { with_margin(@bytes, is_awaited) }
+fn with_margin(limit: Size) -> Int { limit + limit / 20 }

@@ -13,7 +13,7 @@ import ./consumers { Consumer, Consumers }
 import ./feed { Entry, Feed }
 import ./nesting { Nesting, AsideReason }
 import ./rejection { Rejection }
-import ./room { Capacity, item_bytes, scan_bytes }
+import ./room { Capacity, scan_bytes }
 import ./scan { Item, Scan, ScanId, Submission, Upload, WriteOff, is_container, is_parcel }
 import ./withdrawals { Withdrawals }
 
@@ -242,7 +242,7 @@ pub fn State.advance(
   claim if was_valid { @only_adds_accepted(old self, result, submissions) }
   claim if was_valid { @answered_rightly(old self, result, submissions, capacity) }
   claim if was_valid { @set_aside_rightly(old self) }
-  claim if was_valid { @backlog.keeps_to(capacity, old @backlog, is_awaited: true) }
+  claim if was_valid { @backlog.keeps_to(capacity.for_awaited_scan(), old @backlog) }
   claim identical(@consumers, old @consumers) and @feed.keeps_rows_of(old @feed)
 
   claim if was_valid and max_steps > 0 { @made_progress(old self, result, submissions) }
@@ -339,8 +339,9 @@ fn State.accept(edit self, upload: Upload, capacity: Capacity) -> Receipt {
   }
 
   claim if was_valid { (old self).is_answer_to_upload(upload, result, capacity) }
-  claim if was_valid {
-    @backlog.keeps_to(capacity, old @backlog, (old self).is_named(upload.id))
+  claim if was_valid { @backlog.keeps_to(capacity.for_awaited_scan(), old @backlog) }
+  claim if was_valid and not (old self).is_named(upload.id) {
+    @backlog.keeps_to(capacity.for_ordinary_scan(), old @backlog)
   }
 
   claim if (old self).has_taken(upload) { identical(self, old self) }
@@ -377,32 +378,37 @@ fn State.accept(edit self, upload: Upload, capacity: Capacity) -> Receipt {
     return :accepted(:pending(known.obstacle))
   }
 
-  // Full containers never keep out a scan that's awaited, or the backlog couldn't empty.
-  is_awaited = @backlog.has_waiter(upload.id)
-  proof if was_valid { awaits_what_is_named(self, upload.id) }
-  if not is_awaited and @would_overfill(upload.scan, capacity) { return :rejected(:full) }
+  // Without this, older data would be added up again for each scan that's refused.
+  @save_totals()
+
+  proof if was_valid { awaits_what_is_named(old self, upload.id) }
+  allowance = if @backlog.has_waiter(upload.id) {
+    capacity.for_awaited_scan()
+  } else {
+    capacity.for_ordinary_scan()
+  }
+
+  if @nesting.would_overfill(upload.scan, allowance) { return :rejected(:full) }
 
   // A full backlog never keeps out a scan that can be delivered, since only those can empty it.
   obstacle = @obstacle_to(upload.scan)
-  if obstacle is not none and @backlog.would_overfill(upload.scan, capacity, is_awaited) {
+  if obstacle is not none and @backlog.would_overfill(upload.scan, allowance) {
     return :rejected(:full)
   }
 
   :accepted(@place(upload, obstacle))
 }
 
-// Whether the scan packs or lifts an item, and the containers have no room for one more like it.
-fn State.would_overfill(edit self, scan: Scan, capacity: Capacity) -> Bool {
+fn State.save_totals(edit self) {
   proved require @movement is none
-  claim if (old self).is_valid() {
-    @is_valid() and result == (old self).lacks_room_to_pack(scan, capacity)
-  }
-
-  claim identical(self, State { ..old self, nesting: @nesting })
+  claim if (old self).is_valid() { @is_valid() }
+  claim identical(self, State { ..old self, backlog: @backlog, nesting: @nesting })
+  claim identical(@backlog.pending, old @backlog.pending)
+    and identical(@backlog.releases, old @backlog.releases)
   claim @nesting.has_same_contents(old @nesting)
 
-  scan.action is :pack | :lift
-    and @nesting.used_bytes() + item_bytes(scan.item(), scan.container()) > capacity.contents
+  @backlog.save_total()
+  @nesting.save_total()
 }
 
 // The scan is too late for the feed, since what followed it may be there already.

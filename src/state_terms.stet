@@ -159,21 +159,22 @@ spec fn State.is_answer_to_upload(
   }
 
   if @feed.is_written_off(upload.id) { return receipt == :accepted(:late) }
-  if @lacks_room_to_pack(upload.scan, capacity) and not @is_named(upload.id) {
+  if not @nesting.has_room_for(upload.scan, capacity.contents) and not @is_named(upload.id) {
     return receipt == :rejected(:full)
   }
 
-  if not @backlog.has_room_for(upload.scan, capacity, @is_named(upload.id))
+  allowance = if @is_named(upload.id) {
+    capacity.for_awaited_scan()
+  } else {
+    capacity.for_ordinary_scan()
+  }
+
+  if not @backlog.has_room_for(upload.scan, allowance)
       and not @is_verdict_on(upload.scan, :delivered) {
     return receipt == :rejected(:full)
   }
 
   receipt is :accepted(status) and @is_verdict_on(upload.scan, status)
-}
-
-spec fn State.lacks_room_to_pack(self, scan: Scan, capacity: Capacity) -> Bool {
-  scan.action is :pack | :lift
-    and @nesting.total_bytes() + item_bytes(scan.item(), scan.container()) > capacity.contents
 }
 
 // A LIFT is given room by the container that it names, but leaves its item in another. That one's
