@@ -9,6 +9,7 @@ import server/saved_state
 import server/store
 import ./backlog { Backlog, Pending, Obstacle }
 import ./blockers { Blocker, Cause }
+import ./budget { Budget, Step }
 import ./consumers { Consumer, Consumers }
 import ./feed { Entry, Feed }
 import ./nesting { Nesting, AsideReason }
@@ -224,9 +225,8 @@ pub fn State.is_busy(self) -> Bool {
   @movement is not none or @backlog.has_releases()
 }
 
-// Works through unfinished consequences and then the submissions, in order. It stops after
-// `max_steps`, or after the step that uses up `max_time`. Returns a receipt for each submission
-// that it reached.
+// Works through unfinished consequences and then the submissions, in order, for as long as its
+// budget allows. Returns a receipt for each submission that it reached.
 pub fn State.advance(
   edit self,
   submissions: [Submission],
@@ -247,43 +247,43 @@ pub fn State.advance(
 
   claim if was_valid and max_steps > 0 { @made_progress(old self, result, submissions) }
 
-  began = Clock.monotonic()
-
-  // A step adds one event at most, apart from gaps. Those take memory too, so they count as steps.
-  max_feed_size = Int(@feed.size) + max_steps
-  var receipts = List<Receipt>()
-  for steps in 0..max_steps {
+  var budget = Budget(max_steps, max_time, @feed.size), receipts = List<Receipt>()
+  while @is_busy() or receipts.size < submissions.size {
     invariant if was_valid { @is_run_from(old self, receipts, submissions, capacity) }
-    invariant if steps == 0 { identical(self, old self) and receipts.is_empty() }
 
     // The first step makes progress, and no later one undoes it.
-    invariant if was_valid and steps > 0 { @made_progress(old self, receipts, submissions) }
+    invariant if budget.last_step is none {
+      identical(self, old self) and receipts.is_empty() and budget.steps_left == max_steps
+    } else if was_valid {
+      @made_progress(old self, receipts, submissions)
+    }
 
-    if steps > 0 and Clock.monotonic() - began >= max_time { break }
+    decreases budget.steps_left
+
+    step: Step = if @is_busy() { :work } else { :submission }
+    if not budget.allows(step, @feed.size) { break }
+    budget.spend(step)
 
     spec before = self
-    if @is_busy() {
-      @work()
-      proof if was_valid {
-        run_works(old self, before, self, receipts, submissions, capacity)
+    match step {
+      :work => {
+        @work()
+        proof if was_valid {
+          run_works(old self, before, self, receipts, submissions, capacity)
+        }
       }
+      :submission => {
+        receipt = match submissions[receipts.size] {
+          :upload(upload) => @accept(upload, capacity)
+          :write_off(request) => @write_off(request)
+        }
 
-      if @feed.size >= max_feed_size { break }
-    } else {
-      // Recording a release takes memory, which the store may refuse unless the same change frees
-      // some. The release's first step does, so a submission leaves room for one.
-      if steps > 0 and (steps + 1 == max_steps or @feed.size >= max_feed_size) { break }
+        proof if was_valid {
+          run_accepts(old self, before, self, receipts, submissions, capacity, receipt)
+        }
 
-      receipt = match submissions.get(receipts.size) else break {
-        :upload(upload) => @accept(upload, capacity)
-        :write_off(request) => @write_off(request)
+        receipts.push(receipt)
       }
-
-      proof if was_valid {
-        run_accepts(old self, before, self, receipts, submissions, capacity, receipt)
-      }
-
-      receipts.push(receipt)
     }
   }
 
