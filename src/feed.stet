@@ -137,21 +137,19 @@ pub spec fn Feed.has_exact_movements(self, unfinished: ScanId?) -> Bool {
   }
 }
 
-// Whether this feed is `before` with any number of events added.
+// Whether this feed is `before` with any number of events added. It doesn't rely on the feed's size
+// being right, so it covers all that `only_adds_to` tests.
 pub spec fn Feed.extends(self, before: Feed) -> Bool {
   before.size <= @size
-    and (every position in 1..=before.size { @events.row(position) == before.events.row(position) })
+    and (every position: Int {
+      if 1 <= position <= before.size or before.events.row(position) is not none {
+        @events.row(position) == before.events.row(position)
+      }
+    })
     and (every id: ScanId { before.scan(id) is none or @scan(id) == before.scan(id) })
     and every id: ScanId {
       before.write_off_note(id) is none or @write_off_note(id) == before.write_off_note(id)
     }
-}
-
-// What `only_adds_to` tests. Unlike `extends`, it doesn't rely on the feed's size being right.
-pub spec fn Feed.keeps_rows_of(self, before: Feed) -> Bool {
-  @extends(before) and every position: Int {
-    before.events.row(position) is none or @events.row(position) == before.events.row(position)
-  }
 }
 
 // Each event comes after every event of each scan that its own scan names, and each of those has
@@ -294,7 +292,7 @@ pub fn Feed.deliver(edit self, upload: Upload) {
     @is_valid() and every parcel: Item { not @has_event(upload.id, parcel) }
   }
 
-  claim @keeps_rows_of(old self)
+  claim @extends(old self)
   claim if was_valid {
     every item: Item {
       @container_of(item)
@@ -339,7 +337,7 @@ pub fn Feed.carry(edit self, parcel: Item) {
     }
   }
 
-  claim @keeps_rows_of(old self)
+  claim @extends(old self)
   claim if (old self).is_valid() {
     every item: Item { @container_of(item) == (old self).container_of(item) }
   }
@@ -365,7 +363,7 @@ pub fn Feed.write_off(edit self, request: WriteOff) {
       == if id == request.id { some(request.note) } else { (old self).write_off_note(id) }
   }
 
-  claim @keeps_rows_of(old self)
+  claim @extends(old self)
   claim if (old self).is_valid() { @is_valid() and @is_as_latest_left_it() }
   claim if (old self).is_valid() {
     every item: Item { @container_of(item) == (old self).container_of(item) }
@@ -387,7 +385,7 @@ pub fn Feed.write_off(edit self, request: WriteOff) {
 fn Feed.append_gaps(edit self, id: ScanId, gaps: [Gap]) {
   claim identical(self, Feed { ..old self, size: @size, events: @events })
   claim @adds_gaps(old self, id, gaps)
-  claim @keeps_rows_of(old self)
+  claim @extends(old self)
 
   for gap in gaps { @append(Event { scan: id, carried: none, gap }) }
 }

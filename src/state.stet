@@ -236,14 +236,14 @@ pub fn State.advance(
 ) -> List<Receipt> {
   spec was_valid = (old self).is_valid()
   claim if was_valid {
-    @is_valid() and @follows(old self) and @honors(result, submissions)
+    @is_valid() and @keeps_scans_of(old self) and @honors(result, submissions)
   }
 
   claim if was_valid { @only_adds_accepted(old self, result, submissions) }
   claim if was_valid { @answered_rightly(old self, result, submissions, capacity) }
   claim if was_valid { @set_aside_rightly(old self) }
   claim if was_valid { @backlog.keeps_to(capacity.for_awaited_scan(), old @backlog) }
-  claim identical(@consumers, old @consumers) and @feed.keeps_rows_of(old @feed)
+  claim identical(@consumers, old @consumers) and @feed.extends(old @feed)
 
   claim if was_valid and max_steps > 0 { @made_progress(old self, result, submissions) }
 
@@ -292,7 +292,7 @@ pub fn State.advance(
 
 // Takes one step of the unfinished movement, or else of the oldest release.
 fn State.work(edit self) {
-  claim @feed.keeps_rows_of(old @feed)
+  claim @feed.extends(old @feed)
   claim if (old self).is_valid() {
     @is_one_step_from(old self) and @only_adds_accepted(old self, [], [])
   }
@@ -331,7 +331,7 @@ fn State.continue_movement(edit self, movement: Movement) {
 fn State.accept(edit self, upload: Upload, capacity: Capacity) -> Receipt {
   proved require not @is_busy()
   spec was_valid = (old self).is_valid()
-  claim @feed.keeps_rows_of(old @feed)
+  claim @feed.extends(old @feed)
   claim if was_valid { @is_one_step_from(old self) }
   claim if was_valid {
     @honors([result], [:upload(upload)])
@@ -425,7 +425,7 @@ fn State.keep_late(edit self, upload: Upload) -> Receipt {
 fn State.write_off(edit self, request: WriteOff) -> Receipt {
   proved require not @is_busy()
   spec was_valid = (old self).is_valid()
-  claim @feed.keeps_rows_of(old @feed)
+  claim @feed.extends(old @feed)
   claim if was_valid { @is_one_step_from(old self) }
   claim if was_valid {
     @honors([result], [:write_off(request)])
@@ -474,7 +474,7 @@ fn State.place(edit self, upload: Upload, obstacle: Obstacle?) -> Status {
     }
   }
 
-  claim @feed.keeps_rows_of(old @feed)
+  claim @feed.extends(old @feed)
   claim every id: ScanId { @feed.write_off_note(id) == (old @feed).write_off_note(id) }
   claim if (old self).is_valid() and (old @backlog).is_due(upload.id) {
     @work_left() < (old self).work_left()

@@ -194,10 +194,14 @@ spec fn State.is_named(self, id: ScanId) -> Bool {
 
 // ## What a change may do
 
-// Whether every event and scan of `before` has been kept, what was set aside still is, and
-// nothing has been withdrawn.
 spec fn State.follows(self, before: State) -> Bool {
-  @feed.extends(before.feed) and identical(@withdrawals, before.withdrawals) and every id: ScanId {
+  @feed.extends(before.feed) and @keeps_scans_of(before)
+}
+
+// Whether every scan of `before` has been kept, what was set aside still is, and nothing has been
+// withdrawn.
+spec fn State.keeps_scans_of(self, before: State) -> Bool {
+  identical(@withdrawals, before.withdrawals) and every id: ScanId {
     (before.scan(id) is none or @scan(id) == before.scan(id))
       and (before.backlog.aside_reason(id) is none
         or @backlog.aside_reason(id) == before.backlog.aside_reason(id))
@@ -295,7 +299,7 @@ spec fn State.set_aside_rightly(self, start: State) -> Bool {
 
 // What each step of `advance` keeps to.
 spec fn State.is_one_step_from(self, before: State) -> Bool {
-  @is_valid() and @follows(before) and every id: ScanId {
+  @is_valid() and @keeps_scans_of(before) and every id: ScanId {
     if @backlog.aside_reason(id) is some(reason) and before.backlog.aside_reason(id) is none {
       @scan(id) is some(scan) and before.is_verdict_on(scan, :pending(:aside(reason)))
     }

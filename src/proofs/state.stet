@@ -34,7 +34,8 @@ proof fn run_works(
   capacity: Capacity,
 ) {
   require before.is_run_from(start, receipts, submissions, capacity)
-  require after.is_one_step_from(before), after.only_adds_accepted(before, [], [])
+  require after.feed.extends(before.feed), after.is_one_step_from(before)
+  require after.only_adds_accepted(before, [], [])
   claim after.is_run_from(start, receipts, submissions, capacity)
 
   keeps_moments(start, before, after)
@@ -52,7 +53,7 @@ proof fn run_accepts(
   require before.is_run_from(start, receipts, submissions, capacity),
     receipts.size < submissions.size
   require not before.is_busy(), before.is_answer_to(submissions[receipts.size], receipt, capacity)
-  require after.is_one_step_from(before)
+  require after.feed.extends(before.feed), after.is_one_step_from(before)
   require after.honors([receipt], [submissions[receipts.size]])
   require after.only_adds_accepted(before, [receipt], [submissions[receipts.size]])
   claim after.is_run_from(start, receipts + [receipt], submissions, capacity)
