@@ -4,8 +4,9 @@ part proofs/blockers
 import graph { Components, Graph }
 import ./backlog { Backlog, Pending }
 import ./nesting { Nesting }
-import ./reach { Span }
-import ./scan { Item, ScanId, is_container, is_parcel }
+import ./parcel_spans
+import ./reach
+import ./scan { Item, ScanId }
 
 pub type Cause =
   | missing   // It's named as a predecessor, but hasn't arrived.
@@ -47,7 +48,7 @@ pub fn worst(backlog: Backlog, nesting: Nesting, limit: Size) -> List<Blocker> {
   edges = effects.take_graph()
   components = edges.strongly_connected_components()
   effects.add_loops(edges, components)
-  spans = effects.parcel_spans(nesting)
+  spans = parcel_spans.of_nodes(effects.names, nesting)
 
   scores = reach.top_sources(edges, components, effects.causes.keys(), spans, limit)
   proof lists_sources(scores, effects.causes, limit)
@@ -152,41 +153,6 @@ fn Effects.item_node(edit self, item: Item) -> Size {
 // This frees the list of edges, which takes more memory than the graph.
 fn Effects.take_graph(edit self) -> Graph {
   Graph.from_edges(@names.size, replace(edit @edges, [])) else panic("each node has a name")
-}
-
-// Numbers the parcels so that those in any container, at any depth, are consecutive. The ranking
-// can then count a container's parcels without visiting them. Only the items that held scans name
-// have nodes, and the other parcels are just counted, so the contents take no memory here.
-fn Effects.parcel_spans(self, nesting: Nesting) -> List<Span> {
-  var contents = List<(Int, Int)>()  // from each container to the outermost nodes inside it
-  var own_parcels = List.filled_by(@names.size, node => Size(is_parcel(@names.key_at(node))))
-  for node in 0..@names.size {
-    if not is_container(@names.key_at(node)) { continue }
-
-    // allow(slow-guard): a label is short.
-    nesting.search(Item(@names.key_at(node)), label => {
-      if @names.position(label) is some(inner) {
-        contents.push((node, inner))
-        return false
-      }
-
-      if is_parcel(label) { own_parcels[node] += 1 }
-      is_container(label)
-    })
-  }
-
-  forest = Graph.from_edges(@names.size, contents) else panic("each node has a name")
-  var is_root = List.filled(@names.size, true)
-  for (_, item) in contents { is_root[item] = false }
-
-  var spans = List.filled(@names.size, Span {}), numbered: Size = 0
-  for node in forest.postorder(List.filled_by(@names.size, n => n).filter(n => is_root[n])) {
-    start = forest.successors(node).map(item => spans[item].start).min() else numbered
-    numbered += own_parcels[node]
-    spans[node] = Span { start, end: numbered }
-  }
-
-  spans
 }
 
 fn Effects.node(edit self, name: Str) -> Size {
