@@ -464,7 +464,7 @@ fn State.obstacle_to(self, scan: Scan) -> Obstacle? {
 }
 
 // Delivers a scan that's new or held, or else keeps it in the backlog with its obstacle.
-fn State.place(edit self, upload: Upload, obstacle: Obstacle?) -> Status {
+fn State.place(edit self, upload: Upload, take obstacle: Obstacle?) -> Status {
   proved require @movement is none, @is_obstacle_to(upload.scan, obstacle)
   claim if (old self).is_valid()
       and not (old @feed).is_settled(upload.id)
@@ -514,7 +514,7 @@ fn State.place(edit self, upload: Upload, obstacle: Obstacle?) -> Status {
 
   proof nesting.walk_begins(@nesting, item)
   proof if @is_valid() { feed.finishes_latest(@feed, @nesting) }
-  if obstacle is some(found) {
+  if take obstacle is some(found) {
     @backlog.put(upload, found)
     return :pending(found)
   }
