@@ -2,7 +2,7 @@
 part proofs/blockers
 
 import graph { Components, Graph }
-import ./backlog { Backlog, Pending }
+import ./backlog { Backlog, Obstacle, Pending }
 import ./nesting { Nesting }
 import ./parcel_spans
 import ./reach
@@ -44,118 +44,106 @@ pub fn worst(backlog: Backlog, nesting: Nesting, limit: Size) -> List<Blocker> {
     cause_in(backlog, id) is none or any blocker in result { blocker.id == id }
   }
 
-  var effects = Effects(backlog)
-  edges = effects.take_graph()
-  components = edges.strongly_connected_components()
-  effects.add_loops(edges, components)
-  spans = parcel_spans.of_nodes(effects.names, nesting)
+  WaitGraph { nodes, edges, components } = WaitGraph(backlog)
+  spans = parcel_spans.of_nodes(nodes.names, nesting)
 
-  scores = reach.top_sources(edges, components, effects.causes.keys(), spans, limit)
-  proof lists_sources(scores, effects.causes, limit)
-  found = scores.map(score => effects.blocker(score))
+  scores = reach.top_sources(edges, components, nodes.causes.keys(), spans, limit)
+  proof lists_sources(scores, nodes.causes, limit)
+  found = scores.map(score => nodes.blocker(score))
   found.sorted_by(blocker => (-blocker.parcels, blocker.id[..]))
 }
 
-// A graph of what holds back what. A scan leads to the scans that await it and to the items that it
-// names. An id can't be an item's label, as it has no colon.
-type Effects {
-  names: Set<Text> = Set(),  // A node's number is its position here.
-  edges: List<(Int, Int)> = [],
-  causes: Map<Size, Cause> = Map(),
-}
-  claim every node, _ in @causes { node < @names.size }
+// ## The graph
 
-fn Effects.new(backlog: Backlog) -> Effects {
-  claim every id: ScanId { result.cause_of(id) == cause_in(backlog, id) }
+// What holds back what. A scan leads to the scans that await it and to the items that it names.
+type WaitGraph { nodes: Nodes, edges: Graph, components: Components }
 
-  released = backlog.released_ids()
-  var effects = Effects {}
+fn WaitGraph.new(backlog: Backlog) -> WaitGraph {
+  claim every id: ScanId {
+    (result.nodes.cause_of(id) else :circular) == (cause_in(backlog, id) else :circular)
+  }
+
+  var builder = GraphBuilder { backlog, released: backlog.released_ids() }
   for row in backlog.pending.all() {
-    invariant effects.is_true_of(backlog)
+    invariant identical(builder.backlog, backlog) and builder.is_right()
     invariant every id: ScanId {
       if backlog.pending.row(id) is some(pending) and _rest.rows_left().get(id) is none {
-        effects.covers(id, pending, released)
+        builder.covers(id, pending)
       }
     }
 
-    effects.add_scan(row.key(), row.value(), backlog, released)
+    builder.add_scan(row.key(), row.value())
   }
 
-  effects
+  prove every id: ScanId { builder.nodes.cause_of(id) == cause_in(backlog, id) }
+  var (nodes, edges) = builder.finish()
+  components = edges.strongly_connected_components()
+  nodes.mark_loops(edges, components)
+  WaitGraph { nodes, edges, components }
 }
 
-fn Effects.add_scan(
-  edit self,
-  id: ScanId,
-  pending: Pending,
-  backlog: Backlog,
-  released: Set<ScanId>,
-) {
-  proved require @is_true_of(backlog), backlog.pending.row(id) == some(pending)
-  proved require every other: ScanId { released.has(other) == backlog.is_released(other) }
-  claim @is_true_of(backlog) and @extends(old self) and @covers(id, pending, released)
+type GraphBuilder {
+  backlog: read Backlog,
+  released: Set<ScanId>,  // These are in the feed, so they hold back nothing.
+  nodes: Nodes = Nodes {},
+  edges: List<(Int, Int)> = [],
+}
 
-  // To save memory, a scan that awaits one id and holds back no other scan shares that id's node.
+fn GraphBuilder.add_scan(edit self, id: ScanId, pending: Pending) {
+  proved require @backlog.pending.row(id) == some(pending)
+  claim @builds_on(old self) and @covers(id, pending)
+
   node = match pending.obstacle {
-    :awaits([only]) if not released.has(only) and not backlog.has_waiter(id) =>
-      @predecessor_node(only, backlog)
-    else => @scan_node(id, pending, backlog, released)
+    :aside(_) => @nodes.add_blocker(id, :aside)
+
+    // To save memory, a scan that awaits one id and holds back no other scan shares that id's node.
+    :awaits([only]) if not @released.has(only) and not @backlog.has_waiter(id) =>
+      @predecessor_node(only)
+    :awaits(predecessors) => @waiter_node(id, predecessors)
   }
 
   for link in pending.scan.links {
-    invariant @is_true_of(backlog) and @extends(old self) and @covers(id, pending, released)
+    invariant @builds_on(old self) and @covers(id, pending)
 
-    @edges.push((node, @item_node(link.item)))
+    @edges.push((node, @nodes.add_item(link.item)))
   }
 }
 
-fn Effects.scan_node(
-  edit self,
-  id: ScanId,
-  pending: Pending,
-  backlog: Backlog,
-  released: Set<ScanId>,
-) -> Size {
-  proved require @is_true_of(backlog), backlog.pending.row(id) == some(pending)
-  proved require every other: ScanId { released.has(other) == backlog.is_released(other) }
-  claim @is_true_of(backlog) and @extends(old self) and @covers(id, pending, released)
+fn GraphBuilder.waiter_node(edit self, id: ScanId, predecessors: [ScanId]) -> Size {
+  proved require @backlog.pending.row(id)?.obstacle is some(:awaits(ids)) and ids == predecessors
+  claim @builds_on(old self) and @has_nodes_for(predecessors)
 
-  node = @node(id)
-  match pending.obstacle {
-    :aside(_) => @causes[node] = :aside
-    :awaits(predecessors) => for at, other in predecessors {
-      invariant @is_true_of(backlog) and @extends(old self)
-      invariant every seen in predecessors[..at] { released.has(seen) or @names.has(seen) }
+  node = @nodes.add(id)
+  for at, other in predecessors {
+    invariant @builds_on(old self) and @has_nodes_for(predecessors[..at])
 
-      if not released.has(other) { @edges.push((@predecessor_node(other, backlog), node)) }
-    }
+    if not @released.has(other) { @edges.push((@predecessor_node(other), node)) }
   }
 
   node
 }
 
-fn Effects.predecessor_node(edit self, id: ScanId, backlog: Backlog) -> Size {
-  is_missing = not @names.has(id) and not backlog.pending.has(id)
-  node = @node(id)
-  if is_missing { @causes[node] = :missing }
-  node
-}
-
-fn Effects.item_node(edit self, item: Item) -> Size {
-  claim every id: ScanId {
-    @names.position(id) == (old @names).position(id) and @cause_of(id) == (old self).cause_of(id)
-  }
-
-  prove every id: ScanId { id != item }  // A label has a colon, and an id can't.
-  @node(item)
+fn GraphBuilder.predecessor_node(edit self, id: ScanId) -> Size {
+  is_missing = not @nodes.names.has(id) and not @backlog.pending.has(id)
+  if is_missing { @nodes.add_blocker(id, :missing) } else { @nodes.add(id) }
 }
 
 // This frees the list of edges, which takes more memory than the graph.
-fn Effects.take_graph(edit self) -> Graph {
-  Graph.from_edges(@names.size, replace(edit @edges, [])) else panic("each node has a name")
+fn GraphBuilder.finish(take self) -> (Nodes, Graph) {
+  edges = Graph.from_edges(@nodes.names.size, @edges) else panic("each node has a name")
+  (take @nodes, edges)
 }
 
-fn Effects.node(edit self, name: Str) -> Size {
+// ## Its nodes
+
+// The scans and items in the graph. An id can't be an item's label, as it has no colon.
+type Nodes {
+  names: Set<Text> = Set(),          // A node's number is its position here.
+  causes: Map<Size, Cause> = Map(),  // the nodes that are blockers
+}
+  claim every node, _ in @causes { node < @names.size }
+
+fn Nodes.add(edit self, name: Str) -> Size {
   claim @names.position(name) == some(result) and identical(@causes, old @causes)
   claim every other: Text {
     other == name or @names.position(other) == (old @names).position(other)
@@ -168,8 +156,23 @@ fn Effects.node(edit self, name: Str) -> Size {
   @names.size - 1
 }
 
+fn Nodes.add_blocker(edit self, id: ScanId, cause: Cause) -> Size {
+  node = @add(id)
+  @causes[node] = cause
+  node
+}
+
+fn Nodes.add_item(edit self, item: Item) -> Size {
+  claim every id: ScanId {
+    @names.position(id) == (old @names).position(id) and @cause_of(id) == (old self).cause_of(id)
+  }
+
+  prove every id: ScanId { id != item }  // A label has a colon, and an id can't.
+  @add(item)
+}
+
 // Gives a cause to the scan with the first id in each loop.
-fn Effects.add_loops(edit self, edges: Graph, components: Components) {
+fn Nodes.mark_loops(edit self, edges: Graph, components: Components) {
   claim every id: ScanId {
     (@cause_of(id) else :circular) == ((old self).cause_of(id) else :circular)
   }
@@ -183,7 +186,7 @@ fn Effects.add_loops(edit self, edges: Graph, components: Components) {
   }
 }
 
-fn Effects.blocker(self, score: reach.Score) -> Blocker {
+fn Nodes.blocker(self, score: reach.Score) -> Blocker {
   claim @names.position(result.id) == some(score.source)
     and @cause_of(result.id) == some(result.cause)
 
