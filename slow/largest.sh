@@ -7,10 +7,10 @@ trap 'rm -rf "$folder"' EXIT
 cd "$folder"
 export PROGRAM="${PROGRAM:-$project/tmp/main}" PORT="${PORT:-7311}" SCANS=1000000
 export STET_MEMORY=8G  # A million scans with two items each need this much room.
-"$project/test/scale.py"
-"$project/test/ranking.py"
-"$project/test/memory.py"
-"$project/test/exhaustion.py"
-"$project/test/write_offs.py"
-"$project/test/lifts.py"
-"$project/test/contents.py"
+"$project/test/scale.py" --slow
+"$project/test/ranking.py" --slow
+"$project/test/memory.py" --slow
+"$project/test/exhaustion.py" --slow
+"$project/test/write_offs.py" --slow
+"$project/test/lifts.py" --slow
+"$project/test/contents.py" --slow

@@ -4,12 +4,13 @@ import random
 import string
 
 from backlogs import fill_backlog, fill_containers
-from harness import MAX_HELD, SCANS, Client, Server, timed
-
-# Enough for the store's caches to take all that they can, when there's time for that.
-EVENTS = 5_000_000 if SCANS == MAX_HELD else 100_000
+from harness import Client, check, run_checks
 
 draw = random.Random(5)
+
+# The size of a parcel's name, the size of a bag's, and the number of bags.
+SHIPS = [(5, 4, 1_000), (64, 64, 10_000)]
+SHIPS += [(draw.randint(4, 64), draw.randint(1, 64), draw.choice([1, 10_000])) for _ in range(2)]
 
 
 def letters(count):
@@ -17,8 +18,13 @@ def letters(count):
     return "".join(draw.choices(string.ascii_letters + string.digits, k=count))
 
 
-def full_ship(parcel_size, bag_size, bag_count):
-    """Whatever the names are like, the contents can be moved, counted and unpacked."""
+@check(memory="64M", cases=[(*ship, 100_000) for ship in SHIPS])
+@check(memory="64M", cases=[(*ship, 5_000_000) for ship in SHIPS], slow=True)
+def full_ship(_server, parcel_size, bag_size, bag_count, feed_size):
+    """Beside a full backlog, full containers can be moved, counted and unpacked, with any names.
+
+    A feed of five million events is enough for the store's caches to take all that they can.
+    """
     client = Client()
     bags = [f"c:{letters(bag_size)}" for _ in range(bag_count)]
     loads = [f"PACK load{n} {bag}@- c:ship.@-" for n, bag in enumerate(bags)]
@@ -34,7 +40,7 @@ def full_ship(parcel_size, bag_size, bag_count):
     margin = fill_backlog(client, lambda n: f"MOVE a{n} p:{n}.@b{n} -- {letters(256)}")
 
     end = len(loads) + len(packs)
-    for n in range(EVENTS // len(parcels)):
+    for n in range(feed_size // len(parcels)):
         assert client.ask(f"MOVE sail{n} c:ship.@-") == "OK delivered"
         end += 1 + len(parcels)
     note = letters(256)
@@ -57,12 +63,4 @@ def full_ship(parcel_size, bag_size, bag_count):
     client.consume(len(unpacks + again + missing + margin + held))
 
 
-def main():
-    shapes = [(5, 4, 1_000), (64, 64, 10_000)]
-    shapes += [(draw.randint(4, 64), draw.randint(1, 64), draw.choice([1, 10_000])) for _ in "ab"]
-    for n, shape in enumerate(shapes):
-        with Server(f"contents{n}", STET_MEMORY="64M"), timed(f"full_ship{shape}"):
-            full_ship(*shape)
-
-
-main()
+run_checks()

@@ -3,13 +3,14 @@
 from concurrent.futures import ThreadPoolExecutor
 
 from backlogs import fill_backlog, fill_containers
-from harness import Client, Server, timed
+from harness import Client, check, run_checks
 
 
 def boxed(n):
     return f"PACK k{n} p:{n:060}@- c:box@-"
 
 
+@check(memory="64M")
 def one_full_box(server):
     """Full containers refuse another parcel unless it's awaited, and all else goes on."""
     client = Client()
@@ -29,6 +30,7 @@ def one_full_box(server):
     assert client.ask_all([root, "STATUS w"]) == ["OK delivered"] * 2
 
 
+@check(memory="64M")
 def depots_race(_server):
     """Depots that pack at once get exactly the room that README.md gives, between them."""
     def depot(first):
@@ -38,11 +40,11 @@ def depots_race(_server):
         assert sum(pool.map(depot, range(6))) == 62_601
 
 
+@check(memory="128M")
 def packed_with_more_memory(server):
     """Contents that are over their limit open, and can be counted, moved and unpacked."""
-    server.restart(STET_MEMORY="128M")
     count = len(fill_containers(Client(), boxed))
-    server.restart(STET_MEMORY="64M")
+    server.restart(memory="64M")
     client = Client()
     assert client.ask_all([boxed(count), "MOVE h c:box@gap"]) == ["ERR full", "OK held gap"]
     assert client.listing("MISSING 5") == [f"gap {count} missing"]
@@ -52,6 +54,7 @@ def packed_with_more_memory(server):
     client.consume(2 * count + len(unpacks) + 3)
 
 
+@check(memory="64M")
 def one_held_ship(server):
     """The parcels behind one held movement are counted, though they nearly fill the containers."""
     client = Client()
@@ -63,6 +66,7 @@ def one_held_ship(server):
     assert Client().listing("MISSING 5") == ["gap 300000 missing"]
 
 
+@check(memory="64M")
 def bags_of_ten(_server):
     """A parcel counts once, even if both it and its bag are named."""
     client = Client()
@@ -80,6 +84,7 @@ def all_await_root():
     return client
 
 
+@check(memory="64M")
 def lost_behind_root(_server):
     """A full backlog holds the scan that it awaits, so that what's really lost can be found."""
     client = all_await_root()
@@ -91,6 +96,7 @@ def lost_behind_root(_server):
     assert client.consume(19_706)[:3] == ["older LOST", "root GAP p:0 older", "root MOVE p:0"]
 
 
+@check(memory="64M")
 def margin_used_up(server):
     """Awaited scans have a limit too, and the one that can be delivered is still taken."""
     client = all_await_root()
@@ -103,14 +109,4 @@ def margin_used_up(server):
     client.consume(20_723)
 
 
-def main():
-    for check in [
-        one_full_box, depots_race, packed_with_more_memory, one_held_ship, bags_of_ten,
-        lost_behind_root, margin_used_up,
-    ]:
-        with Server(f"crowding.{check.__name__}", STET_MEMORY="64M") as server:
-            with timed(check.__name__):
-                check(server)
-
-
-main()
+run_checks()

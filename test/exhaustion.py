@@ -4,7 +4,7 @@ import random
 from concurrent.futures import ThreadPoolExecutor
 
 from backlogs import Shape, fill_backlog, name, noted_scan
-from harness import MAX_HELD, PAGE, SCANS, Client, Server, timed
+from harness import MAX_HELD, PAGE, Client, check, run_checks
 
 
 def check_every_question():
@@ -37,7 +37,8 @@ def awaited_packs(labels):
     return scans
 
 
-def memory_runs_out():
+@check(memory="64M")
+def memory_runs_out(_server):
     """The containers fill up until the server has no memory for more."""
     depot, note = Client(), "n" * 200
     links = " ".join(f"p:{n:064}@-" for n in range(16))
@@ -69,12 +70,13 @@ def pack_more(tag):
     return answers_or_down(awaited_packs(labels))
 
 
+@check(memory="64M")
 def batch_without_memory(server):
     """The containers have more than filled memory, and ten depots send scans with many items."""
     assert any(pack_more(tag) for tag in range(PAGE))
     links = " p:1@-" * 16
     for megabytes in [52, 53, 54, 55]:
-        server.restart(STET_MEMORY=f"{megabytes}M")
+        server.restart(memory=f"{megabytes}M")
         batches = [
             [f"MOVE m{megabytes}.{tag}.{n}{links}" for n in range(PAGE)] for tag in range(100)
         ]
@@ -82,7 +84,8 @@ def batch_without_memory(server):
             list(pool.map(answers_or_down, batches))
 
 
-def uploads_never_stop():
+@check(memory="64M", slow=True)
+def uploads_never_stop(_server):
     """After the containers have filled memory, the feed's caches mustn't take the last of it."""
     held = fill_backlog(Client(), noted_scan)
     assert set(Client().ask_all([f"WITHDRAW {it.split()[1]}" for it in held[-15:]])) == {"OK"}
@@ -94,6 +97,7 @@ def uploads_never_stop():
     assert any(pack_more(tag) for tag in range(PAGE, 2 * PAGE))
 
 
+@check(memory="64M")
 def drawn_writes(server):
     """However little memory is left, each kind of write gets its reply or ERR down."""
     draw = random.Random(4)
@@ -116,13 +120,14 @@ def drawn_writes(server):
         ])
 
     for megabytes in [64, 56, 53, 52]:
-        server.restart(STET_MEMORY=f"{megabytes}M")
+        server.restart(memory=f"{megabytes}M")
         with ThreadPoolExecutor(10) as pool:
             list(pool.map(answers_or_down, [drawn_batch(f"T{megabytes}.{n}T") for n in range(150)]))
         assert Client().ask("STATUS nothing") == "ERR absent"
 
 
-def connections_run_out():
+@check(memory="64M")
+def connections_run_out(_server):
     """A client that there's no room for is told so, and the others carry on."""
     clients = []
     for _ in range(64):
@@ -135,17 +140,4 @@ def connections_run_out():
     assert all(client.ask("MOVE s0 p:0@-") == "OK delivered" for client in clients)
 
 
-def main():
-    for check in [batch_without_memory, drawn_writes]:
-        with Server(check.__name__, STET_MEMORY="64M") as server, timed(check.__name__):
-            check(server)
-    with Server("small", STET_MEMORY="64M"):
-        memory_runs_out()
-    with Server("crowded", STET_MEMORY="64M"):
-        connections_run_out()
-    if SCANS == MAX_HELD:
-        with Server("exhausted", STET_MEMORY="64M"), timed("uploads_never_stop"):
-            uploads_never_stop()
-
-
-main()
+run_checks()

@@ -1,10 +1,13 @@
-"""Runs the built server for the scripts, on real sockets and a real disk.
+"""Runs the checks in a script against the built server, on real sockets and a real disk.
 
-PROGRAM and PORT say what to run, in the current folder. SCANS is the size of each backlog.
+PROGRAM and PORT say what to run. SCANS is the size of the large backlogs and nestings. A script
+leaves out its slow checks unless it's given --slow.
 """
 import os
 import socket
 import subprocess
+import sys
+import tempfile
 import time
 from contextlib import contextmanager
 
@@ -15,9 +18,9 @@ MAX_HELD = 1_000_000
 
 
 class Server:
-    def __init__(self, data, **settings):
+    def __init__(self, data, memory):
         self.data = data
-        self.environment = os.environ | settings
+        self.memory = memory
 
     def __enter__(self):
         self.start()
@@ -28,18 +31,17 @@ class Server:
 
     def start(self):
         command = [os.environ["PROGRAM"], "--listen", f"127.0.0.1:{PORT}", "--data", self.data]
-        self.process = subprocess.Popen(
-            command, env=self.environment, stdout=subprocess.PIPE, text=True
-        )
+        environment = os.environ | ({"STET_MEMORY": self.memory} if self.memory else {})
+        self.process = subprocess.Popen(command, env=environment, stdout=subprocess.PIPE, text=True)
         assert self.process.stdout.readline().startswith("listening")
 
     def kill(self):
         self.process.kill()
         self.process.wait()
 
-    def restart(self, **settings):
+    def restart(self, memory=None):
         self.kill()
-        self.environment |= settings
+        self.memory = memory or self.memory
         self.start()
 
 
@@ -91,3 +93,28 @@ def timed(what):
     began = time.monotonic()
     yield
     print(f"{time.monotonic() - began:6.1f} s  {what}", flush=True)
+
+
+checks = []
+
+
+def check(memory=None, cases=((),), slow=False):
+    """Marks a function for `run_checks`, which calls it with a server and each case's arguments.
+
+    Each call gets a new server with an empty queue, and `memory` as its STET_MEMORY.
+    """
+    def mark(function):
+        if not slow or "--slow" in sys.argv:
+            checks.extend((function, memory, case) for case in cases)
+        return function
+
+    return mark
+
+
+def run_checks():
+    for function, memory, case in checks:
+        arguments = ", ".join(getattr(it, "__name__", str(it)) for it in case)
+        title = f"{function.__name__}({arguments})" + (f" in {memory}" if memory else "")
+        with tempfile.TemporaryDirectory(dir=".") as folder:
+            with Server(f"{folder}/data", memory) as server, timed(title):
+                function(server, *case)

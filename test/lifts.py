@@ -1,8 +1,9 @@
 #!/usr/bin/env -S python3 -B
 """Runs the built server with a large backlog of lifts, and with lifts at a great depth."""
-from harness import SCANS, Client, Server, timed
+from harness import SCANS, Client, check, run_checks, timed
 
 
+@check()
 def split_bag(server):
     """Loading a bag on a truck releases a lift for each of its parcels, despite a kill."""
     client, parcels = Client(), range(SCANS)
@@ -25,6 +26,7 @@ def split_bag(server):
     assert sorted(events[3:]) == sorted(f"go CARRY p:{n} c:truck" for n in parcels)
 
 
+@check()
 def deep_nesting(_server):
     """A parcel is lifted through as many containers as there are scans, a level at a time."""
     client, top = Client(), SCANS - 1
@@ -47,10 +49,4 @@ def deep_nesting(_server):
     ]
 
 
-def main():
-    for check in [split_bag, deep_nesting]:
-        with Server(f"lifts-{check.__name__}") as server:
-            check(server)
-
-
-main()
+run_checks()

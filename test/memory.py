@@ -5,7 +5,7 @@ import time
 from concurrent.futures import ThreadPoolExecutor
 
 from backlogs import Shape, fill_backlog, name, noted_scan, widest_scan
-from harness import MAX_HELD, PAGE, SCANS, Client, Server, timed
+from harness import MAX_HELD, PAGE, Client, check, run_checks
 
 
 def ids(scans):
@@ -16,6 +16,7 @@ def event_ids(events):
     return sorted(event.split()[0] for event in events)
 
 
+@check(memory="64M")
 def one_late_depot(_server):
     """A backlog that has no more room still takes the scan that it awaits."""
     client = Client()
@@ -29,6 +30,7 @@ def one_late_depot(_server):
     assert client.ask("MOVE t p:t@other") == "OK held other"
 
 
+@check(memory="64M")
 def widest_scans(server):
     """So does one whose scans reach every limit, after a restart."""
     held = fill_backlog(Client(), widest_scan)
@@ -39,6 +41,7 @@ def widest_scans(server):
     assert event_ids(client.consume(len(held) + 1)[1:]) == ids(held)
 
 
+@check(memory="64M")
 def endless_corrections(_server):
     """Withdrawn scans take none of the backlog's room, and many under one id don't slow it down."""
     client, count = Client(), 3_000
@@ -52,6 +55,11 @@ def endless_corrections(_server):
     assert len(fill_backlog(client, noted_scan)) >= 10_000
 
 
+def four_item_scan(n):
+    return Shape(4, 64, 64).scan("A", n)
+
+
+@check(memory="1G", cases=[(noted_scan, 150_000), (four_item_scan, 31_000)])
 def saved_over_limit(server, scan, count):
     """A backlog that was saved with more room opens, and is released without losing a scan."""
     held = [scan(n) for n in range(count)]
@@ -59,7 +67,7 @@ def saved_over_limit(server, scan, count):
     # The late scans repeat this packing, so they add nothing to the containers.
     assert Client().ask("PACK first p:late@- c:late@-") == "OK delivered"
     assert all(reply.startswith("OK held ") for reply in Client().ask_all(held))
-    server.restart(STET_MEMORY="64M")
+    server.restart(memory="64M")
     client = Client()
     assert client.ask(scan(count)) == "ERR full"
     assert client.ask(held[0]).startswith("OK held ")
@@ -72,7 +80,8 @@ def saved_over_limit(server, scan, count):
     assert client.ask(scan(count)).startswith("OK ")
 
 
-def a_million_fit():
+@check(memory="4G", slow=True)
+def a_million_fit(_server):
     """With memory to spare, it's the count that limits the backlog."""
     assert len(fill_backlog(Client(), noted_scan)) == MAX_HELD
     assert Client().listing("MISSING 1") == [f"root {MAX_HELD} missing"]
@@ -84,13 +93,14 @@ def a_million_fit():
     assert Client().all_awaited() == [f"r{last}"]
 
 
+@check(memory="4G", slow=True)
 def awaited_without_memory(server):
     """A saved backlog that leaves no memory for other uploads still takes the one it awaits."""
     count = MAX_HELD // 2
     assert Client().ask_all(["MOVE first p:late@-", "ACK web 1"]) == ["OK delivered", "OK 1"]
     assert set(Client().ask_all([noted_scan(n) for n in range(count)])) == {"OK held root"}
     for megabytes in range(180, 0, -3):
-        server.restart(STET_MEMORY=f"{megabytes}M")
+        server.restart(memory=f"{megabytes}M")
         reply = Client().ask(noted_scan(count))
         if reply != "ERR full":
             break
@@ -100,6 +110,8 @@ def awaited_without_memory(server):
     assert Client().ask("MOVE t p:t@other") == "OK held other"
 
 
+@check(memory="64M")
+@check(memory="32M")
 def drawn_backlogs(_server):
     """Whatever its scans are like, a full backlog can be ranked, listed, corrected and released."""
     draw, client = random.Random(3), Client()
@@ -130,21 +142,4 @@ def drawn_backlogs(_server):
         assert event_ids(client.consume(len(scans))) == ids(scans), shape
 
 
-def main():
-    for check in [one_late_depot, widest_scans, endless_corrections]:
-        with Server(check.__name__, STET_MEMORY="64M") as server, timed(check.__name__):
-            check(server)
-    for limit in ["32M", "64M"]:
-        with Server(limit, STET_MEMORY=limit) as server, timed(f"drawn_backlogs in {limit}"):
-            drawn_backlogs(server)
-    for scan, count in [(noted_scan, 150_000), (lambda n: Shape(4, 64, 64).scan("A", n), 31_000)]:
-        with Server(f"over{count}", STET_MEMORY="1G") as server, timed("saved_over_limit"):
-            saved_over_limit(server, scan, count)
-    if SCANS == MAX_HELD:
-        with Server("million", STET_MEMORY="4G"), timed("a_million_fit"):
-            a_million_fit()
-        with Server("awaited", STET_MEMORY="4G") as server, timed("awaited_without_memory"):
-            awaited_without_memory(server)
-
-
-main()
+run_checks()

@@ -3,12 +3,13 @@
 import random
 
 from backlogs import fill_containers
-from harness import MAX_HELD, Client, Server, timed
+from harness import Client, check, run_checks
 
 draw = random.Random(6)
 
 
-def drawn_nesting(share, spread):
+@check(memory="64M", cases=[(0.999, 1), (0.5, 1), (0.5, 10), (0.9, 1_000_000), (0.001, 1_000)])
+def drawn_nesting(_server, share, spread):
     """However full containers are nested, MISSING counts their parcels.
 
     This share of the items are containers, and each item goes into one of the `spread` newest.
@@ -36,10 +37,4 @@ def drawn_nesting(share, spread):
     assert sorted(client.listing("MISSING 10")) == expected
 
 
-def main():
-    for n, shape in enumerate([(0.999, 1), (0.5, 1), (0.5, 10), (0.9, MAX_HELD), (0.001, 1_000)]):
-        with Server(f"nesting{n}", STET_MEMORY="64M"), timed(f"drawn_nesting{shape}"):
-            drawn_nesting(*shape)
-
-
-main()
+run_checks()

@@ -4,10 +4,11 @@ import random
 import time
 from collections import Counter
 
-from harness import PAGE, SCANS, Client, Server, timed
+from harness import PAGE, SCANS, Client, check, run_checks, timed
 
 
-def full_trailers():
+@check()
+def full_trailers(_server):
     """A hundred trailers are being unloaded, and each parcel waits for a scan of its own."""
     client = Client()
     numbers = range(SCANS // 2)
@@ -20,7 +21,8 @@ def full_trailers():
         assert counts == [len(numbers) // 100] * PAGE
 
 
-def drawn_contents():
+@check()
+def drawn_contents(_server):
     """However the containers are filled and nested, it adds little to the time for a ranking."""
     draw, client = random.Random(1), Client()
     containers, numbers = 200, range(150_000)
@@ -57,7 +59,8 @@ def drawn_contents():
     assert all(count == counts[n] for n, count in listed)
 
 
-def loading_one_ship():
+@check()
+def loading_one_ship(_server):
     """Each parcel's first scan is missing. It's scanned once more, and then put on the ship."""
     client = Client()
     numbers = range(SCANS // 2)
@@ -69,7 +72,8 @@ def loading_one_ship():
         assert client.listing(f"MISSING {PAGE}") == expected
 
 
-def drawn_histories(order):
+@check(cases=[("backward",), ("shuffled",)])
+def drawn_histories(_server, order):
     """However the parcels' scans lead to the ship, ranking them is about as quick as uploading."""
     draw, client = random.Random(2), Client()
     count = 80_000
@@ -95,13 +99,4 @@ def drawn_histories(order):
     assert ranking < uploading + 1, f"{ranking:.1f} s, and {uploading:.1f} s to upload"
 
 
-def main():
-    for check in [full_trailers, drawn_contents, loading_one_ship]:
-        with Server(check.__name__):
-            check()
-    for order in ["backward", "shuffled"]:
-        with Server(order):
-            drawn_histories(order)
-
-
-main()
+run_checks()

@@ -5,7 +5,7 @@ import time
 from concurrent.futures import ThreadPoolExecutor
 from contextlib import contextmanager
 
-from harness import MAX_HELD, PAGE, SCANS, Client, Server, timed
+from harness import MAX_HELD, PAGE, SCANS, Client, check, run_checks, timed
 
 PROMPT = 5  # seconds, which leaves room for a slow machine
 
@@ -38,6 +38,7 @@ def upload_from_depots(scans, depots):
         return [reply for part in parts for reply in part]
 
 
+@check()
 def late_depot(server):
     """Every parcel's first scan is missing, and its bag is on one ship."""
     bags = SCANS // 50
@@ -54,8 +55,7 @@ def late_depot(server):
         assert Client().ask("MOVE extra p:extra@unknown") == "ERR full"
 
     with timed("restart after a kill"):
-        server.kill()
-        server.start()
+        server.restart()
 
     # A bag's first parcel holds back its 49, and each of the others holds back fewer.
     with timed(f"rank {len(parcels):,} missing scans"):
@@ -77,12 +77,13 @@ def late_depot(server):
 
     with timed(f"move the ship, be killed, and consume its {len(parcels):,} parcels' events"):
         assert Client().ask(f"MOVE sail c:ship@load{bags - 1}") == "OK delivered"
-        server.kill()
-        server.start()
+        server.restart()
         events = Client().consume(1 + len(parcels))
     assert sorted(events[1:]) == sorted(f"sail CARRY p:{n} c:ship" for n in parcels)
 
 
+@check()
+@consumer_is_served()
 def long_chain(_server):
     """Each scan waits for the one before, and for a missing scan of its own."""
     numbers = range(SCANS)
@@ -100,6 +101,8 @@ def long_chain(_server):
     assert events[SCANS:] == [f"k{n} MOVE p:k{n}" for n in numbers]
 
 
+@check()
+@consumer_is_served()
 def longest_lines(_server):
     """A page of scans that reach every limit."""
     def name(prefix, n):
@@ -113,22 +116,33 @@ def longest_lines(_server):
     assert all(event.endswith("é" * 128) for event in client.consume(PAGE + 1)[1:])
 
 
+def nest_deeply(client):
+    """Packs p:deep into c:d0, that into c:d1 and so on, SCANS deep, and consumes the events."""
+    scans = ["PACK d0 p:deep@- c:d0@-"]
+    scans += [f"PACK d{n} c:d{n - 1}@d{n - 1} c:d{n}@-" for n in range(1, SCANS)]
+    assert set(client.ask_all(scans)) == {"OK delivered"}
+    client.consume(SCANS)
+
+
+@check()
+@consumer_is_served()
 def deep_nesting(_server):
     """One parcel is inside as many containers as there are scans."""
     client = Client()
-    scans = ["PACK d0 p:deep@- c:d0@-"]
-    scans += [f"PACK d{n} c:d{n - 1}@d{n - 1} c:d{n}@-" for n in range(1, SCANS)]
     top = f"c:d{SCANS - 1}@d{SCANS - 1}"
     with timed(f"nest {SCANS:,} containers, and move them"):
-        assert set(client.ask_all(scans)) == {"OK delivered"}
+        nest_deeply(client)
         assert client.ask(f"PACK loop {top} c:d0@d1") == "OK aside into_own_contents"
         assert client.ask(f"MOVE lift {top}") == "OK delivered"
-        assert client.consume(SCANS + 2)[-1] == f"lift CARRY p:deep c:d{SCANS - 1}"
+        assert client.consume(2)[-1] == f"lift CARRY p:deep c:d{SCANS - 1}"
 
 
+@check()
+@consumer_is_served()
 def parcels_into_deep_bag(_server):
     """A late scan releases many parcels into the innermost of those containers."""
     client = Client()
+    nest_deeply(client)
     scans = [f"PACK fill{n} p:fill{n}@late c:d0@-" for n in range(2 * PAGE)]
     assert set(client.ask_all(scans)) == {"OK held late"}
     began = time.monotonic()
@@ -138,9 +152,11 @@ def parcels_into_deep_bag(_server):
     assert time.monotonic() - began < PROMPT
 
 
+@check()
 def slowest_steps(server):
     """The server shuts down amid scans that each have to climb through all of those containers."""
     client = Client()
+    nest_deeply(client)
     bags = range(5 * PAGE)
     fills = [f"PACK put{n} p:put{n}@- c:put{n}@-" for n in bags]
     assert set(client.ask_all(fills)) == {"OK delivered"}
@@ -153,13 +169,4 @@ def slowest_steps(server):
     assert server.process.wait(10) == 0
 
 
-def main():
-    with Server("backlogs") as server:
-        late_depot(server)
-        with consumer_is_served():
-            for check in [long_chain, longest_lines, deep_nesting, parcels_into_deep_bag]:
-                check(server)
-        slowest_steps(server)
-
-
-main()
+run_checks()

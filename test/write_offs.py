@@ -4,7 +4,7 @@ import time
 from concurrent.futures import ThreadPoolExecutor
 
 from backlogs import Shape, fill_backlog, name, noted_scan, widest_scan
-from harness import PAGE, SCANS, Client, Server, timed
+from harness import PAGE, SCANS, Client, check, run_checks
 
 
 def events_of(moves):
@@ -23,6 +23,7 @@ def check_release(client, lost, held):
     assert client.consume(len(expected)) == expected
 
 
+@check(memory="4G")
 def during_a_movement(_server):
     """A write-off's event isn't among those of a movement that takes many writes."""
     depot, desk, count = Client(), Client(), 50_000
@@ -36,6 +37,7 @@ def during_a_movement(_server):
     assert events[-3:] == ["x LOST", "h GAP p:h x", "h MOVE p:h"]
 
 
+@check(memory="4G")
 def many_waiting(_server):
     """A page of the scans that await one id is quick however many do, and all are released."""
     client = Client()
@@ -49,6 +51,7 @@ def many_waiting(_server):
     check_release(client, "root", held)
 
 
+@check(memory="64M")
 def widest_scans(server):
     """A full backlog of scans with the most gaps is released, despite a kill."""
     client, root = Client(), name("root", 0)
@@ -64,10 +67,11 @@ def save_and_shrink(server, held):
     """Holds the scans, and restarts the server in 64M. Returns the id that they all await."""
     assert Client().ask_all(["MOVE first p:1@-", "ACK web 1"]) == ["OK delivered", "OK 1"]
     [reply] = set(Client().ask_all(held))
-    server.restart(STET_MEMORY="64M")
+    server.restart(memory="64M")
     return reply.removeprefix("OK held ")
 
 
+@check(memory="4G")
 def saved_over_limit(server):
     """So is one that was saved with more room."""
     held = [noted_scan(n) for n in range(150_000)]
@@ -78,6 +82,7 @@ def saved_over_limit(server):
     check_release(client, lost, held)
 
 
+@check(memory="4G")
 def saved_without_memory(server):
     """This one takes about 84% of memory, so an upload may get ERR down until it's released."""
     held = [Shape(16, 64, 64, 256, shares_predecessor=True).scan("A", n) for n in range(15_000)]
@@ -87,6 +92,7 @@ def saved_without_memory(server):
     assert client.ask(f"MOVE {lost} p:1@never") == "OK late"
 
 
+@check(memory="64M")
 def many_late_scans(_server):
     """Late scans take none of the backlog's room, and a page of the longest can be listed."""
     client = Client()
@@ -112,15 +118,4 @@ def many_late_scans(_server):
             list(pool.map(list_late, others))
 
 
-def main():
-    for check, limit in [
-        (during_a_movement, "4G"), (many_waiting, "4G"),
-        (widest_scans, "64M"), (many_late_scans, "64M"),
-        (saved_over_limit, "4G"), (saved_without_memory, "4G"),
-    ]:
-        data = f"write_offs.{check.__name__}"  # slow/largest.sh runs every script in one folder.
-        with Server(data, STET_MEMORY=limit) as server, timed(check.__name__):
-            check(server)
-
-
-main()
+run_checks()
