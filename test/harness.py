@@ -8,13 +8,16 @@ import socket
 import subprocess
 import sys
 import tempfile
+import threading
 import time
+from concurrent.futures import ThreadPoolExecutor
 from contextlib import contextmanager
 
 PORT = int(os.environ["PORT"])
 SCANS = int(os.environ.get("SCANS", 40_000))
 PAGE = 1_000
 MAX_HELD = 1_000_000
+PROMPT = 5  # seconds, which leaves room for a slow machine
 
 
 class Server:
@@ -93,6 +96,28 @@ def timed(what):
     began = time.monotonic()
     yield
     print(f"{time.monotonic() - began:6.1f} s  {what}", flush=True)
+
+
+@contextmanager
+def consumer_is_served():
+    """Whatever the server is doing, a consumer's writes get their turn."""
+    done = threading.Event()
+
+    def acknowledge():
+        client = Client()
+        while not done.wait(0.1):
+            began = time.monotonic()
+            assert client.ask("ACK bystander 0") == "OK 0"
+            waited = time.monotonic() - began
+            assert waited < PROMPT, f"an ACK waited {waited:.0f} s"
+
+    with ThreadPoolExecutor(1) as pool:
+        bystander = pool.submit(acknowledge)
+        try:
+            yield
+        finally:
+            done.set()
+            bystander.result()
 
 
 checks = []

@@ -1,4 +1,4 @@
-"""Scans of several sizes, for the scripts to fill a backlog with."""
+"""What several scripts send to the server, and the events that they expect of it."""
 from typing import NamedTuple
 
 
@@ -14,6 +14,10 @@ def noted_scan(n):
 def widest_scan(n):
     links = " ".join(f"p:{name(f'{link}.', n)}@{name('root', 0)}" for link in range(16))
     return f"MOVE {name('s', n)} {links} -- {'n' * 256}"
+
+
+def boxed(n):
+    return f"PACK k{n} p:{n:060}@- c:box@-"
 
 
 def fill(client, scan, accepted):
@@ -59,3 +63,27 @@ class Shape(NamedTuple):
         ]
         note = f" -- {'n' * self.note_size}" if self.note_size else ""
         return f"MOVE {f'{tag}{n:x}'.ljust(self.id_size, 'x')} {' '.join(links)}{note}"
+
+
+def ids(scans):
+    return sorted(scan.split()[1] for scan in scans)
+
+
+def event_ids(events):
+    return sorted(event.split()[0] for event in events)
+
+
+def events_of(moves):
+    """The events of these movements, once all of their predecessors have been written off."""
+    events = []
+    for move in sorted(moves):
+        head, dashes, note = move.partition(" -- ")
+        _, scan, *links = head.split()
+        events += [f"{scan} GAP {link.replace('@', ' ')}{dashes}{note}" for link in links]
+        events.append(f"{scan} MOVE {links[0].split('@')[0]}{dashes}{note}")
+    return events
+
+
+def check_release(client, lost, held):
+    expected = [f"{lost} LOST"] + events_of(held)
+    assert client.consume(len(expected)) == expected

@@ -1,10 +1,42 @@
 #!/usr/bin/env -S python3 -B
-"""Runs the built server in 64M with its containers and its backlog both full, of drawn names."""
+"""The limit on the contents of containers, and that there's memory to work with them."""
 import random
 import string
+from concurrent.futures import ThreadPoolExecutor
 
-from backlogs import fill_backlog, fill_containers
 from harness import Client, check, run_checks
+from traffic import boxed, fill_backlog, fill_containers
+
+
+@check(memory="64M")
+def one_full_box(server):
+    """Full containers refuse another parcel unless it's awaited, and all else goes on."""
+    client = Client()
+    count = len(fill_containers(client, boxed))
+    scans = [boxed(0)] + [f"MOVE m{n} c:box@-" for n in range(5)] + ["MOVE v p:new@-"]
+    assert set(client.ask_all(scans)) == {"OK delivered"}
+    client.consume(6 * count + 6, page_size=500)
+
+    server.restart()
+    client = Client()
+    assert client.ask(boxed(count)) == "ERR full"
+    assert client.ask_all([f"UNPACK u p:{0:060}@- c:box@-", boxed(count)]) == ["OK delivered"] * 2
+
+    root = f"PACK root p:{count + 1:060}@- c:box@-"
+    assert client.ask_all([root, "STATUS root"]) == ["ERR full", "ERR absent"]
+    assert client.ask("MOVE w p:w@root") == "OK held root"
+    assert client.ask_all([root, "STATUS w"]) == ["OK delivered"] * 2
+
+
+@check(memory="64M")
+def depots_race(_server):
+    """Depots that pack at once get exactly the room that README.md gives, between them."""
+    def depot(first):
+        return len(fill_containers(Client(), lambda n: boxed(first + 6 * n)))
+
+    with ThreadPoolExecutor(6) as pool:
+        assert sum(pool.map(depot, range(6))) == 62_601
+
 
 draw = random.Random(5)
 

@@ -1,9 +1,34 @@
 #!/usr/bin/env -S python3 -B
-"""Runs MISSING in 64M, with the containers full and nested in drawn ways."""
+"""That MISSING counts the parcels in full containers, with little memory."""
 import random
 
-from backlogs import fill_containers
 from harness import Client, check, run_checks
+from traffic import fill_containers
+
+
+@check(memory="64M")
+def one_held_ship(server):
+    """The parcels behind one held movement are counted, though they nearly fill the containers."""
+    client = Client()
+    packs = [f"PACK k{n} p:{n}@- c:ship@-" for n in range(300_000)]
+    assert set(client.ask_all(packs)) == {"OK delivered"}
+    assert client.ask("MOVE h c:ship@gap") == "OK held gap"
+    assert client.listing("MISSING 5") == ["gap 300000 missing"]
+    server.restart()
+    assert Client().listing("MISSING 5") == ["gap 300000 missing"]
+
+
+@check(memory="64M")
+def bags_of_ten(_server):
+    """A parcel counts once, even if both it and its bag are named."""
+    client = Client()
+    packs = [f"PACK k{n} p:{n}@- c:b{n // 10}@-" for n in range(200_000)]
+    packs += [f"PACK b{n} c:b{n}@- c:ship@-" for n in range(20_000)]
+    assert set(client.ask_all(packs)) == {"OK delivered"}
+    held = ["MOVE h c:ship@gap", "MOVE i p:7@other p:31@other c:b3@other"]
+    assert client.ask_all(held) == ["OK held gap", "OK held other"]
+    assert client.listing("MISSING 5") == ["gap 200000 missing", "other 11 missing"]
+
 
 draw = random.Random(6)
 

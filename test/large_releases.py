@@ -1,35 +1,10 @@
 #!/usr/bin/env -S python3 -B
-"""Runs the built server with large backlogs, many depots and kills."""
-import threading
+"""Large backlogs and movements, with memory to spare, many depots and kills."""
 import time
 from concurrent.futures import ThreadPoolExecutor
-from contextlib import contextmanager
 
-from harness import MAX_HELD, PAGE, SCANS, Client, check, run_checks, timed
-
-PROMPT = 5  # seconds, which leaves room for a slow machine
-
-
-@contextmanager
-def consumer_is_served():
-    """Whatever the server is doing, a consumer's writes get their turn."""
-    done = threading.Event()
-
-    def acknowledge():
-        client = Client()
-        while not done.wait(0.1):
-            began = time.monotonic()
-            assert client.ask("ACK bystander 0") == "OK 0"
-            waited = time.monotonic() - began
-            assert waited < PROMPT, f"an ACK waited {waited:.0f} s"
-
-    with ThreadPoolExecutor(1) as pool:
-        bystander = pool.submit(acknowledge)
-        try:
-            yield
-        finally:
-            done.set()
-            bystander.result()
+from harness import Client, MAX_HELD, PAGE, SCANS, check, consumer_is_served, run_checks, timed
+from traffic import check_release
 
 
 def upload_from_depots(scans, depots):
@@ -116,57 +91,55 @@ def longest_lines(_server):
     assert all(event.endswith("é" * 128) for event in client.consume(PAGE + 1)[1:])
 
 
-def nest_deeply(client):
-    """Packs p:deep into c:d0, that into c:d1 and so on, SCANS deep, and consumes the events."""
-    scans = ["PACK d0 p:deep@- c:d0@-"]
-    scans += [f"PACK d{n} c:d{n - 1}@d{n - 1} c:d{n}@-" for n in range(1, SCANS)]
+@check()
+def split_bag(server):
+    """Loading a bag on a truck releases a lift for each of its parcels, despite a kill."""
+    client, parcels = Client(), range(SCANS)
+    assert set(client.ask_all([f"PACK in{n} p:{n}@- c:bag@-" for n in parcels])) == {"OK delivered"}
+    lifts = [f"LIFT out{n} p:{n}@in{n} c:bag@load" for n in parcels]
+    assert set(client.ask_all(lifts)) == {"OK held load"}
+    assert client.listing("MISSING 10") == [f"load {SCANS} missing"]
+
+    with timed(f"release {SCANS:,} lifts, be killed, and consume them"):
+        assert client.ask("PACK load c:bag@- c:truck@-") == "OK delivered"
+        server.restart()
+        client = Client()
+        events = client.consume(2 * SCANS + 1)
+    assert sorted(events[SCANS + 1:]) == sorted(f"out{n} LIFT p:{n} c:bag" for n in parcels)
+
+    scans = ["UNPACK off c:bag@load c:truck@load", "MOVE bin c:bag@off", "MOVE go c:truck@off"]
     assert set(client.ask_all(scans)) == {"OK delivered"}
-    client.consume(SCANS)
+    events = client.consume(SCANS + 3)
+    assert events[:3] == ["off UNPACK c:bag c:truck", "bin MOVE c:bag", "go MOVE c:truck"]
+    assert sorted(events[3:]) == sorted(f"go CARRY p:{n} c:truck" for n in parcels)
 
 
-@check()
-@consumer_is_served()
-def deep_nesting(_server):
-    """One parcel is inside as many containers as there are scans."""
+@check(memory="4G")
+def many_waiting(_server):
+    """A page of the scans that await one id is quick however many do, and all are released."""
     client = Client()
-    top = f"c:d{SCANS - 1}@d{SCANS - 1}"
-    with timed(f"nest {SCANS:,} containers, and move them"):
-        nest_deeply(client)
-        assert client.ask(f"PACK loop {top} c:d0@d1") == "OK aside into_own_contents"
-        assert client.ask(f"MOVE lift {top}") == "OK delivered"
-        assert client.consume(2)[-1] == f"lift CARRY p:deep c:d{SCANS - 1}"
-
-
-@check()
-@consumer_is_served()
-def parcels_into_deep_bag(_server):
-    """A late scan releases many parcels into the innermost of those containers."""
-    client = Client()
-    nest_deeply(client)
-    scans = [f"PACK fill{n} p:fill{n}@late c:d0@-" for n in range(2 * PAGE)]
-    assert set(client.ask_all(scans)) == {"OK held late"}
+    held = [f"MOVE s{n} p:{n}@root" for n in range(SCANS)]
+    assert set(client.ask_all(held)) == {"OK held root"}
     began = time.monotonic()
-    with timed(f"pack {len(scans):,} parcels at that depth"):
-        assert client.ask("MOVE late p:late@-") == "OK delivered"
-        client.consume(1 + len(scans))
-    assert time.monotonic() - began < PROMPT
+    page = client.listing(f"WAITING root {PAGE} s5")
+    assert time.monotonic() - began < 1
+    assert page == sorted(scan for scan in held if scan >= "MOVE s50 ")[:PAGE]
+    assert client.ask("WRITEOFF root") == "OK lost"
+    check_release(client, "root", held)
 
 
-@check()
-def slowest_steps(server):
-    """The server shuts down amid scans that each have to climb through all of those containers."""
-    client = Client()
-    nest_deeply(client)
-    bags = range(5 * PAGE)
-    fills = [f"PACK put{n} p:put{n}@- c:put{n}@-" for n in bags]
-    assert set(client.ask_all(fills)) == {"OK delivered"}
-    scans = [f"PACK sink{n} c:put{n}@later c:d0@-" for n in bags]
-    assert set(client.ask_all(scans)) == {"OK held later"}
-    with timed(f"begin to pack {len(scans):,} full bags at that depth"), consumer_is_served():
-        assert client.ask("MOVE later p:later@-") == "OK delivered"
-        time.sleep(1)
-    server.process.terminate()
-    assert server.process.wait(10) == 0
+@check(memory="4G")
+def write_off_during_a_movement(_server):
+    """A write-off's event isn't among those of a movement that takes many writes."""
+    depot, desk, count = Client(), Client(), 50_000
+    packs = [f"PACK in{n} p:{n}@- c:ship@-" for n in range(count)]
+    assert set(depot.ask_all(packs)) == {"OK delivered"}
+    assert depot.ask("MOVE h p:h@x") == "OK held x"
+    assert depot.ask("MOVE go c:ship@-") == "OK delivered"
+    assert desk.ask("WRITEOFF x") == "OK lost"
+    events = desk.consume(2 * count + 4)
+    assert sorted(events[count + 1:-3]) == sorted(f"go CARRY p:{n} c:ship" for n in range(count))
+    assert events[-3:] == ["x LOST", "h GAP p:h x", "h MOVE p:h"]
 
 
 run_checks()

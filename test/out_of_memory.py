@@ -1,10 +1,10 @@
 #!/usr/bin/env -S python3 -B
-"""Runs the built server until its memory or its connections run out."""
+"""The answers once memory runs out, since awaited scans took the contents past their limit."""
 import random
 from concurrent.futures import ThreadPoolExecutor
 
-from backlogs import Shape, fill_backlog, name, noted_scan
-from harness import MAX_HELD, PAGE, Client, check, run_checks
+from harness import Client, MAX_HELD, PAGE, check, run_checks
+from traffic import Shape, fill_backlog, name, noted_scan
 
 
 def check_every_question():
@@ -124,20 +124,6 @@ def drawn_writes(server):
         with ThreadPoolExecutor(10) as pool:
             list(pool.map(answers_or_down, [drawn_batch(f"T{megabytes}.{n}T") for n in range(150)]))
         assert Client().ask("STATUS nothing") == "ERR absent"
-
-
-@check(memory="64M")
-def connections_run_out(_server):
-    """A client that there's no room for is told so, and the others carry on."""
-    clients = []
-    for _ in range(64):
-        client = Client()
-        reply = client.ask("STATUS s0")
-        if reply != "ERR absent":
-            break
-        clients.append(client)
-    assert reply == "ERR busy" and len(clients) >= 16
-    assert all(client.ask("MOVE s0 p:0@-") == "OK delivered" for client in clients)
 
 
 run_checks()

@@ -1,10 +1,10 @@
 #!/usr/bin/env -S python3 -B
-"""Checks that MISSING is right and quick, on large backlogs of several shapes."""
+"""That MISSING is right and quick, on large backlogs of several shapes."""
 import random
 import time
 from collections import Counter
 
-from harness import PAGE, SCANS, Client, check, run_checks, timed
+from harness import Client, PAGE, SCANS, check, run_checks, timed
 
 
 @check()
