@@ -38,6 +38,20 @@ def depots_race(_server):
         assert sum(pool.map(depot, range(6))) == 62_601
 
 
+@check(memory="64M")
+def lifted_into_a_longer_name(_server):
+    """A LIFT needs room for the container that it names, though its item may then count as more."""
+    client, count = Client(), 62_599
+    packs = [f"PACK t c:b@- c:{'L' * 64}@-"] + [boxed(n) for n in range(count)]
+    assert set(client.ask_all(packs)) == {"OK delivered"}
+
+    # That leaves 408 bytes of room, and this parcel will count as 512.
+    assert client.ask(f"LIFT l p:{count:060}@- c:b@-") == "OK delivered"
+    assert client.ask("PACK z p:1@- c:box@-") == "ERR full"
+    assert client.ask(f"UNPACK u p:{count:060}@- c:b@-") == "OK delivered"
+    assert client.ask("PACK z p:1@- c:box@-") == "OK delivered"
+
+
 draw = random.Random(5)
 
 # The size of a parcel's name, the size of a bag's, and the number of bags.
