@@ -6,7 +6,7 @@ from concurrent.futures import ThreadPoolExecutor
 
 from harness import Client, MAX_HELD, PAGE, check, run_checks
 from traffic import (
-    Shape, check_release, event_ids, fill_backlog, ids, name, noted_scan, widest_scan,
+    Shape, event_ids, expect_written_off, fill_backlog, ids, name, noted_scan, widest_scan,
 )
 
 
@@ -26,7 +26,7 @@ def one_late_depot(_server):
 
 @check(memory="64M")
 def widest_scans(server):
-    """So does one whose scans reach every limit, after a restart."""
+    """A full backlog of scans that reach every limit takes what it awaits, after a restart."""
     held = fill_backlog(Client(), widest_scan)
     server.restart()
     client = Client()
@@ -37,14 +37,14 @@ def widest_scans(server):
 
 @check(memory="64M")
 def widest_scans_written_off(server):
-    """A full backlog of scans with the most gaps is released, despite a kill."""
+    """A write-off releases a full backlog of scans with the most gaps, despite a kill."""
     client, root = Client(), name("root", 0)
     held = fill_backlog(client, widest_scan)
     assert len(held) == 574
     assert client.listing(f"WAITING {root} {PAGE}") == sorted(held)
     assert client.ask(f"WRITEOFF {root}") == "OK lost"
     server.restart()
-    check_release(Client(), root, held)
+    expect_written_off(Client(), root, held)
 
 
 @check(memory="64M")
@@ -119,6 +119,12 @@ def many_late_scans(_server):
             list(pool.map(list_late, others))
 
 
+def use_up_margin(client, count):
+    """Sends a chain of awaited scans, root, r1, r2 and so on. Exactly `count` have to fit."""
+    chain = ["MOVE root p:0@r1"] + [f"MOVE r{n} p:0@r{n + 1}" for n in range(1, count + 1)]
+    assert client.ask_all(chain) == [f"OK held r{n + 1}" for n in range(count)] + ["ERR full"]
+
+
 def all_await_root():
     client = Client()
     assert len(fill_backlog(client, lambda n: f"MOVE s{n} p:{n}@root")) == 19_703
@@ -141,8 +147,7 @@ def lost_behind_root(_server):
 def margin_used_up(server):
     """Awaited scans have a limit too, and the one that can be delivered is still taken."""
     client = all_await_root()
-    chain = ["MOVE root p:0@r1"] + [f"MOVE r{n} p:0@r{n + 1}" for n in range(1, 1_020)]
-    assert client.ask_all(chain) == [f"OK held r{n}" for n in range(1, 1_020)] + ["ERR full"]
+    use_up_margin(client, 1_019)
     server.restart()
     client = Client()
     assert client.listing("MISSING 1") == ["r1019 19703 missing"]
@@ -157,8 +162,7 @@ def a_million_fit(_server):
     assert Client().listing("MISSING 1") == [f"root {MAX_HELD} missing"]
 
     last = MAX_HELD // 20
-    chain = ["MOVE root p:0@r1"] + [f"MOVE r{n} p:0@r{n + 1}" for n in range(1, last + 1)]
-    assert Client().ask_all(chain) == [f"OK held r{n + 1}" for n in range(last)] + ["ERR full"]
+    use_up_margin(Client(), last)
     assert Client().listing("MISSING 1") == [f"r{last} {MAX_HELD} missing"]
     assert Client().all_awaited() == [f"r{last}"]
 

@@ -16,7 +16,7 @@ def nest_deeply(client):
 @check()
 @consumer_is_served()
 def moved_at_depth(_server):
-    """One parcel is inside as many containers as there are scans."""
+    """The outermost container carries the innermost parcel, and can't go in beside it."""
     client = Client()
     top = f"c:d{SCANS - 1}@d{SCANS - 1}"
     with timed(f"nest {SCANS:,} containers, and move them"):
@@ -30,9 +30,7 @@ def moved_at_depth(_server):
 def lifted_from_depth(_server):
     """A parcel is lifted through as many containers as there are scans, a level at a time."""
     client, top = Client(), SCANS - 1
-    scans = ["PACK d0 p:deep@- c:d0@-"]
-    scans += [f"PACK d{n} c:d{n - 1}@d{n - 1} c:d{n}@-" for n in range(1, SCANS)]
-    assert set(client.ask_all(scans)) == {"OK delivered"}
+    nest_deeply(client)
     with timed(f"lift full containers at a depth of {SCANS:,}"):
         assert client.ask(f"LIFT loop c:d{top}@- c:d0@-") == "OK aside into_own_contents"
         assert client.ask("LIFT stay c:d0@- c:d0@-") == "OK delivered"
@@ -42,7 +40,7 @@ def lifted_from_depth(_server):
         assert set(client.ask_all(lifts)) == {"OK delivered"}
     moves = [f"MOVE inner c:d{top - 1}@-", f"MOVE outer c:d{top}@-"]
     assert set(client.ask_all(moves)) == {"OK delivered"}
-    assert client.consume(2 * SCANS + 3)[-3:] == [
+    assert client.consume(SCANS + 3)[-3:] == [
         f"inner MOVE c:d{top - 1}",
         f"outer MOVE c:d{top}",
         f"outer CARRY p:deep c:d{top}",
@@ -52,7 +50,7 @@ def lifted_from_depth(_server):
 @check()
 @consumer_is_served()
 def parcels_into_deep_bag(_server):
-    """A late scan releases many parcels into the innermost of those containers."""
+    """A release that packs many parcels into the innermost container is quick."""
     client = Client()
     nest_deeply(client)
     scans = [f"PACK fill{n} p:fill{n}@late c:d0@-" for n in range(2 * PAGE)]
@@ -66,7 +64,7 @@ def parcels_into_deep_bag(_server):
 
 @check()
 def slowest_steps(server):
-    """The server shuts down amid scans that each have to climb through all of those containers."""
+    """The server shuts down amid scans that each have to climb through every container."""
     client = Client()
     nest_deeply(client)
     bags = range(5 * PAGE)

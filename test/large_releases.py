@@ -4,7 +4,7 @@ import time
 from concurrent.futures import ThreadPoolExecutor
 
 from harness import Client, MAX_HELD, PAGE, SCANS, check, consumer_is_served, run_checks, timed
-from traffic import check_release
+from traffic import expect_written_off, name
 
 
 def upload_from_depots(scans, depots):
@@ -47,8 +47,8 @@ def late_depot(server):
         events = Client().consume(len(firsts) + len(scans))
     order = {event.split()[0]: position for position, event in enumerate(events)}
     for scan in scans:
-        _, name, *links = scan.split()
-        assert all(order[link.split("@")[1]] < order[name] for link in links if link[-1] != "-")
+        _, scan_id, *links = scan.split()
+        assert all(order[link.split("@")[1]] < order[scan_id] for link in links if link[-1] != "-")
 
     with timed(f"move the ship, be killed, and consume its {len(parcels):,} parcels' events"):
         assert Client().ask(f"MOVE sail c:ship@load{bags - 1}") == "OK delivered"
@@ -79,10 +79,7 @@ def long_chain(_server):
 @check()
 @consumer_is_served()
 def longest_lines(_server):
-    """A page of scans that reach every limit."""
-    def name(prefix, n):
-        return f"{prefix}{n}".ljust(64, "x")
-
+    """A page of scans that reach every limit is held, released and read."""
     links = " ".join(f"c:{name('box', n)}@{name('root', 0)}" for n in range(16))
     scans = [f"MOVE {name('wide', n)} {links} -- {'é' * 128}" for n in range(PAGE)]
     client = Client()
@@ -125,7 +122,7 @@ def many_waiting(_server):
     assert time.monotonic() - began < 1
     assert page == sorted(scan for scan in held if scan >= "MOVE s50 ")[:PAGE]
     assert client.ask("WRITEOFF root") == "OK lost"
-    check_release(client, "root", held)
+    expect_written_off(client, "root", held)
 
 
 @check(memory="4G")

@@ -1,15 +1,23 @@
 #!/usr/bin/env -S python3 -B
 """Data that's over a limit, because the server was restarted with less memory."""
 from harness import Client, MAX_HELD, check, run_checks
-from traffic import Shape, boxed, check_release, event_ids, fill_containers, ids, noted_scan
+from traffic import Shape, boxed, event_ids, expect_written_off, fill_containers, ids, noted_scan
 
 
-def save_and_shrink(server, held):
-    """Holds the scans, and restarts the server in 64M. Returns the id that they all await."""
-    assert Client().ask_all(["MOVE first p:1@-", "ACK web 1"]) == ["OK delivered", "OK 1"]
-    [reply] = set(Client().ask_all(held))
-    server.restart(memory="64M")
-    return reply.removeprefix("OK held ")
+def hold_and_restart(server, held, memory):
+    """Holds the scans, and restarts with less memory. Returns the ids that they await."""
+    # Later scans can repeat this packing, and so add nothing to the containers.
+    assert Client().ask("PACK first p:late@- c:late@-") == "OK delivered"
+    Client().consume(1)
+    replies = [f"OK held {' '.join(predecessors([scan]))}" for scan in held]
+    assert Client().ask_all(held) == replies
+    server.restart(memory=memory)
+    return predecessors(held)
+
+
+def predecessors(scans):
+    links = (word for scan in scans for word in scan.split() if "@" in word)
+    return list(dict.fromkeys(link.split("@")[1] for link in links))
 
 
 def four_item_scan(n):
@@ -20,55 +28,51 @@ def four_item_scan(n):
 def backlog_released(server, scan, count):
     """A backlog that was saved with more room opens, and is released without losing a scan."""
     held = [scan(n) for n in range(count)]
-
-    # The late scans repeat this packing, so they add nothing to the containers.
-    assert Client().ask("PACK first p:late@- c:late@-") == "OK delivered"
-    assert all(reply.startswith("OK held ") for reply in Client().ask_all(held))
-    server.restart(memory="64M")
+    hold_and_restart(server, held, "64M")
     client = Client()
     assert client.ask(scan(count)) == "ERR full"
     assert client.ask(held[0]).startswith("OK held ")
     assert client.ask(f"WITHDRAW {held.pop().split()[1]}") == "OK"
 
-    awaited = dict.fromkeys(word.split("@")[1] for it in held for word in it.split() if "@" in word)
-    late = [f"PACK {it} p:late@- c:late@-" for it in awaited]
+    late = [f"PACK {it} p:late@- c:late@-" for it in predecessors(held)]
     assert set(client.ask_all(late)) == {"OK delivered"}
-    assert event_ids(client.consume(1 + len(late + held))[1:]) == ids(late + held)
+    assert event_ids(client.consume(len(late + held))) == ids(late + held)
     assert client.ask(scan(count)).startswith("OK ")
 
 
 @check(memory="4G")
 def backlog_written_off(server):
-    """So is one that was saved with more room."""
+    """A write-off releases a backlog that was saved with more room."""
     held = [noted_scan(n) for n in range(150_000)]
-    lost, client = save_and_shrink(server, held), Client()
+    [root] = hold_and_restart(server, held, "64M")
+    client = Client()
     assert client.ask(noted_scan(len(held))) == "ERR full"
-    assert client.ask_all([f"WRITEOFF {lost}"] * 2) == ["OK lost"] * 2
-    assert client.ask(f"MOVE {lost} p:1@never") == "OK late"
-    check_release(client, lost, held)
+    assert client.ask_all([f"WRITEOFF {root}"] * 2) == ["OK lost"] * 2
+    assert client.ask(f"MOVE {root} p:1@never") == "OK late"
+    expect_written_off(client, root, held)
 
 
 @check(memory="4G")
 def written_off_without_memory(server):
-    """This one takes about 84% of memory, so an upload may get ERR down until it's released."""
+    """A write-off releases a backlog that takes 84% of memory, where uploads may get ERR down."""
     held = [Shape(16, 64, 64, 256, shares_predecessor=True).scan("A", n) for n in range(15_000)]
-    lost, client = save_and_shrink(server, held), Client()
-    assert client.ask_all([f"WRITEOFF {lost}"] * 2) == ["OK lost"] * 2
-    check_release(client, lost, held)
-    assert client.ask(f"MOVE {lost} p:1@never") == "OK late"
+    [root] = hold_and_restart(server, held, "64M")
+    client = Client()
+    assert client.ask_all([f"WRITEOFF {root}"] * 2) == ["OK lost"] * 2
+    expect_written_off(client, root, held)
+    assert client.ask(f"MOVE {root} p:1@never") == "OK late"
 
 
 @check(memory="4G", slow=True)
 def awaited_without_memory(server):
     """A saved backlog that leaves no memory for other uploads still takes the one it awaits."""
     count = MAX_HELD // 2
-    assert Client().ask_all(["MOVE first p:late@-", "ACK web 1"]) == ["OK delivered", "OK 1"]
-    assert set(Client().ask_all([noted_scan(n) for n in range(count)])) == {"OK held root"}
-    for megabytes in range(180, 0, -3):
-        server.restart(memory=f"{megabytes}M")
+    hold_and_restart(server, [noted_scan(n) for n in range(count)], "180M")
+    for megabytes in range(177, 0, -3):
         reply = Client().ask(noted_scan(count))
         if reply != "ERR full":
             break
+        server.restart(memory=f"{megabytes}M")
     assert reply == "ERR down"
     assert Client().ask("MOVE root p:late@first") == "OK delivered"
     Client().consume(count + 1)

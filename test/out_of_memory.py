@@ -8,7 +8,7 @@ from traffic import Shape, fill_backlog, name, noted_scan
 
 
 def check_every_question():
-    """Each is answered on one connection. Returns the commands that there was no memory for."""
+    """Asks for each listing on one connection. Returns those that there was no memory for."""
     client, refused = Client(), []
     for command, is_right in [
         ("MISSING", lambda n, line: line.endswith(" 1 missing")),
@@ -65,7 +65,7 @@ def answers_or_down(requests):
 
 
 def pack_more(tag):
-    """Returns whether the server ran out of memory for these containers' contents."""
+    """Sends a page of awaited PACKs, and returns whether the server ran out of memory for them."""
     labels = [name(f"{tag}.", n) for n in range(PAGE)]
     return answers_or_down(awaited_packs(labels))
 

@@ -84,6 +84,7 @@ def events_of(moves):
     return events
 
 
-def check_release(client, lost, held):
-    expected = [f"{lost} LOST"] + events_of(held)
+def expect_written_off(client, root, held):
+    """Consumes the write-off of `root`, and then the held movements that awaited only it."""
+    expected = [f"{root} LOST"] + events_of(held)
     assert client.consume(len(expected)) == expected
