@@ -141,7 +141,6 @@ pub fn Nesting.save_total(edit self) {
   claim @has_same_contents(old self)
 
   if @bytes is none { @bytes = @used_bytes() }
-  proof same_ways_out(old self, self)
 }
 
 fn Nesting.bytes_without(self, item: Item) -> Int {

@@ -133,40 +133,6 @@ proof fn stays_within_by_levels(
   }
 }
 
-proof fn same_ways_out(before: Nesting, after: Nesting) {
-  require every item: Item { after.container_of(item) == before.container_of(item) }
-  claim every item: Item {
-    every outer: Item {
-      after.is_within(item, outer) == before.is_within(item, outer)
-    }
-  }
-
-  prove every item: Item {
-    every outer: Item {
-      every levels: Levels {
-        after.leads_out(item, outer, levels.count) == before.leads_out(item, outer, levels.count)
-      }
-    }
-  } by {
-    same_ways_out_by_levels(before, after, item, outer, levels.count)
-  }
-}
-
-proof fn same_ways_out_by_levels(
-  before: Nesting,
-  after: Nesting,
-  item: Item,
-  outer: Item,
-  levels: Int,
-) {
-  require every other: Item { after.container_of(other) == before.container_of(other) }
-  claim after.leads_out(item, outer, levels) == before.leads_out(item, outer, levels)
-
-  if levels > 0 and before.container_of(item) is some(container) {
-    same_ways_out_by_levels(before, after, container, outer, levels - 1)
-  }
-}
-
 // The order of the rows doesn't matter to their total.
 proof fn same_total(one: SpecMap<Text, Item>, other: SpecMap<Text, Item>) {
   require every label: Text { one.get(label) == other.get(label) }
