@@ -1,6 +1,6 @@
 #!/bin/sh
 # Runs every script in test/ with the backlog at its limit, and with its slow checks too. That takes
-# about ten minutes. Build first.
+# about twenty minutes. Build first.
 set -e
 project=$(cd "$(dirname "$0")/.." && pwd)
 folder=$(mktemp -d)
